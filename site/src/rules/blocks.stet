@@ -1,0 +1,38 @@
+// A block puts one vendor on one pitch for a span. Regular hours, requests and awards are all
+// blocks.
+import ./hours { Span }
+
+pub type VendorId = distinct Int
+pub type PitchId = distinct Int
+pub type BlockId = distinct Int
+
+pub data Block { key id: BlockId, vendor: VendorId, pitch: PitchId, span: Span }
+
+// Two pitches that are too close to be worked at once. Their order doesn't matter.
+pub type ClosePair = (PitchId, PitchId)
+
+pub fn are_close(close: [ClosePair], a: PitchId, b: PitchId) -> Bool {
+  close.has((a, b)) or close.has((b, a))
+}
+
+// Two blocks clash if they can't both be worked.
+pub fn clash(close: [ClosePair], a: Block, b: Block) -> Bool {
+  a.span.overlaps(b.span)
+    and (a.vendor == b.vendor or a.pitch == b.pitch or are_close(close, a.pitch, b.pitch))
+}
+
+// This is what the claims mean by blocks that can both be worked. It shares no code with `clash`,
+// so that one slip can't change both.
+pub spec fn can_both_sell(close: [ClosePair], a: Block, b: Block) -> Bool {
+  are_at_once =
+    a.span.day == b.span.day and max(a.span.from, b.span.from) < min(a.span.to, b.span.to)
+  are_far_apart =
+    a.pitch != b.pitch and not close.has((a.pitch, b.pitch)) and not close.has((b.pitch, a.pitch))
+  not are_at_once or (are_far_apart and a.vendor != b.vendor)
+}
+
+pub spec fn can_all_sell(close: [ClosePair], blocks: [Block]) -> Bool {
+  every later in 0..blocks.size {
+    every earlier in 0..later { can_both_sell(close, blocks[earlier], blocks[later]) }
+  }
+}

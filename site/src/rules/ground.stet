@@ -1,0 +1,63 @@
+// What's fixed before any request is heard: the regulars' hours, and which pitches are too close.
+//
+// If two regulars could stand too close together, one of the paper's rules would have to give way.
+// So that's refused here, whether the hours or the closeness came second.
+import ./blocks { Block, BlockId, ClosePair, PitchId, can_both_sell, clash }
+
+pub data Regular { block: Block, is_released: Bool = false }
+
+// Released hours are covered too, since their regular has them back next week.
+pub type Ground { pub readonly regulars: List<Regular>, pub readonly close: List<ClosePair> }
+  claim every later in 0..@regulars.size {
+    every earlier in 0..later {
+      can_both_sell(@close, @regulars[earlier].block, @regulars[later].block)
+    }
+  }
+
+// A change was refused because these regular hours couldn't both be kept.
+pub data Clash { standing: Block, other: Block }
+
+pub fn Ground.new() -> Ground { Ground { regulars: [], close: [] } }
+
+pub fn Ground.add(edit self, block: Block) {
+  claim succeeds == (old @regulars).all(it => can_both_sell(@close, it.block, block))
+  claim @regulars == if succeeds { old @regulars + [Regular { block }] } else { old @regulars }
+  claim @close == old @close
+
+  if @regulars.first_where(it => clash(@close, it.block, block)) is some(regular) {
+    fail Clash { standing: regular.block, other: block }
+  }
+
+  @regulars.push(Regular { block })
+}
+
+pub fn Ground.remove(edit self, id: BlockId) { @regulars.retain(regular => regular.block.id != id) }
+
+pub fn Ground.set_released(edit self, id: BlockId, is_released: Bool) {
+  position = @regulars.find_where(regular => regular.block.id == id) else return
+  @regulars[position].is_released = is_released
+}
+
+// Makes `neighbours` the only pitches that are too close to this one.
+pub fn Ground.set_neighbours(edit self, pitch: PitchId, neighbours: [PitchId]) {
+  claim @regulars == old @regulars
+  claim if fails { @close == old @close } else { neighbours.all(it => @close.has((pitch, it))) }
+
+  others = @close.filter(((a, b)) => a != pitch and b != pitch)
+  close = others + neighbours.map(neighbour => (pitch, neighbour))
+  for later in 0..@regulars.size {
+    other = @regulars[later].block
+    if @regulars[..later].first_where(it => clash(close, it.block, other)) is some(regular) {
+      fail Clash { standing: regular.block, other }
+    }
+  }
+
+  @close = close
+}
+
+// Returns the regular hours that haven't been released.
+pub fn Ground.held(self) -> List<Block> {
+  claim blocks.can_all_sell(@close, result)
+
+  @regulars.filter(regular => not regular.is_released).map(regular => regular.block)
+}

@@ -1,0 +1,17 @@
+// Short names for the people and places in the rules' tests.
+import ./blocks { Block, BlockId, PitchId, VendorId }
+import ./hours { Day, Hour, Span }
+
+pub const ann = VendorId(1)
+pub const bob = VendorId(2)
+pub const cat = VendorId(3)
+
+pub const station = PitchId(4)
+pub const steps = PitchId(5)
+pub const market = PitchId(6)
+
+pub fn span(from: Hour, to: Hour, day: Day = :monday) -> Span { Span { day, from, to } }
+
+pub fn block(id: Int, vendor: VendorId, pitch: PitchId, at: Span) -> Block {
+  Block { id: BlockId(id), vendor, pitch, span: at }
+}

@@ -1,0 +1,108 @@
+// Settles a week's requests in turns.
+//
+// In each round the vendors go in pick order. On their turn, a vendor's requests are heard by rank
+// until they win a contested block or have nothing left to ask for. That comes to a simpler rule,
+// which is the one below: always hear next from whoever has won the fewest contested blocks.
+import ./blocks { Block, ClosePair, VendorId, can_all_sell, clash }
+import ./hours { Length }
+import ./promises
+import ./trimming
+
+// `pick` is the vendor's place in the pick order, and `rank` is the request's place in their list.
+pub data Ask { request: Block, pick: Int, rank: Int }
+
+pub data Decision {
+  ask: Ask,
+  round: Int,
+  // What was given, which is none for a refusal.
+  award: Block?,
+  // Whether the award shuts out some of what another vendor asked for.
+  is_contested: Bool,
+  // The regular hours and earlier awards that clashed with the request.
+  in_the_way: List<Block>,
+}
+
+// `awards` has the regulars' held hours, followed by what each decision gave.
+pub data Settlement { decisions: List<Decision>, awards: List<Block> }
+
+data Waiting { ask: Ask, round: Int }
+
+pub fn settle(close: [ClosePair], held: [Block], asks: [Ask], useful: Length) -> Settlement {
+  proved require can_all_sell(close, held)
+  claim result.awards == held + result.decisions.filter_map(it => it.award)
+  claim can_all_sell(close, result.awards)
+  claim is_permutation(result.decisions.map(it => it.ask), asks)
+  claim promises.go_in_turn(result.decisions)
+  claim every decision in result.decisions { promises.is_marked_truly(close, asks, decision) }
+  claim every decision in result.decisions { promises.gives_what_it_can(decision, useful) }
+  claim every decision in result.decisions {
+    promises.has_true_reasons(close, result.awards, decision)
+  }
+
+  var waiting = asks.map(ask => Waiting { ask, round: 1 })
+  var decisions = List<Decision>(), awards: List<Block> = held
+  while not waiting.is_empty() {
+    invariant is_permutation(decisions.map(it => it.ask) + waiting.map(it => it.ask), asks)
+    invariant promises.go_in_turn(decisions)
+    invariant every it in waiting {
+      it.round == 1 + promises.contested_wins(decisions, it.ask.request.vendor)
+    }
+
+    invariant every it in waiting {
+      every now in 0..decisions.size {
+        promises.may_go_before(decisions[..now], decisions[now].ask, it.ask)
+      }
+    }
+
+    next = waiting.remove(next_up(waiting))
+    decision = decide(next, close, awards, asks, useful)
+    if decision.award is some(award) { awards.push(award) }
+    if decision.is_contested { end_turn(edit waiting, next.ask.request.vendor) }
+    decisions.push(decision)
+  }
+
+  Settlement { decisions, awards }
+}
+
+fn Waiting.place(self) -> (Int, Int, Int) { (@round, @ask.pick, @ask.rank) }
+
+fn next_up(waiting: [Waiting]) -> Size {
+  require not waiting.is_empty()
+  claim result < waiting.size
+  claim every other in waiting { waiting[result].place() <= other.place() }
+
+  var first: Size = 0
+  for at in 1..waiting.size {
+    if waiting[at].place() < waiting[first].place() { first = at }
+  }
+
+  first
+}
+
+// The rest of this vendor's requests wait for the next round.
+fn end_turn(edit waiting: List<Waiting>, vendor: VendorId) {
+  claim waiting.map(it => it.ask) == (old waiting).map(it => it.ask)
+
+  for edit it in waiting {
+    if it.ask.request.vendor == vendor { it.round += 1 }
+  }
+}
+
+fn decide(
+  next: Waiting,
+  close: [ClosePair],
+  awards: [Block],
+  asks: [Ask],
+  useful: Length,
+) -> Decision {
+  request = next.ask.request
+  in_the_way = awards.filter(award => clash(close, award, request))
+  award =
+    trimming.longest_free(request.span, in_the_way, useful).map(span => Block { ..request, span })
+  is_contested = award is some(block) and asks.any(ask => is_rival(close, ask.request, block))
+  Decision { ask: next.ask, round: next.round, award, is_contested, in_the_way }
+}
+
+pub fn is_rival(close: [ClosePair], request: Block, award: Block) -> Bool {
+  request.vendor != award.vendor and clash(close, request, award)
+}

@@ -1,4 +1,5 @@
 // Short names for the people and places in the rules' tests.
+import time { Date }
 import ./blocks { Block, BlockId, PitchId, VendorId }
 import ./hours { Day, Hour, Span }
 
@@ -9,6 +10,8 @@ pub const cat = VendorId(3)
 pub const station = PitchId(4)
 pub const steps = PitchId(5)
 pub const market = PitchId(6)
+
+pub const first_monday = Date { year: 2027, month: 1, day: 4 }
 
 pub fn span(from: Hour, to: Hour, day: Day = :monday) -> Span { Span { day, from, to } }
 

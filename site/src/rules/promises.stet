@@ -24,6 +24,19 @@ pub spec fn go_in_turn(decisions: [Decision]) -> Bool {
   }
 }
 
+// When someone wins a second contested block, everyone who's still waiting for an answer has won
+// one.
+pub spec fn seconds_wait_for_firsts(decisions: [Decision]) -> Bool {
+  every later in 0..decisions.size {
+    every now in 0..later {
+      (winner, waiting) = (decisions[now].ask.request.vendor, decisions[later].ask.request.vendor)
+      if decisions[now].is_contested and contested_wins(decisions[..now], winner) > 0 {
+        contested_wins(decisions[..now], waiting) > 0
+      }
+    }
+  }
+}
+
 // An award is contested just when it can't be worked beside some request of another vendor's.
 pub spec fn is_marked_truly(close: [ClosePair], asks: [Ask], decision: Decision) -> Bool {
   award = decision.award else return not decision.is_contested

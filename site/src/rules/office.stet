@@ -1,0 +1,39 @@
+// Everything that the office has entered. Who gets what is worked out from this, and never stored.
+import time { Date }
+import ./blocks { Block, PitchId, VendorId }
+import ./ground { Ground }
+import ./hours { Day, Length }
+import ./standing { PastWeek }
+
+pub data Vendor { key id: VendorId, name: Text, colour: Int = 0 }
+
+// `directions` tells a vendor where to stand, and `busy` has the hours when the pitch sells best.
+pub data Pitch { key id: PitchId, name: Text, directions: Text = "", busy: Set<(Day, Int)> = Set() }
+
+pub data Office {
+  monday: Date,
+  vendors: List<Vendor> = [],
+  pitches: List<Pitch> = [],
+  ground: Ground = Ground(),
+  // Of one vendor's requests, those that come earlier rank higher.
+  requests: List<Block> = [],
+  useful_length: Length = 2,
+  history: List<PastWeek> = [],
+  next_id: Int = 1,
+}
+
+pub fn Office.vendor(self, id: VendorId) -> read Vendor? { @vendors.first_where(it => it.id == id) }
+
+pub fn Office.pitch(self, id: PitchId) -> read Pitch? { @pitches.first_where(it => it.id == id) }
+
+pub fn Office.vendor_name(self, id: VendorId) -> Text { @vendor(id)?.name else "A former vendor" }
+
+pub fn Office.pitch_name(self, id: PitchId) -> Text { @pitch(id)?.name else "a former pitch" }
+
+pub fn Office.is_busy(self, id: PitchId, day: Day, hour: Int) -> Bool {
+  @pitch(id) is some(pitch) and pitch.busy.has((day, hour))
+}
+
+pub fn Office.neighbours(self, id: PitchId) -> List<Pitch> {
+  @pitches.filter(pitch => blocks.are_close(@ground.close, id, pitch.id))
+}

@@ -1,0 +1,69 @@
+// Works out the office's week. The claims here are the paper's three rules, stated from the
+// office's own entries to the board that's shown.
+import ./blocks { Block, VendorId, can_all_sell }
+import ./hours { Day, closing, opening }
+import ./office { Office }
+import ./promises
+import ./standing { Share, Standing }
+import ./turns { Ask, Settlement }
+
+pub fn pick_order(entered: Office) -> List<Standing> {
+  standing.pick_order(entered.vendors.map(vendor => vendor.id), entered.history)
+}
+
+pub fn settle(entered: Office) -> Settlement {
+  // A regular keeps every hour that they haven't released.
+  claim every regular in entered.ground.regulars {
+    regular.is_released or result.awards.has(regular.block)
+  }
+
+  // Nobody shares a pitch, stands too close to another, or is in two places. So with the claim
+  // above, nobody else has a regular's hours.
+  claim can_all_sell(entered.ground.close, result.awards)
+
+  // Everyone who's asking has a turn before anyone's second contested block.
+  claim promises.seconds_wait_for_firsts(result.decisions)
+
+  // Every request is answered exactly once.
+  claim is_permutation(result.decisions.map(it => it.ask.request), entered.requests)
+
+  asked = asks(entered)
+  settled = turns.settle(entered.ground.close, entered.ground.held(), asked, entered.useful_length)
+  spec heard = settled.decisions.map(it => it.ask)
+  proof permutation_map(heard, asked, ask => ask.request)
+  prove heard.map(ask => ask.request) == settled.decisions.map(it => it.ask.request)
+  settled
+}
+
+fn asks(entered: Office) -> List<Ask> {
+  claim result.map(ask => ask.request) == entered.requests
+
+  order = pick_order(entered)
+  var found = List<Ask>()
+  for at, request in entered.requests {
+    pick = order.find_where(it => it.vendor == request.vendor) else order.size
+    rank = entered.requests[..at].count(it => it.vendor == request.vendor)
+    found.push(Ask { request, pick: pick + 1, rank: rank + 1 })
+  }
+
+  found
+}
+
+// This goes hour by hour, so that a fallback for the same hours isn't counted as a second miss.
+pub fn share_of(vendor: VendorId, entered: Office, awards: [Block]) -> Share {
+  given = awards.filter(it => it.vendor == vendor)
+  asked = entered.requests.filter(it => it.vendor == vendor)
+  var share = Share { vendor, hours: 0, busy: 0, missed: 0 }
+  for day in Day.all {
+    for hour in opening..closing {
+      if given.first_where(it => it.span.has(day, hour)) is some(block) {
+        share.hours += 1
+        if entered.is_busy(block.pitch, day, hour) { share.busy += 1 }
+      } else if asked.any(it => it.span.has(day, hour)) {
+        share.missed += 1
+      }
+    }
+  }
+
+  share
+}

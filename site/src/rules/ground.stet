@@ -38,6 +38,12 @@ pub fn Ground.set_released(edit self, id: BlockId, is_released: Bool) {
   @regulars[position].is_released = is_released
 }
 
+pub fn Ground.end_releases(edit self) {
+  claim @regulars == (old @regulars).map(regular => Regular { block: regular.block })
+
+  for edit regular in @regulars { regular.is_released = false }
+}
+
 // Makes `neighbours` the only pitches that are too close to this one.
 pub fn Ground.set_neighbours(edit self, pitch: PitchId, neighbours: [PitchId]) {
   claim @regulars == old @regulars

@@ -30,6 +30,10 @@ pub fn Office.vendor_name(self, id: VendorId) -> Text { @vendor(id)?.name else "
 
 pub fn Office.pitch_name(self, id: PitchId) -> Text { @pitch(id)?.name else "a former pitch" }
 
+pub fn Office.place_and_time(self, block: Block) -> Text {
+  "{@pitch_name(block.pitch)}, {block.span.label()}"
+}
+
 pub fn Office.is_busy(self, id: PitchId, day: Day, hour: Int) -> Bool {
   @pitch(id) is some(pitch) and pitch.busy.has((day, hour))
 }

@@ -13,9 +13,15 @@ pub data Share { vendor: VendorId, hours: WeekHours, busy: WeekHours, missed: We
 // A vendor who was away has no share in that week, so a holiday doesn't count as missing out.
 pub data PastWeek { monday: Date, shares: List<Share> }
 
-// A vendor's totals over the recent weeks that they took part in.
-pub data Standing { key vendor: VendorId, weeks: Int, busy: Size, missed: Size }
-  where 0 <= weeks <= weeks_remembered
+// A vendor's totals over the recent weeks that they took part in, and what they missed in the last
+// of those.
+pub data Standing {
+  key vendor: VendorId,
+  weeks: Int,
+  busy: Size,
+  missed: Size,
+  last_missed: WeekHours,
+} where 0 <= weeks <= weeks_remembered
 
 // The history runs from the oldest week to the newest.
 pub fn recent(history: [PastWeek]) -> [PastWeek] {
@@ -33,20 +39,25 @@ pub fn standing_of(vendor: VendorId, history: [PastWeek]) -> Standing {
     weeks: shares.size,
     busy: shares.sum(it => it.busy),
     missed: shares.sum(it => it.missed),
+    last_missed: shares.last()?.missed else 0,
   }
 }
 
 // Twelfths keep an average of up to four weeks exact.
-fn Standing.in_twelfths(self) -> (Int, Int) {
+fn Standing.sort_key(self) -> (Int, Int, Int) {
   scale = 12 / max(@weeks, 1)
-  (@busy * scale, -@missed * scale)
+  (@busy * scale, -@missed * scale, -@last_missed)
 }
 
-// Fewer busy hours a week is worse, and then more hours missed.
+// Fewer busy hours a week is worse, and then more hours missed. Two vendors who take a block week
+// about are level on both, so the last week decides, or the same one would win each tie.
 pub spec fn fared_no_better(a: Standing, b: Standing) -> Bool {
   (a_weeks, b_weeks) = (max(a.weeks, 1), max(b.weeks, 1))
   busy_lead = a.busy * b_weeks - b.busy * a_weeks
-  busy_lead < 0 or (busy_lead == 0 and a.missed * b_weeks >= b.missed * a_weeks)
+  missed_lead = a.missed * b_weeks - b.missed * a_weeks
+  if busy_lead != 0 { return busy_lead < 0 }
+  if missed_lead != 0 { return missed_lead > 0 }
+  a.last_missed >= b.last_missed
 }
 
 // Those who fared worst come first. Vendors who are level stay in the order given.
@@ -54,7 +65,7 @@ pub fn pick_order(vendors: [VendorId], history: [PastWeek]) -> List<Standing> {
   claim is_permutation(result, vendors.map(vendor => standing_of(vendor, history)))
   claim every i in 1..result.size { fared_no_better(result[i - 1], result[i]) }
 
-  order = vendors.map(vendor => standing_of(vendor, history)).sorted_by(it => it.in_twelfths())
+  order = vendors.map(vendor => standing_of(vendor, history)).sorted_by(it => it.sort_key())
   prove every i in 1..order.size { fared_no_better(order[i - 1], order[i]) } by {
     twelfths_are_exact(order[i - 1], order[i])
   }
@@ -63,6 +74,6 @@ pub fn pick_order(vendors: [VendorId], history: [PastWeek]) -> List<Standing> {
 }
 
 proof fn twelfths_are_exact(a: Standing, b: Standing) {
-  require a.in_twelfths() <= b.in_twelfths()
+  require a.sort_key() <= b.sort_key()
   claim fared_no_better(a, b)
 }

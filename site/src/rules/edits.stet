@@ -1,0 +1,98 @@
+// The changes that staff can make on the board. One that can't be made fails with an Objection.
+import ./blocks { Block, BlockId, PitchId, VendorId }
+import ./hours { Span }
+import ./office { Office }
+import ./standing { PastWeek }
+import ./week
+
+pub data Objection { message: Text }
+
+pub table Kind | label: Str {
+  request      | "Request"
+  regular      | "Regular hours"
+}
+
+pub fn new_id(edit entered: Office) -> Int {
+  entered.next_id += 1
+  entered.next_id - 1
+}
+
+// A new request goes to the end of its vendor's list.
+pub fn add_block(edit entered: Office, kind: Kind, vendor: VendorId, pitch: PitchId, span: Span) {
+  put_block(edit entered, kind, Block { id: BlockId(new_id(edit entered)), vendor, pitch, span })
+}
+
+// Replaces the block that has this id, keeping its rank or its release, or else adds it.
+pub fn put_block(edit entered: Office, kind: Kind, block: Block) {
+  claim if fails { identical(entered, old entered) }
+  claim if kind == :request { identical(entered.ground, old entered.ground) }
+
+  if entered.vendor(block.vendor) is none or entered.pitch(block.pitch) is none {
+    fail Objection { message: "That vendor or pitch has been removed." }
+  }
+
+  match kind {
+    :request => put_request(edit entered, block)
+    :regular => put_regular(edit entered, block)
+  }
+}
+
+fn put_request(edit entered: Office, block: Block) {
+  others_here = entered.requests.filter(
+    it => it.id != block.id and it.vendor == block.vendor and it.pitch == block.pitch
+  )
+  if others_here.first_where(it => it.span.overlaps(block.span)) is some(twin) {
+    fail Objection {
+      message: "{entered.vendor_name(twin.vendor)} has already asked for {entered.place_and_time(twin)}.",
+    }
+  }
+
+  if entered.requests.find_where(it => it.id == block.id) is some(position) {
+    entered.requests[position] = block
+  } else {
+    entered.requests.push(block)
+  }
+}
+
+fn put_regular(edit entered: Office, block: Block) {
+  var changed = entered.ground
+  was_released = changed.regulars.any(it => it.block.id == block.id and it.is_released)
+  changed.remove(block.id)
+  changed.add(block) catch clash {
+    holder = clash.standing
+    is_nearby = holder.vendor != block.vendor and holder.pitch != block.pitch
+    note = if is_nearby { ", which is too close" } else { "" }
+    fail Objection {
+      message: "{entered.vendor_name(holder.vendor)} is the regular at {entered.place_and_time(holder)}{note}.",
+    }
+  }
+
+  changed.set_released(block.id, was_released)
+  entered.ground = changed
+}
+
+pub fn remove_block(edit entered: Office, id: BlockId) {
+  entered.requests.retain(request => request.id != id)
+  entered.ground.remove(id)
+}
+
+pub fn set_busy(edit entered: Office, id: PitchId, span: Span, is_busy: Bool) {
+  position = entered.pitches.find_where(it => it.id == id) else return
+  edit busy = entered.pitches[position].busy
+  for hour in span.from..span.to {
+    if is_busy { busy.add((span.day, hour)) } else { busy.swap_remove((span.day, hour)) }
+  }
+}
+
+// Records how everyone fared, and opens the next week. A release lasts for one week only.
+pub fn close_week(edit entered: Office, keeps_requests: Bool) {
+  next_monday = entered.monday.plus_days(7)
+    else fail Objection { message: "The calendar ends here." }
+  awards = week.settle(entered).awards
+  everyone = entered.vendors.map(vendor => week.share_of(vendor.id, entered, awards))
+  shares = everyone.filter(share => share.hours > 0 or share.missed > 0)
+  entered.history.push(PastWeek { monday: entered.monday, shares })
+  entered.monday = next_monday
+  entered.ground.end_releases()
+  if not keeps_requests { entered.requests.clear() }
+}

@@ -1,0 +1,86 @@
+// Puts a decision into words that staff can read out to the vendor.
+import ./blocks { Block }
+import ./office { Office }
+import ./trimming
+import ./turns { Decision }
+
+pub table Outcome | label: Str | tone: Literal {
+  awarded         | "Awarded"  | "success"
+  trimmed         | "Trimmed"  | "warning"
+  refused         | "Refused"  | "danger"
+}
+
+pub fn outcome(decision: Decision) -> Outcome {
+  award = decision.award else return :refused
+  if award.span == decision.ask.request.span { :awarded } else { :trimmed }
+}
+
+// `heard` has all of the week's decisions.
+pub fn reasons(decision: Decision, heard: [Decision], entered: Office) -> List<Text> {
+  obstacles = decision.in_the_way.sorted_by(block => block.span.from)
+  obstacles.map(block => obstacle(block, decision, heard, entered)) + [verdict(decision, entered)]
+}
+
+fn obstacle(block: Block, decision: Decision, heard: [Decision], entered: Office) -> Text {
+  request = decision.ask.request
+  name = entered.vendor_name(block.vendor)
+  place = "{entered.pitch_name(block.pitch)} {block.span.times()}"
+  if block.vendor == request.vendor { return "{name} already has {place}." }
+
+  has_it = if block.pitch == request.pitch {
+    "{name} has {place}"
+  } else {
+    "It's too close to {place}, which {name} has"
+  }
+
+  winner =
+    heard.first_where(it => it.ask.request.id == block.id) else return "{has_it} as a regular."
+  "{has_it} {precedence(winner, decision, entered.vendor_name(request.vendor))}."
+}
+
+fn precedence(winner: Decision, loser: Decision, losers_name: Str) -> Text {
+  if winner.round == loser.round {
+    "by an earlier pick ({ordinal(winner.ask.pick)}, to {losers_name}'s {ordinal(loser.ask.pick)})"
+  } else {
+    wins = (loser.round - 1).with_noun("contested block", "contested blocks")
+    "from round {winner.round}. This request waited for round {loser.round}, since {losers_name} had won {wins}"
+  }
+}
+
+fn verdict(decision: Decision, entered: Office) -> Text {
+  award = decision.award else return what_was_left(decision, entered)
+  given = if outcome(decision) == :trimmed {
+    "Trimmed to {award.span.times()}, the longest stretch left"
+  } else {
+    "Given in full"
+  }
+
+  if not decision.is_contested {
+    return "{given}. Nobody else wanted those hours, so it didn't use up a turn."
+  }
+
+  rival_requests = entered.requests.filter(it => turns.is_rival(entered.ground.close, it, award))
+  rivals = entered.vendors.filter(vendor => rival_requests.any(it => it.vendor == vendor.id))
+  "{given}. It was contested by {listed(rivals.map(it => it.name))}, so it used up a turn."
+}
+
+fn what_was_left(decision: Decision, entered: Office) -> Text {
+  scrap = trimming.longest_free(decision.ask.request.span, decision.in_the_way, 1)
+    else return "No part of it was left."
+  "The longest stretch left was {scrap.times()}, short of the {entered.useful_length} hours that count as useful."
+}
+
+pub fn ordinal(number: Int) -> Text {
+  if 11 <= number % 100 <= 13 { return "{number}th" }
+  match number % 10 {
+    1 => "{number}st"
+    2 => "{number}nd"
+    3 => "{number}rd"
+    else => "{number}th"
+  }
+}
+
+pub fn listed(names: [Text]) -> Text {
+  if names.size < 2 { return names.join("") }
+  "{names[..names.size - 1].join(", ")} and {names[names.size - 1]}"
+}

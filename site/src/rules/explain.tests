@@ -1,0 +1,50 @@
+import ./helpers { ann, block, bob, cat, market, small_office, span, station, steps }
+import ./week
+
+// Explains the last request. Cat is the station's regular from 15:00.
+fn explained(requests: [Block]) -> List<Text> {
+  var entered = Office { ..small_office(), requests }
+  entered.ground.add(block(9, cat, station, span(15, 19))) catch _ { panic("the ground was empty") }
+  heard = week.settle(entered).decisions
+  decision =
+    heard.first_where(it => it.ask.request == requests.last()) else panic("it wasn't heard")
+  reasons(decision, heard, entered)
+}
+
+expect explained([block(1, ann, station, span(16, 18))])
+  == ["Cat has Station 15:00–19:00 as a regular.", "No part of it was left."]
+
+expect explained([block(1, ann, steps, span(14, 18))]) == [
+  "It's too close to Station 15:00–19:00, which Cat has as a regular.",
+  "The longest stretch left was 14:00–15:00, short of the 2 hours that count as useful.",
+]
+
+expect explained([block(1, ann, station, span(8, 11)), block(2, bob, station, span(9, 16))]) == [
+  "Ann has Station 8:00–11:00 by an earlier pick (1st, to Bob's 2nd).",
+  "Cat has Station 15:00–19:00 as a regular.",
+  "Trimmed to 11:00–15:00, the longest stretch left. Nobody else wanted those hours, so it didn't use up a turn.",
+]
+
+expect explained([block(1, ann, station, span(8, 11)), block(2, ann, market, span(8, 11))])
+  == ["Ann already has Station 8:00–11:00.", "No part of it was left."]
+
+expect explained([
+  block(1, cat, steps, span(8, 9)),
+  block(2, bob, station, span(8, 9)),
+  block(3, ann, station, span(8, 9)),
+]) == ["Given in full. It was contested by Bob and Cat, so it used up a turn."]
+
+test "a request that lost by waiting for a later round says so" {
+  expect explained([
+    block(1, ann, station, span(8, 10)),
+    block(2, bob, station, span(8, 10)),
+    block(3, bob, market, span(12, 14)),
+    block(4, ann, market, span(12, 14)),
+  ])[0]
+    == "Bob has Market 12:00–14:00 from round 1. This request waited for round 2, since Ann had won 1 contested block."
+}
+
+expect [1, 2, 3, 4, 11, 12, 21, 113].map(ordinal).join(" ")
+  == "1st 2nd 3rd 4th 11th 12th 21st 113th"
+
+expect listed(["a", "b", "c"]) == "a, b and c"

@@ -41,3 +41,6 @@ pub fn Office.is_busy(self, id: PitchId, day: Day, hour: Int) -> Bool {
 pub fn Office.neighbours(self, id: PitchId) -> List<Pitch> {
   @pitches.filter(pitch => blocks.are_close(@ground.close, id, pitch.id))
 }
+
+// Returns the regular hours, released or not, and the requests.
+pub fn Office.blocks(self) -> List<Block> { @ground.regulars.map(it => it.block) + @requests }

@@ -1,12 +1,13 @@
 // A block puts one vendor on one pitch for a span. Regular hours, requests and awards are all
 // blocks.
+import json { Json }
 import ./hours { Span }
 
 pub type VendorId = distinct Int
 pub type PitchId = distinct Int
 pub type BlockId = distinct Int
 
-pub data Block { key id: BlockId, vendor: VendorId, pitch: PitchId, span: Span }
+pub data Block is Json { key id: BlockId, vendor: VendorId, pitch: PitchId, span: Span }
 
 // Two pitches that are too close to be worked at once. Their order doesn't matter.
 pub type ClosePair = (PitchId, PitchId)

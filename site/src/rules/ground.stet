@@ -2,17 +2,21 @@
 //
 // If two regulars could stand too close together, one of the paper's rules would have to give way.
 // So that's refused here, whether the hours or the closeness came second.
+import json { Json }
 import ./blocks { Block, BlockId, ClosePair, PitchId, can_both_sell, clash }
 
-pub data Regular { block: Block, is_released: Bool = false }
+pub data Regular is Json { block: Block, is_released: Bool = false }
 
 // Released hours are covered too, since their regular has them back next week.
 pub type Ground { pub readonly regulars: List<Regular>, pub readonly close: List<ClosePair> }
+  // allow(slow-guard): An office has a few hundred regular blocks at most.
   claim every later in 0..@regulars.size {
     every earlier in 0..later {
       can_both_sell(@close, @regulars[earlier].block, @regulars[later].block)
     }
   }
+
+pub Ground is Json
 
 // A change was refused because these regular hours couldn't both be kept.
 pub data Clash { standing: Block, other: Block }

@@ -1,4 +1,5 @@
 // The selling week: seven days of whole hours.
+import json { Json }
 
 pub const opening = 7
 pub const closing = 19
@@ -18,7 +19,7 @@ pub type Hour = Int where opening <= it <= closing
 pub type Length = Int where 1 <= it <= hours_a_day
 
 // An unbroken stretch of one day. It ends as `to` begins, so 9 to 11 and 11 to 13 don't overlap.
-pub data Span { day: Day, from: Hour, to: Hour } where from < to
+pub data Span is Json { day: Day, from: Hour, to: Hour } where from < to
 
 pub fn Span.length(self) -> Length { @to - @from }
 

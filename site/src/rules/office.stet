@@ -1,16 +1,22 @@
 // Everything that the office has entered. Who gets what is worked out from this, and never stored.
+import json { Json }
 import time { Date }
 import ./blocks { Block, PitchId, VendorId }
 import ./ground { Ground }
 import ./hours { Day, Length }
 import ./standing { PastWeek }
 
-pub data Vendor { key id: VendorId, name: Text, colour: Int = 0 }
+pub data Vendor is Json { key id: VendorId, name: Text, colour: Int = 0 }
 
 // `directions` tells a vendor where to stand, and `busy` has the hours when the pitch sells best.
-pub data Pitch { key id: PitchId, name: Text, directions: Text = "", busy: Set<(Day, Int)> = Set() }
+pub data Pitch is Json {
+  key id: PitchId,
+  name: Text,
+  directions: Text = "",
+  busy: Set<(Day, Int)> = Set(),
+}
 
-pub data Office {
+pub data Office is Json {
   monday: Date,
   vendors: List<Vendor> = [],
   pitches: List<Pitch> = [],

@@ -1,4 +1,5 @@
 // Who picks first, going by how each vendor has fared in recent weeks.
+import json { Json }
 import time { Date }
 import ./blocks { VendorId }
 import ./hours { hours_a_day }
@@ -8,10 +9,10 @@ pub const weeks_remembered = 4
 pub type WeekHours = Int where 0 <= it <= 7 * hours_a_day
 
 // How a vendor fared in one week. A missed hour is one that they asked for and had no pitch in.
-pub data Share { vendor: VendorId, hours: WeekHours, busy: WeekHours, missed: WeekHours }
+pub data Share is Json { vendor: VendorId, hours: WeekHours, busy: WeekHours, missed: WeekHours }
 
 // A vendor who was away has no share in that week, so a holiday doesn't count as missing out.
-pub data PastWeek { monday: Date, shares: List<Share> }
+pub data PastWeek is Json { monday: Date, shares: List<Share> }
 
 // A vendor's totals over the recent weeks that they took part in, and what they missed in the last
 // of those.

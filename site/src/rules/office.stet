@@ -26,6 +26,7 @@ pub data Office is Json {
   useful_length: Length = 2,
   history: List<PastWeek> = [],
   next_id: Int = 1,
+  is_sample: Bool = false,
 }
 
 pub fn Office.vendor(self, id: VendorId) -> read Vendor? { @vendors.first_where(it => it.id == id) }

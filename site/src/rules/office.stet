@@ -35,6 +35,8 @@ pub fn Office.pitch(self, id: PitchId) -> read Pitch? { @pitches.first_where(it 
 
 pub fn Office.vendor_name(self, id: VendorId) -> Text { @vendor(id)?.name else "A former vendor" }
 
+pub fn Office.colour_of(self, id: VendorId) -> Int { @vendor(id)?.colour else 0 }
+
 pub fn Office.pitch_name(self, id: PitchId) -> Text { @pitch(id)?.name else "a former pitch" }
 
 pub fn Office.place_and_time(self, block: Block) -> Text {

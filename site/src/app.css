@@ -1,0 +1,9 @@
+.page { max-width: 92rem; margin: 0 auto; padding: 0 clamp(10px, 2vw, 28px) 3rem }
+
+.masthead {
+  display: flex; flex-wrap: wrap; align-items: center; gap: 4px 20px;
+  padding: 14px 0 10px; border-bottom: 4px double var(--foreground);
+}
+h1 { font-size: clamp(1.6rem, 3vw, 2.2rem); font-weight: 800; letter-spacing: -.02em }
+h1 em { color: var(--primary-text) }
+.dateline { font: italic 1.1rem var(--font-heading) }

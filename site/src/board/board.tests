@@ -1,0 +1,27 @@
+import test_tabs { css }
+import ../scene { open_with, pieces, small_week }
+
+with test_tabs
+
+test "the board shows who has each pitch, and who was refused" {
+  tab = open_with(small_week())
+  expect tab.is_visible("Week of 4 January 2027") and tab.is_visible("Too close to Steps")
+  expect pieces(tab) == ["Ann 8:00–11:00", "Cat 15:00–19:00", "Bob refused"]
+}
+
+test "busy hours are marked, and so are those when a pitch too close is in use" {
+  tab = open_with(small_week())
+  for hour in opening..closing {
+    busy = tab.count(css("[aria-label='Station on Monday'] .busy[data-hour='{hour}']"))
+    shut = tab.count(css("[aria-label='Steps on Monday'] .shut[data-hour='{hour}']"))
+    expect (busy == 1) == [8, 9, 16, 17].has(hour)
+    expect (shut == 1) == [8, 9, 10, 15, 16, 17, 18].has(hour)
+  }
+}
+
+test "a block lies over its own hours" {
+  tab = open_with(small_week())
+  block = tab.bounding_box("Ann, Station, Mon 8:00–11:00, awarded")
+  eight = tab.bounding_box(css("[aria-label='Station on Monday'] [data-hour='8']"))
+  expect (block.x - eight.x).abs() < 2.0 and (block.width - 3.0 * eight.width).abs() < 2.0
+}

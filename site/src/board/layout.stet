@@ -1,0 +1,52 @@
+// Works out what a track shows. A track is one pitch on one day.
+import ../rules/blocks { Block, PitchId }
+import ../rules/explain
+import ../rules/hours { Day }
+import ../rules/office { Office }
+import ../rules/turns { Decision }
+
+pub table Look | caption: Str | is_worked: Bool {
+  regular      | "regular"    | true
+  awarded      | "awarded"    | true
+  trimmed      | "trimmed"    | false
+  refused      | "refused"    | false
+  released     | "released"   | false
+}
+
+pub data Piece { block: Block, look: Look }
+
+// A trimmed request has two pieces: what was given, and what was asked for.
+pub fn pieces(entered: Office, decisions: [Decision]) -> List<Piece> {
+  var found = entered.ground.regulars.map(it => Piece {
+    block: it.block,
+    look: if it.is_released { :released } else { :regular },
+  })
+
+  for decision in decisions {
+    if decision.award is some(block) { found.push(Piece { block, look: :awarded }) }
+    match explain.outcome(decision) {
+      :awarded => {}
+      :trimmed => found.push(Piece { block: decision.ask.request, look: :trimmed })
+      :refused => found.push(Piece { block: decision.ask.request, look: :refused })
+    }
+  }
+
+  found.sorted_by(piece => piece.block.span.from)
+}
+
+pub fn is_on_track(block: Block, pitch: PitchId, day: Day) -> Bool {
+  block.pitch == pitch and block.span.day == day
+}
+
+// The first lane has the blocks that will be worked. The rest are packed below it, so that none
+// hides another.
+pub fn lanes(on_track: [Piece]) -> List<List<Piece>> {
+  var packed: List<List<Piece>> = [on_track.filter(it => it.look.is_worked)]
+  for piece in on_track.filter(it => not it.look.is_worked) {
+    room =
+      packed[1..].find_where(lane => lane.all(it => not it.block.span.overlaps(piece.block.span)))
+    if room is some(at) { packed[at + 1].push(piece) } else { packed.push([piece]) }
+  }
+
+  packed
+}

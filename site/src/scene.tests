@@ -1,0 +1,34 @@
+// The week that the page tests start from, which is small enough to settle by hand.
+//
+// With no history, the pick order is Ann, Bob, Cat. The station is busy on Monday from 8 to 10 and
+// from 16 to 18, and Cat is its regular from 15 to 19.
+//   Round 1: Ann wins the station from 8 to 11. Bob is refused the steps, which are too close, and
+//            wins the market on Tuesday from 9 to 12.
+//   Round 2: Ann's request for the market from 10 to 15 is trimmed to start at 12.
+import test_tabs { BrowserTab, css, open_blank_tab }
+import ./rules/backup
+import ./rules/edits { add_block, set_busy }
+import ./rules/helpers { ann, bob, cat, market, small_office, span, station, steps }
+import ./rules/office { Office }
+
+pub fn small_week() -> Office {
+  var entered = small_office()
+  set_busy(edit entered, station, span(8, 10), true)
+  set_busy(edit entered, station, span(16, 18), true)
+  add_block(edit entered, :regular, cat, station, span(15, 19))
+  add_block(edit entered, :request, ann, station, span(8, 11))
+  add_block(edit entered, :request, ann, market, span(10, 15, day: :tuesday))
+  add_block(edit entered, :request, bob, steps, span(9, 12))
+  add_block(edit entered, :request, bob, market, span(9, 12, day: :tuesday))
+  entered
+}
+
+pub fn open_with(entered: Office) -> BrowserTab {
+  tab = open_blank_tab()
+  tab.store(:local, "office", backup.write(entered))
+  tab.visit("/")
+  tab
+}
+
+// Returns the words on the board's pieces, track by track.
+pub fn pieces(tab: BrowserTab) -> List<Text> { tab.texts(css(".piece")) }

@@ -1,33 +1,81 @@
-// The board, which shows every pitch for one day.
+// The board, which shows every pitch for one day, or every day for one pitch.
 import ../desk
 import ../rules/explain
 import ../rules/hours { Day, closing, opening }
 import ../rules/office { Pitch }
 import ../wording
+import ./chosen
 import ./track { Track }
+import ./week_strip { WeekStrip }
 
 pub view Board() {
-  day = Day.monday
+  <div class="board">
+    <div class="days">
+      <WeekStrip/>
+      <Sheet/>
+    </div>
+  </div>
+}
 
-  <section class="sheet" aria-label="Board">
-    <h2>"{day.label} {wording.date_of(day, desk.office.monday)}"</h2>
+view Sheet() {
+  <section class="sheet">
+    <header>
+      <h2>
+        if chosen.pitch is some(pitch) {
+          "{pitch.name}, all week"
+        } else {
+          "{chosen.day.label} {wording.date_of(chosen.day, desk.office.monday)}"
+        }
+      </h2>
+    </header>
     <div class="tracks">
       <div class="ruler" aria-hidden="true">
         for hour in opening..closing { <span>"{hour}"<span class="wide-only">":00"</span></span> }
       </div>
-      for pitch in desk.office.pitches {
-        <PitchLabel pitch={pitch}/>
-        <Track pitch={pitch.id} day={day}/>
+      if chosen.pitch is some(pitch) {
+        <WeekOfPitch pitch={pitch}/>
+      } else {
+        <PitchesOfDay day={chosen.day}/>
       }
     </div>
+    <Legend/>
   </section>
 }
 
-view PitchLabel(pitch: Pitch) {
-  neighbours = desk.office.neighbours(pitch.id).map(it => it.name)
+view PitchesOfDay(day: Day) {
+  for pitch in desk.office.pitches {
+    neighbours = desk.office.neighbours(pitch.id).map(it => it.name)
+    <div class="track-label">
+      <button
+        class="link"
+        data-tip="See this pitch's whole week"
+        on.click={chosen.show_pitch(pitch.id)}
+      >
+        {pitch.name}
+      </button>
+      if not neighbours.is_empty() { <small>"Too close to {explain.listed(neighbours)}"</small> }
+    </div>
+    <Track pitch={pitch.id} day={day}/>
+  }
+}
 
-  <div class="track-label">
-    <b>{pitch.name}</b>
-    if not neighbours.is_empty() { <small>"Too close to {explain.listed(neighbours)}"</small> }
-  </div>
+view WeekOfPitch(pitch: Pitch) {
+  for day in Day.all {
+    <div class="track-label">
+      <button class="link" data-tip="See every pitch on this day" on.click={chosen.show_day(day)}>
+        "{day.short} {wording.date_of(day, desk.office.monday)}"
+      </button>
+    </div>
+    <Track pitch={pitch.id} day={day}/>
+  }
+}
+
+view Legend() {
+  <ul class="legend ink-1" aria-label="Key">
+    <li><i class="key-regular"></i>"Regular"</li>
+    <li><i class="key-awarded"></i>"Awarded"</li>
+    <li><i class="key-asked"></i>"Asked for"</li>
+    <li><i class="busy"></i>"Busy hour"</li>
+    <li><i class="shut"></i>"A pitch too close is in use"</li>
+  </ul>
 }

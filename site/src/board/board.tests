@@ -25,3 +25,23 @@ test "a block lies over its own hours" {
   eight = tab.bounding_box(css("[aria-label='Station on Monday'] [data-hour='8']"))
   expect (block.x - eight.x).abs() < 2.0 and (block.width - 3.0 * eight.width).abs() < 2.0
 }
+
+test "each day's button shows its awards and refusals, and opens it" {
+  tab = open_with(small_week())
+  expect Day.all.map(day => tab.count(css("[aria-label={day.label}] .thread i")))
+    == [2, 2, 0, 0, 0, 0, 0]
+  expect tab.count(css(".refusals")) == 1
+    and tab.has_text(css("[aria-label=Monday] .refusals"), "1")
+  tab.click("Tuesday")
+  expect tab.is_visible("Tuesday 5 Jan")
+  expect pieces(tab) == ["Bob 9:00–12:00", "Ann 12:00–15:00", "Ann trimmed"]
+}
+
+test "a pitch's name opens its whole week, and a day's name goes back" {
+  tab = open_with(small_week())
+  tab.click("Market")
+  expect tab.count(css(".track")) == 7 and pieces(tab).size == 3
+  expect tab.count(css("[aria-label='Market on Tuesday'] .piece")) == 3
+  tab.click("Sun 10 Jan")
+  expect tab.is_visible("Sunday 10 Jan") and pieces(tab).is_empty()
+}

@@ -50,3 +50,11 @@ pub fn lanes(on_track: [Piece]) -> List<List<Piece>> {
 
   packed
 }
+
+test "every piece gets a lane, and none below the first hides another" (on_track: List<Piece>) {
+  packed = lanes(on_track)
+  expect packed.sum(lane => lane.size) == on_track.size
+  for lane in packed[1..] {
+    expect lane.all(a => lane.count(b => a.block.span.overlaps(b.block.span)) == 1)
+  }
+}

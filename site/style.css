@@ -18,6 +18,7 @@
 h1, h2, h3, p { margin: 0 }
 h2 { font: 700 1.4rem/1.2 var(--font-heading) }
 
+.hint { font-size: .82rem; color: var(--muted-foreground) }
 .sheet { padding: clamp(10px, 1.5vw, 16px); background: var(--card); border: 1px solid var(--border); border-radius: 8px }
 
 .busy { background-color: var(--busy-wash); box-shadow: inset 0 3px var(--busy) }

@@ -1,3 +1,10 @@
+.board { display: grid; grid-template-columns: minmax(0, 1fr); gap: 12px 16px; align-items: start }
+
+@media (min-width: 901px) {
+  .board { grid-template: auto 1fr / 19.5rem minmax(0, 1fr) }
+  .days { grid-area: 1 / 2 / 3 }
+}
+
 .days { display: grid; grid-template-columns: minmax(0, 1fr); gap: 12px }
 
 .sheet > header { display: flex; flex-wrap: wrap; align-items: center; justify-content: space-between; gap: 8px; margin-bottom: 10px }

@@ -5,15 +5,18 @@ import ../rules/hours { Day, closing, opening }
 import ../rules/office { Pitch }
 import ../wording
 import ./chosen
+import ./sidebar { PickOrder, Ranking }
 import ./track { Track }
 import ./week_strip { WeekStrip }
 
 pub view Board() {
   <div class="board">
+    <PickOrder/>
     <div class="days">
       <WeekStrip/>
       <Sheet/>
     </div>
+    if chosen.vendor is some(vendor) { <Ranking key={vendor} vendor={vendor}/> }
   </div>
 }
 

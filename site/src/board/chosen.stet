@@ -1,10 +1,18 @@
 // What the person has chosen to look at on the board.
 import ../desk
-import ../rules/blocks { PitchId }
+import ../rules/blocks { PitchId, VendorId }
 import ../rules/hours { Day }
 
 pub var day = Day.monday
 var pitch_id: PitchId? = none
+var vendor_id: VendorId? = none
+
+// Whose hours are being drawn. Until someone is chosen, that's whoever picks first.
+pub live vendor: VendorId? = if desk.office.vendors.any(it => it.id == @vendor_id) {
+  @vendor_id
+} else {
+  desk.pick_order.first()?.vendor
+}
 
 // If there's a pitch here, the board shows its week in place of the day.
 pub live pitch = desk.office.pitches.first_where(it => it.id == @pitch_id)
@@ -15,3 +23,5 @@ pub fn show_day(wanted: Day) {
 }
 
 pub fn show_pitch(id: PitchId) { @pitch_id = id }
+
+pub fn choose_vendor(id: VendorId) { @vendor_id = id }

@@ -25,6 +25,10 @@ pub data Decision {
 // `awards` has the regulars' held hours, followed by what each decision gave.
 pub data Settlement { decisions: List<Decision>, awards: List<Block> }
 
+pub fn Settlement.decisions_for(self, vendor: VendorId) -> List<Decision> {
+  @decisions.filter(it => it.ask.request.vendor == vendor).sorted_by(it => it.ask.rank)
+}
+
 data Waiting { ask: Ask, round: Int }
 
 pub fn settle(close: [ClosePair], held: [Block], asks: [Ask], useful: Length) -> Settlement {

@@ -1,0 +1,20 @@
+h2 { font-size: 1.15rem; overflow-wrap: anywhere }
+small, .place { font-size: .76rem; color: var(--muted-foreground) }
+.hint { margin: 2px 0 8px }
+.place { min-width: .9rem; font-weight: 600 }
+
+ol { max-height: 19rem; margin: 0 -6px; padding: 0; list-style: none; overflow-y: auto }
+ol li { margin: 0 }
+ol button { display: flex; align-items: baseline; gap: 6px; width: 100%; padding: 4px 8px; border-radius: 5px; cursor: pointer; outline-offset: -2px }
+ol button:hover { background: var(--muted) }
+ol button[aria-pressed=true] { background: var(--foreground); color: var(--background) }
+ol button[aria-pressed=true] :is(small, .place) { color: inherit }
+ol small { margin-left: auto; white-space: nowrap }
+
+.request { display: flex; flex: 1; align-items: center; gap: 4px; min-width: 0 }
+.whereabouts { display: grid; flex: 1; font-size: .88rem; line-height: 1.25; overflow-wrap: anywhere }
+
+@media (max-width: 900px) {
+  ol { display: flex; flex-wrap: wrap }
+  ol small { display: none }
+}

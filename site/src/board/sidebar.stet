@@ -1,0 +1,75 @@
+// The vendors in pick order, and the chosen one's ranked requests.
+import extra/sortable { Sortable }
+import ../desk
+import ../labels { OutcomeBadge, VendorName }
+import ../rules/blocks { Block, BlockId, VendorId }
+import ../wording
+import ./chosen
+
+pub view PickOrder() {
+  <section class="sheet pick-order">
+    <h2>"Pick order"</h2>
+    <p class="hint">"Fewest busy hours in recent weeks goes first."</p>
+    <ol>
+      for at, standing in desk.pick_order {
+        <li>
+          <button
+            class="plain"
+            aria-label="Draw for {desk.office.vendor_name(standing.vendor)}"
+            aria-pressed={chosen.vendor == standing.vendor}
+            on.click={chosen.choose_vendor(standing.vendor)}
+          >
+            <span class="place">"{at + 1}"</span>
+            <VendorName vendor={standing.vendor}/>
+            <small>
+              if standing.weeks == 0 {
+                "no recent weeks"
+              } else {
+                "{wording.average(standing.busy, standing.weeks)} h a week"
+              }
+            </small>
+          </button>
+        </li>
+      }
+    </ol>
+  </section>
+}
+
+pub view Ranking(vendor: VendorId) {
+  live name = desk.office.vendor_name(vendor)
+  live decisions = desk.settlement.decisions_for(vendor)
+
+  <section class="sheet ranking">
+    <h2>"{@name}'s requests"</h2>
+    if @decisions.is_empty() {
+      <p class="hint">"None yet. Drag across a pitch's hours to draw one."</p>
+    } else {
+      <p class="hint">"Most wanted first. Drag to reorder."</p>
+      <Sortable
+        items={@decisions}
+        id={it => it.ask.request.id}
+        name={it => desk.office.place_and_time(it.ask.request)}
+        label="Ranked requests"
+        on.move={rerank(value)}
+      >
+        view row(decision) {
+          <div class="request">
+            <span class="place">"{decision.ask.rank}"</span>
+            <Whereabouts block={decision.ask.request}/>
+            <OutcomeBadge decision={decision}/>
+          </div>
+        }
+      </Sortable>
+    }
+  </section>
+}
+
+view Whereabouts(block: Block) {
+  <span class="whereabouts">
+    <b>{desk.office.pitch_name(block.pitch)}</b><small>{block.span.label()}</small>
+  </span>
+}
+
+fn rerank(move: sortable.Move<BlockId>) {
+  desk.change(entered => move.apply(edit entered.requests, request => request.id))
+}

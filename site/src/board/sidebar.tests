@@ -1,0 +1,42 @@
+import test_tabs { BrowserTab, css, open_tab }
+import ../scene { open_with, small_week }
+
+with test_tabs
+
+fn ranked(tab: BrowserTab) -> List<Text> { tab.texts(css(".request :is(b, .badge)")) }
+
+fn swap_first_two(tab: BrowserTab) {
+  tab.press_in(css(".ranking li:first-child button[aria-label^='Move']"), "space")
+  tab.press("down")
+  tab.press("space")
+}
+
+test "choosing a vendor lists their requests by rank" {
+  tab = open_with(small_week())
+  expect tab.texts(css(".pick-order .vendor-name")) == ["Ann", "Bob", "Cat"]
+  tab.click("Draw for Bob")
+  expect ranked(tab) == ["Steps", "Refused", "Market", "Awarded"]
+  tab.click("Draw for Cat")
+  expect ranked(tab).is_empty()
+}
+
+test "reranking settles the week again, can be undone, and is saved" {
+  tab = open_with(small_week())
+  swap_first_two(tab)
+  expect ranked(tab) == ["Market", "Awarded", "Station", "Refused"]
+  tab.press("ctrl+z")
+  expect ranked(tab) == ["Station", "Awarded", "Market", "Trimmed"] and tab.is_disabled("Undo")
+  tab.click("Redo")
+  tab.reload()
+  expect ranked(tab) == ["Market", "Awarded", "Station", "Refused"]
+}
+
+test "two tabs keep each other's changes, and neither can undo the other's" {
+  first = open_with(small_week())
+  second = open_tab("/")
+  second.click("Draw for Bob")
+  swap_first_two(first)
+  swap_first_two(second)
+  expect ranked(first)[0] == "Market" and ranked(second)[0] == "Market"
+  expect first.is_disabled("Undo") and not second.is_disabled("Undo")
+}

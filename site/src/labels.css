@@ -1,0 +1,5 @@
+.vendor-name { font-weight: 600; overflow-wrap: anywhere }
+.vendor-name::before {
+  content: ""; display: inline-block; width: .7em; height: .7em; margin-right: .4em;
+  border-radius: 50%; background: var(--ink);
+}

@@ -20,6 +20,11 @@ h2 { font: 700 1.4rem/1.2 var(--font-heading) }
 
 .hint { font-size: .82rem; color: var(--muted-foreground) }
 .sheet { padding: clamp(10px, 1.5vw, 16px); background: var(--card); border: 1px solid var(--border); border-radius: 8px }
+.notice { --gap: 8px; padding: 10px 14px; background: var(--newsprint); border: 1px solid var(--border); border-radius: 8px }
+.field-pairs { display: grid; grid-template-columns: repeat(2, minmax(0, 1fr)); gap: 12px }
+.field-pairs select { width: 100% }
+.apart { margin-right: auto }
+hgroup:focus { outline: none }
 
 .busy { background-color: var(--busy-wash); box-shadow: inset 0 3px var(--busy) }
 .shut { background-image: repeating-linear-gradient(135deg, transparent 0 5px, light-dark(#00000024, #ffffff26) 5px 6px) }

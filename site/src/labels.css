@@ -3,3 +3,6 @@
   content: ""; display: inline-block; width: .7em; height: .7em; margin-right: .4em;
   border-radius: 50%; background: var(--ink);
 }
+
+.reasons { margin: 0; padding: 0; list-style: none }
+.reasons li { margin: 0 }

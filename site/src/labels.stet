@@ -15,3 +15,16 @@ pub view OutcomeBadge(decision: Decision) {
 
   <span class="badge {outcome.tone}">{outcome.label}</span>
 }
+
+pub view Reasons(decision: Decision) {
+  <ul class="reasons">
+    for at, reason in explain.reasons(decision, desk.settlement.decisions, desk.office) key at {
+      <li>{reason}</li>
+    }
+  </ul>
+}
+
+// What's wrong with a form, if anything is.
+pub view Problem(message: Str) {
+  if not message.is_empty() { <p class="alert danger" role="alert">{message}</p> }
+}

@@ -4,6 +4,7 @@ import ../rules/explain
 import ../rules/hours { Day, closing, opening }
 import ../rules/office { Pitch }
 import ../wording
+import ./block_dialog { BlockDialog }
 import ./chosen
 import ./sidebar { PickOrder, Ranking }
 import ./track { Track }
@@ -18,6 +19,7 @@ pub view Board() {
     </div>
     if chosen.vendor is some(vendor) { <Ranking key={vendor} vendor={vendor}/> }
   </div>
+  <BlockDialog/>
 }
 
 view Sheet() {

@@ -12,7 +12,10 @@ ol button[aria-pressed=true] :is(small, .place) { color: inherit }
 ol small { margin-left: auto; white-space: nowrap }
 
 .request { display: flex; flex: 1; align-items: center; gap: 4px; min-width: 0 }
-.whereabouts { display: grid; flex: 1; font-size: .88rem; line-height: 1.25; overflow-wrap: anywhere }
+h3 { margin-top: 14px; font-size: .9rem }
+.regular { display: flex; align-items: center; padding: 5px 0 }
+.whereabouts:hover b { text-decoration: underline }
+.whereabouts { display: grid; flex: 1; gap: 0; justify-content: start; text-align: start; cursor: pointer; font-size: .88rem; line-height: 1.25; overflow-wrap: anywhere }
 
 @media (max-width: 900px) {
   ol { display: flex; flex-wrap: wrap }

@@ -4,6 +4,7 @@ import ../desk
 import ../labels { OutcomeBadge, VendorName }
 import ../rules/blocks { Block, BlockId, VendorId }
 import ../wording
+import ./block_dialog
 import ./chosen
 
 pub view PickOrder() {
@@ -61,13 +62,33 @@ pub view Ranking(vendor: VendorId) {
         }
       </Sortable>
     }
+    <RegularHours vendor={vendor}/>
   </section>
 }
 
+view RegularHours(vendor: VendorId) {
+  regulars = desk.office.ground.regulars.filter(it => it.block.vendor == vendor)
+
+  if regulars.is_empty() { return }
+  <h3>"Regular hours"</h3>
+  for regular in regulars.sorted_by(it => it.block.span.start()) key regular.block.id {
+    <div class="regular">
+      <Whereabouts block={regular.block}/>
+      <span class="badge">
+        if regular.is_released { "Released" } else { "Held" }
+      </span>
+    </div>
+  }
+}
+
 view Whereabouts(block: Block) {
-  <span class="whereabouts">
+  <button
+    class="plain whereabouts"
+    aria-label="Open {desk.office.place_and_time(block)}"
+    on.click={block_dialog.open(block.id)}
+  >
     <b>{desk.office.pitch_name(block.pitch)}</b><small>{block.span.label()}</small>
-  </span>
+  </button>
 }
 
 fn rerank(move: sortable.Move<BlockId>) {

@@ -3,6 +3,7 @@ import icons { Icon }
 import ../desk
 import ../rules/blocks { PitchId }
 import ../rules/hours { Day, Span, closing, hours_a_day, opening }
+import ./block_dialog
 import ./layout { Piece }
 
 live pieces = layout.pieces(desk.office, desk.settlement.decisions)
@@ -50,6 +51,7 @@ view PieceButton(piece: Piece) {
     style.width="{width_percent(block.span)}%"
     aria-label={label}
     data-tip={label}
+    on.click={block_dialog.open(block.id)}
   >
     <b>
       if piece.look == :regular { <Icon name={icons.lock}/> } {name}

@@ -23,6 +23,9 @@ pub data Span is Json { day: Day, from: Hour, to: Hour } where from < to
 
 pub fn Span.length(self) -> Length { @to - @from }
 
+// Sorting by this puts spans in the order of the week.
+pub fn Span.start(self) -> (Int, Int) { (Int(@day), @from) }
+
 pub fn Span.has(self, day: Day, hour: Int) -> Bool { @day == day and @from <= hour < @to }
 
 pub fn Span.overlaps(self, other: Span) -> Bool {

@@ -1,0 +1,111 @@
+// Says what became of a block and why, and lets staff change, release or remove it.
+import widgets/dialog { Dialog }
+import ../desk
+import ../labels { OutcomeBadge, Problem, Reasons, VendorName }
+import ../rules/blocks { Block, BlockId, PitchId }
+import ../rules/edits { Kind }
+import ../rules/ground { Regular }
+import ../rules/hours { Day, Hour }
+import ../rules/turns { Decision }
+import ./form_fields { HourField, PitchField, checked_span }
+
+var opened: BlockId? = none
+
+pub fn open(id: BlockId) { @opened = id }
+
+fn close() { @opened = none }
+
+pub view BlockDialog() {
+  block = desk.office.blocks().first_where(it => it.id == @opened) else return
+  regular = desk.office.ground.regulars.first_where(it => it.block.id == block.id)
+  decision = desk.settlement.decisions.first_where(it => it.ask.request.id == block.id)
+  kind = if regular is none { Kind.request } else { Kind.regular }
+
+  <Dialog aria-label={kind.label} on.close={close()}>
+    <div class="stack">
+      <hgroup tabindex="-1" autofocus>
+        <h2><VendorName vendor={block.vendor}/></h2>
+        <p>{desk.office.place_and_time(block)}</p>
+      </hgroup>
+      if regular is some(hours) { <Release regular={hours}/> }
+      if decision is some(heard) { <Verdict decision={heard}/> }
+      <BlockForm key={block.id} block={block} kind={kind}/>
+    </div>
+  </Dialog>
+}
+
+view Verdict(decision: Decision) {
+  <div class="notice stack">
+    <p>
+      <OutcomeBadge decision={decision}/>
+      " Choice {decision.ask.rank}, heard in round {decision.round}"
+    </p>
+    <Reasons decision={decision}/>
+  </div>
+}
+
+view Release(regular: Regular) {
+  fn toggle() {
+    desk.change(entered => entered.ground.set_released(regular.block.id, not regular.is_released))
+  }
+
+  <div class="notice stack">
+    <p>
+      if regular.is_released {
+        "These regular hours are released for this week only, so anyone may be given them."
+      } else {
+        "These regular hours come round every week. Nobody else is given them unless they're released."
+      }
+    </p>
+    <p>
+      <button on.click={toggle()}>
+        if regular.is_released { "Take them back" } else { "Release for this week" }
+      </button>
+    </p>
+  </div>
+}
+
+view BlockForm(block: Block, kind: Kind) {
+  var pitch = Int(block.pitch)
+  var day = block.span.day
+  var from: Hour = block.span.from
+  var to: Hour = block.span.to
+  var problem = ""
+
+  fn save() {
+    desk.change(entered => {
+      moved = Block { ..block, pitch: PitchId(@pitch), span: checked_span(@day, @from, @to) }
+      edits.put_block(edit entered, kind, moved)
+    }) catch objection {
+      @problem = objection.message
+      return
+    }
+
+    close()
+  }
+
+  fn remove() {
+    desk.change(entered => edits.remove_block(edit entered, block.id))
+    close()
+  }
+
+  <form on.submit={save()}>
+    <div class="field-pairs">
+      <PitchField pitch={edit @pitch}/>
+      <label>
+        "Day"
+        <select value={edit @day}>
+          for choice in Day.all { <option value={choice.name}>{choice.label}</option> }
+        </select>
+      </label>
+      <HourField label="From" hour={edit @from}/>
+      <HourField label="Until" hour={edit @to}/>
+    </div>
+    <Problem message={@problem}/>
+    <footer>
+      <button type="button" class="ghost danger apart" on.click={remove()}>"Remove"</button>
+      <button type="button" on.click={close()}>"Close"</button>
+      <button class="primary">"Save"</button>
+    </footer>
+  </form>
+}

@@ -1,0 +1,55 @@
+import test_tabs { css, open_tab, role }
+import ../scene { open_with, pieces, small_week }
+
+with test_tabs
+
+const bobs_refusal = "Bob, Steps, Mon 9:00–12:00, refused"
+
+test "a refused block says why" {
+  tab = open_with(small_week())
+  tab.click(bobs_refusal)
+  expect tab.texts(css(".reasons li")) == [
+    "It's too close to Station 8:00–11:00, which Ann has by an earlier pick (1st, to Bob's 2nd).",
+    "The longest stretch left was 11:00–12:00, short of the 2 hours that count as useful.",
+  ]
+}
+
+test "released hours go to whoever asked, until they're taken back" {
+  tab = open_with(small_week())
+  tab.click(bobs_refusal)
+  tab.type("From", "16:00")
+  tab.type("Until", "18:00")
+  tab.click("Save")
+  before = pieces(tab)
+  expect before == ["Ann 8:00–11:00", "Cat 15:00–19:00", "Bob refused"]
+  tab.click("Cat, Station, Mon 15:00–19:00, regular")
+  tab.click("Release for this week")
+  tab.click("Close")
+  expect pieces(tab) == ["Ann 8:00–11:00", "Cat released", "Bob 16:00–18:00"]
+  tab.click("Cat, Station, Mon 15:00–19:00, released")
+  tab.click("Take them back")
+  tab.click("Close")
+  expect pieces(tab) == before
+}
+
+test "backward hours are refused, and a form that's left is forgotten" {
+  tab = open_with(small_week())
+  tab.click(bobs_refusal)
+  tab.type("From", "12:00")
+  tab.click("Save")
+  expect tab.is_visible("The hours have to end after they start.")
+  tab.press("escape")
+  expect tab.is_disabled("Undo")
+  tab.click(bobs_refusal)
+  expect tab.value("From") == "9"
+}
+
+test "removing a block frees its hours, and closes its dialog in another tab" {
+  tab = open_with(small_week())
+  other = open_tab("/")
+  other.click("Ann, Station, Mon 8:00–11:00, awarded")
+  tab.click("Open Station, Mon 8:00–11:00")
+  tab.click("Remove")
+  expect pieces(tab) == ["Cat 15:00–19:00", "Bob 9:00–12:00"]
+  expect other.count(role(:dialog)) == 0
+}

@@ -4,8 +4,10 @@ import ../rules/explain
 import ../rules/hours { Day, closing, opening }
 import ../rules/office { Pitch }
 import ../wording
+import ./add_dialog { AddButton, AddDialog }
 import ./block_dialog { BlockDialog }
 import ./chosen
+import ./pens { PenPicker }
 import ./sidebar { PickOrder, Ranking }
 import ./track { Track }
 import ./week_strip { WeekStrip }
@@ -20,6 +22,7 @@ pub view Board() {
     if chosen.vendor is some(vendor) { <Ranking key={vendor} vendor={vendor}/> }
   </div>
   <BlockDialog/>
+  <AddDialog/>
 }
 
 view Sheet() {
@@ -32,6 +35,7 @@ view Sheet() {
           "{chosen.day.label} {wording.date_of(chosen.day, desk.office.monday)}"
         }
       </h2>
+      <div class="row"><PenPicker/><AddButton/></div>
     </header>
     <div class="tracks">
       <div class="ruler" aria-hidden="true">

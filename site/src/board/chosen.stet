@@ -25,3 +25,8 @@ pub fn show_day(wanted: Day) {
 pub fn show_pitch(id: PitchId) { @pitch_id = id }
 
 pub fn choose_vendor(id: VendorId) { @vendor_id = id }
+
+pub fn bring_into_view(id: PitchId, days: [Day]) {
+  if @pitch is not none { return show_pitch(id) }
+  if not days.has(@day) { show_day(days.first() else return) }
+}

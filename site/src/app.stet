@@ -1,4 +1,5 @@
 // A street newspaper's weekly board, which shares its pitches among its vendors.
+import widgets/toasts
 import widgets/tooltips
 import ./board/board { Board }
 import ./desk
@@ -15,6 +16,7 @@ view Page() {
       </div>
     </header>
     <main><Board/></main>
+    <toasts.ToastList/>
     <tooltips.Tooltips/>
   </div>
 }

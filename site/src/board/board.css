@@ -8,6 +8,8 @@
 .days { display: grid; grid-template-columns: minmax(0, 1fr); gap: 12px }
 
 .sheet > header { display: flex; flex-wrap: wrap; align-items: center; justify-content: space-between; gap: 8px; margin-bottom: 10px }
+.hint { flex-basis: 100% }
+.hint b { color: var(--foreground) }
 
 .tracks { display: grid; grid-template-columns: 9.5rem minmax(0, 1fr) }
 .tracks > :global(.track), .track-label { border-top: 1px solid var(--border) }

@@ -36,6 +36,11 @@ view Sheet() {
         }
       </h2>
       <div class="row"><PenPicker/><AddButton/></div>
+      <p class="hint">
+        "Drag across the hours to draw "
+        <b>{pens.subject}</b>
+        ". Click a block to see why it went that way, or to change it."
+      </p>
     </header>
     <div class="tracks">
       <div class="ruler" aria-hidden="true">

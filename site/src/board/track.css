@@ -1,4 +1,11 @@
-.track { position: relative; padding: 8px 0 5px; user-select: none }
+.track { position: relative; padding: 8px 0 5px; user-select: none; cursor: crosshair; touch-action: pan-y pinch-zoom }
+.backdrop, .lane, .sketch { pointer-events: none }
+
+.sketch {
+  position: absolute; top: 2px; bottom: 2px; display: flex; align-items: center; justify-content: center;
+  border: 2px solid var(--foreground); border-radius: 6px; background: color-mix(in srgb, var(--card) 55%, transparent);
+}
+.sketch b { padding: 1px 6px; border-radius: 4px; background: var(--foreground); color: var(--background); font-size: .8rem; white-space: nowrap }
 
 .backdrop { position: absolute; inset: 0; display: flex }
 .backdrop i { flex: 1; border-left: 1px solid var(--hairline) }
@@ -9,7 +16,7 @@
 .piece {
   position: absolute; top: 0; height: 100%; min-height: 0;
   display: flex; align-items: center; justify-content: start; gap: 0 6px; padding: 0 8px;
-  overflow: hidden; white-space: nowrap; cursor: pointer;
+  overflow: hidden; white-space: nowrap; cursor: pointer; pointer-events: auto;
   border: 1px dashed var(--ink); border-radius: 5px;
   background: var(--card); color: var(--ink-text);
   font-size: .75rem; line-height: 1.2;

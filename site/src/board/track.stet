@@ -1,10 +1,14 @@
 // One pitch on one day, with its hours running across.
 import icons { Icon }
+import widgets/toasts
 import ../desk
 import ../rules/blocks { PitchId }
-import ../rules/hours { Day, Span, closing, hours_a_day, opening }
+import ../rules/hours { Day, Hour, Span, closing, hours_a_day, opening }
+import ./add_dialog
 import ./block_dialog
 import ./layout { Piece }
+import ./pens
+import ./strokes { Stroke }
 
 live pieces = layout.pieces(desk.office, desk.settlement.decisions)
 
@@ -15,13 +19,76 @@ pub fn width_percent(span: Span) -> F64 { F64(span.length()) * 100.0 / F64(hours
 pub view Track(pitch: PitchId, day: Day) {
   live lanes = layout.lanes(@pieces.filter(it => layout.is_on_track(it.block, pitch, day)))
 
-  <div class="track" role="group" aria-label="{desk.office.pitch_name(pitch)} on {day.label}">
+  var stroke: Stroke? = none
+
+  // A drag that starts on a piece ends with a click on it, which shouldn't open it.
+  var has_dragged = false
+
+  // The hour that was pressed, unless the press was on a piece.
+  var empty_hour: Hour? = none
+
+  fn begin(press: PointerEvent) {
+    if press.button != 0 { return }
+    @stroke = Stroke(press.id, press.x, press.width)
+    @has_dragged = false
+    @empty_hour = if press.target_is_self { strokes.hour_at(press.x, press.width) } else { none }
+  }
+
+  fn extend(move: PointerEvent) {
+    if edit @stroke is some(drawn) and drawn.pointer == move.id {
+      drawn.move_to(move.x, move.width)
+      @has_dragged = drawn.is_drag
+    }
+  }
+
+  fn finish(lift: PointerEvent) {
+    if @stroke?.pointer != lift.id { return }
+    drawn = @stroke.take() else return
+    if not drawn.is_drag { return }
+    pens.draw(pitch, [drawn.span(day)]) catch objection {
+      toasts.show(objection.message, kind: :warning)
+    }
+  }
+
+  // This waits for the click. A form that opened as a finger lifted would be clicked by that
+  // finger.
+  fn offer_form() {
+    hour = @empty_hour.take() else return
+    if not @has_dragged { add_dialog.open(pitch, day, hour) }
+  }
+
+  task drop_at_escape {
+    run while @stroke is not none
+
+    await Window.wait_for_key("Escape")
+    @stroke = none
+  }
+
+  <div
+    class="track"
+    role="group"
+    aria-label="{desk.office.pitch_name(pitch)} on {day.label}"
+    on.pointerdown={begin(event)}
+    on.pointermove={extend(event)}
+    on.pointerup={finish(event)}
+    on.click={offer_form()}
+    on.pointercancel={@stroke = none}
+  >
     <Backdrop pitch={pitch} day={day}/>
     for at, lane in @lanes key at {
       <div class="lane" class.worked={at == 0}>
-        for piece in lane key piece.block.id { <PieceButton piece={piece}/> }
+        for piece in lane key piece.block.id {
+          <PieceButton piece={piece} has_dragged={@has_dragged}/>
+        }
       </div>
     }
+    if @stroke is some(drawn) and drawn.is_drag { <Sketch span={drawn.span(day)}/> }
+  </div>
+}
+
+view Sketch(span: Span) {
+  <div class="sketch" style.left="{left_percent(span)}%" style.width="{width_percent(span)}%">
+    <b>{span.times()}</b>
   </div>
 }
 
@@ -40,7 +107,8 @@ view Backdrop(pitch: PitchId, day: Day) {
   </div>
 }
 
-view PieceButton(piece: Piece) {
+// The empty handlers keep the pointer on the piece, so that it still gets its click.
+view PieceButton(piece: Piece, has_dragged: Bool) {
   block = piece.block
   name = desk.office.vendor_name(block.vendor)
   label = "{name}, {desk.office.place_and_time(block)}, {piece.look.caption}"
@@ -51,7 +119,9 @@ view PieceButton(piece: Piece) {
     style.width="{width_percent(block.span)}%"
     aria-label={label}
     data-tip={label}
-    on.click={block_dialog.open(block.id)}
+    on.pointerdown={}
+    on.pointermove={}
+    on.click={if not has_dragged or event.click_count == 0 { block_dialog.open(block.id) }}
   >
     <b>
       if piece.look == :regular { <Icon name={icons.lock}/> } {name}

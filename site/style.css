@@ -26,6 +26,15 @@ h2 { font: 700 1.4rem/1.2 var(--font-heading) }
 .apart { margin-right: auto }
 hgroup:focus { outline: none }
 
+.with-aside { display: grid; grid-template-columns: minmax(0, 1fr); gap: 28px; align-items: start }
+.with-aside > aside { display: grid; gap: 12px }
+@media (min-width: 1101px) {
+  .with-aside { grid-template-columns: minmax(0, 1fr) 20rem }
+}
+@media print {
+  .screen-only { display: none !important }
+}
+
 .busy { background-color: var(--busy-wash); box-shadow: inset 0 3px var(--busy) }
 .shut { background-image: repeating-linear-gradient(135deg, transparent 0 5px, light-dark(#00000024, #ffffff26) 5px 6px) }
 

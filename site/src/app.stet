@@ -1,10 +1,19 @@
 // A street newspaper's weekly board, which shares its pitches among its vendors.
+import widgets/tabs
 import widgets/toasts
 import widgets/tooltips
 import ./board/board { Board }
 import ./desk
+import ./screens/rounds { Rounds }
 import ./undo_buttons { UndoButtons }
 import ./wording
+
+table Screen | label: Str {
+  board      | "Board"
+  turns      | "Turns"
+}
+
+var screen = Screen.board
 
 view Page() {
   <div class="page" on.keydown={undo_buttons.hear(event)}>
@@ -15,7 +24,24 @@ view Page() {
         <UndoButtons/>
       </div>
     </header>
-    <main><Board/></main>
+    <tabs.Tabs
+      id="screens"
+      class="screen-only"
+      aria-label="Screens"
+      items={Screen.all}
+      selected={@screen}
+      on.select={@screen = value}
+    >
+      view label(choice) { {choice.label} }
+    </tabs.Tabs>
+    <main>
+      <tabs.Panel id="screens">
+        match @screen {
+          :board => <Board/>
+          :turns => <Rounds/>
+        }
+      </tabs.Panel>
+    </main>
     <toasts.ToastList/>
     <tooltips.Tooltips/>
   </div>

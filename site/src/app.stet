@@ -5,12 +5,14 @@ import widgets/tooltips
 import ./board/board { Board }
 import ./desk
 import ./screens/rounds { Rounds }
+import ./screens/shares { Shares }
 import ./undo_buttons { UndoButtons }
 import ./wording
 
 table Screen | label: Str {
   board      | "Board"
   turns      | "Turns"
+  shares     | "Shares"
 }
 
 var screen = Screen.board
@@ -39,6 +41,7 @@ view Page() {
         match @screen {
           :board => <Board/>
           :turns => <Rounds/>
+          :shares => <Shares/>
         }
       </tabs.Panel>
     </main>

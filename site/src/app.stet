@@ -4,6 +4,7 @@ import widgets/toasts
 import widgets/tooltips
 import ./board/board { Board }
 import ./desk
+import ./screens/cards { Cards }
 import ./screens/rounds { Rounds }
 import ./screens/shares { Shares }
 import ./undo_buttons { UndoButtons }
@@ -13,16 +14,17 @@ table Screen | label: Str {
   board      | "Board"
   turns      | "Turns"
   shares     | "Shares"
+  cards      | "Cards"
 }
 
 var screen = Screen.board
 
 view Page() {
   <div class="page" on.keydown={undo_buttons.hear(event)}>
-    <header class="masthead">
+    <header class="masthead" class.screen-only={@screen == :cards}>
       <h1>"Vendor " <em>"Pitch"</em> " Week"</h1>
       <p class="dateline">{wording.week_of(desk.office.monday)}</p>
-      <div class="actions">
+      <div class="actions screen-only">
         <UndoButtons/>
       </div>
     </header>
@@ -42,6 +44,7 @@ view Page() {
           :board => <Board/>
           :turns => <Rounds/>
           :shares => <Shares/>
+          :cards => <Cards/>
         }
       </tabs.Panel>
     </main>

@@ -1,0 +1,89 @@
+// A pocket card for each vendor, to print and cut out.
+import icons { Icon }
+import ../desk
+import ../rules/blocks { Block }
+import ../rules/explain
+import ../rules/office { Vendor }
+import ../wording
+
+pub view Cards() {
+  var only: Int? = none
+
+  live chosen = desk.office.vendors.filter(vendor => Int(vendor.id) == @only)
+  live vendors = if @chosen.is_empty() { desk.office.vendors } else { @chosen }
+
+  <div class="row screen-only toolbar">
+    <hgroup class="apart">
+      <h2>"Pocket cards"</h2>
+      <p>"They print two across. Cut along the dashes."</p>
+    </hgroup>
+    <select aria-label="Whose cards" value={edit @only}>
+      <option value="">"Everyone"</option>
+      for vendor in desk.office.vendors { <option value={Int(vendor.id)}>{vendor.name}</option> }
+    </select>
+    <button class="primary" disabled={@vendors.is_empty()} on.click={Window.print()}>
+      <Icon name={icons.printer}/>"Print {@vendors.size.with_noun("card", "cards")}"
+    </button>
+  </div>
+  if @vendors.is_empty() { <p class="sheet empty">"There are no vendors yet."</p> }
+  <div class="cards">
+    for vendor in @vendors { <Card vendor={vendor}/> }
+  </div>
+}
+
+// A card may be lost in the street, so it names no other vendor.
+view Card(vendor: Vendor) {
+  blocks =
+    desk.settlement.awards.filter(it => it.vendor == vendor.id).sorted_by(it => it.span.start())
+
+  <article class="pocket-card light ink-{vendor.colour}" aria-label="{vendor.name}'s card">
+    <header>
+      <h3>{vendor.name}</h3>
+      <small>{wording.week_of(desk.office.monday)}</small>
+    </header>
+    <ul>
+      for block in blocks { <Line block={block}/> }
+    </ul>
+    <Absences vendor={vendor}/>
+    <footer>
+      if blocks.is_empty() {
+        "No pitch this week. Please ask at the office."
+      } else {
+        "{blocks.sum(it => it.span.length()).with_noun("hour", "hours")} this week"
+      }
+    </footer>
+  </article>
+}
+
+view Line(block: Block) {
+  pitch = desk.office.pitch(block.pitch) else return
+
+  <li>
+    <span>
+      <b>{block.span.day.short}</b>
+      <small>{wording.date_of(block.span.day, desk.office.monday)}</small>
+    </span>
+    <span><b>{block.span.times()}</b><small>{origin(block)}</small></span>
+    <span><b>{pitch.name}</b><small>{pitch.directions}</small></span>
+  </li>
+}
+
+fn origin(block: Block) -> Text {
+  decision =
+    desk.settlement.decisions.first_where(it => it.ask.request.id == block.id) else return "regular"
+  if explain.outcome(decision) == :trimmed { "trimmed" } else { "" }
+}
+
+// These are the hours that a vendor might otherwise turn up for.
+view Absences(vendor: Vendor) {
+  released =
+    desk.office.ground.regulars.filter(it => it.block.vendor == vendor.id and it.is_released)
+
+  for regular in released key regular.block.id {
+    <p>"Released: {desk.office.place_and_time(regular.block)}"</p>
+  }
+  for decision in desk.settlement.decisions_for(vendor.id).filter(it => it.award is none)
+      key decision.ask.request.id {
+    <p>"Not this time: {desk.office.place_and_time(decision.ask.request)}"</p>
+  }
+}

@@ -1,0 +1,43 @@
+import test_tabs { BrowserTab, css }
+import ../scene { open_with, small_week }
+
+with test_tabs
+
+fn card(tab: BrowserTab, name: Str) -> List<Text> {
+  tab.texts(css("article[aria-label^={name}] :is(li, p, footer)"))
+}
+
+test "a card has the hours that were given, and says what wasn't" {
+  var entered = small_week()
+  entered.pitches[0].directions = "By the clock"
+  tab = open_with(entered)
+  tab.click("Cards")
+  expect card(tab, "Ann") == [
+    "Mon 4 Jan 8:00–11:00 Station By the clock",
+    "Tue 5 Jan 12:00–15:00 trimmed Market",
+    "6 hours this week",
+  ]
+  expect card(tab, "Bob")
+    == ["Tue 5 Jan 9:00–12:00 Market", "Not this time: Steps, Mon 9:00–12:00", "3 hours this week"]
+  expect card(tab, "Cat")[0] == "Mon 4 Jan 15:00–19:00 regular Station By the clock"
+}
+
+test "released hours come off the regular's card" {
+  var entered = small_week()
+  entered.ground.set_released(entered.blocks()[0].id, true)
+  tab = open_with(entered)
+  tab.click("Cards")
+  expect card(tab, "Cat")
+    == ["Released: Station, Mon 15:00–19:00", "No pitch this week. Please ask at the office."]
+}
+
+test "a printout has the chosen cards and nothing else" {
+  tab = open_with(small_week())
+  tab.click("Cards")
+  tab.type("Whose cards", "Bob")
+  around_the_cards = [css("h1"), css("[role=tablist]"), css("button", text: "Print 1 card")]
+  expect around_the_cards.all(it => tab.is_visible(it))
+  tab.set_printing(true)
+  expect not around_the_cards.any(it => tab.is_visible(it))
+  expect tab.texts(css("h3")) == ["Bob"]
+}

@@ -6,6 +6,7 @@ import ./board/board { Board }
 import ./desk
 import ./screens/cards { Cards }
 import ./screens/rounds { Rounds }
+import ./screens/setup { Setup }
 import ./screens/shares { Shares }
 import ./undo_buttons { UndoButtons }
 import ./wording
@@ -15,6 +16,7 @@ table Screen | label: Str {
   turns      | "Turns"
   shares     | "Shares"
   cards      | "Cards"
+  setup      | "Setup"
 }
 
 var screen = Screen.board
@@ -45,6 +47,7 @@ view Page() {
           :turns => <Rounds/>
           :shares => <Shares/>
           :cards => <Cards/>
+          :setup => <Setup/>
         }
       </tabs.Panel>
     </main>

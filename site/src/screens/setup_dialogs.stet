@@ -1,0 +1,100 @@
+// The forms for one vendor and for one pitch.
+import text_search
+import widgets/combobox { MultiSelect, Option }
+import widgets/dialog { Dialog }
+import ../desk
+import ../labels { Problem }
+import ../rules/blocks { PitchId }
+import ../rules/office { Pitch, Vendor }
+import ../rules/roster { PitchDetails }
+
+pub view VendorDialog(vendor: Vendor, on.close) {
+  var name: Text = vendor.name
+  var problem = ""
+
+  fn save() {
+    desk.change(entered => roster.rename_vendor(edit entered, vendor.id, @name))
+    on.close()
+  }
+
+  fn remove() {
+    desk.change(entered => roster.remove_vendor(edit entered, vendor.id))
+    on.close()
+  }
+
+  <Dialog aria-label="Vendor" on.close={on.close()}>
+    <form on.submit={save() catch objection { @problem = objection.message }}>
+      <h2>"Edit a vendor"</h2>
+      <label>"Name" <input value={edit @name}/></label>
+      <p class="hint">
+        "Removing a vendor also removes their regular hours, requests and past weeks."
+      </p>
+      <Problem message={@problem}/>
+      <footer>
+        <button type="button" class="ghost danger apart" on.click={remove()}>"Remove"</button>
+        <button type="button" on.click={on.close()}>"Cancel"</button>
+        <button class="primary">"Save"</button>
+      </footer>
+    </form>
+  </Dialog>
+}
+
+pub view PitchDialog(details: PitchDetails, on.close) {
+  var draft = details
+  var problem = ""
+
+  fn save() {
+    desk.change(entered => { roster.save_pitch(edit entered, @draft) })
+    on.close()
+  }
+
+  fn remove(id: PitchId) {
+    desk.change(entered => roster.remove_pitch(edit entered, id))
+    on.close()
+  }
+
+  <Dialog aria-label="Pitch" on.close={on.close()}>
+    <form on.submit={save() catch objection { @problem = objection.message }}>
+      <h2>
+        if details.id is none { "A new pitch" } else { "Edit a pitch" }
+      </h2>
+      <label>"Name" <input value={edit @draft.name}/></label>
+      <label>
+        "Where to stand"
+        <input placeholder="Printed on the pocket cards" value={edit @draft.directions}/>
+      </label>
+      <NeighboursField pitch={details.id} neighbours={edit @draft.neighbours}/>
+      if details.id is not none {
+        <p class="hint">"Removing a pitch also removes its regular hours and requests."</p>
+      }
+      <Problem message={@problem}/>
+      <footer>
+        if details.id is some(id) {
+          <button type="button" class="ghost danger apart" on.click={remove(id)}>"Remove"</button>
+        }
+        <button type="button" on.click={on.close()}>"Cancel"</button>
+        <button class="primary">"Save"</button>
+      </footer>
+    </form>
+  </Dialog>
+}
+
+fn option_for(pitch: Pitch) -> Option { Option { value: "{Int(pitch.id)}", label: pitch.name } }
+
+view NeighboursField(pitch: PitchId?, edit neighbours: List<PitchId>) {
+  var typed = ""
+
+  live others = desk.office.pitches.filter(it => it.id != pitch)
+
+  <div>
+    <label for="neighbours">"Too close to"</label>
+    <MultiSelect
+      id="neighbours"
+      chosen={@others.filter(it => @neighbours.has(it.id)).map(option_for)}
+      options={@others.filter(it => text_search.contains(it.name, @typed)).map(option_for)}
+      no_options="No other pitch matches."
+      on.search={@typed = value}
+      on.change={@neighbours = @others.filter(it => value.has(option_for(it))).map(it => it.id)}
+    />
+  </div>
+}

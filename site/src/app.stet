@@ -3,6 +3,7 @@ import widgets/tabs
 import widgets/toasts
 import widgets/tooltips
 import ./board/board { Board }
+import ./close_week { CloseWeekButton }
 import ./desk
 import ./screens/cards { Cards }
 import ./screens/rounds { Rounds }
@@ -28,6 +29,7 @@ view Page() {
       <p class="dateline">{wording.week_of(desk.office.monday)}</p>
       <div class="actions screen-only">
         <UndoButtons/>
+        <CloseWeekButton/>
       </div>
     </header>
     <tabs.Tabs

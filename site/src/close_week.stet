@@ -1,0 +1,48 @@
+// Closes the week, once the person has seen what that will do.
+import time { Date }
+import widgets/dialog { Dialog }
+import widgets/toasts
+import ./desk
+import ./rules/edits
+import ./wording
+
+pub view CloseWeekButton() {
+  // The question is about one week, so it goes if another tab closes that week first.
+  var asking_about: Date? = none
+
+  <button disabled={desk.office.vendors.is_empty()} on.click={@asking_about = desk.office.monday}>
+    "Close the week…"
+  </button>
+  if @asking_about == desk.office.monday { <Question on.close={@asking_about = none}/> }
+}
+
+view Question(on.close) {
+  var keeps_requests = true
+
+  fn close_week() {
+    desk.change(entered => edits.close_week(edit entered, @keeps_requests))
+    on.close()
+    first = desk.pick_order.first() else return
+    toasts.show(
+      "{desk.office.vendor_name(first.vendor)} has first pick in the new week.",
+      kind: :success,
+    )
+  }
+
+  <Dialog aria-label="Closing the week" on.close={on.close()}>
+    <form on.submit={close_week() catch objection { toasts.show(objection.message, kind: :error) }}>
+      <h2>"Close the week of {wording.short_date(desk.office.monday)}?"</h2>
+      <p>
+        "This records how everyone fared, which sets the next pick order. Released hours go back to their regulars."
+      </p>
+      <p><b>"Print the cards first, "</b>"since the board moves on to the next week."</p>
+      <label>
+        <input type="checkbox" checked={edit @keeps_requests}/>"Keep everyone's requests"
+      </label>
+      <footer>
+        <button type="button" on.click={on.close()}>"Not yet"</button>
+        <button class="primary">"Close the week"</button>
+      </footer>
+    </form>
+  </Dialog>
+}

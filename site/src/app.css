@@ -10,3 +10,4 @@ h1 em { color: var(--primary-text) }
 .actions { display: flex; gap: 4px; margin-left: auto }
 
 main { margin-top: 14px }
+nav { display: flex; flex-wrap: wrap; align-items: center; justify-content: space-between; gap: 6px 20px; margin-top: 4px }

@@ -1,10 +1,12 @@
 // A street newspaper's weekly board, which shares its pitches among its vendors.
+import widgets/dialog
 import widgets/tabs
 import widgets/toasts
 import widgets/tooltips
 import ./board/board { Board }
 import ./close_week { CloseWeekButton }
 import ./desk
+import ./office_menu { OfficeMenu, SampleNotice }
 import ./screens/cards { Cards }
 import ./screens/rounds { Rounds }
 import ./screens/setup { Setup }
@@ -30,21 +32,26 @@ view Page() {
       <div class="actions screen-only">
         <UndoButtons/>
         <CloseWeekButton/>
+        <OfficeMenu/>
       </div>
     </header>
-    <tabs.Tabs
-      id="screens"
-      class="screen-only"
-      aria-label="Screens"
-      items={Screen.all}
-      selected={@screen}
-      on.select={@screen = value}
-    >
-      view label(choice) { {choice.label} }
-    </tabs.Tabs>
+    <nav class="screen-only">
+      <tabs.Tabs
+        id="screens"
+        aria-label="Screens"
+        items={Screen.all}
+        selected={@screen}
+        on.select={@screen = value}
+      >
+        view label(choice) { {choice.label} }
+      </tabs.Tabs>
+      <SampleNotice/>
+    </nav>
     <main>
       <tabs.Panel id="screens">
         match @screen {
+          :board
+            if desk.office.vendors.is_empty() or desk.office.pitches.is_empty() => <EmptyBoard/>
           :board => <Board/>
           :turns => <Rounds/>
           :shares => <Shares/>
@@ -53,7 +60,16 @@ view Page() {
         }
       </tabs.Panel>
     </main>
+    <dialog.ConfirmDialog/>
     <toasts.ToastList/>
     <tooltips.Tooltips/>
+  </div>
+}
+
+view EmptyBoard() {
+  <div class="sheet empty">
+    <h2>"An empty board"</h2>
+    <p>"It takes at least one pitch and one vendor to draw any hours."</p>
+    <button class="primary" on.click={@screen = :setup}>"Add pitches and vendors"</button>
   </div>
 }

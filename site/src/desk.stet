@@ -23,6 +23,7 @@ live store = storage.slot(
 pub live office = @store.value
 pub live settlement = week.settle(@office)
 pub live pick_order = week.pick_order(@office)
+pub live is_unreadable = @store.is_unreadable
 pub live can_undo = @history.can_undo()
 pub live can_redo = @history.can_redo()
 

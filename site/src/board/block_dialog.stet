@@ -18,7 +18,8 @@ fn close() { @opened = none }
 pub view BlockDialog() {
   block = desk.office.blocks().first_where(it => it.id == @opened) else return
   regular = desk.office.ground.regulars.first_where(it => it.block.id == block.id)
-  decision = desk.settlement.decisions.first_where(it => it.ask.request.id == block.id)
+  decision: read Decision? =
+    desk.settlement.decisions.first_where(it => it.ask.request.id == block.id)
   kind = if regular is none { Kind.request } else { Kind.regular }
 
   <Dialog aria-label={kind.label} on.close={close()}>

@@ -71,6 +71,7 @@ pub view Track(pitch: PitchId, day: Day) {
     on.pointerdown={begin(event)}
     on.pointermove={extend(event)}
     on.pointerup={finish(event)}
+    // allow(a11y): The "Add hours" button opens the same form from the keyboard.
     on.click={offer_form()}
     on.pointercancel={@stroke = none}
   >

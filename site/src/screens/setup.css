@@ -9,4 +9,4 @@ svg { flex: none; width: clamp(4.5rem, 12vw, 7.5rem) }
 rect { fill: var(--hairline) }
 rect.lit { fill: var(--busy) }
 
-.new-vendor { display: grid; grid-template-columns: minmax(0, 1fr) auto; gap: 6px }
+.field-and-button { display: grid; align-items: end; grid-template-columns: minmax(0, 1fr) auto; gap: 6px }

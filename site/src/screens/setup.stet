@@ -1,5 +1,6 @@
-// The vendors, the pitches and the useful length.
+// The vendors, the pitches, the useful length and the date.
 import icons { Icon }
+import time { Date }
 import ../desk
 import ../labels { Problem, VendorName }
 import ../rules/explain
@@ -11,7 +12,7 @@ import ./setup_dialogs { PitchDialog, VendorDialog }
 pub view Setup() {
   <div class="with-aside">
     <Pitches/>
-    <aside><Vendors/><Trimming/></aside>
+    <aside><Vendors/><Trimming/><WeekDate key={desk.office.monday}/></aside>
   </div>
 }
 
@@ -109,7 +110,7 @@ view Vendors() {
       }
     </ul>
     <form on.submit={add() catch objection { @problem = objection.message }}>
-      <div class="new-vendor">
+      <div class="field-and-button">
         <input
           aria-label="New vendor's name"
           placeholder="New vendor's name"
@@ -140,5 +141,25 @@ view Trimming() {
       </select>
     </label>
     <p class="hint">"A request that would be trimmed to less than this is refused."</p>
+  </section>
+}
+
+view WeekDate() {
+  var day: Date? = desk.office.monday
+
+  fn set_week() {
+    monday = @day?.monday() else return
+    desk.change(entered => entered.monday = monday)
+  }
+
+  <section class="sheet stack">
+    <h2>"The board's date"</h2>
+    <form class="field-and-button" on.submit={set_week()}>
+      <label>"Any day in the week" <input type="date" required value={edit @day}/></label>
+      <button>"Set"</button>
+    </form>
+    <p class="hint">
+      "This only changes the dates. To move on and record how everyone fared, close the week."
+    </p>
   </section>
 }

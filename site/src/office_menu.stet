@@ -1,0 +1,85 @@
+// Backups, and starting afresh. Each replacement is a step that can be undone.
+import browser
+import icons { Icon }
+import uploads { FileButton }
+import widgets/dialog
+import widgets/menus { Popover }
+import widgets/toasts
+import ./desk
+import ./rules/backup
+import ./rules/office { Office }
+import ./sample
+
+action replace_office(question: Text, replacement: Office) {
+  skip if running
+
+  menus.close_popover()
+  detail = "This replaces all the vendors, pitches, hours and past weeks that are here now."
+  if await dialog.confirm(question, detail: detail, accept: "Replace", is_destructive: true) {
+    desk.change(entered => entered = copy replacement)
+  }
+}
+
+action open_backup(file: File) {
+  queue if running
+
+  text = await Files.read_text(file)
+  if backup.parse(text else "") is some(saved) {
+    replace_office("Open this backup?", saved)
+  } else {
+    toasts.show("That file isn't a backup that this page can read.", kind: :error)
+  }
+}
+
+fn download_backup() {
+  Files.download(File([backup.write(desk.office)], "pitch-week-{desk.office.monday}.json"))
+  menus.close_popover()
+}
+
+fn start_empty() {
+  replace_office("Start with an empty board?", Office { monday: desk.coming_monday })
+}
+
+pub view OfficeMenu() {
+  <Popover
+    class="ghost icon"
+    aria-label="Backups"
+    data-tip="Backups"
+    popup_label="Backups and starting afresh"
+  >
+    view label() { <Icon name={icons.archive}/> }
+    <div class="stack">
+      <p class="hint">
+        "Everything is kept in this browser only, so download a backup now and then."
+      </p>
+      <button on.click={download_backup()}>"Download a backup"</button>
+      <FileButton
+        accept=".json"
+        multiple={false}
+        on.files={for file in value { open_backup(file) }}
+      >
+        "Open a backup"
+      </FileButton>
+      <button class="ghost" on.click={start_empty()}>"Start an empty board"</button>
+      <button
+        class="ghost"
+        on.click={replace_office("Load the sample town?", sample.town(desk.coming_monday))}
+      >
+        "Load the sample town"
+      </button>
+    </div>
+  </Popover>
+}
+
+pub view SampleNotice() {
+  if desk.is_unreadable {
+    <p class="alert danger" role="alert">
+      "What was saved in this browser can't be read, so this is the sample town. Open a backup if you have one."
+    </p>
+  } else if desk.office.is_sample {
+    <p class="hint">
+      "This is a made-up town to try things on. "
+      <button class="link" on.click={start_empty()}>"Start your own"</button>
+    </p>
+  }
+}

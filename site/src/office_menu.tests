@@ -1,0 +1,54 @@
+import test_tabs { BrowserTab, css, open_tab }
+import ./scene { open_with, pieces, small_week }
+
+with test_tabs
+
+fn open_file(tab: BrowserTab, contents: [u8]) {
+  tab.add_file("backup.json", "application/json", contents)
+  tab.click("Backups")
+  tab.type("Open a backup", "backup.json")
+}
+
+test "a backup carries the board to another browser" {
+  tab = open_with(small_week())
+  tab.click("Backups")
+  tab.click("Download a backup")
+  other = open_tab("/", browser: "laptop")
+  open_file(other, tab.downloads()[0].body)
+  other.click("Replace")
+  expect pieces(other) == pieces(tab)
+}
+
+test "a file that isn't a backup changes nothing" {
+  tab = open_with(small_week())
+  open_file(tab, "[1, 2]")
+  expect tab.is_visible("That file isn't a backup that this page can read.")
+    and tab.is_disabled("Undo")
+}
+
+test "saved text that can't be read is reported" {
+  tab = open_tab("/")
+  tab.store(:local, "office", "oops")
+  tab.reload()
+  expect tab.has_text(css(".alert"), "can't be read")
+}
+
+test "an office starts from nothing and makes its first award" {
+  tab = open_tab("/")
+  tab.click("Start your own")
+  tab.click("Replace")
+  expect not tab.is_visible("Start your own") and tab.is_disabled("Close the week…")
+  for screen in ["Turns", "Shares", "Cards", "Board"] { tab.click(screen) }
+  tab.click("Add pitches and vendors")
+  tab.type("New vendor's name", "Jo")
+  tab.click("Add")
+  tab.click("Add a pitch")
+  tab.type("Name", "Pier")
+  tab.click("Save")
+  tab.type("Any day in the week", "2027-06-03")
+  tab.click("Set")
+  tab.click("Board")
+  tab.click("Add hours")
+  tab.click("Add")
+  expect tab.is_visible("Week of 31 May 2027") and pieces(tab) == ["Jo 7:00–9:00"]
+}

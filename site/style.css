@@ -26,12 +26,13 @@ h2 { font: 700 1.4rem/1.2 var(--font-heading) }
 .apart { margin-right: auto }
 hgroup:focus { outline: none }
 
-.with-aside { display: grid; grid-template-columns: minmax(0, 1fr); gap: 28px; align-items: start }
+.with-aside { display: grid; grid-template-columns: minmax(0, 1fr); grid-template-columns: minmax(0, 1fr); gap: 28px; align-items: start }
 .with-aside > aside { display: grid; gap: 12px }
 @media (min-width: 1101px) {
   .with-aside { grid-template-columns: minmax(0, 1fr) 20rem }
 }
 @media print {
+  html, body { background: white }
   .screen-only { display: none !important }
 }
 

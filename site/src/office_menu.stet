@@ -48,7 +48,7 @@ pub view OfficeMenu() {
     popup_label="Backups and starting afresh"
   >
     view label() { <Icon name={icons.archive}/> }
-    <div class="stack">
+    <div class="choices">
       <p class="hint">
         "Everything is kept in this browser only, so download a backup now and then."
       </p>

@@ -74,9 +74,16 @@ fn build(monday: Date) -> Office {
 
   mark_busy_hours(edit entered)
   add_lines(edit entered, :regular, regulars)
-  add_lines(edit entered, :request, requests)
-  for _ in 0..3 { edits.close_week(edit entered, true) }
+  for past_week in 0..3 {
+    // Each earlier week lacks a different quarter of the requests.
+    for at, line in requests {
+      if at % 4 != past_week { add_lines(edit entered, :request, [line]) }
+    }
 
+    edits.close_week(edit entered, false)
+  }
+
+  add_lines(edit entered, :request, requests)
   franks_friday = entered.ground.regulars[2].block.id
   entered.ground.set_released(franks_friday, true)
   entered

@@ -9,7 +9,7 @@ import ./block_dialog { BlockDialog }
 import ./chosen
 import ./pens { PenPicker }
 import ./sidebar { PickOrder, Ranking }
-import ./track { Track }
+import ./track { Time, Track }
 import ./week_strip { WeekStrip }
 
 pub view Board() {
@@ -44,7 +44,7 @@ view Sheet() {
     </header>
     <div class="tracks">
       <div class="ruler" aria-hidden="true">
-        for hour in opening..closing { <span>"{hour}"<span class="wide-only">":00"</span></span> }
+        for hour in opening..closing { <span><Time hour={hour}/></span> }
       </div>
       if chosen.pitch is some(pitch) {
         <WeekOfPitch pitch={pitch}/>

@@ -18,6 +18,6 @@ h3 { margin-top: 14px; font-size: .9rem }
 .whereabouts { display: grid; flex: 1; gap: 0; justify-content: start; text-align: start; cursor: pointer; font-size: .88rem; line-height: 1.25; overflow-wrap: anywhere }
 
 @media (max-width: 900px) {
-  ol { display: flex; flex-wrap: wrap }
+  ol { display: grid; grid-template-columns: repeat(auto-fill, minmax(7rem, 1fr)) }
   ol small { display: none }
 }

@@ -128,7 +128,16 @@ view PieceButton(piece: Piece, has_dragged: Bool) {
       if piece.look == :regular { <Icon name={icons.lock}/> } {name}
     </b>
     <small>
-      if piece.look.is_worked { {block.span.times()} } else { {piece.look.caption} }
+      if piece.look.is_worked {
+        <Time hour={block.span.from}/>"–"<Time hour={block.span.to}/>
+      } else {
+        {piece.look.caption}
+      }
     </small>
   </button>
+}
+
+// A phone has no room for the minutes.
+pub view Time(hour: Int) {
+  <span>"{hour}"<span class="wide-only">":00"</span></span>
 }

@@ -17,7 +17,11 @@ pub view Cards() {
       <h2>"Pocket cards"</h2>
       <p>"They print two across. Cut along the dashes."</p>
     </hgroup>
-    <select aria-label="Whose cards" value={edit @only}>
+    <select
+      aria-label="Whose cards"
+      value={@chosen.first().map(it => Int(it.id))}
+      on.change={@only = value}
+    >
       <option value="">"Everyone"</option>
       for vendor in desk.office.vendors { <option value={Int(vendor.id)}>{vendor.name}</option> }
     </select>

@@ -1,3 +1,5 @@
+.sheet { --background: var(--card) }
+
 .ribbon { display: flex; gap: 2px; height: 4.2rem; border-radius: 8px; overflow: hidden }
 .ribbon div {
   container-type: inline-size; display: grid; place-content: center; text-align: center; overflow: hidden; white-space: nowrap;
@@ -10,7 +12,7 @@
 }
 
 .busy-bar { display: flex; align-items: center; gap: 8px }
-.figure { width: 5.2rem; white-space: nowrap; font-variant-numeric: tabular-nums }
+.figure { flex: none; width: 5.2rem; white-space: nowrap; font-variant-numeric: tabular-nums }
 .groove { width: clamp(4rem, 20vw, 20rem); height: 10px; border-radius: 5px; background: var(--hairline) }
 .groove i { display: block; height: 100%; border-radius: 5px; background: var(--ink) }
 

@@ -13,11 +13,11 @@ Row is Fields
 
 const columns = [
   column("name", "Vendor"),
-  column("pick", "Pick", numeric: true),
-  column("busy", "Busy hours"),
-  column("hours", "All hours", numeric: true),
-  column("missed", "Hours missed", numeric: true),
-  column("past", "Busy hours in past weeks", sortable: false, has_data: false),
+  column("pick", "Pick", width: 80),
+  column("busy", "Busy hours", width: 300),
+  column("hours", "All hours", width: 110),
+  column("missed", "Hours missed", width: 140),
+  column("past", "Busy hours in past weeks", sortable: false, width: 250, has_data: false),
 ]
 
 live rows = List.filled_by(desk.pick_order.size, at => row_for(desk.pick_order[at].vendor, at + 1))

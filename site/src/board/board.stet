@@ -8,6 +8,7 @@ import ./add_dialog { AddButton, AddDialog }
 import ./block_dialog { BlockDialog }
 import ./chosen
 import ./pens { PenPicker }
+import ./replay { Replay, ReplayButton }
 import ./sidebar { PickOrder, Ranking }
 import ./track { Time, Track }
 import ./week_strip { WeekStrip }
@@ -35,13 +36,14 @@ view Sheet() {
           "{chosen.day.label} {wording.date_of(chosen.day, desk.office.monday)}"
         }
       </h2>
-      <div class="row"><PenPicker/><AddButton/></div>
+      <div class="row"><PenPicker/><AddButton/><ReplayButton/></div>
       <p class="hint">
         "Drag across the hours to draw "
         <b>{pens.subject}</b>
         ". Click a block to see why it went that way, or to change it."
       </p>
     </header>
+    <Replay/>
     <div class="tracks">
       <div class="ruler" aria-hidden="true">
         for hour in opening..closing { <span><Time hour={hour}/></span> }

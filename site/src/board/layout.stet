@@ -11,24 +11,29 @@ pub table Look | caption: Str | is_worked: Bool {
   trimmed      | "trimmed"    | false
   refused      | "refused"    | false
   released     | "released"   | false
+  waiting      | "waiting"    | false
 }
 
 pub data Piece { block: Block, look: Look }
 
 // A trimmed request has two pieces: what was given, and what was asked for.
-pub fn pieces(entered: Office, decisions: [Decision]) -> List<Piece> {
+pub fn pieces(entered: Office, heard: [Decision], unheard: [Decision]) -> List<Piece> {
   var found = entered.ground.regulars.map(it => Piece {
     block: it.block,
     look: if it.is_released { :released } else { :regular },
   })
 
-  for decision in decisions {
+  for decision in heard {
     if decision.award is some(block) { found.push(Piece { block, look: :awarded }) }
     match explain.outcome(decision) {
       :awarded => {}
       :trimmed => found.push(Piece { block: decision.ask.request, look: :trimmed })
       :refused => found.push(Piece { block: decision.ask.request, look: :refused })
     }
+  }
+
+  for decision in unheard {
+    found.push(Piece { block: decision.ask.request, look: :waiting })
   }
 
   found.sorted_by(piece => piece.block.span.from)

@@ -8,16 +8,15 @@ import ./add_dialog
 import ./block_dialog
 import ./layout { Piece }
 import ./pens
+import ./replay
 import ./strokes { Stroke }
-
-live pieces = layout.pieces(desk.office, desk.settlement.decisions)
 
 pub fn left_percent(span: Span) -> F64 { F64(span.from - opening) * 100.0 / F64(hours_a_day) }
 
 pub fn width_percent(span: Span) -> F64 { F64(span.length()) * 100.0 / F64(hours_a_day) }
 
 pub view Track(pitch: PitchId, day: Day) {
-  live lanes = layout.lanes(@pieces.filter(it => layout.is_on_track(it.block, pitch, day)))
+  live lanes = layout.lanes(replay.pieces.filter(it => layout.is_on_track(it.block, pitch, day)))
 
   var stroke: Stroke? = none
 
@@ -29,6 +28,9 @@ pub view Track(pitch: PitchId, day: Day) {
 
   fn begin(press: PointerEvent) {
     if press.button != 0 { return }
+
+    // A replay that went on would turn to another day under the pointer.
+    replay.pause()
     @stroke = Stroke(press.id, press.x, press.width)
     @has_dragged = false
     @empty_hour = if press.target_is_self { strokes.hour_at(press.x, press.width) } else { none }
@@ -95,7 +97,7 @@ view Sketch(span: Span) {
 
 view Backdrop(pitch: PitchId, day: Day) {
   live next_door =
-    desk.settlement.awards.filter(it => blocks.are_close(desk.office.ground.close, pitch, it.pitch))
+    replay.worked.filter(it => blocks.are_close(desk.office.ground.close, pitch, it.pitch))
 
   <div class="backdrop">
     for hour in opening..closing {

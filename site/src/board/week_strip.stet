@@ -3,6 +3,7 @@ import ../desk
 import ../rules/hours { Day }
 import ./chosen
 import ./layout
+import ./replay
 import ./track { left_percent, width_percent }
 
 pub view WeekStrip() {
@@ -12,8 +13,7 @@ pub view WeekStrip() {
 }
 
 view DayButton(day: Day) {
-  refused =
-    desk.settlement.decisions.count(it => it.ask.request.span.day == day and it.award is none)
+  refused = replay.pieces.count(it => it.look == :refused and it.block.span.day == day)
 
   <button
     class="plain day"
@@ -29,7 +29,7 @@ view DayButton(day: Day) {
     </span>
     for pitch in desk.office.pitches {
       <span class="thread">
-        for block in desk.settlement.awards.filter(it => layout.is_on_track(it, pitch.id, day)) {
+        for block in replay.worked.filter(it => layout.is_on_track(it, pitch.id, day)) {
           <i
             class="ink-{desk.office.colour_of(block.vendor)}"
             style.left="{left_percent(block.span)}%"

@@ -15,6 +15,13 @@ pub fn open(id: BlockId) { @opened = id }
 
 fn close() { @opened = none }
 
+// Otherwise a block that another tab removed would open again when that was undone.
+task forget_removed_block {
+  run while @opened is some(id) and not desk.office.blocks().any(it => it.id == id)
+
+  close()
+}
+
 pub view BlockDialog() {
   block = desk.office.blocks().first_where(it => it.id == @opened) else return
   regular = desk.office.ground.regulars.first_where(it => it.block.id == block.id)

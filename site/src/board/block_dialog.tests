@@ -52,4 +52,6 @@ test "removing a block frees its hours, and closes its dialog in another tab" {
   tab.click("Remove")
   expect pieces(tab) == ["Cat 15:00–19:00", "Bob 9:00–12:00"]
   expect other.count(role(:dialog)) == 0
+  tab.click("Undo")
+  expect other.count(role(:dialog)) == 0
 }

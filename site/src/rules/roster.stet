@@ -46,11 +46,18 @@ pub data PitchDetails {
 }
 
 pub fn save_pitch(edit entered: Office, details: PitchDetails) -> ignorable PitchId {
+  // Another tab may have removed this pitch, or a neighbour, while the form was open.
+  if details.id is some(known) and entered.pitch(known) is none {
+    fail Objection { message: "This pitch has been removed." }
+  }
+
+  neighbours = details.neighbours.filter(it => entered.pitch(it) is not none)
+
   others = entered.pitches.filter(it => it.id != details.id)
   name = checked_name(details.name, others.map(it => it.name))
   directions = unicode.trim(details.directions)
   id = details.id else PitchId(new_id(edit entered))
-  entered.ground.set_neighbours(id, details.neighbours) catch clash {
+  entered.ground.set_neighbours(id, neighbours) catch clash {
     (first, second) = (describe(clash.standing, entered), describe(clash.other, entered))
     fail Objection {
       message: "Regulars hold both pitches at once: {first} and {second}. Change one of those first.",

@@ -30,3 +30,11 @@ test "removing a vendor or a pitch takes its blocks, and no others" {
   expect entered.blocks().map(it => (it.vendor, it.pitch)) == [(bob, market)]
   expect entered.ground.close.is_empty()
 }
+
+test "a form that was left open can't bring back a removed pitch" {
+  var entered = small_office()
+  remove_pitch(edit entered, steps)
+  expect save_pitch(edit entered, PitchDetails { id: steps, name: "Steps" }) fails Objection { .. }
+  save_pitch(edit entered, PitchDetails { id: station, name: "Station", neighbours: [steps] })
+  expect entered.ground.close.is_empty()
+}

@@ -36,5 +36,9 @@ pub fn longest_free(wanted: Span, in_the_way: [Block], useful: Length) -> Span? 
 }
 
 pub fn is_free(span: Span, in_the_way: [Block]) -> Bool {
+  claim result == every block in in_the_way {
+    block.span.day != span.day or block.span.to <= span.from or span.to <= block.span.from
+  }
+
   in_the_way.all(block => not block.span.overlaps(span))
 }

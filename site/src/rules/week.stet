@@ -27,6 +27,12 @@ pub fn settle(entered: Office) -> Settlement {
   // Every request is answered exactly once.
   claim is_permutation(result.decisions.map(it => it.ask.request), entered.requests)
 
+  // Nobody is turned away from hours that they could have used.
+  claim every decision in result.decisions {
+    promises.gives_what_it_can(decision, entered.useful_length)
+      and promises.has_true_reasons(entered.ground.close, result.awards, decision)
+  }
+
   asked = asks(entered)
   settled = turns.settle(entered.ground.close, entered.ground.held(), asked, entered.useful_length)
   spec heard = settled.decisions.map(it => it.ask)

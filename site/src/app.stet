@@ -28,7 +28,10 @@ view Page() {
   <div class="page" on.keydown={undo_buttons.hear(event)}>
     <header class="masthead" class.screen-only={@screen == :cards}>
       <h1>"Vendor " <em>"Pitch"</em> " Week"</h1>
-      <p class="dateline">{wording.week_of(desk.office.monday)}</p>
+      <div>
+        <p class="dateline">{wording.week_of(desk.office.monday)}</p>
+        <p class="hint wide-only">"A street paper's selling spots, shared out in turns"</p>
+      </div>
       <div class="actions screen-only">
         <UndoButtons/>
         <CloseWeekButton/>

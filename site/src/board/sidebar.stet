@@ -10,7 +10,7 @@ import ./chosen
 pub view PickOrder() {
   <section class="sheet pick-order">
     <h2>"Pick order"</h2>
-    <p class="hint">"Fewest busy hours in recent weeks goes first."</p>
+    <p class="hint">"Fewest busy hours in recent weeks goes first. Choose a vendor to draw for."</p>
     <ol>
       for at, standing in desk.pick_order {
         <li>

@@ -110,7 +110,6 @@ view Backdrop(pitch: PitchId, day: Day) {
   </div>
 }
 
-// The empty handlers keep the pointer on the piece, so that it still gets its click.
 view PieceButton(piece: Piece, has_dragged: Bool) {
   block = piece.block
   name = desk.office.vendor_name(block.vendor)
@@ -122,8 +121,6 @@ view PieceButton(piece: Piece, has_dragged: Bool) {
     style.width="{width_percent(block.span)}%"
     aria-label={label}
     data-tip={label}
-    on.pointerdown={}
-    on.pointermove={}
     on.click={if not has_dragged or event.click_count == 0 { block_dialog.open(block.id) }}
   >
     <b>

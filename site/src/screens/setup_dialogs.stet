@@ -86,7 +86,7 @@ view NeighboursField(pitch: PitchId?, edit neighbours: List<PitchId>) {
 
   live others = desk.office.pitches.filter(it => it.id != pitch)
 
-  <div>
+  <div class="stack" style.gap="6px">
     <label for="neighbours">"Too close to"</label>
     <MultiSelect
       id="neighbours"

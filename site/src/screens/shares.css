@@ -1,4 +1,4 @@
-.sheet { --background: var(--card) }
+.sheet, .sheet :global(tr) { --background: var(--card); --row-background: var(--card) }
 
 .ribbon { display: flex; gap: 2px; height: 4.2rem; border-radius: 8px; overflow: hidden }
 .ribbon div {

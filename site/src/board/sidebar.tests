@@ -40,3 +40,16 @@ test "two tabs keep each other's changes, and neither can undo the other's" {
   expect ranked(first)[0] == "Market" and ranked(second)[0] == "Market"
   expect first.is_disabled("Undo") and not second.is_disabled("Undo")
 }
+
+test "a request can be dragged by its words as well as its handle" {
+  tab = open_with(small_week())
+  tab.point_at(css(".ranking ul"), 90.0, 20.0)
+  tab.pointer_down()
+  for y in [35.0, 85.0] {
+    tab.point_at(css(".ranking ul"), 90.0, y)
+    test_tabs.wait(300ms)
+  }
+
+  tab.pointer_up()
+  expect ranked(tab)[0] == "Market" and tab.count(css("dialog")) == 0
+}

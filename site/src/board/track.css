@@ -22,9 +22,10 @@
   font-size: .75rem; line-height: 1.2;
 }
 .piece:hover { box-shadow: 0 0 0 2px var(--ink) }
-.piece b { display: flex; align-items: center; gap: 4px }
+.piece > * { max-width: 100%; overflow: hidden; text-overflow: ellipsis }
+.piece b { flex: none }
 .piece small { font-size: .72rem; color: inherit }
-.piece :global(svg) { width: 12px; height: 12px }
+.piece :global(svg) { display: inline; width: 12px; height: 12px; margin-right: 4px; vertical-align: -1px }
 
 .worked .piece {
   flex-direction: column; align-items: start; justify-content: center;

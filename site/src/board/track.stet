@@ -66,6 +66,7 @@ pub view Track(pitch: PitchId, day: Day) {
     @stroke = none
   }
 
+  // allow(a11y): The "Add hours" button opens the same form from the keyboard.
   <div
     class="track"
     role="group"
@@ -73,7 +74,6 @@ pub view Track(pitch: PitchId, day: Day) {
     on.pointerdown={begin(event)}
     on.pointermove={extend(event)}
     on.pointerup={finish(event)}
-    // allow(a11y): The "Add hours" button opens the same form from the keyboard.
     on.click={offer_form()}
     on.pointercancel={@stroke = none}
   >

@@ -8,6 +8,7 @@ const bobs_refusal = "Bob, Steps, Mon 9:00–12:00, refused"
 test "a refused block says why" {
   tab = open_with(small_week())
   tab.click(bobs_refusal)
+  expect tab.has_text(css(".notice"), "Choice 1, heard in round 1")
   expect tab.texts(css(".reasons li")) == [
     "It's too close to Station 8:00–11:00, which Ann has by an earlier pick (1st, to Bob's 2nd).",
     "The longest stretch left was 11:00–12:00, short of the 2 hours that count as useful.",

@@ -45,3 +45,12 @@ test "a pitch's name opens its whole week, and a day's name goes back" {
   tab.click("Sun 10 Jan")
   expect tab.is_visible("Sunday 10 Jan") and pieces(tab).is_empty()
 }
+
+test "a miniature block lies over its own hours too" {
+  tab = open_with(small_week())
+  thread = tab.bounding_boxes(css("[aria-label=Monday] .thread"))[0]
+  hour = thread.width / 12.0
+  marks = tab.bounding_boxes(css("[aria-label=Monday] .thread i"))
+  expect marks.map(it => (((it.x - thread.x) / hour).round(), (it.width / hour).round()))
+    == [(1.0, 3.0), (8.0, 4.0)]
+}

@@ -18,6 +18,7 @@ test "choosing a vendor lists their requests by rank" {
   expect ranked(tab) == ["Steps", "Refused", "Market", "Awarded"]
   tab.click("Draw for Cat")
   expect ranked(tab).is_empty()
+  expect tab.texts(css(".regular :is(b, small, .badge)")) == ["Station", "Mon 15:00–19:00", "Held"]
 }
 
 test "reranking settles the week again, can be undone, and is saved" {

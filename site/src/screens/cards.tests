@@ -1,4 +1,6 @@
 import test_tabs { BrowserTab, css }
+import ../rules/edits
+import ../rules/helpers { cat, market, span }
 import ../scene { open_with, small_week }
 
 with test_tabs
@@ -40,4 +42,14 @@ test "a printout has the chosen cards and nothing else" {
   tab.set_printing(true)
   expect not around_the_cards.any(it => tab.is_visible(it))
   expect tab.texts(css("h3")) == ["Bob"]
+}
+
+test "a card runs in the order of the week, and not of the turns" {
+  var entered = small_week()
+  edits.add_block(edit entered, :request, cat, market, span(7, 9, day: :sunday))
+  edits.add_block(edit entered, :request, cat, market, span(9, 11))
+  tab = open_with(entered)
+  tab.click("Cards")
+  expect tab.texts(css("article[aria-label^=Cat] li > :nth-child(2) b"))
+    == ["9:00–11:00", "15:00–19:00", "7:00–9:00"]
 }

@@ -29,3 +29,13 @@ test "with no busy hours, every share is nothing" {
   tab.click("Shares")
   expect tab.texts(css(".figure")) == ["0 h · 0%", "0 h · 0%", "0 h · 0%"]
 }
+
+test "only the four weeks that set the pick order are shown, with a dash for one away" {
+  var entered = small_week()
+  for _ in 0..5 { edits.close_week(edit entered, false) }
+  tab = open_with(entered)
+  tab.click("Shares")
+  expect tab.texts(css("tbody tr > :nth-child(2)")) == ["1", "2", "3"]
+  expect tab.texts(css(".past b")).join("") == "––––––––2222"
+  expect tab.texts(css(".past small"))[0] == "11 Jan"
+}

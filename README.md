@@ -18,7 +18,7 @@ The first visit shows a made-up town. "Start your own" clears it.
 3. **Turns** has the reasons for every answer, **Shares** shows who has the busy hours, and **Cards** prints.
 4. **Close the week** records how everyone fared, which sets the next pick order.
 
-Any change can be undone, until the page is reloaded or another tab makes a change. The box at the top right downloads and opens backups.
+The last 100 changes can be undone, until the page is reloaded or another tab makes a change. The box at the top right downloads and opens backups.
 
 ## Open questions
 

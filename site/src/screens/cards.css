@@ -9,7 +9,7 @@
 }
 header { display: flex; flex-wrap: wrap; align-items: baseline; justify-content: space-between; padding-bottom: 1mm; border-bottom: 3px solid var(--ink) }
 h3 { font: 700 16pt var(--font-heading) }
-small, p { font-size: 8.5pt; color: #444 }
+.pocket-card :is(small, p) { font-size: 8.5pt; color: #444 }
 
 ul { margin: 0; padding: 0 }
 li { display: grid; grid-template-columns: 13mm 25mm minmax(0, 1fr); margin: 0; padding: 1.2mm 0; border-bottom: 1px solid #ddd; font-size: 10.5pt; line-height: 1.2 }

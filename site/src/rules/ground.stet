@@ -68,6 +68,9 @@ pub fn Ground.set_neighbours(edit self, pitch: PitchId, neighbours: [PitchId]) {
 // Returns the regular hours that haven't been released.
 pub fn Ground.held(self) -> List<Block> {
   claim blocks.can_all_sell(@close, result)
+  claim every block: Block {
+    result.has(block) == @regulars.has(Regular { block, is_released: false })
+  }
 
   @regulars.filter(regular => not regular.is_released).map(regular => regular.block)
 }

@@ -1,7 +1,7 @@
 // What the paper promises its vendors, in the words that the claims use. None of this is ever run.
 import ./blocks { Block, ClosePair, VendorId, can_both_sell }
 import ./hours { Length, Span }
-import ./trimming { is_free, is_worth_having }
+import ./trimming { is_free, is_within, is_worth_having }
 import ./turns { Ask, Decision }
 
 pub spec fn contested_wins(decisions: [Decision], vendor: VendorId) -> Int {
@@ -37,12 +37,36 @@ pub spec fn seconds_wait_for_firsts(decisions: [Decision]) -> Bool {
   }
 }
 
-// An award is contested just when it can't be worked beside some request of another vendor's.
-pub spec fn is_marked_truly(close: [ClosePair], asks: [Ask], decision: Decision) -> Bool {
-  award = decision.award else return not decision.is_contested
-  decision.is_contested == any ask in asks {
-    ask.request.vendor != award.vendor and not can_both_sell(close, ask.request, award)
+// The same goes for a third, and so on: whoever is heard has won no more than anyone who's waiting.
+pub spec fn nobody_gets_ahead(decisions: [Decision]) -> Bool {
+  every later in 0..decisions.size {
+    every now in 0..later {
+      (heard, waiting) = (decisions[now].ask.request.vendor, decisions[later].ask.request.vendor)
+      contested_wins(decisions[..now], heard) <= contested_wins(decisions[..now], waiting)
+    }
   }
+}
+
+// A vendor goes on to the next round each time that they win a contested block.
+pub spec fn have_true_rounds(decisions: [Decision]) -> Bool {
+  every now, decision in decisions {
+    decision.round == 1 + contested_wins(decisions[..now], decision.ask.request.vendor)
+  }
+}
+
+// An award is contested just when it can't be worked beside some request of another vendor's.
+pub spec fn is_marked_truly(close: [ClosePair], requests: [Block], decision: Decision) -> Bool {
+  award = decision.award else return not decision.is_contested
+  decision.is_contested == any request in requests {
+    request.vendor != award.vendor and not can_both_sell(close, request, award)
+  }
+}
+
+pub spec fn is_part_of(award: Block, request: Block) -> Bool {
+  award.id == request.id
+    and award.vendor == request.vendor
+    and award.pitch == request.pitch
+    and is_within(award.span, request.span)
 }
 
 // An award is the longest useful stretch of its request that nothing was in the way of, and a
@@ -50,10 +74,7 @@ pub spec fn is_marked_truly(close: [ClosePair], asks: [Ask], decision: Decision)
 pub spec fn gives_what_it_can(decision: Decision, useful: Length) -> Bool {
   request = decision.ask.request
   is_as_asked = if decision.award is some(award) {
-    award.id == request.id
-      and award.vendor == request.vendor
-      and award.pitch == request.pitch
-      and is_worth_having(award.span, request.span, useful)
+    is_part_of(award, request) and is_worth_having(award.span, request.span, useful)
   } else {
     true
   }
@@ -69,5 +90,14 @@ pub spec fn gives_what_it_can(decision: Decision, useful: Length) -> Bool {
 pub spec fn has_true_reasons(close: [ClosePair], awards: [Block], decision: Decision) -> Bool {
   every block in decision.in_the_way {
     awards.has(block) and not can_both_sell(close, block, decision.ask.request)
+  }
+}
+
+// A request gives way to just the held hours and earlier awards that it clashes with. If it could
+// give way to a later award, going first would be worth nothing.
+pub spec fn give_way_to_earlier(close: [ClosePair], held: [Block], decisions: [Decision]) -> Bool {
+  every now, decision in decisions {
+    board = held + decisions[..now].filter_map(it => it.award)
+    decision.in_the_way == board.filter(it => not can_both_sell(close, it, decision.ask.request))
   }
 }

@@ -37,7 +37,12 @@ pub fn settle(close: [ClosePair], held: [Block], asks: [Ask], useful: Length) ->
   claim can_all_sell(close, result.awards)
   claim is_permutation(result.decisions.map(it => it.ask), asks)
   claim promises.go_in_turn(result.decisions)
-  claim every decision in result.decisions { promises.is_marked_truly(close, asks, decision) }
+  claim promises.have_true_rounds(result.decisions)
+  claim promises.give_way_to_earlier(close, held, result.decisions)
+  claim every decision in result.decisions {
+    promises.is_marked_truly(close, asks.map(it => it.request), decision)
+  }
+
   claim every decision in result.decisions { promises.gives_what_it_can(decision, useful) }
   claim every decision in result.decisions {
     promises.has_true_reasons(close, result.awards, decision)

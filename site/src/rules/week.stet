@@ -21,13 +21,26 @@ pub fn settle(entered: Office) -> Settlement {
   // above, nobody else has a regular's hours.
   claim can_all_sell(entered.ground.close, result.awards)
 
-  // Everyone who's asking has a turn before anyone's second contested block.
+  // The board has the held hours and what the decisions gave, and nothing that wasn't asked for.
+  claim result.awards == entered.ground.held() + result.decisions.filter_map(it => it.award)
+  claim every block in result.awards {
+    entered.ground.regulars.any(it => it.block == block and not it.is_released)
+      or any request in entered.requests { promises.is_part_of(block, request) }
+  }
+
+  // Everyone who's asking has a turn before anyone's second contested block, or third, and so on.
   claim promises.seconds_wait_for_firsts(result.decisions)
+  claim promises.nobody_gets_ahead(result.decisions)
+  claim promises.have_true_rounds(result.decisions)
+  claim every decision in result.decisions {
+    promises.is_marked_truly(entered.ground.close, entered.requests, decision)
+  }
 
   // Every request is answered exactly once.
   claim is_permutation(result.decisions.map(it => it.ask.request), entered.requests)
 
   // Nobody is turned away from hours that they could have used.
+  claim promises.give_way_to_earlier(entered.ground.close, entered.ground.held(), result.decisions)
   claim every decision in result.decisions {
     promises.gives_what_it_can(decision, entered.useful_length)
       and promises.has_true_reasons(entered.ground.close, result.awards, decision)

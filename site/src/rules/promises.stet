@@ -1,7 +1,7 @@
 // What the paper promises its vendors, in the words that the claims use. None of this is ever run.
 import ./blocks { Block, ClosePair, VendorId, can_both_sell }
 import ./hours { Length, Span }
-import ./trimming { is_free, is_within, is_worth_having }
+import ./trimming { is_free, is_no_worse, is_within, is_worth_having }
 import ./turns { Ask, Decision }
 
 pub spec fn contested_wins(decisions: [Decision], vendor: VendorId) -> Int {
@@ -69,8 +69,8 @@ pub spec fn is_part_of(award: Block, request: Block) -> Bool {
     and is_within(award.span, request.span)
 }
 
-// An award is the longest useful stretch of its request that nothing was in the way of, and a
-// request is refused only if there was none.
+// An award is the longest useful stretch of its request that nothing was in the way of, or the
+// earliest of several. A request is refused only if there was none.
 pub spec fn gives_what_it_can(decision: Decision, useful: Length) -> Bool {
   request = decision.ask.request
   is_as_asked = if decision.award is some(award) {
@@ -81,7 +81,7 @@ pub spec fn gives_what_it_can(decision: Decision, useful: Length) -> Bool {
 
   is_as_asked and every part: Span {
     if is_worth_having(part, request.span, useful) and is_free(part, decision.in_the_way) {
-      decision.award is some(award) and award.span.length() >= part.length()
+      decision.award is some(award) and is_no_worse(award.span, part)
     }
   }
 }

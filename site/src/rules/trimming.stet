@@ -11,6 +11,11 @@ pub spec fn is_worth_having(part: Span, wanted: Span, useful: Length) -> Bool {
   is_within(part, wanted) and (part == wanted or part.to - part.from >= useful)
 }
 
+pub spec fn is_no_worse(given: Span, other: Span) -> Bool {
+  lead = (given.to - given.from) - (other.to - other.from)
+  lead > 0 or (lead == 0 and given.from <= other.from)
+}
+
 // Returns the longest stretch of `wanted` that nothing is in the way of, or the earliest of
 // several. It's none if no stretch is worth having.
 pub fn longest_free(wanted: Span, in_the_way: [Block], useful: Length) -> Span? {
@@ -20,7 +25,7 @@ pub fn longest_free(wanted: Span, in_the_way: [Block], useful: Length) -> Span? 
 
   claim every part: Span {
     if is_worth_having(part, wanted, useful) and is_free(part, in_the_way) {
-      result is some(best) and best.length() >= part.length()
+      result is some(best) and is_no_worse(best, part)
     }
   }
 

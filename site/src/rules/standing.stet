@@ -33,8 +33,36 @@ pub fn PastWeek.share_of(self, vendor: VendorId) -> Share? {
   @shares.first_where(share => share.vendor == vendor)
 }
 
+spec fn share_back(vendor: VendorId, history: [PastWeek], weeks_ago: Int) -> Share? {
+  if weeks_ago < 1 or weeks_ago > history.size { return none }
+  history[history.size - weeks_ago].shares.first_where(it => it.vendor == vendor)
+}
+
+// The four weeks are written out, so that a slip in `recent` or in its limit can't change this too.
+spec fn adds_up(totals: Standing, history: [PastWeek]) -> Bool {
+  shares = [4, 3, 2, 1].filter_map(weeks_ago => share_back(totals.vendor, history, weeks_ago))
+  totals.weeks == shares.size
+    and totals.busy == shares.sum(it => it.busy)
+    and totals.missed == shares.sum(it => it.missed)
+    and totals.last_missed == (shares.last()?.missed else 0)
+}
+
 pub fn standing_of(vendor: VendorId, history: [PastWeek]) -> Standing {
+  claim never panics
+  claim result.vendor == vendor and adds_up(result, history)
+
   shares = recent(history).filter_map(week => week.share_of(vendor))
+  prove every weeks_ago in 1..=4 {
+    (from, next) = (max(0, history.size - weeks_ago), max(0, history.size - weeks_ago + 1))
+    since = history[next..].filter_map(week => week.share_of(vendor))
+    history[from..].filter_map(week => week.share_of(vendor))
+      == if share_back(vendor, history, weeks_ago) is some(share) { [share] + since } else { since }
+  }
+
+  prove shares == [4, 3, 2, 1].filter_map(weeks_ago => share_back(vendor, history, weeks_ago)) by {
+    cases min(history.size, 4)
+  }
+
   Standing {
     vendor,
     weeks: shares.size,
@@ -61,20 +89,32 @@ pub spec fn fared_no_better(a: Standing, b: Standing) -> Bool {
   a.last_missed >= b.last_missed
 }
 
+// `a` fared worse than `b`, or they're level and `a` was added first.
+pub spec fn picks_before(a: Standing, b: Standing, vendors: [VendorId]) -> Bool {
+  was_added_first = any later in 0..vendors.size {
+    any earlier in 0..later { vendors[earlier] == a.vendor and vendors[later] == b.vendor }
+  }
+
+  fared_no_better(a, b) and (was_added_first or not fared_no_better(b, a))
+}
+
 // Those who fared worst come first. Vendors who are level stay in the order given.
 pub fn pick_order(vendors: [VendorId], history: [PastWeek]) -> List<Standing> {
   claim is_permutation(result, vendors.map(vendor => standing_of(vendor, history)))
-  claim every i in 1..result.size { fared_no_better(result[i - 1], result[i]) }
+  claim every later in 0..result.size {
+    every earlier in 0..later { picks_before(result[earlier], result[later], vendors) }
+  }
 
   order = vendors.map(vendor => standing_of(vendor, history)).sorted_by(it => it.sort_key())
-  prove every i in 1..order.size { fared_no_better(order[i - 1], order[i]) } by {
-    twelfths_are_exact(order[i - 1], order[i])
+  prove every a in order {
+    every b in order { fared_no_better(a, b) == (a.sort_key() <= b.sort_key()) }
+  } by {
+    twelfths_are_exact(a, b)
   }
 
   order
 }
 
 proof fn twelfths_are_exact(a: Standing, b: Standing) {
-  require a.sort_key() <= b.sort_key()
-  claim fared_no_better(a, b)
+  claim fared_no_better(a, b) == (a.sort_key() <= b.sort_key())
 }

@@ -1,6 +1,8 @@
 // What the paper promises its vendors, in the words that the claims use. None of this is ever run.
 import ./blocks { Block, ClosePair, VendorId, can_both_sell }
 import ./hours { Length, Span }
+import ./office { Office }
+import ./standing { Standing, picks_before, standing_of }
 import ./trimming { is_free, is_no_worse, is_within, is_worth_having }
 import ./turns { Ask, Decision }
 
@@ -51,6 +53,51 @@ pub spec fn nobody_gets_ahead(decisions: [Decision]) -> Bool {
 pub spec fn have_true_rounds(decisions: [Decision]) -> Bool {
   every now, decision in decisions {
     decision.round == 1 + contested_wins(decisions[..now], decision.ask.request.vendor)
+  }
+}
+
+// The pick is the vendor's place in the order, and the rank is the request's place in their list.
+pub spec fn is_numbered_truly(ask: Ask, order: [Standing], requests: [Block]) -> Bool {
+  vendor = ask.request.vendor
+  has_true_pick = if order.any(it => it.vendor == vendor) {
+    1 <= ask.pick <= order.size
+      and order[ask.pick - 1].vendor == vendor
+      and order[..ask.pick - 1].all(it => it.vendor != vendor)
+  } else {
+    ask.pick == order.size + 1
+  }
+
+  has_true_pick and any at in 0..requests.size {
+    requests[at] == ask.request and ask.rank == 1 + requests[..at].count(it => it.vendor == vendor)
+  }
+}
+
+// Going by the entries alone, `first` is ranked higher by the same vendor, or is from a vendor who
+// fared worse. Someone who isn't on the roster comes after everyone who is.
+pub spec fn has_priority(entered: Office, first: Block, second: Block) -> Bool {
+  if first.vendor == second.vendor {
+    return any later in 0..entered.requests.size {
+      any earlier in 0..=later {
+        entered.requests[earlier] == first and entered.requests[later] == second
+      }
+    }
+  }
+
+  roster = entered.vendors.map(vendor => vendor.id)
+  (a, b) = (standing_of(first.vendor, entered.history), standing_of(second.vendor, entered.history))
+  not roster.has(second.vendor) or (roster.has(first.vendor) and picks_before(a, b, roster))
+}
+
+// Among those who have won equally many contested blocks, no request jumps the queue.
+pub spec fn worst_off_go_first(entered: Office, decisions: [Decision]) -> Bool {
+  every later in 0..decisions.size {
+    every now in 0..later {
+      (heard, waiting) = (decisions[now].ask.request, decisions[later].ask.request)
+      so_far = decisions[..now]
+      if contested_wins(so_far, heard.vendor) == contested_wins(so_far, waiting.vendor) {
+        has_priority(entered, heard, waiting)
+      }
+    }
   }
 }
 

@@ -7,7 +7,18 @@ import ./promises
 import ./standing { Share, Standing }
 import ./turns { Ask, Settlement }
 
+// Everyone on the roster has a place, with their true totals, and the worst off come first.
+pub spec fn is_pick_order(order: [Standing], entered: Office) -> Bool {
+  roster = entered.vendors.map(vendor => vendor.id)
+  is_permutation(order, roster.map(vendor => standing.standing_of(vendor, entered.history)))
+    and every later in 0..order.size {
+      every earlier in 0..later { standing.picks_before(order[earlier], order[later], roster) }
+    }
+}
+
 pub fn pick_order(entered: Office) -> List<Standing> {
+  claim is_pick_order(result, entered)
+
   standing.pick_order(entered.vendors.map(vendor => vendor.id), entered.history)
 }
 
@@ -36,6 +47,12 @@ pub fn settle(entered: Office) -> Settlement {
     promises.is_marked_truly(entered.ground.close, entered.requests, decision)
   }
 
+  // In each round those who fared worst go first, and a vendor's requests go by their own ranking.
+  claim promises.worst_off_go_first(entered, result.decisions)
+  claim every decision in result.decisions {
+    promises.is_numbered_truly(decision.ask, pick_order(entered), entered.requests)
+  }
+
   // Every request is answered exactly once.
   claim is_permutation(result.decisions.map(it => it.ask.request), entered.requests)
 
@@ -56,6 +73,17 @@ pub fn settle(entered: Office) -> Settlement {
 
 fn asks(entered: Office) -> List<Ask> {
   claim result.map(ask => ask.request) == entered.requests
+  claim every ask in result {
+    promises.is_numbered_truly(ask, pick_order(entered), entered.requests)
+  }
+
+  claim every a in result {
+    every b in result {
+      if (a.pick, a.rank) <= (b.pick, b.rank) {
+        promises.has_priority(entered, a.request, b.request)
+      }
+    }
+  }
 
   order = pick_order(entered)
   var found = List<Ask>()
@@ -65,7 +93,45 @@ fn asks(entered: Office) -> List<Ask> {
     found.push(Ask { request, pick: pick + 1, rank: rank + 1 })
   }
 
+  prove every a in found {
+    every b in found {
+      if (a.pick, a.rank) <= (b.pick, b.rank) {
+        promises.has_priority(entered, a.request, b.request)
+      }
+    }
+  } by {
+    numbers_give_priority(entered, order, a, b)
+  }
+
   found
+}
+
+proof fn numbers_give_priority(entered: Office, order: [Standing], a: Ask, b: Ask) {
+  require is_pick_order(order, entered)
+  require promises.is_numbered_truly(a, order, entered.requests)
+  require promises.is_numbered_truly(b, order, entered.requests)
+  require (a.pick, a.rank) <= (b.pick, b.rank)
+  claim promises.has_priority(entered, a.request, b.request)
+
+  (vendor, requests) = (a.request.vendor, entered.requests)
+  if vendor == b.request.vendor {
+    prove a.pick == b.pick
+    prove every later in 0..requests.size {
+      every earlier in 0..later {
+        if requests[earlier].vendor == vendor {
+          requests[..earlier].count(it => it.vendor == vendor)
+            < requests[..later].count(it => it.vendor == vendor)
+        }
+      }
+    }
+  } else {
+    roster = entered.vendors.map(it => it.id)
+    prove every id in [vendor, b.request.vendor] {
+      roster.has(id) == order.any(it => it.vendor == id)
+    }
+
+    prove every it in order { it == standing.standing_of(it.vendor, entered.history) }
+  }
 }
 
 // This goes hour by hour, so that a fallback for the same hours isn't counted as a second miss.

@@ -1,8 +1,10 @@
 // The changes that staff can make on the board. One that can't be made fails with an Objection.
 import ./blocks { Block, BlockId, PitchId, VendorId }
+import ./ground { Regular }
 import ./hours { Span }
 import ./office { Office }
 import ./standing { PastWeek }
+import ./tally
 import ./week
 
 pub data Objection { message: Text }
@@ -86,11 +88,48 @@ pub fn set_busy(edit entered: Office, id: PitchId, span: Span, is_busy: Bool) {
 
 // Records how everyone fared, and opens the next week. A release lasts for one week only.
 pub fn close_week(edit entered: Office, keeps_requests: Bool) {
+  spec was = old entered
+  claim fails == (was.monday.plus_days(7) is none)
+  claim if fails { identical(entered, was) }
+  claim if succeeds {
+    entered.history.last() is some(closed)
+      and entered.history == was.history + [closed]
+      and tally.is_true_record(closed, was, week.settle(was).awards)
+  }
+
+  // Every regular has their hours back, and nothing else changes but the date and the requests.
+  claim if succeeds {
+    entered.ground.regulars == was.ground.regulars.map(it => Regular { ..it, is_released: false })
+      and entered.monday == was.monday.plus_days(7)
+      and if keeps_requests {
+        entered.requests == was.requests
+      } else {
+        entered.requests.is_empty()
+      }
+  }
+
+  claim entered.ground.close == was.ground.close
+  claim identical(was, Office {
+    ..entered,
+    monday: was.monday,
+    ground: was.ground,
+    requests: was.requests,
+    history: was.history,
+  })
+
   next_monday = entered.monday.plus_days(7)
     else fail Objection { message: "The calendar ends here." }
   awards = week.settle(entered).awards
   everyone = entered.vendors.map(vendor => week.share_of(vendor.id, entered, awards))
   shares = everyone.filter(share => share.hours > 0 or share.missed > 0)
+  prove every share in everyone {
+    tally.took_part(share.vendor, entered, awards) == (share.hours > 0 or share.missed > 0)
+  } by {
+    tally.taking_part_shows(share, entered, awards)
+  }
+
+  prove shares == everyone.filter(it => tally.took_part(it.vendor, entered, awards))
+  prove everyone.map(it => it.vendor) == entered.vendors.map(it => it.id)
   entered.history.push(PastWeek { monday: entered.monday, shares })
   entered.monday = next_monday
   entered.ground.end_releases()

@@ -5,6 +5,7 @@ import ./hours { Day, closing, opening }
 import ./office { Office }
 import ./promises
 import ./standing { Share, Standing }
+import ./tally
 import ./turns { Ask, Settlement }
 
 // Everyone on the roster has a place, with their true totals, and the worst off come first.
@@ -136,11 +137,32 @@ proof fn numbers_give_priority(entered: Office, order: [Standing], a: Ask, b: As
 
 // This goes hour by hour, so that a fallback for the same hours isn't counted as a second miss.
 pub fn share_of(vendor: VendorId, entered: Office, awards: [Block]) -> Share {
+  claim result.vendor == vendor
+  claim if can_all_sell(entered.ground.close, awards) {
+    tally.is_true_share(result, entered, awards)
+  }
+
   given = awards.filter(it => it.vendor == vendor)
   asked = entered.requests.filter(it => it.vendor == vendor)
   var share = Share { vendor, hours: 0, busy: 0, missed: 0 }
-  for day in Day.all {
+  spec is_workable = can_all_sell(entered.ground.close, awards)
+  for done, day in Day.all {
+    invariant if is_workable { tally.counts_days(share, entered, awards, Day.all[..done]) }
+
+    spec before = share
     for hour in opening..closing {
+      invariant share.hours
+        == before.hours
+          + range_list(opening, hour).count(it => tally.is_covered(awards, vendor, day, it))
+      invariant share.missed
+        == before.missed
+          + range_list(opening, hour).count(it => tally.is_missed(entered, awards, vendor, day, it))
+      invariant if is_workable {
+        share.busy
+          == before.busy
+            + range_list(opening, hour).count(it => tally.is_busy(entered, awards, vendor, day, it))
+      }
+
       if given.first_where(it => it.span.has(day, hour)) is some(block) {
         share.hours += 1
         if entered.is_busy(block.pitch, day, hour) { share.busy += 1 }

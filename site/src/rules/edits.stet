@@ -1,7 +1,7 @@
 // The changes that staff can make on the board. One that can't be made fails with an Objection.
-import ./blocks { Block, BlockId, PitchId, VendorId }
+import ./blocks { Block, BlockId, PitchId, VendorId, can_both_sell }
 import ./ground { Regular }
-import ./hours { Span }
+import ./hours { Day, Span }
 import ./office { Office }
 import ./standing { PastWeek }
 import ./tally
@@ -19,6 +19,28 @@ pub fn new_id(edit entered: Office) -> Int {
   entered.next_id - 1
 }
 
+// The vendors, the pitches, their too-close marks and the past weeks are all as they were.
+spec fn only_blocks_differ(was: Office, now: Office) -> Bool {
+  now.ground.close == was.ground.close
+    and identical(was, Office { ..now, ground: was.ground, requests: was.requests })
+}
+
+spec fn may_put(entered: Office, kind: Kind, block: Block) -> Bool {
+  has_room = match kind {
+    :regular => every it in entered.ground.regulars {
+      it.block.id == block.id or can_both_sell(entered.ground.close, it.block, block)
+    }
+    :request => every it in entered.requests {
+      is_twin = it.id != block.id and it.vendor == block.vendor and it.pitch == block.pitch
+      not is_twin or can_both_sell([], it, block)
+    }
+  }
+
+  has_room
+    and entered.vendors.any(it => it.id == block.vendor)
+    and entered.pitches.any(it => it.id == block.pitch)
+}
+
 // A new request goes to the end of its vendor's list.
 pub fn add_block(edit entered: Office, kind: Kind, vendor: VendorId, pitch: PitchId, span: Span) {
   put_block(edit entered, kind, Block { id: BlockId(new_id(edit entered)), vendor, pitch, span })
@@ -28,6 +50,28 @@ pub fn add_block(edit entered: Office, kind: Kind, vendor: VendorId, pitch: Pitc
 pub fn put_block(edit entered: Office, kind: Kind, block: Block) {
   claim if fails { identical(entered, old entered) }
   claim if kind == :request { identical(entered.ground, old entered.ground) }
+  claim if kind == :regular { entered.requests == old entered.requests }
+  claim only_blocks_differ(old entered, entered)
+  claim succeeds == may_put(old entered, kind, block)
+
+  // Nobody else's regular hours or releases change.
+  claim entered.ground.apart_from(block.id) == (old entered).ground.apart_from(block.id)
+
+  claim if succeeds and kind == :regular {
+    was = (old entered).ground
+    is_released = was.regulars.any(it => it.block.id == block.id and it.is_released)
+    entered.ground.regulars == was.apart_from(block.id) + [Regular { block, is_released }]
+  }
+
+  claim if succeeds and kind == :request {
+    was = old entered.requests
+    entered.requests
+      == if was.find_where(it => it.id == block.id) is some(at) {
+        was.with_item_at(at, block)
+      } else {
+        was + [block]
+      }
+  }
 
   if entered.vendor(block.vendor) is none or entered.pitch(block.pitch) is none {
     fail Objection { message: "That vendor or pitch has been removed." }
@@ -74,11 +118,28 @@ fn put_regular(edit entered: Office, block: Block) {
 }
 
 pub fn remove_block(edit entered: Office, id: BlockId) {
+  claim entered.ground.regulars == (old entered).ground.apart_from(id)
+  claim entered.requests == (old entered.requests).filter(it => it.id != id)
+  claim only_blocks_differ(old entered, entered)
+
   entered.requests.retain(request => request.id != id)
   entered.ground.remove(id)
 }
 
 pub fn set_busy(edit entered: Office, id: PitchId, span: Span, is_busy: Bool) {
+  claim identical(old entered, Office { ..entered, pitches: old entered.pitches })
+  claim entered.pitches.map(it => it.id) == (old entered.pitches).map(it => it.id)
+  claim every at, was in old entered.pitches {
+    is_chosen = (old entered.pitches).find_where(it => it.id == id) == at
+    every day: Day {
+      every hour: Int {
+        is_drawn = is_chosen and day == span.day and span.from <= hour < span.to
+        entered.pitches[at].busy.has((day, hour))
+          == if is_drawn { is_busy } else { was.busy.has((day, hour)) }
+      }
+    }
+  }
+
   position = entered.pitches.find_where(it => it.id == id) else return
   edit busy = entered.pitches[position].busy
   for hour in span.from..span.to {

@@ -35,9 +35,24 @@ pub fn Ground.add(edit self, block: Block) {
   @regulars.push(Regular { block })
 }
 
-pub fn Ground.remove(edit self, id: BlockId) { @regulars.retain(regular => regular.block.id != id) }
+// These are the regular hours that an edit to one block has to leave alone, releases and all.
+pub spec fn Ground.apart_from(self, id: BlockId) -> [Regular] {
+  @regulars.filter(regular => regular.block.id != id)
+}
+
+pub fn Ground.remove(edit self, id: BlockId) {
+  claim @regulars == (old self).apart_from(id) and @close == old @close
+
+  @regulars.retain(regular => regular.block.id != id)
+}
 
 pub fn Ground.set_released(edit self, id: BlockId, is_released: Bool) {
+  claim @regulars.map(it => it.block) == (old @regulars).map(it => it.block)
+  claim @apart_from(id) == (old self).apart_from(id) and @close == old @close
+  claim if @regulars.first_where(it => it.block.id == id) is some(it) {
+    it.is_released == is_released
+  }
+
   position = @regulars.find_where(regular => regular.block.id == id) else return
   @regulars[position].is_released = is_released
 }

@@ -16,6 +16,24 @@ pub fn are_close(close: [ClosePair], a: PitchId, b: PitchId) -> Bool {
   close.has((a, b)) or close.has((b, a))
 }
 
+// The pitch is now marked as too close to just these neighbours, and no other mark has changed.
+pub spec fn has_new_neighbours(
+  was: [ClosePair],
+  now: [ClosePair],
+  pitch: PitchId,
+  neighbours: [PitchId],
+) -> Bool {
+  every a: PitchId {
+    every b: PitchId {
+      if a == pitch {
+        (now.has((a, b)) or now.has((b, a))) == neighbours.has(b)
+      } else {
+        b == pitch or now.has((a, b)) == was.has((a, b))
+      }
+    }
+  }
+}
+
 // Two blocks clash if they can't both be worked.
 pub fn clash(close: [ClosePair], a: Block, b: Block) -> Bool {
   a.span.overlaps(b.span)

@@ -46,6 +46,10 @@ pub fn Ground.remove(edit self, id: BlockId) {
   @regulars.retain(regular => regular.block.id != id)
 }
 
+pub fn Ground.remove_where(edit self, should_go: fn(Block) -> Bool) {
+  @regulars.retain(regular => not should_go(regular.block))
+}
+
 pub fn Ground.set_released(edit self, id: BlockId, is_released: Bool) {
   claim @regulars.map(it => it.block) == (old @regulars).map(it => it.block)
   claim @apart_from(id) == (old self).apart_from(id) and @close == old @close
@@ -63,10 +67,20 @@ pub fn Ground.end_releases(edit self) {
   for edit regular in @regulars { regular.is_released = false }
 }
 
+// No two regulars are on this pitch and one of these neighbours at once.
+pub spec fn Ground.has_room_for(self, pitch: PitchId, neighbours: [PitchId]) -> Bool {
+  blocks.can_all_sell(neighbours.map(it => (pitch, it)), @regulars.map(it => it.block))
+}
+
 // Makes `neighbours` the only pitches that are too close to this one.
 pub fn Ground.set_neighbours(edit self, pitch: PitchId, neighbours: [PitchId]) {
   claim @regulars == old @regulars
   claim if fails { @close == old @close } else { neighbours.all(it => @close.has((pitch, it))) }
+  claim if succeeds {
+    blocks.has_new_neighbours(old @close, @close, pitch, neighbours)
+  }
+
+  claim succeeds == (old self).has_room_for(pitch, neighbours)
 
   others = @close.filter(((a, b)) => a != pitch and b != pitch)
   close = others + neighbours.map(neighbour => (pitch, neighbour))

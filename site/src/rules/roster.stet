@@ -1,6 +1,6 @@
 // Adds, changes and removes vendors and pitches.
 import unicode
-import ./blocks { Block, PitchId, VendorId }
+import ./blocks { Block, PitchId, VendorId, has_new_neighbours }
 import ./edits { Objection, new_id }
 import ./office { Office, Pitch, Vendor }
 
@@ -18,6 +18,12 @@ fn checked_name(typed: Str, taken: [Text]) -> Text {
 }
 
 pub fn add_vendor(edit entered: Office, typed_name: Str) -> ignorable VendorId {
+  spec was = old entered
+  claim identical(was, Office { ..entered, vendors: was.vendors, next_id: was.next_id })
+  claim if succeeds {
+    entered.vendors.map(it => it.id) == was.vendors.map(it => it.id) + [result]
+  }
+
   name = checked_name(typed_name, entered.vendors.map(it => it.name))
   colours = List.filled_by(colour_count, colour => Int(colour))
   least_used = colours.min_by(colour => entered.vendors.count(it => it.colour == colour)) else 0
@@ -27,11 +33,26 @@ pub fn add_vendor(edit entered: Office, typed_name: Str) -> ignorable VendorId {
 }
 
 pub fn rename_vendor(edit entered: Office, id: VendorId, typed_name: Str) {
+  spec was = old entered
+  claim identical(was, Office { ..entered, vendors: was.vendors })
+  claim entered.vendors.map(it => it.id) == was.vendors.map(it => it.id)
+
   name = checked_name(typed_name, entered.vendors.filter(it => it.id != id).map(it => it.name))
   if edit entered.vendors.first_where(it => it.id == id) is some(vendor) { vendor.name = name }
 }
 
 pub fn remove_vendor(edit entered: Office, id: VendorId) {
+  // Everyone else keeps their place, their hours, their releases, their ranking and their past.
+  spec was = old entered
+  claim entered.vendors == was.vendors.filter(it => it.id != id)
+  claim entered.ground.regulars == was.ground.regulars.filter(it => it.block.vendor != id)
+  claim entered.requests == was.requests.filter(it => it.vendor != id)
+  claim entered.history.size == was.history.size and every at, past in was.history {
+    entered.history[at].shares == past.shares.filter(it => it.vendor != id)
+  }
+
+  claim entered.ground.close == was.ground.close and identical(entered.pitches, was.pitches)
+
   remove_blocks(edit entered, block => block.vendor == id)
   entered.vendors.retain(vendor => vendor.id != id)
   for edit past in entered.history { past.shares.retain(share => share.vendor != id) }
@@ -46,6 +67,28 @@ pub data PitchDetails {
 }
 
 pub fn save_pitch(edit entered: Office, details: PitchDetails) -> ignorable PitchId {
+  spec was = old entered
+  spec ticked = details.neighbours.filter(id => was.pitches.any(it => it.id == id))
+  claim entered.ground.regulars == was.ground.regulars
+  claim identical(was, Office {
+    ..entered,
+    pitches: was.pitches,
+    ground: was.ground,
+    next_id: was.next_id,
+  })
+
+  claim if fails {
+    entered.ground.close == was.ground.close and identical(entered.pitches, was.pitches)
+  } else {
+    result == (details.id else PitchId(was.next_id))
+      and has_new_neighbours(was.ground.close, entered.ground.close, result, ticked)
+  }
+
+  // No pitch loses its busy hours.
+  claim every at, pitch in was.pitches {
+    entered.pitches.get(at) is some(it) and it.id == pitch.id and identical(it.busy, pitch.busy)
+  }
+
   // Another tab may have removed this pitch, or a neighbour, while the form was open.
   if details.id is some(known) and entered.pitch(known) is none {
     fail Objection { message: "This pitch has been removed." }
@@ -79,11 +122,20 @@ fn describe(block: Block, entered: Office) -> Text {
 }
 
 pub fn remove_pitch(edit entered: Office, id: PitchId) {
+  spec was = old entered
+  claim never panics
+  claim identical(entered.pitches, was.pitches.filter(it => it.id != id))
+  claim entered.ground.regulars == was.ground.regulars.filter(it => it.block.pitch != id)
+  claim entered.requests == was.requests.filter(it => it.pitch != id)
+  claim has_new_neighbours(was.ground.close, entered.ground.close, id, [])
+  claim entered.vendors == was.vendors and entered.history == was.history
+
   remove_blocks(edit entered, block => block.pitch == id)
   entered.ground.set_neighbours(id, []) catch _ { panic("fewer close pairs can't cause a clash") }
   entered.pitches.retain(pitch => pitch.id != id)
 }
 
 fn remove_blocks(edit entered: Office, should_go: fn(Block) -> Bool) {
-  for block in entered.blocks().filter(should_go) { edits.remove_block(edit entered, block.id) }
+  entered.requests.retain(request => not should_go(request))
+  entered.ground.remove_where(should_go)
 }

@@ -27,6 +27,9 @@ pub live is_unreadable = @store.is_unreadable
 pub live can_undo = @history.can_undo()
 pub live can_redo = @history.can_redo()
 
+// Whatever a handler does, the office that it leaves would be read back after a reload.
+tested claim backup.parse(backup.write(@office)) == @office
+
 // Makes one step that can be undone. If it fails, nothing is changed.
 pub fn change<E>(make_change: fn(edit Office) fails E) fails E {
   var entered = copy @office

@@ -2,6 +2,7 @@
 import ./blocks { Block, BlockId, PitchId, VendorId, can_both_sell }
 import ./ground { Regular }
 import ./hours { Day, Span }
+import ./ids
 import ./office { Office }
 import ./standing { PastWeek }
 import ./tally
@@ -25,6 +26,13 @@ spec fn only_blocks_differ(was: Office, now: Office) -> Bool {
     and identical(was, Office { ..now, ground: was.ground, requests: was.requests })
 }
 
+spec fn has_block(entered: Office, kind: Kind, id: BlockId) -> Bool {
+  match kind {
+    :regular => entered.ground.regulars.any(it => it.block.id == id)
+    :request => entered.requests.any(it => it.id == id)
+  }
+}
+
 spec fn may_put(entered: Office, kind: Kind, block: Block) -> Bool {
   has_room = match kind {
     :regular => every it in entered.ground.regulars {
@@ -43,6 +51,27 @@ spec fn may_put(entered: Office, kind: Kind, block: Block) -> Bool {
 
 // A new request goes to the end of its vendor's list.
 pub fn add_block(edit entered: Office, kind: Kind, vendor: VendorId, pitch: PitchId, span: Span) {
+  spec was = old entered
+  spec block = Block { id: BlockId(was.next_id), vendor, pitch, span }
+  claim ids.stay_sound(was, entered)
+  claim succeeds == may_put(was, kind, block)
+  claim only_blocks_differ(was, Office { ..entered, next_id: was.next_id })
+
+  // A new block takes the place of no other, and isn't released.
+  claim if ids.are_sound(was) {
+    (regulars, requests) = (was.ground.regulars, was.requests)
+    added = Regular { block, is_released: false }
+    (entered.ground.regulars, entered.requests)
+      == if fails {
+        (regulars, requests)
+      } else if kind == :regular {
+        (regulars + [added], requests)
+      } else {
+        (regulars, requests + [block])
+      }
+  }
+
+  proof ids.next_is_unused(entered)
   put_block(edit entered, kind, Block { id: BlockId(new_id(edit entered)), vendor, pitch, span })
 }
 
@@ -53,6 +82,7 @@ pub fn put_block(edit entered: Office, kind: Kind, block: Block) {
   claim if kind == :regular { entered.requests == old entered.requests }
   claim only_blocks_differ(old entered, entered)
   claim succeeds == may_put(old entered, kind, block)
+  claim if has_block(old entered, kind, block.id) { ids.stay_sound(old entered, entered) }
 
   // Nobody else's regular hours or releases change.
   claim entered.ground.apart_from(block.id) == (old entered).ground.apart_from(block.id)
@@ -115,11 +145,13 @@ fn put_regular(edit entered: Office, block: Block) {
 
   changed.set_released(block.id, was_released)
   entered.ground = changed
+  proof ids.replacing_a_regular(old entered, entered, Regular { block, is_released: was_released })
 }
 
 pub fn remove_block(edit entered: Office, id: BlockId) {
   claim entered.ground.regulars == (old entered).ground.apart_from(id)
   claim entered.requests == (old entered.requests).filter(it => it.id != id)
+  claim ids.stay_sound(old entered, entered)
   claim only_blocks_differ(old entered, entered)
 
   entered.requests.retain(request => request.id != id)
@@ -129,6 +161,7 @@ pub fn remove_block(edit entered: Office, id: BlockId) {
 pub fn set_busy(edit entered: Office, id: PitchId, span: Span, is_busy: Bool) {
   claim identical(old entered, Office { ..entered, pitches: old entered.pitches })
   claim entered.pitches.map(it => it.id) == (old entered.pitches).map(it => it.id)
+  claim ids.stay_sound(old entered, entered)
   claim every at, was in old entered.pitches {
     is_chosen = (old entered.pitches).find_where(it => it.id == id) == at
     every day: Day {
@@ -152,6 +185,7 @@ pub fn close_week(edit entered: Office, keeps_requests: Bool) {
   spec was = old entered
   claim fails == (was.monday.plus_days(7) is none)
   claim if fails { identical(entered, was) }
+  claim ids.stay_sound(was, entered)
   claim if succeeds {
     entered.history.last() is some(closed)
       and entered.history == was.history + [closed]

@@ -3,6 +3,7 @@ import unicode
 import ./blocks { Block, PitchId, VendorId, has_new_neighbours }
 import ./edits { Objection, new_id }
 import ./office { Office, Pitch, Vendor }
+import ./ids
 
 pub const colour_count = 12
 
@@ -19,6 +20,7 @@ fn checked_name(typed: Str, taken: [Text]) -> Text {
 
 pub fn add_vendor(edit entered: Office, typed_name: Str) -> ignorable VendorId {
   spec was = old entered
+  claim ids.stay_sound(was, entered)
   claim identical(was, Office { ..entered, vendors: was.vendors, next_id: was.next_id })
   claim if succeeds {
     entered.vendors.map(it => it.id) == was.vendors.map(it => it.id) + [result]
@@ -34,6 +36,7 @@ pub fn add_vendor(edit entered: Office, typed_name: Str) -> ignorable VendorId {
 
 pub fn rename_vendor(edit entered: Office, id: VendorId, typed_name: Str) {
   spec was = old entered
+  claim ids.stay_sound(was, entered)
   claim identical(was, Office { ..entered, vendors: was.vendors })
   claim entered.vendors.map(it => it.id) == was.vendors.map(it => it.id)
 
@@ -44,6 +47,7 @@ pub fn rename_vendor(edit entered: Office, id: VendorId, typed_name: Str) {
 pub fn remove_vendor(edit entered: Office, id: VendorId) {
   // Everyone else keeps their place, their hours, their releases, their ranking and their past.
   spec was = old entered
+  claim ids.stay_sound(was, entered)
   claim entered.vendors == was.vendors.filter(it => it.id != id)
   claim entered.ground.regulars == was.ground.regulars.filter(it => it.block.vendor != id)
   claim entered.requests == was.requests.filter(it => it.vendor != id)
@@ -56,6 +60,7 @@ pub fn remove_vendor(edit entered: Office, id: VendorId) {
   remove_blocks(edit entered, block => block.vendor == id)
   entered.vendors.retain(vendor => vendor.id != id)
   for edit past in entered.history { past.shares.retain(share => share.vendor != id) }
+  proof ids.removing_a_vendor(was, entered, id)
 }
 
 // What the form for a pitch holds. A new pitch has no id.
@@ -69,6 +74,7 @@ pub data PitchDetails {
 pub fn save_pitch(edit entered: Office, details: PitchDetails) -> ignorable PitchId {
   spec was = old entered
   spec ticked = details.neighbours.filter(id => was.pitches.any(it => it.id == id))
+  claim ids.stay_sound(was, entered)
   claim entered.ground.regulars == was.ground.regulars
   claim identical(was, Office {
     ..entered,
@@ -123,6 +129,7 @@ fn describe(block: Block, entered: Office) -> Text {
 
 pub fn remove_pitch(edit entered: Office, id: PitchId) {
   spec was = old entered
+  claim ids.stay_sound(was, entered)
   claim never panics
   claim identical(entered.pitches, was.pitches.filter(it => it.id != id))
   claim entered.ground.regulars == was.ground.regulars.filter(it => it.block.pitch != id)
@@ -133,6 +140,7 @@ pub fn remove_pitch(edit entered: Office, id: PitchId) {
   remove_blocks(edit entered, block => block.pitch == id)
   entered.ground.set_neighbours(id, []) catch _ { panic("fewer close pairs can't cause a clash") }
   entered.pitches.retain(pitch => pitch.id != id)
+  proof ids.removing_a_pitch(was, entered, id)
 }
 
 fn remove_blocks(edit entered: Office, should_go: fn(Block) -> Bool) {

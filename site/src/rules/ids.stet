@@ -1,0 +1,126 @@
+// What the edits take for granted about ids. An id that was used twice would let an edit to one
+// block change another, and a saved office with one wouldn't be read back. None of this is run.
+import ./blocks { Block, BlockId, PitchId, VendorId }
+import ./ground { Regular }
+import ./office { Office }
+
+pub spec fn uses(entered: Office, id: Int) -> Int {
+  entered.vendors.count(it => Int(it.id) == id)
+    + entered.pitches.count(it => Int(it.id) == id)
+    + entered.ground.regulars.count(it => Int(it.block.id) == id)
+    + entered.requests.count(it => Int(it.id) == id)
+}
+
+spec fn is_placed(entered: Office, block: Block) -> Bool {
+  entered.vendors.any(it => it.id == block.vendor)
+    and entered.pitches.any(it => it.id == block.pitch)
+}
+
+// No id is used twice or could be given out again, and each block's vendor and pitch exist.
+pub spec fn are_sound(entered: Office) -> Bool {
+  opaque
+  are_distinct = every id: Int {
+    uses(entered, id) <= if id < entered.next_id { 1 } else { 0 }
+  }
+
+  are_distinct
+    and entered.ground.regulars.all(it => is_placed(entered, it.block))
+    and entered.requests.all(it => is_placed(entered, it))
+}
+
+pub spec fn stay_sound(was: Office, now: Office) -> Bool { not are_sound(was) or are_sound(now) }
+
+// The rest are lemmas, for the edits and for reading a backup.
+
+pub proof fn next_is_unused(entered: Office) {
+  claim if are_sound(entered) {
+    id = BlockId(entered.next_id)
+    entered.ground.regulars.all(it => it.block.id != id)
+      and entered.requests.all(it => it.id != id)
+      and entered.ground.apart_from(id) == entered.ground.regulars
+  }
+
+  prove if are_sound(entered) { uses(entered, entered.next_id) == 0 }
+}
+
+pub proof fn replacing_a_regular(was: Office, now: Office, moved: Regular) {
+  require identical(was, Office { ..now, ground: was.ground })
+  require now.ground.regulars == was.ground.apart_from(moved.block.id) + [moved]
+  claim if was.ground.regulars.any(it => it.block.id == moved.block.id)
+      and is_placed(was, moved.block) {
+    stay_sound(was, now)
+  }
+
+  if was.ground.regulars.any(it => it.block.id == moved.block.id) {
+    others = was.ground.apart_from(moved.block.id)
+    prove every id: Int { uses(now, id) <= uses(was, id) } by {
+      filter_counts_less(
+        was.ground.regulars,
+        it => it.block.id != moved.block.id,
+        it => Int(it.block.id) == id,
+      )
+      prove if id == Int(moved.block.id) { others.count(it => Int(it.block.id) == id) == 0 }
+    }
+  }
+}
+
+pub proof fn removing_a_vendor(was: Office, now: Office, gone: VendorId) {
+  require now.vendors == was.vendors.filter(it => it.id != gone)
+  require now.ground.regulars == was.ground.regulars.filter(it => it.block.vendor != gone)
+  require now.requests == was.requests.filter(it => it.vendor != gone)
+  require identical(now.pitches, was.pitches) and now.next_id == was.next_id
+  claim stay_sound(was, now)
+
+  prove every id: Int { uses(now, id) <= uses(was, id) } by {
+    filter_counts_less(was.vendors, it => it.id != gone, it => Int(it.id) == id)
+    filter_counts_less(
+      was.ground.regulars,
+      it => it.block.vendor != gone,
+      it => Int(it.block.id) == id,
+    )
+    filter_counts_less(was.requests, it => it.vendor != gone, it => Int(it.id) == id)
+  }
+
+  prove every block: Block {
+    if is_placed(was, block) and block.vendor != gone { is_placed(now, block) }
+  }
+}
+
+pub proof fn removing_a_pitch(was: Office, now: Office, gone: PitchId) {
+  require identical(now.pitches, was.pitches.filter(it => it.id != gone))
+  require now.ground.regulars == was.ground.regulars.filter(it => it.block.pitch != gone)
+  require now.requests == was.requests.filter(it => it.pitch != gone)
+  require now.vendors == was.vendors and now.next_id == was.next_id
+  claim stay_sound(was, now)
+
+  prove every id: Int { uses(now, id) <= uses(was, id) } by {
+    filter_counts_less(was.pitches, it => it.id != gone, it => Int(it.id) == id)
+    filter_counts_less(
+      was.ground.regulars,
+      it => it.block.pitch != gone,
+      it => Int(it.block.id) == id,
+    )
+    filter_counts_less(was.requests, it => it.pitch != gone, it => Int(it.id) == id)
+  }
+
+  prove every block: Block {
+    if is_placed(was, block) and block.pitch != gone { is_placed(now, block) }
+  }
+}
+
+proof fn filter_counts_less<T: Exact>(items: [T], keeps: fn(T) -> Bool, counts: fn(T) -> Bool) {
+  claim items.filter(keeps).count(counts) <= items.count(counts)
+}
+
+pub proof fn distinct_means_once(ids: [Int]) {
+  claim ids.all_distinct(id => id) == every id: Int { ids.count(it => it == id) <= 1 }
+
+  if ids.last() is some(last) {
+    distinct_means_once(ids[..ids.size - 1])
+    prove every id: Int {
+      ids.count(it => it == id) == ids[..ids.size - 1].count(it => it == id) + Int(id == last)
+    }
+
+    prove ids.count(it => it == last) == ids[..ids.size - 1].count(it => it == last) + 1
+  }
+}

@@ -1,6 +1,8 @@
-import ./blocks { PitchId }
-import ./helpers { ann, block, bob, market, small_office, span, station, steps }
+import ./edits
+import ./helpers { ann, block, bob, cat, first_monday, market, small_office, span, station, steps }
 import ./hours { Length }
+import ./model { go_round_the_room }
+import ./standing { PastWeek }
 
 test "a regular's hours are given away once they're released, and not before" {
   var entered = small_office()
@@ -30,13 +32,13 @@ test "a share counts regular hours, and an hour is missed only if it has no pitc
 type OneOfThree = Int where 0 <= it < 3
 data Drawn { vendor: OneOfThree, pitch: OneOfThree, start: Length, length: Length }
 
-fn Drawn.to_block(self, id: Int) -> Block {
+fn Drawn.to_block(self, id: Int, day: Day = :monday) -> Block {
   from = opening + @start - 1
   block(
     id,
-    [ann, bob, helpers.cat][@vendor],
+    [ann, bob, cat][@vendor],
     [station, steps, market][@pitch],
-    span(from, min(closing, from + (@length + 1) / 2)),
+    span(from, min(closing, from + (@length + 1) / 2), day: day),
   )
 }
 
@@ -52,42 +54,77 @@ test "the board is what going round the room would give" (
   }
 
   for at, drawn in requests { entered.requests.push(drawn.to_block(20 + at)) }
-  expect settle(entered).awards == go_round_the_room(entered)
+  expect settle(entered).awards == go_round_the_room(entered).board
 }
 
-// A plain model, which takes real rounds and looks at one hour at a time.
-fn go_round_the_room(entered: Office) -> List<Block> {
-  var board = entered.ground.held()
-  var lists = entered.vendors.map(vendor => entered.requests.filter(it => it.vendor == vendor.id))
-  while lists.any(list => not list.is_empty()) {
-    for edit list in lists {
-      while not list.is_empty() {
-        award = best_run(list.remove(0), board, entered.useful_length) else continue
-        board.push(award)
-        others = entered.requests.filter(it => it.vendor != award.vendor)
-        if best_run(award, others, 1) != award { break }
-      }
+// There are three days and three sizes of total, so that blocks still meet and vendors still tie.
+data Dated { drawn: Drawn, day: OneOfThree }
+data Fared { busy: OneOfThree, missed: OneOfThree }
+type Mark = far | close | close_backward
+type PastWeeks = List<[Fared?; 3]> where it.size <= 6
+
+data Town {
+  marks: [Mark; 3],
+  busy: [Dated; 6],
+  regulars: [(Dated, Bool); 5],
+  requests: [Dated?; 16],
+  past: PastWeeks,
+  useful: OneOfThree,
+}
+
+fn Dated.to_block(self, id: Int) -> Block {
+  @drawn.to_block(id, day: [Day.monday, :tuesday, :sunday][@day])
+}
+
+fn Town.to_office(self) -> Office {
+  var entered = Office { ..small_office(), useful_length: @useful + 1, next_id: 40 }
+  for at, (a, b) in [(station, steps), (steps, market), (station, market)] {
+    (pitch, other) = if @marks[at] == :close_backward { (b, a) } else { (a, b) }
+    kept = entered.neighbours(pitch).map(it => it.id).filter(id => id != other)
+    entered.ground.set_neighbours(pitch, if @marks[at] == :far { kept } else { kept + [other] })
+  }
+
+  for drawn in @busy.map(it => it.to_block(0)) {
+    edits.set_busy(edit entered, drawn.pitch, drawn.span, true)
+  }
+
+  for at, (dated, is_released) in @regulars {
+    regular = dated.to_block(10 + at)
+    entered.ground.add(regular) catch _ { continue }
+    entered.ground.set_released(regular.id, is_released)
+  }
+
+  for at, slot in @requests {
+    if slot is some(dated) { entered.requests.push(dated.to_block(20 + at)) }
+  }
+
+  entered.history = @past.map(rows => past_week(rows))
+  entered
+}
+
+fn past_week(rows: [Fared?]) -> PastWeek {
+  var shares = List<Share>()
+  for at, vendor in [ann, bob, cat] {
+    if rows[at] is some(row) {
+      shares.push(Share { vendor, hours: 4, busy: row.busy, missed: row.missed })
     }
   }
 
-  board
+  PastWeek { monday: first_monday, shares }
 }
 
-fn best_run(request: Block, board: [Block], useful: Int) -> Block? {
-  var best = (0, 0), start: Int = request.span.from
-  for hour in request.span.from..request.span.to {
-    on_now = board.filter(it => it.span.from <= hour < it.span.to)
-    if on_now.any(it => it.vendor == request.vendor or corner(it.pitch) == corner(request.pitch)) {
-      start = hour + 1
-    } else if hour + 1 - start > best.1 - best.0 {
-      best = (start, hour + 1)
-    }
+test "week after week, the order, the turns, the board and the record match the model" (
+  town: Town,
+) {
+  var entered = town.to_office()
+  for _ in 0..3 {
+    (settled, meeting) = (settle(entered), go_round_the_room(entered))
+    expect pick_order(entered).map(it => it.vendor) == model.line_up(entered)
+    expect settled.decisions.map(it => (it.round, it.ask.request)) == meeting.heard
+    expect settled.awards == meeting.board
+
+    shares = model.shares(entered, meeting.board)
+    edits.close_week(edit entered, true)
+    expect entered.history.last()?.shares == shares
   }
-
-  if best.1 - best.0 < min(useful, request.span.length()) { return none }
-  Block { ..request, span: span(best.0, best.1) }
-}
-
-fn corner(pitch: PitchId) -> PitchId {
-  if pitch == steps { station } else { pitch }
 }

@@ -1,0 +1,100 @@
+// A plain model of the week, which takes real rounds and looks at one hour at a time. It reads the
+// entries, and calls none of the code that it checks.
+import ./blocks { Block, PitchId, VendorId }
+import ./hours { Day, Span }
+import ./office { Office }
+import ./standing { Share }
+
+// The lowest score fared worst. The averages are in 60ths of an hour.
+fn score(vendor: VendorId, entered: Office) -> (Int, Int, Int) {
+  var weeks = 0, busy = 0, missed = 0, last_missed = 0
+  for at, past in entered.history {
+    if entered.history.size - at > 4 { continue }
+    for share in past.shares.filter(it => it.vendor == vendor) {
+      weeks += 1
+      busy += share.busy
+      missed += share.missed
+      last_missed = share.missed
+    }
+  }
+
+  if weeks == 0 { return (0, 0, 0) }
+  (60 * busy / weeks, -60 * missed / weeks, -last_missed)
+}
+
+pub fn line_up(entered: Office) -> List<VendorId> {
+  var line = List<VendorId>()
+  for vendor in entered.vendors {
+    line.insert(line.count(it => score(it, entered) <= score(vendor.id, entered)), vendor.id)
+  }
+
+  line
+}
+
+// `heard` has each request with its round, in the order that they came up.
+pub data Meeting { board: List<Block>, heard: List<(Int, Block)> }
+
+pub fn go_round_the_room(entered: Office) -> Meeting {
+  var board = entered.ground.regulars.filter(it => not it.is_released).map(it => it.block)
+  var lists = line_up(entered).map(vendor => entered.requests.filter(it => it.vendor == vendor))
+  var heard = List<(Int, Block)>(), round = 0
+  while lists.any(list => not list.is_empty()) {
+    round += 1
+    for edit list in lists {
+      while not list.is_empty() {
+        request = list.remove(0)
+        heard.push((round, request))
+        award = best_run(request, board, entered) else continue
+        board.push(award)
+        others = entered.requests.filter(it => it.vendor != award.vendor)
+        if best_run(award, others, entered) != award { break }
+      }
+    }
+  }
+
+  Meeting { board, heard }
+}
+
+fn hours_of(block: Block) -> List<(Day, Int)> {
+  List.filled_by(block.span.to - block.span.from, at => (block.span.day, block.span.from + at))
+}
+
+fn best_run(request: Block, board: [Block], entered: Office) -> Block? {
+  Span { day, from, to } = request.span
+  var best = (0, 0), start: Int = from
+  for hour in from..to {
+    on_now = board.filter(it => hours_of(it).has((day, hour)))
+    if on_now.any(it => it.vendor == request.vendor or is_near(it.pitch, request.pitch, entered)) {
+      start = hour + 1
+    } else if hour + 1 - start > best.1 - best.0 {
+      best = (start, hour + 1)
+    }
+  }
+
+  if best.1 - best.0 < min(entered.useful_length, to - from) { return none }
+  Block { ..request, span: Span { day, from: best.0, to: best.1 } }
+}
+
+fn is_near(a: PitchId, b: PitchId, entered: Office) -> Bool {
+  a == b or entered.ground.close.any(pair => pair == (a, b) or pair == (b, a))
+}
+
+// Returns what closing the week should record.
+pub fn shares(entered: Office, board: [Block]) -> List<Share> {
+  var found = List<Share>()
+  for vendor in entered.vendors {
+    given = board.filter(it => it.vendor == vendor.id)
+    asked = entered.requests.filter(it => it.vendor == vendor.id)
+    if given.is_empty() and asked.is_empty() { continue }
+
+    worked = given.flat_map(hours_of)
+    missed = Set.of(asked.flat_map(hours_of).filter(hour => not worked.has(hour))).size
+    busy = entered.pitches.sum(pitch => {
+      given.filter(it => it.pitch == pitch.id).flat_map(hours_of).count(it => pitch.busy.has(it))
+    })
+
+    found.push(Share { vendor: vendor.id, hours: worked.size, busy, missed })
+  }
+
+  found
+}

@@ -23,6 +23,15 @@ pub fn small_week() -> Office {
   entered
 }
 
+// The same, with two more regulars on Monday: Bob, who has released his hours, and Ann.
+pub fn week_with_regulars() -> Office {
+  var entered = small_week()
+  add_block(edit entered, :regular, bob, market, span(7, 9))
+  add_block(edit entered, :regular, ann, market, span(12, 14))
+  entered.ground.set_released(entered.ground.regulars[1].block.id, true)
+  entered
+}
+
 pub fn open_with(entered: Office) -> BrowserTab {
   tab = open_blank_tab()
   tab.store(:local, "office", backup.write(entered))
@@ -32,3 +41,17 @@ pub fn open_with(entered: Office) -> BrowserTab {
 
 // Returns the words on the board's pieces, track by track.
 pub fn pieces(tab: BrowserTab) -> List<Text> { tab.texts(css(".piece")) }
+
+// Returns what a reload would find.
+pub fn saved(tab: BrowserTab) -> Office {
+  backup.parse(tab.stored(:local, "office") else "") else panic("the office can't be read back")
+}
+
+pub fn regular_hours(entered: Office) -> List<Text> {
+  entered.ground.regulars
+    .map(it => {
+      state = if it.is_released { "released" } else { "held" }
+      "{entered.vendor_name(it.block.vendor)}, {entered.place_and_time(it.block)}, {state}"
+    })
+    .sorted()
+}

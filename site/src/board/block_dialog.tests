@@ -1,5 +1,5 @@
 import test_tabs { css, open_tab, role }
-import ../scene { open_with, pieces, small_week }
+import ../scene { open_with, pieces, regular_hours, saved, small_week, week_with_regulars }
 
 with test_tabs
 
@@ -55,4 +55,35 @@ test "removing a block frees its hours, and closes its dialog in another tab" {
   expect other.count(role(:dialog)) == 0
   tab.click("Undo")
   expect other.count(role(:dialog)) == 0
+}
+
+test "releasing, moving and removing one regular's hours leave the others' alone" {
+  others: List<Text> = [
+    "Bob, Market, Mon 7:00–9:00, released",
+    "Cat, Station, Mon 15:00–19:00, held",
+  ]
+  tab = open_with(week_with_regulars())
+  tab.click("Open Market, Mon 12:00–14:00")
+  tab.click("Release for this week")
+  expect regular_hours(saved(tab)) == ["Ann, Market, Mon 12:00–14:00, released"] + others
+
+  tab.type("Pitch", "Steps")
+  tab.type("Day", "Friday")
+  tab.type("Until", "16:00")
+  tab.click("Save")
+  expect regular_hours(saved(tab)) == ["Ann, Steps, Fri 12:00–16:00, released"] + others
+
+  tab.click("Open Steps, Fri 12:00–16:00")
+  tab.click("Remove")
+  expect regular_hours(saved(tab)) == others
+  expect saved(tab).requests == small_week().requests
+}
+
+test "regular hours can't be moved onto another regular's, even released ones" {
+  tab = open_with(week_with_regulars())
+  tab.click("Open Market, Mon 12:00–14:00")
+  tab.type("From", "8:00")
+  tab.click("Save")
+  expect tab.is_visible("Bob is the regular at Market, Mon 7:00–9:00.")
+  expect saved(tab) == week_with_regulars()
 }

@@ -1,5 +1,6 @@
 import test_tabs { BrowserTab, css, open_tab }
-import ../scene { open_with, small_week }
+import ../rules/office { Office }
+import ../scene { open_with, saved, small_week, week_with_regulars }
 
 with test_tabs
 
@@ -53,4 +54,14 @@ test "a request can be dragged by its words as well as its handle" {
 
   tab.pointer_up()
   expect ranked(tab)[0] == "Market" and tab.count(css("dialog")) == 0
+}
+
+test "reranking changes one vendor's list, and nothing else" {
+  before = week_with_regulars()
+  tab = open_with(before)
+  swap_first_two(tab)
+  after = saved(tab)
+  expect after.requests.sorted_by(it => Int(it.vendor))
+    == [1, 0, 2, 3].map(at => before.requests[at])
+  expect Office { ..after, requests: before.requests } == before
 }

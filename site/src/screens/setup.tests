@@ -1,5 +1,6 @@
-import test_tabs { css, role }
-import ../scene { open_with, pieces, small_week }
+import test_tabs { BrowserTab, css, role }
+import ../rules/office { Office }
+import ../scene { open_with, pieces, saved, small_week, week_with_regulars }
 
 with test_tabs
 
@@ -45,4 +46,30 @@ test "a shorter useful length turns a refusal into a trim" {
   tab.type("Shortest useful block", "1 hour")
   tab.click("Board")
   expect pieces(tab)[2..] == ["Bob 11:00–12:00", "Bob trimmed"]
+}
+
+// Returns the marks of the station, the steps and the market, for those that have any.
+fn marks(tab: BrowserTab) -> List<Text> {
+  tab.texts(css(".badge")).filter(it => it.starts_with("Too close"))
+}
+
+test "renaming either of two close pitches keeps their mark, and the regulars' hours" {
+  (name, first, second) = each(("Station", "Steps", "Pier"), ("Steps", "Pier", "Station"))
+  tab = open_with(week_with_regulars())
+  tab.click("Setup")
+  tab.click("Edit pitch {name}")
+  tab.type("Name", "Pier")
+  tab.click("Save")
+  expect marks(tab) == ["Too close to {first}", "Too close to {second}"]
+  expect saved(tab).ground.regulars == week_with_regulars().ground.regulars
+}
+
+test "setting the useful length and the date changes nothing else" {
+  tab = open_with(week_with_regulars())
+  tab.click("Setup")
+  tab.type("Shortest useful block", "3 hours")
+  tab.type("Any day in the week", "2027-06-06")
+  tab.click("Set")
+  monday = Date { year: 2027, month: 5, day: 31 }
+  expect saved(tab) == Office { ..week_with_regulars(), useful_length: 3, monday }
 }

@@ -71,6 +71,17 @@ pub data PitchDetails {
   neighbours: List<PitchId> = [],
 }
 
+// Brings an open form up to date, after the pitch's saved neighbours went from `was` to `now`.
+pub fn PitchDetails.follow_marks(edit self, was: [PitchId], now: [PitchId]) {
+  claim every id: PitchId {
+    @neighbours.has(id)
+      == if was.has(id) == now.has(id) { (old @neighbours).has(id) } else { now.has(id) }
+  }
+
+  added = now.filter(id => not was.has(id) and not @neighbours.has(id))
+  @neighbours = @neighbours.filter(id => now.has(id) or not was.has(id)) + added
+}
+
 pub fn save_pitch(edit entered: Office, details: PitchDetails) -> ignorable PitchId {
   spec was = old entered
   spec ticked = details.neighbours.filter(id => was.pitches.any(it => it.id == id))

@@ -1,4 +1,4 @@
-import test_tabs { BrowserTab, css, role }
+import test_tabs { BrowserTab, css, open_tab, role }
 import ../rules/office { Office }
 import ../scene { open_with, pieces, saved, small_week, week_with_regulars }
 
@@ -72,4 +72,37 @@ test "setting the useful length and the date changes nothing else" {
   tab.click("Set")
   monday = Date { year: 2027, month: 5, day: 31 }
   expect saved(tab) == Office { ..week_with_regulars(), useful_length: 3, monday }
+}
+
+test "a form that was left open keeps a mark that another tab has made since" {
+  first = open_with(small_week())
+  second = open_tab("/")
+  for tab in [first, second] { tab.click("Setup") }
+  first.click("Edit pitch Market")
+  first.type("Too close to", "ste")
+  first.click(role(:option, "Steps"))
+
+  second.click("Edit pitch Station")
+  second.type("Too close to", "mar")
+  second.click(role(:option, "Market"))
+  second.click("Save")
+
+  first.click("Save")
+  expect marks(second) == [
+    "Too close to Steps and Market",
+    "Too close to Station and Market",
+    "Too close to Station and Steps",
+  ]
+}
+
+test "a form that was left open doesn't bring back a mark that another tab took off" {
+  first = open_with(small_week())
+  second = open_tab("/")
+  for tab in [first, second] { tab.click("Setup") }
+  first.click("Edit pitch Steps")
+  second.click("Edit pitch Station")
+  second.press_in("Too close to", "backspace")
+  second.click("Save")
+  first.click("Save")
+  expect saved(second).ground.close.is_empty()
 }

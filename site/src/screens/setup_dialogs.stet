@@ -42,6 +42,22 @@ pub view VendorDialog(vendor: Vendor, on.close) {
 pub view PitchDialog(details: PitchDetails, on.close) {
   var draft = details
   var problem = ""
+  var last_seen = details.neighbours
+
+  live marked: List<PitchId> = if details.id is some(id) {
+    desk.office.neighbours(id).map(it => it.id)
+  } else {
+    []
+  }
+
+  // A mark belongs to two pitches. Without this, saving would undo one that another tab has just
+  // made from the other pitch's form.
+  task follow_other_tabs {
+    restart on @marked
+
+    @draft.follow_marks(@last_seen, @marked)
+    @last_seen = @marked
+  }
 
   fn save() {
     desk.change(entered => { roster.save_pitch(edit entered, @draft) })

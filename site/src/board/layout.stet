@@ -18,6 +18,12 @@ pub data Piece { block: Block, look: Look }
 
 // A trimmed request has two pieces: what was given, and what was asked for.
 pub fn pieces(entered: Office, heard: [Decision], unheard: [Decision]) -> List<Piece> {
+  // The pieces that look worked are just the held hours and the awards so far.
+  claim every block: Block {
+    result.any(it => it.look.is_worked and it.block == block)
+      == (entered.ground.held().has(block) or heard.any(it => it.award == block))
+  }
+
   var found = entered.ground.regulars.map(it => Piece {
     block: it.block,
     look: if it.is_released { :released } else { :regular },

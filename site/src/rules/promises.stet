@@ -75,6 +75,7 @@ pub spec fn is_numbered_truly(ask: Ask, order: [Standing], requests: [Block]) ->
 // Going by the entries alone, `first` is ranked higher by the same vendor, or is from a vendor who
 // fared worse. Someone who isn't on the roster comes after everyone who is.
 pub spec fn has_priority(entered: Office, first: Block, second: Block) -> Bool {
+  opaque
   if first.vendor == second.vendor {
     return any later in 0..entered.requests.size {
       any earlier in 0..=later {
@@ -121,7 +122,9 @@ pub spec fn is_part_of(award: Block, request: Block) -> Bool {
 pub spec fn gives_what_it_can(decision: Decision, useful: Length) -> Bool {
   request = decision.ask.request
   is_as_asked = if decision.award is some(award) {
-    is_part_of(award, request) and is_worth_having(award.span, request.span, useful)
+    is_part_of(award, request)
+      and is_worth_having(award.span, request.span, useful)
+      and is_free(award.span, decision.in_the_way)
   } else {
     true
   }

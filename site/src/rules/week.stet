@@ -6,7 +6,8 @@ import ./office { Office }
 import ./promises
 import ./standing { Share, Standing }
 import ./tally
-import ./turns { Ask, Settlement }
+import ./trimming
+import ./turns { Ask, Decision, Settlement }
 
 // Everyone on the roster has a place, with their true totals, and the worst off come first.
 pub spec fn is_pick_order(order: [Standing], entered: Office) -> Bool {
@@ -24,6 +25,8 @@ pub fn pick_order(entered: Office) -> List<Standing> {
 }
 
 pub fn settle(entered: Office) -> Settlement {
+  claim terminates
+
   // A regular keeps every hour that they haven't released.
   claim every regular in entered.ground.regulars {
     regular.is_released or result.awards.has(regular.block)
@@ -64,12 +67,41 @@ pub fn settle(entered: Office) -> Settlement {
       and promises.has_true_reasons(entered.ground.close, result.awards, decision)
   }
 
+  // The explanations rely on these: a request that isn't given whole has something in its way, and
+  // the rounds never go back.
+  claim every decision in result.decisions {
+    decision.in_the_way.is_empty() == (decision.award == decision.ask.request)
+  }
+
+  claim every at in 1..result.decisions.size {
+    result.decisions[at - 1].round <= result.decisions[at].round
+  }
+
   asked = asks(entered)
   settled = turns.settle(entered.ground.close, entered.ground.held(), asked, entered.useful_length)
+  prove every it in settled.decisions {
+    it.in_the_way.is_empty() == (it.award == it.ask.request)
+  } by {
+    whole_unless_blocked(entered, settled.awards, it)
+  }
+
   spec heard = settled.decisions.map(it => it.ask)
   proof permutation_map(heard, asked, ask => ask.request)
   prove heard.map(ask => ask.request) == settled.decisions.map(it => it.ask.request)
+
+  // So what `asks` claims of the picks and ranks holds for the decisions too.
+  prove every it in settled.decisions { asked.has(it.ask) }
   settled
+}
+
+proof fn whole_unless_blocked(entered: Office, awards: [Block], decision: Decision) {
+  require promises.gives_what_it_can(decision, entered.useful_length)
+  require promises.has_true_reasons(entered.ground.close, awards, decision)
+  claim decision.in_the_way.is_empty() == (decision.award == decision.ask.request)
+
+  wanted = decision.ask.request.span
+  prove trimming.is_worth_having(wanted, wanted, entered.useful_length)
+  if decision.in_the_way.first() is some(block) { prove block.span.overlaps(wanted) }
 }
 
 fn asks(entered: Office) -> List<Ask> {

@@ -217,13 +217,14 @@ pub fn close_week(edit entered: Office, keeps_requests: Bool) {
   awards = week.settle(entered).awards
   everyone = entered.vendors.map(vendor => week.share_of(vendor.id, entered, awards))
   shares = everyone.filter(share => share.hours > 0 or share.missed > 0)
+
+  // Those who are left out are just those who were away.
   prove every share in everyone {
     tally.took_part(share.vendor, entered, awards) == (share.hours > 0 or share.missed > 0)
   } by {
     tally.taking_part_shows(share, entered, awards)
   }
 
-  prove shares == everyone.filter(it => tally.took_part(it.vendor, entered, awards))
   prove everyone.map(it => it.vendor) == entered.vendors.map(it => it.id)
   entered.history.push(PastWeek { monday: entered.monday, shares })
   entered.monday = next_monday

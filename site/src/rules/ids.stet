@@ -52,14 +52,12 @@ pub proof fn replacing_a_regular(was: Office, now: Office, moved: Regular) {
   }
 
   if was.ground.regulars.any(it => it.block.id == moved.block.id) {
-    others = was.ground.apart_from(moved.block.id)
     prove every id: Int { uses(now, id) <= uses(was, id) } by {
       filter_counts_less(
         was.ground.regulars,
         it => it.block.id != moved.block.id,
         it => Int(it.block.id) == id,
       )
-      prove if id == Int(moved.block.id) { others.count(it => Int(it.block.id) == id) == 0 }
     }
   }
 }
@@ -71,19 +69,7 @@ pub proof fn removing_a_vendor(was: Office, now: Office, gone: VendorId) {
   require identical(now.pitches, was.pitches) and now.next_id == was.next_id
   claim stay_sound(was, now)
 
-  prove every id: Int { uses(now, id) <= uses(was, id) } by {
-    filter_counts_less(was.vendors, it => it.id != gone, it => Int(it.id) == id)
-    filter_counts_less(
-      was.ground.regulars,
-      it => it.block.vendor != gone,
-      it => Int(it.block.id) == id,
-    )
-    filter_counts_less(was.requests, it => it.vendor != gone, it => Int(it.id) == id)
-  }
-
-  prove every block: Block {
-    if is_placed(was, block) and block.vendor != gone { is_placed(now, block) }
-  }
+  prove every id: Int { uses(now, id) <= uses(was, id) }
 }
 
 pub proof fn removing_a_pitch(was: Office, now: Office, gone: PitchId) {
@@ -94,17 +80,11 @@ pub proof fn removing_a_pitch(was: Office, now: Office, gone: PitchId) {
   claim stay_sound(was, now)
 
   prove every id: Int { uses(now, id) <= uses(was, id) } by {
-    filter_counts_less(was.pitches, it => it.id != gone, it => Int(it.id) == id)
     filter_counts_less(
       was.ground.regulars,
       it => it.block.pitch != gone,
       it => Int(it.block.id) == id,
     )
-    filter_counts_less(was.requests, it => it.pitch != gone, it => Int(it.id) == id)
-  }
-
-  prove every block: Block {
-    if is_placed(was, block) and block.pitch != gone { is_placed(now, block) }
   }
 }
 
@@ -117,9 +97,6 @@ pub proof fn distinct_means_once(ids: [Int]) {
 
   if ids.last() is some(last) {
     distinct_means_once(ids[..ids.size - 1])
-    prove every id: Int {
-      ids.count(it => it == id) == ids[..ids.size - 1].count(it => it == id) + Int(id == last)
-    }
 
     prove ids.count(it => it == last) == ids[..ids.size - 1].count(it => it == last) + 1
   }

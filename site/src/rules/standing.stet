@@ -52,6 +52,8 @@ pub fn standing_of(vendor: VendorId, history: [PastWeek]) -> Standing {
   claim result.vendor == vendor and adds_up(result, history)
 
   shares = recent(history).filter_map(week => week.share_of(vendor))
+
+  // Going back one more week adds just that week's share.
   prove every weeks_ago in 1..=4 {
     (from, next) = (max(0, history.size - weeks_ago), max(0, history.size - weeks_ago + 1))
     since = history[next..].filter_map(week => week.share_of(vendor))

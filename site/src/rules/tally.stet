@@ -106,5 +106,4 @@ proof fn one_hour_counts(day: Day, hour: Int, holds: fn(Day, Int) -> Bool) {
 
   prove range_list(opening, closing)[hour - opening] == hour
   prove range_list(opening, closing).count(it => holds(day, it)) > 0
-  prove Day.all[Int(day)] == day
 }

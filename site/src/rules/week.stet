@@ -6,7 +6,6 @@ import ./office { Office }
 import ./promises
 import ./standing { Share, Standing }
 import ./tally
-import ./trimming
 import ./turns { Ask, Decision, Settlement }
 
 // Everyone on the roster has a place, with their true totals, and the worst off come first.
@@ -98,10 +97,6 @@ proof fn whole_unless_blocked(entered: Office, awards: [Block], decision: Decisi
   require promises.gives_what_it_can(decision, entered.useful_length)
   require promises.has_true_reasons(entered.ground.close, awards, decision)
   claim decision.in_the_way.is_empty() == (decision.award == decision.ask.request)
-
-  wanted = decision.ask.request.span
-  prove trimming.is_worth_having(wanted, wanted, entered.useful_length)
-  if decision.in_the_way.first() is some(block) { prove block.span.overlaps(wanted) }
 }
 
 fn asks(entered: Office) -> List<Ask> {
@@ -148,6 +143,7 @@ proof fn numbers_give_priority(entered: Office, order: [Standing], a: Ask, b: As
 
   (vendor, requests) = (a.request.vendor, entered.requests)
   if vendor == b.request.vendor {
+    // One vendor has one pick, so the rank decides, and ranks rise along the list.
     prove a.pick == b.pick
     prove every later in 0..requests.size {
       every earlier in 0..later {
@@ -158,11 +154,6 @@ proof fn numbers_give_priority(entered: Office, order: [Standing], a: Ask, b: As
       }
     }
   } else {
-    roster = entered.vendors.map(it => it.id)
-    prove every id in [vendor, b.request.vendor] {
-      roster.has(id) == order.any(it => it.vendor == id)
-    }
-
     prove every it in order { it == standing.standing_of(it.vendor, entered.history) }
   }
 }

@@ -31,23 +31,54 @@ The brief leaves these open, and this is what the page does.
 
 ## The rules
 
-These are **proved**, for any entries. The claims are in site/src/rules, starting at week.stet.
+### Proved
 
-- A regular keeps all the hours that they haven't released, and nobody else is given them.
+These hold for any entries. The claims are in site/src/rules.
+
+**Settling** (week.stet, from the entries to the settlement)
+
+- A regular keeps all the hours that they haven't released, and nobody else is given them. Every other block on the board is part of a request, by that vendor and for that pitch.
 - Two pitches that are too close are never awarded at the same time. Nor is one pitch given to two vendors, or one vendor put in two places.
-- Nobody wins a second contested block while a vendor who's still waiting for an answer has won none. The same goes for a third, and so on.
-- Every request is answered exactly once. It gets its longest free stretch, and is refused only if it isn't all free and no useful length of it is.
-- Each block that's recorded as being in a request's way is on the board, and does clash with it.
-- Given each vendor's totals, the pick order puts the worst off first. Given each request's pick and rank, a round hears them in that order.
+- An award is contested just when it shuts out part of another vendor's request. Nobody wins a second contested block while a vendor who's still waiting for an answer has won none. The same goes for a third, and so on.
+- Among vendors who have won equally many, whoever fared worst over the last four closed weeks is heard first, with ties broken as above. Each vendor's requests are heard in their own order. The pick, rank and round recorded with each answer are the true ones.
+- Every request is answered exactly once. It gets its longest free stretch, or the earlier of two, and is refused only if it isn't all free and no useful length of it is.
+- The blocks recorded as being in a request's way are just the held hours and earlier awards that clash with it. There's at least one whenever it's trimmed or refused.
 
-These are **only tested**.
+**Counting and closing** (tally.stet, standing.stet and edits.stet)
 
-- Counting the busy and missed hours, adding up the recent weeks, and numbering the picks and ranks. Whole settlements are also compared with a plain model that goes round the room.
-- Editing, closing a week, undo, saving and backups.
+- A vendor's hours, busy hours and missed hours are counted exactly, and so are their totals over the last four closed weeks.
+- Closing a week records those counts for just the vendors who had hours or asked for some. It keeps the earlier weeks, moves the date on by seven days, gives every regular their released hours back, and keeps or clears the requests as chosen. Nothing else changes.
+
+**Editing** (ground.stet, edits.stet, roster.stet and ids.stet)
+
+- Adding, releasing, moving or removing one block leaves every other block, release and too-close mark alone. A moved block keeps its rank or its release.
+- A block is refused just when its vendor or pitch has gone, when regular hours would clash with other regular hours, or when a request overlaps that vendor's own for the same pitch.
+- Saving a pitch gives it just the neighbours that were chosen and still exist, and changes no blocks or busy hours. Saving or removing one keeps the marks between all other pitches.
+- Removing a vendor or a pitch removes just their blocks. Drawing busy hours changes just the hours that were drawn.
+- A saved office or a backup is only read if no id is used twice or could be given out again, and every block's vendor and pitch exist. These edits keep that so. The rule about one block rests on it, since blocks are found by id.
+
+### Where the proofs stop
+
+- They cover those functions, and not the buttons that call them. A handler could pass the wrong block, or change the office directly. Only the rule that regulars' hours never clash is on a type, where no handler can break it.
+- The pieces that the board is given to draw as worked are proved to be just the held hours and the awards (board/layout.stet). Nothing is proved about the drawing itself.
+- Settling is proved to end. But most claims say nothing about a call that panics, as one would if a hand-edited backup had run the ids up to the largest number.
+
+### Checked at run time
+
+Whatever is read from the browser or from a backup is checked for its ids, for hours that are out of range and for regulars who clash, and isn't used if it fails. Its past weeks' totals are taken on trust.
+
+### Only tested
+
+- That each control makes the right edit, including ranking by drag and edits from two tabs. After each event in a page test, a `tested claim` in desk.stet checks that the office would be read back unchanged.
+- Which names are accepted, and so that a valid vendor or pitch isn't refused.
+- Undo, saving, and that a backup reads back as it was written.
 - The wording of the reasons, and all that the page draws or prints. The cards were checked in Chromium's print styles, and not on paper.
-- Of two free stretches that are equally long, the earlier is given.
 
-Blocks are whole hours from 7:00 to 19:00. The useful length starts at two hours. A release covers a whole block, for one week. A vendor can't ask twice for the same hour of a pitch, but may ask for another pitch then, as a fallback. A closed week keeps its totals, and not its board.
+As a check on the claims themselves, generated towns are also compared with a plain model that goes round the room (rules/model.tests). Each has three vendors, three pitches, three days, past weeks, releases and too-close marks, and is closed three times.
+
+### Limits
+
+Blocks are whole hours from 7:00 to 19:00. The useful length starts at two hours. A release covers a whole block, for one week. A vendor can't ask twice for the same hour of a pitch, but may ask for another pitch then, as a fallback. A closed week keeps its totals, and not its board. An open form for a pitch takes in the too-close marks that another tab changes. For any other field of one block, pitch or vendor, the last tab to save wins.
 
 ## The code
 

@@ -1,4 +1,5 @@
 import ./helpers { ann, block, bob, cat, market, small_office, span, station, steps }
+import ./roster
 
 test "a vendor can't ask twice for the same hours of a pitch" {
   var entered = small_office()
@@ -49,6 +50,20 @@ test "two vendors who keep asking for the same hours get them week about, busy o
 
   for winner in [ann, bob, ann, bob, ann, bob, ann, bob] {
     expect week.settle(entered).awards.map(it => it.vendor) == [winner]
+    close_week(edit entered, true)
+  }
+}
+
+test "the last of six vendors who keep asking for the same hours gets them in the sixth week" {
+  var entered = small_office()
+  for name in ["Dee", "Eve", "Fay"] { roster.add_vendor(edit entered, name) }
+  set_busy(edit entered, station, span(8, 11), true)
+  for vendor in copy entered.vendors {
+    add_block(edit entered, :request, vendor.id, station, span(8, 11))
+  }
+
+  for winner in ["Ann", "Bob", "Cat", "Dee", "Eve", "Fay"] {
+    expect week.settle(entered).awards.map(it => entered.vendor_name(it.vendor)) == [winner]
     close_week(edit entered, true)
   }
 }

@@ -1,5 +1,5 @@
 import ./helpers { ann, block, bob, cat, market, small_office, span, station, steps }
-import ./roster
+import ./roster { PitchDetails }
 
 test "a vendor can't ask twice for the same hours of a pitch" {
   var entered = small_office()
@@ -66,6 +66,41 @@ test "the last of six vendors who keep asking for the same hours gets them in th
     expect week.settle(entered).awards.map(it => entered.vendor_name(it.vendor)) == [winner]
     close_week(edit entered, true)
   }
+}
+
+type Rivals = Int where 2 <= it <= 9
+
+// These are the ways in which losing shows in a vendor's record.
+type Loss = misses_hours | misses_busy_hours | falls_back_to_quiet_hours
+
+test "however many vendors keep asking for the same hours, each has them before anyone has them again" (
+  rivals: Rivals,
+  loss: Loss,
+  are_regulars: Bool,
+) {
+  var entered = Office { ..small_office(), vendors: [] }
+  set_busy(edit entered, station, span(8, 11), loss != :misses_hours)
+  for number in 0..rivals {
+    vendor = roster.add_vendor(edit entered, "Vendor {number}")
+    own_pitch = roster.save_pitch(edit entered, PitchDetails { name: "Pitch {number}" })
+    set_busy(edit entered, own_pitch, span(16, 18), true)
+    if are_regulars {
+      add_block(edit entered, :regular, vendor, own_pitch, span(15, 19))
+    }
+
+    add_block(edit entered, :request, vendor, station, span(8, 11))
+    if loss == :falls_back_to_quiet_hours {
+      add_block(edit entered, :request, vendor, own_pitch, span(8, 11))
+    }
+  }
+
+  var winners = List<VendorId>()
+  for _ in 0..3 * rivals {
+    winners += week.settle(entered).awards.filter(it => it.pitch == station).map(it => it.vendor)
+    close_week(edit entered, true)
+  }
+
+  expect winners.chunks(rivals).map(lap => Set.of(lap).size) == [rivals, rivals, rivals]
 }
 
 test "closing a week ends its releases, and doesn't record someone who was away" {

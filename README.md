@@ -24,7 +24,7 @@ The last 100 changes can be undone, until the page is reloaded or another tab ma
 
 The brief leaves these open, and this is what the page does.
 
-- **Who fared worst?** Whoever had the fewest busy hours a week over the last four closed weeks, counting regular hours. A tie goes to whoever missed more hours a week, then to whoever missed more in their latest week, and then to whoever was added first. Refusals only break ties, so that asking for everything doesn't buy first pick. The cost is that a vendor with many busy hours can lose the same request week after week. A week away isn't counted, and a newcomer starts near the front.
+- **Who fared worst?** Whoever had the fewest busy hours a week over the last four closed weeks, counting regular hours. A tie goes to whoever missed more hours a week, and then to whoever did worse in the latest of their weeks that differed, however long ago: more hours missed, or else fewer busy hours. If none differed, it goes to whoever was added first. Refusals only break ties, so that asking for everything doesn't buy first pick. The cost is that a vendor with many busy hours can lose the same request week after week. A week away isn't counted, and a newcomer starts near the front.
 - **What's contested?** An award that shuts out any part of another vendor's request, on the same pitch or one too close, even if that request would have failed anyway.
 - **What's a turn?** It lasts until the vendor wins a contested block or has no requests left, so a refusal doesn't use one up. Each round goes in the same order.
 - **What if two regulars would be too close?** The entry that came second is refused, and the page names whose hours are in the way.

@@ -6,26 +6,42 @@ import ./office { Office }
 import ./standing { Share }
 
 // The lowest score fared worst. The averages are in 60ths of an hour.
-fn score(vendor: VendorId, entered: Office) -> (Int, Int, Int) {
-  var weeks = 0, busy = 0, missed = 0, last_missed = 0
+fn score(vendor: VendorId, entered: Office) -> (Int, Int) {
+  var weeks = 0, busy = 0, missed = 0
   for at, past in entered.history {
     if entered.history.size - at > 4 { continue }
     for share in past.shares.filter(it => it.vendor == vendor) {
       weeks += 1
       busy += share.busy
       missed += share.missed
-      last_missed = share.missed
     }
   }
 
-  if weeks == 0 { return (0, 0, 0) }
-  (60 * busy / weeks, -60 * missed / weeks, -last_missed)
+  if weeks == 0 { return (0, 0) }
+  (60 * busy / weeks, -60 * missed / weeks)
+}
+
+fn fared_worse(a: VendorId, b: VendorId, entered: Office) -> Bool {
+  if score(a, entered) != score(b, entered) { return score(a, entered) < score(b, entered) }
+
+  every_share = entered.history.flat_map(past => past.shares)
+  var a_weeks = every_share.filter(it => it.vendor == a)
+  var b_weeks = every_share.filter(it => it.vendor == b)
+  while not a_weeks.is_empty() or not b_weeks.is_empty() {
+    (ours, theirs) = (a_weeks.pop(), b_weeks.pop())
+    more_missed = (ours?.missed else 0) - (theirs?.missed else 0)
+    more_busy = (ours?.busy else 0) - (theirs?.busy else 0)
+    if more_missed != 0 { return more_missed > 0 }
+    if more_busy != 0 { return more_busy < 0 }
+  }
+
+  false
 }
 
 pub fn line_up(entered: Office) -> List<VendorId> {
   var line = List<VendorId>()
   for vendor in entered.vendors {
-    line.insert(line.count(it => score(it, entered) <= score(vendor.id, entered)), vendor.id)
+    line.insert(line.count(it => not fared_worse(vendor.id, it, entered)), vendor.id)
   }
 
   line

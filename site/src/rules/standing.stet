@@ -14,14 +14,18 @@ pub data Share is Json { vendor: VendorId, hours: WeekHours, busy: WeekHours, mi
 // A vendor who was away has no share in that week, so a holiday doesn't count as missing out.
 pub data PastWeek is Json { monday: Date, shares: List<Share> }
 
-// A vendor's totals over the recent weeks that they took part in, and what they missed in the last
-// of those.
+// How a week went, where less is worse: the hours missed, as a negative, and then the busy hours.
+pub type Fortune = (Int, Int)
+
+// A vendor's totals over the recent weeks that they took part in.
 pub data Standing {
   key vendor: VendorId,
   weeks: Int,
   busy: Size,
   missed: Size,
-  last_missed: WeekHours,
+  // How each of their weeks went, from the latest back to their first. It breaks ties, so it can't
+  // forget: a win five weeks ago has to put a vendor behind one who has never won.
+  fortunes: List<Fortune>,
 } where 0 <= weeks <= weeks_remembered
 
 // The history runs from the oldest week to the newest.
@@ -44,12 +48,36 @@ spec fn adds_up(totals: Standing, history: [PastWeek]) -> Bool {
   totals.weeks == shares.size
     and totals.busy == shares.sum(it => it.busy)
     and totals.missed == shares.sum(it => it.missed)
-    and totals.last_missed == (shares.last()?.missed else 0)
+}
+
+// Every vendor's list is filled out to the same length, or the shorter of two waits would sort
+// first.
+fn fortunes_of(vendor: VendorId, history: [PastWeek]) -> List<Fortune> {
+  spec own = history.filter_map(week => week.shares.first_where(it => it.vendor == vendor))
+  claim result.size == history.size
+  claim every back, fortune in result {
+    if back < own.size {
+      share = own[own.size - 1 - back]
+      fortune.0 == -share.missed and fortune.1 == share.busy
+    } else {
+      fortune == (0, 0)
+    }
+  }
+
+  latest_first = history.filter_map(week => week.share_of(vendor)).reversed()
+  List.filled_by(history.size, back => {
+    if latest_first.get(back) is some(share) {
+      (-Int(share.missed), Int(share.busy))
+    } else {
+      (0, 0)
+    }
+  })
 }
 
 pub fn standing_of(vendor: VendorId, history: [PastWeek]) -> Standing {
   claim never panics
   claim result.vendor == vendor and adds_up(result, history)
+  claim result.fortunes == fortunes_of(vendor, history)
 
   shares = recent(history).filter_map(week => week.share_of(vendor))
 
@@ -70,25 +98,25 @@ pub fn standing_of(vendor: VendorId, history: [PastWeek]) -> Standing {
     weeks: shares.size,
     busy: shares.sum(it => it.busy),
     missed: shares.sum(it => it.missed),
-    last_missed: shares.last()?.missed else 0,
+    fortunes: fortunes_of(vendor, history),
   }
 }
 
 // Twelfths keep an average of up to four weeks exact.
-fn Standing.sort_key(self) -> (Int, Int, Int) {
+fn Standing.sort_key(self) -> (Int, Int, [Fortune]) {
   scale = 12 / max(@weeks, 1)
-  (@busy * scale, -@missed * scale, -@last_missed)
+  (@busy * scale, -@missed * scale, @fortunes[..])
 }
 
-// Fewer busy hours a week is worse, and then more hours missed. Two vendors who take a block week
-// about are level on both, so the last week decides, or the same one would win each tie.
+// Fewer busy hours a week is worse, and then more hours missed. Vendors who take a block in turn
+// are often level on both, so the latest of their weeks that differed decides.
 pub spec fn fared_no_better(a: Standing, b: Standing) -> Bool {
   (a_weeks, b_weeks) = (max(a.weeks, 1), max(b.weeks, 1))
   busy_lead = a.busy * b_weeks - b.busy * a_weeks
   missed_lead = a.missed * b_weeks - b.missed * a_weeks
   if busy_lead != 0 { return busy_lead < 0 }
   if missed_lead != 0 { return missed_lead > 0 }
-  a.last_missed >= b.last_missed
+  a.fortunes <= b.fortunes
 }
 
 // `a` fared worse than `b`, or they're level and `a` was added first.
@@ -107,7 +135,13 @@ pub fn pick_order(vendors: [VendorId], history: [PastWeek]) -> List<Standing> {
     every earlier in 0..later { picks_before(result[earlier], result[later], vendors) }
   }
 
-  order = vendors.map(vendor => standing_of(vendor, history)).sorted_by(it => it.sort_key())
+  standings = vendors.map(vendor => standing_of(vendor, history))
+  prove is_strict_weak_order(standings, (a, b) => a.sort_key() < b.sort_key())
+  order = standings.sorted_by(it => it.sort_key())
+  prove every later in 0..order.size {
+    every earlier in 0..later { order[earlier].sort_key() <= order[later].sort_key() }
+  }
+
   prove every a in order {
     every b in order { fared_no_better(a, b) == (a.sort_key() <= b.sort_key()) }
   } by {

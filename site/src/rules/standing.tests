@@ -25,9 +25,18 @@ test "a newcomer goes after only those who had nothing busy and missed out" {
   expect order([week([(ann, 1, 0), (cat, 0, 2)])]) == [cat, bob, ann]
 }
 
-test "the fifth week back is forgotten" {
+test "the fifth week back only breaks a tie" {
   level = week([(ann, 3, 0), (bob, 3, 0), (cat, 3, 0)])
   anns_best = week([(ann, 30, 0), (bob, 3, 0), (cat, 3, 0)])
   expect order([anns_best, level, level, level]) == [bob, cat, ann]
-  expect order([anns_best, level, level, level, level]) == [ann, bob, cat]
+  expect order([anns_best, level, level, level, level]) == [bob, cat, ann]
+
+  anns_worst = week([(ann, 2, 0), (bob, 3, 0), (cat, 3, 0)])
+  expect order([anns_best, anns_worst, level, level]) == [bob, cat, ann]
+  expect order([anns_best, anns_worst, level, level, level]) == [ann, bob, cat]
+}
+
+test "of two who have always missed out, the one who has waited longer goes first" {
+  history = [week([(bob, 0, 3), (cat, 3, 0)]), week([(ann, 0, 3), (bob, 0, 3), (cat, 3, 0)])]
+  expect order(history) == [bob, ann, cat]
 }

@@ -63,7 +63,7 @@ view HowItWorks() {
     <p><b>"Regulars first. "</b>"Their hours are never given away unless they're released."</p>
     <p>
       <b>"Then whoever fared worst. "</b>
-      "That's the vendor with the fewest busy hours a week over the last {weeks_remembered} weeks. If two are level, it's the one who missed more hours."
+      "That's the vendor with the fewest busy hours a week over the last {weeks_remembered} weeks. If two are level, it's the one who missed more hours, and then the one who did worse most recently."
     </p>
     <p>
       <b>"One contested block a turn. "</b>

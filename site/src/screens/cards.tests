@@ -1,6 +1,6 @@
 import test_tabs { BrowserTab, css }
 import ../rules/edits
-import ../rules/helpers { cat, market, span }
+import ../rules/helpers { cat, market, span, station }
 import ../scene { open_with, small_week }
 
 with test_tabs
@@ -52,4 +52,30 @@ test "a card runs in the order of the week, and not of the turns" {
   tab.click("Cards")
   expect tab.texts(css("article[aria-label^=Cat] li > :nth-child(2) b"))
     == ["9:00–11:00", "15:00–19:00", "7:00–9:00"]
+}
+
+test "a regular who's refused longer hours isn't told to stay away from their own" {
+  var entered = small_week()
+  edits.add_block(edit entered, :request, cat, station, span(14, 19))
+  tab = open_with(entered)
+  tab.click("Cards")
+  expect card(tab, "Cat") == [
+    "Mon 4 Jan 15:00–19:00 regular Station",
+    "Not this time: Station, Mon 14:00–15:00",
+    "4 hours this week",
+  ]
+}
+
+test "released hours that the regular asked for and won aren't also listed as released" {
+  var entered = small_week()
+  entered.ground.set_released(entered.blocks()[0].id, true)
+  edits.add_block(edit entered, :request, cat, station, span(16, 18))
+  tab = open_with(entered)
+  tab.click("Cards")
+  expect card(tab, "Cat") == [
+    "Mon 4 Jan 16:00–18:00 Station",
+    "Released: Station, Mon 15:00–16:00",
+    "Released: Station, Mon 18:00–19:00",
+    "2 hours this week",
+  ]
 }

@@ -1,6 +1,7 @@
 // A pocket card for each vendor, to print and cut out.
 import icons { Icon }
 import ../desk
+import ../rules/absences
 import ../rules/blocks { Block }
 import ../rules/explain
 import ../rules/office { Vendor }
@@ -84,10 +85,16 @@ view Absences(vendor: Vendor) {
     desk.office.ground.regulars.filter(it => it.block.vendor == vendor.id and it.is_released)
 
   for regular in released key regular.block.id {
-    <p>"Released: {desk.office.place_and_time(regular.block)}"</p>
+    <Absence why="Released" block={regular.block}/>
   }
   for decision in desk.settlement.decisions_for(vendor.id).filter(it => it.award is none)
       key decision.ask.request.id {
-    <p>"Not this time: {desk.office.place_and_time(decision.ask.request)}"</p>
+    <Absence why="Not this time" block={decision.ask.request}/>
+  }
+}
+
+view Absence(why: Str, block: Block) {
+  for span in absences.not_given(block, desk.settlement.awards) key span.from {
+    <p>"{why}: {desk.office.place_and_time(Block { ..block, span })}"</p>
   }
 }

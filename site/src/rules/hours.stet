@@ -32,10 +32,14 @@ pub fn Span.overlaps(self, other: Span) -> Bool {
   @day == other.day and @from < other.to and other.from < @to
 }
 
-// Returns the hours that are in both spans.
-pub fn Span.shared_with(self, other: Span) -> Span? {
-  if not @overlaps(other) { return none }
-  Span { day: @day, from: max(@from, other.from), to: min(@to, other.to) }
+// Returns what's left of this span before and after the other.
+pub fn Span.without(self, other: Span) -> List<Span> {
+  if not @overlaps(other) { return [self] }
+
+  var left = List<Span>()
+  if @from < other.from { left.push(Span { ..self, to: other.from }) }
+  if other.to < @to { left.push(Span { ..self, from: other.to }) }
+  left
 }
 
 pub fn clock(hour: Int) -> Text { "{hour}:00" }

@@ -3,7 +3,9 @@ import locale
 import storage
 import time { Date }
 import extra/undo
+import widgets/toasts
 import ./rules/backup
+import ./rules/edits { Objection }
 import ./rules/office { Office }
 import ./rules/week
 import ./sample
@@ -30,24 +32,51 @@ pub live can_redo = @history.can_redo()
 // Whatever a handler does, the office that it leaves would be read back after a reload.
 tested claim backup.parse(backup.write(@office)) == @office
 
+// This tab may not have heard of another's save. What the person asked for was then about an office
+// that's gone, so the tab only catches up.
+fn save(entered: Office) {
+  shown = copy @office
+  is_up_to_date = @store.change(newest => {
+    if newest != shown { return false }
+    newest = copy entered
+    true
+  })
+
+  if not is_up_to_date {
+    fail Objection { message: "Another tab has changed the board. Check it, and then try again." }
+  }
+}
+
 // Makes one step that can be undone. If it fails, nothing is changed.
-pub fn change<E>(make_change: fn(edit Office) fails E) fails E {
-  var entered = copy @office
+pub fn change(make_change: fn(edit Office) fails Objection) {
+  before = copy @office
+  var entered = copy before
   make_change(edit entered)
-  if entered == @office { return }
-  @history.record(@office)
-  @store.set(entered)
+  if entered == before { return }
+  save(entered)
+  @history.record(before)
+}
+
+// This is for a control that has no form to show an objection in.
+pub fn change_or_warn(make_change: fn(edit Office)) {
+  change(entered => make_change(edit entered)) catch objection { warn(objection) }
 }
 
 pub fn step_back() {
   var entered = copy @office
-  if @history.undo(edit entered) { @store.set(entered) }
+  if @history.undo(edit entered) {
+    save(entered) catch objection { warn(objection) }
+  }
 }
 
 pub fn step_forward() {
   var entered = copy @office
-  if @history.redo(edit entered) { @store.set(entered) }
+  if @history.redo(edit entered) {
+    save(entered) catch objection { warn(objection) }
+  }
 }
+
+fn warn(objection: Objection) { toasts.show(objection.message, kind: :warning) }
 
 fn monday_after(now: Moment) -> Date {
   today = locale.local_date(now) else time.date(now)

@@ -26,11 +26,14 @@ test "a file that isn't a backup changes nothing" {
     and tab.is_disabled("Undo")
 }
 
-test "saved text that can't be read is reported" {
+test "saved text that can't be read is reported, and is set aside when a backup is opened" {
   tab = open_tab("/")
   tab.store(:local, "office", "oops")
   tab.reload()
   expect tab.has_text(css(".alert"), "can't be read")
+  open_file(tab, backup.write(small_week()))
+  tab.click("Replace")
+  expect scene.saved(tab) == small_week() and tab.stored(:local, "office.unread") == "oops"
 }
 
 test "an office starts from nothing and makes its first award" {

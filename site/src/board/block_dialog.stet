@@ -54,7 +54,9 @@ view Verdict(decision: Decision) {
 
 view Release(regular: Regular) {
   fn toggle() {
-    desk.change(entered => entered.ground.set_released(regular.block.id, not regular.is_released))
+    desk.change_or_warn(
+      entered => entered.ground.set_released(regular.block.id, not regular.is_released)
+    )
   }
 
   <div class="notice stack">
@@ -93,7 +95,7 @@ view BlockForm(block: Block, kind: Kind) {
   }
 
   fn remove() {
-    desk.change(entered => edits.remove_block(edit entered, block.id))
+    desk.change_or_warn(entered => edits.remove_block(edit entered, block.id))
     close()
   }
 

@@ -92,5 +92,5 @@ view Whereabouts(block: Block) {
 }
 
 fn rerank(move: sortable.Move<BlockId>) {
-  desk.change(entered => move.apply(edit entered.requests, request => request.id))
+  desk.change_or_warn(entered => move.apply(edit entered.requests, request => request.id))
 }

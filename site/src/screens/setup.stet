@@ -128,7 +128,9 @@ view Vendors() {
 }
 
 view Trimming() {
-  fn set_length(length: Length) { desk.change(entered => entered.useful_length = length) }
+  fn set_length(length: Length) {
+    desk.change_or_warn(entered => entered.useful_length = length)
+  }
 
   <section class="sheet stack">
     <h2>"Trimming"</h2>
@@ -149,7 +151,7 @@ view WeekDate() {
 
   fn set_week() {
     monday = @day?.monday() else return
-    desk.change(entered => entered.monday = monday)
+    desk.change_or_warn(entered => entered.monday = monday)
   }
 
   <section class="sheet stack">

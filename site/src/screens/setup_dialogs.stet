@@ -18,7 +18,7 @@ pub view VendorDialog(vendor: Vendor, on.close) {
   }
 
   fn remove() {
-    desk.change(entered => roster.remove_vendor(edit entered, vendor.id))
+    desk.change_or_warn(entered => roster.remove_vendor(edit entered, vendor.id))
     on.close()
   }
 
@@ -65,7 +65,7 @@ pub view PitchDialog(details: PitchDetails, on.close) {
   }
 
   fn remove(id: PitchId) {
-    desk.change(entered => roster.remove_pitch(edit entered, id))
+    desk.change_or_warn(entered => roster.remove_pitch(edit entered, id))
     on.close()
   }
 

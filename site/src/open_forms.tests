@@ -1,0 +1,51 @@
+// A form may stay open while another tab changes what it's about.
+import test_tabs { BrowserTab, open_tab }
+import ./scene { open_with, regular_hours, saved, small_week }
+
+with test_tabs
+
+fn click_each(tab: BrowserTab, buttons: Str) {
+  for button in buttons.split('/') { tab.click(button) }
+}
+
+const cats_hours = "Draw for Cat/Open Station, Mon 15:00–19:00"
+
+test "saving a form that was left open doesn't give away hours that a regular has gained since" {
+  (first, second) = (open_with(small_week()), open_tab("/"))
+  for tab in [first, second] { click_each(tab, cats_hours) }
+  second.type("From", "8:00")
+  second.click("Save")
+  first.click("Save")
+  expect regular_hours(saved(first)) == ["Cat, Station, Mon 8:00–19:00, held"]
+}
+
+test "hours that were being added for one vendor aren't given to another" {
+  (first, second) = (open_with(small_week()), open_tab("/"))
+  click_each(first, "Draw for Cat/Regular/Add hours")
+  click_each(second, "Setup/Edit vendor Cat/Remove")
+  first.click("Add")
+  expect regular_hours(saved(first)).is_empty()
+  expect first.is_visible("That vendor or pitch has been removed.")
+}
+
+test "hours that were being added for the first pick are still theirs when the order changes" {
+  (first, second) = (open_with(small_week()), open_tab("/"))
+  click_each(first, "Regular/Add hours")
+  click_each(second, "Close the week…/Close the week")
+  expect first.is_visible("Add regular hours for Ann")
+  first.click("Add")
+  expect regular_hours(saved(first))[0] == "Ann, Station, Mon 7:00–9:00, held"
+}
+
+test "a vendor's form isn't left to remove whoever gets their id after an undo" {
+  (first, second) = (open_with(small_week()), open_tab("/"))
+  second.click("Setup")
+  second.type("New vendor's name", "Dee")
+  second.click("Add")
+  click_each(first, "Setup/Edit vendor Dee")
+  expect first.is_visible("Remove")
+  second.click("Undo")
+  second.type("New vendor's name", "Eve")
+  second.click("Add")
+  expect not first.is_visible("Remove")
+}

@@ -1,5 +1,5 @@
 // A form may stay open while another tab changes what it's about.
-import test_tabs { BrowserTab, open_tab }
+import test_tabs { BrowserTab, open_tab, role }
 import ./scene { open_with, regular_hours, saved, small_week }
 
 with test_tabs
@@ -48,4 +48,50 @@ test "a vendor's form isn't left to remove whoever gets their id after an undo" 
   second.type("New vendor's name", "Eve")
   second.click("Add")
   expect not first.is_visible("Remove")
+}
+
+// `opener` has the buttons that open its form.
+data Field { opener: Text, label: Text, typed: Text }
+
+const fields: List<Field> = [
+  Field { opener: cats_hours, label: "Pitch", typed: "Market" },
+  Field { opener: cats_hours, label: "Day", typed: "Friday" },
+  Field { opener: cats_hours, label: "From", typed: "9:00" },
+  Field { opener: cats_hours, label: "Until", typed: "17:00" },
+  Field { opener: "Setup/Edit pitch Steps", label: "Name", typed: "Pier" },
+  Field { opener: "Setup/Edit pitch Steps", label: "Where to stand", typed: "By the rail" },
+  Field { opener: "Setup/Edit vendor Bob", label: "Name", typed: "Robert" },
+]
+
+test "two tabs that fill in one form save what one tab would have, whichever fields they change" {
+  theirs = fields[each(0..fields.size)]
+  others = fields.filter(it => it.opener == theirs.opener and it != theirs)
+  ours = others.get(each(0..=others.size))
+
+  alone = open_with(small_week(), browser: "laptop")
+  (first, second) = (open_with(small_week()), open_tab("/"))
+  for tab in [alone, first, second] { click_each(tab, theirs.opener) }
+  if ours is some(field) {
+    for tab in [alone, first] { tab.type(field.label, field.typed) }
+  }
+
+  for tab in [alone, second] { tab.type(theirs.label, theirs.typed) }
+  for tab in [alone, second, first] { tab.click("Save") }
+  expect saved(first) == saved(alone) and saved(alone) != small_week()
+}
+
+test "a dialog closes when what it's about has gone, and stays closed if that comes back" {
+  (opener, remover) = each(
+    (cats_hours, "Remove"),
+    ("Setup/Edit vendor Bob", "Remove"),
+    ("Setup/Edit pitch Steps", "Remove"),
+    ("Close the week…", "Close the week"),
+  )
+  (first, second) = (open_with(small_week()), open_tab("/"))
+  for tab in [first, second] { click_each(tab, opener) }
+  expect first.count(role(:dialog)) == 1
+  for button in [remover, "Undo"] {
+    second.click(button)
+    expect first.count(role(:dialog)) == 0
+  }
 }

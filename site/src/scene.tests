@@ -32,8 +32,8 @@ pub fn week_with_regulars() -> Office {
   entered
 }
 
-pub fn open_with(entered: Office) -> BrowserTab {
-  tab = open_blank_tab()
+pub fn open_with(entered: Office, browser: Str = "tab") -> BrowserTab {
+  tab = open_blank_tab(browser: browser)
   tab.store(:local, "office", backup.write(entered))
   tab.visit("/")
   tab

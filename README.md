@@ -78,7 +78,9 @@ As a check on the claims themselves, generated towns are also compared with a pl
 
 ### Limits
 
-Blocks are whole hours from 7:00 to 19:00. The useful length starts at two hours. A release covers a whole block, for one week. A vendor can't ask twice for the same hour of a pitch, but may ask for another pitch then, as a fallback. A closed week keeps its totals, and not its board. An open form for a pitch takes in the too-close marks that another tab changes. For any other field of one block, pitch or vendor, the last tab to save wins.
+Blocks are whole hours from 7:00 to 19:00. The useful length starts at two hours. A release covers a whole block, for one week. A vendor can't ask twice for the same hour of a pitch, but may ask for another pitch then, as a fallback. A closed week keeps its totals, and not its board.
+
+An open form takes in another tab's changes to the fields that haven't been changed in it, and closes if its block, pitch or vendor is removed. If two tabs change the very same field, the last to save wins. A tab that has missed a save refuses its next change, catches up and says so.
 
 ## The code
 

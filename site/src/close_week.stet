@@ -7,8 +7,14 @@ import ./rules/edits
 import ./wording
 
 pub view CloseWeekButton() {
-  // The question is about one week, so it goes if another tab closes that week first.
   var asking_about: Date? = none
+
+  // The question is about one week, so it goes for good if another tab closes that week first.
+  task forget_closed_week {
+    restart on desk.office.monday
+
+    @asking_about = none
+  }
 
   <button disabled={desk.office.vendors.is_empty()} on.click={@asking_about = desk.office.monday}>
     "Close the week…"

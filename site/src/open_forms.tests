@@ -65,13 +65,12 @@ const fields: List<Field> = [
 
 test "two tabs that fill in one form save what one tab would have, whichever fields they change" {
   theirs = fields[each(0..fields.size)]
-  others = fields.filter(it => it.opener == theirs.opener and it != theirs)
-  ours = others.get(each(0..=others.size))
+  ours = fields.filter(it => it.opener == theirs.opener and it != theirs)
 
   alone = open_with(small_week(), browser: "laptop")
   (first, second) = (open_with(small_week()), open_tab("/"))
   for tab in [alone, first, second] { click_each(tab, theirs.opener) }
-  if ours is some(field) {
+  for field in ours {
     for tab in [alone, first] { tab.type(field.label, field.typed) }
   }
 
@@ -94,4 +93,15 @@ test "a dialog closes when what it's about has gone, and stays closed if that co
     second.click(button)
     expect first.count(role(:dialog)) == 0
   }
+}
+
+test "what's been typed in a field is kept when another tab changes that same field" {
+  (first, second) = (open_with(small_week()), open_tab("/"))
+  for (tab, name) in [(first, "Robert"), (second, "Bobby")] {
+    click_each(tab, "Setup/Edit vendor Bob")
+    tab.type("Name", name)
+  }
+
+  second.click("Save")
+  expect first.value("Name") == "Robert"
 }

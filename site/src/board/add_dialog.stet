@@ -3,17 +3,20 @@ import icons { Icon }
 import widgets/dialog { Dialog }
 import ../desk
 import ../labels { Problem }
-import ../rules/blocks { PitchId }
+import ../rules/blocks { PitchId, VendorId }
 import ../rules/edits { Objection }
 import ../rules/hours { Day, Hour, Span, closing, opening }
 import ./chosen
 import ./form_fields { HourField, PitchField, checked_span }
 import ./pens
 
-var suggested: (PitchId, Span)? = none
+// The form keeps the vendor that it was opened for, though another tab may change who's chosen.
+var suggested: (VendorId, PitchId, Span)? = none
 
 pub fn open(pitch: PitchId, day: Day, from: Hour) {
-  @suggested = (pitch, Span { day, from, to: min(closing, from + desk.office.useful_length) })
+  vendor = chosen.vendor else panic("the board is only drawn when there's a vendor")
+  @suggested =
+    (vendor, pitch, Span { day, from, to: min(closing, from + desk.office.useful_length) })
 }
 
 pub view AddButton() {
@@ -23,14 +26,14 @@ pub view AddButton() {
 }
 
 pub view AddDialog() {
-  (pitch, span) = @suggested else return
+  (vendor, pitch, span) = @suggested else return
 
   <Dialog aria-label="New hours" on.close={@suggested = none}>
-    <AddForm first_pitch={pitch} span={span}/>
+    <AddForm vendor={vendor} first_pitch={pitch} span={span}/>
   </Dialog>
 }
 
-view AddForm(first_pitch: PitchId, span: Span) {
+view AddForm(vendor: VendorId, first_pitch: PitchId, span: Span) {
   var pitch = Int(first_pitch)
   var is_ticked = Day.all.map(day => day == span.day)
   var from: Hour = span.from
@@ -40,13 +43,13 @@ view AddForm(first_pitch: PitchId, span: Span) {
   fn add() {
     days = Day.all.filter(day => @is_ticked[Int(day)])
     if days.is_empty() { fail Objection { message: "Tick at least one day." } }
-    pens.draw(PitchId(@pitch), days.map(day => checked_span(day, @from, @to)))
+    pens.draw(vendor, PitchId(@pitch), days.map(day => checked_span(day, @from, @to)))
     chosen.bring_into_view(PitchId(@pitch), days)
     @suggested = none
   }
 
   <form on.submit={add() catch objection { @problem = objection.message }}>
-    <h2>"Add {pens.subject}"</h2>
+    <h2>"Add {pens.subject(vendor)}"</h2>
     <PitchField pitch={edit @pitch}/>
     <fieldset class="row">
       <legend>"Days"</legend>

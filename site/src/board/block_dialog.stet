@@ -2,6 +2,7 @@
 import widgets/dialog { Dialog }
 import ../desk
 import ../labels { OutcomeBadge, Problem, Reasons, VendorName }
+import ../open_forms { follow }
 import ../rules/blocks { Block, BlockId, PitchId }
 import ../rules/edits { Kind }
 import ../rules/ground { Regular }
@@ -81,6 +82,17 @@ view BlockForm(block: Block, kind: Kind) {
   var from: Hour = block.span.from
   var to: Hour = block.span.to
   var problem = ""
+  var last_seen = block
+
+  task follow_other_tabs {
+    restart on block
+
+    follow(edit @pitch, Int(@last_seen.pitch), Int(block.pitch))
+    follow(edit @day, @last_seen.span.day, block.span.day)
+    follow(edit @from, @last_seen.span.from, block.span.from)
+    follow(edit @to, @last_seen.span.to, block.span.to)
+    @last_seen = block
+  }
 
   fn save() {
     desk.change(entered => {

@@ -39,7 +39,7 @@ view Sheet() {
       <div class="row"><PenPicker/><AddButton/><ReplayButton/></div>
       <p class="hint">
         "Drag across the hours to draw "
-        <b>{pens.subject}</b>
+        <b>{pens.subject(chosen.vendor)}</b>
         ". Click a block to see why it went that way, or to change it."
       </p>
     </header>

@@ -1,9 +1,8 @@
 // What drawing on the board does.
 import ../desk
-import ../rules/blocks { PitchId }
-import ../rules/edits { Objection }
+import ../rules/blocks { PitchId, VendorId }
+import ../rules/edits
 import ../rules/hours { Span }
-import ./chosen
 
 pub table Pen | label: Str {
   request     | "Request"
@@ -14,18 +13,18 @@ pub table Pen | label: Str {
 
 pub var pen = Pen.request
 
-live name = chosen.vendor.map(id => desk.office.vendor_name(id)) else "a vendor"
-
-pub live subject: Text = match @pen {
-  :request => "a request for {@name}"
-  :regular => "regular hours for {@name}"
-  :busy => "busy hours"
-  :quiet => "hours that aren't busy"
+pub fn subject(vendor: VendorId?) -> Text {
+  name = vendor.map(id => desk.office.vendor_name(id)) else "a vendor"
+  match @pen {
+    :request => "a request for {name}"
+    :regular => "regular hours for {name}"
+    :busy => "busy hours"
+    :quiet => "hours that aren't busy"
+  }
 }
 
 // Draws all of the spans as one step, or else none of them.
-pub fn draw(pitch: PitchId, spans: [Span]) {
-  vendor = chosen.vendor else fail Objection { message: "Add a vendor first." }
+pub fn draw(vendor: VendorId, pitch: PitchId, spans: [Span]) {
   desk.change(entered => {
     for span in spans {
       match @pen {

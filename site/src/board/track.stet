@@ -6,6 +6,7 @@ import ../rules/blocks { PitchId }
 import ../rules/hours { Day, Hour, Span, closing, hours_a_day, opening }
 import ./add_dialog
 import ./block_dialog
+import ./chosen
 import ./layout { Piece }
 import ./pens
 import ./replay
@@ -47,7 +48,9 @@ pub view Track(pitch: PitchId, day: Day) {
     if @stroke?.pointer != lift.id { return }
     drawn = @stroke.take() else return
     if not drawn.is_drag { return }
-    pens.draw(pitch, [drawn.span(day)]) catch objection {
+
+    vendor = chosen.vendor else panic("the board is only drawn when there's a vendor")
+    pens.draw(vendor, pitch, [drawn.span(day)]) catch objection {
       toasts.show(objection.message, kind: :warning)
     }
   }

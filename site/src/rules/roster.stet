@@ -71,6 +71,15 @@ pub data PitchDetails {
   neighbours: List<PitchId> = [],
 }
 
+pub fn details_of(pitch: Pitch, entered: Office) -> PitchDetails {
+  PitchDetails {
+    id: pitch.id,
+    name: pitch.name,
+    directions: pitch.directions,
+    neighbours: entered.neighbours(pitch.id).map(it => it.id),
+  }
+}
+
 // Brings an open form up to date, after the pitch's saved neighbours went from `was` to `now`.
 pub fn PitchDetails.follow_marks(edit self, was: [PitchId], now: [PitchId]) {
   claim every id: PitchId {

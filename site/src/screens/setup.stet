@@ -33,12 +33,7 @@ view Pitches() {
     <ul class="pitches">
       for pitch in desk.office.pitches {
         neighbours = desk.office.neighbours(pitch.id)
-        details = PitchDetails {
-          id: pitch.id,
-          name: pitch.name,
-          directions: pitch.directions,
-          neighbours: neighbours.map(it => it.id),
-        }
+        details = roster.details_of(pitch, desk.office)
         <li>
           <BusyGrid pitch={pitch}/>
           <div class="about">

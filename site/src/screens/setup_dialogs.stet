@@ -4,6 +4,7 @@ import widgets/combobox { MultiSelect, Option }
 import widgets/dialog { Dialog }
 import ../desk
 import ../labels { Problem }
+import ../open_forms { follow }
 import ../rules/blocks { PitchId }
 import ../rules/office { Pitch, Vendor }
 import ../rules/roster { PitchDetails }
@@ -11,6 +12,17 @@ import ../rules/roster { PitchDetails }
 pub view VendorDialog(vendor: Vendor, on.close) {
   var name: Text = vendor.name
   var problem = ""
+  var last_seen: Text = vendor.name
+
+  live saved_name: Text? = desk.office.vendor(vendor.id)?.name
+
+  task follow_other_tabs {
+    restart on @saved_name
+
+    now = @saved_name else return on.close()
+    follow(edit @name, @last_seen, now)
+    @last_seen = now
+  }
 
   fn save() {
     desk.change(entered => roster.rename_vendor(edit entered, vendor.id, @name))
@@ -42,21 +54,24 @@ pub view VendorDialog(vendor: Vendor, on.close) {
 pub view PitchDialog(details: PitchDetails, on.close) {
   var draft = details
   var problem = ""
-  var last_seen = details.neighbours
+  var last_seen = details
 
-  live marked: List<PitchId> = if details.id is some(id) {
-    desk.office.neighbours(id).map(it => it.id)
+  live saved: PitchDetails? = if details.id is some(id) {
+    desk.office.pitch(id).map(pitch => roster.details_of(pitch, desk.office))
   } else {
-    []
+    details
   }
 
-  // A mark belongs to two pitches. Without this, saving would undo one that another tab has just
-  // made from the other pitch's form.
   task follow_other_tabs {
-    restart on @marked
+    restart on @saved
 
-    @draft.follow_marks(@last_seen, @marked)
-    @last_seen = @marked
+    now = @saved else return on.close()
+    follow(edit @draft.name, @last_seen.name, now.name)
+    follow(edit @draft.directions, @last_seen.directions, now.directions)
+
+    // A mark belongs to two pitches, so each one is followed by itself.
+    @draft.follow_marks(@last_seen.neighbours, now.neighbours)
+    @last_seen = now
   }
 
   fn save() {

@@ -1,4 +1,5 @@
 import test_tabs { BrowserTab, css, open_tab }
+import ./rules/edits
 import ./scene { open_with, pieces, small_week }
 
 with test_tabs
@@ -54,4 +55,19 @@ test "an office starts from nothing and makes its first award" {
   tab.click("Add hours")
   tab.click("Add")
   expect tab.is_visible("Week of 31 May 2027") and pieces(tab) == ["Jo 7:00–9:00"]
+}
+
+test "a backup that was edited into something the page couldn't have made isn't opened" {
+  var entered = small_week()
+  edits.close_week(edit entered, true)
+  (sound, damaged) = each(
+    ("2027-01-11", "2027-01-13"),
+    (`["monday",8]`, `["monday",19]`),
+    (`"vendor":1,"hours"`, `"vendor":15,"hours"`),
+    (`"hours":6,"busy":2`, `"hours":6,"busy":20`),
+    (`"next_id":15`, `"next_id":9223372036854775807`),
+  )
+  tab = open_with(small_week())
+  open_file(tab, backup.write(entered).replace(sound, damaged))
+  expect tab.is_visible("That file isn't a backup that this page can read.")
 }

@@ -24,7 +24,7 @@ action open_backup(file: File) {
   queue if running
 
   text = await Files.read_text(file)
-  if backup.parse(text else "") is some(saved) {
+  if backup.parse_file(text else "") is some(saved) {
     replace_office("Open this backup?", saved)
   } else {
     toasts.show("That file isn't a backup that this page can read.", kind: :error)

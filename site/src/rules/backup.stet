@@ -13,6 +13,8 @@ pub fn parse(text: Str) -> Office? {
   if has_sound_ids(entered) { entered } else { none }
 }
 
+pub fn parse_file(text: Str) -> Office? { parse(text) }
+
 fn has_sound_ids(entered: Office) -> Bool {
   claim result == are_sound(entered)
 

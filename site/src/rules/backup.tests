@@ -1,5 +1,8 @@
 import ./edits
 import ./helpers { ann, bob, small_office, span, station, steps }
+import ./hours { Day }
+import ./roster
+import ./standing
 
 fn used_office() -> Office {
   var entered = small_office()
@@ -24,4 +27,38 @@ test "a backup that breaks a rule isn't read" {
     (`"next_id":13`, `"next_id":12`),
   )
   expect parse(write(used_office()).replace(sound, damaged)) is none
+}
+
+expect parse_file(write(used_office())) == used_office()
+
+test "whichever digit of a backup is mistyped, it's refused or else it makes a working office" {
+  text = write(used_office())
+  at = each(0..text.size)
+  if not text[at].is_digit() { return }
+
+  for slip in ["", "0", "1", "2", "5", "9", "13", "-1", "922337203685477580"] {
+    damaged = concat([text.bytes[..at], slip.bytes, text.bytes[at + 1..]]).utf8_lossy()
+    if parse_file(damaged) is some(opened) { expect_to_work(opened) }
+  }
+}
+
+fn expect_to_work(take entered: Office) {
+  expect entered.monday.weekday() == 1
+  for past in entered.history {
+    expect past.shares.all(it => past.share_of(it.vendor) == it and it.busy <= it.hours)
+  }
+
+  for day in Day.all {
+    edits.set_busy(edit entered, station, span(7, 19, day: day), false)
+  }
+
+  expect entered.pitches[0].busy.is_empty()
+
+  for number in 0..5 {
+    newcomer = roster.add_vendor(edit entered, "Newcomer {number}")
+    expect standing.standing_of(newcomer, entered.history).weeks == 0
+  }
+
+  edits.close_week(edit entered, true)
+  expect parse_file(write(entered)) == entered
 }

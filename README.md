@@ -61,11 +61,11 @@ These hold for any entries. The claims are in site/src/rules.
 
 - They cover those functions, and not the buttons that call them. A handler could pass the wrong block, or change the office directly. Only the rule that regulars' hours never clash is on a type, where no handler can break it.
 - The pieces that the board is given to draw as worked are proved to be just the held hours and the awards (board/layout.stet). Nothing is proved about the drawing itself.
-- Settling is proved to end. But most claims say nothing about a call that panics, as one would if a hand-edited backup had run the ids up to the largest number.
+- Settling is proved to end. But most claims say nothing about a call that panics.
 
 ### Checked at run time
 
-Whatever is read from the browser or from a backup is checked for its ids, for hours that are out of range and for regulars who clash, and isn't used if it fails. Its past weeks' totals are taken on trust.
+Whatever is read from the browser or from a backup is checked for its ids, for blocks that are out of range and for regulars who clash, and isn't used if it fails. A backup is also refused if its date isn't a Monday, a busy hour is outside the day, its ids are running out, or a past share is impossible or belongs to nobody. Past totals that are possible are taken on trust.
 
 ### Only tested
 

@@ -29,8 +29,8 @@ pub live is_unreadable = @store.is_unreadable
 pub live can_undo = @history.can_undo()
 pub live can_redo = @history.can_redo()
 
-// Whatever a handler does, the office that it leaves would be read back after a reload.
-tested claim backup.parse(backup.write(@office)) == @office
+// Whatever a handler does, the office that it leaves is read back from a backup or a reload.
+tested claim backup.parse_file(backup.write(@office)) == @office
 
 // This tab may not have heard of another's save. What the person asked for was then about an office
 // that's gone, so the tab only catches up.

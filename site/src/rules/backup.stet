@@ -1,8 +1,10 @@
 // Reads an office that was saved in the browser or in a file. Either could have been changed by
 // hand.
 import json
+import ./hours { closing, hours_a_day, opening }
 import ./ids { are_sound, distinct_means_once, uses }
 import ./office { Office }
+import ./standing { PastWeek }
 
 pub fn write(entered: Office) -> Text { json.encode(entered) }
 
@@ -13,7 +15,23 @@ pub fn parse(text: Str) -> Office? {
   if has_sound_ids(entered) { entered } else { none }
 }
 
-pub fn parse_file(text: Str) -> Office? { parse(text) }
+// A file is held to more than what's in the browser, since refusing one loses nobody's work.
+pub fn parse_file(text: Str) -> Office? {
+  claim if result is some(entered) { are_sound(entered) }
+
+  entered = try parse(text)
+  has_ids_to_spare = entered.next_id < Int.max_value() / 2
+  is_possible = entered.monday.weekday() == 1
+    and entered.pitches.all(pitch => pitch.busy.all(((_, hour)) => opening <= hour < closing))
+    and entered.history.all(past => could_have_happened(past, entered))
+  if has_ids_to_spare and is_possible { entered } else { none }
+}
+
+fn could_have_happened(past: PastWeek, entered: Office) -> Bool {
+  Set.of(past.shares.map(it => it.vendor)).size == past.shares.size
+    and past.shares.all(it => entered.vendor(it.vendor) is not none)
+    and past.shares.all(it => it.busy <= it.hours and it.hours + it.missed <= 7 * hours_a_day)
+}
 
 fn has_sound_ids(entered: Office) -> Bool {
   claim result == are_sound(entered)

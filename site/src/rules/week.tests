@@ -1,3 +1,4 @@
+import ./backup
 import ./edits
 import ./helpers { ann, block, bob, cat, first_monday, market, small_office, span, station, steps }
 import ./hours { Length }
@@ -126,5 +127,6 @@ test "week after week, the order, the turns, the board and the record match the 
     shares = model.shares(entered, meeting.board)
     edits.close_week(edit entered, true)
     expect entered.history.last()?.shares == shares
+    expect backup.parse_file(backup.write(entered)) == entered
   }
 }

@@ -3,7 +3,7 @@ import ./blocks { Block, BlockId, PitchId, VendorId, can_both_sell }
 import ./ground { Regular }
 import ./hours { Day, Span }
 import ./ids
-import ./office { Office }
+import ./office { Office, Pitch }
 import ./standing { PastWeek }
 import ./tally
 import ./week
@@ -162,6 +162,10 @@ pub fn set_busy(edit entered: Office, id: PitchId, span: Span, is_busy: Bool) {
   claim identical(old entered, Office { ..entered, pitches: old entered.pitches })
   claim entered.pitches.map(it => it.id) == (old entered.pitches).map(it => it.id)
   claim ids.stay_sound(old entered, entered)
+  claim every at, was in old entered.pitches {
+    identical(was, Pitch { ..entered.pitches[at], busy: was.busy })
+  }
+
   claim every at, was in old entered.pitches {
     is_chosen = (old entered.pitches).find_where(it => it.id == id) == at
     every day: Day {

@@ -26,6 +26,8 @@ pub fn add_vendor(edit entered: Office, typed_name: Str) -> ignorable VendorId {
     entered.vendors.map(it => it.id) == was.vendors.map(it => it.id) + [result]
   }
 
+  claim every at, vendor in was.vendors { entered.vendors.get(at) == vendor }
+
   name = checked_name(typed_name, entered.vendors.map(it => it.name))
   colours = List.filled_by(colour_count, colour => Int(colour))
   least_used = colours.min_by(colour => entered.vendors.count(it => it.colour == colour)) else 0
@@ -39,6 +41,15 @@ pub fn rename_vendor(edit entered: Office, id: VendorId, typed_name: Str) {
   claim ids.stay_sound(was, entered)
   claim identical(was, Office { ..entered, vendors: was.vendors })
   claim entered.vendors.map(it => it.id) == was.vendors.map(it => it.id)
+  claim every at, vendor in was.vendors {
+    is_renamed = succeeds and was.vendors.find_where(it => it.id == id) == at
+    entered.vendors[at].colour == vendor.colour
+      and if is_renamed {
+        entered.vendors[at].name == unicode.trim(typed_name)
+      } else {
+        entered.vendors[at].name == vendor.name
+      }
+  }
 
   name = checked_name(typed_name, entered.vendors.filter(it => it.id != id).map(it => it.name))
   if edit entered.vendors.first_where(it => it.id == id) is some(vendor) { vendor.name = name }
@@ -53,9 +64,17 @@ pub fn remove_vendor(edit entered: Office, id: VendorId) {
   claim entered.requests == was.requests.filter(it => it.vendor != id)
   claim entered.history.size == was.history.size and every at, past in was.history {
     entered.history[at].shares == past.shares.filter(it => it.vendor != id)
+      and entered.history[at].monday == past.monday
   }
 
-  claim entered.ground.close == was.ground.close and identical(entered.pitches, was.pitches)
+  claim entered.ground.close == was.ground.close
+  claim identical(was, Office {
+    ..entered,
+    vendors: was.vendors,
+    ground: was.ground,
+    requests: was.requests,
+    history: was.history,
+  })
 
   remove_blocks(edit entered, block => block.vendor == id)
   entered.vendors.retain(vendor => vendor.id != id)
@@ -110,6 +129,16 @@ pub fn save_pitch(edit entered: Office, details: PitchDetails) -> ignorable Pitc
       and has_new_neighbours(was.ground.close, entered.ground.close, result, ticked)
   }
 
+  // The cards will say what was typed for this pitch, and what they said before for the others.
+  claim if succeeds {
+    entered.pitch(result) is some(it)
+      and it.name == unicode.trim(details.name)
+      and it.directions == unicode.trim(details.directions)
+      and every at, pitch in was.pitches {
+        pitch.id == result or (entered.pitches.get(at) is some(now) and identical(now, pitch))
+      }
+  }
+
   // No pitch loses its busy hours.
   claim every at, pitch in was.pitches {
     entered.pitches.get(at) is some(it) and it.id == pitch.id and identical(it.busy, pitch.busy)
@@ -155,7 +184,12 @@ pub fn remove_pitch(edit entered: Office, id: PitchId) {
   claim entered.ground.regulars == was.ground.regulars.filter(it => it.block.pitch != id)
   claim entered.requests == was.requests.filter(it => it.pitch != id)
   claim has_new_neighbours(was.ground.close, entered.ground.close, id, [])
-  claim entered.vendors == was.vendors and entered.history == was.history
+  claim identical(was, Office {
+    ..entered,
+    pitches: was.pitches,
+    ground: was.ground,
+    requests: was.requests,
+  })
 
   remove_blocks(edit entered, block => block.pitch == id)
   entered.ground.set_neighbours(id, []) catch _ { panic("fewer close pairs can't cause a clash") }

@@ -24,10 +24,13 @@ The last 100 changes can be undone, until the page is reloaded or another tab ma
 
 The brief leaves these open, and this is what the page does.
 
-- **Who fared worst?** Whoever had the fewest busy hours a week over the last four closed weeks, counting regular hours. A tie goes to whoever missed more hours a week, and then to whoever did worse in the latest of their weeks that differed, however long ago: more hours missed, or else fewer busy hours. If none differed, it goes to whoever was added first. Refusals only break ties, so that asking for everything doesn't buy first pick. The cost is that a vendor with many busy hours can lose the same request week after week. A week away isn't counted, and a newcomer starts near the front.
-- **What's contested?** An award that shuts out any part of another vendor's request, on the same pitch or one too close, even if that request would have failed anyway.
+- **Who fared worst?** Whoever had the fewest busy hours a week over the last four closed weeks, counting regular hours. A tie goes to whoever missed more hours a week, and then to whoever did worse in the latest of their weeks that differed, however long ago: more hours missed, or else fewer busy hours. If none differed, it goes to whoever was added first. A week away isn't counted, and a newcomer starts near the front.
+- **Should a refusal count for more?** Missed hours only break ties, so that asking for everything can't outweigh having the busy hours. The cost is that a regular with one busy hour loses a quiet block every week to a vendor with none. And a refusal isn't recorded if a fallback fills those hours, so where the fallback is just as busy, the same vendor is refused every week. Counting refusals would end both, but would reward asking for more.
+- **What's contested?** An award that shuts out any part of another vendor's request, on the same pitch or one too close, even if that request would have failed anyway. So a vendor who's a regular elsewhere at that time can use up the winner's turn, and cost them their next choice. The alternative is to count only requests that could still have been given.
 - **What's a turn?** It lasts until the vendor wins a contested block or has no requests left, so a refusal doesn't use one up. Each round goes in the same order.
 - **What if two regulars would be too close?** The entry that came second is refused, and the page names whose hours are in the way.
+- **Is a printed card final?** No. A late request, or a release that's taken back, settles the whole week again, and nothing says which cards are now wrong. The alternative is to fix the awards once they're printed.
+- **Can a closed week be reopened?** Only by Undo. Setting the date back doesn't do it: that week is settled in the new pick order, and closing it again records it twice. The page could refuse that, or replace the first record.
 
 ## The rules
 
@@ -46,21 +49,23 @@ These hold for any entries. The claims are in site/src/rules.
 
 **Counting and closing** (tally.stet, standing.stet and edits.stet)
 
-- A vendor's hours, busy hours and missed hours are counted exactly, and so are their totals over the last four closed weeks.
+- A vendor's hours, busy hours and missed hours are counted exactly, and so are their totals over the last four closed weeks and the week-by-week record that breaks ties.
 - Closing a week records those counts for just the vendors who had hours or asked for some. It keeps the earlier weeks, moves the date on by seven days, gives every regular their released hours back, and keeps or clears the requests as chosen. Nothing else changes.
 
 **Editing** (ground.stet, edits.stet, roster.stet and ids.stet)
 
 - Adding, releasing, moving or removing one block leaves every other block, release and too-close mark alone. A moved block keeps its rank or its release.
 - A block is refused just when its vendor or pitch has gone, when regular hours would clash with other regular hours, or when a request overlaps that vendor's own for the same pitch.
-- Saving a pitch gives it just the neighbours that were chosen and still exist, and changes no blocks or busy hours. Saving or removing one keeps the marks between all other pitches.
-- Removing a vendor or a pitch removes just their blocks. Drawing busy hours changes just the hours that were drawn.
+- Renaming a vendor changes just that name, and adding one leaves the others alone.
+- Saving a pitch gives it the name and directions that were typed, and just the neighbours that were chosen and still exist. It changes no other pitch, and no blocks or busy hours. Saving or removing one keeps the marks between all other pitches.
+- Removing a vendor or a pitch removes just their own blocks, and a vendor's past shares. Drawing busy hours changes just the hours that were drawn.
 - A saved office or a backup is only read if no id is used twice or could be given out again, and every block's vendor and pitch exist. These edits keep that so. The rule about one block rests on it, since blocks are found by id.
 
 ### Where the proofs stop
 
 - They cover those functions, and not the buttons that call them. A handler could pass the wrong block, or change the office directly. Only the rule that regulars' hours never clash is on a type, where no handler can break it.
 - The pieces that the board is given to draw as worked are proved to be just the held hours and the awards (board/layout.stet). Nothing is proved about the drawing itself.
+- Of a refused or released block, the hours that a card is given to warn of are proved to be just those when the vendor doesn't have that pitch (absences.stet). Choosing those blocks is only tested.
 - Settling is proved to end. But most claims say nothing about a call that panics.
 
 ### Checked at run time
@@ -70,6 +75,7 @@ Whatever is read from the browser or from a backup is checked for its ids, for b
 ### Only tested
 
 - That each control makes the right edit, including ranking by drag and edits from two tabs. After each event in a page test, a `tested claim` in desk.stet checks that the office would be read back unchanged.
+- That vendors who keep asking for the same hours, and are otherwise level, have them in strict turns over the weeks, so long as losing costs them hours or busy hours.
 - Which names are accepted, and so that a valid vendor or pitch isn't refused.
 - Undo, saving, and that a backup reads back as it was written.
 - The wording of the reasons, and all that the page draws or prints. The cards were checked in Chromium's print styles, and not on paper.
@@ -81,6 +87,8 @@ As a check on the claims themselves, generated towns are also compared with a pl
 Blocks are whole hours from 7:00 to 19:00. The useful length starts at two hours. A release covers a whole block, for one week. A vendor can't ask twice for the same hour of a pitch, but may ask for another pitch then, as a fallback. A closed week keeps its totals, and not its board.
 
 An open form takes in another tab's changes to the fields that haven't been changed in it, and closes if its block, pitch or vendor is removed. If two tabs change the very same field, the last to save wins. A tab that has missed a save refuses its next change, catches up and says so.
+
+A browser that's killed can lose its last minute of saves. If what's saved can't be read, the next change sets it aside in the browser's storage as "office.unread", and the page has no button to get it back.
 
 ## The code
 

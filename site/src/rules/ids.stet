@@ -79,13 +79,7 @@ pub proof fn removing_a_pitch(was: Office, now: Office, gone: PitchId) {
   require now.vendors == was.vendors and now.next_id == was.next_id
   claim stay_sound(was, now)
 
-  prove every id: Int { uses(now, id) <= uses(was, id) } by {
-    filter_counts_less(
-      was.ground.regulars,
-      it => it.block.pitch != gone,
-      it => Int(it.block.id) == id,
-    )
-  }
+  prove every id: Int { uses(now, id) <= uses(was, id) }
 }
 
 proof fn filter_counts_less<T: Exact>(items: [T], keeps: fn(T) -> Bool, counts: fn(T) -> Bool) {

@@ -153,8 +153,6 @@ proof fn numbers_give_priority(entered: Office, order: [Standing], a: Ask, b: As
         }
       }
     }
-  } else {
-    prove every it in order { it == standing.standing_of(it.vendor, entered.history) }
   }
 }
 

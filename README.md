@@ -20,16 +20,16 @@ The first visit shows a made-up town. "Start your own" clears it.
 
 The last 100 changes can be undone, until the page is reloaded or another tab makes a change. The box at the top right downloads and opens backups.
 
-## Open questions
+## The owner's rules
 
-The brief leaves these open, and this is what the page does.
+The brief leaves these out, and the owner has decided them.
 
-- **Who fared worst?** Whoever had the fewest busy hours a week over the last four closed weeks, counting regular hours. A tie goes to whoever missed more hours a week, and then to whoever did worse in the latest of their weeks that differed, however long ago: more hours missed, or else fewer busy hours. If none differed, it goes to whoever was added first. A week away isn't counted, and a newcomer starts near the front.
-- **Should a refusal count for more?** Missed hours only break ties, so that asking for everything can't outweigh having the busy hours. The cost is that a regular with one busy hour loses a quiet block every week to a vendor with none. And a refusal isn't recorded if a fallback fills those hours, so where the fallback is just as busy, the same vendor is refused every week. Counting refusals would end both, but would reward asking for more.
+- **First pick** goes to whoever had the fewest busy hours a week over the last four closed weeks, counting regular hours. A tie goes to whoever missed more hours a week, and then to whoever did worse in the latest of their weeks that differed, however long ago: more hours missed, or else fewer busy hours. If none differed, it goes to whoever was added first. A week away isn't counted, and a newcomer starts near the front.
+- **Refusals don't count for more.** Missed hours only break ties, so that asking for everything can't outweigh having the busy hours. The cost is that a regular with one busy hour loses a quiet block every week to a vendor with none. And a refusal isn't recorded if a fallback fills those hours, so where the fallback is just as busy, the same vendor is refused every week.
 - **What's contested?** An award that shuts out any part of another vendor's request, on the same pitch or one too close, even if that request would have failed anyway. So a vendor who's a regular elsewhere at that time can use up the winner's turn, and cost them their next choice. The alternative is to count only requests that could still have been given.
-- **What's a turn?** It lasts until the vendor wins a contested block or has no requests left, so a refusal doesn't use one up. Each round goes in the same order.
-- **What if two regulars would be too close?** The entry that came second is refused, and the page names whose hours are in the way.
-- **Is a printed card final?** No. A late request, or a release that's taken back, settles the whole week again, and nothing says which cards are now wrong. The alternative is to fix the awards once they're printed.
+- **A turn** lasts until the vendor wins a contested block or has no requests left, so a refusal doesn't use one up. Each round goes in the same order.
+- **A second regular who'd be too close is refused,** whether the hours or the mark came second, and the page names whose hours are in the way.
+- **A printed card isn't final.** A late request, or a release that's taken back, settles the whole week again, and nothing says which cards are now wrong.
 - **Can a closed week be reopened?** Only by Undo. Setting the date back doesn't do it: that week is settled in the new pick order, and closing it again records it twice. The page could refuse that, or replace the first record.
 
 ## The rules

@@ -1,12 +1,8 @@
 // A form may stay open while another tab changes what it's about.
-import test_tabs { BrowserTab, open_tab, role }
-import ./scene { open_with, regular_hours, saved, small_week }
+import test_tabs { open_tab, role }
+import ./scene { click_each, open_with, regular_hours, saved, small_week }
 
 with test_tabs
-
-fn click_each(tab: BrowserTab, buttons: Str) {
-  for button in buttons.split('/') { tab.click(button) }
-}
 
 const cats_hours = "Draw for Cat/Open Station, Mon 15:00–19:00"
 

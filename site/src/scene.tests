@@ -39,6 +39,10 @@ pub fn open_with(entered: Office, browser: Str = "tab") -> BrowserTab {
   tab
 }
 
+pub fn click_each(tab: BrowserTab, buttons: Str) {
+  for button in buttons.split('/') { tab.click(button) }
+}
+
 // Returns the words on the board's pieces, track by track.
 pub fn pieces(tab: BrowserTab) -> List<Text> { tab.texts(css(".piece")) }
 

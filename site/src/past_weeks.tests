@@ -1,0 +1,71 @@
+// The records of past weeks decide first pick, so it matters just when they change.
+import test_tabs { BrowserTab, css }
+import ./march { after_closing, recorded_days }
+import ./scene { click_each, open_with, pieces, saved }
+
+with test_tabs
+
+fn close_week(tab: BrowserTab) { click_each(tab, "Close the week…/Close the week") }
+
+fn set_date(tab: BrowserTab, day: Str) {
+  tab.click("Setup")
+  tab.type("Any day in the week", day)
+  tab.click("Set")
+}
+
+fn close_twice() -> BrowserTab {
+  tab = open_with(after_closing(0))
+  for _ in 0..2 { close_week(tab) }
+  tab
+}
+
+test "setting the date back asks first, and then forgets those weeks in one step" {
+  tab = close_twice()
+  closed = saved(tab)
+  expect recorded_days(closed) == [8, 15]
+
+  set_date(tab, "2027-03-10")
+  expect tab.has_text(css("dialog"), "2 closed weeks will be forgotten.")
+  expect tab.has_text(css("dialog"), "Releases and cleared requests won't come back.")
+  tab.click("Cancel")
+  expect tab.is_visible("Week of 22 March 2027") and saved(tab) == closed
+
+  set_date(tab, "2027-03-10")
+  click_each(tab, "Reopen/Board")
+  expect tab.is_visible("Week of 8 March 2027") and saved(tab) == after_closing(0)
+  expect pieces(tab) == ["Ann 8:00–11:00", "Bob refused"]
+
+  tab.click("Undo")
+  expect tab.is_visible("Week of 22 March 2027") and saved(tab) == closed
+}
+
+test "reopening keeps the earlier weeks, and a date after every record asks nothing" {
+  tab = close_twice()
+  set_date(tab, "2027-03-15")
+  expect tab.has_text(css("dialog"), "1 closed week will be forgotten.")
+  click_each(tab, "Reopen/Board")
+  expect saved(tab) == after_closing(1) and pieces(tab) == ["Bob 8:00–11:00", "Ann refused"]
+
+  close_week(tab)
+  expect recorded_days(saved(tab)) == [8, 15]
+  for day in ["2027-04-05", "2027-03-22"] {
+    set_date(tab, day)
+    expect tab.count(css("dialog")) == 0
+    expect "{saved(tab).monday}" == day and saved(tab).history == after_closing(2).history
+  }
+}
+
+test "an office with a doubled record opens as it is, and closing that week replaces both" {
+  doubled = march.with_a_doubled_record()
+  tab = open_with(doubled)
+  tab.click("Shares")
+  expect tab.texts(css(".past small"))[..3] == ["1 Mar", "8 Mar", "8 Mar"]
+
+  close_week(tab)
+  closed = saved(tab)
+  expect recorded_days(closed) == [1, 8] and closed.history[0] == doubled.history[0]
+
+  // Ann had won two of the three, so the board that was closed gave the station to Bob.
+  expect closed.history[1].shares.map(it => (closed.vendor_name(it.vendor), it.busy))
+    == [("Ann", 0), ("Bob", 3)]
+}

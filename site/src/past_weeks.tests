@@ -69,3 +69,23 @@ test "an office with a doubled record opens as it is, and closing that week repl
   expect closed.history[1].shares.map(it => (closed.vendor_name(it.vendor), it.busy))
     == [("Ann", 0), ("Bob", 3)]
 }
+
+type March = Int where 1 <= it <= 31
+type Move = close | set_date(day: March)
+
+test "however the date moves, the records are of earlier weeks than the board's, and one each" (
+  moves: [Move; 4],
+) {
+  tab = open_with(after_closing(2))
+  for move in moves {
+    match move {
+      :close => close_week(tab)
+      :set_date(day) => set_date(tab, "{march.date(day)}")
+    }
+
+    if tab.is_visible("Reopen") { tab.click("Reopen") }
+    entered = saved(tab)
+    mondays = entered.history.map(it => it.monday) + [entered.monday]
+    for at in 1..mondays.size { expect mondays[at - 1] < mondays[at] }
+  }
+}

@@ -196,6 +196,11 @@ pub fn close_week(edit entered: Office, keeps_requests: Bool) {
       and tally.is_true_record(closed, was, week.settle(was).awards)
   }
 
+  // A week counts once, whatever records there were before.
+  claim if succeeds {
+    entered.history.count(it => it.monday.monday() == was.monday.monday()) == 1
+  }
+
   // Every regular has their hours back, and nothing else changes but the date and the requests.
   claim if succeeds {
     entered.ground.regulars == was.ground.regulars.map(it => Regular { ..it, is_released: false })

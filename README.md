@@ -30,7 +30,8 @@ The brief leaves these out, and the owner has decided them.
 - **A turn** lasts until the vendor wins a contested block or has no requests left, so a refusal doesn't use one up. Each round goes in the same order.
 - **A second regular who'd be too close is refused,** whether the hours or the mark came second, and the page names whose hours are in the way.
 - **A printed card isn't final.** A late request, or a release that's taken back, settles the whole week again, and nothing says which cards are now wrong.
-- **Can a closed week be reopened?** Only by Undo. Setting the date back doesn't do it: that week is settled in the new pick order, and closing it again records it twice. The page could refuse that, or replace the first record.
+- **Setting the date back reopens a week.** If there are records of the chosen week or later ones, the page asks first, and says how many closed weeks will be forgotten. Accepting removes just those records and sets the date, as one step that can be undone. Releases and cleared requests don't come back. The question goes if another tab changes the records.
+- **A week counts once.** Closing it replaces any records of the same week. An office that was saved with doubled or later records opens as it is. There, a doubled week is one week in the question above, and the week that was closed last counts as the latest, whatever its date.
 
 ## The rules
 
@@ -50,7 +51,8 @@ These hold for any entries. The claims are in site/src/rules.
 **Counting and closing** (tally.stet, standing.stet and edits.stet)
 
 - A vendor's hours, busy hours and missed hours are counted exactly, and so are their totals over the last four closed weeks and the week-by-week record that breaks ties.
-- Closing a week records those counts for just the vendors who had hours or asked for some. It keeps the earlier weeks, moves the date on by seven days, gives every regular their released hours back, and keeps or clears the requests as chosen. Nothing else changes.
+- Closing a week records those counts for just the vendors who had hours or asked for some. That week then has exactly one record. Closing keeps the other weeks' records, moves the date on by seven days, gives every regular their released hours back, and keeps or clears the requests as chosen. Nothing else changes.
+- Reopening a week sets the date, removes just the records of that week and later ones, and changes nothing else. The count of weeks to forget is zero just when there are no such records.
 
 **Editing** (ground.stet, edits.stet, roster.stet and ids.stet)
 
@@ -76,6 +78,7 @@ Whatever is read from the browser or from a backup is checked for its ids, for b
 
 - That each control makes the right edit, including ranking by drag and edits from two tabs. After each event in a page test, a `tested claim` in desk.stet checks that the office would be read back unchanged.
 - That vendors who keep asking for the same hours, and are otherwise level, have them in strict turns over the weeks, so long as losing costs them hours or busy hours.
+- That the page asks before reopening a week, and the number of weeks that it gives.
 - Which names are accepted, and so that a valid vendor or pitch isn't refused.
 - Undo, saving, and that a backup reads back as it was written.
 - The wording of the reasons, and all that the page draws or prints. The cards were checked in Chromium's print styles, and not on paper.

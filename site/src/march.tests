@@ -32,7 +32,10 @@ fn bare_office() -> Office {
 pub fn after_closing(weeks: Int) -> Office {
   var entered = bare_office()
   edits.set_busy(edit entered, station, span(8, 11), true)
-  for vendor in [ann, bob] { add_block(edit entered, :request, vendor, station, span(8, 11)) }
+  for vendor in [ann, bob] {
+    add_block(edit entered, :request, vendor, station, span(8, 11))
+  }
+
   for _ in 0..weeks { edits.close_week(edit entered, true) }
   entered
 }

@@ -1,6 +1,9 @@
 // The records of past weeks decide first pick, so it matters just when they change.
-import test_tabs { BrowserTab, css }
+import random
+import test_tabs { BrowserTab, css, open_tab }
 import ./march { after_closing, recorded_days }
+import ./rules/backup
+import ./rules/office { Office }
 import ./scene { click_each, open_with, pieces, saved }
 
 with test_tabs
@@ -70,17 +73,41 @@ test "an office with a doubled record opens as it is, and closing that week repl
     == [("Ann", 0), ("Bob", 3)]
 }
 
-type March = Int where 1 <= it <= 31
-type Move = close | set_date(day: March)
+test "the board's own week can be reopened, and its two records count as one week" {
+  tab = open_with(march.with_a_doubled_record())
+  click_each(tab, "Setup/Set")
+  expect tab.has_text(css("dialog"), "1 closed week will be forgotten.")
+  tab.click("Reopen")
+  expect recorded_days(saved(tab)) == [1] and tab.is_visible("Week of 8 March 2027")
+}
 
-test "however the date moves, the records are of earlier weeks than the board's, and one each" (
-  moves: [Move; 4],
-) {
+test "the question goes when another tab closes a week that it didn't count" {
+  (first, second) = (open_with(after_closing(2)), open_tab("/"))
+  set_date(first, "2027-03-15")
+  expect first.is_visible("Reopen")
+  close_week(second)
+  expect not first.is_visible("Reopen") and saved(first) == after_closing(3)
+}
+
+test "a yes forgets no week that was saved after the question, whether or not this tab heard" {
   tab = open_with(after_closing(2))
-  for move in moves {
-    match move {
-      :close => close_week(tab)
-      :set_date(day) => set_date(tab, "{march.date(day)}")
+  set_date(tab, "2027-03-15")
+  theirs = Office { ..after_closing(3), monday: march.date(22) }
+  is_heard = each(true, false)
+  tab.store(:local, "office", backup.write(theirs), is_heard: is_heard)
+  if not is_heard { tab.click("Reopen") }
+  expect not tab.is_visible("Reopen") and saved(tab) == theirs
+}
+
+test "however the date moves, the records are of earlier weeks than the board's, and one each" {
+  set_time_limit(120s)
+  var moves = random.new(each(1, 2, 3))
+  tab = open_with(after_closing(2))
+  for _ in 0..25 {
+    if moves.below(2) == 0 {
+      close_week(tab)
+    } else {
+      set_date(tab, "{march.date(1 + moves.below(31))}")
     }
 
     if tab.is_visible("Reopen") { tab.click("Reopen") }

@@ -1,4 +1,5 @@
 // The changes that staff can make on the board. One that can't be made fails with an Objection.
+import time { Date }
 import ./blocks { Block, BlockId, PitchId, VendorId, can_both_sell }
 import ./ground { Regular }
 import ./hours { Day, Span }
@@ -184,15 +185,17 @@ pub fn set_busy(edit entered: Office, id: PitchId, span: Span, is_busy: Bool) {
   }
 }
 
-// Records how everyone fared, and opens the next week. A release lasts for one week only.
+// Records how everyone fared, in place of any records of the same week, and opens the next week. A
+// release lasts for one week only.
 pub fn close_week(edit entered: Office, keeps_requests: Bool) {
   spec was = old entered
   claim fails == (was.monday.plus_days(7) is none)
   claim if fails { identical(entered, was) }
   claim ids.stay_sound(was, entered)
   claim if succeeds {
+    other_weeks = was.history.filter(it => it.monday.monday() != was.monday.monday())
     entered.history.last() is some(closed)
-      and entered.history == was.history + [closed]
+      and entered.history == other_weeks + [closed]
       and tally.is_true_record(closed, was, week.settle(was).awards)
   }
 
@@ -235,8 +238,31 @@ pub fn close_week(edit entered: Office, keeps_requests: Bool) {
   }
 
   prove everyone.map(it => it.vendor) == entered.vendors.map(it => it.id)
+
+  // A date that was edited by hand may be any day of its week.
+  this_week = entered.monday.monday()
+  entered.history.retain(past => past.monday.monday() != this_week)
   entered.history.push(PastWeek { monday: entered.monday, shares })
   entered.monday = next_monday
   entered.ground.end_releases()
   if not keeps_requests { entered.requests.clear() }
+}
+
+// Goes back to a week, and forgets its records and those of every later week.
+pub fn reopen_week(edit entered: Office, monday: Date) {
+  spec was = old entered
+  claim entered.monday == monday
+  claim entered.history == was.history.filter(it => it.monday < monday)
+  claim identical(was, Office { ..entered, monday: was.monday, history: was.history })
+  claim ids.stay_sound(was, entered)
+
+  entered.monday = monday
+  entered.history.retain(past => past.monday < monday)
+}
+
+// Counts the weeks that reopening would forget. One that was recorded twice is still one week.
+pub fn weeks_closed_from(entered: Office, monday: Date) -> Int {
+  claim (result == 0) == entered.history.all(it => it.monday < monday)
+
+  Set.of(entered.history.filter(it => it.monday >= monday).map(it => it.monday.monday())).size
 }

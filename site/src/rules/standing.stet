@@ -28,7 +28,7 @@ pub data Standing {
   fortunes: List<Fortune>,
 } where 0 <= weeks <= weeks_remembered
 
-// The history runs from the oldest week to the newest.
+// The history has the weeks in the order that they were closed.
 pub fn recent(history: [PastWeek]) -> [PastWeek] {
   history[max(0, history.size - weeks_remembered)..]
 }

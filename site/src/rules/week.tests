@@ -99,11 +99,11 @@ fn Town.to_office(self) -> Office {
     if slot is some(dated) { entered.requests.push(dated.to_block(20 + at)) }
   }
 
-  entered.history = @past.map(rows => past_week(rows))
+  for at, rows in @past { entered.history.push(past_week(rows, @past.size - at)) }
   entered
 }
 
-fn past_week(rows: [Fared?]) -> PastWeek {
+fn past_week(rows: [Fared?], weeks_ago: Int) -> PastWeek {
   var shares = List<Share>()
   for at, vendor in [ann, bob, cat] {
     if rows[at] is some(row) {
@@ -111,7 +111,8 @@ fn past_week(rows: [Fared?]) -> PastWeek {
     }
   }
 
-  PastWeek { monday: first_monday, shares }
+  monday = first_monday.plus_days(-7 * weeks_ago) else panic("it's only a few weeks back")
+  PastWeek { monday, shares }
 }
 
 test "week after week, the order, the turns, the board and the record match the model" (

@@ -1,12 +1,15 @@
 // The vendors, the pitches, the useful length and the date.
 import icons { Icon }
 import time { Date }
+import widgets/dialog
 import ../desk
 import ../labels { Problem, VendorName }
+import ../rules/edits
 import ../rules/explain
 import ../rules/hours { Day, Length, closing, opening }
 import ../rules/office { Pitch, Vendor }
 import ../rules/roster { PitchDetails }
+import ../wording
 import ./setup_dialogs { PitchDialog, VendorDialog }
 
 pub view Setup() {
@@ -141,22 +144,41 @@ view Trimming() {
   </section>
 }
 
+action set_week(day: Date?) {
+  skip if running
+
+  monday = day?.monday() else return
+  forgotten = edits.weeks_closed_from(desk.office, monday)
+  if forgotten == 0 {
+    return desk.change_or_warn(entered => entered.monday = monday)
+  }
+
+  question = "Reopen the week of {wording.short_date(monday)}?"
+  weeks = forgotten.with_noun("closed week", "closed weeks")
+  detail = "{weeks} will be forgotten. Releases and cleared requests won't come back."
+  if await dialog.confirm(question, detail: detail, accept: "Reopen", is_destructive: true) {
+    desk.change_or_warn(entered => edits.reopen_week(edit entered, monday))
+  }
+}
+
+// The question counts the records, so it goes if another tab changes them.
+task withdraw_question {
+  restart on desk.office.history
+
+  set_week.stop()
+}
+
 view WeekDate() {
   var day: Date? = desk.office.monday
 
-  fn set_week() {
-    monday = @day?.monday() else return
-    desk.change_or_warn(entered => entered.monday = monday)
-  }
-
   <section class="sheet stack">
     <h2>"The board's date"</h2>
-    <form class="field-and-button" on.submit={set_week()}>
+    <form class="field-and-button" on.submit={set_week(@day)}>
       <label>"Any day in the week" <input type="date" required value={edit @day}/></label>
       <button>"Set"</button>
     </form>
     <p class="hint">
-      "This only changes the dates. To move on and record how everyone fared, close the week."
+      "Going back to a closed week reopens it. To move on and record how everyone fared, close the week."
     </p>
   </section>
 }

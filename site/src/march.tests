@@ -4,6 +4,7 @@ import time { Date }
 import ./rules/blocks { PitchId, VendorId }
 import ./rules/edits { add_block }
 import ./rules/helpers { ann, bob, market, span, station }
+import ./rules/hours { Span }
 import ./rules/office { Office, Pitch, Vendor }
 
 pub const cal = VendorId(3)
@@ -48,3 +49,15 @@ pub fn with_a_doubled_record() -> Office {
 }
 
 pub fn recorded_days(entered: Office) -> List<Int> { entered.history.map(it => Int(it.monday.day)) }
+
+// Ann asks for the station and then the market, and Bob for the same hours of the market. Cal asks
+// for the station too, though he's the regular at the library on Monday from 8 to 11.
+pub fn with_cal_elsewhere(anns_hours: Span, cals_hours: Span) -> Office {
+  var entered = bare_office()
+  add_block(edit entered, :regular, cal, library, span(8, 11))
+  add_block(edit entered, :request, ann, station, anns_hours)
+  add_block(edit entered, :request, ann, market, span(10, 13, day: :tuesday))
+  add_block(edit entered, :request, bob, market, span(10, 13, day: :tuesday))
+  add_block(edit entered, :request, cal, station, cals_hours)
+  entered
+}

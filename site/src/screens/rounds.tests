@@ -1,5 +1,7 @@
-import test_tabs { css }
-import ../scene { open_with, small_week }
+import test_tabs { BrowserTab, css }
+import ../march { with_cal_elsewhere }
+import ../rules/helpers { span }
+import ../scene { click_each, open_with, small_week }
 
 with test_tabs
 
@@ -15,4 +17,75 @@ test "the turns are listed as they were heard, and can be narrowed to one outcom
   expect tab.texts(outline).join(" ") == "Round 2 Ann 2nd choice Trimmed"
   expect tab.texts(css(".what b")) == ["Market, Tue 10:00–15:00"]
   expect tab.has_text(css(".reasons"), "Bob has Market 9:00–12:00 from round 1.")
+}
+
+// Returns whose each request was and the last of its reasons, in the order that they were heard.
+fn verdicts(tab: BrowserTab) -> List<Text> {
+  tab.click("Turns")
+  tab.texts(css(".round :is(.vendor-name, .reasons li:last-child)"))
+    .chunks(2)
+    .map(it => it.join(": "))
+}
+
+const was_no_turn =
+  "No other vendor's request could have had those hours, so it didn't use up a turn."
+
+test "a request that could never be given costs nobody a turn, until a release gives it a chance" {
+  tab = open_with(with_cal_elsewhere(span(8, 11), span(8, 11)))
+  expect verdicts(tab) == [
+    "Ann: Given in full. {was_no_turn}",
+    "Ann: Given in full. It was contested by Bob, so it used up a turn.",
+    "Bob: No part of it was left.",
+    "Cal: No part of it was left.",
+  ]
+  expect tab.is_visible("Cal already has Library 8:00–11:00.")
+
+  click_each(tab, "Board/Draw for Cal/Open Library, Mon 8:00–11:00/Release for this week/Close")
+  expect verdicts(tab) == [
+    "Ann: Given in full. It was contested by Cal, so it used up a turn.",
+    "Bob: Given in full. It was contested by Ann, so it used up a turn.",
+    "Cal: No part of it was left.",
+    "Ann: No part of it was left.",
+  ]
+}
+
+test "a request is a rival only for the hours that the regulars leave it" {
+  tab = open_with(with_cal_elsewhere(span(8, 11), span(8, 14)))
+  nobody_else = "Nobody else wanted those hours, so it didn't use up a turn."
+  expect verdicts(tab) == [
+    "Ann: Given in full. {was_no_turn}",
+    "Ann: Given in full. It was contested by Bob, so it used up a turn.",
+    "Bob: No part of it was left.",
+    "Cal: Trimmed to 11:00–14:00, the longest stretch left. {nobody_else}",
+  ]
+
+  click_each(tab, "Board/Open Station, Mon 8:00–11:00")
+  tab.type("Until", "12:00")
+  tab.click("Save")
+  expect verdicts(tab) == [
+    "Ann: Given in full. It was contested by Cal, so it used up a turn.",
+    "Bob: Given in full. It was contested by Ann, so it used up a turn.",
+    "Cal: Trimmed to 12:00–14:00, the longest stretch left. {nobody_else}",
+    "Ann: No part of it was left.",
+  ]
+}
+
+test "a free hour that's too short to be useful makes a rival only if it's the whole request" {
+  tab = open_with(with_cal_elsewhere(span(8, 12), span(8, 12)))
+  expect verdicts(tab) == [
+    "Ann: Given in full. {was_no_turn}",
+    "Ann: Given in full. It was contested by Bob, so it used up a turn.",
+    "Bob: No part of it was left.",
+    "Cal: No part of it was left.",
+  ]
+
+  click_each(tab, "Board/Draw for Cal/Open Station, Mon 8:00–12:00")
+  tab.type("From", "11:00")
+  tab.click("Save")
+  expect verdicts(tab) == [
+    "Ann: Given in full. It was contested by Cal, so it used up a turn.",
+    "Bob: Given in full. It was contested by Ann, so it used up a turn.",
+    "Cal: No part of it was left.",
+    "Ann: No part of it was left.",
+  ]
 }

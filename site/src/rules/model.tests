@@ -51,7 +51,7 @@ pub fn line_up(entered: Office) -> List<VendorId> {
 pub data Meeting { board: List<Block>, heard: List<(Int, Block)> }
 
 pub fn go_round_the_room(entered: Office) -> Meeting {
-  var board = entered.ground.regulars.filter(it => not it.is_released).map(it => it.block)
+  var board = held_hours(entered)
   var lists = line_up(entered).map(vendor => entered.requests.filter(it => it.vendor == vendor))
   var heard = List<(Int, Block)>(), round = 0
   while lists.any(list => not list.is_empty()) {
@@ -62,13 +62,38 @@ pub fn go_round_the_room(entered: Office) -> Meeting {
         heard.push((round, request))
         award = best_run(request, board, entered) else continue
         board.push(award)
-        others = entered.requests.filter(it => it.vendor != award.vendor)
-        if best_run(award, others, entered) != award { break }
+        if not rivals(award, entered).is_empty() { break }
       }
     }
   }
 
   Meeting { board, heard }
+}
+
+fn held_hours(entered: Office) -> List<Block> {
+  entered.ground.regulars.filter(it => not it.is_released).map(it => it.block)
+}
+
+// Regular hours alone would refuse this request.
+pub fn is_hopeless(request: Block, entered: Office) -> Bool {
+  best_run(request, held_hours(entered), entered) is none
+}
+
+pub fn was_asked_for_by_another(award: Block, entered: Office) -> Bool {
+  best_run(award, entered.requests.filter(it => it.vendor != award.vendor), entered) != award
+}
+
+// Returns the other vendors' requests that could have had an hour which this award shuts out.
+pub fn rivals(award: Block, entered: Office) -> List<Block> {
+  others = entered.requests.filter(it => it.vendor != award.vendor)
+  others.filter(it => best_run(award, open_runs(it, entered), entered) != award)
+}
+
+// Takes the best run that the regulars leave, and then the next best, until none is worth having.
+fn open_runs(request: Block, entered: Office) -> List<Block> {
+  var runs = List<Block>()
+  while best_run(request, held_hours(entered) + runs, entered) is some(run) { runs.push(run) }
+  runs
 }
 
 fn hours_of(block: Block) -> List<(Day, Int)> {

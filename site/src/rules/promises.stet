@@ -102,12 +102,22 @@ pub spec fn worst_off_go_first(entered: Office, decisions: [Decision]) -> Bool {
   }
 }
 
-// An award is contested just when it can't be worked beside some request of another vendor's.
-pub spec fn is_marked_truly(close: [ClosePair], requests: [Block], decision: Decision) -> Bool {
-  award = decision.award else return not decision.is_contested
-  decision.is_contested == any request in requests {
-    request.vendor != award.vendor and not can_both_sell(close, request, award)
+// The award can't be worked beside some stretch that another vendor's request could have had: one
+// that's worth having, and that the held hours leave free. Other awards make no difference.
+pub spec fn shuts_out(close: [ClosePair], held: [Block], useful: Length, award: Block, request: Block) -> Bool {
+  opaque
+  request.vendor != award.vendor and any span: Span {
+    stretch = Block { ..request, span }
+    is_worth_having(span, request.span, useful)
+      and held.all(it => can_both_sell(close, it, stretch))
+      and not can_both_sell(close, stretch, award)
   }
+}
+
+// An award is contested just when it shuts out hours that another vendor could have had.
+pub spec fn is_marked_truly(close: [ClosePair], held: [Block], useful: Length, requests: [Block], decision: Decision) -> Bool {
+  award = decision.award else return not decision.is_contested
+  decision.is_contested == any request in requests { shuts_out(close, held, useful, award, request) }
 }
 
 pub spec fn is_part_of(award: Block, request: Block) -> Bool {

@@ -40,7 +40,7 @@ pub fn settle(close: [ClosePair], held: [Block], asks: [Ask], useful: Length) ->
   claim promises.have_true_rounds(result.decisions)
   claim promises.give_way_to_earlier(close, held, result.decisions)
   claim every decision in result.decisions {
-    promises.is_marked_truly(close, asks.map(it => it.request), decision)
+    promises.is_marked_truly(close, held, useful, asks.map(it => it.request), decision)
   }
 
   claim every decision in result.decisions { promises.gives_what_it_can(decision, useful) }

@@ -47,7 +47,8 @@ pub fn settle(entered: Office) -> Settlement {
   claim promises.nobody_gets_ahead(result.decisions)
   claim promises.have_true_rounds(result.decisions)
   claim every decision in result.decisions {
-    promises.is_marked_truly(entered.ground.close, entered.requests, decision)
+    (close, held) = (entered.ground.close, entered.ground.held())
+    promises.is_marked_truly(close, held, entered.useful_length, entered.requests, decision)
   }
 
   // In each round those who fared worst go first, and a vendor's requests go by their own ranking.

@@ -1,7 +1,9 @@
+import sim
 import ./backup
 import ./edits
+import ./explain
 import ./helpers { ann, block, bob, cat, first_monday, market, small_office, span, station, steps }
-import ./hours { Length }
+import ./hours { Length, Span }
 import ./model { go_round_the_room }
 import ./standing { PastWeek }
 
@@ -129,5 +131,51 @@ test "week after week, the order, the turns, the board and the record match the 
     edits.close_week(edit entered, true)
     expect entered.history.last()?.shares == shares
     expect backup.parse_file(backup.write(entered)) == entered
+  }
+}
+
+test "adding or removing a request that regular hours alone would refuse changes nobody's hours" (
+  town: Town,
+) {
+  entered = town.to_office()
+  awards = settle(entered).awards
+  hopeful = entered.requests.filter(it => not model.is_hopeless(it, entered))
+  expect settle(Office { ..entered, requests: hopeful }).awards == awards
+
+  for request in around_the_regulars(entered).filter(it => model.is_hopeless(it, entered)) {
+    var with_it = copy entered
+    with_it.requests.insert(Sim.below(entered.requests.size + 1), request)
+    expect settle(with_it).awards == awards
+  }
+}
+
+// Returns a request by each vendor, for each pitch, over each regular's hours and the hour after.
+fn around_the_regulars(entered: Office) -> List<Block> {
+  var found = List<Block>()
+  for regular in entered.ground.regulars {
+    hours = Span { ..regular.block.span, to: min(closing, regular.block.span.to + 1) }
+    for vendor in entered.vendors {
+      for pitch in entered.pitches { found.push(block(39, vendor.id, pitch.id, hours)) }
+    }
+  }
+
+  found
+}
+
+test "the reasons name just the real rivals, and say that nobody else wanted hours only if so" (
+  town: Town,
+) {
+  entered = town.to_office()
+  heard = settle(entered).decisions
+  for decision in heard {
+    award = decision.award else continue
+    verdict =
+      explain.reasons(decision, heard, entered).last() else panic("there's always a verdict")
+    rivals = model.rivals(award, entered).map(it => it.vendor)
+    for vendor in entered.vendors {
+      expect verdict.contains(vendor.name) == rivals.has(vendor.id)
+    }
+
+    expect verdict.contains("Nobody else wanted") != model.was_asked_for_by_another(award, entered)
   }
 }

@@ -26,7 +26,7 @@ The brief leaves these out, and the owner has decided them.
 
 - **First pick** goes to whoever had the fewest busy hours a week over the last four closed weeks, counting regular hours. A tie goes to whoever missed more hours a week, and then to whoever did worse in the latest of their weeks that differed, however long ago: more hours missed, or else fewer busy hours. If none differed, it goes to whoever was added first. A week away isn't counted, and a newcomer starts near the front.
 - **Refusals don't count for more.** Missed hours only break ties, so that asking for everything can't outweigh having the busy hours. The cost is that a regular with one busy hour loses a quiet block every week to a vendor with none. And a refusal isn't recorded if a fallback fills those hours, so where the fallback is just as busy, the same vendor is refused every week.
-- **What's contested?** An award that shuts out any part of another vendor's request, on the same pitch or one too close, even if that request would have failed anyway. So a vendor who's a regular elsewhere at that time can use up the winner's turn, and cost them their next choice. The alternative is to count only requests that could still have been given.
+- **An award is contested** just when it shuts out an hour that another vendor's request could have had, on the same pitch or one too close. Those are the hours of each stretch of that request which the unreleased regular hours leave free (on its pitch, on pitches too close, and for its own vendor), if the stretch is the whole request or at least the useful length. The week's other awards make no difference. A hopeless request is still answered and explained, and its hours can still count as missed.
 - **A turn** lasts until the vendor wins a contested block or has no requests left, so a refusal doesn't use one up. Each round goes in the same order.
 - **A second regular who'd be too close is refused,** whether the hours or the mark came second, and the page names whose hours are in the way.
 - **A printed card isn't final.** A late request, or a release that's taken back, settles the whole week again, and nothing says which cards are now wrong.
@@ -43,7 +43,7 @@ These hold for any entries. The claims are in site/src/rules.
 
 - A regular keeps all the hours that they haven't released, and nobody else is given them. Every other block on the board is part of a request, by that vendor and for that pitch.
 - Two pitches that are too close are never awarded at the same time. Nor is one pitch given to two vendors, or one vendor put in two places.
-- An award is contested just when it shuts out part of another vendor's request. Nobody wins a second contested block while a vendor who's still waiting for an answer has won none. The same goes for a third, and so on.
+- An award is contested just when it shuts out an hour that another vendor's request could have had, as above. Nobody wins a second contested block while a vendor who's still waiting for an answer has won none. The same goes for a third, and so on.
 - Among vendors who have won equally many, whoever fared worst over the last four closed weeks is heard first, with ties broken as above. Each vendor's requests are heard in their own order. The pick, rank and round recorded with each answer are the true ones.
 - Every request is answered exactly once. It gets its longest free stretch, or the earlier of two, and is refused only if it isn't all free and no useful length of it is.
 - The blocks recorded as being in a request's way are just the held hours and earlier awards that clash with it. There's at least one whenever it's trimmed or refused.
@@ -78,6 +78,7 @@ Whatever is read from the browser or from a backup is checked for its ids, for b
 
 - That each control makes the right edit, including ranking by drag and edits from two tabs. After each event in a page test, a `tested claim` in desk.stet checks that the office would be read back unchanged.
 - That vendors who keep asking for the same hours, and are otherwise level, have them in strict turns over the weeks, so long as losing costs them hours or busy hours.
+- That adding or removing a request which regular hours alone would refuse changes nobody's hours that week. It's proved that such a request contests nothing, and generated towns are settled with and without it.
 - That the page asks before reopening a week, and the number of weeks that it gives.
 - Which names are accepted, and so that a valid vendor or pitch isn't refused.
 - Undo, saving, and that a backup reads back as it was written.

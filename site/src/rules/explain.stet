@@ -55,11 +55,19 @@ fn verdict(decision: Decision, entered: Office) -> Text {
     "Given in full"
   }
 
+  close = entered.ground.close
   if not decision.is_contested {
-    return "{given}. Nobody else wanted those hours, so it didn't use up a turn."
+    why = if entered.requests.any(it => turns.also_wants(close, it, award)) {
+      "No other vendor's request could have had those hours"
+    } else {
+      "Nobody else wanted those hours"
+    }
+
+    return "{given}. {why}, so it didn't use up a turn."
   }
 
-  rival_requests = entered.requests.filter(it => turns.is_rival(entered.ground.close, it, award))
+  (held, useful) = (entered.ground.held(), entered.useful_length)
+  rival_requests = entered.requests.filter(it => turns.is_rival(close, held, useful, it, award))
   rivals = entered.vendors.filter(vendor => rival_requests.any(it => it.vendor == vendor.id))
   "{given}. It was contested by {listed(rivals.map(it => it.name))}, so it used up a turn."
 }

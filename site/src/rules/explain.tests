@@ -34,6 +34,13 @@ expect explained([
   block(3, ann, station, span(8, 9)),
 ]) == ["Given in full. It was contested by Bob and Cat, so it used up a turn."]
 
+// Cat couldn't have had the market while she's at the station, so only Bob is named.
+expect explained([
+  block(1, cat, market, span(15, 18)),
+  block(2, bob, market, span(15, 18)),
+  block(3, ann, market, span(15, 18)),
+]) == ["Given in full. It was contested by Bob, so it used up a turn."]
+
 test "a request that lost by waiting for a later round says so" {
   expect explained([
     block(1, ann, station, span(8, 10)),

@@ -104,7 +104,13 @@ pub spec fn worst_off_go_first(entered: Office, decisions: [Decision]) -> Bool {
 
 // The award can't be worked beside some stretch that another vendor's request could have had: one
 // that's worth having, and that the held hours leave free. Other awards make no difference.
-pub spec fn shuts_out(close: [ClosePair], held: [Block], useful: Length, award: Block, request: Block) -> Bool {
+pub spec fn shuts_out(
+  close: [ClosePair],
+  held: [Block],
+  useful: Length,
+  award: Block,
+  request: Block,
+) -> Bool {
   opaque
   request.vendor != award.vendor and any span: Span {
     stretch = Block { ..request, span }
@@ -115,9 +121,16 @@ pub spec fn shuts_out(close: [ClosePair], held: [Block], useful: Length, award: 
 }
 
 // An award is contested just when it shuts out hours that another vendor could have had.
-pub spec fn is_marked_truly(close: [ClosePair], held: [Block], useful: Length, requests: [Block], decision: Decision) -> Bool {
+pub spec fn is_marked_truly(
+  close: [ClosePair],
+  held: [Block],
+  useful: Length,
+  requests: [Block],
+  decision: Decision,
+) -> Bool {
   award = decision.award else return not decision.is_contested
-  decision.is_contested == any request in requests { shuts_out(close, held, useful, award, request) }
+  decision.is_contested
+    == any request in requests { shuts_out(close, held, useful, award, request) }
 }
 
 pub spec fn is_part_of(award: Block, request: Block) -> Bool {

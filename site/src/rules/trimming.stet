@@ -40,6 +40,23 @@ pub fn longest_free(wanted: Span, in_the_way: [Block], useful: Length) -> Span? 
   none
 }
 
+// Whether `hours` overlaps any free stretch of `wanted` that's worth having, even if it isn't the
+// longest.
+pub fn could_give_some_of(hours: Span, wanted: Span, in_the_way: [Block], useful: Length) -> Bool {
+  claim result == any part: Span {
+    is_worth_having(part, wanted, useful) and is_free(part, in_the_way) and part.overlaps(hours)
+  }
+
+  for length in min(useful, wanted.length())..=wanted.length() {
+    for from in wanted.from..=wanted.to - length {
+      stretch = Span { day: wanted.day, from, to: from + length }
+      if stretch.overlaps(hours) and is_free(stretch, in_the_way) { return true }
+    }
+  }
+
+  false
+}
+
 pub fn is_free(span: Span, in_the_way: [Block]) -> Bool {
   claim result == every block in in_the_way {
     block.span.day != span.day or block.span.to <= span.from or span.to <= block.span.from

@@ -16,7 +16,7 @@ pub data Decision {
   round: Int,
   // What was given, which is none for a refusal.
   award: Block?,
-  // Whether the award shuts out some of what another vendor asked for.
+  // Whether the award shuts out an hour that another vendor's request could have had.
   is_contested: Bool,
   // The regular hours and earlier awards that clashed with the request.
   in_the_way: List<Block>,
@@ -64,7 +64,7 @@ pub fn settle(close: [ClosePair], held: [Block], asks: [Ask], useful: Length) ->
     }
 
     next = waiting.remove(next_up(waiting))
-    decision = decide(next, close, awards, asks, useful)
+    decision = decide(next, close, held, awards, asks, useful)
     if decision.award is some(award) { awards.push(award) }
     if decision.is_contested { end_turn(edit waiting, next.ask.request.vendor) }
     decisions.push(decision)
@@ -100,6 +100,7 @@ fn end_turn(edit waiting: List<Waiting>, vendor: VendorId) {
 fn decide(
   next: Waiting,
   close: [ClosePair],
+  held: [Block],
   awards: [Block],
   asks: [Ask],
   useful: Length,
@@ -108,10 +109,27 @@ fn decide(
   in_the_way = awards.filter(award => clash(close, award, request))
   award =
     trimming.longest_free(request.span, in_the_way, useful).map(span => Block { ..request, span })
-  is_contested = award is some(block) and asks.any(ask => is_rival(close, ask.request, block))
+  is_contested =
+    award is some(block) and asks.any(ask => is_rival(close, held, useful, ask.request, block))
   Decision { ask: next.ask, round: next.round, award, is_contested, in_the_way }
 }
 
-pub fn is_rival(close: [ClosePair], request: Block, award: Block) -> Bool {
+// A request is a rival only for the hours that the regulars leave it a chance of.
+pub fn is_rival(
+  close: [ClosePair],
+  held: [Block],
+  useful: Length,
+  request: Block,
+  award: Block,
+) -> Bool {
+  claim result == promises.shuts_out(close, held, useful, award, request)
+
+  if not also_wants(close, request, award) { return false }
+  in_the_way = held.filter(it => clash(close, it, request))
+  trimming.could_give_some_of(award.span, request.span, in_the_way, useful)
+}
+
+// Whether this is another vendor's request for some of the award's hours, however hopeless.
+pub fn also_wants(close: [ClosePair], request: Block, award: Block) -> Bool {
   request.vendor != award.vendor and clash(close, request, award)
 }

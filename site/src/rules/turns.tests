@@ -52,3 +52,15 @@ test "a vendor isn't put in two places at once" {
   requests = [block(1, ann, station, span(8, 11)), block(2, ann, market, span(8, 14))]
   expect heard(requests) == [(1, 1, span(8, 11)), (2, 1, span(11, 14))]
 }
+
+test "each useful stretch that the regulars leave makes a rival, and a scrap doesn't" {
+  // They're on the request's pitch, on one too close, or its own vendor's.
+  (vendor, pitch) = each((cat, station), (cat, steps), (bob, market))
+  held = [block(8, vendor, pitch, span(9, 10)), block(9, vendor, pitch, span(11, 13))]
+  request = block(1, bob, station, span(7, 17))
+  contested = List.filled_by(12, at => 7 + at).filter(hour => {
+    is_rival([(station, steps)], held, 2, request, block(2, ann, steps, span(hour, hour + 1)))
+  })
+
+  expect contested == [7, 8, 13, 14, 15, 16]
+}

@@ -67,7 +67,7 @@ view HowItWorks() {
     </p>
     <p>
       <b>"One contested block a turn. "</b>
-      "A vendor's requests are heard in rank order until they win hours that someone else wanted too. Then they wait for everyone else."
+      "A vendor's requests are heard in rank order until they win hours that someone else asked for and could have had. Then they wait for everyone else."
     </p>
     <p>
       <b>"Trim before refusing. "</b>

@@ -71,3 +71,35 @@ test "a backup that was edited into something the page couldn't have made isn't 
   open_file(tab, backup.write(entered).replace(sound, damaged))
   expect tab.is_visible("That file isn't a backup that this page can read.")
 }
+
+const from_the_warning = "Download what was saved"
+
+// Presses each of the backups' buttons for unreadable data, and returns what they download.
+fn download_set_aside(tab: BrowserTab) -> List<Text> {
+  earlier = tab.downloads().size
+  tab.click("Backups")
+  for label in tab.texts(css(".choices button")).filter(it => it.contains("unreadable")) {
+    tab.click(label)
+    tab.click("Backups")
+  }
+
+  tab.press("escape")
+  tab.downloads()[earlier..].map(it => it.text())
+}
+
+test "unreadable text is downloaded from the warning, and later from the backups" {
+  broken = `{"monday": broken`
+  tab = open_tab("/")
+  expect not tab.is_visible(from_the_warning) and download_set_aside(tab).is_empty()
+
+  tab.store(:local, "office", broken)
+  tab.reload()
+  tab.click(from_the_warning)
+  expect tab.downloads().map(it => it.text()) == [broken] and download_set_aside(tab).is_empty()
+
+  tab.click("Setup")
+  tab.type("Shortest useful block", "3 hours")
+  expect not tab.is_visible(from_the_warning) and download_set_aside(tab) == [broken]
+  tab.reload()
+  expect download_set_aside(tab) == [broken]
+}

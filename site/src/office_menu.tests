@@ -103,3 +103,42 @@ test "unreadable text is downloaded from the warning, and later from the backups
   tab.reload()
   expect download_set_aside(tab) == [broken]
 }
+
+test "every text that was ever unreadable stays within reach, byte for byte, in every tab" {
+  set_time_limit(120s)
+  texts: List<Text> = [
+    "",
+    "\u{feff} Zoë\r\n\t\"🗞\" \n",
+    backup.write(small_week()).replace(`"next_id":15`, `"next_id": 1`),
+  ]
+
+  (tab, other) = (open_with(small_week()), open_tab("/"))
+  for at, text in texts {
+    tab.store(:local, "office", text)
+    tab.reload()
+    tab.click(from_the_warning)
+    expect tab.downloads().last()?.body == text.bytes
+
+    tab.click("Setup")
+    tab.type("Shortest useful block", "3 hours")
+    for either in [tab, other] { expect download_set_aside(either) == texts[..=at] }
+    test_tabs.wait(2s)  // A browser begins only ten downloads at a time.
+  }
+}
+
+test "the warning still gives the unreadable text if a save failed, or if this tab missed one" {
+  tab = open_tab("/")
+  tab.store(:local, "office", "oops")
+  tab.reload()
+  if each(true, false) {
+    tab.set_storage_full(true)
+    tab.click("Setup")
+    tab.type("Shortest useful block", "3 hours")
+  } else {
+    tab.store(:local, "office.unread", "oops", is_heard: false)
+    tab.store(:local, "office", backup.write(small_week()), is_heard: false)
+  }
+
+  tab.click(from_the_warning)
+  expect tab.downloads().map(it => it.text()) == ["oops"]
+}

@@ -81,7 +81,7 @@ Whatever is read from the browser or from a backup is checked for its ids, for b
 - That adding or removing a request which regular hours alone would refuse changes nobody's hours that week. It's proved that such a request contests nothing, and generated towns are settled with and without it.
 - That the page asks before reopening a week, and the number of weeks that it gives.
 - Which names are accepted, and so that a valid vendor or pitch isn't refused.
-- Undo, saving, and that a backup reads back as it was written.
+- Undo, saving, downloading unreadable text, and that a backup reads back as it was written.
 - The wording of the reasons, and all that the page draws or prints. The cards were checked in Chromium's print styles, and not on paper.
 
 As a check on the claims themselves, generated towns are also compared with a plain model that goes round the room (rules/model.tests). Each has three vendors, three pitches, three days, past weeks, releases and too-close marks, and is closed three times.
@@ -92,7 +92,7 @@ Blocks are whole hours from 7:00 to 19:00. The useful length starts at two hours
 
 An open form takes in another tab's changes to the fields that haven't been changed in it, and closes if its block, pitch or vendor is removed. If two tabs change the very same field, the last to save wins. A tab that has missed a save refuses its next change, catches up and says so.
 
-A browser that's killed can lose its last minute of saves. If what's saved can't be read, the next change sets it aside in the browser's storage as "office.unread", and the page has no button to get it back.
+A browser that's killed can lose its last minute of saves. If what's saved can't be read, a warning offers that text as a download, exactly as it was saved. The next change sets it aside in the browser, and from then on it's offered among the backups. If that has happened more than once, each text is offered, oldest first.
 
 ## The code
 

@@ -32,6 +32,19 @@ pub live can_redo = @history.can_redo()
 // Whatever a handler does, the office that it leaves is read back from a backup or a reload.
 tested claim backup.parse_file(backup.write(@office)) == @office
 
+// Returns the unreadable texts that saves have set aside, oldest first. The slot keeps them under
+// "office.unread", "office.unread.2" and so on.
+pub fn texts_set_aside() -> List<Text> {
+  keys = Storage.keys(:local).filter(it => it.starts_with("office.unread"))
+  keys.sorted_by(it => it.size).filter_map(it => Storage.get(:local, it))
+}
+
+// Returns the text that `is_unreadable` is about. A save that this tab missed may have set it aside.
+pub fn unreadable_text() -> Text? {
+  if Storage.get(:local, "office") is some(text) and backup.parse(text) is none { return text }
+  texts_set_aside().last()
+}
+
 // This tab may not have heard of another's save. What the person asked for was then about an office
 // that's gone, so the tab only catches up.
 fn save(entered: Office) {

@@ -36,6 +36,11 @@ fn download_backup() {
   menus.close_popover()
 }
 
+fn download_unreadable(text: Str) {
+  Files.download(File([text], "pitch-week-unreadable.json"))
+  menus.close_popover()
+}
+
 fn start_empty() {
   replace_office("Start with an empty board?", Office { monday: desk.coming_monday })
 }
@@ -60,6 +65,7 @@ pub view OfficeMenu() {
       >
         "Open a backup"
       </FileButton>
+      <SetAside/>
       <button class="ghost" on.click={start_empty()}>"Start an empty board"</button>
       <button
         class="ghost"
@@ -71,10 +77,30 @@ pub view OfficeMenu() {
   </Popover>
 }
 
+// This is drawn afresh each time that the menu opens, so it finds what any tab has set aside.
+view SetAside() {
+  var texts = desk.texts_set_aside()
+
+  for at, text in @texts key at {
+    <button on.click={download_unreadable(text)}>
+      "Download unreadable data"
+      if @texts.size > 1 { " ({at + 1} of {@texts.size})" }
+    </button>
+  }
+}
+
 pub view SampleNotice() {
   if desk.is_unreadable {
     <p class="alert danger" role="alert">
-      "What was saved in this browser can't be read, so this is the sample town. Open a backup if you have one."
+      <span>
+        "What was saved in this browser can't be read, so this is the sample town. Open a backup if you have one. "
+        <button
+          class="link"
+          on.click={if desk.unreadable_text() is some(text) { download_unreadable(text) }}
+        >
+          "Download what was saved"
+        </button>
+      </span>
     </p>
   } else if desk.office.is_sample {
     <p class="hint">

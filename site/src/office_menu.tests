@@ -1,4 +1,4 @@
-import test_tabs { BrowserTab, css, open_tab }
+import test_tabs { BrowserTab, css, open_tab, role }
 import ./rules/edits
 import ./scene { open_with, pieces, small_week }
 
@@ -77,10 +77,11 @@ const from_the_warning = "Download what was saved"
 // Presses each of the backups' buttons for unreadable data, and returns what they download.
 fn download_set_aside(tab: BrowserTab) -> List<Text> {
   earlier = tab.downloads().size
-  tab.click("Backups")
+  menu = role(:button, "Backups")
+  tab.click(menu)
   for label in tab.texts(css(".choices button")).filter(it => it.contains("unreadable")) {
     tab.click(label)
-    tab.click("Backups")
+    tab.click(menu)
   }
 
   tab.press("escape")

@@ -116,3 +116,55 @@ test "however the date moves, the records are of earlier weeks than the board's,
     for at in 1..mondays.size { expect mondays[at - 1] < mondays[at] }
   }
 }
+
+// The steps have to save some change, or they'd show nothing.
+fn expect_past_kept(tab: BrowserTab, steps: fn()) {
+  before = saved(tab)
+  steps()
+  expect saved(tab) != before and saved(tab).history == after_closing(2).history
+}
+
+test "adding hours, reranking, releasing and the two settings leave past weeks alone" {
+  tab = close_twice()
+  expect_past_kept(tab, () => click_each(tab, "Draw for Cal/Regular/Add hours/Add"))
+  expect_past_kept(tab, () => click_each(tab, "Draw for Ann/Request/Add hours/Mon/Tue/Add"))
+  expect_past_kept(tab, () => scene.swap_first_two(tab))
+  click_each(tab, "Draw for Cal/Open Station, Mon 7:00–9:00")
+  expect_past_kept(tab, () => click_each(tab, "Release for this week/Close/Setup"))
+  expect_past_kept(tab, () => tab.type("Shortest useful block", "3 hours"))
+  expect_past_kept(tab, () => set_date(tab, "2027-04-05"))
+}
+
+test "the board's other edits leave past weeks alone" {
+  tab = open_with(after_closing(2))
+  for buttons in [
+    "Busy/Add hours/Add",
+    "Not busy/Add hours/Add",
+    "Draw for Ann/Regular/Add hours/Add",
+    "Open Station, Mon 7:00–9:00/Release for this week",
+    "Take them back/Close",
+  ] {
+    expect_past_kept(tab, () => click_each(tab, buttons))
+  }
+
+  for hours in ["Mon 7:00–9:00", "Mon 8:00–11:00"] {
+    tab.click("Open Station, {hours}")
+    tab.type("Pitch", "Market")
+    expect_past_kept(tab, () => tab.click("Save"))
+    expect_past_kept(tab, () => click_each(tab, "Open Market, {hours}/Remove"))
+  }
+}
+
+test "editing the pitches, and adding or renaming a vendor, leave past weeks alone" {
+  tab = open_with(after_closing(2))
+  tab.click("Setup")
+  tab.type("New vendor's name", "Dee")
+  expect_past_kept(tab, () => tab.click("Add"))
+  for at, opener in ["Edit vendor Ann", "Add a pitch", "Edit pitch Market"] {
+    tab.click(opener)
+    tab.type("Name", "Name {at}")
+    expect_past_kept(tab, () => tab.click("Save"))
+  }
+
+  expect_past_kept(tab, () => click_each(tab, "Edit pitch Station/Remove"))
+}

@@ -43,6 +43,13 @@ pub fn click_each(tab: BrowserTab, buttons: Str) {
   for button in buttons.split('/') { tab.click(button) }
 }
 
+// Reranks the chosen vendor's requests.
+pub fn swap_first_two(tab: BrowserTab) {
+  tab.press_in(css(".ranking li:first-child button[aria-label^='Move']"), "space")
+  tab.press("down")
+  tab.press("space")
+}
+
 // Returns the words on the board's pieces, track by track.
 pub fn pieces(tab: BrowserTab) -> List<Text> { tab.texts(css(".piece")) }
 

@@ -1,16 +1,10 @@
 import test_tabs { BrowserTab, css, open_tab }
 import ../rules/office { Office }
-import ../scene { open_with, saved, small_week, week_with_regulars }
+import ../scene { open_with, saved, small_week, swap_first_two, week_with_regulars }
 
 with test_tabs
 
 fn ranked(tab: BrowserTab) -> List<Text> { tab.texts(css(".request :is(b, .badge)")) }
-
-fn swap_first_two(tab: BrowserTab) {
-  tab.press_in(css(".ranking li:first-child button[aria-label^='Move']"), "space")
-  tab.press("down")
-  tab.press("space")
-}
 
 test "choosing a vendor lists their requests by rank" {
   tab = open_with(small_week())

@@ -16,7 +16,7 @@ The first visit shows a made-up town. "Start your own" clears it.
 1. **Setup:** add the vendors and pitches, and mark which pitches are too close.
 2. **Board:** choose a vendor and drag across a pitch's hours, or use "Add hours". Regular hours and busy hours are drawn in the same way. Drag a vendor's requests to rank them. Click a block to see why it went as it did, or to change, release or remove it. The week is settled again after each change, and "Watch it settle" replays it.
 3. **Turns** has the reasons for every answer, **Shares** shows who has the busy hours, and **Cards** prints.
-4. **Close the week** records how everyone fared, which sets the next pick order.
+4. **Close the week** records how everyone fared, which sets the next pick order. To reopen one, set the date back in Setup.
 
 The last 100 changes can be undone, until the page is reloaded or another tab makes a change. The box at the top right downloads and opens backups.
 
@@ -32,12 +32,13 @@ The brief leaves these out, and the owner has decided them.
 - **A printed card isn't final.** A late request, or a release that's taken back, settles the whole week again, and nothing says which cards are now wrong.
 - **Setting the date back reopens a week.** If there are records of the chosen week or later ones, the page asks first, and says how many closed weeks will be forgotten. Accepting removes just those records and sets the date, as one step that can be undone. Releases and cleared requests don't come back. The question goes if another tab changes the records.
 - **A week counts once.** Closing it replaces any records of the same week. An office that was saved with doubled or later records opens as it is. There, a doubled week is one week in the question above, and the week that was closed last counts as the latest, whatever its date.
+- **Past records change only** by closing, reopening, removing a vendor, replacing the office, undo or redo.
 
 ## The rules
 
 ### Proved
 
-These hold for any entries. The claims are in site/src/rules.
+These hold for any entries. Most of the claims are in site/src/rules.
 
 **Settling** (week.stet, from the entries to the settlement)
 
@@ -63,9 +64,15 @@ These hold for any entries. The claims are in site/src/rules.
 - Removing a vendor or a pitch removes just their own blocks, and a vendor's past shares. Drawing busy hours changes just the hours that were drawn.
 - A saved office or a backup is only read if no id is used twice or could be given out again, and every block's vendor and pitch exist. These edits keep that so. The rule about one block rests on it, since blocks are found by id.
 
+**Past weeks** (desk.stet and app.stet, in site/src)
+
+- No control's everyday edit changes a past week. That covers every edit that's passed to `desk.change`, including any that's added later.
+- A week is reopened, or the office replaced, only after a yes to a question.
+
 ### Where the proofs stop
 
-- They cover those functions, and not the buttons that call them. A handler could pass the wrong block, or change the office directly. Only the rule that regulars' hours never clash is on a type, where no handler can break it.
+- Apart from those two, they cover functions, and not the buttons that call them. A handler could pass the wrong block, or change this week's entries directly. The rule that regulars' hours never clash is on a type, where no handler can break it.
+- desk.stet alone saves the office, and its only other ways to do that are closing, reopening, removing a vendor, replacing the office, undo and redo. No claim stops another from being added there.
 - The pieces that the board is given to draw as worked are proved to be just the held hours and the awards (board/layout.stet). Nothing is proved about the drawing itself.
 - Of a refused or released block, the hours that a card is given to warn of are proved to be just those when the vendor doesn't have that pitch (absences.stet). Choosing those blocks is only tested.
 - Settling is proved to end. But most claims say nothing about a call that panics.
@@ -79,7 +86,7 @@ Whatever is read from the browser or from a backup is checked for its ids, for b
 - That each control makes the right edit, including ranking by drag and edits from two tabs. After each event in a page test, a `tested claim` in desk.stet checks that the office would be read back unchanged.
 - That vendors who keep asking for the same hours, and are otherwise level, have them in strict turns over the weeks, so long as losing costs them hours or busy hours.
 - That adding or removing a request which regular hours alone would refuse changes nobody's hours that week. It's proved that such a request contests nothing, and generated towns are settled with and without it.
-- That the page asks before reopening a week, and the number of weeks that it gives.
+- That the page asks about reopening just when there are records to forget, and the number of weeks that it gives.
 - Which names are accepted, and so that a valid vendor or pitch isn't refused.
 - Undo, saving, downloading unreadable text, and that a backup reads back as it was written.
 - The wording of the reasons, and all that the page draws or prints. The cards were checked in Chromium's print styles, and not on paper.

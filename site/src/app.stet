@@ -14,6 +14,10 @@ import ./screens/shares { Shares }
 import ./undo_buttons { UndoButtons }
 import ./wording
 
+// Closed weeks are forgotten only after a yes.
+claim before desk.reopen_week(_) { dialog.confirm returned true }
+claim before desk.replace_office(_) { dialog.confirm returned true }
+
 table Screen | label: Str {
   board      | "Board"
   turns      | "Turns"

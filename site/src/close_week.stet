@@ -3,7 +3,6 @@ import time { Date }
 import widgets/dialog { Dialog }
 import widgets/toasts
 import ./desk
-import ./rules/edits
 import ./wording
 
 pub view CloseWeekButton() {
@@ -26,7 +25,7 @@ view Question(on.close) {
   var keeps_requests = true
 
   fn close_week() {
-    desk.change(entered => edits.close_week(edit entered, @keeps_requests))
+    desk.close_week(@keeps_requests)
     on.close()
     first = desk.pick_order.first() else return
     toasts.show(

@@ -5,8 +5,10 @@ import time { Date }
 import extra/undo
 import widgets/toasts
 import ./rules/backup
+import ./rules/blocks { VendorId }
 import ./rules/edits { Objection }
 import ./rules/office { Office }
+import ./rules/roster
 import ./rules/week
 import ./sample
 
@@ -39,7 +41,8 @@ pub fn texts_set_aside() -> List<Text> {
   keys.sorted_by(it => it.size).filter_map(it => Storage.get(:local, it))
 }
 
-// Returns the text that `is_unreadable` is about. A save that this tab missed may have set it aside.
+// Returns the text that `is_unreadable` is about. A save that this tab missed may have set it
+// aside.
 pub fn unreadable_text() -> Text? {
   if Storage.get(:local, "office") is some(text) and backup.parse(text) is none { return text }
   texts_set_aside().last()
@@ -61,7 +64,7 @@ fn save(entered: Office) {
 }
 
 // Makes one step that can be undone. If it fails, nothing is changed.
-pub fn change(make_change: fn(edit Office) fails Objection) {
+fn take_step(make_change: fn(edit Office) fails Objection) {
   before = copy @office
   var entered = copy before
   make_change(edit entered)
@@ -70,9 +73,40 @@ pub fn change(make_change: fn(edit Office) fails Objection) {
   @history.record(before)
 }
 
+// Makes an everyday edit, as one step.
+pub fn change(make_change: fn(edit Office) fails Objection) {
+  take_step(entered => keeping_past_weeks(edit entered, make_change))
+}
+
+// Past weeks decide first pick, so no everyday edit may change them. This is proved of each edit
+// that any control passes to `change`.
+fn keeping_past_weeks(edit entered: Office, make_change: fn(edit Office) fails Objection) {
+  claim entered.history == old entered.history
+
+  make_change(edit entered)
+}
+
 // This is for a control that has no form to show an objection in.
 pub fn change_or_warn(make_change: fn(edit Office)) {
   change(entered => make_change(edit entered)) catch objection { warn(objection) }
+}
+
+// These four, with undo and redo, are the only ways to change a past week.
+
+pub fn close_week(keeps_requests: Bool) {
+  take_step(entered => edits.close_week(edit entered, keeps_requests))
+}
+
+pub fn reopen_week(monday: Date) {
+  take_step(entered => edits.reopen_week(edit entered, monday)) catch objection { warn(objection) }
+}
+
+pub fn remove_vendor(id: VendorId) {
+  take_step(entered => roster.remove_vendor(edit entered, id)) catch objection { warn(objection) }
+}
+
+pub fn replace_office(replacement: Office) {
+  take_step(entered => entered = copy replacement) catch objection { warn(objection) }
 }
 
 pub fn step_back() {

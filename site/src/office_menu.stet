@@ -16,7 +16,7 @@ action replace_office(question: Text, replacement: Office) {
   menus.close_popover()
   detail = "This replaces all the vendors, pitches, hours and past weeks that are here now."
   if await dialog.confirm(question, detail: detail, accept: "Replace", is_destructive: true) {
-    desk.change_or_warn(entered => entered = copy replacement)
+    desk.replace_office(replacement)
   }
 }
 

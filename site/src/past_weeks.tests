@@ -3,6 +3,7 @@ import random
 import test_tabs { BrowserTab, css, open_tab }
 import ./march { after_closing, recorded_days }
 import ./rules/backup
+import ./rules/helpers { bob }
 import ./rules/office { Office }
 import ./scene { click_each, open_with, pieces, saved }
 
@@ -167,4 +168,18 @@ test "editing the pitches, and adding or renaming a vendor, leave past weeks alo
   }
 
   expect_past_kept(tab, () => click_each(tab, "Edit pitch Station/Remove"))
+}
+
+test "removing a vendor takes just their own shares, and a backup brings its own past weeks" {
+  before = after_closing(2)
+  tab = open_with(before)
+  click_each(tab, "Setup/Edit vendor Ann/Remove")
+  expect saved(tab).history.map(it => (it.monday, it.shares))
+    == before.history.map(it => (it.monday, it.shares.filter(share => share.vendor == bob)))
+
+  tab.add_file("backup.json", "application/json", backup.write(after_closing(3)))
+  tab.click("Backups")
+  tab.type("Open a backup", "backup.json")
+  tab.click("Replace")
+  expect saved(tab) == after_closing(3)
 }

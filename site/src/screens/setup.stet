@@ -157,7 +157,7 @@ action set_week(day: Date?) {
   weeks = forgotten.with_noun("closed week", "closed weeks")
   detail = "{weeks} will be forgotten. Releases and cleared requests won't come back."
   if await dialog.confirm(question, detail: detail, accept: "Reopen", is_destructive: true) {
-    desk.change_or_warn(entered => edits.reopen_week(edit entered, monday))
+    desk.reopen_week(monday)
   }
 }
 

@@ -30,7 +30,7 @@ pub view VendorDialog(vendor: Vendor, on.close) {
   }
 
   fn remove() {
-    desk.change_or_warn(entered => roster.remove_vendor(edit entered, vendor.id))
+    desk.remove_vendor(vendor.id)
     on.close()
   }
 

@@ -72,7 +72,7 @@ These hold for any entries. Most of the claims are in site/src/rules.
 ### Where the proofs stop
 
 - Apart from those two, they cover functions, and not the buttons that call them. A handler could pass the wrong block, or change this week's entries directly. The rule that regulars' hours never clash is on a type, where no handler can break it.
-- desk.stet alone saves the office, and its only other ways to do that are closing, reopening, removing a vendor, replacing the office, undo and redo. No claim stops another from being added there.
+- desk.stet alone saves the office, and its only other ways to do that are closing, reopening, removing a vendor, replacing the office, undo and redo. No claim stops another from being added there, or a control from calling the wrong one. So each everyday control is also tested on an office with past weeks.
 - The pieces that the board is given to draw as worked are proved to be just the held hours and the awards (board/layout.stet). Nothing is proved about the drawing itself.
 - Of a refused or released block, the hours that a card is given to warn of are proved to be just those when the vendor doesn't have that pitch (absences.stet). Choosing those blocks is only tested.
 - Settling is proved to end. But most claims say nothing about a call that panics.

@@ -52,6 +52,8 @@ pub fn settle(close: [ClosePair], held: [Block], asks: [Ask], useful: Length) ->
   var decisions = List<Decision>(), awards: List<Block> = held
   while not waiting.is_empty() {
     invariant is_permutation(decisions.map(it => it.ask) + waiting.map(it => it.ask), asks)
+    invariant awards == held + decisions.filter_map(it => it.award)
+    invariant promises.give_way_to_earlier(close, held, decisions)
     invariant promises.go_in_turn(decisions)
     invariant every it in waiting {
       it.round == 1 + promises.contested_wins(decisions, it.ask.request.vendor)
@@ -67,7 +69,16 @@ pub fn settle(close: [ClosePair], held: [Block], asks: [Ask], useful: Length) ->
     decision = decide(next, close, held, awards, asks, useful)
     if decision.award is some(award) { awards.push(award) }
     if decision.is_contested { end_turn(edit waiting, next.ask.request.vendor) }
+
+    // Only this vendor's wins can have gone up, so everyone's round is still right.
+    spec earlier = decisions
+    spec is_contested = decision.is_contested
     decisions.push(decision)
+    prove every vendor: VendorId {
+      has_won = is_contested and vendor == next.ask.request.vendor
+      promises.contested_wins(decisions, vendor)
+        == promises.contested_wins(earlier, vendor) + if has_won { 1 } else { 0 }
+    }
   }
 
   Settlement { decisions, awards }
@@ -91,6 +102,9 @@ fn next_up(waiting: [Waiting]) -> Size {
 // The rest of this vendor's requests wait for the next round.
 fn end_turn(edit waiting: List<Waiting>, vendor: VendorId) {
   claim waiting.map(it => it.ask) == (old waiting).map(it => it.ask)
+  claim every at, was in old waiting {
+    waiting[at].round == was.round + if was.ask.request.vendor == vendor { 1 } else { 0 }
+  }
 
   for edit it in waiting {
     if it.ask.request.vendor == vendor { it.round += 1 }

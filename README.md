@@ -15,7 +15,7 @@ The first visit shows a made-up town. "Start your own" clears it.
 
 1. **Setup:** add the vendors and pitches, and mark which pitches are too close.
 2. **Board:** choose a vendor and drag across a pitch's hours, or use "Add hours". Regular hours and busy hours are drawn in the same way. Drag a vendor's requests to rank them. Click a block to see why it went as it did, or to change, release or remove it. The week is settled again after each change, and "Watch it settle" replays it.
-3. **Turns** has the reasons for every answer, **Shares** shows who has the busy hours, and **Cards** prints.
+3. **Turns** has the reasons for every answer, **Shares** shows who has the busy hours, and **Cards** prints and issues the cards. Once they're issued, the week stands.
 4. **Close the week** records how everyone fared, which sets the next pick order. To reopen one, set the date back in Setup.
 
 The last 100 changes can be undone, until the page is reloaded or another tab makes a change. The box at the top right downloads and opens backups.
@@ -29,10 +29,32 @@ The brief leaves these out, and the owner has decided them.
 - **An award is contested** just when it shuts out an hour that another vendor's request could have had, on the same pitch or one too close. Those are the hours of each stretch of that request which the unreleased regular hours leave free (on its pitch, on pitches too close, and for its own vendor), if the stretch is the whole request or at least the useful length. The week's other awards make no difference. A hopeless request is still answered and explained, and its hours can still count as missed.
 - **A turn** lasts until the vendor wins a contested block or has no requests left, so a refusal doesn't use one up. Each round goes in the same order.
 - **A second regular who'd be too close is refused,** whether the hours or the mark came second, and the page names whose hours are in the way.
-- **A printed card isn't final.** A late request, or a release that's taken back, settles the whole week again, and nothing says which cards are now wrong.
 - **Setting the date back reopens a week.** If there are records of the chosen week or later ones, the page asks first, and says how many closed weeks will be forgotten. Accepting removes just those records and sets the date, as one step that can be undone. Releases and cleared requests don't come back. The question goes if another tab changes the records.
 - **A week counts once.** Closing it replaces any records of the same week. An office that was saved with doubled or later records opens as it is. There, a doubled week is one week in the question above, and the week that was closed last counts as the latest, whatever its date.
 - **Past records change only** by closing, reopening, removing a vendor, replacing the office, undo or redo.
+
+### An issued week
+
+- **Issuing fixes every award on the board,** and changes nobody's hours. Printing alone fixes nothing. Until then, any change settles the whole week again.
+- **A fixed block stays exactly as issued** until it's handed back, its request, vendor or pitch is removed, the week is settled afresh, the issue ends, or the office is undone, redone or replaced. The rules on regulars' hours, pitches too close and double booking cover it too.
+- **Refused and new requests are waiting.** After each change they're settled in turns, for the hours that regulars and fixed blocks leave. Issuing again fixes their awards too.
+- **Turns carry on.** A fixed block stays contested or not, as when it was fixed. Whoever now holds the fewest contested blocks, fixed ones included, is heard next, with ties in pick order. Only waiting requests are rivals, and fixed blocks and hand-backs limit what they could have had, as regular hours do.
+- **A whole fixed block can be handed back,** which frees it. Its request isn't heard again that week, but is kept for the next. None of that vendor's requests gets those hours, on any pitch, and they don't count as missed. A vendor left with no hours and none missed counts as away. Cancelling a hand-back makes the request wait like any other.
+- **Removing a request, vendor or pitch** removes its fixed blocks and hand-backs.
+- **These edits are refused,** naming whose block is in the way: changing the pitch or hours of a fixed or handed-back request, and adding or moving regular hours, taking back a release or marking pitches too close so that a fixed block would clash.
+- **A card is marked** while its vendor's blocks differ from their last issued card, in day, hours, pitch, or the pitch's name or directions. A vendor added since then had no blocks. Issuing again clears the marks.
+- **"Settle afresh"** asks first, and then unfixes every block. Hand-backs stay, and marks still compare with the cards last issued.
+- **Closing ends the issue,** with its fixed blocks, hand-backs and marks, and records the board as shown. Setting the date to another week ends it too, and asks first.
+- Older saves and backups open as not issued. One whose fixed blocks clash, or aren't part of their requests, isn't read.
+
+The ticket left these open, and the owner hasn't yet seen the answers:
+
+- Handing back a trimmed block excuses just its own hours. The rest of what was asked for still counts as missed.
+- A block that's handed back no longer counts among its vendor's contested blocks.
+- Closing without "Keep everyone's requests" clears handed-back requests with the others.
+- Released regular hours may be moved over a fixed block, since nobody is working them. They then can't be taken back.
+- Renaming a vendor marks no card, and nor does a change to just its "Released", "Handed back" or "Not this time" lines.
+- Reopening the board's own week, in an office that has a record of it, keeps the issue.
 
 ## The rules
 

@@ -3,7 +3,16 @@ small, .place { font-size: .76rem; color: var(--muted-foreground) }
 .hint { margin: 2px 0 8px }
 .place { min-width: .9rem; font-weight: 600 }
 
-ol { max-height: 19rem; margin: 0 -6px; padding: 0; list-style: none; overflow-y: auto }
+/* Many browsers hide their scrollbars. So a label sticks to the bottom edge, until the list's end
+   comes into view and brings a cover for it. */
+.scroller { --more: 1.5rem; max-height: 21rem; margin: 0 -6px -10px; overflow-y: auto; scroll-padding-bottom: var(--more) }
+.more {
+  position: sticky; bottom: 0; display: flex; align-items: center; justify-content: center; gap: 4px; height: var(--more);
+  border-top: 1px solid var(--border); background: var(--card); font-size: .76rem; color: var(--muted-foreground);
+}
+.scroller::after { content: ""; position: relative; display: block; height: var(--more); margin-top: calc(-1 * var(--more)); background: var(--card) }
+
+ol { margin: 0; padding: 0; list-style: none }
 ol li { margin: 0 }
 ol button { display: flex; align-items: baseline; gap: 6px; width: 100%; padding: 4px 8px; border-radius: 5px; cursor: pointer; outline-offset: -2px }
 ol button:hover { background: var(--muted) }

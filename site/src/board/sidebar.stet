@@ -1,4 +1,5 @@
 // The vendors in pick order, and the chosen one's ranked requests.
+import icons { Icon }
 import extra/sortable { Sortable }
 import ../desk
 import ../labels { OutcomeBadge, VendorName }
@@ -11,28 +12,31 @@ pub view PickOrder() {
   <section class="sheet pick-order">
     <h2>"Pick order"</h2>
     <p class="hint">"Fewest busy hours in recent weeks goes first. Choose a vendor to draw for."</p>
-    <ol>
-      for at, standing in desk.pick_order {
-        <li>
-          <button
-            class="plain"
-            aria-label="Draw for {desk.office.vendor_name(standing.vendor)}"
-            aria-pressed={chosen.vendor == standing.vendor}
-            on.click={chosen.choose_vendor(standing.vendor)}
-          >
-            <span class="place">"{at + 1}"</span>
-            <VendorName vendor={standing.vendor}/>
-            <small>
-              if standing.weeks == 0 {
-                "no recent weeks"
-              } else {
-                "{wording.average(standing.busy, standing.weeks)} h a week"
-              }
-            </small>
-          </button>
-        </li>
-      }
-    </ol>
+    <div class="scroller">
+      <ol>
+        for at, standing in desk.pick_order {
+          <li>
+            <button
+              class="plain"
+              aria-label="Draw for {desk.office.vendor_name(standing.vendor)}"
+              aria-pressed={chosen.vendor == standing.vendor}
+              on.click={chosen.choose_vendor(standing.vendor)}
+            >
+              <span class="place">"{at + 1}"</span>
+              <VendorName vendor={standing.vendor}/>
+              <small>
+                if standing.weeks == 0 {
+                  "no recent weeks"
+                } else {
+                  "{wording.average(standing.busy, standing.weeks)} h a week"
+                }
+              </small>
+            </button>
+          </li>
+        }
+      </ol>
+      <p class="more" aria-hidden="true">"Scroll for more"<Icon name={icons.chevron_down}/></p>
+    </div>
   </section>
 }
 

@@ -1,5 +1,6 @@
 import test_tabs { BrowserTab, css, open_tab }
 import ../rules/office { Office }
+import ../rules/roster
 import ../scene { open_with, saved, small_week, swap_first_two, week_with_regulars }
 
 with test_tabs
@@ -58,4 +59,22 @@ test "reranking changes one vendor's list, and nothing else" {
   expect after.requests.sorted_by(it => Int(it.vendor))
     == [1, 0, 2, 3].map(at => before.requests[at])
   expect Office { ..after, requests: before.requests } == before
+}
+
+// The label is covered when it lies just after the list.
+fn says_to_scroll(tab: BrowserTab) -> Bool {
+  list = tab.bounding_box(css(".pick-order ol"))
+  tab.bounding_box(css(".more", text: "Scroll for more")).y < list.y + list.height - 1.0
+}
+
+test "the pick order says that it scrolls, just while there are more vendors below" {
+  var entered = small_week()
+  count = each(11, 24)
+  for number in 3..count { roster.add_vendor(edit entered, "Vendor {number + 1}") }
+  tab = open_with(entered)
+  expect says_to_scroll(tab) == (count == 24)
+
+  tab.scroll_by(css(".scroller"), 0.0, 1000.0)
+  test_tabs.wait(1s)
+  expect not says_to_scroll(tab)
 }

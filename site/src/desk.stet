@@ -87,7 +87,7 @@ fn keeping_past_weeks(edit entered: Office, make_change: fn(edit Office) fails O
 }
 
 // This is for a control that has no form to show an objection in.
-pub fn change_or_warn(make_change: fn(edit Office)) {
+pub fn change_or_warn(make_change: fn(edit Office) fails Objection) {
   change(entered => make_change(edit entered)) catch objection { warn(objection) }
 }
 

@@ -85,7 +85,7 @@ fn build(monday: Date) -> Office {
 
   add_lines(edit entered, :request, requests)
   franks_friday = entered.ground.regulars[2].block.id
-  entered.ground.set_released(franks_friday, true)
+  edits.set_released(edit entered, franks_friday, true)
   entered
 }
 

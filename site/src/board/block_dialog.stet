@@ -56,7 +56,7 @@ view Verdict(decision: Decision) {
 view Release(regular: Regular) {
   fn toggle() {
     desk.change_or_warn(
-      entered => entered.ground.set_released(regular.block.id, not regular.is_released)
+      entered => edits.set_released(edit entered, regular.block.id, not regular.is_released)
     )
   }
 

@@ -1,7 +1,7 @@
 // The changes that staff can make on the board. One that can't be made fails with an Objection.
 import time { Date }
 import ./blocks { Block, BlockId, PitchId, VendorId, can_both_sell }
-import ./ground { Regular }
+import ./ground { Clash, Regular }
 import ./hours { Day, Span }
 import ./ids
 import ./office { Office, Pitch }
@@ -45,7 +45,15 @@ spec fn may_put(entered: Office, kind: Kind, block: Block) -> Bool {
     }
   }
 
+  keeps_the_issue = match kind {
+    :regular => entered.ground.clears_fixed(block)
+      or entered.ground.regulars.any(it => it.block.id == block.id and it.is_released)
+    :request =>
+      entered.ground.fixed.all(it => it.block.id != block.id) or entered.requests.has(block)
+  }
+
   has_room
+    and keeps_the_issue
     and entered.vendors.any(it => it.id == block.vendor)
     and entered.pitches.any(it => it.id == block.pitch)
 }
@@ -115,6 +123,12 @@ pub fn put_block(edit entered: Office, kind: Kind, block: Block) {
 }
 
 fn put_request(edit entered: Office, block: Block) {
+  if entered.ground.fixed_for(block.id) is some(fixed) and not entered.requests.has(block) {
+    fail Objection {
+      message: "{entered.vendor_name(block.vendor)} has a fixed block at {entered.place_and_time(fixed.block)}, so this request can't be changed.",
+    }
+  }
+
   others_here = entered.requests.filter(
     it => it.id != block.id and it.vendor == block.vendor and it.pitch == block.pitch
   )
@@ -135,28 +149,35 @@ fn put_regular(edit entered: Office, block: Block) {
   var changed = entered.ground
   was_released = changed.regulars.any(it => it.block.id == block.id and it.is_released)
   changed.remove(block.id)
-  changed.add(block) catch clash {
-    holder = clash.standing
-    is_nearby = holder.vendor != block.vendor and holder.pitch != block.pitch
-    note = if is_nearby { ", which is too close" } else { "" }
-    fail Objection {
-      message: "{entered.vendor_name(holder.vendor)} is the regular at {entered.place_and_time(holder)}{note}.",
-    }
-  }
-
-  changed.set_released(block.id, was_released)
+  changed.add(block, is_released: was_released) catch clash { fail objection_to(clash, entered) }
   entered.ground = changed
   proof ids.replacing_a_regular(old entered, entered, Regular { block, is_released: was_released })
 }
 
+fn objection_to(clash: Clash, entered: Office) -> Objection {
+  (holder, block) = (clash.standing, clash.other)
+  is_regular = entered.ground.fixed_for(holder.id) is none
+  role = if is_regular { "is the regular" } else { "has a fixed block" }
+  is_nearby = holder.vendor != block.vendor and holder.pitch != block.pitch
+  note = if is_nearby { ", which is too close" } else { "" }
+  Objection {
+    message: "{entered.vendor_name(holder.vendor)} {role} at {entered.place_and_time(holder)}{note}.",
+  }
+}
+
+pub fn set_released(edit entered: Office, id: BlockId, is_released: Bool) {
+  entered.ground.set_released(id, is_released) catch clash { fail objection_to(clash, entered) }
+}
+
 pub fn remove_block(edit entered: Office, id: BlockId) {
   claim entered.ground.regulars == (old entered).ground.apart_from(id)
+  claim entered.ground.fixed == (old entered.ground.fixed).filter(it => it.block.id != id)
   claim entered.requests == (old entered.requests).filter(it => it.id != id)
   claim ids.stay_sound(old entered, entered)
   claim only_blocks_differ(old entered, entered)
 
   entered.requests.retain(request => request.id != id)
-  entered.ground.remove(id)
+  entered.ground.remove_where(block => block.id == id)
 }
 
 pub fn set_busy(edit entered: Office, id: PitchId, span: Span, is_busy: Bool) {
@@ -244,7 +265,7 @@ pub fn close_week(edit entered: Office, keeps_requests: Bool) {
   entered.history.retain(past => past.monday.monday() != this_week)
   entered.history.push(PastWeek { monday: entered.monday, shares })
   entered.monday = next_monday
-  entered.ground.end_releases()
+  entered.ground.end_week()
   if not keeps_requests { entered.requests.clear() }
 }
 

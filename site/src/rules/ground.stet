@@ -1,38 +1,73 @@
-// What's fixed before any request is heard: the regulars' hours, and which pitches are too close.
+// What stands before any request is heard: the regulars' hours, the blocks that issuing the cards
+// has fixed, and which pitches are too close.
 //
-// If two regulars could stand too close together, one of the paper's rules would have to give way.
-// So that's refused here, whether the hours or the closeness came second.
+// If two of those blocks could be too close together, one of the paper's rules would have to give
+// way. So that's refused here, whether the hours or the closeness came second.
 import json { Json }
 import ./blocks { Block, BlockId, ClosePair, PitchId, can_both_sell, clash }
 
 pub data Regular is Json { block: Block, is_released: Bool = false }
 
-// Released hours are covered too, since their regular has them back next week.
-pub type Ground { pub readonly regulars: List<Regular>, pub readonly close: List<ClosePair> }
+// An award as it was when the cards were issued. Its block has its request's id.
+pub data Fixed is Json { block: Block, is_contested: Bool }
+
+pub type Ground {
+  pub readonly regulars: List<Regular>,
+  pub readonly close: List<ClosePair>,
+  pub readonly fixed: List<Fixed> = [],
+}
+  // Released hours are covered too, since their regular has them back next week.
   // allow(slow-guard): An office has a few hundred regular blocks at most.
   claim every later in 0..@regulars.size {
     every earlier in 0..later {
       can_both_sell(@close, @regulars[earlier].block, @regulars[later].block)
     }
   }
+  // allow(slow-guard): A week has a few hundred fixed blocks at most.
+  claim every later in 0..@fixed.size {
+    every earlier in 0..later {
+      can_both_sell(@close, @fixed[earlier].block, @fixed[later].block)
+    }
+  }
+  // allow(slow-guard): As above.
+  claim every it in @fixed {
+    every regular in @regulars {
+      regular.is_released or can_both_sell(@close, regular.block, it.block)
+    }
+  }
 
 pub Ground is Json
 
-// A change was refused because these regular hours couldn't both be kept.
+// A change was refused because these blocks couldn't both be kept.
 pub data Clash { standing: Block, other: Block }
 
 pub fn Ground.new() -> Ground { Ground { regulars: [], close: [] } }
 
-pub fn Ground.add(edit self, block: Block) {
-  claim succeeds == (old @regulars).all(it => can_both_sell(@close, it.block, block))
-  claim @regulars == if succeeds { old @regulars + [Regular { block }] } else { old @regulars }
-  claim @close == old @close
+pub spec fn Ground.clears_fixed(self, block: Block) -> Bool {
+  @fixed.all(it => can_both_sell(@close, it.block, block))
+}
+
+pub fn Ground.add(edit self, block: Block, is_released: Bool = false) {
+  spec was = old self
+  claim succeeds
+    == (was.regulars.all(it => can_both_sell(@close, it.block, block))
+      and (is_released or was.clears_fixed(block)))
+  claim @regulars
+    == if succeeds { was.regulars + [Regular { block, is_released }] } else { was.regulars }
+  claim @close == was.close and @fixed == was.fixed
 
   if @regulars.first_where(it => clash(@close, it.block, block)) is some(regular) {
     fail Clash { standing: regular.block, other: block }
   }
 
-  @regulars.push(Regular { block })
+  if not is_released { @check_against_fixed(block) }
+  @regulars.push(Regular { block, is_released })
+}
+
+fn Ground.check_against_fixed(self, block: Block) {
+  if @fixed.first_where(it => clash(@close, it.block, block)) is some(fixed) {
+    fail Clash { standing: fixed.block, other: block }
+  }
 }
 
 // These are the regular hours that an edit to one block has to leave alone, releases and all.
@@ -48,28 +83,37 @@ pub fn Ground.remove(edit self, id: BlockId) {
 
 pub fn Ground.remove_where(edit self, should_go: fn(Block) -> Bool) {
   @regulars.retain(regular => not should_go(regular.block))
+  @fixed.retain(it => not should_go(it.block))
 }
 
 pub fn Ground.set_released(edit self, id: BlockId, is_released: Bool) {
   claim @regulars.map(it => it.block) == (old @regulars).map(it => it.block)
   claim @apart_from(id) == (old self).apart_from(id) and @close == old @close
+  claim if fails { identical(self, old self) }
   claim if @regulars.first_where(it => it.block.id == id) is some(it) {
-    it.is_released == is_released
+    succeeds == (is_released or @clears_fixed(it.block))
+      and (fails or it.is_released == is_released)
   }
 
   position = @regulars.find_where(regular => regular.block.id == id) else return
+  if not is_released { @check_against_fixed(@regulars[position].block) }
   @regulars[position].is_released = is_released
 }
 
-pub fn Ground.end_releases(edit self) {
+// Releases and fixed blocks last for one week.
+pub fn Ground.end_week(edit self) {
   claim @regulars == (old @regulars).map(regular => Regular { block: regular.block })
+  claim @fixed.is_empty()
 
+  @fixed.clear()
   for edit regular in @regulars { regular.is_released = false }
 }
 
-// No two regulars are on this pitch and one of these neighbours at once.
+// No two regulars are on this pitch and one of these neighbours at once. Nor are a fixed block and
+// another block that will be worked.
 pub spec fn Ground.has_room_for(self, pitch: PitchId, neighbours: [PitchId]) -> Bool {
-  blocks.can_all_sell(neighbours.map(it => (pitch, it)), @regulars.map(it => it.block))
+  marks = neighbours.map(it => (pitch, it))
+  blocks.can_all_sell(marks, @regulars.map(it => it.block)) and blocks.can_all_sell(marks, @taken())
 }
 
 // Makes `neighbours` the only pitches that are too close to this one.
@@ -84,14 +128,19 @@ pub fn Ground.set_neighbours(edit self, pitch: PitchId, neighbours: [PitchId]) {
 
   others = @close.filter(((a, b)) => a != pitch and b != pitch)
   close = others + neighbours.map(neighbour => (pitch, neighbour))
-  for later in 0..@regulars.size {
-    other = @regulars[later].block
-    if @regulars[..later].first_where(it => clash(close, it.block, other)) is some(regular) {
-      fail Clash { standing: regular.block, other }
+  check_apart(close, @regulars.map(it => it.block))
+  check_apart(close, @taken())
+  @close = close
+}
+
+fn check_apart(close: [ClosePair], together: [Block]) {
+  claim succeeds == blocks.can_all_sell(close, together)
+
+  for later, other in together {
+    if together[..later].first_where(it => clash(close, it, other)) is some(standing) {
+      fail Clash { standing, other }
     }
   }
-
-  @close = close
 }
 
 // Returns the regular hours that haven't been released.
@@ -102,4 +151,23 @@ pub fn Ground.held(self) -> List<Block> {
   }
 
   @regulars.filter(regular => not regular.is_released).map(regular => regular.block)
+}
+
+// Returns the blocks that no request can move: the held hours, and then the fixed blocks.
+pub fn Ground.taken(self) -> List<Block> {
+  claim result == @held() + @fixed.map(it => it.block)
+  claim blocks.can_all_sell(@close, result)
+
+  @held() + @fixed.map(it => it.block)
+}
+
+pub fn Ground.fixed_for(self, request: BlockId) -> Fixed? {
+  @fixed.first_where(it => it.block.id == request)
+}
+
+pub fn Ground.fix(edit self, awards: [Fixed]) {
+  proved require blocks.can_all_sell(@close, @taken() + awards.map(it => it.block))
+  claim @fixed == old @fixed + awards and @regulars == old @regulars and @close == old @close
+
+  @fixed.extend(awards)
 }

@@ -61,6 +61,7 @@ pub fn remove_vendor(edit entered: Office, id: VendorId) {
   claim ids.stay_sound(was, entered)
   claim entered.vendors == was.vendors.filter(it => it.id != id)
   claim entered.ground.regulars == was.ground.regulars.filter(it => it.block.vendor != id)
+  claim entered.ground.fixed == was.ground.fixed.filter(it => it.block.vendor != id)
   claim entered.requests == was.requests.filter(it => it.vendor != id)
   claim entered.history.size == was.history.size and every at, past in was.history {
     entered.history[at].shares == past.shares.filter(it => it.vendor != id)
@@ -157,9 +158,14 @@ pub fn save_pitch(edit entered: Office, details: PitchDetails) -> ignorable Pitc
   id = details.id else PitchId(new_id(edit entered))
   entered.ground.set_neighbours(id, neighbours) catch clash {
     (first, second) = (describe(clash.standing, entered), describe(clash.other, entered))
-    fail Objection {
-      message: "Regulars hold both pitches at once: {first} and {second}. Change one of those first.",
+    are_regulars = entered.ground.fixed_for(clash.other.id) is none
+    problem = if are_regulars {
+      "Regulars hold both pitches at once"
+    } else {
+      "A fixed block would clash"
     }
+
+    fail Objection { message: "{problem}: {first} and {second}. Change one of those first." }
   }
 
   if edit entered.pitches.first_where(it => it.id == id) is some(pitch) {
@@ -182,6 +188,7 @@ pub fn remove_pitch(edit entered: Office, id: PitchId) {
   claim never panics
   claim identical(entered.pitches, was.pitches.filter(it => it.id != id))
   claim entered.ground.regulars == was.ground.regulars.filter(it => it.block.pitch != id)
+  claim entered.ground.fixed == was.ground.fixed.filter(it => it.block.pitch != id)
   claim entered.requests == was.requests.filter(it => it.pitch != id)
   claim has_new_neighbours(was.ground.close, entered.ground.close, id, [])
   claim identical(was, Office {

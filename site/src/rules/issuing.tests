@@ -1,0 +1,70 @@
+import ./blocks { Block, BlockId }
+import ./edits { Objection, add_block, put_block, set_released }
+import ./ground { Fixed }
+import ./helpers { ann, block, bob, cat, market, small_office, span, station, steps }
+import ./office { Office }
+import ./roster { PitchDetails }
+
+const anns = block(7, ann, station, span(8, 11))
+const bobs = block(8, bob, market, span(10, 13))
+const cats = block(9, cat, station, span(8, 10))
+
+// Ann and Bob have fixed blocks, and Ann's is over hours that Cat has released.
+fn issued() -> Office {
+  var entered = Office { ..small_office(), requests: [anns, bobs] }
+  entered.ground.add(cats, is_released: true)
+  entered.ground.fix([anns, bobs].map(block => Fixed { block, is_contested: false }))
+  entered
+}
+
+test "regular hours can't be added where a fixed block would clash" {
+  (vendor, pitch, note) =
+    each((cat, station, ""), (ann, market, ""), (cat, steps, ", which is too close"))
+  var entered = issued()
+  expect add_block(edit entered, :regular, vendor, pitch, span(10, 12)) fails Objection {
+    message: "Ann has a fixed block at Station, Mon 8:00–11:00{note}.",
+  }
+}
+
+test "released hours can be moved under a fixed block, and taken back only once they're clear" {
+  var entered = issued()
+  put_block(edit entered, :regular, Block { ..cats, span: span(9, 12) })
+  expect set_released(edit entered, cats.id, false) fails Objection { .. }
+  put_block(edit entered, :regular, Block { ..cats, span: span(11, 13) })
+  set_released(edit entered, cats.id, false)
+  expect put_block(edit entered, :regular, cats) fails Objection { .. }
+}
+
+test "a fixed request can be saved as it is, but not changed" {
+  var entered = issued()
+  put_block(edit entered, :request, anns)
+  changed = each(Block { ..anns, pitch: steps }, Block { ..anns, span: span(8, 12) })
+  expect put_block(edit entered, :request, changed) fails Objection {
+    message: "Ann has a fixed block at Station, Mon 8:00–11:00, so this request can't be changed.",
+  }
+
+  expect entered == issued()
+}
+
+test "a pitch can't be marked too close to a fixed block while its regular is there" {
+  var entered = issued()
+  add_block(edit entered, :regular, cat, steps, span(12, 14))
+  details = PitchDetails { id: steps, name: "Steps", neighbours: [market] }
+  expect roster.save_pitch(edit entered, details) fails Objection {
+    message: "A fixed block would clash: Cat (Steps, Mon 12:00–14:00) and Bob (Market, Mon 10:00–13:00). Change one of those first.",
+  }
+
+  set_released(edit entered, BlockId(10), true)
+  roster.save_pitch(edit entered, details)
+}
+
+test "removing a request, its vendor or its pitch takes its fixed block, and no other" {
+  var entered = issued()
+  match each(0, 1, 2) {
+    0 => edits.remove_block(edit entered, anns.id)
+    1 => roster.remove_vendor(edit entered, ann)
+    else => roster.remove_pitch(edit entered, station)
+  }
+
+  expect entered.ground.fixed.map(it => it.block) == [bobs]
+}

@@ -206,8 +206,12 @@ pub fn set_busy(edit entered: Office, id: PitchId, span: Span, is_busy: Bool) {
   }
 }
 
+spec fn is_unissued(entered: Office) -> Bool {
+  entered.issued_cards is none and entered.ground.fixed.is_empty()
+}
+
 // Records how everyone fared, in place of any records of the same week, and opens the next week. A
-// release lasts for one week only.
+// release lasts for one week only, and so does an issue.
 pub fn close_week(edit entered: Office, keeps_requests: Bool) {
   spec was = old entered
   claim fails == (was.monday.plus_days(7) is none)
@@ -224,6 +228,8 @@ pub fn close_week(edit entered: Office, keeps_requests: Bool) {
   claim if succeeds {
     entered.history.count(it => it.monday.monday() == was.monday.monday()) == 1
   }
+
+  claim if succeeds { is_unissued(entered) }
 
   // Every regular has their hours back, and nothing else changes but the date and the requests.
   claim if succeeds {
@@ -243,6 +249,7 @@ pub fn close_week(edit entered: Office, keeps_requests: Bool) {
     ground: was.ground,
     requests: was.requests,
     history: was.history,
+    issued_cards: was.issued_cards,
   })
 
   next_monday = entered.monday.plus_days(7)
@@ -266,6 +273,7 @@ pub fn close_week(edit entered: Office, keeps_requests: Bool) {
   entered.history.push(PastWeek { monday: entered.monday, shares })
   entered.monday = next_monday
   entered.ground.end_week()
+  entered.issued_cards = none
   if not keeps_requests { entered.requests.clear() }
 }
 

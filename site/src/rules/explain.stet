@@ -25,7 +25,10 @@ fn obstacle(block: Block, decision: Decision, heard: [Decision], entered: Office
   request = decision.ask.request
   name = entered.vendor_name(block.vendor)
   place = "{entered.pitch_name(block.pitch)} {block.span.times()}"
-  if block.vendor == request.vendor { return "{name} already has {place}." }
+  is_fixed = entered.ground.fixed_for(block.id) is not none
+  if block.vendor == request.vendor {
+    return "{name} already has {place}{if is_fixed { " as a fixed block" } else { "" }}."
+  }
 
   has_it = if block.pitch == request.pitch {
     "{name} has {place}"
@@ -33,6 +36,7 @@ fn obstacle(block: Block, decision: Decision, heard: [Decision], entered: Office
     "It's too close to {place}, which {name} has"
   }
 
+  if is_fixed { return "{has_it} as a fixed block." }
   winner =
     heard.first_where(it => it.ask.request.id == block.id) else return "{has_it} as a regular."
   "{has_it} {precedence(winner, decision, entered.vendor_name(request.vendor))}."
@@ -66,8 +70,10 @@ fn verdict(decision: Decision, entered: Office) -> Text {
     return "{given}. {why}, so it didn't use up a turn."
   }
 
-  (held, useful) = (entered.ground.held(), entered.useful_length)
-  rival_requests = entered.requests.filter(it => turns.is_rival(close, held, useful, it, award))
+  (ground, useful) = (entered.ground, entered.useful_length)
+  rival_requests = entered.requests.filter(
+    it => turns.is_rival(ground, useful, it, award) and ground.is_waiting(it.id)
+  )
   rivals = entered.vendors.filter(vendor => rival_requests.any(it => it.vendor == vendor.id))
   "{given}. It was contested by {listed(rivals.map(it => it.name))}, so it used up a turn."
 }

@@ -165,6 +165,12 @@ pub fn Ground.fixed_for(self, request: BlockId) -> Fixed? {
   @fixed.first_where(it => it.block.id == request)
 }
 
+pub fn Ground.is_waiting(self, request: BlockId) -> Bool {
+  claim result == every it in @fixed { it.block.id != request }
+
+  @fixed_for(request) is none
+}
+
 pub fn Ground.fix(edit self, awards: [Fixed]) {
   proved require blocks.can_all_sell(@close, @taken() + awards.map(it => it.block))
   claim @fixed == old @fixed + awards and @regulars == old @regulars and @close == old @close

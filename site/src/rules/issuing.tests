@@ -1,8 +1,6 @@
-import ./blocks { Block, BlockId }
+import ./blocks { BlockId }
 import ./edits { Objection, add_block, put_block, set_released }
-import ./ground { Fixed }
 import ./helpers { ann, block, bob, cat, market, small_office, span, station, steps }
-import ./office { Office }
 import ./roster { PitchDetails }
 
 const anns = block(7, ann, station, span(8, 11))
@@ -13,7 +11,7 @@ const cats = block(9, cat, station, span(8, 10))
 fn issued() -> Office {
   var entered = Office { ..small_office(), requests: [anns, bobs] }
   entered.ground.add(cats, is_released: true)
-  entered.ground.fix([anns, bobs].map(block => Fixed { block, is_contested: false }))
+  issue_cards(edit entered)
   entered
 }
 

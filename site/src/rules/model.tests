@@ -52,11 +52,17 @@ pub data Meeting { board: List<Block>, heard: List<(Int, Block)> }
 
 pub fn go_round_the_room(entered: Office) -> Meeting {
   var board = held_hours(entered)
-  var lists = line_up(entered).map(vendor => entered.requests.filter(it => it.vendor == vendor))
+  line = line_up(entered)
+  var lists = line.map(vendor => still_asking(entered).filter(it => it.vendor == vendor))
   var heard = List<(Int, Block)>(), round = 0
   while lists.any(list => not list.is_empty()) {
     round += 1
-    for edit list in lists {
+    for at, vendor in line {
+      // A vendor sits out one round for each contested block that's fixed.
+      won = entered.ground.fixed.count(it => it.block.vendor == vendor and it.is_contested)
+      if round <= won { continue }
+
+      edit list = lists[at]
       while not list.is_empty() {
         request = list.remove(0)
         heard.push((round, request))
@@ -72,6 +78,12 @@ pub fn go_round_the_room(entered: Office) -> Meeting {
 
 fn held_hours(entered: Office) -> List<Block> {
   entered.ground.regulars.filter(it => not it.is_released).map(it => it.block)
+    + entered.ground.fixed.map(it => it.block)
+}
+
+fn still_asking(entered: Office) -> List<Block> {
+  answered = entered.ground.fixed.map(it => it.block.id)
+  entered.requests.filter(it => not answered.has(it.id))
 }
 
 // Regular hours alone would refuse this request.
@@ -85,7 +97,7 @@ pub fn was_asked_for_by_another(award: Block, entered: Office) -> Bool {
 
 // Returns the other vendors' requests that could have had an hour which this award shuts out.
 pub fn rivals(award: Block, entered: Office) -> List<Block> {
-  others = entered.requests.filter(it => it.vendor != award.vendor)
+  others = still_asking(entered).filter(it => it.vendor != award.vendor)
   others.filter(it => best_run(award, open_runs(it, entered), entered) != award)
 }
 

@@ -1,4 +1,5 @@
-// Everything that the office has entered. Who gets what is worked out from this, and never stored.
+// Everything that the office has entered. Who gets what is worked out from this, and is only stored
+// once the cards are issued.
 import json { Json }
 import time { Date }
 import ./blocks { Block, PitchId, VendorId }
@@ -16,6 +17,9 @@ pub data Pitch is Json {
   busy: Set<(Day, Int)> = Set(),
 }
 
+// A block as it's printed on its vendor's card, with its pitch's name and directions.
+pub data CardLine is Json { block: Block, name: Text, directions: Text }
+
 pub data Office is Json {
   monday: Date,
   vendors: List<Vendor> = [],
@@ -27,7 +31,14 @@ pub data Office is Json {
   history: List<PastWeek> = [],
   next_id: Int = 1,
   is_sample: Bool = false,
+  // What the cards said when they were last issued, or none if this week's haven't been.
+  issued_cards: List<CardLine>? = none,
 }
+
+pub fn Office.is_issued(self) -> Bool { @issued_cards is not none }
+
+// Returns the requests that are settled in turns. Until the cards are issued, that's all of them.
+pub fn Office.waiting(self) -> List<Block> { @requests.filter(it => @ground.is_waiting(it.id)) }
 
 pub fn Office.vendor(self, id: VendorId) -> read Vendor? { @vendors.first_where(it => it.id == id) }
 

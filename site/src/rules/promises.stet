@@ -1,58 +1,62 @@
 // What the paper promises its vendors, in the words that the claims use. None of this is ever run.
-import ./blocks { Block, ClosePair, VendorId, can_both_sell }
+import ./blocks { Block, VendorId, can_both_sell }
+import ./ground { Fixed, Ground }
 import ./hours { Length, Span }
 import ./office { Office }
 import ./standing { Standing, picks_before, standing_of }
 import ./trimming { is_free, is_no_worse, is_within, is_worth_having }
 import ./turns { Ask, Decision }
 
-pub spec fn contested_wins(decisions: [Decision], vendor: VendorId) -> Int {
-  decisions.count(it => it.is_contested and it.ask.request.vendor == vendor)
+// The contested blocks that a vendor holds after these decisions, fixed ones included.
+pub spec fn contested_wins(fixed: [Fixed], decisions: [Decision], vendor: VendorId) -> Int {
+  fixed.count(it => it.is_contested and it.block.vendor == vendor)
+    + decisions.count(it => it.is_contested and it.ask.request.vendor == vendor)
 }
 
 // Fewer contested blocks go first, then the earlier pick, and then the higher rank.
-pub spec fn may_go_before(so_far: [Decision], first: Ask, second: Ask) -> Bool {
-  lead =
-    contested_wins(so_far, first.request.vendor) - contested_wins(so_far, second.request.vendor)
+pub spec fn may_go_before(fixed: [Fixed], so_far: [Decision], first: Ask, second: Ask) -> Bool {
+  lead = contested_wins(fixed, so_far, first.request.vendor)
+    - contested_wins(fixed, so_far, second.request.vendor)
   lead < 0 or (lead == 0 and (first.pick, first.rank) <= (second.pick, second.rank))
 }
 
 // No request is heard while one that should go before it is waiting.
-pub spec fn go_in_turn(decisions: [Decision]) -> Bool {
+pub spec fn go_in_turn(fixed: [Fixed], decisions: [Decision]) -> Bool {
   every later in 0..decisions.size {
     every now in 0..later {
-      may_go_before(decisions[..now], decisions[now].ask, decisions[later].ask)
+      may_go_before(fixed, decisions[..now], decisions[now].ask, decisions[later].ask)
     }
   }
 }
 
 // When someone wins a second contested block, everyone who's still waiting for an answer has won
 // one.
-pub spec fn seconds_wait_for_firsts(decisions: [Decision]) -> Bool {
+pub spec fn seconds_wait_for_firsts(fixed: [Fixed], decisions: [Decision]) -> Bool {
   every later in 0..decisions.size {
     every now in 0..later {
       (winner, waiting) = (decisions[now].ask.request.vendor, decisions[later].ask.request.vendor)
-      if decisions[now].is_contested and contested_wins(decisions[..now], winner) > 0 {
-        contested_wins(decisions[..now], waiting) > 0
+      if decisions[now].is_contested and contested_wins(fixed, decisions[..now], winner) > 0 {
+        contested_wins(fixed, decisions[..now], waiting) > 0
       }
     }
   }
 }
 
 // The same goes for a third, and so on: whoever is heard has won no more than anyone who's waiting.
-pub spec fn nobody_gets_ahead(decisions: [Decision]) -> Bool {
+pub spec fn nobody_gets_ahead(fixed: [Fixed], decisions: [Decision]) -> Bool {
   every later in 0..decisions.size {
     every now in 0..later {
       (heard, waiting) = (decisions[now].ask.request.vendor, decisions[later].ask.request.vendor)
-      contested_wins(decisions[..now], heard) <= contested_wins(decisions[..now], waiting)
+      contested_wins(fixed, decisions[..now], heard)
+        <= contested_wins(fixed, decisions[..now], waiting)
     }
   }
 }
 
 // A vendor goes on to the next round each time that they win a contested block.
-pub spec fn have_true_rounds(decisions: [Decision]) -> Bool {
+pub spec fn have_true_rounds(fixed: [Fixed], decisions: [Decision]) -> Bool {
   every now, decision in decisions {
-    decision.round == 1 + contested_wins(decisions[..now], decision.ask.request.vendor)
+    decision.round == 1 + contested_wins(fixed, decisions[..now], decision.ask.request.vendor)
   }
 }
 
@@ -94,8 +98,9 @@ pub spec fn worst_off_go_first(entered: Office, decisions: [Decision]) -> Bool {
   every later in 0..decisions.size {
     every now in 0..later {
       (heard, waiting) = (decisions[now].ask.request, decisions[later].ask.request)
-      so_far = decisions[..now]
-      if contested_wins(so_far, heard.vendor) == contested_wins(so_far, waiting.vendor) {
+      (fixed, so_far) = (entered.ground.fixed, decisions[..now])
+      if contested_wins(fixed, so_far, heard.vendor)
+          == contested_wins(fixed, so_far, waiting.vendor) {
         has_priority(entered, heard, waiting)
       }
     }
@@ -103,34 +108,27 @@ pub spec fn worst_off_go_first(entered: Office, decisions: [Decision]) -> Bool {
 }
 
 // The award can't be worked beside some stretch that another vendor's request could have had: one
-// that's worth having, and that the held hours leave free. Other awards make no difference.
-pub spec fn shuts_out(
-  close: [ClosePair],
-  held: [Block],
-  useful: Length,
-  award: Block,
-  request: Block,
-) -> Bool {
+// that's worth having, and that the held hours and fixed blocks leave free. Other awards make no
+// difference.
+pub spec fn shuts_out(ground: Ground, useful: Length, award: Block, request: Block) -> Bool {
   opaque
   request.vendor != award.vendor and any span: Span {
     stretch = Block { ..request, span }
     is_worth_having(span, request.span, useful)
-      and held.all(it => can_both_sell(close, it, stretch))
-      and not can_both_sell(close, stretch, award)
+      and ground.taken().all(it => can_both_sell(ground.close, it, stretch))
+      and not can_both_sell(ground.close, stretch, award)
   }
 }
 
 // An award is contested just when it shuts out hours that another vendor could have had.
 pub spec fn is_marked_truly(
-  close: [ClosePair],
-  held: [Block],
+  ground: Ground,
   useful: Length,
   requests: [Block],
   decision: Decision,
 ) -> Bool {
   award = decision.award else return not decision.is_contested
-  decision.is_contested
-    == any request in requests { shuts_out(close, held, useful, award, request) }
+  decision.is_contested == any request in requests { shuts_out(ground, useful, award, request) }
 }
 
 pub spec fn is_part_of(award: Block, request: Block) -> Bool {
@@ -160,17 +158,18 @@ pub spec fn gives_what_it_can(decision: Decision, useful: Length) -> Bool {
 }
 
 // Whatever is said to be in a request's way is on the final board, and does clash with it.
-pub spec fn has_true_reasons(close: [ClosePair], awards: [Block], decision: Decision) -> Bool {
+pub spec fn has_true_reasons(ground: Ground, awards: [Block], decision: Decision) -> Bool {
   every block in decision.in_the_way {
-    awards.has(block) and not can_both_sell(close, block, decision.ask.request)
+    awards.has(block) and not can_both_sell(ground.close, block, decision.ask.request)
   }
 }
 
-// A request gives way to just the held hours and earlier awards that it clashes with. If it could
-// give way to a later award, going first would be worth nothing.
-pub spec fn give_way_to_earlier(close: [ClosePair], held: [Block], decisions: [Decision]) -> Bool {
+// A request gives way to just the held hours, fixed blocks and earlier awards that it clashes with.
+// If it could give way to a later award, going first would be worth nothing.
+pub spec fn give_way_to_earlier(ground: Ground, decisions: [Decision]) -> Bool {
   every now, decision in decisions {
-    board = held + decisions[..now].filter_map(it => it.award)
-    decision.in_the_way == board.filter(it => not can_both_sell(close, it, decision.ask.request))
+    board = ground.taken() + decisions[..now].filter_map(it => it.award)
+    decision.in_the_way
+      == board.filter(it => not can_both_sell(ground.close, it, decision.ask.request))
   }
 }

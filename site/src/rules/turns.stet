@@ -2,8 +2,10 @@
 //
 // In each round the vendors go in pick order. On their turn, a vendor's requests are heard by rank
 // until they win a contested block or have nothing left to ask for. That comes to a simpler rule,
-// which is the one below: always hear next from whoever has won the fewest contested blocks.
+// which is the one below: always hear next from whoever holds the fewest contested blocks. Fixed
+// blocks count, so the turns carry on after the cards are issued.
 import ./blocks { Block, ClosePair, VendorId, can_all_sell, clash }
+import ./ground { Ground }
 import ./hours { Length }
 import ./promises
 import ./trimming
@@ -18,11 +20,11 @@ pub data Decision {
   award: Block?,
   // Whether the award shuts out an hour that another vendor's request could have had.
   is_contested: Bool,
-  // The regular hours and earlier awards that clashed with the request.
+  // The regular hours, fixed blocks and earlier awards that clashed with the request.
   in_the_way: List<Block>,
 }
 
-// `awards` has the regulars' held hours, followed by what each decision gave.
+// `awards` has the regulars' held hours, then the fixed blocks, and then what each decision gave.
 pub data Settlement { decisions: List<Decision>, awards: List<Block> }
 
 pub fn Settlement.decisions_for(self, vendor: VendorId) -> List<Decision> {
@@ -31,42 +33,41 @@ pub fn Settlement.decisions_for(self, vendor: VendorId) -> List<Decision> {
 
 data Waiting { ask: Ask, round: Int }
 
-pub fn settle(close: [ClosePair], held: [Block], asks: [Ask], useful: Length) -> Settlement {
-  proved require can_all_sell(close, held)
-  claim result.awards == held + result.decisions.filter_map(it => it.award)
-  claim can_all_sell(close, result.awards)
+pub fn settle(ground: Ground, asks: [Ask], useful: Length) -> Settlement {
+  claim result.awards == ground.taken() + result.decisions.filter_map(it => it.award)
+  claim can_all_sell(ground.close, result.awards)
   claim is_permutation(result.decisions.map(it => it.ask), asks)
-  claim promises.go_in_turn(result.decisions)
-  claim promises.have_true_rounds(result.decisions)
-  claim promises.give_way_to_earlier(close, held, result.decisions)
+  claim promises.go_in_turn(ground.fixed, result.decisions)
+  claim promises.have_true_rounds(ground.fixed, result.decisions)
+  claim promises.give_way_to_earlier(ground, result.decisions)
   claim every decision in result.decisions {
-    promises.is_marked_truly(close, held, useful, asks.map(it => it.request), decision)
+    promises.is_marked_truly(ground, useful, asks.map(it => it.request), decision)
   }
 
   claim every decision in result.decisions { promises.gives_what_it_can(decision, useful) }
   claim every decision in result.decisions {
-    promises.has_true_reasons(close, result.awards, decision)
+    promises.has_true_reasons(ground, result.awards, decision)
   }
 
-  var waiting = asks.map(ask => Waiting { ask, round: 1 })
-  var decisions = List<Decision>(), awards: List<Block> = held
+  var waiting = asks.map(ask => Waiting { ask, round: 1 + fixed_wins(ground, ask.request.vendor) })
+  var decisions = List<Decision>(), awards = ground.taken()
   while not waiting.is_empty() {
     invariant is_permutation(decisions.map(it => it.ask) + waiting.map(it => it.ask), asks)
-    invariant awards == held + decisions.filter_map(it => it.award)
-    invariant promises.give_way_to_earlier(close, held, decisions)
-    invariant promises.go_in_turn(decisions)
+    invariant awards == ground.taken() + decisions.filter_map(it => it.award)
+    invariant promises.give_way_to_earlier(ground, decisions)
+    invariant promises.go_in_turn(ground.fixed, decisions)
     invariant every it in waiting {
-      it.round == 1 + promises.contested_wins(decisions, it.ask.request.vendor)
+      it.round == 1 + promises.contested_wins(ground.fixed, decisions, it.ask.request.vendor)
     }
 
     invariant every it in waiting {
       every now in 0..decisions.size {
-        promises.may_go_before(decisions[..now], decisions[now].ask, it.ask)
+        promises.may_go_before(ground.fixed, decisions[..now], decisions[now].ask, it.ask)
       }
     }
 
     next = waiting.remove(next_up(waiting))
-    decision = decide(next, close, held, awards, asks, useful)
+    decision = decide(next, ground, awards, asks, useful)
     if decision.award is some(award) { awards.push(award) }
     if decision.is_contested { end_turn(edit waiting, next.ask.request.vendor) }
 
@@ -76,12 +77,16 @@ pub fn settle(close: [ClosePair], held: [Block], asks: [Ask], useful: Length) ->
     decisions.push(decision)
     prove every vendor: VendorId {
       has_won = is_contested and vendor == next.ask.request.vendor
-      promises.contested_wins(decisions, vendor)
-        == promises.contested_wins(earlier, vendor) + if has_won { 1 } else { 0 }
+      promises.contested_wins(ground.fixed, decisions, vendor)
+        == promises.contested_wins(ground.fixed, earlier, vendor) + if has_won { 1 } else { 0 }
     }
   }
 
   Settlement { decisions, awards }
+}
+
+fn fixed_wins(ground: Ground, vendor: VendorId) -> Int {
+  ground.fixed.count(it => it.is_contested and it.block.vendor == vendor)
 }
 
 fn Waiting.place(self) -> (Int, Int, Int) { (@round, @ask.pick, @ask.rank) }
@@ -111,35 +116,26 @@ fn end_turn(edit waiting: List<Waiting>, vendor: VendorId) {
   }
 }
 
-fn decide(
-  next: Waiting,
-  close: [ClosePair],
-  held: [Block],
-  awards: [Block],
-  asks: [Ask],
-  useful: Length,
-) -> Decision {
+fn decide(next: Waiting, ground: Ground, awards: [Block], asks: [Ask], useful: Length) -> Decision {
   request = next.ask.request
-  in_the_way = awards.filter(award => clash(close, award, request))
+  in_the_way = obstacles(ground, awards, request)
   award =
     trimming.longest_free(request.span, in_the_way, useful).map(span => Block { ..request, span })
   is_contested =
-    award is some(block) and asks.any(ask => is_rival(close, held, useful, ask.request, block))
+    award is some(block) and asks.any(ask => is_rival(ground, useful, ask.request, block))
   Decision { ask: next.ask, round: next.round, award, is_contested, in_the_way }
 }
 
-// A request is a rival only for the hours that the regulars leave it a chance of.
-pub fn is_rival(
-  close: [ClosePair],
-  held: [Block],
-  useful: Length,
-  request: Block,
-  award: Block,
-) -> Bool {
-  claim result == promises.shuts_out(close, held, useful, award, request)
+fn obstacles(ground: Ground, board: [Block], request: Block) -> List<Block> {
+  board.filter(it => clash(ground.close, it, request))
+}
 
-  if not also_wants(close, request, award) { return false }
-  in_the_way = held.filter(it => clash(close, it, request))
+// A request is a rival only for the hours that the ground leaves it a chance of.
+pub fn is_rival(ground: Ground, useful: Length, request: Block, award: Block) -> Bool {
+  claim result == promises.shuts_out(ground, useful, award, request)
+
+  if not also_wants(ground.close, request, award) { return false }
+  in_the_way = obstacles(ground, ground.taken(), request)
   trimming.could_give_some_of(award.span, request.span, in_the_way, useful)
 }
 

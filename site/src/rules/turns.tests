@@ -1,12 +1,20 @@
 import ./helpers { ann, block, bob, cat, market, span, station, steps }
 import ./hours { Day, Span }
 
+// The station is too close to its steps.
+fn ground_with(regulars: [Block]) -> Ground {
+  var ground = Ground()
+  ground.set_neighbours(station, [steps])
+  for regular in regulars { ground.add(regular) }
+  ground
+}
+
 // Ann picks first, then Bob, then Cat, and a lower id is a higher rank. This returns each request's
 // id, round and award, in the order that they were heard.
 fn heard(requests: [Block], held: Block? = none) -> List<(Int, Int, Span?)> {
   asks = requests.map(request => Ask { request, pick: Int(request.vendor), rank: Int(request.id) })
   regulars: List<Block> = if held is some(regular) { [regular] } else { [] }
-  decisions = settle([(station, steps)], regulars, asks, 2).decisions
+  decisions = settle(ground_with(regulars), asks, 2).decisions
   decisions.map(it => (Int(it.ask.request.id), it.round, it.award?.span))
 }
 
@@ -59,7 +67,7 @@ test "each useful stretch that the regulars leave makes a rival, and a scrap doe
   held = [block(8, vendor, pitch, span(9, 10)), block(9, vendor, pitch, span(11, 13))]
   request = block(1, bob, station, span(7, 17))
   contested = List.filled_by(12, at => 7 + at).filter(hour => {
-    is_rival([(station, steps)], held, 2, request, block(2, ann, steps, span(hour, hour + 1)))
+    is_rival(ground_with(held), 2, request, block(2, ann, steps, span(hour, hour + 1)))
   })
 
   expect contested == [7, 8, 13, 14, 15, 16]

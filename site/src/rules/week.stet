@@ -31,24 +31,27 @@ pub fn settle(entered: Office) -> Settlement {
     regular.is_released or result.awards.has(regular.block)
   }
 
+  // A fixed block is on the board just as it was issued.
+  claim every it in entered.ground.fixed { result.awards.has(it.block) }
+
   // Nobody shares a pitch, stands too close to another, or is in two places. So with the claim
   // above, nobody else has a regular's hours.
   claim can_all_sell(entered.ground.close, result.awards)
 
-  // The board has the held hours and what the decisions gave, and nothing that wasn't asked for.
-  claim result.awards == entered.ground.held() + result.decisions.filter_map(it => it.award)
+  // The board has the held hours, the fixed blocks and what the decisions gave, and nothing else.
+  claim result.awards == entered.ground.taken() + result.decisions.filter_map(it => it.award)
   claim every block in result.awards {
     entered.ground.regulars.any(it => it.block == block and not it.is_released)
-      or any request in entered.requests { promises.is_part_of(block, request) }
+      or entered.ground.fixed.any(it => it.block == block)
+      or any request in entered.waiting() { promises.is_part_of(block, request) }
   }
 
   // Everyone who's asking has a turn before anyone's second contested block, or third, and so on.
-  claim promises.seconds_wait_for_firsts(result.decisions)
-  claim promises.nobody_gets_ahead(result.decisions)
-  claim promises.have_true_rounds(result.decisions)
+  claim promises.seconds_wait_for_firsts(entered.ground.fixed, result.decisions)
+  claim promises.nobody_gets_ahead(entered.ground.fixed, result.decisions)
+  claim promises.have_true_rounds(entered.ground.fixed, result.decisions)
   claim every decision in result.decisions {
-    (close, held) = (entered.ground.close, entered.ground.held())
-    promises.is_marked_truly(close, held, entered.useful_length, entered.requests, decision)
+    promises.is_marked_truly(entered.ground, entered.useful_length, entered.waiting(), decision)
   }
 
   // In each round those who fared worst go first, and a vendor's requests go by their own ranking.
@@ -57,14 +60,14 @@ pub fn settle(entered: Office) -> Settlement {
     promises.is_numbered_truly(decision.ask, pick_order(entered), entered.requests)
   }
 
-  // Every request is answered exactly once.
-  claim is_permutation(result.decisions.map(it => it.ask.request), entered.requests)
+  // Every waiting request is answered exactly once.
+  claim is_permutation(result.decisions.map(it => it.ask.request), entered.waiting())
 
   // Nobody is turned away from hours that they could have used.
-  claim promises.give_way_to_earlier(entered.ground.close, entered.ground.held(), result.decisions)
+  claim promises.give_way_to_earlier(entered.ground, result.decisions)
   claim every decision in result.decisions {
     promises.gives_what_it_can(decision, entered.useful_length)
-      and promises.has_true_reasons(entered.ground.close, result.awards, decision)
+      and promises.has_true_reasons(entered.ground, result.awards, decision)
   }
 
   // The explanations rely on these: a request that isn't given whole has something in its way, and
@@ -77,8 +80,9 @@ pub fn settle(entered: Office) -> Settlement {
     result.decisions[at - 1].round <= result.decisions[at].round
   }
 
-  asked = asks(entered)
-  settled = turns.settle(entered.ground.close, entered.ground.held(), asked, entered.useful_length)
+  // A fixed request keeps its place in the ranking, though it isn't heard.
+  asked = asks(entered).filter(ask => entered.ground.is_waiting(ask.request.id))
+  settled = turns.settle(entered.ground, asked, entered.useful_length)
   prove every it in settled.decisions {
     it.in_the_way.is_empty() == (it.award == it.ask.request)
   } by {
@@ -96,7 +100,7 @@ pub fn settle(entered: Office) -> Settlement {
 
 proof fn whole_unless_blocked(entered: Office, awards: [Block], decision: Decision) {
   require promises.gives_what_it_can(decision, entered.useful_length)
-  require promises.has_true_reasons(entered.ground.close, awards, decision)
+  require promises.has_true_reasons(entered.ground, awards, decision)
   claim decision.in_the_way.is_empty() == (decision.award == decision.ask.request)
 }
 

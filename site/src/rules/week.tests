@@ -4,7 +4,9 @@ import ./edits
 import ./explain
 import ./helpers { ann, block, bob, cat, first_monday, market, small_office, span, station, steps }
 import ./hours { Length, Span }
+import ./issuing
 import ./model { go_round_the_room }
+import ./roster
 import ./standing { PastWeek }
 
 test "a regular's hours are given away once they're released, and not before" {
@@ -178,4 +180,81 @@ test "the reasons name just the real rivals, and say that nobody else wanted hou
 
     expect verdict.contains("Nobody else wanted") != model.was_asked_for_by_another(award, entered)
   }
+}
+
+// What can happen once the cards are issued. A number picks one of the blocks that there are.
+type LateEdit =
+  | ask(Dated)
+  | withdraw(u8)
+  | move_request(u8, Dated)
+  | add_regular(Dated)
+  | move_regular(u8, Dated)
+  | toggle_release(u8)
+  | mark_close(OneOfThree, OneOfThree)
+  | set_useful(OneOfThree)
+  | issue_again
+
+fn one_of<T: Copy>(items: [T], number: u8) -> T? { items.get(Int(number) % max(items.size, 1)) }
+
+fn LateEdit.apply(self, edit entered: Office) {
+  match self {
+    :ask(dated) => add_drawn(edit entered, :request, dated.to_block(0))
+    :withdraw(at) => edits.remove_block(edit entered, one_of(entered.requests, at)?.id else return)
+    :move_request(at, dated) => {
+      move_to(edit entered, :request, one_of(entered.requests, at) else return, dated)
+    }
+    :add_regular(dated) => add_drawn(edit entered, :regular, dated.to_block(0))
+    :move_regular(at, dated) => {
+      move_to(edit entered, :regular, one_of(entered.ground.regulars, at)?.block else return, dated)
+    }
+    :toggle_release(at) => {
+      regular = one_of(entered.ground.regulars, at) else return
+      edits.set_released(edit entered, regular.block.id, not regular.is_released)
+    }
+    :mark_close(a, b) => {
+      var details = roster.details_of(entered.pitches[a], entered)
+      details.neighbours = if a == b { [] } else { [entered.pitches[b].id] }
+      roster.save_pitch(edit entered, details)
+    }
+    :set_useful(length) => entered.useful_length = length + 1
+    :issue_again => issuing.issue_cards(edit entered)
+  }
+}
+
+fn add_drawn(edit entered: Office, kind: edits.Kind, drawn: Block) {
+  edits.add_block(edit entered, kind, drawn.vendor, drawn.pitch, drawn.span)
+}
+
+fn move_to(edit entered: Office, kind: edits.Kind, moved: Block, dated: Dated) {
+  drawn = dated.to_block(0)
+  edits.put_block(edit entered, kind, Block { ..moved, pitch: drawn.pitch, span: drawn.span })
+}
+
+test "whatever is edited after issuing, fixed blocks stand, and the rest matches the model" (
+  town: Town,
+  late_edits: [LateEdit; 8],
+) {
+  var entered = town.to_office()
+  issuing.issue_cards(edit entered)
+  expect settle(entered).awards == go_round_the_room(town.to_office()).board
+
+  for late_edit in late_edits {
+    before = copy entered
+    late_edit.apply(edit entered) catch _ { entered = copy before }
+    (settled, meeting) = (settle(entered), go_round_the_room(entered))
+    expect settled.decisions.map(it => (it.round, it.ask.request)) == meeting.heard
+    expect settled.awards == meeting.board
+    expect backup.parse_file(backup.write(entered)) == entered
+
+    if late_edit is :issue_again { expect settled.awards == settle(before).awards }
+    for fixed in before.ground.fixed {
+      is_kept = entered.requests.any(it => it.id == fixed.block.id)
+      expect entered.ground.fixed.has(fixed) == is_kept
+    }
+  }
+
+  shares = model.shares(entered, go_round_the_room(entered).board)
+  edits.close_week(edit entered, true)
+  expect entered.history.last()?.shares == shares
+  expect not entered.is_issued() and entered.waiting() == entered.requests
 }

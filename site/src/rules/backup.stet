@@ -1,6 +1,7 @@
 // Reads an office that was saved in the browser or in a file. Either could have been changed by
 // hand.
 import json
+import ./blocks { Block }
 import ./hours { closing, hours_a_day, opening }
 import ./ids { are_sound, distinct_means_once, uses }
 import ./office { Office }
@@ -12,7 +13,7 @@ pub fn parse(text: Str) -> Office? {
   claim if result is some(entered) { are_sound(entered) }
 
   entered = try json.try_decode<Office>(text)
-  if has_sound_ids(entered) { entered } else { none }
+  if has_sound_ids(entered) and has_sound_issue(entered) { entered } else { none }
 }
 
 // A file is held to more than what's in the browser, since refusing one loses nobody's work.
@@ -24,6 +25,7 @@ pub fn parse_file(text: Str) -> Office? {
   is_possible = entered.monday.weekday() == 1
     and entered.pitches.all(pitch => pitch.busy.all(((_, hour)) => opening <= hour < closing))
     and entered.history.all(past => could_have_happened(past, entered))
+    and (entered.issued_cards else []).all(it => entered.vendor(it.block.vendor) is not none)
   if has_ids_to_spare and is_possible { entered } else { none }
 }
 
@@ -48,4 +50,19 @@ fn has_sound_ids(entered: Office) -> Bool {
     and blocks.all(
       it => entered.vendor(it.vendor) is not none and entered.pitch(it.pitch) is not none
     )
+}
+
+// Fixed blocks that clash are refused as the Ground is read.
+fn has_sound_issue(entered: Office) -> Bool {
+  promised = entered.ground.fixed.map(it => it.block)
+  (entered.is_issued() or promised.is_empty())
+    and Set.of(promised.map(it => it.id)).size == promised.size
+    and promised.all(block => entered.requests.any(request => is_cut_from(block, request)))
+}
+
+fn is_cut_from(block: Block, request: Block) -> Bool {
+  Block { ..block, span: request.span } == request
+    and block.span.day == request.span.day
+    and request.span.from <= block.span.from
+    and block.span.to <= request.span.to
 }

@@ -1,6 +1,9 @@
+import ./blocks { BlockId }
 import ./edits
-import ./helpers { ann, bob, small_office, span, station, steps }
+import ./ground { Fixed }
+import ./helpers { ann, block, bob, small_office, span, station, steps }
 import ./hours { Day }
+import ./issuing
 import ./roster
 import ./standing
 
@@ -12,6 +15,13 @@ fn used_office() -> Office {
   edits.set_busy(edit entered, station, span(8, 10), true)
   edits.close_week(edit entered, true)
   entered.ground.set_released(entered.blocks()[0].id, true)
+  entered
+}
+
+// Bob's request for the station from 15 to 17 is fixed, and Ann has released her hours there.
+fn issued_office() -> Office {
+  var entered = used_office()
+  issuing.issue_cards(edit entered)
   entered
 }
 
@@ -32,7 +42,7 @@ test "a backup that breaks a rule isn't read" {
 expect parse_file(write(used_office())) == used_office()
 
 test "whichever digit of a backup is mistyped, it's refused or else it makes a working office" {
-  text = write(used_office())
+  text = write(each(used_office(), issued_office()))
   at = each(0..text.size)
   if not text[at].is_digit() { return }
 
@@ -61,4 +71,41 @@ fn expect_to_work(take entered: Office) {
 
   edits.close_week(edit entered, true)
   expect parse_file(write(entered)) == entered
+}
+
+// Writes the issued office, with these fixed blocks in place of its own.
+fn with_fixed(entered: Office, fixed: [Block]) -> Text {
+  forged = fixed.map(block => Fixed { block, is_contested: false })
+  write(entered).replace(json.encode(entered.ground.fixed), json.encode(forged))
+}
+
+test "a save whose fixed blocks clash, or aren't part of their requests, isn't read" {
+  var entered = issued_office()
+  bobs = entered.requests[0]
+  (late, early) = (block(13, ann, station, span(16, 18)), block(14, ann, station, span(13, 15)))
+  entered.requests += [late, early]
+  entered.next_id = 15
+  expect parse(with_fixed(entered, [Block { ..bobs, span: span(15, 16) }, late])) is not none
+
+  forged: List<Block> = each(
+    [bobs, late],
+    [early],  // Bob is the regular at the steps then.
+    [Block { ..bobs, span: span(15, 18) }],
+    [Block { ..bobs, span: span(14, 17) }],
+    [Block { ..bobs, span: span(15, 17, day: :friday) }],
+    [Block { ..bobs, pitch: steps }],
+    [Block { ..bobs, vendor: ann }],
+    [Block { ..bobs, id: BlockId(99) }],
+    [Block { ..bobs, span: span(15, 16) }, Block { ..bobs, span: span(16, 17) }],
+  )
+  expect parse(with_fixed(entered, forged)) is none
+}
+
+expect parse(write(Office { ..issued_office(), issued_cards: none })) is none
+
+test "a removed vendor's card goes with them, and a backup with nobody's card is refused" {
+  var entered = issued_office()
+  roster.remove_vendor(edit entered, bob)
+  expect parse_file(write(entered)) == entered
+  expect parse_file(write(Office { ..entered, issued_cards: issued_office().issued_cards })) is none
 }

@@ -68,6 +68,8 @@ pub fn remove_vendor(edit entered: Office, id: VendorId) {
       and entered.history[at].monday == past.monday
   }
 
+  claim entered.issued_cards
+    == was.issued_cards.map(it => it.filter(line => line.block.vendor != id))
   claim entered.ground.close == was.ground.close
   claim identical(was, Office {
     ..entered,
@@ -75,11 +77,13 @@ pub fn remove_vendor(edit entered: Office, id: VendorId) {
     ground: was.ground,
     requests: was.requests,
     history: was.history,
+    issued_cards: was.issued_cards,
   })
 
   remove_blocks(edit entered, block => block.vendor == id)
   entered.vendors.retain(vendor => vendor.id != id)
   for edit past in entered.history { past.shares.retain(share => share.vendor != id) }
+  if edit entered.issued_cards is some(lines) { lines.retain(line => line.block.vendor != id) }
   proof ids.removing_a_vendor(was, entered, id)
 }
 

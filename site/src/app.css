@@ -7,6 +7,7 @@
 h1 { font-size: clamp(1.6rem, 3vw, 2.2rem); font-weight: 800; letter-spacing: -.02em }
 h1 em { color: var(--primary-text) }
 .dateline { font: italic 1.1rem var(--font-heading) }
+.issue-status { --gap: 6px }
 .actions { display: flex; gap: 4px; margin-left: auto }
 
 main { margin-top: 14px }

@@ -8,6 +8,7 @@ import ./close_week { CloseWeekButton }
 import ./desk
 import ./office_menu { OfficeMenu, SampleNotice }
 import ./screens/cards { Cards }
+import ./screens/issue_panel { IssueStatus }
 import ./screens/rounds { Rounds }
 import ./screens/setup { Setup }
 import ./screens/shares { Shares }
@@ -36,6 +37,7 @@ view Page() {
         <p class="dateline">{wording.week_of(desk.office.monday)}</p>
         <p class="hint wide-only">"A street paper's selling spots, shared out in turns"</p>
       </div>
+      <div class="row screen-only issue-status" role="status"><IssueStatus/></div>
       <div class="actions screen-only">
         <UndoButtons/>
         <CloseWeekButton/>

@@ -1,7 +1,8 @@
 // Small pieces that several screens use.
 import ./desk
-import ./rules/blocks { VendorId }
+import ./rules/blocks { BlockId, VendorId }
 import ./rules/explain
+import ./rules/ground { Fixed }
 import ./rules/turns { Decision }
 
 pub view VendorName(vendor: VendorId) {
@@ -16,11 +17,26 @@ pub view OutcomeBadge(decision: Decision) {
   <span class="badge {outcome.tone}">{outcome.label}</span>
 }
 
+// What has become of a request, whether or not it was heard.
+pub view RequestBadge(request: BlockId) {
+  if desk.settlement.decisions.first_where(it => it.ask.request.id == request) is some(decision) {
+    <OutcomeBadge decision={decision}/>
+  } else {
+    <span class="badge">"Fixed"</span>
+  }
+}
+
 pub view Reasons(decision: Decision) {
+  <ReasonList reasons={explain.reasons(decision, desk.settlement.decisions, desk.office)}/>
+}
+
+pub view FixedReasons(fixed: Fixed) {
+  <ReasonList reasons={explain.fixed_reasons(fixed, desk.office)}/>
+}
+
+view ReasonList(reasons: [Text]) {
   <ul class="reasons">
-    for at, reason in explain.reasons(decision, desk.settlement.decisions, desk.office) key at {
-      <li>{reason}</li>
-    }
+    for at, reason in reasons key at { <li>{reason}</li> }
   </ul>
 }
 

@@ -29,6 +29,25 @@ fn bare_office() -> Office {
   }
 }
 
+// The station is busy on Monday from 8 to 11.
+pub fn with_requests(requests: [(VendorId, PitchId, Span)]) -> Office {
+  var entered = bare_office()
+  edits.set_busy(edit entered, station, span(8, 11), true)
+  for (vendor, pitch, hours) in requests { add_block(edit entered, :request, vendor, pitch, hours) }
+  entered
+}
+
+pub fn usual_entries() -> Office {
+  (monday, tuesday) = (span(8, 11), span(10, 13, day: :tuesday))
+  with_requests([
+    (ann, station, monday),
+    (bob, station, monday),
+    (bob, market, tuesday),
+    (cal, market, tuesday),
+    (cal, station, monday),
+  ])
+}
+
 // Ann and Bob keep asking for the station's busy hours, on Monday from 8 to 11.
 pub fn after_closing(weeks: Int) -> Office {
   var entered = bare_office()

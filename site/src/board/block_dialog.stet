@@ -1,11 +1,11 @@
 // Says what became of a block and why, and lets staff change, release or remove it.
 import widgets/dialog { Dialog }
 import ../desk
-import ../labels { OutcomeBadge, Problem, Reasons, VendorName }
+import ../labels { FixedReasons, OutcomeBadge, Problem, Reasons, RequestBadge, VendorName }
 import ../open_forms { follow }
 import ../rules/blocks { Block, BlockId, PitchId }
 import ../rules/edits { Kind }
-import ../rules/ground { Regular }
+import ../rules/ground { Fixed, Regular }
 import ../rules/hours { Day, Hour }
 import ../rules/turns { Decision }
 import ./form_fields { HourField, PitchField, checked_span }
@@ -38,6 +38,7 @@ pub view BlockDialog() {
       </hgroup>
       if regular is some(hours) { <Release regular={hours}/> }
       if decision is some(heard) { <Verdict decision={heard}/> }
+      if desk.office.ground.fixed_for(block.id) is some(fixed) { <FixedBlock fixed={fixed}/> }
       <BlockForm key={block.id} block={block} kind={kind}/>
     </div>
   </Dialog>
@@ -50,6 +51,13 @@ view Verdict(decision: Decision) {
       " Choice {decision.ask.rank}, heard in round {decision.round}"
     </p>
     <Reasons decision={decision}/>
+  </div>
+}
+
+view FixedBlock(fixed: Fixed) {
+  <div class="notice stack">
+    <p><RequestBadge request={fixed.block.id}/>" {fixed.block.span.label()}"</p>
+    <FixedReasons fixed={fixed}/>
   </div>
 }
 

@@ -29,6 +29,7 @@
 .legend i { width: 20px; height: 13px; border-radius: 3px }
 .key-regular { background: var(--ink-deep) }
 .key-awarded { background: var(--ink-wash); border: 1px solid var(--ink) }
+.key-fixed { background: var(--ink-wash); border: 2px solid var(--ink-text) }
 .key-asked { border: 1px dashed var(--ink) }
 
 @media (max-width: 700px) {

@@ -89,6 +89,7 @@ view WeekOfPitch(pitch: Pitch) {
 view Legend() {
   <ul class="legend ink-1" aria-label="Key">
     <li><i class="key-regular"></i>"Regular"</li>
+    if desk.office.is_issued() { <li><i class="key-fixed"></i>"Fixed"</li> }
     <li><i class="key-awarded"></i>"Awarded"</li>
     <li><i class="key-asked"></i>"Asked for"</li>
     <li><i class="busy"></i>"Busy hour"</li>

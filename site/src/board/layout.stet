@@ -7,6 +7,7 @@ import ../rules/turns { Decision }
 
 pub table Look | caption: Str | is_worked: Bool {
   regular      | "regular"    | true
+  fixed        | "fixed"      | true
   awarded      | "awarded"    | true
   trimmed      | "trimmed"    | false
   refused      | "refused"    | false
@@ -18,16 +19,22 @@ pub data Piece { block: Block, look: Look }
 
 // A trimmed request has two pieces: what was given, and what was asked for.
 pub fn pieces(entered: Office, heard: [Decision], unheard: [Decision]) -> List<Piece> {
-  // The pieces that look worked are just the held hours and the awards so far.
+  // The pieces that look worked are just the held hours, the fixed blocks and the awards so far.
   claim every block: Block {
     result.any(it => it.look.is_worked and it.block == block)
-      == (entered.ground.held().has(block) or heard.any(it => it.award == block))
+      == (entered.ground.taken().has(block) or heard.any(it => it.award == block))
   }
 
   var found = entered.ground.regulars.map(it => Piece {
     block: it.block,
     look: if it.is_released { :released } else { :regular },
   })
+
+  for fixed in entered.ground.fixed {
+    found.push(Piece { block: fixed.block, look: :fixed })
+    request = entered.request(fixed.block.id)
+    if request != fixed.block { found.push(Piece { block: request, look: :trimmed }) }
+  }
 
   for decision in heard {
     if decision.award is some(block) { found.push(Piece { block, look: :awarded }) }

@@ -98,6 +98,10 @@ view Commentary() {
         <OutcomeBadge decision={latest}/>
       </p>
       <div class="hint"><Reasons decision={latest}/></div>
+    } else if desk.office.is_issued() {
+      <p>
+        "The regulars' hours and the fixed blocks go on the board first. Then the waiting requests are heard."
+      </p>
     } else {
       <p>"The regulars' hours go on the board first. Every request is still waiting."</p>
     }

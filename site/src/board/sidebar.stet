@@ -2,7 +2,7 @@
 import icons { Icon }
 import extra/sortable { Sortable }
 import ../desk
-import ../labels { OutcomeBadge, VendorName }
+import ../labels { RequestBadge, VendorName }
 import ../rules/blocks { Block, BlockId, VendorId }
 import ../wording
 import ./block_dialog
@@ -42,26 +42,26 @@ pub view PickOrder() {
 
 pub view Ranking(vendor: VendorId) {
   live name = desk.office.vendor_name(vendor)
-  live decisions = desk.settlement.decisions_for(vendor)
+  live requests = desk.office.requests.filter(it => it.vendor == vendor)
 
   <section class="sheet ranking">
     <h2>"{@name}'s requests"</h2>
-    if @decisions.is_empty() {
+    if @requests.is_empty() {
       <p class="hint">"None yet. Drag across a pitch's hours to draw one."</p>
     } else {
       <p class="hint">"Most wanted first. Drag to reorder."</p>
       <Sortable
-        items={@decisions}
-        id={it => it.ask.request.id}
-        name={it => desk.office.place_and_time(it.ask.request)}
+        items={@requests}
+        id={it => it.id}
+        name={it => desk.office.place_and_time(it)}
         label="Ranked requests"
         on.move={rerank(value)}
       >
-        view row(decision) {
+        view row(request) {
           <div class="request">
-            <span class="place">"{decision.ask.rank}"</span>
-            <Whereabouts block={decision.ask.request}/>
-            <OutcomeBadge decision={decision}/>
+            <span class="place">"{desk.office.rank_of(request)}"</span>
+            <Whereabouts block={request}/>
+            <RequestBadge request={request.id}/>
           </div>
         }
       </Sortable>

@@ -32,6 +32,7 @@
   border-style: solid; font-size: .88rem;
 }
 .piece.is-awarded { background: var(--ink-wash) }
+.piece.is-fixed { background: var(--ink-wash); border-width: 2px; border-color: var(--ink-text) }
 .piece.is-regular { background: var(--ink-deep); border-color: var(--ink-deep); color: white }
 .piece.is-refused b { text-decoration: line-through }
 .piece.is-released { border-style: dotted }

@@ -127,7 +127,9 @@ view PieceButton(piece: Piece, has_dragged: Bool) {
     on.click={if not has_dragged or event.click_count == 0 { block_dialog.open(block.id) }}
   >
     <b>
-      if piece.look == :regular { <Icon name={icons.lock}/> } {name}
+      if piece.look == :regular { <Icon name={icons.lock}/> }
+      if piece.look == :fixed { <Icon name={icons.pin}/> }
+      {name}
     </b>
     <small>
       if piece.look.is_worked {

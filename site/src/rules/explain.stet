@@ -1,5 +1,6 @@
 // Puts a decision into words that staff can read out to the vendor.
 import ./blocks { Block }
+import ./ground { Fixed }
 import ./office { Office }
 import ./trimming
 import ./turns { Decision }
@@ -13,6 +14,26 @@ pub table Outcome | label: Str | tone: Literal {
 pub fn outcome(decision: Decision) -> Outcome {
   award = decision.award else return :refused
   if award.span == decision.ask.request.span { :awarded } else { :trimmed }
+}
+
+pub fn fixed_outcome(fixed: Fixed, entered: Office) -> Outcome {
+  if fixed.block == entered.request(fixed.block.id) { :awarded } else { :trimmed }
+}
+
+pub fn fixed_reasons(fixed: Fixed, entered: Office) -> List<Text> {
+  given = if fixed_outcome(fixed, entered) == :trimmed {
+    "Trimmed to {fixed.block.span.times()}"
+  } else {
+    "Given in full"
+  }
+
+  turn = if fixed.is_contested {
+    "It was contested, so it used up a turn."
+  } else {
+    "It wasn't contested, so it didn't use up a turn."
+  }
+
+  ["{given}, and fixed when the cards were issued.", turn]
 }
 
 // `heard` has all of the week's decisions.

@@ -3,9 +3,9 @@ import icons { Icon }
 import ../desk
 import ../rules/absences
 import ../rules/blocks { Block }
-import ../rules/explain
 import ../rules/office { Vendor }
 import ../wording
+import ./issue_panel { IssuePanel }
 
 pub view Cards() {
   var only: Int? = none
@@ -30,6 +30,7 @@ pub view Cards() {
       <Icon name={icons.printer}/>"Print {@vendors.size.with_noun("card", "cards")}"
     </button>
   </div>
+  <IssuePanel/>
   if @vendors.is_empty() { <p class="sheet empty">"There are no vendors yet."</p> }
   <div class="cards">
     for vendor in @vendors { <Card vendor={vendor}/> }
@@ -74,9 +75,8 @@ view Line(block: Block) {
 }
 
 fn origin(block: Block) -> Text {
-  decision =
-    desk.settlement.decisions.first_where(it => it.ask.request.id == block.id) else return "regular"
-  if explain.outcome(decision) == :trimmed { "trimmed" } else { "" }
+  request = desk.office.requests.first_where(it => it.id == block.id) else return "regular"
+  if block != request { "trimmed" } else { "" }
 }
 
 // These are the hours that a vendor might otherwise turn up for.

@@ -1,7 +1,10 @@
-// Every request in the order that it was heard, with the reasons for its answer.
+// The fixed blocks, and then every waiting request in the order that it was heard, with the reasons
+// for its answer.
 import ../desk
-import ../labels { OutcomeBadge, Reasons, VendorName }
+import ../labels { FixedReasons, Reasons, RequestBadge, VendorName }
+import ../rules/blocks { Block }
 import ../rules/explain { Outcome }
+import ../rules/ground { Fixed }
 import ../rules/standing { weeks_remembered }
 import ../rules/turns { Decision }
 
@@ -10,29 +13,49 @@ pub view Rounds() {
 
   live heard = desk.settlement.decisions
   live shown = @heard.filter(it => @only is none or explain.outcome(it) == @only)
+  live fixed = desk.office.ground.fixed
+  live shown_fixed =
+    @fixed.filter(it => @only is none or explain.fixed_outcome(it, desk.office) == @only)
+  live outcomes =
+    @fixed.map(it => explain.fixed_outcome(it, desk.office)) + @heard.map(explain.outcome)
   live last_round = @heard.last()?.round else 0
 
   <div class="with-aside">
     <div class="stack">
       <div class="segmented" role="group" aria-label="Which requests">
-        <button aria-pressed={@only is none} on.click={@only = none}>"All {@heard.size}"</button>
+        <button aria-pressed={@only is none} on.click={@only = none}>
+          "All {desk.office.requests.size}"
+        </button>
         for outcome in Outcome.all {
           <button aria-pressed={@only == outcome} on.click={@only = outcome}>
-            "{outcome.label} {@heard.count(it => explain.outcome(it) == outcome)}"
+            "{outcome.label} {@outcomes.count(it => it == outcome)}"
           </button>
         }
       </div>
+      <FixedBlocks fixed={@shown_fixed}/>
       for round in 1..=@last_round {
         <Round number={round} decisions={@shown.filter(it => it.round == round)}/>
       }
-      if @heard.is_empty() {
+      if desk.office.requests.is_empty() {
         <p class="sheet empty">"Nobody has asked for anything yet. Draw requests on the board."</p>
-      } else if @shown.is_empty() and @only is some(outcome) {
+      } else if @only is some(outcome) and not @outcomes.has(outcome) {
         <p class="sheet empty">"No request was {outcome.name} this week."</p>
       }
     </div>
     <HowItWorks/>
   </div>
+}
+
+view FixedBlocks(fixed: [Fixed]) {
+  if fixed.is_empty() { return }
+  <section class="sheet round">
+    <h2>"Fixed blocks"</h2>
+    <ol>
+      for it in fixed key it.block.id {
+        <Answer request={desk.office.request(it.block.id)}><FixedReasons fixed={it}/></Answer>
+      }
+    </ol>
+  </section>
 }
 
 view Round(number: Int, decisions: [Decision]) {
@@ -41,20 +64,24 @@ view Round(number: Int, decisions: [Decision]) {
     <h2>"Round {number}"</h2>
     <ol>
       for decision in decisions key decision.ask.request.id {
-        <li>
-          <div class="who">
-            <VendorName vendor={decision.ask.request.vendor}/>
-            <small class="hint">"{explain.ordinal(decision.ask.rank)} choice"</small>
-          </div>
-          <div class="what">
-            <b>{desk.office.place_and_time(decision.ask.request)}</b>
-            <Reasons decision={decision}/>
-          </div>
-          <OutcomeBadge decision={decision}/>
-        </li>
+        <Answer request={decision.ask.request}><Reasons decision={decision}/></Answer>
       }
     </ol>
   </section>
+}
+
+view Answer(request: Block, children: view()) {
+  <li>
+    <div class="who">
+      <VendorName vendor={request.vendor}/>
+      <small class="hint">"{explain.ordinal(desk.office.rank_of(request))} choice"</small>
+    </div>
+    <div class="what">
+      <b>{desk.office.place_and_time(request)}</b>
+      children()
+    </div>
+    <RequestBadge request={request.id}/>
+  </li>
 }
 
 view HowItWorks() {
@@ -74,5 +101,9 @@ view HowItWorks() {
       "If part of a request has gone, the longest stretch left is given, so long as it lasts {desk.office.useful_length.with_noun("hour", "hours")}."
     </p>
     <p><b>"Room to sell. "</b>"Pitches that are too close are never awarded at the same time."</p>
+    <p>
+      <b>"Issued cards stand. "</b>
+      "Issuing fixes every award. Refused and new requests then wait for the hours that are left, and whoever holds the fewest contested blocks is heard next."
+    </p>
   </aside>
 }

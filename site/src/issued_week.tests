@@ -1,0 +1,185 @@
+// The week after its cards are issued. Tests that are numbered are the owner's cases.
+import test_tabs { BrowserTab, css, open_tab, role }
+import ./march { cal, library, usual_entries, with_requests }
+import ./rules/backup
+import ./rules/edits
+import ./rules/helpers { ann, bob, market, span, station }
+import ./rules/hours { Day }
+import ./rules/office { Office }
+import ./scene { click_each, open_with, saved }
+
+with test_tabs
+
+const anns_station = "Ann, Station, Mon 8:00–11:00"
+const bobs_station = "Bob, Station, Mon 8:00–11:00"
+const cals_station = "Cal, Station, Mon 8:00–11:00"
+const bobs_market = "Bob, Market, Tue 10:00–13:00"
+
+fn issue(tab: BrowserTab) { click_each(tab, "Cards/Issue the cards/Board") }
+
+fn open_issued(entered: Office) -> BrowserTab {
+  tab = open_with(entered)
+  issue(tab)
+  tab
+}
+
+// Returns the labels of the blocks that will be worked, on Monday and Tuesday.
+fn board(tab: BrowserTab) -> List<Text> {
+  tab.click("Board")
+  var labels = List<Text>()
+  for day in ["Tuesday", "Monday"] {
+    tab.click(day)
+    for pitch in ["Library", "Market", "Station"] {
+      track = "[aria-label='{pitch} on {day}'] .worked"
+      for at in reverse 0..tab.count(css("{track} .piece")) {
+        label = tab.attribute(css("{track} .piece:nth-child({at + 1})"), "aria-label")
+        labels.insert(0, label else "no label")
+      }
+    }
+  }
+
+  labels
+}
+
+// Returns the headings of Turns, with who asked for what and the reasons.
+fn turns(tab: BrowserTab) -> List<Text> {
+  tab.click("Turns")
+  tab.texts(css(".round :is(h2, .vendor-name, .what b, .reasons li)"))
+}
+
+fn remove_request(tab: BrowserTab, name: Str, hours: Str) {
+  click_each(tab, "Board/Draw for {name}/Open {hours}/Remove")
+}
+
+fn add_hours(tab: BrowserTab, pitch: Str, from: Str, until: Str) {
+  tab.click("Add hours")
+  for (field, text) in [("Pitch", pitch), ("From", from), ("Until", until)] {
+    tab.type(field, text)
+  }
+
+  tab.click("Add")
+}
+
+fn open_backup(tab: BrowserTab, contents: [u8]) {
+  tab.add_file("backup.json", "application/json", contents)
+  tab.click("Backups")
+  tab.type("Open a backup", "backup.json")
+}
+
+test "printing fixes nothing, and issuing is one step that reaches other tabs" {
+  (tab, other) = (open_with(usual_entries()), open_tab("/"))
+  click_each(tab, "Cards/Print 3 cards")
+  expect not tab.is_visible("Cards issued") and tab.is_disabled("Undo")
+
+  issue(tab)
+  expect other.is_visible("Cards issued")
+  expect board(other) == ["{anns_station}, fixed", "{bobs_market}, fixed"]
+  other.click("Draw for Bob")
+  expect other.texts(css(".request :is(.place, .badge)")) == ["1", "Refused", "2", "Fixed"]
+
+  tab.click("Undo")
+  expect saved(tab) == usual_entries() and not other.is_visible("Cards issued")
+}
+
+test "1: a freed block goes to whoever holds the fewest contested ones, and nobody else moves" {
+  tab = open_issued(usual_entries())
+  expect board(tab) == ["{anns_station}, fixed", "{bobs_market}, fixed"]
+  expect turns(tab).count(it => it == "It was contested, so it used up a turn.") == 2
+
+  remove_request(tab, "Ann", "Station, Mon 8:00–11:00")
+  expect board(tab) == ["{cals_station}, awarded", "{bobs_market}, fixed"]
+  expect turns(tab) == [
+    "Fixed blocks",
+    "Bob",
+    "Market, Tue 10:00–13:00",
+    "Given in full, and fixed when the cards were issued.",
+    "It was contested, so it used up a turn.",
+    "Round 1",
+    "Cal",
+    "Market, Tue 10:00–13:00",
+    "Bob has Market 10:00–13:00 as a fixed block.",
+    "No part of it was left.",
+    "Cal",
+    "Station, Mon 8:00–11:00",
+    "Given in full. It was contested by Bob, so it used up a turn.",
+    "Round 2",
+    "Bob",
+    "Station, Mon 8:00–11:00",
+    "Cal has Station 8:00–11:00 from round 1. This request waited for round 2, since Bob had won 1 contested block.",
+    "No part of it was left.",
+  ]
+  expect tab.is_visible("All 4") and tab.is_visible("Awarded 2") and tab.is_visible("Refused 2")
+
+  issue(tab)
+  expect board(tab) == ["{cals_station}, fixed", "{bobs_market}, fixed"]
+}
+
+test "4: a late request gets what a fixed block leaves, and doesn't grow once it's fixed" {
+  set_time_limit(120s)
+  tab = open_issued(with_requests([(bob, station, span(8, 11))]))
+  add_hours(tab, "Station", "8:00", "14:00")
+  tab.reload()
+  click_each(tab, "Backups/Download a backup")
+  other = open_tab("/", browser: "laptop")
+  open_backup(other, tab.downloads()[0].body)
+  other.click("Replace")
+  for either in [tab, other] {
+    expect board(either) == ["{bobs_station}, fixed", "Ann, Station, Mon 11:00–14:00, awarded"]
+    expect turns(either).has("Bob has Station 8:00–11:00 as a fixed block.")
+  }
+
+  issue(tab)
+  remove_request(tab, "Bob", "Station, Mon 8:00–11:00")
+  expect board(tab) == ["Ann, Station, Mon 11:00–14:00, fixed"]
+  expect tab.is_visible("Ann, Station, Mon 8:00–14:00, trimmed")
+  expect turns(tab) == [
+    "Fixed blocks",
+    "Ann",
+    "Station, Mon 8:00–14:00",
+    "Trimmed to 11:00–14:00, and fixed when the cards were issued.",
+    "It wasn't contested, so it didn't use up a turn.",
+  ]
+  tab.click("Cards")
+  expect tab.texts(css("article li")) == ["Mon 8 Mar 11:00–14:00 trimmed Station"]
+}
+
+test "6: no edit makes a fixed block clash, or changes its request" {
+  var entered = with_requests([(ann, library, span(8, 11))])
+  edits.add_block(edit entered, :regular, cal, library, span(8, 11))
+  edits.set_released(edit entered, entered.ground.regulars[0].block.id, true)
+  tab = open_issued(entered)
+  issued = saved(tab)
+  in_the_way = "Ann has a fixed block at Library, Mon 8:00–11:00"
+
+  click_each(tab, "Cal, Library, Mon 8:00–11:00, released/Take them back")
+  expect tab.has_text(css("body"), "{in_the_way}.")
+  click_each(tab, "Close/Draw for Ann/Regular")
+  add_hours(tab, "Market", "10:00", "12:00")
+  expect tab.texts(css("form .alert")) == ["{in_the_way}."]
+  click_each(tab, "Cancel/Ann, Library, Mon 8:00–11:00, fixed")
+  tab.type("From", "9:00")
+  tab.type("Until", "12:00")
+  tab.click("Save")
+  expect tab.texts(css("form .alert")) == ["{in_the_way}, so this request can't be changed."]
+  expect saved(tab) == issued
+}
+
+test "7: pitches with fixed blocks at once can't become too close, in Setup or in a backup" {
+  tab = open_issued(with_requests([(ann, station, span(8, 11)), (bob, market, span(10, 13))]))
+  issued = saved(tab)
+  click_each(tab, "Setup/Edit pitch Market")
+  tab.type("Too close to", "sta")
+  tab.click(role(:option, "Station"))
+  tab.click("Save")
+  expect tab.texts(css("form .alert")) == [
+    "A fixed block would clash: Ann (Station, Mon 8:00–11:00) and Bob (Market, Mon 10:00–13:00). Change one of those first.",
+  ]
+  expect saved(tab) == issued
+
+  tab.click("Cancel")
+  tab.type("Shortest useful block", "4 hours")
+  expect board(tab) == ["{anns_station}, fixed", "Bob, Market, Mon 10:00–13:00, fixed"]
+
+  open_backup(tab, backup.write(saved(tab)).replace(`"close":[]`, `"close":[[4,6]]`))
+  expect tab.is_visible("That file isn't a backup that this page can read.")
+}

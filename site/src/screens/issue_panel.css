@@ -1,0 +1,2 @@
+.sheet { margin-bottom: 16px }
+.sheet > p { flex: 1 1 22rem }

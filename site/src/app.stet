@@ -15,8 +15,9 @@ import ./screens/shares { Shares }
 import ./undo_buttons { UndoButtons }
 import ./wording
 
-// Closed weeks are forgotten only after a yes.
-claim before desk.reopen_week(_) { dialog.confirm returned true }
+// Closed weeks are forgotten, and an issued week is unfixed or left unclosed, only after a yes.
+claim before desk.go_to_week(_) { dialog.confirm returned true }
+claim before desk.settle_afresh() { dialog.confirm returned true }
 claim before desk.replace_office(_) { dialog.confirm returned true }
 
 table Screen | label: Str {

@@ -7,6 +7,7 @@ import widgets/toasts
 import ./rules/backup
 import ./rules/blocks { VendorId }
 import ./rules/edits { Objection }
+import ./rules/issuing
 import ./rules/office { Office }
 import ./rules/roster
 import ./rules/week
@@ -91,14 +92,19 @@ pub fn change_or_warn(make_change: fn(edit Office) fails Objection) {
   change(entered => make_change(edit entered)) catch objection { warn(objection) }
 }
 
+// This isn't an everyday edit, since it takes away fixed blocks.
+pub fn settle_afresh() {
+  take_step(entered => issuing.settle_afresh(edit entered)) catch objection { warn(objection) }
+}
+
 // These four, with undo and redo, are the only ways to change a past week.
 
 pub fn close_week(keeps_requests: Bool) {
   take_step(entered => edits.close_week(edit entered, keeps_requests))
 }
 
-pub fn reopen_week(monday: Date) {
-  take_step(entered => edits.reopen_week(edit entered, monday)) catch objection { warn(objection) }
+pub fn go_to_week(monday: Date) {
+  take_step(entered => edits.go_to_week(edit entered, monday)) catch objection { warn(objection) }
 }
 
 pub fn remove_vendor(id: VendorId) {

@@ -60,6 +60,12 @@ fn add_hours(tab: BrowserTab, pitch: Str, from: Str, until: Str) {
   tab.click("Add")
 }
 
+fn set_date(tab: BrowserTab, day: Str) {
+  tab.click("Setup")
+  tab.type("Any day in the week", day)
+  tab.click("Set")
+}
+
 fn open_backup(tab: BrowserTab, contents: [u8]) {
   tab.add_file("backup.json", "application/json", contents)
   tab.click("Backups")
@@ -112,6 +118,20 @@ test "1: a freed block goes to whoever holds the fewest contested ones, and nobo
 
   issue(tab)
   expect board(tab) == ["{cals_station}, fixed", "{bobs_market}, fixed"]
+}
+
+test "2: settling afresh asks first, and is one step" {
+  tab = open_issued(usual_entries())
+  remove_request(tab, "Ann", "Station, Mon 8:00–11:00")
+  before = saved(tab)
+  click_each(tab, "Cards/Settle afresh/Cancel")
+  expect saved(tab) == before
+
+  click_each(tab, "Settle afresh/Unfix every block")
+  expect board(tab) == ["{bobs_station}, awarded", "Cal, Market, Tue 10:00–13:00, awarded"]
+
+  tab.click("Undo")
+  expect board(tab) == ["{cals_station}, awarded", "{bobs_market}, fixed"]
 }
 
 test "4: a late request gets what a fixed block leaves, and doesn't grow once it's fixed" {
@@ -182,4 +202,44 @@ test "7: pitches with fixed blocks at once can't become too close, in Setup or i
 
   open_backup(tab, backup.write(saved(tab)).replace(`"close":[]`, `"close":[[4,6]]`))
   expect tab.is_visible("That file isn't a backup that this page can read.")
+}
+
+test "setting the date within the issued week asks nothing, and keeps the issue" {
+  tab = open_issued(usual_entries())
+  issued = saved(tab)
+  set_date(tab, "2027-03-14")
+  expect tab.count(css("dialog")) == 0 and saved(tab) == issued
+}
+
+test "going back from an issued week asks once, about the records and the issue" {
+  tab = open_issued(march.after_closing(2))
+  set_date(tab, "2027-03-15")
+  expect tab.has_text(css("dialog"), "1 closed week will be forgotten.")
+  expect tab.has_text(css("dialog"), "Leaving it ends the issue")
+  tab.click("Reopen")
+  expect saved(tab) == march.after_closing(1)
+}
+
+test "reopening the board's own week keeps its issue" {
+  tab = open_issued(march.with_a_doubled_record())
+  issued = saved(tab)
+  click_each(tab, "Setup/Set")
+  expect not tab.has_text(css("dialog"), "ends the issue")
+  tab.click("Reopen")
+  expect saved(tab) == Office { ..issued, history: issued.history[..1] }
+}
+
+test "a question goes when another tab issues the cards, since a yes would undo that" {
+  (tab, other) = (open_issued(march.after_closing(2)), open_tab("/"))
+  other.click("Draw for Cal")
+  add_hours(other, "Market", "8:00", "11:00")
+  if each(true, false) {
+    click_each(tab, "Cards/Settle afresh")
+  } else {
+    set_date(tab, "2027-03-15")
+  }
+
+  expect tab.count(css("dialog")) == 1
+  issue(other)
+  expect tab.count(css("dialog")) == 0
 }

@@ -277,13 +277,37 @@ pub fn close_week(edit entered: Office, keeps_requests: Bool) {
   if not keeps_requests { entered.requests.clear() }
 }
 
-// Goes back to a week, and forgets its records and those of every later week.
-pub fn reopen_week(edit entered: Office, monday: Date) {
+pub fn would_end_issue(entered: Office, monday: Date) -> Bool {
+  entered.is_issued() and monday.monday() != entered.monday.monday()
+}
+
+// Sets the date, and forgets the records of that week and of every later one. Leaving an issued
+// week ends its issue.
+pub fn go_to_week(edit entered: Office, monday: Date) {
   spec was = old entered
   claim entered.monday == monday
   claim entered.history == was.history.filter(it => it.monday < monday)
-  claim identical(was, Office { ..entered, monday: was.monday, history: was.history })
+  claim entered.ground.regulars == was.ground.regulars and entered.ground.close == was.ground.close
   claim ids.stay_sound(was, entered)
+
+  claim if was.issued_cards is not none and monday.monday() != was.monday.monday() {
+    is_unissued(entered)
+  } else {
+    identical(entered.ground, was.ground) and entered.issued_cards == was.issued_cards
+  }
+
+  claim identical(was, Office {
+    ..entered,
+    monday: was.monday,
+    ground: was.ground,
+    history: was.history,
+    issued_cards: was.issued_cards,
+  })
+
+  if would_end_issue(entered, monday) {
+    entered.ground.end_issue()
+    entered.issued_cards = none
+  }
 
   entered.monday = monday
   entered.history.retain(past => past.monday < monday)

@@ -121,7 +121,7 @@ test "closing and reopening go by the week, though old records are doubled, late
   expect [1, 8, 15, 22].map(day => weeks_closed_from(entered, march.date(day))) == [3, 2, 1, 0]
 
   var reopened = copy entered
-  reopen_week(edit reopened, march.date(8))
+  go_to_week(edit reopened, march.date(8))
   expect march.recorded_days(reopened) == [7, 1]
 
   close_week(edit entered, true)

@@ -105,7 +105,7 @@ pub fn Ground.end_week(edit self) {
   claim @regulars == (old @regulars).map(regular => Regular { block: regular.block })
   claim @fixed.is_empty()
 
-  @fixed.clear()
+  @end_issue()
   for edit regular in @regulars { regular.is_released = false }
 }
 
@@ -177,3 +177,7 @@ pub fn Ground.fix(edit self, awards: [Fixed]) {
 
   @fixed.extend(awards)
 }
+
+pub fn Ground.unfix_all(edit self) { @fixed.clear() }
+
+pub fn Ground.end_issue(edit self) { @fixed.clear() }

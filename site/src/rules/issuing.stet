@@ -22,3 +22,6 @@ fn card_lines(entered: Office, awards: [Block]) -> List<CardLine> {
     CardLine { block, name: pitch.name, directions: pitch.directions }
   })
 }
+
+// Unfixes every block. The week is still issued, and the cards are still in pockets.
+pub fn settle_afresh(edit entered: Office) { entered.ground.unfix_all() }

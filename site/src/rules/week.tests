@@ -193,6 +193,7 @@ type LateEdit =
   | mark_close(OneOfThree, OneOfThree)
   | set_useful(OneOfThree)
   | issue_again
+  | settle_afresh
 
 fn one_of<T: Copy>(items: [T], number: u8) -> T? { items.get(Int(number) % max(items.size, 1)) }
 
@@ -218,6 +219,7 @@ fn LateEdit.apply(self, edit entered: Office) {
     }
     :set_useful(length) => entered.useful_length = length + 1
     :issue_again => issuing.issue_cards(edit entered)
+    :settle_afresh => issuing.settle_afresh(edit entered)
   }
 }
 
@@ -248,7 +250,8 @@ test "whatever is edited after issuing, fixed blocks stand, and the rest matches
 
     if late_edit is :issue_again { expect settled.awards == settle(before).awards }
     for fixed in before.ground.fixed {
-      is_kept = entered.requests.any(it => it.id == fixed.block.id)
+      is_kept =
+        late_edit is not :settle_afresh and entered.requests.any(it => it.id == fixed.block.id)
       expect entered.ground.fixed.has(fixed) == is_kept
     }
   }

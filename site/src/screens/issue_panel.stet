@@ -1,6 +1,28 @@
 // Issues the cards, and says where the issue stands.
+import widgets/dialog
 import ../desk
 import ../rules/issuing
+
+action settle_afresh() {
+  skip if running
+
+  detail = "Every block will be unfixed, so vendors may lose hours that are on their cards. Hand-backs stay."
+  if await dialog.confirm(
+    "Settle the week afresh?",
+    detail: detail,
+    accept: "Unfix every block",
+    is_destructive: true,
+  ) {
+    desk.settle_afresh()
+  }
+}
+
+// A yes mustn't unfix blocks that another tab has issued since the question.
+task withdraw_question {
+  restart on desk.office.ground.fixed
+
+  settle_afresh.stop()
+}
 
 pub view IssuePanel() {
   <div class="sheet row screen-only">
@@ -13,6 +35,15 @@ pub view IssuePanel() {
         "so any change settles it all again. Issuing fixes every award. Printing alone doesn't."
       }
     </p>
+    if desk.office.is_issued() {
+      <button
+        class="ghost"
+        disabled={desk.office.ground.fixed.is_empty()}
+        on.click={settle_afresh()}
+      >
+        "Settle afresh"
+      </button>
+    }
     <button
       disabled={desk.office.vendors.is_empty()}
       on.click={desk.change_or_warn(entered => issuing.issue_cards(edit entered))}

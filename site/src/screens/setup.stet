@@ -149,21 +149,33 @@ action set_week(day: Date?) {
 
   monday = day?.monday() else return
   forgotten = edits.weeks_closed_from(desk.office, monday)
-  if forgotten == 0 {
+  var losses = List<Text>()
+  if forgotten > 0 {
+    weeks = forgotten.with_noun("closed week", "closed weeks")
+    losses.push("{weeks} will be forgotten. Releases and cleared requests won't come back.")
+  }
+
+  if edits.would_end_issue(desk.office, monday) {
+    losses.push(
+      "This week is issued. Leaving it ends the issue, with its fixed blocks, hand-backs and marks, and records nothing."
+    )
+  }
+
+  if losses.is_empty() {
     return desk.change_or_warn(entered => entered.monday = monday)
   }
 
-  question = "Reopen the week of {wording.short_date(monday)}?"
-  weeks = forgotten.with_noun("closed week", "closed weeks")
-  detail = "{weeks} will be forgotten. Releases and cleared requests won't come back."
-  if await dialog.confirm(question, detail: detail, accept: "Reopen", is_destructive: true) {
-    desk.reopen_week(monday)
+  (verb, accept) = if forgotten > 0 { ("Reopen", "Reopen") } else { ("Go to", "End the issue") }
+  question = "{verb} the week of {wording.short_date(monday)}?"
+  detail = losses.join(" ")
+  if await dialog.confirm(question, detail: detail, accept: accept, is_destructive: true) {
+    desk.go_to_week(monday)
   }
 }
 
-// The question counts the records, so it goes if another tab changes them.
+// The question is about the records and the issue, so it goes if another tab changes them.
 task withdraw_question {
-  restart on desk.office.history
+  restart on desk.office.history, desk.office.issued_cards
 
   set_week.stop()
 }

@@ -54,7 +54,7 @@ fn has_sound_ids(entered: Office) -> Bool {
 
 // Fixed blocks that clash are refused as the Ground is read.
 fn has_sound_issue(entered: Office) -> Bool {
-  promised = entered.ground.fixed.map(it => it.block)
+  promised = entered.ground.fixed.map(it => it.block) + entered.ground.handed_back
   (entered.is_issued() or promised.is_empty())
     and Set.of(promised.map(it => it.id)).size == promised.size
     and promised.all(block => entered.requests.any(request => is_cut_from(block, request)))

@@ -76,7 +76,8 @@ fn expect_to_work(take entered: Office) {
 // Writes the issued office, with these fixed blocks in place of its own.
 fn with_fixed(entered: Office, fixed: [Block]) -> Text {
   forged = fixed.map(block => Fixed { block, is_contested: false })
-  write(entered).replace(json.encode(entered.ground.fixed), json.encode(forged))
+  field = `"fixed":`
+  write(entered).replace(field + json.encode(entered.ground.fixed), field + json.encode(forged))
 }
 
 test "a save whose fixed blocks clash, or aren't part of their requests, isn't read" {
@@ -108,4 +109,15 @@ test "a removed vendor's card goes with them, and a backup with nobody's card is
   roster.remove_vendor(edit entered, bob)
   expect parse_file(write(entered)) == entered
   expect parse_file(write(Office { ..entered, issued_cards: issued_office().issued_cards })) is none
+}
+
+test "a save isn't read if a hand-back isn't part of its request, or is still fixed" {
+  var entered = issued_office()
+  bobs = entered.requests[0]
+  entered.ground.hand_back(bobs.id)
+  expect parse(write(entered)) == entered
+  expect parse(with_fixed(entered, [bobs])) is none
+  expect parse(write(Office { ..entered, requests: [Block { ..bobs, span: span(16, 18) }] }))
+    is none
+  expect parse(write(Office { ..entered, issued_cards: none })) is none
 }

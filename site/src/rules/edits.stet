@@ -48,8 +48,7 @@ spec fn may_put(entered: Office, kind: Kind, block: Block) -> Bool {
   keeps_the_issue = match kind {
     :regular => entered.ground.clears_fixed(block)
       or entered.ground.regulars.any(it => it.block.id == block.id and it.is_released)
-    :request =>
-      entered.ground.fixed.all(it => it.block.id != block.id) or entered.requests.has(block)
+    :request => entered.ground.is_waiting(block.id) or entered.requests.has(block)
   }
 
   has_room
@@ -123,9 +122,12 @@ pub fn put_block(edit entered: Office, kind: Kind, block: Block) {
 }
 
 fn put_request(edit entered: Office, block: Block) {
-  if entered.ground.fixed_for(block.id) is some(fixed) and not entered.requests.has(block) {
+  fixed = entered.ground.fixed_for(block.id)?.block
+  if (fixed else entered.ground.hand_back_for(block.id)) is some(promised)
+      and not entered.requests.has(block) {
+    state = if fixed is none { "has handed back" } else { "has a fixed block at" }
     fail Objection {
-      message: "{entered.vendor_name(block.vendor)} has a fixed block at {entered.place_and_time(fixed.block)}, so this request can't be changed.",
+      message: "{entered.vendor_name(block.vendor)} {state} {entered.place_and_time(promised)}, so this request can't be changed.",
     }
   }
 
@@ -172,6 +174,7 @@ pub fn set_released(edit entered: Office, id: BlockId, is_released: Bool) {
 pub fn remove_block(edit entered: Office, id: BlockId) {
   claim entered.ground.regulars == (old entered).ground.apart_from(id)
   claim entered.ground.fixed == (old entered.ground.fixed).filter(it => it.block.id != id)
+  claim entered.ground.handed_back == (old entered.ground.handed_back).filter(it => it.id != id)
   claim entered.requests == (old entered.requests).filter(it => it.id != id)
   claim ids.stay_sound(old entered, entered)
   claim only_blocks_differ(old entered, entered)
@@ -207,7 +210,9 @@ pub fn set_busy(edit entered: Office, id: PitchId, span: Span, is_busy: Bool) {
 }
 
 spec fn is_unissued(entered: Office) -> Bool {
-  entered.issued_cards is none and entered.ground.fixed.is_empty()
+  entered.issued_cards is none
+    and entered.ground.fixed.is_empty()
+    and entered.ground.handed_back.is_empty()
 }
 
 // Records how everyone fared, in place of any records of the same week, and opens the next week. A

@@ -46,6 +46,10 @@ fn obstacle(block: Block, decision: Decision, heard: [Decision], entered: Office
   request = decision.ask.request
   name = entered.vendor_name(block.vendor)
   place = "{entered.pitch_name(block.pitch)} {block.span.times()}"
+  if entered.ground.handed_back.has(block) {
+    return "{name} handed back {place}, and isn't given those hours on any pitch."
+  }
+
   is_fixed = entered.ground.fixed_for(block.id) is not none
   if block.vendor == request.vendor {
     return "{name} already has {place}{if is_fixed { " as a fixed block" } else { "" }}."

@@ -1,5 +1,5 @@
 // What stands before any request is heard: the regulars' hours, the blocks that issuing the cards
-// has fixed, and which pitches are too close.
+// has fixed, those that were handed back, and which pitches are too close.
 //
 // If two of those blocks could be too close together, one of the paper's rules would have to give
 // way. So that's refused here, whether the hours or the closeness came second.
@@ -15,6 +15,7 @@ pub type Ground {
   pub readonly regulars: List<Regular>,
   pub readonly close: List<ClosePair>,
   pub readonly fixed: List<Fixed> = [],
+  pub readonly handed_back: List<Block> = [],
 }
   // Released hours are covered too, since their regular has them back next week.
   // allow(slow-guard): An office has a few hundred regular blocks at most.
@@ -35,8 +36,15 @@ pub type Ground {
       regular.is_released or can_both_sell(@close, regular.block, it.block)
     }
   }
+  // allow(slow-guard): As above.
+  claim every it in @fixed { @handed_back.all(back => not rules_out(back, it.block)) }
 
 pub Ground is Json
+
+// A vendor who has handed back some hours can't be given them, on any pitch.
+pub spec fn rules_out(hand_back: Block, block: Block) -> Bool {
+  hand_back.vendor == block.vendor and not can_both_sell([], hand_back, block)
+}
 
 // A change was refused because these blocks couldn't both be kept.
 pub data Clash { standing: Block, other: Block }
@@ -84,6 +92,7 @@ pub fn Ground.remove(edit self, id: BlockId) {
 pub fn Ground.remove_where(edit self, should_go: fn(Block) -> Bool) {
   @regulars.retain(regular => not should_go(regular.block))
   @fixed.retain(it => not should_go(it.block))
+  @handed_back.retain(block => not should_go(block))
 }
 
 pub fn Ground.set_released(edit self, id: BlockId, is_released: Bool) {
@@ -100,10 +109,10 @@ pub fn Ground.set_released(edit self, id: BlockId, is_released: Bool) {
   @regulars[position].is_released = is_released
 }
 
-// Releases and fixed blocks last for one week.
+// Releases, fixed blocks and hand-backs last for one week.
 pub fn Ground.end_week(edit self) {
   claim @regulars == (old @regulars).map(regular => Regular { block: regular.block })
-  claim @fixed.is_empty()
+  claim @fixed.is_empty() and @handed_back.is_empty()
 
   @end_issue()
   for edit regular in @regulars { regular.is_released = false }
@@ -165,14 +174,20 @@ pub fn Ground.fixed_for(self, request: BlockId) -> Fixed? {
   @fixed.first_where(it => it.block.id == request)
 }
 
-pub fn Ground.is_waiting(self, request: BlockId) -> Bool {
-  claim result == every it in @fixed { it.block.id != request }
+pub fn Ground.hand_back_for(self, request: BlockId) -> Block? {
+  @handed_back.first_where(it => it.id == request)
+}
 
-  @fixed_for(request) is none
+pub fn Ground.is_waiting(self, request: BlockId) -> Bool {
+  claim result
+    == (@fixed.all(it => it.block.id != request) and @handed_back.all(it => it.id != request))
+
+  @fixed_for(request) is none and @hand_back_for(request) is none
 }
 
 pub fn Ground.fix(edit self, awards: [Fixed]) {
   proved require blocks.can_all_sell(@close, @taken() + awards.map(it => it.block))
+  proved require every it in awards { @handed_back.all(back => not rules_out(back, it.block)) }
   claim @fixed == old @fixed + awards and @regulars == old @regulars and @close == old @close
 
   @fixed.extend(awards)
@@ -180,4 +195,28 @@ pub fn Ground.fix(edit self, awards: [Fixed]) {
 
 pub fn Ground.unfix_all(edit self) { @fixed.clear() }
 
-pub fn Ground.end_issue(edit self) { @fixed.clear() }
+pub fn Ground.hand_back(edit self, request: BlockId) {
+  spec was = old self
+  claim @regulars == was.regulars and @close == was.close
+  claim if was.fixed.find_where(it => it.block.id == request) is some(at) {
+    @fixed == was.fixed[..at] + was.fixed[at + 1..]
+      and @handed_back == was.handed_back + [was.fixed[at].block]
+  } else {
+    identical(self, was)
+  }
+
+  position = @fixed.find_where(it => it.block.id == request) else return
+  @handed_back.push(@fixed.remove(position).block)
+}
+
+pub fn Ground.cancel_hand_back(edit self, request: BlockId) {
+  claim @handed_back == (old @handed_back).filter(it => it.id != request)
+  claim @fixed == old @fixed and @regulars == old @regulars and @close == old @close
+
+  @handed_back.retain(block => block.id != request)
+}
+
+pub fn Ground.end_issue(edit self) {
+  @fixed.clear()
+  @handed_back.clear()
+}

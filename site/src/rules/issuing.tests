@@ -56,8 +56,9 @@ test "a pitch can't be marked too close to a fixed block while its regular is th
   roster.save_pitch(edit entered, details)
 }
 
-test "removing a request, its vendor or its pitch takes its fixed block, and no other" {
+test "removing a request, its vendor or its pitch takes its fixed block or hand-back, and no other" {
   var entered = issued()
+  if each(true, false) { entered.ground.hand_back(anns.id) }
   match each(0, 1, 2) {
     0 => edits.remove_block(edit entered, anns.id)
     1 => roster.remove_vendor(edit entered, ann)
@@ -65,4 +66,25 @@ test "removing a request, its vendor or its pitch takes its fixed block, and no 
   }
 
   expect entered.ground.fixed.map(it => it.block) == [bobs]
+    and entered.ground.handed_back.is_empty()
+}
+
+test "a handed-back request can't be changed, and stays handed back if the week is settled afresh" {
+  var entered = issued()
+  entered.ground.hand_back(anns.id)
+  settle_afresh(edit entered)
+  expect week.settle(entered).awards == [bobs]
+  expect put_block(edit entered, :request, Block { ..anns, pitch: market }) fails Objection {
+    message: "Ann has handed back Station, Mon 8:00–11:00, so this request can't be changed.",
+  }
+}
+
+test "handing back a trimmed block excuses its own hours, and not the rest of its request" {
+  var entered = issued()
+  add_block(edit entered, :request, cat, steps, span(9, 15))
+  issue_cards(edit entered)
+  entered.ground.hand_back(BlockId(10))
+  expect entered.ground.handed_back.map(it => it.span) == [span(11, 15)]
+  share = week.share_of(cat, entered, week.settle(entered).awards)
+  expect (share.hours, share.missed) == (0, 2)
 }

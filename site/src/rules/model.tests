@@ -82,7 +82,8 @@ fn held_hours(entered: Office) -> List<Block> {
 }
 
 fn still_asking(entered: Office) -> List<Block> {
-  answered = entered.ground.fixed.map(it => it.block.id)
+  answered =
+    entered.ground.fixed.map(it => it.block.id) + entered.ground.handed_back.map(it => it.id)
   entered.requests.filter(it => not answered.has(it.id))
 }
 
@@ -112,12 +113,18 @@ fn hours_of(block: Block) -> List<(Day, Int)> {
   List.filled_by(block.span.to - block.span.from, at => (block.span.day, block.span.from + at))
 }
 
+fn hours_away(vendor: VendorId, entered: Office) -> List<(Day, Int)> {
+  entered.ground.handed_back.filter(it => it.vendor == vendor).flat_map(hours_of)
+}
+
 fn best_run(request: Block, board: [Block], entered: Office) -> Block? {
   Span { day, from, to } = request.span
   var best = (0, 0), start: Int = from
   for hour in from..to {
     on_now = board.filter(it => hours_of(it).has((day, hour)))
-    if on_now.any(it => it.vendor == request.vendor or is_near(it.pitch, request.pitch, entered)) {
+    is_taken =
+      on_now.any(it => it.vendor == request.vendor or is_near(it.pitch, request.pitch, entered))
+    if is_taken or hours_away(request.vendor, entered).has((day, hour)) {
       start = hour + 1
     } else if hour + 1 - start > best.1 - best.0 {
       best = (start, hour + 1)
@@ -137,11 +144,15 @@ pub fn shares(entered: Office, board: [Block]) -> List<Share> {
   var found = List<Share>()
   for vendor in entered.vendors {
     given = board.filter(it => it.vendor == vendor.id)
-    asked = entered.requests.filter(it => it.vendor == vendor.id)
+    away = hours_away(vendor.id, entered)
+    asked = entered.requests
+      .filter(it => it.vendor == vendor.id)
+      .flat_map(hours_of)
+      .filter(hour => not away.has(hour))
     if given.is_empty() and asked.is_empty() { continue }
 
     worked = given.flat_map(hours_of)
-    missed = Set.of(asked.flat_map(hours_of).filter(hour => not worked.has(hour))).size
+    missed = Set.of(asked.filter(hour => not worked.has(hour))).size
     busy = entered.pitches.sum(pitch => {
       given.filter(it => it.pitch == pitch.id).flat_map(hours_of).count(it => pitch.busy.has(it))
     })

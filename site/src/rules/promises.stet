@@ -1,6 +1,6 @@
 // What the paper promises its vendors, in the words that the claims use. None of this is ever run.
 import ./blocks { Block, VendorId, can_both_sell }
-import ./ground { Fixed, Ground }
+import ./ground { Fixed, Ground, rules_out }
 import ./hours { Length, Span }
 import ./office { Office }
 import ./standing { Standing, picks_before, standing_of }
@@ -108,14 +108,15 @@ pub spec fn worst_off_go_first(entered: Office, decisions: [Decision]) -> Bool {
 }
 
 // The award can't be worked beside some stretch that another vendor's request could have had: one
-// that's worth having, and that the held hours and fixed blocks leave free. Other awards make no
-// difference.
+// that's worth having, and that the held hours, fixed blocks and hand-backs leave free. Other
+// awards make no difference.
 pub spec fn shuts_out(ground: Ground, useful: Length, award: Block, request: Block) -> Bool {
   opaque
   request.vendor != award.vendor and any span: Span {
     stretch = Block { ..request, span }
     is_worth_having(span, request.span, useful)
       and ground.taken().all(it => can_both_sell(ground.close, it, stretch))
+      and ground.handed_back.all(it => not rules_out(it, stretch))
       and not can_both_sell(ground.close, stretch, award)
   }
 }
@@ -157,19 +158,23 @@ pub spec fn gives_what_it_can(decision: Decision, useful: Length) -> Bool {
   }
 }
 
-// Whatever is said to be in a request's way is on the final board, and does clash with it.
+// Whatever is said to be in a request's way is on the final board and does clash with it, or is a
+// hand-back that rules it out.
 pub spec fn has_true_reasons(ground: Ground, awards: [Block], decision: Decision) -> Bool {
   every block in decision.in_the_way {
-    awards.has(block) and not can_both_sell(ground.close, block, decision.ask.request)
+    (awards.has(block) and not can_both_sell(ground.close, block, decision.ask.request))
+      or (ground.handed_back.has(block) and rules_out(block, decision.ask.request))
   }
 }
 
-// A request gives way to just the held hours, fixed blocks and earlier awards that it clashes with.
-// If it could give way to a later award, going first would be worth nothing.
+// A request gives way to just the held hours, fixed blocks and earlier awards that it clashes with,
+// and to its vendor's hand-backs. If it could give way to a later award, going first would be worth
+// nothing.
 pub spec fn give_way_to_earlier(ground: Ground, decisions: [Decision]) -> Bool {
   every now, decision in decisions {
     board = ground.taken() + decisions[..now].filter_map(it => it.award)
     decision.in_the_way
       == board.filter(it => not can_both_sell(ground.close, it, decision.ask.request))
+        + ground.handed_back.filter(it => rules_out(it, decision.ask.request))
   }
 }

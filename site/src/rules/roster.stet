@@ -62,6 +62,7 @@ pub fn remove_vendor(edit entered: Office, id: VendorId) {
   claim entered.vendors == was.vendors.filter(it => it.id != id)
   claim entered.ground.regulars == was.ground.regulars.filter(it => it.block.vendor != id)
   claim entered.ground.fixed == was.ground.fixed.filter(it => it.block.vendor != id)
+  claim entered.ground.handed_back == was.ground.handed_back.filter(it => it.vendor != id)
   claim entered.requests == was.requests.filter(it => it.vendor != id)
   claim entered.history.size == was.history.size and every at, past in was.history {
     entered.history[at].shares == past.shares.filter(it => it.vendor != id)
@@ -193,6 +194,7 @@ pub fn remove_pitch(edit entered: Office, id: PitchId) {
   claim identical(entered.pitches, was.pitches.filter(it => it.id != id))
   claim entered.ground.regulars == was.ground.regulars.filter(it => it.block.pitch != id)
   claim entered.ground.fixed == was.ground.fixed.filter(it => it.block.pitch != id)
+  claim entered.ground.handed_back == was.ground.handed_back.filter(it => it.pitch != id)
   claim entered.requests == was.requests.filter(it => it.pitch != id)
   claim has_new_neighbours(was.ground.close, entered.ground.close, id, [])
   claim identical(was, Office {

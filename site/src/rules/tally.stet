@@ -26,6 +26,12 @@ pub spec fn is_busy(
   }
 }
 
+// The vendor asked for this hour, and hasn't handed it back.
+spec fn is_wanted(entered: Office, vendor: VendorId, day: Day, hour: Int) -> Bool {
+  is_covered(entered.requests, vendor, day, hour)
+    and not is_covered(entered.ground.handed_back, vendor, day, hour)
+}
+
 pub spec fn is_missed(
   entered: Office,
   awards: [Block],
@@ -33,7 +39,7 @@ pub spec fn is_missed(
   day: Day,
   hour: Int,
 ) -> Bool {
-  is_covered(entered.requests, vendor, day, hour) and not is_covered(awards, vendor, day, hour)
+  is_wanted(entered, vendor, day, hour) and not is_covered(awards, vendor, day, hour)
 }
 
 spec fn hours_when(days: [Day], holds: fn(Day, Int) -> Bool) -> Int {
@@ -53,10 +59,12 @@ pub spec fn is_true_share(share: Share, entered: Office, awards: [Block]) -> Boo
 }
 
 pub spec fn took_part(vendor: VendorId, entered: Office, awards: [Block]) -> Bool {
-  awards.any(it => it.vendor == vendor) or entered.requests.any(it => it.vendor == vendor)
+  awards.any(it => it.vendor == vendor) or any day: Day {
+    any hour: Int { is_wanted(entered, vendor, day, hour) }
+  }
 }
 
-// A closed week has a true share for each vendor who had hours or asked for some, and no others.
+// A closed week has a true share for each vendor who had hours or wanted some, and no others.
 pub spec fn is_true_record(closed: PastWeek, entered: Office, awards: [Block]) -> Bool {
   present = entered.vendors.map(it => it.id).filter(id => took_part(id, entered, awards))
   closed.monday == entered.monday
@@ -76,12 +84,20 @@ pub proof fn taking_part_shows(share: Share, entered: Office, awards: [Block]) {
       block.span.from,
       (day, hour) => is_covered(awards, vendor, day, hour),
     )
-  } else if entered.requests.first_where(it => it.vendor == vendor) is some(block) {
-    one_hour_counts(
-      block.span.day,
-      block.span.from,
-      (day, hour) => is_missed(entered, awards, vendor, day, hour),
-    )
+  } else if took_part(vendor, entered, awards) {
+    prove every wanted_day: Day {
+      every wanted_hour: Int {
+        if is_wanted(entered, vendor, wanted_day, wanted_hour) { share.missed > 0 }
+      }
+    } by {
+      if is_wanted(entered, vendor, wanted_day, wanted_hour) {
+        one_hour_counts(
+          wanted_day,
+          wanted_hour,
+          (day, hour) => is_missed(entered, awards, vendor, day, hour),
+        )
+      }
+    }
   } else {
     no_hours_count((day, hour) => is_covered(awards, vendor, day, hour))
     no_hours_count((day, hour) => is_missed(entered, awards, vendor, day, hour))

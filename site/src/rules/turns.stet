@@ -20,7 +20,8 @@ pub data Decision {
   award: Block?,
   // Whether the award shuts out an hour that another vendor's request could have had.
   is_contested: Bool,
-  // The regular hours, fixed blocks and earlier awards that clashed with the request.
+  // The regular hours, fixed blocks and earlier awards that clashed with the request, and then its
+  // own vendor's hand-backs that did.
   in_the_way: List<Block>,
 }
 
@@ -127,7 +128,9 @@ fn decide(next: Waiting, ground: Ground, awards: [Block], asks: [Ask], useful: L
 }
 
 fn obstacles(ground: Ground, board: [Block], request: Block) -> List<Block> {
-  board.filter(it => clash(ground.close, it, request))
+  board.filter(it => clash(ground.close, it, request)) + ground.handed_back.filter(
+    it => it.vendor == request.vendor and it.span.overlaps(request.span)
+  )
 }
 
 // A request is a rival only for the hours that the ground leaves it a chance of.

@@ -1,6 +1,7 @@
 // Works out the office's week. The claims here are the paper's three rules, stated from the
 // office's own entries to the board that's shown.
 import ./blocks { Block, VendorId, can_all_sell }
+import ./ground { rules_out }
 import ./hours { Day, closing, opening }
 import ./office { Office }
 import ./promises
@@ -46,6 +47,13 @@ pub fn settle(entered: Office) -> Settlement {
       or any request in entered.waiting() { promises.is_part_of(block, request) }
   }
 
+  // No request is given hours that its vendor has handed back.
+  claim every decision in result.decisions {
+    every hand_back in entered.ground.handed_back {
+      if decision.award is some(award) { not rules_out(hand_back, award) }
+    }
+  }
+
   // Everyone who's asking has a turn before anyone's second contested block, or third, and so on.
   claim promises.seconds_wait_for_firsts(entered.ground.fixed, result.decisions)
   claim promises.nobody_gets_ahead(entered.ground.fixed, result.decisions)
@@ -80,7 +88,7 @@ pub fn settle(entered: Office) -> Settlement {
     result.decisions[at - 1].round <= result.decisions[at].round
   }
 
-  // A fixed request keeps its place in the ranking, though it isn't heard.
+  // A fixed or handed-back request keeps its place in the ranking, though it isn't heard.
   asked = asks(entered).filter(ask => entered.ground.is_waiting(ask.request.id))
   settled = turns.settle(entered.ground, asked, entered.useful_length)
   prove every it in settled.decisions {
@@ -170,6 +178,7 @@ pub fn share_of(vendor: VendorId, entered: Office, awards: [Block]) -> Share {
 
   given = awards.filter(it => it.vendor == vendor)
   asked = entered.requests.filter(it => it.vendor == vendor)
+  excused = entered.ground.handed_back.filter(it => it.vendor == vendor)
   var share = Share { vendor, hours: 0, busy: 0, missed: 0 }
   spec is_workable = can_all_sell(entered.ground.close, awards)
   for done, day in Day.all {
@@ -192,7 +201,8 @@ pub fn share_of(vendor: VendorId, entered: Office, awards: [Block]) -> Share {
       if given.first_where(it => it.span.has(day, hour)) is some(block) {
         share.hours += 1
         if entered.is_busy(block.pitch, day, hour) { share.busy += 1 }
-      } else if asked.any(it => it.span.has(day, hour)) {
+      } else if asked.any(it => it.span.has(day, hour))
+          and not excused.any(it => it.span.has(day, hour)) {
         share.missed += 1
       }
     }

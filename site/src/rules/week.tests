@@ -192,6 +192,8 @@ type LateEdit =
   | toggle_release(u8)
   | mark_close(OneOfThree, OneOfThree)
   | set_useful(OneOfThree)
+  | hand_back(u8)
+  | cancel_hand_back(u8)
   | issue_again
   | settle_afresh
 
@@ -218,6 +220,11 @@ fn LateEdit.apply(self, edit entered: Office) {
       roster.save_pitch(edit entered, details)
     }
     :set_useful(length) => entered.useful_length = length + 1
+    :hand_back(at) =>
+      entered.ground.hand_back(one_of(entered.ground.fixed, at)?.block.id else return)
+    :cancel_hand_back(at) => {
+      entered.ground.cancel_hand_back(one_of(entered.ground.handed_back, at)?.id else return)
+    }
     :issue_again => issuing.issue_cards(edit entered)
     :settle_afresh => issuing.settle_afresh(edit entered)
   }
@@ -234,13 +241,14 @@ fn move_to(edit entered: Office, kind: edits.Kind, moved: Block, dated: Dated) {
 
 test "whatever is edited after issuing, fixed blocks stand, and the rest matches the model" (
   town: Town,
+  first_away: u8,
   late_edits: [LateEdit; 8],
 ) {
   var entered = town.to_office()
   issuing.issue_cards(edit entered)
   expect settle(entered).awards == go_round_the_room(town.to_office()).board
 
-  for late_edit in late_edits {
+  for late_edit in [LateEdit.hand_back(first_away)] + late_edits[..] {
     before = copy entered
     late_edit.apply(edit entered) catch _ { entered = copy before }
     (settled, meeting) = (settle(entered), go_round_the_room(entered))
@@ -252,7 +260,8 @@ test "whatever is edited after issuing, fixed blocks stand, and the rest matches
     for fixed in before.ground.fixed {
       is_kept =
         late_edit is not :settle_afresh and entered.requests.any(it => it.id == fixed.block.id)
-      expect entered.ground.fixed.has(fixed) == is_kept
+      expect entered.ground.fixed.has(fixed)
+        == (is_kept and not entered.ground.handed_back.has(fixed.block))
     }
   }
 

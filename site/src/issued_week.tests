@@ -51,6 +51,17 @@ fn remove_request(tab: BrowserTab, name: Str, hours: Str) {
   click_each(tab, "Board/Draw for {name}/Open {hours}/Remove")
 }
 
+fn hand_back(tab: BrowserTab, block: Str) {
+  click_each(tab, "Board/{block}, fixed/Hand back/Close")
+}
+
+// Returns a vendor's row in Shares: their pick, busy hours, all hours and hours missed.
+fn shares(tab: BrowserTab, name: Str) -> List<Text> {
+  tab.click("Shares")
+  cells = tab.texts(css("tbody :is(th, td)")).chunks(6).first_where(it => it[0] == name)
+  (cells else panic("{name} has no row"))[1..5]
+}
+
 fn add_hours(tab: BrowserTab, pitch: Str, from: Str, until: Str) {
   tab.click("Add hours")
   for (field, text) in [("Pitch", pitch), ("From", from), ("Until", until)] {
@@ -134,6 +145,24 @@ test "2: settling afresh asks first, and is one step" {
   expect board(tab) == ["{cals_station}, awarded", "{bobs_market}, fixed"]
 }
 
+test "3: a hand-back frees the block, isn't missed, and ends when the week is closed" {
+  set_time_limit(120s)
+  tab = open_issued(usual_entries())
+  hand_back(tab, anns_station)
+  expect board(tab) == ["{cals_station}, awarded", "{bobs_market}, fixed"]
+  expect tab.is_visible("{anns_station}, handed back")
+  tab.click("Cards")
+  expect tab.texts(css("article[aria-label^=Ann] p")) == ["Handed back: Station, Mon 8:00–11:00"]
+
+  click_each(tab, "Close the week…/Close the week")
+  expect saved(tab).history[0].shares.map(it => (it.vendor, it.hours, it.busy, it.missed))
+    == [(bob, 3, 0, 3), (cal, 3, 3, 3)]
+  expect tab.is_visible("Week of 15 March 2027") and not tab.is_visible("Cards issued")
+  expect board(tab) == ["{bobs_station}, awarded", "Cal, Market, Tue 10:00–13:00, awarded"]
+  expect tab.texts(css(".pick-order .vendor-name")) == ["Bob", "Ann", "Cal"]
+  expect tab.is_visible("{anns_station}, refused")
+}
+
 test "4: a late request gets what a fixed block leaves, and doesn't grow once it's fixed" {
   set_time_limit(120s)
   tab = open_issued(with_requests([(bob, station, span(8, 11))]))
@@ -163,6 +192,36 @@ test "4: a late request gets what a fixed block leaves, and doesn't grow once it
   expect tab.texts(css("article li")) == ["Mon 8 Mar 11:00–14:00 trimmed Station"]
 }
 
+test "5: a vendor gets none of the hours that they handed back, until they cancel that" {
+  set_time_limit(120s)
+  morning = span(8, 11)
+  tab = open_issued(with_requests([
+    (ann, station, morning),
+    (ann, market, morning),
+    (bob, station, morning),
+  ]))
+  hand_back(tab, anns_station)
+  expect board(tab) == ["{bobs_station}, awarded"]
+  expect shares(tab, "Ann") == ["1", "0 h · 0%", "0", "0"]
+  expect turns(tab).join("|")
+    == "Round 1|Ann|Market, Mon 8:00–11:00|"
+      + "Ann handed back Station 8:00–11:00, and isn't given those hours on any pitch.|"
+      + "No part of it was left.|Bob|Station, Mon 8:00–11:00|Given in full. "
+      + "No other vendor's request could have had those hours, so it didn't use up a turn.|"
+      + "Handed back|Ann|Station, Mon 8:00–11:00|"
+      + "Ann handed back 8:00–11:00, so this request isn't heard again this week.|"
+      + "Those hours don't count as missed."
+
+  is_issued_again = each(false, true)
+  if is_issued_again { issue(tab) }
+  click_each(tab, "Board/{anns_station}, handed back/Cancel the hand-back/Close")
+  if is_issued_again {
+    expect board(tab) == ["{bobs_station}, fixed", "Ann, Market, Mon 8:00–11:00, awarded"]
+  } else {
+    expect board(tab) == ["{anns_station}, awarded"]
+  }
+}
+
 test "6: no edit makes a fixed block clash, or changes its request" {
   var entered = with_requests([(ann, library, span(8, 11))])
   edits.add_block(edit entered, :regular, cal, library, span(8, 11))
@@ -182,6 +241,9 @@ test "6: no edit makes a fixed block clash, or changes its request" {
   tab.click("Save")
   expect tab.texts(css("form .alert")) == ["{in_the_way}, so this request can't be changed."]
   expect saved(tab) == issued
+
+  click_each(tab, "Hand back/Close/Cal, Library, Mon 8:00–11:00, released/Take them back/Close")
+  expect board(tab) == ["Cal, Library, Mon 8:00–11:00, regular"]
 }
 
 test "7: pitches with fixed blocks at once can't become too close, in Setup or in a backup" {
@@ -202,6 +264,45 @@ test "7: pitches with fixed blocks at once can't become too close, in Setup or i
 
   open_backup(tab, backup.write(saved(tab)).replace(`"close":[]`, `"close":[[4,6]]`))
   expect tab.is_visible("That file isn't a backup that this page can read.")
+}
+
+// The usual entries, as the page saved them before weeks could be issued.
+const older_save = `{"monday":"2027-03-08","vendors":[{"id":1,"name":"Ann","colour":0},`
+  + `{"id":2,"name":"Bob","colour":0},{"id":3,"name":"Cal","colour":0}],"pitches":[`
+  + `{"id":4,"name":"Station","directions":"","busy":[["monday",8],["monday",9],["monday",10]]},`
+  + `{"id":6,"name":"Market","directions":"","busy":[]},`
+  + `{"id":7,"name":"Library","directions":"","busy":[]}],`
+  + `"ground":{"regulars":[],"close":[]},"requests":[`
+  + `{"id":10,"vendor":1,"pitch":4,"span":{"day":"monday","from":8,"to":11}},`
+  + `{"id":11,"vendor":2,"pitch":4,"span":{"day":"monday","from":8,"to":11}},`
+  + `{"id":12,"vendor":2,"pitch":6,"span":{"day":"tuesday","from":10,"to":13}},`
+  + `{"id":13,"vendor":3,"pitch":6,"span":{"day":"tuesday","from":10,"to":13}},`
+  + `{"id":14,"vendor":3,"pitch":4,"span":{"day":"monday","from":8,"to":11}}],`
+  + `"useful_length":2,"history":[],"next_id":15,"is_sample":false}`
+
+test "8: an older save opens as not issued, and leaving an issued week asks first" {
+  set_time_limit(120s)
+  tab = open_tab("/")
+  tab.store(:local, "office", older_save)
+  tab.reload()
+  expect tab.is_visible("Week of 8 March 2027") and not tab.is_visible("Cards issued")
+  issue(tab)
+  hand_back(tab, anns_station)
+  before = saved(tab)
+  set_date(tab, "2027-04-05")
+  expect tab.has_text(css("dialog"), "This week is issued.")
+  tab.click("Cancel")
+  expect saved(tab) == before
+
+  click_each(tab, "Set/End the issue")
+  expect tab.is_visible("Week of 5 April 2027") and not tab.is_visible("Cards issued")
+  expect board(tab) == ["{anns_station}, awarded", "{bobs_market}, awarded"]
+  expect saved(tab) == Office { ..usual_entries(), monday: saved(tab).monday }
+
+  tab.click("Undo")
+  expect tab.is_visible("Week of 8 March 2027") and saved(tab) == before
+  expect board(tab) == ["{cals_station}, awarded", "{bobs_market}, fixed"]
+  expect tab.is_visible("{anns_station}, handed back")
 }
 
 test "setting the date within the issued week asks nothing, and keeps the issue" {

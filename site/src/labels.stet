@@ -1,6 +1,6 @@
 // Small pieces that several screens use.
 import ./desk
-import ./rules/blocks { BlockId, VendorId }
+import ./rules/blocks { Block, BlockId, VendorId }
 import ./rules/explain
 import ./rules/ground { Fixed }
 import ./rules/turns { Decision }
@@ -21,6 +21,8 @@ pub view OutcomeBadge(decision: Decision) {
 pub view RequestBadge(request: BlockId) {
   if desk.settlement.decisions.first_where(it => it.ask.request.id == request) is some(decision) {
     <OutcomeBadge decision={decision}/>
+  } else if desk.office.ground.hand_back_for(request) is not none {
+    <span class="badge">"Handed back"</span>
   } else {
     <span class="badge">"Fixed"</span>
   }
@@ -32,6 +34,10 @@ pub view Reasons(decision: Decision) {
 
 pub view FixedReasons(fixed: Fixed) {
   <ReasonList reasons={explain.fixed_reasons(fixed, desk.office)}/>
+}
+
+pub view HandBackReasons(hand_back: Block) {
+  <ReasonList reasons={explain.hand_back_reasons(hand_back, desk.office)}/>
 }
 
 view ReasonList(reasons: [Text]) {

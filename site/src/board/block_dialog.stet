@@ -1,7 +1,9 @@
-// Says what became of a block and why, and lets staff change, release or remove it.
+// Says what became of a block and why, and lets staff change, release, hand back or remove it.
 import widgets/dialog { Dialog }
 import ../desk
-import ../labels { FixedReasons, OutcomeBadge, Problem, Reasons, RequestBadge, VendorName }
+import ../labels {
+  FixedReasons, HandBackReasons, OutcomeBadge, Problem, Reasons, RequestBadge, VendorName,
+}
 import ../open_forms { follow }
 import ../rules/blocks { Block, BlockId, PitchId }
 import ../rules/edits { Kind }
@@ -39,6 +41,7 @@ pub view BlockDialog() {
       if regular is some(hours) { <Release regular={hours}/> }
       if decision is some(heard) { <Verdict decision={heard}/> }
       if desk.office.ground.fixed_for(block.id) is some(fixed) { <FixedBlock fixed={fixed}/> }
+      if desk.office.ground.hand_back_for(block.id) is some(hours) { <HandBack hand_back={hours}/> }
       <BlockForm key={block.id} block={block} kind={kind}/>
     </div>
   </Dialog>
@@ -58,6 +61,25 @@ view FixedBlock(fixed: Fixed) {
   <div class="notice stack">
     <p><RequestBadge request={fixed.block.id}/>" {fixed.block.span.label()}"</p>
     <FixedReasons fixed={fixed}/>
+    <p>
+      <button on.click={desk.change_or_warn(entered => entered.ground.hand_back(fixed.block.id))}>
+        "Hand back"
+      </button>
+    </p>
+  </div>
+}
+
+view HandBack(hand_back: Block) {
+  <div class="notice stack">
+    <p><RequestBadge request={hand_back.id}/>" {hand_back.span.label()}"</p>
+    <HandBackReasons hand_back={hand_back}/>
+    <p>
+      <button
+        on.click={desk.change_or_warn(entered => entered.ground.cancel_hand_back(hand_back.id))}
+      >
+        "Cancel the hand-back"
+      </button>
+    </p>
   </div>
 }
 

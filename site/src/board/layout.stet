@@ -5,14 +5,15 @@ import ../rules/hours { Day }
 import ../rules/office { Office }
 import ../rules/turns { Decision }
 
-pub table Look | caption: Str | is_worked: Bool {
-  regular      | "regular"    | true
-  fixed        | "fixed"      | true
-  awarded      | "awarded"    | true
-  trimmed      | "trimmed"    | false
-  refused      | "refused"    | false
-  released     | "released"   | false
-  waiting      | "waiting"    | false
+pub table Look | caption: Str  | is_worked: Bool {
+  regular      | "regular"     | true
+  fixed        | "fixed"       | true
+  awarded      | "awarded"     | true
+  trimmed      | "trimmed"     | false
+  refused      | "refused"     | false
+  released     | "released"    | false
+  handed_back  | "handed back" | false
+  waiting      | "waiting"     | false
 }
 
 pub data Piece { block: Block, look: Look }
@@ -35,6 +36,8 @@ pub fn pieces(entered: Office, heard: [Decision], unheard: [Decision]) -> List<P
     request = entered.request(fixed.block.id)
     if request != fixed.block { found.push(Piece { block: request, look: :trimmed }) }
   }
+
+  for block in entered.ground.handed_back { found.push(Piece { block, look: :handed_back }) }
 
   for decision in heard {
     if decision.award is some(block) { found.push(Piece { block, look: :awarded }) }

@@ -36,6 +36,13 @@ pub fn fixed_reasons(fixed: Fixed, entered: Office) -> List<Text> {
   ["{given}, and fixed when the cards were issued.", turn]
 }
 
+pub fn hand_back_reasons(hand_back: Block, entered: Office) -> List<Text> {
+  [
+    "{entered.vendor_name(hand_back.vendor)} handed back {hand_back.span.times()}, so this request isn't heard again this week.",
+    "Those hours don't count as missed.",
+  ]
+}
+
 // `heard` has all of the week's decisions.
 pub fn reasons(decision: Decision, heard: [Decision], entered: Office) -> List<Text> {
   obstacles = decision.in_the_way.sorted_by(block => block.span.from)

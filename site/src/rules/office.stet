@@ -44,7 +44,7 @@ pub fn Office.vendor(self, id: VendorId) -> read Vendor? { @vendors.first_where(
 
 pub fn Office.pitch(self, id: PitchId) -> read Pitch? { @pitches.first_where(it => it.id == id) }
 
-// Returns the request that a fixed block was cut from.
+// Returns the request that a fixed or handed-back block was cut from.
 pub fn Office.request(self, id: BlockId) -> Block {
   @requests.first_where(it => it.id == id) else panic("a request takes its fixed block with it")
 }

@@ -87,6 +87,9 @@ view Absences(vendor: Vendor) {
   for regular in released key regular.block.id {
     <Absence why="Released" block={regular.block}/>
   }
+  for block in desk.office.ground.handed_back.filter(it => it.vendor == vendor.id) {
+    <Absence why="Handed back" block={block}/>
+  }
   for decision in desk.settlement.decisions_for(vendor.id).filter(it => it.award is none)
       key decision.ask.request.id {
     <Absence why="Not this time" block={decision.ask.request}/>

@@ -1,7 +1,7 @@
 // The fixed blocks, and then every waiting request in the order that it was heard, with the reasons
 // for its answer.
 import ../desk
-import ../labels { FixedReasons, Reasons, RequestBadge, VendorName }
+import ../labels { FixedReasons, HandBackReasons, Reasons, RequestBadge, VendorName }
 import ../rules/blocks { Block }
 import ../rules/explain { Outcome }
 import ../rules/ground { Fixed }
@@ -36,6 +36,7 @@ pub view Rounds() {
       for round in 1..=@last_round {
         <Round number={round} decisions={@shown.filter(it => it.round == round)}/>
       }
+      if @only is none { <HandBacks/> }
       if desk.office.requests.is_empty() {
         <p class="sheet empty">"Nobody has asked for anything yet. Draw requests on the board."</p>
       } else if @only is some(outcome) and not @outcomes.has(outcome) {
@@ -65,6 +66,18 @@ view Round(number: Int, decisions: [Decision]) {
     <ol>
       for decision in decisions key decision.ask.request.id {
         <Answer request={decision.ask.request}><Reasons decision={decision}/></Answer>
+      }
+    </ol>
+  </section>
+}
+
+view HandBacks() {
+  if desk.office.ground.handed_back.is_empty() { return }
+  <section class="sheet round">
+    <h2>"Handed back"</h2>
+    <ol>
+      for it in desk.office.ground.handed_back {
+        <Answer request={desk.office.request(it.id)}><HandBackReasons hand_back={it}/></Answer>
       }
     </ol>
   </section>

@@ -41,6 +41,11 @@ view Question(on.close) {
         "This records how everyone fared, which sets the next pick order. Released hours go back to their regulars."
       </p>
       <p><b>"Print the cards first, "</b>"since the board moves on to the next week."</p>
+      if not desk.marked.is_empty() {
+        <p class="alert warning">
+          "{wording.cards_marked(desk.marked.size)}. Closing clears the marks."
+        </p>
+      }
       <label>
         <input type="checkbox" checked={edit @keeps_requests}/>"Keep everyone's requests"
       </label>

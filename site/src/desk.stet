@@ -9,6 +9,7 @@ import ./rules/blocks { VendorId }
 import ./rules/edits { Objection }
 import ./rules/issuing
 import ./rules/office { Office }
+import ./rules/reprints
 import ./rules/roster
 import ./rules/week
 import ./sample
@@ -27,6 +28,7 @@ live store = storage.slot(
 
 pub live office = @store.value
 pub live settlement = week.settle(@office)
+pub live marked = reprints.marked(@office, @settlement.awards)
 pub live pick_order = week.pick_order(@office)
 pub live is_unreadable = @store.is_unreadable
 pub live can_undo = @history.can_undo()

@@ -7,9 +7,11 @@ import ./rules/helpers { ann, bob, market, span, station }
 import ./rules/hours { Day }
 import ./rules/office { Office }
 import ./scene { click_each, open_with, saved }
+import ./wording
 
 with test_tabs
 
+const early_station = "Station, Mon 8:00–11:00"
 const anns_station = "Ann, Station, Mon 8:00–11:00"
 const bobs_station = "Bob, Station, Mon 8:00–11:00"
 const cals_station = "Cal, Station, Mon 8:00–11:00"
@@ -46,6 +48,19 @@ fn turns(tab: BrowserTab) -> List<Text> {
   tab.click("Turns")
   tab.texts(css(".round :is(h2, .vendor-name, .what b, .reasons li)"))
 }
+
+// Returns what's said beside each marked card, once the count at the top is seen to agree.
+fn marks(tab: BrowserTab) -> List<Text> {
+  status = tab.texts(css(".issue-status .warning"))
+  tab.click("Cards")
+  said = tab.texts(css(".mark"))
+  expect status == if said.is_empty() { [] } else { [wording.cards_marked(said.size)] }
+  said
+}
+
+fn lost(name: Str, hours: Str) -> Text { "Reprint {name}'s card Lost {hours}." }
+
+fn gained(name: Str, hours: Str) -> Text { "Reprint {name}'s card Gained {hours}." }
 
 fn remove_request(tab: BrowserTab, name: Str, hours: Str) {
   click_each(tab, "Board/Draw for {name}/Open {hours}/Remove")
@@ -98,10 +113,21 @@ test "printing fixes nothing, and issuing is one step that reaches other tabs" {
   expect saved(tab) == usual_entries() and not other.is_visible("Cards issued")
 }
 
+test "the number of marked cards shows on every screen, and in other tabs" {
+  (tab, other) = (open_issued(usual_entries()), open_tab("/"))
+  hand_back(tab, anns_station)
+  for screen in ["Turns", "Shares", "Cards", "Setup", "Board"] {
+    other.click(screen)
+    expect other.is_visible("2 cards are marked for reprinting")
+  }
+}
+
 test "1: a freed block goes to whoever holds the fewest contested ones, and nobody else moves" {
+  set_time_limit(120s)
   tab = open_issued(usual_entries())
   expect board(tab) == ["{anns_station}, fixed", "{bobs_market}, fixed"]
   expect turns(tab).count(it => it == "It was contested, so it used up a turn.") == 2
+  expect marks(tab).is_empty()
 
   remove_request(tab, "Ann", "Station, Mon 8:00–11:00")
   expect board(tab) == ["{cals_station}, awarded", "{bobs_market}, fixed"]
@@ -127,11 +153,18 @@ test "1: a freed block goes to whoever holds the fewest contested ones, and nobo
   ]
   expect tab.is_visible("All 4") and tab.is_visible("Awarded 2") and tab.is_visible("Refused 2")
 
+  expect marks(tab) == [lost("Ann", early_station), gained("Cal", early_station)]
+  tab.click("Print 2 marked cards")
+  tab.set_printing(true)
+  expect tab.texts(css("h3")) == ["Ann", "Cal"] and not tab.has_text(css("body"), "Reprint")
+  tab.set_printing(false)
+
   issue(tab)
-  expect board(tab) == ["{cals_station}, fixed", "{bobs_market}, fixed"]
+  expect board(tab) == ["{cals_station}, fixed", "{bobs_market}, fixed"] and marks(tab).is_empty()
 }
 
 test "2: settling afresh asks first, and is one step" {
+  set_time_limit(120s)
   tab = open_issued(usual_entries())
   remove_request(tab, "Ann", "Station, Mon 8:00–11:00")
   before = saved(tab)
@@ -140,6 +173,11 @@ test "2: settling afresh asks first, and is one step" {
 
   click_each(tab, "Settle afresh/Unfix every block")
   expect board(tab) == ["{bobs_station}, awarded", "Cal, Market, Tue 10:00–13:00, awarded"]
+  expect marks(tab) == [
+    lost("Ann", early_station),
+    "Reprint Bob's card Lost Market, Tue 10:00–13:00. Gained {early_station}.",
+    gained("Cal", "Market, Tue 10:00–13:00"),
+  ]
 
   tab.click("Undo")
   expect board(tab) == ["{cals_station}, awarded", "{bobs_market}, fixed"]
@@ -154,13 +192,17 @@ test "3: a hand-back frees the block, isn't missed, and ends when the week is cl
   tab.click("Cards")
   expect tab.texts(css("article[aria-label^=Ann] p")) == ["Handed back: Station, Mon 8:00–11:00"]
 
-  click_each(tab, "Close the week…/Close the week")
+  tab.click("Close the week…")
+  expect tab.has_text(css("dialog"), "2 cards are marked for reprinting.")
+  tab.click("Close the week")
   expect saved(tab).history[0].shares.map(it => (it.vendor, it.hours, it.busy, it.missed))
     == [(bob, 3, 0, 3), (cal, 3, 3, 3)]
   expect tab.is_visible("Week of 15 March 2027") and not tab.is_visible("Cards issued")
   expect board(tab) == ["{bobs_station}, awarded", "Cal, Market, Tue 10:00–13:00, awarded"]
   expect tab.texts(css(".pick-order .vendor-name")) == ["Bob", "Ann", "Cal"]
-  expect tab.is_visible("{anns_station}, refused")
+  expect tab.is_visible("{anns_station}, refused") and marks(tab).is_empty()
+  tab.click("Close the week…")
+  expect not tab.has_text(css("dialog"), "marked")
 }
 
 test "4: a late request gets what a fixed block leaves, and doesn't grow once it's fixed" {
@@ -175,6 +217,7 @@ test "4: a late request gets what a fixed block leaves, and doesn't grow once it
   for either in [tab, other] {
     expect board(either) == ["{bobs_station}, fixed", "Ann, Station, Mon 11:00–14:00, awarded"]
     expect turns(either).has("Bob has Station 8:00–11:00 as a fixed block.")
+    expect marks(either) == [gained("Ann", "Station, Mon 11:00–14:00")]
   }
 
   issue(tab)
@@ -188,7 +231,7 @@ test "4: a late request gets what a fixed block leaves, and doesn't grow once it
     "Trimmed to 11:00–14:00, and fixed when the cards were issued.",
     "It wasn't contested, so it didn't use up a turn.",
   ]
-  tab.click("Cards")
+  expect marks(tab) == [lost("Bob", early_station)]
   expect tab.texts(css("article li")) == ["Mon 8 Mar 11:00–14:00 trimmed Station"]
 }
 
@@ -217,12 +260,14 @@ test "5: a vendor gets none of the hours that they handed back, until they cance
   click_each(tab, "Board/{anns_station}, handed back/Cancel the hand-back/Close")
   if is_issued_again {
     expect board(tab) == ["{bobs_station}, fixed", "Ann, Market, Mon 8:00–11:00, awarded"]
+    expect marks(tab) == [gained("Ann", "Market, Mon 8:00–11:00")]
   } else {
-    expect board(tab) == ["{anns_station}, awarded"]
+    expect board(tab) == ["{anns_station}, awarded"] and marks(tab).is_empty()
   }
 }
 
 test "6: no edit makes a fixed block clash, or changes its request" {
+  set_time_limit(120s)
   var entered = with_requests([(ann, library, span(8, 11))])
   edits.add_block(edit entered, :regular, cal, library, span(8, 11))
   edits.set_released(edit entered, entered.ground.regulars[0].block.id, true)
@@ -244,9 +289,12 @@ test "6: no edit makes a fixed block clash, or changes its request" {
 
   click_each(tab, "Hand back/Close/Cal, Library, Mon 8:00–11:00, released/Take them back/Close")
   expect board(tab) == ["Cal, Library, Mon 8:00–11:00, regular"]
+  hours = "Library, Mon 8:00–11:00"
+  expect marks(tab) == [lost("Ann", hours), gained("Cal", hours)]
 }
 
 test "7: pitches with fixed blocks at once can't become too close, in Setup or in a backup" {
+  set_time_limit(120s)
   tab = open_issued(with_requests([(ann, station, span(8, 11)), (bob, market, span(10, 13))]))
   issued = saved(tab)
   click_each(tab, "Setup/Edit pitch Market")
@@ -261,6 +309,13 @@ test "7: pitches with fixed blocks at once can't become too close, in Setup or i
   tab.click("Cancel")
   tab.type("Shortest useful block", "4 hours")
   expect board(tab) == ["{anns_station}, fixed", "Bob, Market, Mon 10:00–13:00, fixed"]
+  expect marks(tab).is_empty()
+
+  click_each(tab, "Setup/Edit pitch Market")
+  tab.type("Where to stand", "North arch")
+  tab.click("Save")
+  expect marks(tab)
+    == ["Reprint Bob's card Changed Market, Mon 10:00–13:00: the directions are now “North arch”."]
 
   open_backup(tab, backup.write(saved(tab)).replace(`"close":[]`, `"close":[[4,6]]`))
   expect tab.is_visible("That file isn't a backup that this page can read.")
@@ -298,11 +353,13 @@ test "8: an older save opens as not issued, and leaving an issued week asks firs
   expect tab.is_visible("Week of 5 April 2027") and not tab.is_visible("Cards issued")
   expect board(tab) == ["{anns_station}, awarded", "{bobs_market}, awarded"]
   expect saved(tab) == Office { ..usual_entries(), monday: saved(tab).monday }
+  expect marks(tab).is_empty()
 
   tab.click("Undo")
   expect tab.is_visible("Week of 8 March 2027") and saved(tab) == before
   expect board(tab) == ["{cals_station}, awarded", "{bobs_market}, fixed"]
   expect tab.is_visible("{anns_station}, handed back")
+  expect marks(tab) == [lost("Ann", early_station), gained("Cal", early_station)]
 }
 
 test "setting the date within the issued week asks nothing, and keeps the issue" {

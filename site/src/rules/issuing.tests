@@ -1,4 +1,4 @@
-import ./blocks { BlockId }
+import ./blocks { Block, BlockId }
 import ./edits { Objection, add_block, put_block, set_released }
 import ./helpers { ann, block, bob, cat, market, small_office, span, station, steps }
 import ./roster { PitchDetails }

@@ -3,6 +3,9 @@
 
 .cards { display: grid; grid-template-columns: repeat(auto-fill, minmax(min(84mm, 100%), 1fr)); gap: 14px }
 
+.slot { display: grid; grid-template: 1fr / minmax(0, 1fr); break-inside: avoid }
+.mark { padding: 8px 12px; border: 2px solid var(--busy); border-radius: 0 0 6px 6px; background: var(--busy-wash); font-size: .85rem; overflow-wrap: anywhere }
+
 .pocket-card {
   display: flex; flex-direction: column; gap: 1mm; min-height: 55mm; padding: 4mm;
   background: white; color: black; border: 1px dashed #777; overflow-wrap: anywhere; break-inside: avoid;

@@ -8,10 +8,24 @@ import ../wording
 import ./issue_panel { IssuePanel }
 
 pub view Cards() {
-  var only: Int? = none
+  // This is a vendor's id, or "marked". If it matches nobody, everyone's card shows.
+  var only = ""
 
-  live chosen = desk.office.vendors.filter(vendor => Int(vendor.id) == @only)
+  live chosen = desk.office.vendors.filter(vendor => {
+    if @only == "marked" {
+      desk.marked.any(it => it.vendor == vendor.id)
+    } else {
+      @only == "{Int(vendor.id)}"
+    }
+  })
+
   live vendors = if @chosen.is_empty() { desk.office.vendors } else { @chosen }
+
+  fn print_marked() {
+    @only = "marked"
+    await next_draw()
+    Window.print()
+  }
 
   <div class="row screen-only toolbar">
     <hgroup class="apart">
@@ -20,12 +34,18 @@ pub view Cards() {
     </hgroup>
     <select
       aria-label="Whose cards"
-      value={@chosen.first().map(it => Int(it.id))}
+      value={if @chosen.is_empty() { "" } else { @only }}
       on.change={@only = value}
     >
       <option value="">"Everyone"</option>
+      if not desk.marked.is_empty() { <option value="marked">"Marked cards"</option> }
       for vendor in desk.office.vendors { <option value={Int(vendor.id)}>{vendor.name}</option> }
     </select>
+    if not desk.marked.is_empty() {
+      <button on.click={await print_marked()}>
+        "Print {desk.marked.size.with_noun("marked card", "marked cards")}"
+      </button>
+    }
     <button class="primary" disabled={@vendors.is_empty()} on.click={Window.print()}>
       <Icon name={icons.printer}/>"Print {@vendors.size.with_noun("card", "cards")}"
     </button>
@@ -33,7 +53,18 @@ pub view Cards() {
   <IssuePanel/>
   if @vendors.is_empty() { <p class="sheet empty">"There are no vendors yet."</p> }
   <div class="cards">
-    for vendor in @vendors { <Card vendor={vendor}/> }
+    for vendor in @vendors {
+      <div class="slot"><Card vendor={vendor}/><Mark vendor={vendor}/></div>
+    }
+  </div>
+}
+
+view Mark(vendor: Vendor) {
+  reprint = desk.marked.first_where(it => it.vendor == vendor.id) else return
+
+  <div class="mark screen-only">
+    <b>"Reprint {vendor.name}'s card"</b>
+    for at, change in reprint.in_words() key at { <p>{change}</p> }
   </div>
 }
 

@@ -2,6 +2,7 @@
 import widgets/dialog
 import ../desk
 import ../rules/issuing
+import ../wording
 
 action settle_afresh() {
   skip if running
@@ -30,6 +31,7 @@ pub view IssuePanel() {
       if desk.office.is_issued() {
         <b>"This week is issued, "</b>
         "with {desk.office.ground.fixed.size.with_noun("fixed block", "fixed blocks")}. Other awards can change until you issue again."
+        if not desk.marked.is_empty() { " That clears the marks, so print the marked cards first." }
       } else {
         <b>"This week isn't issued, "</b>
         "so any change settles it all again. Issuing fixes every award. Printing alone doesn't."
@@ -57,4 +59,7 @@ pub view IssuePanel() {
 pub view IssueStatus() {
   if not desk.office.is_issued() { return }
   <span class="badge success">"Cards issued"</span>
+  if not desk.marked.is_empty() {
+    <span class="badge warning">{wording.cards_marked(desk.marked.size)}</span>
+  }
 }

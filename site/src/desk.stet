@@ -78,13 +78,21 @@ fn take_step(make_change: fn(edit Office) fails Objection) {
 
 // Makes an everyday edit, as one step.
 pub fn change(make_change: fn(edit Office) fails Objection) {
-  take_step(entered => keeping_past_weeks(edit entered, make_change))
+  take_step(entered => keeping_promises(edit entered, make_change))
 }
 
-// Past weeks decide first pick, so no everyday edit may change them. This is proved of each edit
-// that any control passes to `change`.
-fn keeping_past_weeks(edit entered: Office, make_change: fn(edit Office) fails Objection) {
+// Past weeks decide first pick, so no everyday edit may change them. Nor may it end the issue, or
+// touch a fixed block but to hand it back or remove its request or pitch. This is proved of each
+// edit that any control passes to `change`.
+fn keeping_promises(edit entered: Office, make_change: fn(edit Office) fails Objection) {
   claim entered.history == old entered.history
+  claim entered.is_issued() or not (old entered).is_issued()
+  claim every it in old entered.ground.fixed {
+    entered.ground.fixed.has(it)
+      or entered.ground.handed_back.has(it.block)
+      or entered.requests.all(request => request.id != it.block.id)
+      or entered.pitches.all(pitch => pitch.id != it.block.pitch)
+  }
 
   make_change(edit entered)
 }

@@ -9,6 +9,7 @@ import ../rules/blocks { Block, BlockId, PitchId }
 import ../rules/edits { Kind }
 import ../rules/ground { Fixed, Regular }
 import ../rules/hours { Day, Hour }
+import ../rules/issuing
 import ../rules/turns { Decision }
 import ./form_fields { HourField, PitchField, checked_span }
 
@@ -62,7 +63,9 @@ view FixedBlock(fixed: Fixed) {
     <p><RequestBadge request={fixed.block.id}/>" {fixed.block.span.label()}"</p>
     <FixedReasons fixed={fixed}/>
     <p>
-      <button on.click={desk.change_or_warn(entered => entered.ground.hand_back(fixed.block.id))}>
+      <button
+        on.click={desk.change_or_warn(entered => issuing.hand_back(edit entered, fixed.block.id))}
+      >
         "Hand back"
       </button>
     </p>
@@ -75,7 +78,9 @@ view HandBack(hand_back: Block) {
     <HandBackReasons hand_back={hand_back}/>
     <p>
       <button
-        on.click={desk.change_or_warn(entered => entered.ground.cancel_hand_back(hand_back.id))}
+        on.click={desk.change_or_warn(
+          entered => issuing.cancel_hand_back(edit entered, hand_back.id)
+        )}
       >
         "Cancel the hand-back"
       </button>

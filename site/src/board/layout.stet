@@ -1,6 +1,7 @@
 // Works out what a track shows. A track is one pitch on one day.
 import ../rules/blocks { Block, PitchId }
 import ../rules/explain
+import ../rules/ground { Regular }
 import ../rules/hours { Day }
 import ../rules/office { Office }
 import ../rules/turns { Decision }
@@ -18,12 +19,16 @@ pub table Look | caption: Str  | is_worked: Bool {
 
 pub data Piece { block: Block, look: Look }
 
+spec fn is_worked(pieces: [Piece], block: Block) -> Bool {
+  pieces.any(it => it.look.is_worked and it.block == block)
+}
+
 // A trimmed request has two pieces: what was given, and what was asked for.
 pub fn pieces(entered: Office, heard: [Decision], unheard: [Decision]) -> List<Piece> {
   // The pieces that look worked are just the held hours, the fixed blocks and the awards so far.
   claim every block: Block {
-    result.any(it => it.look.is_worked and it.block == block)
-      == (entered.ground.taken().has(block) or heard.any(it => it.award == block))
+    is_worked(result, block)
+      == (entered.ground.immovable().has(block) or heard.any(it => it.award == block))
   }
 
   var found = entered.ground.regulars.map(it => Piece {
@@ -31,15 +36,29 @@ pub fn pieces(entered: Office, heard: [Decision], unheard: [Decision]) -> List<P
     look: if it.is_released { :released } else { :regular },
   })
 
-  for fixed in entered.ground.fixed {
+  for done, fixed in entered.ground.fixed {
+    invariant every block: Block {
+      is_worked(found, block)
+        == (entered.ground.regulars.has(Regular { block })
+          or entered.ground.fixed[..done].any(it => it.block == block))
+    }
+
     found.push(Piece { block: fixed.block, look: :fixed })
     request = entered.request(fixed.block.id)
     if request != fixed.block { found.push(Piece { block: request, look: :trimmed }) }
   }
 
-  for block in entered.ground.handed_back { found.push(Piece { block, look: :handed_back }) }
+  found += entered.ground.handed_back.map(block => Piece { block, look: :handed_back })
+  prove every block: Block {
+    is_worked(found, block) == entered.ground.immovable().has(block)
+  }
 
-  for decision in heard {
+  for done, decision in heard {
+    invariant every block: Block {
+      is_worked(found, block)
+        == (entered.ground.immovable().has(block) or heard[..done].any(it => it.award == block))
+    }
+
     if decision.award is some(block) { found.push(Piece { block, look: :awarded }) }
     match explain.outcome(decision) {
       :awarded => {}

@@ -3,14 +3,14 @@
 import json
 import ./blocks { Block }
 import ./hours { closing, hours_a_day, opening }
-import ./ids { are_sound, distinct_means_once, uses }
+import ./ids { are_sound, distinct_means_once, is_issue_sound, uses }
 import ./office { Office }
 import ./standing { PastWeek }
 
 pub fn write(entered: Office) -> Text { json.encode(entered) }
 
 pub fn parse(text: Str) -> Office? {
-  claim if result is some(entered) { are_sound(entered) }
+  claim if result is some(entered) { are_sound(entered) and is_issue_sound(entered) }
 
   entered = try json.try_decode<Office>(text)
   if has_sound_ids(entered) and has_sound_issue(entered) { entered } else { none }
@@ -18,7 +18,7 @@ pub fn parse(text: Str) -> Office? {
 
 // A file is held to more than what's in the browser, since refusing one loses nobody's work.
 pub fn parse_file(text: Str) -> Office? {
-  claim if result is some(entered) { are_sound(entered) }
+  claim if result is some(entered) { are_sound(entered) and is_issue_sound(entered) }
 
   entered = try parse(text)
   has_ids_to_spare = entered.next_id < Int.max_value() / 2
@@ -54,9 +54,13 @@ fn has_sound_ids(entered: Office) -> Bool {
 
 // Fixed blocks that clash are refused as the Ground is read.
 fn has_sound_issue(entered: Office) -> Bool {
+  claim result == is_issue_sound(entered)
+
   promised = entered.ground.fixed.map(it => it.block) + entered.ground.handed_back
+  ids = promised.map(it => Int(it.id))
+  proof distinct_means_once(ids)
   (entered.is_issued() or promised.is_empty())
-    and Set.of(promised.map(it => it.id)).size == promised.size
+    and Set.of(ids).size == ids.size
     and promised.all(block => entered.requests.any(request => is_cut_from(block, request)))
 }
 

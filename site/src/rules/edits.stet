@@ -27,6 +27,10 @@ spec fn only_blocks_differ(was: Office, now: Office) -> Bool {
     and identical(was, Office { ..now, ground: was.ground, requests: was.requests })
 }
 
+spec fn keeps_the_issue(was: Office, now: Office) -> Bool {
+  now.ground.fixed == was.ground.fixed and now.ground.handed_back == was.ground.handed_back
+}
+
 spec fn has_block(entered: Office, kind: Kind, id: BlockId) -> Bool {
   match kind {
     :regular => entered.ground.regulars.any(it => it.block.id == id)
@@ -45,14 +49,15 @@ spec fn may_put(entered: Office, kind: Kind, block: Block) -> Bool {
     }
   }
 
-  keeps_the_issue = match kind {
+  suits_the_issue = match kind {
     :regular => entered.ground.clears_fixed(block)
       or entered.ground.regulars.any(it => it.block.id == block.id and it.is_released)
-    :request => entered.ground.is_waiting(block.id) or entered.requests.has(block)
+    :request => entered.ground.is_waiting(block.id)
+      or entered.requests.first_where(it => it.id == block.id) == block
   }
 
   has_room
-    and keeps_the_issue
+    and suits_the_issue
     and entered.vendors.any(it => it.id == block.vendor)
     and entered.pitches.any(it => it.id == block.pitch)
 }
@@ -63,6 +68,7 @@ pub fn add_block(edit entered: Office, kind: Kind, vendor: VendorId, pitch: Pitc
   spec block = Block { id: BlockId(was.next_id), vendor, pitch, span }
   claim ids.stay_sound(was, entered)
   claim succeeds == may_put(was, kind, block)
+  claim keeps_the_issue(was, entered)
   claim only_blocks_differ(was, Office { ..entered, next_id: was.next_id })
 
   // A new block takes the place of no other, and isn't released.
@@ -88,7 +94,7 @@ pub fn put_block(edit entered: Office, kind: Kind, block: Block) {
   claim if fails { identical(entered, old entered) }
   claim if kind == :request { identical(entered.ground, old entered.ground) }
   claim if kind == :regular { entered.requests == old entered.requests }
-  claim only_blocks_differ(old entered, entered)
+  claim only_blocks_differ(old entered, entered) and keeps_the_issue(old entered, entered)
   claim succeeds == may_put(old entered, kind, block)
   claim if has_block(old entered, kind, block.id) { ids.stay_sound(old entered, entered) }
 
@@ -124,7 +130,7 @@ pub fn put_block(edit entered: Office, kind: Kind, block: Block) {
 fn put_request(edit entered: Office, block: Block) {
   fixed = entered.ground.fixed_for(block.id)?.block
   if (fixed else entered.ground.hand_back_for(block.id)) is some(promised)
-      and not entered.requests.has(block) {
+      and entered.requests.first_where(it => it.id == block.id) != block {
     state = if fixed is none { "has handed back" } else { "has a fixed block at" }
     fail Objection {
       message: "{entered.vendor_name(block.vendor)} {state} {entered.place_and_time(promised)}, so this request can't be changed.",
@@ -142,6 +148,7 @@ fn put_request(edit entered: Office, block: Block) {
 
   if entered.requests.find_where(it => it.id == block.id) is some(position) {
     entered.requests[position] = block
+    proof ids.replacing_a_request(old entered, entered, position, block)
   } else {
     entered.requests.push(block)
   }
@@ -168,6 +175,8 @@ fn objection_to(clash: Clash, entered: Office) -> Objection {
 }
 
 pub fn set_released(edit entered: Office, id: BlockId, is_released: Bool) {
+  claim ids.stay_sound(old entered, entered) and only_blocks_differ(old entered, entered)
+
   entered.ground.set_released(id, is_released) catch clash { fail objection_to(clash, entered) }
 }
 

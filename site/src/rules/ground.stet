@@ -122,7 +122,8 @@ pub fn Ground.end_week(edit self) {
 // another block that will be worked.
 pub spec fn Ground.has_room_for(self, pitch: PitchId, neighbours: [PitchId]) -> Bool {
   marks = neighbours.map(it => (pitch, it))
-  blocks.can_all_sell(marks, @regulars.map(it => it.block)) and blocks.can_all_sell(marks, @taken())
+  blocks.can_all_sell(marks, @regulars.map(it => it.block))
+    and blocks.can_all_sell(marks, @immovable())
 }
 
 // Makes `neighbours` the only pitches that are too close to this one.
@@ -162,9 +163,19 @@ pub fn Ground.held(self) -> List<Block> {
   @regulars.filter(regular => not regular.is_released).map(regular => regular.block)
 }
 
-// Returns the blocks that no request can move: the held hours, and then the fixed blocks.
+// The blocks that no request can move: the held hours, and then the fixed blocks.
+pub spec fn Ground.immovable(self) -> [Block] {
+  @regulars.filter(it => not it.is_released).map(it => it.block) + @fixed.map(it => it.block)
+}
+
 pub fn Ground.taken(self) -> List<Block> {
-  claim result == @held() + @fixed.map(it => it.block)
+  claim result == @immovable()
+  claim every block: Block {
+    result.has(block)
+      == (@regulars.has(Regular { block, is_released: false })
+        or @fixed.any(it => it.block == block))
+  }
+
   claim blocks.can_all_sell(@close, result)
 
   @held() + @fixed.map(it => it.block)
@@ -186,9 +197,18 @@ pub fn Ground.is_waiting(self, request: BlockId) -> Bool {
 }
 
 pub fn Ground.fix(edit self, awards: [Fixed]) {
-  proved require blocks.can_all_sell(@close, @taken() + awards.map(it => it.block))
+  proved require blocks.can_all_sell(@close, @immovable() + awards.map(it => it.block))
   proved require every it in awards { @handed_back.all(back => not rules_out(back, it.block)) }
   claim @fixed == old @fixed + awards and @regulars == old @regulars and @close == old @close
+  claim @handed_back == old @handed_back
+
+  spec board = @immovable() + awards.map(it => it.block)
+  spec held = @regulars.filter(it => not it.is_released).map(it => it.block)
+  prove every at, it in @fixed + awards { board[held.size + at] == it.block }
+  prove every regular in @regulars { regular.is_released or held.has(regular.block) }
+  prove every block in held {
+    every it in awards { can_both_sell(@close, block, it.block) }
+  }
 
   @fixed.extend(awards)
 }

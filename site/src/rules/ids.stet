@@ -3,6 +3,7 @@
 import ./blocks { Block, BlockId, PitchId, VendorId }
 import ./ground { Regular }
 import ./office { Office }
+import ./promises { is_part_of }
 
 pub spec fn uses(entered: Office, id: Int) -> Int {
   entered.vendors.count(it => Int(it.id) == id)
@@ -28,7 +29,25 @@ pub spec fn are_sound(entered: Office) -> Bool {
     and entered.requests.all(it => is_placed(entered, it))
 }
 
-pub spec fn stay_sound(was: Office, now: Office) -> Bool { not are_sound(was) or are_sound(now) }
+pub spec fn promises_for(entered: Office, request: Int) -> Int {
+  entered.ground.fixed.count(it => Int(it.block.id) == request)
+    + entered.ground.handed_back.count(it => Int(it.id) == request)
+}
+
+// Only an issued week has fixed blocks or hand-backs. Each is part of its request, and no request
+// has two.
+pub spec fn is_issue_sound(entered: Office) -> Bool {
+  opaque
+  (fixed, handed_back) = (entered.ground.fixed, entered.ground.handed_back)
+  (entered.issued_cards is not none or (fixed.is_empty() and handed_back.is_empty()))
+    and fixed.all(it => entered.requests.any(request => is_part_of(it.block, request)))
+    and handed_back.all(it => entered.requests.any(request => is_part_of(it, request)))
+    and every id: Int { promises_for(entered, id) <= 1 }
+}
+
+pub spec fn stay_sound(was: Office, now: Office) -> Bool {
+  not are_sound(was) or (are_sound(now) and (not is_issue_sound(was) or is_issue_sound(now)))
+}
 
 // The rest are lemmas, for the edits and for reading a backup.
 
@@ -43,9 +62,23 @@ pub proof fn next_is_unused(entered: Office) {
   prove if are_sound(entered) { uses(entered, entered.next_id) == 0 }
 }
 
+pub proof fn replacing_a_request(was: Office, now: Office, at: Int, moved: Block) {
+  require 0 <= at < was.requests.size and was.requests[at].id == moved.id
+  require identical(was, Office { ..now, requests: was.requests })
+  require now.requests == was.requests.with_item_at(at, moved)
+  require was.ground.is_waiting(moved.id) or was.requests[at] == moved
+  claim if is_placed(was, moved) { stay_sound(was, now) }
+
+  prove every id: Int { uses(now, id) == uses(was, id) }
+  prove every request in was.requests {
+    now.requests.has(request) or was.ground.is_waiting(request.id)
+  }
+}
+
 pub proof fn replacing_a_regular(was: Office, now: Office, moved: Regular) {
   require identical(was, Office { ..now, ground: was.ground })
   require now.ground.regulars == was.ground.apart_from(moved.block.id) + [moved]
+  require now.ground.fixed == was.ground.fixed and now.ground.handed_back == was.ground.handed_back
   claim if was.ground.regulars.any(it => it.block.id == moved.block.id)
       and is_placed(was, moved.block) {
     stay_sound(was, now)
@@ -65,21 +98,29 @@ pub proof fn replacing_a_regular(was: Office, now: Office, moved: Regular) {
 pub proof fn removing_a_vendor(was: Office, now: Office, gone: VendorId) {
   require now.vendors == was.vendors.filter(it => it.id != gone)
   require now.ground.regulars == was.ground.regulars.filter(it => it.block.vendor != gone)
+  require now.ground.fixed == was.ground.fixed.filter(it => it.block.vendor != gone)
+  require now.ground.handed_back == was.ground.handed_back.filter(it => it.vendor != gone)
+  require (now.issued_cards is none) == (was.issued_cards is none)
   require now.requests == was.requests.filter(it => it.vendor != gone)
   require identical(now.pitches, was.pitches) and now.next_id == was.next_id
   claim stay_sound(was, now)
 
   prove every id: Int { uses(now, id) <= uses(was, id) }
+  prove every id: Int { promises_for(now, id) <= promises_for(was, id) }
 }
 
 pub proof fn removing_a_pitch(was: Office, now: Office, gone: PitchId) {
   require identical(now.pitches, was.pitches.filter(it => it.id != gone))
   require now.ground.regulars == was.ground.regulars.filter(it => it.block.pitch != gone)
+  require now.ground.fixed == was.ground.fixed.filter(it => it.block.pitch != gone)
+  require now.ground.handed_back == was.ground.handed_back.filter(it => it.pitch != gone)
+  require now.issued_cards == was.issued_cards
   require now.requests == was.requests.filter(it => it.pitch != gone)
   require now.vendors == was.vendors and now.next_id == was.next_id
   claim stay_sound(was, now)
 
   prove every id: Int { uses(now, id) <= uses(was, id) }
+  prove every id: Int { promises_for(now, id) <= promises_for(was, id) }
 }
 
 proof fn filter_counts_less<T: Exact>(items: [T], keeps: fn(T) -> Bool, counts: fn(T) -> Bool) {

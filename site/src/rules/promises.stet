@@ -115,7 +115,7 @@ pub spec fn shuts_out(ground: Ground, useful: Length, award: Block, request: Blo
   request.vendor != award.vendor and any span: Span {
     stretch = Block { ..request, span }
     is_worth_having(span, request.span, useful)
-      and ground.taken().all(it => can_both_sell(ground.close, it, stretch))
+      and ground.immovable().all(it => can_both_sell(ground.close, it, stretch))
       and ground.handed_back.all(it => not rules_out(it, stretch))
       and not can_both_sell(ground.close, stretch, award)
   }
@@ -172,9 +172,13 @@ pub spec fn has_true_reasons(ground: Ground, awards: [Block], decision: Decision
 // nothing.
 pub spec fn give_way_to_earlier(ground: Ground, decisions: [Decision]) -> Bool {
   every now, decision in decisions {
-    board = ground.taken() + decisions[..now].filter_map(it => it.award)
-    decision.in_the_way
-      == board.filter(it => not can_both_sell(ground.close, it, decision.ask.request))
-        + ground.handed_back.filter(it => rules_out(it, decision.ask.request))
+    board = ground.immovable() + decisions[..now].filter_map(it => it.award)
+    decision.in_the_way == in_the_way_of(decision.ask.request, ground, board)
   }
+}
+
+pub spec fn in_the_way_of(request: Block, ground: Ground, board: [Block]) -> [Block] {
+  opaque
+  board.filter(it => not can_both_sell(ground.close, it, request))
+    + ground.handed_back.filter(it => rules_out(it, request))
 }

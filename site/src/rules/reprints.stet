@@ -7,22 +7,69 @@ import ./office { CardLine, Office }
 pub data Reprint { key vendor: VendorId, lost: List<CardLine>, gained: List<CardLine> }
 
 pub fn card_lines(entered: Office, awards: [Block]) -> List<CardLine> {
+  claim result.size == awards.size
+    and every at, block in awards { describes(result[at], block, entered) }
+
   awards.map(block => {
     pitch = entered.pitch(block.pitch) else panic("a pitch takes its blocks with it")
     CardLine { block, name: pitch.name, directions: pitch.directions }
   })
 }
 
+spec fn describes(line: CardLine, block: Block, entered: Office) -> Bool {
+  (line.block.vendor, line.block.pitch, line.block.span) == (block.vendor, block.pitch, block.span)
+    and entered.pitches.first_where(it => it.id == block.pitch) is some(pitch)
+    and line.name == pitch.name
+    and line.directions == pitch.directions
+}
+
+// The card sends its vendor to nothing but their blocks, and leaves none out.
+pub spec fn is_card_right(
+  vendor: VendorId,
+  lines: [CardLine],
+  entered: Office,
+  awards: [Block],
+) -> Bool {
+  lines.all(line => line.block.vendor != vendor or awards.any(it => describes(line, it, entered)))
+    and awards.all(it => it.vendor != vendor or lines.any(line => describes(line, it, entered)))
+}
+
 // Returns the marked cards, in the order of the roster.
 pub fn marked(entered: Office, awards: [Block]) -> List<Reprint> {
+  claim entered.issued_cards is not none or result.is_empty()
+  claim if entered.issued_cards is some(lines) {
+    result.map(it => it.vendor) == entered.vendors
+      .map(it => it.id)
+      .filter(id => not is_card_right(id, lines, entered, awards))
+  }
+
   issued = entered.issued_cards else return []
   now = card_lines(entered, awards)
-  entered.vendors
-    .map(vendor => compare(vendor.id, issued, now))
-    .filter(it => not it.lost.is_empty() or not it.gained.is_empty())
+  prove every vendor in entered.vendors {
+    compare(vendor.id, issued, now).is_needed() != is_card_right(vendor.id, issued, entered, awards)
+  } by {
+    comparing_is_right(compare(vendor.id, issued, now), issued, now, entered, awards)
+  }
+
+  entered.vendors.map(vendor => compare(vendor.id, issued, now)).filter(it => it.is_needed())
+}
+
+fn Reprint.is_needed(self) -> Bool { not @lost.is_empty() or not @gained.is_empty() }
+
+spec fn has_the_differences(reprint: Reprint, issued: [CardLine], now: [CardLine]) -> Bool {
+  every line: CardLine {
+    is_theirs = line.block.vendor == reprint.vendor
+    reprint.lost.has(line)
+        == (is_theirs and issued.has(line) and now.all(it => not reads_the_same(it, line)))
+      and reprint.gained.has(line)
+        == (is_theirs and now.has(line) and issued.all(it => not reads_the_same(it, line)))
+  }
 }
 
 fn compare(vendor: VendorId, issued: [CardLine], now: [CardLine]) -> Reprint {
+  claim result.vendor == vendor
+  claim has_the_differences(result, issued, now)
+
   was = issued.filter(it => it.block.vendor == vendor)
   has = now.filter(it => it.block.vendor == vendor)
   Reprint {
@@ -70,3 +117,38 @@ fn changed(was: CardLine, now: CardLine) -> Text {
 }
 
 fn label(line: CardLine) -> Text { "{line.name}, {line.block.span.label()}" }
+
+proof fn comparing_is_right(
+  reprint: Reprint,
+  issued: [CardLine],
+  now: [CardLine],
+  entered: Office,
+  awards: [Block],
+) {
+  require has_the_differences(reprint, issued, now)
+  require now.size == awards.size
+    and every at, block in awards { describes(now[at], block, entered) }
+  claim reprint.is_needed() != is_card_right(reprint.vendor, issued, entered, awards)
+
+  prove every line in issued {
+    every at, block in awards {
+      reads_the_same(now[at], line) == describes(line, block, entered)
+    }
+  }
+
+  if reprint.lost.first() is some(line) {
+    prove reprint.lost.has(line)
+    prove awards.all(it => not describes(line, it, entered))
+  } else if reprint.gained.first() is some(line) {
+    prove reprint.gained.has(line)
+  } else {
+    prove every line in issued { not reprint.lost.has(line) }
+    prove every line in now { not reprint.gained.has(line) }
+    prove issued.all(
+      line => line.block.vendor != reprint.vendor or awards.any(it => describes(line, it, entered))
+    )
+    prove every at, block in awards {
+      block.vendor != reprint.vendor or issued.any(line => reads_the_same(now[at], line))
+    }
+  }
+}

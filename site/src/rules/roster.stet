@@ -205,6 +205,7 @@ pub fn remove_pitch(edit entered: Office, id: PitchId) {
   })
 
   remove_blocks(edit entered, block => block.pitch == id)
+  prove entered.ground.has_room_for(id, [])
   entered.ground.set_neighbours(id, []) catch _ { panic("fewer close pairs can't cause a clash") }
   entered.pitches.retain(pitch => pitch.id != id)
   proof ids.removing_a_pitch(was, entered, id)

@@ -35,7 +35,7 @@ pub fn Settlement.decisions_for(self, vendor: VendorId) -> List<Decision> {
 data Waiting { ask: Ask, round: Int }
 
 pub fn settle(ground: Ground, asks: [Ask], useful: Length) -> Settlement {
-  claim result.awards == ground.taken() + result.decisions.filter_map(it => it.award)
+  claim result.awards == ground.immovable() + result.decisions.filter_map(it => it.award)
   claim can_all_sell(ground.close, result.awards)
   claim is_permutation(result.decisions.map(it => it.ask), asks)
   claim promises.go_in_turn(ground.fixed, result.decisions)
@@ -54,7 +54,7 @@ pub fn settle(ground: Ground, asks: [Ask], useful: Length) -> Settlement {
   var decisions = List<Decision>(), awards = ground.taken()
   while not waiting.is_empty() {
     invariant is_permutation(decisions.map(it => it.ask) + waiting.map(it => it.ask), asks)
-    invariant awards == ground.taken() + decisions.filter_map(it => it.award)
+    invariant awards == ground.immovable() + decisions.filter_map(it => it.award)
     invariant promises.give_way_to_earlier(ground, decisions)
     invariant promises.go_in_turn(ground.fixed, decisions)
     invariant every it in waiting {
@@ -128,6 +128,8 @@ fn decide(next: Waiting, ground: Ground, awards: [Block], asks: [Ask], useful: L
 }
 
 fn obstacles(ground: Ground, board: [Block], request: Block) -> List<Block> {
+  claim result == promises.in_the_way_of(request, ground, board)
+
   board.filter(it => clash(ground.close, it, request)) + ground.handed_back.filter(
     it => it.vendor == request.vendor and it.span.overlaps(request.span)
   )

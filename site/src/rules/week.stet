@@ -3,6 +3,7 @@
 import ./blocks { Block, VendorId, can_all_sell }
 import ./ground { rules_out }
 import ./hours { Day, closing, opening }
+import ./ids
 import ./office { Office }
 import ./promises
 import ./standing { Share, Standing }
@@ -40,11 +41,19 @@ pub fn settle(entered: Office) -> Settlement {
   claim can_all_sell(entered.ground.close, result.awards)
 
   // The board has the held hours, the fixed blocks and what the decisions gave, and nothing else.
-  claim result.awards == entered.ground.taken() + result.decisions.filter_map(it => it.award)
+  claim result.awards == entered.ground.immovable() + result.decisions.filter_map(it => it.award)
   claim every block in result.awards {
     entered.ground.regulars.any(it => it.block == block and not it.is_released)
       or entered.ground.fixed.any(it => it.block == block)
       or any request in entered.waiting() { promises.is_part_of(block, request) }
+  }
+
+  // Nor does it have anything that wasn't asked for, in any office that can be read back.
+  claim if ids.is_issue_sound(entered) {
+    every block in result.awards {
+      entered.ground.regulars.any(it => it.block == block and not it.is_released)
+        or any request in entered.requests { promises.is_part_of(block, request) }
+    }
   }
 
   // No request is given hours that its vendor has handed back.
@@ -88,8 +97,7 @@ pub fn settle(entered: Office) -> Settlement {
     result.decisions[at - 1].round <= result.decisions[at].round
   }
 
-  // A fixed or handed-back request keeps its place in the ranking, though it isn't heard.
-  asked = asks(entered).filter(ask => entered.ground.is_waiting(ask.request.id))
+  asked = waiting_asks(entered)
   settled = turns.settle(entered.ground, asked, entered.useful_length)
   prove every it in settled.decisions {
     it.in_the_way.is_empty() == (it.award == it.ask.request)
@@ -101,7 +109,7 @@ pub fn settle(entered: Office) -> Settlement {
   proof permutation_map(heard, asked, ask => ask.request)
   prove heard.map(ask => ask.request) == settled.decisions.map(it => it.ask.request)
 
-  // So what `asks` claims of the picks and ranks holds for the decisions too.
+  // So what `waiting_asks` claims of the picks and ranks holds for the decisions too.
   prove every it in settled.decisions { asked.has(it.ask) }
   settled
 }
@@ -110,6 +118,14 @@ proof fn whole_unless_blocked(entered: Office, awards: [Block], decision: Decisi
   require promises.gives_what_it_can(decision, entered.useful_length)
   require promises.has_true_reasons(entered.ground, awards, decision)
   claim decision.in_the_way.is_empty() == (decision.award == decision.ask.request)
+}
+
+// A fixed or handed-back request keeps its place in the ranking, though it isn't heard.
+fn waiting_asks(entered: Office) -> List<Ask> {
+  claim result.map(ask => ask.request) == entered.waiting()
+  claim every ask in result { asks(entered).has(ask) }
+
+  asks(entered).filter(ask => entered.ground.is_waiting(ask.request.id))
 }
 
 fn asks(entered: Office) -> List<Ask> {

@@ -49,9 +49,6 @@ pub fn pieces(entered: Office, heard: [Decision], unheard: [Decision]) -> List<P
   }
 
   found += entered.ground.handed_back.map(block => Piece { block, look: :handed_back })
-  prove every block: Block {
-    is_worked(found, block) == entered.ground.immovable().has(block)
-  }
 
   for done, decision in heard {
     invariant every block: Block {

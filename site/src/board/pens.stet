@@ -26,10 +26,7 @@ pub fn subject(vendor: VendorId?) -> Text {
 // Draws all of the spans as one step, or else none of them.
 pub fn draw(vendor: VendorId, pitch: PitchId, spans: [Span]) {
   desk.change(entered => {
-    spec fixed = entered.ground.fixed
     for span in spans {
-      invariant entered.ground.fixed == fixed
-
       match @pen {
         :request => edits.add_block(edit entered, :request, vendor, pitch, span)
         :regular => edits.add_block(edit entered, :regular, vendor, pitch, span)

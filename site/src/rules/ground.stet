@@ -202,14 +202,6 @@ pub fn Ground.fix(edit self, awards: [Fixed]) {
   claim @fixed == old @fixed + awards and @regulars == old @regulars and @close == old @close
   claim @handed_back == old @handed_back
 
-  spec board = @immovable() + awards.map(it => it.block)
-  spec held = @regulars.filter(it => not it.is_released).map(it => it.block)
-  prove every at, it in @fixed + awards { board[held.size + at] == it.block }
-  prove every regular in @regulars { regular.is_released or held.has(regular.block) }
-  prove every block in held {
-    every it in awards { can_both_sell(@close, block, it.block) }
-  }
-
   @fixed.extend(awards)
 }
 

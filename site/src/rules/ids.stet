@@ -68,11 +68,6 @@ pub proof fn replacing_a_request(was: Office, now: Office, at: Int, moved: Block
   require now.requests == was.requests.with_item_at(at, moved)
   require was.ground.is_waiting(moved.id) or was.requests[at] == moved
   claim if is_placed(was, moved) { stay_sound(was, now) }
-
-  prove every id: Int { uses(now, id) == uses(was, id) }
-  prove every request in was.requests {
-    now.requests.has(request) or was.ground.is_waiting(request.id)
-  }
 }
 
 pub proof fn replacing_a_regular(was: Office, now: Office, moved: Regular) {
@@ -85,13 +80,7 @@ pub proof fn replacing_a_regular(was: Office, now: Office, moved: Regular) {
   }
 
   if was.ground.regulars.any(it => it.block.id == moved.block.id) {
-    prove every id: Int { uses(now, id) <= uses(was, id) } by {
-      filter_counts_less(
-        was.ground.regulars,
-        it => it.block.id != moved.block.id,
-        it => Int(it.block.id) == id,
-      )
-    }
+    prove every id: Int { uses(now, id) <= uses(was, id) }
   }
 }
 
@@ -106,7 +95,6 @@ pub proof fn removing_a_vendor(was: Office, now: Office, gone: VendorId) {
   claim stay_sound(was, now)
 
   prove every id: Int { uses(now, id) <= uses(was, id) }
-  prove every id: Int { promises_for(now, id) <= promises_for(was, id) }
 }
 
 pub proof fn removing_a_pitch(was: Office, now: Office, gone: PitchId) {
@@ -120,11 +108,6 @@ pub proof fn removing_a_pitch(was: Office, now: Office, gone: PitchId) {
   claim stay_sound(was, now)
 
   prove every id: Int { uses(now, id) <= uses(was, id) }
-  prove every id: Int { promises_for(now, id) <= promises_for(was, id) }
-}
-
-proof fn filter_counts_less<T: Exact>(items: [T], keeps: fn(T) -> Bool, counts: fn(T) -> Bool) {
-  claim items.filter(keeps).count(counts) <= items.count(counts)
 }
 
 pub proof fn distinct_means_once(ids: [Int]) {

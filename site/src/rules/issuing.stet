@@ -96,9 +96,7 @@ proof fn fixing_stays_sound(was: Office, now: Office, settled: Settlement) {
   require answers(settled, was) and fixes(was, now, settled) and now.issued_cards is not none
   claim ids.stay_sound(was, now)
 
-  heard = settled.decisions.map(it => it.ask.request)
   added = settled.decisions.filter_map(as_fixed)
-  prove every it in settled.decisions { was.requests.has(it.ask.request) }
   prove every it in added {
     was.requests.any(request => promises.is_part_of(it.block, request))
   }
@@ -106,9 +104,6 @@ proof fn fixing_stays_sound(was: Office, now: Office, settled: Settlement) {
   if ids.are_sound(was) and ids.is_issue_sound(was) {
     prove every id: Int { ids.promises_for(now, id) <= 1 } by {
       fixed_at_most_once(settled.decisions, id)
-      permutation_filter(heard, was.waiting(), it => Int(it.id) == id)
-      prove heard.count(it => Int(it.id) == id) == was.waiting().count(it => Int(it.id) == id)
-      prove was.waiting().count(it => Int(it.id) == id) <= ids.uses(was, id) <= 1
       prove ids.promises_for(was, id) == 0 or was.waiting().count(it => Int(it.id) == id) == 0
     }
   }

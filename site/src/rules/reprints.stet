@@ -129,26 +129,4 @@ proof fn comparing_is_right(
   require now.size == awards.size
     and every at, block in awards { describes(now[at], block, entered) }
   claim reprint.is_needed() != is_card_right(reprint.vendor, issued, entered, awards)
-
-  prove every line in issued {
-    every at, block in awards {
-      reads_the_same(now[at], line) == describes(line, block, entered)
-    }
-  }
-
-  if reprint.lost.first() is some(line) {
-    prove reprint.lost.has(line)
-    prove awards.all(it => not describes(line, it, entered))
-  } else if reprint.gained.first() is some(line) {
-    prove reprint.gained.has(line)
-  } else {
-    prove every line in issued { not reprint.lost.has(line) }
-    prove every line in now { not reprint.gained.has(line) }
-    prove issued.all(
-      line => line.block.vendor != reprint.vendor or awards.any(it => describes(line, it, entered))
-    )
-    prove every at, block in awards {
-      block.vendor != reprint.vendor or issued.any(line => reads_the_same(now[at], line))
-    }
-  }
 }

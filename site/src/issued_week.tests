@@ -4,7 +4,7 @@ import ./march { cal, library, usual_entries, with_requests }
 import ./rules/backup
 import ./rules/edits
 import ./rules/helpers { ann, bob, market, span, station }
-import ./rules/hours { Day }
+import ./rules/issuing
 import ./rules/office { Office }
 import ./scene { click_each, open_with, saved }
 import ./wording
@@ -400,4 +400,68 @@ test "a question goes when another tab issues the cards, since a yes would undo 
   expect tab.count(css("dialog")) == 1
   issue(other)
   expect tab.count(css("dialog")) == 0
+}
+
+// Bob's market is fixed, and Ann has handed back the station, which Cal now has.
+fn after_a_hand_back() -> Office {
+  var entered = usual_entries()
+  issuing.issue_cards(edit entered)
+  issuing.hand_back(edit entered, entered.requests[0].id)
+  entered
+}
+
+test "no button of the issue, in a tab that's behind, erases the save that it missed" {
+  tab = open_with(after_a_hand_back())
+  theirs = Office { ..after_a_hand_back(), useful_length: 3 }
+  tab.store(:local, "office", backup.write(theirs), is_heard: false)
+  click_each(
+    tab,
+    each(
+      "Cards/Issue the cards",
+      "Cards/Settle afresh/Unfix every block",
+      "Tuesday/{bobs_market}, fixed/Hand back",
+      "{anns_station}, handed back/Cancel the hand-back",
+    ),
+  )
+  expect saved(tab) == theirs and tab.has_text(css("body"), "Another tab has changed the board")
+}
+
+test "each screen follows another tab that removes a hand-back and a fixed block" {
+  tab = open_with(after_a_hand_back())
+  (buttons, words) = each(
+    ("Turns", "Fixed blocks"),
+    ("Cards", "Handed back"),
+    ("{anns_station}, handed back", "Cancel the hand-back"),
+    ("Tuesday/{bobs_market}, fixed", "Hand back"),
+  )
+  click_each(tab, buttons)
+  expect tab.has_text(css("body"), words)
+
+  var theirs = after_a_hand_back()
+  for at in [2, 0] { edits.remove_block(edit theirs, theirs.requests[at].id) }
+  tab.store(:local, "office", backup.write(theirs))
+  expect not tab.has_text(css("body"), words)
+  expect board(tab) == ["{bobs_station}, awarded", "Cal, Market, Tue 10:00–13:00, awarded"]
+}
+
+test "reranking moves no fixed block, and the replay starts with them on the board" {
+  tab = open_with(after_a_hand_back())
+  tab.click("Draw for Bob")
+  scene.swap_first_two(tab)
+  expect tab.texts(css(".request :is(.place, b, .badge)"))
+    == ["1", "Market", "Fixed", "2", "Station", "Refused"]
+  click_each(tab, "Watch it settle/Pause")
+  expect tab.is_visible("0 of 3") and board(tab) == ["{bobs_market}, fixed"]
+}
+
+test "an issued week fits a phone, and clicking about in it at random breaks nothing" {
+  set_time_limit(120s)
+  tab = open_with(after_a_hand_back())
+  tab.resize(360, 740)
+  for screen in ["Turns", "Cards", "Board"] {
+    tab.click(screen)
+    expect not tab.overflows_horizontally(css("html"))
+  }
+
+  tab.run_random_steps(60)
 }

@@ -170,6 +170,19 @@ test "editing the pitches, and adding or renaming a vendor, leave past weeks alo
   expect_past_kept(tab, () => click_each(tab, "Edit pitch Station/Remove"))
 }
 
+test "issuing, handing back, cancelling that and settling afresh leave past weeks alone" {
+  tab = open_with(after_closing(2))
+  for buttons in [
+    "Cards/Issue the cards",
+    "Board/Draw for Ann/Open Station, Mon 8:00–11:00/Hand back",
+    "Cancel the hand-back/Close",
+    "Cards/Issue the cards",
+    "Settle afresh/Unfix every block",
+  ] {
+    expect_past_kept(tab, () => click_each(tab, buttons))
+  }
+}
+
 test "removing a vendor takes just their own shares, and a backup brings its own past weeks" {
   before = after_closing(2)
   tab = open_with(before)

@@ -15,7 +15,7 @@ The first visit shows a made-up town. "Start your own" clears it.
 
 1. **Setup:** add the vendors and pitches, and mark which pitches are too close.
 2. **Board:** choose a vendor and drag across a pitch's hours, or use "Add hours". Regular hours and busy hours are drawn in the same way. Drag a vendor's requests to rank them. Click a block to see why it went as it did, or to change, release or remove it. The week is settled again after each change, and "Watch it settle" replays it.
-3. **Turns** has the reasons for every answer, **Shares** shows who has the busy hours, and **Cards** prints and issues the cards. Once they're issued, the week stands.
+3. **Turns** has the reasons for every answer, **Shares** shows who has the busy hours, and **Cards** prints and issues the cards. Once they're issued, the week stands: fixed blocks have a pin on the board, and clicking one offers to hand it back. Cards marks those that need reprinting, and their number shows at the top of every screen.
 4. **Close the week** records how everyone fared, which sets the next pick order. To reopen one, set the date back in Setup.
 
 The last 100 changes can be undone, until the page is reloaded or another tab makes a change. The box at the top right downloads and opens backups.
@@ -26,7 +26,7 @@ The brief leaves these out, and the owner has decided them.
 
 - **First pick** goes to whoever had the fewest busy hours a week over the last four closed weeks, counting regular hours. A tie goes to whoever missed more hours a week, and then to whoever did worse in the latest of their weeks that differed, however long ago: more hours missed, or else fewer busy hours. If none differed, it goes to whoever was added first. A week away isn't counted, and a newcomer starts near the front.
 - **Refusals don't count for more.** Missed hours only break ties, so that asking for everything can't outweigh having the busy hours. The cost is that a regular with one busy hour loses a quiet block every week to a vendor with none. And a refusal isn't recorded if a fallback fills those hours, so where the fallback is just as busy, the same vendor is refused every week.
-- **An award is contested** just when it shuts out an hour that another vendor's request could have had, on the same pitch or one too close. Those are the hours of each stretch of that request which the unreleased regular hours leave free (on its pitch, on pitches too close, and for its own vendor), if the stretch is the whole request or at least the useful length. The week's other awards make no difference. A hopeless request is still answered and explained, and its hours can still count as missed.
+- **An award is contested** just when it shuts out an hour that another vendor's request could have had, on the same pitch or one too close. Those are the hours of each stretch of that request which the unreleased regular hours leave free (on its pitch, on pitches too close, and for its own vendor), if the stretch is the whole request or at least the useful length. The week's other awards make no difference until they're fixed. A hopeless request is still answered and explained, and its hours can still count as missed.
 - **A turn** lasts until the vendor wins a contested block or has no requests left, so a refusal doesn't use one up. Each round goes in the same order.
 - **A second regular who'd be too close is refused,** whether the hours or the mark came second, and the page names whose hours are in the way.
 - **Setting the date back reopens a week.** If there are records of the chosen week or later ones, the page asks first, and says how many closed weeks will be forgotten. Accepting removes just those records and sets the date, as one step that can be undone. Releases and cleared requests don't come back. The question goes if another tab changes the records.
@@ -64,62 +64,72 @@ These hold for any entries. Most of the claims are in site/src/rules.
 
 **Settling** (week.stet, from the entries to the settlement)
 
-- A regular keeps all the hours that they haven't released, and nobody else is given them. Every other block on the board is part of a request, by that vendor and for that pitch.
-- Two pitches that are too close are never awarded at the same time. Nor is one pitch given to two vendors, or one vendor put in two places.
-- An award is contested just when it shuts out an hour that another vendor's request could have had, as above. Nobody wins a second contested block while a vendor who's still waiting for an answer has won none. The same goes for a third, and so on.
-- Among vendors who have won equally many, whoever fared worst over the last four closed weeks is heard first, with ties broken as above. Each vendor's requests are heard in their own order. The pick, rank and round recorded with each answer are the true ones.
-- Every request is answered exactly once. It gets its longest free stretch, or the earlier of two, and is refused only if it isn't all free and no useful length of it is.
-- The blocks recorded as being in a request's way are just the held hours and earlier awards that clash with it. There's at least one whenever it's trimmed or refused.
+- A regular keeps all the hours that they haven't released, and nobody else is given them. Every fixed block is on the board as it was issued. Every other block is part of a waiting request, by that vendor and for that pitch, and has no hour that its vendor handed back.
+- Two pitches that are too close are never awarded at the same time. Nor is one pitch given to two vendors, or one vendor put in two places. That covers fixed blocks.
+- An award is contested just when it shuts out an hour that another vendor's waiting request could have had, as above. No request is heard, so none wins a contested block, while another vendor who's still waiting for an answer holds fewer, fixed ones included.
+- Among vendors who hold equally many, whoever fared worst over the last four closed weeks is heard first, with ties broken as above. Each vendor's requests are heard in their own order. The pick, rank and round recorded with each answer are the true ones.
+- Every waiting request is answered exactly once. It gets its longest free stretch, or the earlier of two, and is refused only if it isn't all free and no useful length of it is.
+- The blocks recorded as being in a request's way are just the held hours, fixed blocks and earlier awards that clash with it, and its vendor's hand-backs that overlap it. There's at least one whenever it's trimmed or refused.
+
+**Issuing** (issuing.stet, reprints.stet and ground.stet)
+
+- Issuing changes nobody's hours. It fixes every award, contested or not as it was, keeps the hand-backs, and leaves no card marked.
+- A vendor's card is marked just when the week is issued and their blocks differ from that card, in day, hours, pitch, or the pitch's name or directions.
+- Handing back moves just that block from the fixed blocks to the hand-backs, and cancelling removes just that hand-back. Settling afresh unfixes every block, and changes nothing else.
 
 **Counting and closing** (tally.stet, standing.stet and edits.stet)
 
 - A vendor's hours, busy hours and missed hours are counted exactly, and so are their totals over the last four closed weeks and the week-by-week record that breaks ties.
-- Closing a week records those counts for just the vendors who had hours or asked for some. That week then has exactly one record. Closing keeps the other weeks' records, moves the date on by seven days, gives every regular their released hours back, and keeps or clears the requests as chosen. Nothing else changes.
-- Reopening a week sets the date, removes just the records of that week and later ones, and changes nothing else. The count of weeks to forget is zero just when there are no such records.
+- Closing a week records those counts for just the vendors who had hours, or asked for some that they didn't hand back. That week then has exactly one record. Closing keeps the other weeks' records, moves the date on by seven days, gives every regular their released hours back, ends the issue, and keeps or clears the requests as chosen. Nothing else changes.
+- Reopening a week sets the date, removes just the records of that week and later ones, ends the issue if it's another week, and changes nothing else. The count of weeks to forget is zero just when there are no such records.
 
 **Editing** (ground.stet, edits.stet, roster.stet and ids.stet)
 
 - Adding, releasing, moving or removing one block leaves every other block, release and too-close mark alone. A moved block keeps its rank or its release.
-- A block is refused just when its vendor or pitch has gone, when regular hours would clash with other regular hours, or when a request overlaps that vendor's own for the same pitch.
+- A block is refused just when its vendor or pitch has gone, when regular hours would clash with other regular hours, when unreleased ones would clash with a fixed block, when a fixed or handed-back request would change, or when a request overlaps that vendor's own for the same pitch. Taking back a release is refused just when it would clash with a fixed block.
 - Renaming a vendor changes just that name, and adding one leaves the others alone.
 - Saving a pitch gives it the name and directions that were typed, and just the neighbours that were chosen and still exist. It changes no other pitch, and no blocks or busy hours. Saving or removing one keeps the marks between all other pitches.
-- Removing a vendor or a pitch removes just their own blocks, and a vendor's past shares. Drawing busy hours changes just the hours that were drawn.
-- A saved office or a backup is only read if no id is used twice or could be given out again, and every block's vendor and pitch exist. These edits keep that so. The rule about one block rests on it, since blocks are found by id.
+- Removing a vendor or a pitch removes just their own blocks, fixed and handed-back ones included, and a vendor's past shares and issued card. Removing a request takes just its own fixed block or hand-back. Drawing busy hours changes just the hours that were drawn.
+- A saved office or a backup is only read if no id is used twice or could be given out again, every block's vendor and pitch exist, and each fixed or handed-back block is the only one of its request, is part of it, and is in an issued week. These edits keep that so, and so do issuing, handing back and settling afresh. The rule about one block rests on it, since blocks are found by id.
 
-**Past weeks** (desk.stet and app.stet, in site/src)
+**Past weeks and fixed blocks** (desk.stet and app.stet, in site/src)
 
 - No control's everyday edit changes a past week. That covers every edit that's passed to `desk.change`, including any that's added later.
-- A week is reopened, or the office replaced, only after a yes to a question.
+- Nor does one end the issue, or change a fixed block except by handing it back or removing its request or pitch.
+- A week is reopened or settled afresh, an issue is ended by setting the date, or the office is replaced, only after a yes to a question.
 
 ### Where the proofs stop
 
-- Apart from those two, they cover functions, and not the buttons that call them. A handler could pass the wrong block, or change this week's entries directly. The rule that regulars' hours never clash is on a type, where no handler can break it.
-- desk.stet alone saves the office, and its only other ways to do that are closing, reopening, removing a vendor, replacing the office, undo and redo. No claim stops another from being added there, or a control from calling the wrong one. So each everyday control is also tested on an office with past weeks.
-- The pieces that the board is given to draw as worked are proved to be just the held hours and the awards (board/layout.stet). Nothing is proved about the drawing itself.
-- Of a refused or released block, the hours that a card is given to warn of are proved to be just those when the vendor doesn't have that pitch (absences.stet). Choosing those blocks is only tested.
+- Apart from those three, they cover functions, and not the buttons that call them. A handler could pass the wrong block, or change this week's entries directly. The rule that regulars' hours and fixed blocks never clash is on a type, where no handler can break it.
+- desk.stet alone saves the office, and its only other ways to do that are closing, setting the date after a question, settling afresh, removing a vendor, replacing the office, undo and redo. No claim stops another from being added there, or a control from calling the wrong one. So each everyday control is also tested on an office with past weeks.
+- The pieces that the board is given to draw as worked are proved to be just the held hours, the fixed blocks and the awards (board/layout.stet). Nothing is proved about the drawing itself.
+- Of a refused, released or handed-back block, the hours that a card is given to warn of are proved to be just those when the vendor doesn't have that pitch (absences.stet). Choosing those blocks is only tested.
 - Settling is proved to end. But most claims say nothing about a call that panics.
 
 ### Checked at run time
 
-Whatever is read from the browser or from a backup is checked for its ids, for blocks that are out of range and for regulars who clash, and isn't used if it fails. A backup is also refused if its date isn't a Monday, a busy hour is outside the day, its ids are running out, or a past share is impossible or belongs to nobody. Past totals that are possible are taken on trust.
+Whatever is read from the browser or from a backup is checked for its ids, for blocks that are out of range, for regulars or fixed blocks that clash, and for fixed blocks or hand-backs that aren't part of their requests, and isn't used if it fails. A backup is also refused if its date isn't a Monday, a busy hour is outside the day, its ids are running out, a past share is impossible, or a share or an issued card belongs to nobody. Past totals that are possible are taken on trust, and so are what the issued cards said and which fixed blocks were contested.
 
 ### Only tested
 
 - That each control makes the right edit, including ranking by drag and edits from two tabs. After each event in a page test, a `tested claim` in desk.stet checks that the office would be read back unchanged.
 - That vendors who keep asking for the same hours, and are otherwise level, have them in strict turns over the weeks, so long as losing costs them hours or busy hours.
 - That adding or removing a request which regular hours alone would refuse changes nobody's hours that week. It's proved that such a request contests nothing, and generated towns are settled with and without it.
-- That the page asks about reopening just when there are records to forget, and the number of weeks that it gives.
+- That the page asks about the date just when there are records to forget or an issue to end, and the number of weeks that it gives.
+- Whom a refusal names, what's said beside a marked card, and which cards are printed.
 - Which names are accepted, and so that a valid vendor or pitch isn't refused.
 - Undo, saving, downloading unreadable text, and that a backup reads back as it was written.
 - The wording of the reasons, and all that the page draws or prints. The cards were checked in Chromium's print styles, and not on paper.
 
-As a check on the claims themselves, generated towns are also compared with a plain model that goes round the room (rules/model.tests). Each has three vendors, three pitches, three days, past weeks, releases and too-close marks, and is closed three times.
+As a check on the claims themselves, generated towns are also compared with a plain model that goes round the room (rules/model.tests). Each has three vendors, three pitches, three days, past weeks, releases and too-close marks, and is closed three times. Others are issued, and compared after each of nine late edits, which include hand-backs, issuing again and settling afresh.
 
 ### Limits
 
-Blocks are whole hours from 7:00 to 19:00. The useful length starts at two hours. A release covers a whole block, for one week. A vendor can't ask twice for the same hour of a pitch, but may ask for another pitch then, as a fallback. A closed week keeps its totals, and not its board.
+Blocks are whole hours from 7:00 to 19:00. The useful length starts at two hours. A release or a hand-back covers a whole block, for one week. A vendor can't ask twice for the same hour of a pitch, but may ask for another pitch then, as a fallback. A closed week keeps its totals, and not its board.
 
 An open form takes in another tab's changes to the fields that haven't been changed in it, and closes if its block, pitch or vendor is removed. If two tabs change the very same field, the last to save wins. A tab that has missed a save refuses its next change, catches up and says so.
+
+A tab that still has the page from before cards could be issued doesn't know of the issue, and drops it if it saves. So reload every tab once.
 
 A browser that's killed can lose its last minute of saves. If what's saved can't be read, a warning offers that text as a download, exactly as it was saved. The next change sets it aside in the browser, and from then on it's offered among the backups. If that has happened more than once, each text is offered, oldest first.
 

@@ -71,7 +71,7 @@ These hold for any entries. Most of the claims are in site/src/rules.
 - Every waiting request is answered exactly once. It gets its longest free stretch, or the earlier of two, and is refused only if it isn't all free and no useful length of it is.
 - The blocks recorded as being in a request's way are just the held hours, fixed blocks and earlier awards that clash with it, and its vendor's hand-backs that overlap it. There's at least one whenever it's trimmed or refused.
 
-**Issuing** (issuing.stet, reprints.stet and ground.stet)
+**Issuing** (issuing.stet and reprints.stet)
 
 - Issuing changes nobody's hours. It fixes every award, contested or not as it was, keeps the hand-backs, and leaves no card marked.
 - A vendor's card is marked just when the week is issued and their blocks differ from that card, in day, hours, pitch, or the pitch's name or directions.

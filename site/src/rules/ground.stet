@@ -208,23 +208,11 @@ pub fn Ground.fix(edit self, awards: [Fixed]) {
 pub fn Ground.unfix_all(edit self) { @fixed.clear() }
 
 pub fn Ground.hand_back(edit self, request: BlockId) {
-  spec was = old self
-  claim @regulars == was.regulars and @close == was.close
-  claim if was.fixed.find_where(it => it.block.id == request) is some(at) {
-    @fixed == was.fixed[..at] + was.fixed[at + 1..]
-      and @handed_back == was.handed_back + [was.fixed[at].block]
-  } else {
-    identical(self, was)
-  }
-
   position = @fixed.find_where(it => it.block.id == request) else return
   @handed_back.push(@fixed.remove(position).block)
 }
 
 pub fn Ground.cancel_hand_back(edit self, request: BlockId) {
-  claim @handed_back == (old @handed_back).filter(it => it.id != request)
-  claim @fixed == old @fixed and @regulars == old @regulars and @close == old @close
-
   @handed_back.retain(block => block.id != request)
 }
 

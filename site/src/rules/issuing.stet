@@ -60,6 +60,12 @@ pub fn hand_back(edit entered: Office, request: BlockId) {
   spec was = old entered
   claim ids.stay_sound(was, entered) and only_the_issue_differs(was, entered)
   claim entered.issued_cards == was.issued_cards
+  claim if was.ground.fixed.find_where(it => it.block.id == request) is some(at) {
+    entered.ground.fixed == was.ground.fixed[..at] + was.ground.fixed[at + 1..]
+      and entered.ground.handed_back == was.ground.handed_back + [was.ground.fixed[at].block]
+  } else {
+    identical(entered, was)
+  }
 
   entered.ground.hand_back(request)
 }
@@ -68,6 +74,8 @@ pub fn cancel_hand_back(edit entered: Office, request: BlockId) {
   spec was = old entered
   claim ids.stay_sound(was, entered) and only_the_issue_differs(was, entered)
   claim entered.issued_cards == was.issued_cards
+  claim entered.ground.handed_back == was.ground.handed_back.filter(it => it.id != request)
+  claim entered.ground.fixed == was.ground.fixed
 
   entered.ground.cancel_hand_back(request)
 }

@@ -46,9 +46,6 @@ The brief leaves these out, and the owner has decided them.
 - **"Settle afresh"** asks first, and then unfixes every block. Hand-backs stay, and marks still compare with the cards last issued.
 - **Closing ends the issue,** with its fixed blocks, hand-backs and marks, and records the board as shown. Setting the date to another week ends it too, and asks first.
 - Older saves and backups open as not issued. One whose fixed blocks clash, or aren't part of their requests, isn't read.
-
-The ticket left these open, and the owner hasn't yet seen the answers:
-
 - Handing back a trimmed block excuses just its own hours. The rest of what was asked for still counts as missed.
 - A block that's handed back no longer counts among its vendor's contested blocks.
 - Closing without "Keep everyone's requests" clears handed-back requests with the others.

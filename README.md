@@ -39,7 +39,7 @@ The brief leaves these out, and the owner has decided them.
 - **A fixed block stays exactly as issued** until it's handed back, its request, vendor or pitch is removed, the week is settled afresh, the issue ends, or the office is undone, redone or replaced. The rules on regulars' hours, pitches too close and double booking cover it too.
 - **Refused and new requests are waiting.** After each change they're settled in turns, for the hours that regulars and fixed blocks leave. Issuing again fixes their awards too.
 - **Turns carry on.** A fixed block stays contested or not, as when it was fixed. Whoever now holds the fewest contested blocks, fixed ones included, is heard next, with ties in pick order. Only waiting requests are rivals, and fixed blocks and hand-backs limit what they could have had, as regular hours do.
-- **A whole fixed block can be handed back,** which frees it. Its request isn't heard again that week, but is kept for the next. None of that vendor's requests gets those hours, on any pitch, and they don't count as missed. A vendor left with no hours and none missed counts as away. Cancelling a hand-back makes the request wait like any other.
+- **A whole fixed block can be handed back,** which frees it. Its request isn't heard again that week, but is kept for the next. None of that vendor's requests gets those hours, on any pitch, and they don't count as missed. A vendor left with no hours and none missed has no record of the week, as if they were away. Cancelling a hand-back makes the request wait like any other.
 - **Removing a request, vendor or pitch** removes its fixed blocks and hand-backs.
 - **These edits are refused,** naming whose block is in the way: changing the pitch or hours of a fixed or handed-back request, and adding or moving regular hours, taking back a release or marking pitches too close so that a fixed block would clash.
 - **A card is marked** while its vendor's blocks differ from their last issued card, in day, hours, pitch, or the pitch's name or directions. A vendor added since then had no blocks. Issuing again clears the marks.
@@ -52,6 +52,23 @@ The brief leaves these out, and the owner has decided them.
 - Released regular hours may be moved over a fixed block, since nobody is working them. They then can't be taken back.
 - Renaming a vendor marks no card, and nor does a change to just its "Released", "Handed back" or "Not this time" lines.
 - Reopening the board's own week, in an office that has a record of it, keeps the issue.
+
+### Away this week
+
+- **A vendor who's away has no hours that week, and no record of it.** They can be ticked as away before or after the cards are issued.
+- **Their regular hours count as released,** including any drawn meanwhile.
+- **Their requests keep their ranks,** but aren't heard, aren't anyone's rivals, and don't count as missed.
+- **They keep their place in the pick order,** labelled "Away". Turns and their blocks on the board say that they're away. Their card says "Away this week", and lists nothing. Cards are marked as usual.
+- **Unticking brings them back.** Their requests are heard again, and their regular hours are theirs again, except any that they'd released separately.
+- **Going away and coming back deletes none of their requests or regular hours, and changes no rank.** Each is one step that can be undone.
+- **Closing records nothing for them, and clears the tick.** Setting the date leaves it alone, as it does releases.
+- Older saves and backups open with nobody away.
+
+The ticket doesn't say what becomes of fixed blocks, which have to stand. The owner hasn't yet seen these answers:
+
+- **Going away hands back the vendor's fixed blocks.** Coming back cancels just those hand-backs, so the requests wait like any others, and may not win the same hours. Undo makes them fixed again. A block that was handed back separately stays handed back.
+- **Coming back is refused while a fixed block clashes with the vendor's regular hours,** as taking back a release is, and the page names whose block is in the way. That can happen if the cards were issued while they were away. Hand that block back, release those regular hours, or settle afresh, and then untick.
+- An away vendor's regular hours may be drawn or moved over a fixed block, since nobody is working them. A separate release still can't be taken back from under one.
 
 ## The rules
 

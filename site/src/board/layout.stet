@@ -33,13 +33,14 @@ pub fn pieces(entered: Office, heard: [Decision], unheard: [Decision]) -> List<P
 
   var found = entered.ground.regulars.map(it => Piece {
     block: it.block,
-    look: if it.is_released { :released } else { :regular },
+    look: if entered.ground.is_held(it) { :regular } else { :released },
   })
 
   for done, fixed in entered.ground.fixed {
     invariant every block: Block {
       is_worked(found, block)
-        == (entered.ground.regulars.has(Regular { block })
+        == ((entered.ground.regulars.has(Regular { block })
+            and not entered.ground.away.has(block.vendor))
           or entered.ground.fixed[..done].any(it => it.block == block))
     }
 

@@ -26,6 +26,7 @@ pub fn parse_file(text: Str) -> Office? {
     and entered.pitches.all(pitch => pitch.busy.all(((_, hour)) => opening <= hour < closing))
     and entered.history.all(past => could_have_happened(past, entered))
     and (entered.issued_cards else []).all(it => entered.vendor(it.block.vendor) is not none)
+    and entered.ground.away.all((vendor, _) => entered.vendor(vendor) is not none)
   if has_ids_to_spare and is_possible { entered } else { none }
 }
 

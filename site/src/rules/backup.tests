@@ -121,3 +121,19 @@ test "a save isn't read if a hand-back isn't part of its request, or is still fi
     is none
   expect parse(write(Office { ..entered, issued_cards: none })) is none
 }
+
+test "a save isn't read if a vendor who's away has a fixed block" {
+  var entered = issued_office()
+  edits.go_away(edit entered, ann)
+  expect parse_file(write(entered)) == entered
+  expect parse(write(entered).replace(`"away":[[1,`, `"away":[[2,`)) is none
+}
+
+test "a removed vendor's tick goes with them, and a backup with nobody's tick is refused" {
+  var entered = issued_office()
+  edits.go_away(edit entered, bob)
+  roster.remove_vendor(edit entered, bob)
+  expect parse_file(write(entered)) == entered
+  entered.ground.go_away(bob)
+  expect parse_file(write(entered)) is none
+}

@@ -21,9 +21,10 @@ pub fn new_id(edit entered: Office) -> Int {
   entered.next_id - 1
 }
 
-// The vendors, the pitches, their too-close marks and the past weeks are all as they were.
+// The vendors, the pitches, their too-close marks, who's away and the past weeks are as they were.
 spec fn only_blocks_differ(was: Office, now: Office) -> Bool {
   now.ground.close == was.ground.close
+    and identical(now.ground.away, was.ground.away)
     and identical(was, Office { ..now, ground: was.ground, requests: was.requests })
 }
 
@@ -51,6 +52,7 @@ spec fn may_put(entered: Office, kind: Kind, block: Block) -> Bool {
 
   suits_the_issue = match kind {
     :regular => entered.ground.clears_fixed(block)
+      or entered.ground.away.has(block.vendor)
       or entered.ground.regulars.any(it => it.block.id == block.id and it.is_released)
     :request => entered.ground.is_waiting(block.id)
       or entered.requests.first_where(it => it.id == block.id) == block
@@ -180,6 +182,58 @@ pub fn set_released(edit entered: Office, id: BlockId, is_released: Bool) {
   entered.ground.set_released(id, is_released) catch clash { fail objection_to(clash, entered) }
 }
 
+// Every request and regular block is as it was, so each keeps its rank or its release. Nobody else
+// has gone away or come back.
+spec fn keeps_the_entries(was: Office, now: Office, vendor: VendorId) -> Bool {
+  identical(was, Office { ..now, ground: was.ground })
+    and now.ground.regulars == was.ground.regulars
+    and now.ground.close == was.ground.close
+    and every other: VendorId {
+      other == vendor or now.ground.away.get(other) == was.ground.away.get(other)
+    }
+}
+
+pub fn go_away(edit entered: Office, vendor: VendorId) {
+  spec was = old entered
+  spec theirs = was.ground.fixed.filter(it => it.block.vendor == vendor).map(it => it.block)
+  claim ids.stay_sound(was, entered) and keeps_the_entries(was, entered, vendor)
+  claim entered.ground.away.has(vendor)
+
+  // Their fixed blocks are handed back, and everyone else's stand.
+  claim entered.ground.fixed == was.ground.fixed.filter(it => it.block.vendor != vendor)
+  claim entered.ground.handed_back == was.ground.handed_back + theirs
+  claim if not was.ground.away.has(vendor) {
+    entered.ground.away.get(vendor) is some(requests) and requests == theirs.map(it => it.id)
+  }
+
+  entered.ground.go_away(vendor)
+}
+
+pub fn come_back(edit entered: Office, vendor: VendorId) {
+  spec was = old entered
+  claim ids.stay_sound(was, entered) and keeps_the_entries(was, entered, vendor)
+  claim succeeds == every it in was.ground.regulars {
+    it.block.vendor != vendor or it.is_released or was.ground.clears_fixed(it.block)
+  }
+
+  claim if fails { identical(entered, was) } else { not entered.ground.away.has(vendor) }
+
+  // Every fixed block stands, and just the hand-backs that going away made are cancelled.
+  claim entered.ground.fixed == was.ground.fixed
+  claim if succeeds {
+    entered.ground.handed_back == was.ground.handed_back.filter(
+      it => it.vendor != vendor or not was.ground.was_handed_back_by_going(it)
+    )
+  }
+
+  entered.ground.come_back(vendor) catch clash {
+    hours = entered.place_and_time(clash.other)
+    fail Objection {
+      message: "{objection_to(clash, entered).message} Hand it back, or release {entered.vendor_name(vendor)}'s regular hours at {hours}.",
+    }
+  }
+}
+
 pub fn remove_block(edit entered: Office, id: BlockId) {
   claim entered.ground.regulars == (old entered).ground.apart_from(id)
   claim entered.ground.fixed == (old entered.ground.fixed).filter(it => it.block.id != id)
@@ -225,7 +279,7 @@ spec fn is_unissued(entered: Office) -> Bool {
 }
 
 // Records how everyone fared, in place of any records of the same week, and opens the next week. A
-// release lasts for one week only, and so does an issue.
+// release lasts for one week only, and so do an issue and being away.
 pub fn close_week(edit entered: Office, keeps_requests: Bool) {
   spec was = old entered
   claim fails == (was.monday.plus_days(7) is none)
@@ -243,7 +297,13 @@ pub fn close_week(edit entered: Office, keeps_requests: Bool) {
     entered.history.count(it => it.monday.monday() == was.monday.monday()) == 1
   }
 
-  claim if succeeds { is_unissued(entered) }
+  // Nothing is recorded for a vendor who was away.
+  claim if succeeds {
+    entered.history.last() is some(closed)
+      and closed.shares.all(it => not was.ground.away.has(it.vendor))
+  }
+
+  claim if succeeds { is_unissued(entered) and entered.ground.away.is_empty() }
 
   // Every regular has their hours back, and nothing else changes but the date and the requests.
   claim if succeeds {
@@ -272,7 +332,7 @@ pub fn close_week(edit entered: Office, keeps_requests: Bool) {
   everyone = entered.vendors.map(vendor => week.share_of(vendor.id, entered, awards))
   shares = everyone.filter(share => share.hours > 0 or share.missed > 0)
 
-  // Those who are left out are just those who were away.
+  // Those who are left out are just those who took no part.
   prove every share in everyone {
     tally.took_part(share.vendor, entered, awards) == (share.hours > 0 or share.missed > 0)
   } by {
@@ -302,6 +362,7 @@ pub fn go_to_week(edit entered: Office, monday: Date) {
   claim entered.monday == monday
   claim entered.history == was.history.filter(it => it.monday < monday)
   claim entered.ground.regulars == was.ground.regulars and entered.ground.close == was.ground.close
+  claim identical(entered.ground.away, was.ground.away)
   claim ids.stay_sound(was, entered)
 
   claim if was.issued_cards is not none and monday.monday() != was.monday.monday() {

@@ -1,10 +1,10 @@
 // What stands before any request is heard: the regulars' hours, the blocks that issuing the cards
-// has fixed, those that were handed back, and which pitches are too close.
+// has fixed, those that were handed back, who's away, and which pitches are too close.
 //
 // If two of those blocks could be too close together, one of the paper's rules would have to give
 // way. So that's refused here, whether the hours or the closeness came second.
 import json { Json }
-import ./blocks { Block, BlockId, ClosePair, PitchId, can_both_sell, clash }
+import ./blocks { Block, BlockId, ClosePair, PitchId, VendorId, can_both_sell, clash }
 
 pub data Regular is Json { block: Block, is_released: Bool = false }
 
@@ -16,6 +16,8 @@ pub type Ground {
   pub readonly close: List<ClosePair>,
   pub readonly fixed: List<Fixed> = [],
   pub readonly handed_back: List<Block> = [],
+  // Who's away this week, each with the requests whose fixed blocks they handed back by going.
+  pub readonly away: Map<VendorId, List<BlockId>> = Map(),
 }
   // Released hours are covered too, since their regular has them back next week.
   // allow(slow-guard): An office has a few hundred regular blocks at most.
@@ -33,11 +35,15 @@ pub type Ground {
   // allow(slow-guard): As above.
   claim every it in @fixed {
     every regular in @regulars {
-      regular.is_released or can_both_sell(@close, regular.block, it.block)
+      regular.is_released
+        or @away.has(regular.block.vendor)
+        or can_both_sell(@close, regular.block, it.block)
     }
   }
   // allow(slow-guard): As above.
   claim every it in @fixed { @handed_back.all(back => not rules_out(back, it.block)) }
+  // allow(slow-guard): As above.
+  claim every it in @fixed { not @away.has(it.block.vendor) }
 
 pub Ground is Json
 
@@ -51,6 +57,13 @@ pub data Clash { standing: Block, other: Block }
 
 pub fn Ground.new() -> Ground { Ground { regulars: [], close: [] } }
 
+pub fn Ground.is_away(self, vendor: VendorId) -> Bool { @away.has(vendor) }
+
+// The hours of a regular who's away count as released.
+pub fn Ground.is_held(self, regular: Regular) -> Bool {
+  not regular.is_released and not @is_away(regular.block.vendor)
+}
+
 pub spec fn Ground.clears_fixed(self, block: Block) -> Bool {
   @fixed.all(it => can_both_sell(@close, it.block, block))
 }
@@ -59,7 +72,7 @@ pub fn Ground.add(edit self, block: Block, is_released: Bool = false) {
   spec was = old self
   claim succeeds
     == (was.regulars.all(it => can_both_sell(@close, it.block, block))
-      and (is_released or was.clears_fixed(block)))
+      and (is_released or was.away.has(block.vendor) or was.clears_fixed(block)))
   claim @regulars
     == if succeeds { was.regulars + [Regular { block, is_released }] } else { was.regulars }
   claim @close == was.close and @fixed == was.fixed
@@ -68,7 +81,7 @@ pub fn Ground.add(edit self, block: Block, is_released: Bool = false) {
     fail Clash { standing: regular.block, other: block }
   }
 
-  if not is_released { @check_against_fixed(block) }
+  if @is_held(Regular { block, is_released }) { @check_against_fixed(block) }
   @regulars.push(Regular { block, is_released })
 }
 
@@ -109,12 +122,40 @@ pub fn Ground.set_released(edit self, id: BlockId, is_released: Bool) {
   @regulars[position].is_released = is_released
 }
 
-// Releases, fixed blocks and hand-backs last for one week.
+// A fixed block stands until it's handed back, so going away hands back all of the vendor's.
+pub fn Ground.go_away(edit self, vendor: VendorId) {
+  if @is_away(vendor) { return }
+
+  theirs = @fixed.filter(it => it.block.vendor == vendor).map(it => it.block)
+  @fixed.retain(it => it.block.vendor != vendor)
+  @handed_back.extend(theirs)
+  @away[vendor] = theirs.map(it => it.id)
+}
+
+pub fn Ground.was_handed_back_by_going(self, hand_back: Block) -> Bool {
+  @away.get(hand_back.vendor) is some(requests) and requests.has(hand_back.id)
+}
+
+// This takes back the vendor's regular hours, so it's refused if a fixed block now has them.
+pub fn Ground.come_back(edit self, vendor: VendorId) {
+  requests = copy (@away.get(vendor) else return)
+  for regular in @regulars {
+    if regular.block.vendor == vendor and not regular.is_released {
+      @check_against_fixed(regular.block)
+    }
+  }
+
+  @handed_back.retain(block => block.vendor != vendor or not requests.has(block.id))
+  @away.swap_remove(vendor)
+}
+
+// Releases, fixed blocks, hand-backs and being away last for one week.
 pub fn Ground.end_week(edit self) {
   claim @regulars == (old @regulars).map(regular => Regular { block: regular.block })
-  claim @fixed.is_empty() and @handed_back.is_empty()
+  claim @fixed.is_empty() and @handed_back.is_empty() and @away.is_empty()
 
   @end_issue()
+  @away.clear()
   for edit regular in @regulars { regular.is_released = false }
 }
 
@@ -153,26 +194,28 @@ fn check_apart(close: [ClosePair], together: [Block]) {
   }
 }
 
-// Returns the regular hours that haven't been released.
+// Returns the regular hours that haven't been released, of the vendors who aren't away.
 pub fn Ground.held(self) -> List<Block> {
   claim blocks.can_all_sell(@close, result)
   claim every block: Block {
-    result.has(block) == @regulars.has(Regular { block, is_released: false })
+    result.has(block)
+      == (@regulars.has(Regular { block, is_released: false }) and not @away.has(block.vendor))
   }
 
-  @regulars.filter(regular => not regular.is_released).map(regular => regular.block)
+  @regulars.filter(regular => @is_held(regular)).map(regular => regular.block)
 }
 
 // The blocks that no request can move: the held hours, and then the fixed blocks.
 pub spec fn Ground.immovable(self) -> [Block] {
-  @regulars.filter(it => not it.is_released).map(it => it.block) + @fixed.map(it => it.block)
+  held = @regulars.filter(it => not it.is_released and not @away.has(it.block.vendor))
+  held.map(it => it.block) + @fixed.map(it => it.block)
 }
 
 pub fn Ground.taken(self) -> List<Block> {
   claim result == @immovable()
   claim every block: Block {
     result.has(block)
-      == (@regulars.has(Regular { block, is_released: false })
+      == ((@regulars.has(Regular { block, is_released: false }) and not @away.has(block.vendor))
         or @fixed.any(it => it.block == block))
   }
 
@@ -196,9 +239,16 @@ pub fn Ground.is_waiting(self, request: BlockId) -> Bool {
   @fixed_for(request) is none and @hand_back_for(request) is none
 }
 
+pub fn Ground.is_heard(self, request: Block) -> Bool {
+  claim result == (@is_waiting(request.id) and not @away.has(request.vendor))
+
+  not @is_away(request.vendor) and @is_waiting(request.id)
+}
+
 pub fn Ground.fix(edit self, awards: [Fixed]) {
   proved require blocks.can_all_sell(@close, @immovable() + awards.map(it => it.block))
   proved require every it in awards { @handed_back.all(back => not rules_out(back, it.block)) }
+  proved require every it in awards { not @away.has(it.block.vendor) }
   claim @fixed == old @fixed + awards and @regulars == old @regulars and @close == old @close
   claim @handed_back == old @handed_back
 

@@ -11,6 +11,7 @@ import ./week
 spec fn only_the_issue_differs(was: Office, now: Office) -> Bool {
   now.ground.regulars == was.ground.regulars
     and now.ground.close == was.ground.close
+    and identical(now.ground.away, was.ground.away)
     and identical(was, Office { ..now, ground: was.ground, issued_cards: was.issued_cards })
 }
 

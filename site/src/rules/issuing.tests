@@ -88,3 +88,41 @@ test "handing back a trimmed block excuses its own hours, and not the rest of it
   share = week.share_of(cat, entered, week.settle(entered).awards)
   expect (share.hours, share.missed) == (0, 2)
 }
+
+test "going away hands back just that vendor's fixed blocks, and coming back cancels just those" {
+  var entered = issued()
+  add_block(edit entered, :request, ann, market, span(15, 17))
+  issue_cards(edit entered)
+  afternoon = copy entered.requests[2]
+  hand_back(edit entered, afternoon.id)
+  for _ in 0..each(1, 2) { edits.go_away(edit entered, ann) }
+  expect entered.ground.handed_back == [afternoon, anns] and week.settle(entered).awards == [bobs]
+
+  edits.come_back(edit entered, ann)
+  expect entered.ground.handed_back == [afternoon] and entered.waiting() == [anns]
+  expect entered.ground.fixed.map(it => it.block) == [bobs]
+}
+
+test "hours drawn while away may lie under a fixed block, but then bar the way back" {
+  (pitch, note) = each((station, ""), (steps, ", which is too close"))
+  var entered = issued()
+  edits.go_away(edit entered, cat)
+  add_block(edit entered, :regular, cat, pitch, span(10, 12))
+  before = copy entered
+  expect edits.come_back(edit entered, cat) fails Objection {
+    message: "Ann has a fixed block at Station, Mon 8:00–11:00{note}. Hand it back, or release Cat's regular hours at {before.pitch_name(pitch)}, Mon 10:00–12:00.",
+  }
+
+  expect entered == before
+  expect set_released(edit entered, cats.id, false) fails Objection { .. }
+  set_released(edit entered, BlockId(10), true)
+  edits.come_back(edit entered, cat)
+  expect week.settle(entered).awards == [anns, bobs]
+}
+
+test "an away vendor's regular hours can't become another regular's" {
+  var entered = small_office()
+  add_block(edit entered, :regular, cat, station, span(8, 11))
+  edits.go_away(edit entered, cat)
+  expect add_block(edit entered, :regular, ann, steps, span(10, 12)) fails Objection { .. }
+}

@@ -76,15 +76,17 @@ pub fn go_round_the_room(entered: Office) -> Meeting {
   Meeting { board, heard }
 }
 
+fn is_here(vendor: VendorId, entered: Office) -> Bool { not entered.ground.away.has(vendor) }
+
 fn held_hours(entered: Office) -> List<Block> {
-  entered.ground.regulars.filter(it => not it.is_released).map(it => it.block)
-    + entered.ground.fixed.map(it => it.block)
+  regulars = entered.ground.regulars.filter(it => not it.is_released).map(it => it.block)
+  regulars.filter(it => is_here(it.vendor, entered)) + entered.ground.fixed.map(it => it.block)
 }
 
 fn still_asking(entered: Office) -> List<Block> {
   answered =
     entered.ground.fixed.map(it => it.block.id) + entered.ground.handed_back.map(it => it.id)
-  entered.requests.filter(it => not answered.has(it.id))
+  entered.requests.filter(it => not answered.has(it.id) and is_here(it.vendor, entered))
 }
 
 // Regular hours alone would refuse this request.
@@ -142,7 +144,7 @@ fn is_near(a: PitchId, b: PitchId, entered: Office) -> Bool {
 // Returns what closing the week should record.
 pub fn shares(entered: Office, board: [Block]) -> List<Share> {
   var found = List<Share>()
-  for vendor in entered.vendors {
+  for vendor in entered.vendors.filter(it => is_here(it.id, entered)) {
     given = board.filter(it => it.vendor == vendor.id)
     away = hours_away(vendor.id, entered)
     asked = entered.requests

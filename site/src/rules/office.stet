@@ -37,8 +37,9 @@ pub data Office is Json {
 
 pub fn Office.is_issued(self) -> Bool { @issued_cards is not none }
 
-// Returns the requests that are settled in turns. Until the cards are issued, that's all of them.
-pub fn Office.waiting(self) -> List<Block> { @requests.filter(it => @ground.is_waiting(it.id)) }
+// Returns the requests that are settled in turns. Until the cards are issued, that's all of them
+// but those of vendors who are away.
+pub fn Office.waiting(self) -> List<Block> { @requests.filter(it => @ground.is_heard(it)) }
 
 pub fn Office.vendor(self, id: VendorId) -> read Vendor? { @vendors.first_where(it => it.id == id) }
 

@@ -72,6 +72,10 @@ pub fn remove_vendor(edit entered: Office, id: VendorId) {
   claim entered.issued_cards
     == was.issued_cards.map(it => it.filter(line => line.block.vendor != id))
   claim entered.ground.close == was.ground.close
+  claim every vendor: VendorId {
+    entered.ground.away.has(vendor) == (vendor != id and was.ground.away.has(vendor))
+  }
+
   claim identical(was, Office {
     ..entered,
     vendors: was.vendors,
@@ -82,6 +86,7 @@ pub fn remove_vendor(edit entered: Office, id: VendorId) {
   })
 
   remove_blocks(edit entered, block => block.vendor == id)
+  entered.ground.come_back(id) catch _ { panic("they have no regular hours left to clash") }
   entered.vendors.retain(vendor => vendor.id != id)
   for edit past in entered.history { past.shares.retain(share => share.vendor != id) }
   if edit entered.issued_cards is some(lines) { lines.retain(line => line.block.vendor != id) }
@@ -121,6 +126,7 @@ pub fn save_pitch(edit entered: Office, details: PitchDetails) -> ignorable Pitc
   spec ticked = details.neighbours.filter(id => was.pitches.any(it => it.id == id))
   claim ids.stay_sound(was, entered)
   claim entered.ground.regulars == was.ground.regulars
+  claim identical(entered.ground.away, was.ground.away)
   claim identical(was, Office {
     ..entered,
     pitches: was.pitches,
@@ -197,6 +203,7 @@ pub fn remove_pitch(edit entered: Office, id: PitchId) {
   claim entered.ground.handed_back == was.ground.handed_back.filter(it => it.pitch != id)
   claim entered.requests == was.requests.filter(it => it.pitch != id)
   claim has_new_neighbours(was.ground.close, entered.ground.close, id, [])
+  claim identical(entered.ground.away, was.ground.away)
   claim identical(was, Office {
     ..entered,
     pitches: was.pitches,

@@ -26,10 +26,11 @@ pub spec fn is_busy(
   }
 }
 
-// The vendor asked for this hour, and hasn't handed it back.
+// The vendor asked for this hour, hasn't handed it back, and isn't away.
 spec fn is_wanted(entered: Office, vendor: VendorId, day: Day, hour: Int) -> Bool {
   is_covered(entered.requests, vendor, day, hour)
     and not is_covered(entered.ground.handed_back, vendor, day, hour)
+    and not entered.ground.away.has(vendor)
 }
 
 pub spec fn is_missed(

@@ -28,10 +28,16 @@ pub fn pick_order(entered: Office) -> List<Standing> {
 pub fn settle(entered: Office) -> Settlement {
   claim terminates
 
-  // A regular keeps every hour that they haven't released.
+  // A regular keeps every hour that they haven't released, unless they're away.
   claim every regular in entered.ground.regulars {
-    regular.is_released or result.awards.has(regular.block)
+    regular.is_released
+      or entered.ground.away.has(regular.block.vendor)
+      or result.awards.has(regular.block)
   }
+
+  // A vendor who's away has no hours, and none of their requests is heard.
+  claim every block in result.awards { not entered.ground.away.has(block.vendor) }
+  claim every it in result.decisions { not entered.ground.away.has(it.ask.request.vendor) }
 
   // A fixed block is on the board just as it was issued.
   claim every it in entered.ground.fixed { result.awards.has(it.block) }
@@ -120,12 +126,12 @@ proof fn whole_unless_blocked(entered: Office, awards: [Block], decision: Decisi
   claim decision.in_the_way.is_empty() == (decision.award == decision.ask.request)
 }
 
-// A fixed or handed-back request keeps its place in the ranking, though it isn't heard.
+// A request that isn't heard keeps its place in the ranking.
 fn waiting_asks(entered: Office) -> List<Ask> {
   claim result.map(ask => ask.request) == entered.waiting()
   claim every ask in result { asks(entered).has(ask) }
 
-  asks(entered).filter(ask => entered.ground.is_waiting(ask.request.id))
+  asks(entered).filter(ask => entered.ground.is_heard(ask.request))
 }
 
 fn asks(entered: Office) -> List<Ask> {
@@ -193,7 +199,7 @@ pub fn share_of(vendor: VendorId, entered: Office, awards: [Block]) -> Share {
   }
 
   given = awards.filter(it => it.vendor == vendor)
-  asked = entered.requests.filter(it => it.vendor == vendor)
+  asked = entered.requests.filter(it => it.vendor == vendor and not entered.ground.is_away(vendor))
   excused = entered.ground.handed_back.filter(it => it.vendor == vendor)
   var share = Share { vendor, hours: 0, busy: 0, missed: 0 }
   spec is_workable = can_all_sell(entered.ground.close, awards)

@@ -75,6 +75,7 @@ data Town {
   requests: [Dated?; 16],
   past: PastWeeks,
   useful: OneOfThree,
+  away: OneOfThree?,
 }
 
 fn Dated.to_block(self, id: Int) -> Block {
@@ -104,6 +105,7 @@ fn Town.to_office(self) -> Office {
   }
 
   for at, rows in @past { entered.history.push(past_week(rows, @past.size - at)) }
+  if @away is some(at) { edits.go_away(edit entered, entered.vendors[at].id) }
   entered
 }
 
@@ -194,6 +196,8 @@ type LateEdit =
   | set_useful(OneOfThree)
   | hand_back(u8)
   | cancel_hand_back(u8)
+  | go_away(OneOfThree)
+  | come_back(u8)
   | issue_again
   | settle_afresh
 
@@ -225,6 +229,9 @@ fn LateEdit.apply(self, edit entered: Office) {
     :cancel_hand_back(at) => {
       entered.ground.cancel_hand_back(one_of(entered.ground.handed_back, at)?.id else return)
     }
+    :go_away(at) => edits.go_away(edit entered, entered.vendors[at].id)
+    :come_back(at) =>
+      edits.come_back(edit entered, one_of(entered.ground.away.keys(), at) else return)
     :issue_again => issuing.issue_cards(edit entered)
     :settle_afresh => issuing.settle_afresh(edit entered)
   }
@@ -269,4 +276,21 @@ test "whatever is edited after issuing, fixed blocks stand, and the rest matches
   edits.close_week(edit entered, true)
   expect entered.history.last()?.shares == shares
   expect not entered.is_issued() and entered.waiting() == entered.requests
+}
+
+test "being away gives everyone else the week that clearing the vendor's blocks would" (
+  town: Town,
+  who: OneOfThree,
+) {
+  before = Town { ..town, away: none }.to_office()
+  vendor = before.vendors[who].id
+  var entered = copy before, cleared = copy before
+  edits.go_away(edit entered, vendor)
+  for theirs in before.blocks().filter(it => it.vendor == vendor) {
+    edits.remove_block(edit cleared, theirs.id)
+  }
+
+  expect settle(entered) == settle(cleared)
+  edits.come_back(edit entered, vendor)
+  expect entered == before
 }

@@ -1,5 +1,5 @@
 // The week after its cards are issued. Tests that are numbered are the owner's cases.
-import test_tabs { BrowserTab, css, open_tab, role }
+import test_tabs { css, open_tab, role }
 import ./march { cal, library, usual_entries, with_requests }
 import ./rules/backup
 import ./rules/edits
@@ -7,96 +7,13 @@ import ./rules/helpers { ann, bob, market, span, station }
 import ./rules/issuing
 import ./rules/office { Office }
 import ./scene { click_each, open_with, saved }
-import ./wording
+import ./staff {
+  add_hours, anns_station, board, bobs_market, bobs_station, cals_station, early_station, gained,
+  hand_back, issue, lost, marks, older_save, open_backup, open_issued, remove_request, set_date,
+  shares, turns,
+}
 
 with test_tabs
-
-const early_station = "Station, Mon 8:00–11:00"
-const anns_station = "Ann, Station, Mon 8:00–11:00"
-const bobs_station = "Bob, Station, Mon 8:00–11:00"
-const cals_station = "Cal, Station, Mon 8:00–11:00"
-const bobs_market = "Bob, Market, Tue 10:00–13:00"
-
-fn issue(tab: BrowserTab) { click_each(tab, "Cards/Issue the cards/Board") }
-
-fn open_issued(entered: Office) -> BrowserTab {
-  tab = open_with(entered)
-  issue(tab)
-  tab
-}
-
-// Returns the labels of the blocks that will be worked, on Monday and Tuesday.
-fn board(tab: BrowserTab) -> List<Text> {
-  tab.click("Board")
-  var labels = List<Text>()
-  for day in ["Tuesday", "Monday"] {
-    tab.click(day)
-    for pitch in ["Library", "Market", "Station"] {
-      track = "[aria-label='{pitch} on {day}'] .worked"
-      for at in reverse 0..tab.count(css("{track} .piece")) {
-        label = tab.attribute(css("{track} .piece:nth-child({at + 1})"), "aria-label")
-        labels.insert(0, label else "no label")
-      }
-    }
-  }
-
-  labels
-}
-
-// Returns the headings of Turns, with who asked for what and the reasons.
-fn turns(tab: BrowserTab) -> List<Text> {
-  tab.click("Turns")
-  tab.texts(css(".round :is(h2, .vendor-name, .what b, .reasons li)"))
-}
-
-// Returns what's said beside each marked card, once the count at the top is seen to agree.
-fn marks(tab: BrowserTab) -> List<Text> {
-  status = tab.texts(css(".issue-status .warning"))
-  tab.click("Cards")
-  said = tab.texts(css(".mark"))
-  expect status == if said.is_empty() { [] } else { [wording.cards_marked(said.size)] }
-  said
-}
-
-fn lost(name: Str, hours: Str) -> Text { "Reprint {name}'s card Lost {hours}." }
-
-fn gained(name: Str, hours: Str) -> Text { "Reprint {name}'s card Gained {hours}." }
-
-fn remove_request(tab: BrowserTab, name: Str, hours: Str) {
-  click_each(tab, "Board/Draw for {name}/Open {hours}/Remove")
-}
-
-fn hand_back(tab: BrowserTab, block: Str) {
-  click_each(tab, "Board/{block}, fixed/Hand back/Close")
-}
-
-// Returns a vendor's row in Shares: their pick, busy hours, all hours and hours missed.
-fn shares(tab: BrowserTab, name: Str) -> List<Text> {
-  tab.click("Shares")
-  cells = tab.texts(css("tbody :is(th, td)")).chunks(6).first_where(it => it[0] == name)
-  (cells else panic("{name} has no row"))[1..5]
-}
-
-fn add_hours(tab: BrowserTab, pitch: Str, from: Str, until: Str) {
-  tab.click("Add hours")
-  for (field, text) in [("Pitch", pitch), ("From", from), ("Until", until)] {
-    tab.type(field, text)
-  }
-
-  tab.click("Add")
-}
-
-fn set_date(tab: BrowserTab, day: Str) {
-  tab.click("Setup")
-  tab.type("Any day in the week", day)
-  tab.click("Set")
-}
-
-fn open_backup(tab: BrowserTab, contents: [u8]) {
-  tab.add_file("backup.json", "application/json", contents)
-  tab.click("Backups")
-  tab.type("Open a backup", "backup.json")
-}
 
 test "printing fixes nothing, and issuing is one step that reaches other tabs" {
   (tab, other) = (open_with(usual_entries()), open_tab("/"))
@@ -320,20 +237,6 @@ test "7: pitches with fixed blocks at once can't become too close, in Setup or i
   open_backup(tab, backup.write(saved(tab)).replace(`"close":[]`, `"close":[[4,6]]`))
   expect tab.is_visible("That file isn't a backup that this page can read.")
 }
-
-// The usual entries, as the page saved them before weeks could be issued.
-const older_save = `{"monday":"2027-03-08","vendors":[{"id":1,"name":"Ann","colour":0},`
-  + `{"id":2,"name":"Bob","colour":0},{"id":3,"name":"Cal","colour":0}],"pitches":[`
-  + `{"id":4,"name":"Station","directions":"","busy":[["monday",8],["monday",9],["monday",10]]},`
-  + `{"id":6,"name":"Market","directions":"","busy":[]},`
-  + `{"id":7,"name":"Library","directions":"","busy":[]}],`
-  + `"ground":{"regulars":[],"close":[]},"requests":[`
-  + `{"id":10,"vendor":1,"pitch":4,"span":{"day":"monday","from":8,"to":11}},`
-  + `{"id":11,"vendor":2,"pitch":4,"span":{"day":"monday","from":8,"to":11}},`
-  + `{"id":12,"vendor":2,"pitch":6,"span":{"day":"tuesday","from":10,"to":13}},`
-  + `{"id":13,"vendor":3,"pitch":6,"span":{"day":"tuesday","from":10,"to":13}},`
-  + `{"id":14,"vendor":3,"pitch":4,"span":{"day":"monday","from":8,"to":11}}],`
-  + `"useful_length":2,"history":[],"next_id":15,"is_sample":false}`
 
 test "8: an older save opens as not issued, and leaving an issued week asks first" {
   set_time_limit(120s)

@@ -21,6 +21,8 @@ pub view OutcomeBadge(decision: Decision) {
 pub view RequestBadge(request: BlockId) {
   if desk.settlement.decisions.first_where(it => it.ask.request.id == request) is some(decision) {
     <OutcomeBadge decision={decision}/>
+  } else if desk.office.requests.any(it => it.id == request and desk.office.ground.is_away(it.vendor)) {
+    <span class="badge">"Away"</span>
   } else if desk.office.ground.hand_back_for(request) is not none {
     <span class="badge">"Handed back"</span>
   } else {

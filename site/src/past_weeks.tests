@@ -144,6 +144,8 @@ test "the board's other edits leave past weeks alone" {
     "Draw for Ann/Regular/Add hours/Add",
     "Open Station, Mon 7:00–9:00/Release for this week",
     "Take them back/Close",
+    "Away this week",
+    "Away this week",
   ] {
     expect_past_kept(tab, () => click_each(tab, buttons))
   }

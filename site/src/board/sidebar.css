@@ -20,6 +20,7 @@ ol button[aria-pressed=true] { background: var(--foreground); color: var(--backg
 ol button[aria-pressed=true] :is(small, .place) { color: inherit }
 ol small { margin-left: auto; white-space: nowrap }
 
+.away { margin: 6px 0 }
 .request { display: flex; flex: 1; align-items: center; gap: 4px; min-width: 0 }
 h3 { margin-top: 14px; font-size: .9rem }
 .regular { display: flex; align-items: center; padding: 5px 0 }

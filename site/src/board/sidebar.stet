@@ -1,9 +1,10 @@
-// The vendors in pick order, and the chosen one's ranked requests.
+// The vendors in pick order, and the chosen one's ranked requests and whether they're away.
 import icons { Icon }
 import extra/sortable { Sortable }
 import ../desk
 import ../labels { RequestBadge, VendorName }
 import ../rules/blocks { Block, BlockId, VendorId }
+import ../rules/edits
 import ../wording
 import ./block_dialog
 import ./chosen
@@ -15,15 +16,18 @@ pub view PickOrder() {
     <div class="scroller">
       <ol>
         for at, standing in desk.pick_order {
+          is_away = desk.office.ground.is_away(standing.vendor)
           <li>
             <button
               class="plain"
               aria-label="Draw for {desk.office.vendor_name(standing.vendor)}"
+              aria-description={if is_away { "Away" } else { none }}
               aria-pressed={chosen.vendor == standing.vendor}
               on.click={chosen.choose_vendor(standing.vendor)}
             >
               <span class="place">"{at + 1}"</span>
               <VendorName vendor={standing.vendor}/>
+              if is_away { <span class="badge">"Away"</span> }
               <small>
                 if standing.weeks == 0 {
                   "no recent weeks"
@@ -46,6 +50,7 @@ pub view Ranking(vendor: VendorId) {
 
   <section class="sheet ranking">
     <h2>"{@name}'s requests"</h2>
+    <AwayBox vendor={vendor}/>
     if @requests.is_empty() {
       <p class="hint">"None yet. Drag across a pitch's hours to draw one."</p>
     } else {
@@ -70,6 +75,30 @@ pub view Ranking(vendor: VendorId) {
   </section>
 }
 
+view AwayBox(vendor: VendorId) {
+  fn set_away(is_away: Bool) {
+    desk.change_or_warn(entered => {
+      if is_away {
+        edits.go_away(edit entered, vendor)
+      } else {
+        edits.come_back(edit entered, vendor)
+      }
+    })
+  }
+
+  <label class="away">
+    <input
+      type="checkbox"
+      checked={desk.office.ground.is_away(vendor)}
+      on.change={set_away(checked)}
+    />
+    "Away this week"
+  </label>
+  if desk.office.ground.fixed.any(it => it.block.vendor == vendor) {
+    <p class="hint">"Ticking this hands back their fixed blocks."</p>
+  }
+}
+
 view RegularHours(vendor: VendorId) {
   regulars = desk.office.ground.regulars.filter(it => it.block.vendor == vendor)
 
@@ -79,7 +108,13 @@ view RegularHours(vendor: VendorId) {
     <div class="regular">
       <Whereabouts block={regular.block}/>
       <span class="badge">
-        if regular.is_released { "Released" } else { "Held" }
+        if regular.is_released {
+          "Released"
+        } else if desk.office.ground.is_away(vendor) {
+          "Away"
+        } else {
+          "Held"
+        }
       </span>
     </div>
   }

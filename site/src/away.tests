@@ -1,0 +1,204 @@
+// A vendor's week away. Tests that are numbered are the owner's cases.
+import test_tabs { BrowserTab, css, open_tab }
+import ./march { cal, library, usual_entries, with_requests }
+import ./rules/backup
+import ./rules/edits
+import ./rules/helpers { ann, bob, market, span, station }
+import ./rules/office { Office }
+import ./scene { click_each, open_with, saved }
+import ./staff {
+  add_hours, anns_station, board, bobs_market, bobs_station, cals_station, gained, issue, lost,
+  marks, older_save, open_backup, open_issued, set_date, shares, turns, early_station,
+}
+
+with test_tabs
+
+const box = "Away this week"
+const monday = span(8, 11)
+const tuesday = span(10, 13, day: :tuesday)
+const anns_market = "Ann, Market, Tue 10:00–13:00"
+const cals_market = "Cal, Market, Tue 10:00–13:00"
+const early_library = "Library, Mon 8:00–11:00"
+
+fn toggle(tab: BrowserTab, name: Str) { click_each(tab, "Board/Draw for {name}/{box}") }
+
+fn pick_order(tab: BrowserTab) -> List<Text> {
+  tab.click("Board")
+  tab.texts(css(".pick-order :is(.vendor-name, .badge)"))
+}
+
+fn close_week(tab: BrowserTab) { click_each(tab, "Close the week…/Close the week") }
+
+// Cal is the regular at the library on Monday, and Ann asks for those hours.
+fn with_cal_at_the_library() -> Office {
+  var entered = with_requests([(ann, library, monday)])
+  edits.add_block(edit entered, :regular, cal, library, monday)
+  entered
+}
+
+test "1: an away vendor keeps their place and misses nothing, and each tick is one step" {
+  set_time_limit(120s)
+  tab = open_with(usual_entries())
+  toggle(tab, "Ann")
+  expect board(tab) == ["{bobs_station}, awarded", "{cals_market}, awarded"]
+  expect pick_order(tab) == ["Ann", "Away", "Bob", "Cal"]
+  expect tab.texts(css(".request :is(.place, b, .badge)")) == ["1", "Station", "Away"]
+  expect shares(tab, "Ann") == ["1", "0 h · 0%", "0", "0"]
+
+  toggle(tab, "Ann")
+  expect board(tab) == ["{anns_station}, awarded", "{bobs_market}, awarded"]
+  expect saved(tab) == usual_entries() and not tab.is_checked(box)
+
+  tab.click("Undo")
+  expect tab.is_checked(box) and pick_order(tab) == ["Ann", "Away", "Bob", "Cal"]
+  tab.click("Undo")
+  expect saved(tab) == usual_entries() and tab.is_disabled("Undo")
+}
+
+test "2: closing records nothing for an away vendor, and clears the tick" {
+  set_time_limit(120s)
+  tab = open_with(usual_entries())
+  toggle(tab, "Ann")
+  close_week(tab)
+  expect saved(tab).history[0].shares.map(it => (it.vendor, it.hours, it.busy, it.missed))
+    == [(bob, 3, 3, 3), (cal, 3, 0, 3)]
+  expect tab.is_visible("Week of 15 March 2027") and not tab.is_checked(box)
+  expect pick_order(tab) == ["Cal", "Ann", "Bob"]
+  expect board(tab) == ["{anns_station}, awarded", "{cals_market}, awarded"]
+}
+
+test "3: an away vendor is nobody's rival" {
+  set_time_limit(120s)
+  tab = open_with(with_requests([
+    (ann, station, monday),
+    (ann, market, tuesday),
+    (bob, market, tuesday),
+    (cal, station, monday),
+  ]))
+  expect board(tab) == ["{anns_station}, awarded", "{bobs_market}, awarded"]
+  toggle(tab, "Cal")
+  expect board(tab) == ["{anns_station}, awarded", "{anns_market}, awarded"]
+  tab.click("Tuesday")
+  expect tab.is_visible("{bobs_market}, refused")
+}
+
+test "4: an away regular's hours count as released, and a separate release outlasts the tick" {
+  set_time_limit(120s)
+  var entered = with_cal_at_the_library()
+  edits.add_block(edit entered, :request, ann, library, span(8, 11, day: :tuesday))
+  edits.add_block(edit entered, :regular, cal, library, span(8, 11, day: :tuesday))
+  edits.set_released(edit entered, entered.ground.regulars[1].block.id, true)
+  next_day = "Library, Tue 8:00–11:00"
+  tab = open_with(entered)
+  toggle(tab, "Cal")
+  expect board(tab) == ["Ann, {early_library}, awarded", "Ann, {next_day}, awarded"]
+  expect tab.texts(css(".regular .badge")) == ["Away", "Released"]
+
+  if each(true, false) {
+    toggle(tab, "Cal")
+    expect board(tab) == ["Cal, {early_library}, regular", "Ann, {next_day}, awarded"]
+  } else {
+    close_week(tab)
+    expect board(tab) == ["Cal, {early_library}, regular", "Cal, {next_day}, regular"]
+  }
+}
+
+test "5: what's drawn while away waits for the vendor, after a reload, in a tab or in a backup" {
+  set_time_limit(120s)
+  (tab, other) = (open_with(with_requests([(bob, market, tuesday)])), open_tab("/"))
+  toggle(tab, "Ann")
+  click_each(tab, "Tuesday/Regular")
+  add_hours(tab, "Market", "10:00", "13:00")
+  click_each(tab, "Monday/Request")
+  add_hours(tab, "Station", "8:00", "11:00")
+  tab.reload()
+  click_each(tab, "Backups/Download a backup")
+  laptop = open_tab("/", browser: "laptop")
+  open_backup(laptop, tab.downloads()[0].body)
+  laptop.click("Replace")
+  for each_tab in [tab, other, laptop] {
+    expect board(each_tab) == ["{bobs_market}, awarded"] and each_tab.is_checked(box)
+  }
+
+  toggle(other, "Ann")
+  expect board(tab) == ["{anns_station}, awarded", "{anns_market}, regular"]
+  tab.click("Tuesday")
+  expect tab.is_visible("{bobs_market}, refused") and not tab.is_checked(box)
+}
+
+test "6: going away from an issued week marks the cards, and coming straight back clears them" {
+  set_time_limit(120s)
+  tab = open_issued(with_cal_at_the_library())
+  toggle(tab, "Cal")
+  expect board(tab) == ["Ann, {early_library}, awarded"]
+  expect marks(tab) == [gained("Ann", early_library), lost("Cal", early_library)]
+  toggle(tab, "Cal")
+  expect board(tab) == ["Cal, {early_library}, regular"] and marks(tab).is_empty()
+}
+
+test "7: an older save opens with nobody away, and setting the date leaves a tick alone" {
+  set_time_limit(120s)
+  with_an_issue = `"close":[],"fixed":[],"handed_back":[]`
+  tab = open_tab("/")
+  tab.store(:local, "office", each(older_save, older_save.replace(`"close":[]`, with_an_issue)))
+  tab.reload()
+  expect pick_order(tab) == ["Ann", "Bob", "Cal"]
+  toggle(tab, "Ann")
+  set_date(tab, "2027-04-05")
+  expect tab.is_visible("Week of 5 April 2027") and pick_order(tab) == ["Ann", "Away", "Bob", "Cal"]
+  expect board(tab) == ["{bobs_station}, awarded", "{cals_market}, awarded"]
+}
+
+test "going away hands back the vendor's fixed blocks, and moves nobody else's" {
+  set_time_limit(120s)
+  tab = open_issued(usual_entries())
+  issued = saved(tab)
+  expect tab.is_visible("Ticking this hands back their fixed blocks.")
+  toggle(tab, "Ann")
+  expect board(tab) == ["{cals_station}, awarded", "{bobs_market}, fixed"]
+  expect marks(tab) == [lost("Ann", early_station), gained("Cal", early_station)]
+
+  match each("undo", "untick", "leave the week") {
+    "undo" => {
+      tab.click("Undo")
+      expect saved(tab) == issued
+    }
+    "untick" => {
+      toggle(tab, "Ann")
+      expect board(tab) == ["{anns_station}, awarded", "{bobs_market}, fixed"]
+      expect marks(tab).is_empty()
+    }
+    else => {
+      set_date(tab, "2027-04-05")
+      tab.click("End the issue")
+      expect board(tab) == ["{bobs_station}, awarded", "{cals_market}, awarded"]
+      toggle(tab, "Ann")
+      expect saved(tab) == Office { ..usual_entries(), monday: saved(tab).monday }
+    }
+  }
+}
+
+test "a regular can't come back to hours that have been fixed for someone else" {
+  set_time_limit(120s)
+  tab = open_with(with_cal_at_the_library())
+  toggle(tab, "Cal")
+  issue(tab)
+  issued = saved(tab)
+  toggle(tab, "Cal")
+  expect tab.has_text(css("body"), "Ann has a fixed block at {early_library}.")
+  expect tab.is_checked(box) and saved(tab) == issued
+
+  staff.hand_back(tab, "Ann, {early_library}")
+  toggle(tab, "Cal")
+  expect board(tab) == ["Cal, {early_library}, regular"]
+}
+
+test "a tick in a tab that's behind doesn't erase the save that it missed" {
+  tab = open_with(usual_entries())
+  var theirs = usual_entries()
+  edits.go_away(edit theirs, bob)
+  tab.store(:local, "office", backup.write(theirs), is_heard: false)
+  tab.click(box)
+  expect saved(tab) == theirs and tab.has_text(css("body"), "Another tab has changed the board")
+  expect not tab.is_checked(box) and pick_order(tab) == ["Ann", "Bob", "Away", "Cal"]
+}

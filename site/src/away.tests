@@ -80,6 +80,9 @@ test "3: an away vendor is nobody's rival" {
   expect board(tab) == ["{anns_station}, awarded", "{anns_market}, awarded"]
   tab.click("Tuesday")
   expect tab.is_visible("{bobs_market}, refused")
+  expect turns(tab).has(
+    "Given in full. No other vendor's request could have had those hours, so it didn't use up a turn."
+  )
 }
 
 test "4: an away regular's hours count as released, and a separate release outlasts the tick" {
@@ -191,6 +194,50 @@ test "a regular can't come back to hours that have been fixed for someone else" 
   staff.hand_back(tab, "Ann, {early_library}")
   toggle(tab, "Cal")
   expect board(tab) == ["Cal, {early_library}, regular"]
+}
+
+test "Turns says who's away, lists their requests by rank, and names none of them as a rival" {
+  tab = open_with(usual_entries())
+  toggle(tab, "Cal")
+  unheard = "Cal is away this week, so this request isn't heard, and doesn't count as missed."
+  said = turns(tab)
+  expect said[3] == "Given in full. It was contested by Bob, so it used up a turn."
+  expect said[said.size - 7..]
+    == [box, "Cal", "Market, Tue 10:00–13:00", unheard, "Cal", early_station, unheard]
+  expect tab.is_visible("All 5") and tab.is_visible("Awarded 2") and tab.is_visible("Refused 1")
+  expect tab.texts(css(".round .badge")) == ["Awarded", "Refused", "Awarded", "Away", "Away"]
+}
+
+test "a regular's blocks and Turns say that they're away, though they've asked for nothing" {
+  tab = open_with(with_cal_at_the_library())
+  toggle(tab, "Cal")
+  expect scene.pieces(tab) == ["Ann 8:00–11:00", "Cal away"]
+  tab.click("Cal, {early_library}, away")
+  expect tab.is_visible("Cal is away this week, so these hours count as released.")
+  click_each(tab, "Close/Turns")
+  expect tab.is_visible("Cal is away, so any regular hours of theirs count as released.")
+}
+
+test "a block that was fixed shows once, as away, and says what coming back will do" {
+  set_time_limit(120s)
+  tab = open_issued(usual_entries())
+  is_separate = each(false, true)
+  if is_separate { staff.hand_back(tab, anns_station) }
+  toggle(tab, "Ann")
+  note = if is_separate {
+    "Ann had already handed back 8:00–11:00, and coming back won't cancel that."
+  } else {
+    "Going away handed back its fixed block, 8:00–11:00. If Ann comes back, it waits like any other request."
+  }
+
+  expect scene.pieces(tab).filter(it => it.starts_with("Ann")) == ["Ann away"]
+  tab.click("{anns_station}, away")
+  expect tab.is_visible(note) and tab.is_visible("Cancel the hand-back") == is_separate
+  tab.click("Close")
+  expect turns(tab).last() == note and not turns(tab).has("Handed back")
+
+  toggle(tab, "Ann")
+  expect tab.is_visible("{anns_station}, {if is_separate { "handed back" } else { "awarded" }}")
 }
 
 test "a tick in a tab that's behind doesn't erase the save that it missed" {

@@ -21,7 +21,7 @@ pub view OutcomeBadge(decision: Decision) {
 pub view RequestBadge(request: BlockId) {
   if desk.settlement.decisions.first_where(it => it.ask.request.id == request) is some(decision) {
     <OutcomeBadge decision={decision}/>
-  } else if desk.office.requests.any(it => it.id == request and desk.office.ground.is_away(it.vendor)) {
+  } else if desk.office.away_requests().any(it => it.id == request) {
     <span class="badge">"Away"</span>
   } else if desk.office.ground.hand_back_for(request) is not none {
     <span class="badge">"Handed back"</span>
@@ -40,6 +40,10 @@ pub view FixedReasons(fixed: Fixed) {
 
 pub view HandBackReasons(hand_back: Block) {
   <ReasonList reasons={explain.hand_back_reasons(hand_back, desk.office)}/>
+}
+
+pub view AwayReasons(block: Block) {
+  <ReasonList reasons={explain.away_reasons(block, desk.office)}/>
 }
 
 view ReasonList(reasons: [Text]) {

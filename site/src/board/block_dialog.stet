@@ -2,7 +2,8 @@
 import widgets/dialog { Dialog }
 import ../desk
 import ../labels {
-  FixedReasons, HandBackReasons, OutcomeBadge, Problem, Reasons, RequestBadge, VendorName,
+  AwayReasons, FixedReasons, HandBackReasons, OutcomeBadge, Problem, Reasons, RequestBadge,
+  VendorName,
 }
 import ../open_forms { follow }
 import ../rules/blocks { Block, BlockId, PitchId }
@@ -39,10 +40,14 @@ pub view BlockDialog() {
         <h2><VendorName vendor={block.vendor}/></h2>
         <p>{desk.office.place_and_time(block)}</p>
       </hgroup>
+      if desk.office.ground.is_away(block.vendor) { <Away block={block}/> }
       if regular is some(hours) { <Release regular={hours}/> }
       if decision is some(heard) { <Verdict decision={heard}/> }
       if desk.office.ground.fixed_for(block.id) is some(fixed) { <FixedBlock fixed={fixed}/> }
-      if desk.office.ground.hand_back_for(block.id) is some(hours) { <HandBack hand_back={hours}/> }
+      if desk.office.ground.hand_back_for(block.id) is some(hours)
+          and not desk.office.ground.was_handed_back_by_going(hours) {
+        <HandBack hand_back={hours}/>
+      }
       <BlockForm key={block.id} block={block} kind={kind}/>
     </div>
   </Dialog>
@@ -55,6 +60,13 @@ view Verdict(decision: Decision) {
       " Choice {decision.ask.rank}, heard in round {decision.round}"
     </p>
     <Reasons decision={decision}/>
+  </div>
+}
+
+view Away(block: Block) {
+  <div class="notice stack">
+    <p><span class="badge">"Away"</span></p>
+    <AwayReasons block={block}/>
   </div>
 }
 
@@ -74,7 +86,7 @@ view FixedBlock(fixed: Fixed) {
 
 view HandBack(hand_back: Block) {
   <div class="notice stack">
-    <p><RequestBadge request={hand_back.id}/>" {hand_back.span.label()}"</p>
+    <p><span class="badge">"Handed back"</span>" {hand_back.span.label()}"</p>
     <HandBackReasons hand_back={hand_back}/>
     <p>
       <button

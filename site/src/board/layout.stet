@@ -14,6 +14,7 @@ pub table Look | caption: Str  | is_worked: Bool {
   refused      | "refused"     | false
   released     | "released"    | false
   handed_back  | "handed back" | false
+  away         | "away"        | false
   waiting      | "waiting"     | false
 }
 
@@ -33,7 +34,13 @@ pub fn pieces(entered: Office, heard: [Decision], unheard: [Decision]) -> List<P
 
   var found = entered.ground.regulars.map(it => Piece {
     block: it.block,
-    look: if entered.ground.is_held(it) { :regular } else { :released },
+    look: if entered.ground.is_away(it.block.vendor) {
+      :away
+    } else if it.is_released {
+      :released
+    } else {
+      :regular
+    },
   })
 
   for done, fixed in entered.ground.fixed {
@@ -49,7 +56,8 @@ pub fn pieces(entered: Office, heard: [Decision], unheard: [Decision]) -> List<P
     if request != fixed.block { found.push(Piece { block: request, look: :trimmed }) }
   }
 
-  found += entered.ground.handed_back.map(block => Piece { block, look: :handed_back })
+  found += entered.present_hand_backs().map(block => Piece { block, look: :handed_back })
+  found += entered.away_requests().map(block => Piece { block, look: :away })
 
   for done, decision in heard {
     invariant every block: Block {

@@ -35,7 +35,7 @@
 .piece.is-fixed { background: var(--ink-wash); border-width: 2px; border-color: var(--ink-text) }
 .piece.is-regular { background: var(--ink-deep); border-color: var(--ink-deep); color: white }
 .piece.is-refused b { text-decoration: line-through }
-.piece.is-released, .piece.is-handed_back { border-style: dotted }
+.piece.is-released, .piece.is-handed_back, .piece.is-away { border-style: dotted }
 
 @media (max-width: 700px) {
   .piece { padding: 0 3px }

@@ -43,6 +43,25 @@ pub fn hand_back_reasons(hand_back: Block, entered: Office) -> List<Text> {
   ]
 }
 
+// The block is a request, or regular hours, of a vendor who's away.
+pub fn away_reasons(block: Block, entered: Office) -> List<Text> {
+  name = entered.vendor_name(block.vendor)
+  if not entered.requests.has(block) {
+    return ["{name} is away this week, so these hours count as released."]
+  }
+
+  unheard = "{name} is away this week, so this request isn't heard, and doesn't count as missed."
+  hand_back = entered.ground.hand_back_for(block.id) else return [unheard]
+  times = hand_back.span.times()
+  note = if entered.ground.was_handed_back_by_going(hand_back) {
+    "Going away handed back its fixed block, {times}. If {name} comes back, it waits like any other request."
+  } else {
+    "{name} had already handed back {times}, and coming back won't cancel that."
+  }
+
+  [unheard, note]
+}
+
 // `heard` has all of the week's decisions.
 pub fn reasons(decision: Decision, heard: [Decision], entered: Office) -> List<Text> {
   obstacles = decision.in_the_way.sorted_by(block => block.span.from)

@@ -1,7 +1,7 @@
 // The fixed blocks, and then every waiting request in the order that it was heard, with the reasons
 // for its answer.
 import ../desk
-import ../labels { FixedReasons, HandBackReasons, Reasons, RequestBadge, VendorName }
+import ../labels { AwayReasons, FixedReasons, HandBackReasons, Reasons, RequestBadge, VendorName }
 import ../rules/blocks { Block }
 import ../rules/explain { Outcome }
 import ../rules/ground { Fixed }
@@ -36,7 +36,7 @@ pub view Rounds() {
       for round in 1..=@last_round {
         <Round number={round} decisions={@shown.filter(it => it.round == round)}/>
       }
-      if @only is none { <HandBacks/> }
+      if @only is none { <HandBacks/><Away/> }
       if desk.office.requests.is_empty() {
         <p class="sheet empty">"Nobody has asked for anything yet. Draw requests on the board."</p>
       } else if @only is some(outcome) and not @outcomes.has(outcome) {
@@ -72,12 +72,34 @@ view Round(number: Int, decisions: [Decision]) {
 }
 
 view HandBacks() {
-  if desk.office.ground.handed_back.is_empty() { return }
+  hand_backs = desk.office.present_hand_backs()
+
+  if hand_backs.is_empty() { return }
   <section class="sheet round">
     <h2>"Handed back"</h2>
     <ol>
-      for it in desk.office.ground.handed_back {
+      for it in hand_backs {
         <Answer request={desk.office.request(it.id)}><HandBackReasons hand_back={it}/></Answer>
+      }
+    </ol>
+  </section>
+}
+
+view Away() {
+  vendors = desk.office.vendors.filter(it => desk.office.ground.is_away(it.id))
+  requests = desk.office.away_requests()
+
+  if vendors.is_empty() { return }
+  <section class="sheet round">
+    <h2>"Away this week"</h2>
+    <p class="hint">
+      "{explain.listed(vendors.map(it => it.name))} {if vendors.size == 1 { "is" } else { "are" }} away, so any regular hours of theirs count as released."
+    </p>
+    <ol>
+      for vendor in vendors {
+        for request in requests.filter(it => it.vendor == vendor.id) {
+          <Answer request={request}><AwayReasons block={request}/></Answer>
+        }
       }
     </ol>
   </section>

@@ -27,6 +27,12 @@ fn pick_order(tab: BrowserTab) -> List<Text> {
   tab.texts(css(".pick-order :is(.vendor-name, .badge)"))
 }
 
+// Returns all that a card says under its heading.
+fn card(tab: BrowserTab, name: Str) -> List<Text> {
+  tab.click("Cards")
+  tab.texts(css("article[aria-label^={name}] :is(li, p, footer)"))
+}
+
 fn close_week(tab: BrowserTab) { click_each(tab, "Close the week…/Close the week") }
 
 // Cal is the regular at the library on Monday, and Ann asks for those hours.
@@ -44,12 +50,13 @@ test "1: an away vendor keeps their place and misses nothing, and each tick is o
   expect pick_order(tab) == ["Ann", "Away", "Bob", "Cal"]
   expect tab.texts(css(".request :is(.place, b, .badge)")) == ["1", "Station", "Away"]
   expect shares(tab, "Ann") == ["1", "0 h · 0%", "0", "0"]
+  expect card(tab, "Ann") == ["Away this week"]
 
   toggle(tab, "Ann")
   expect board(tab) == ["{anns_station}, awarded", "{bobs_market}, awarded"]
   expect saved(tab) == usual_entries() and not tab.is_checked(box)
 
-  tab.click("Undo")
+  tab.press_in(box, "ctrl+z")
   expect tab.is_checked(box) and pick_order(tab) == ["Ann", "Away", "Bob", "Cal"]
   tab.click("Undo")
   expect saved(tab) == usual_entries() and tab.is_disabled("Undo")
@@ -96,6 +103,7 @@ test "4: an away regular's hours count as released, and a separate release outla
   toggle(tab, "Cal")
   expect board(tab) == ["Ann, {early_library}, awarded", "Ann, {next_day}, awarded"]
   expect tab.texts(css(".regular .badge")) == ["Away", "Released"]
+  expect card(tab, "Cal") == ["Away this week"]
 
   if each(true, false) {
     toggle(tab, "Cal")
@@ -160,6 +168,7 @@ test "going away hands back the vendor's fixed blocks, and moves nobody else's" 
   toggle(tab, "Ann")
   expect board(tab) == ["{cals_station}, awarded", "{bobs_market}, fixed"]
   expect marks(tab) == [lost("Ann", early_station), gained("Cal", early_station)]
+  expect card(tab, "Ann") == ["Away this week"]
 
   match each("undo", "untick", "leave the week") {
     "undo" => {
@@ -248,4 +257,18 @@ test "a tick in a tab that's behind doesn't erase the save that it missed" {
   tab.click(box)
   expect saved(tab) == theirs and tab.has_text(css("body"), "Another tab has changed the board")
   expect not tab.is_checked(box) and pick_order(tab) == ["Ann", "Bob", "Away", "Cal"]
+}
+
+test "a week with someone away fits a phone, and clicking about in it at random breaks nothing" {
+  set_time_limit(120s)
+  tab = open_issued(usual_entries())
+  tab.resize(360, 740)
+  toggle(tab, "Bob")
+  expect tab.is_visible(css(".pick-order .badge"))
+  for screen in ["Turns", "Cards", "Board"] {
+    tab.click(screen)
+    expect not tab.overflows_horizontally(css("html"))
+  }
+
+  tab.run_random_steps(40)
 }

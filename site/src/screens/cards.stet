@@ -72,6 +72,7 @@ view Mark(vendor: Vendor) {
 view Card(vendor: Vendor) {
   blocks =
     desk.settlement.awards.filter(it => it.vendor == vendor.id).sorted_by(it => it.span.start())
+  is_away = desk.office.ground.is_away(vendor.id)
 
   <article class="pocket-card light ink-{vendor.colour}" aria-label="{vendor.name}'s card">
     <header>
@@ -81,9 +82,11 @@ view Card(vendor: Vendor) {
     <ul>
       for block in blocks { <Line block={block}/> }
     </ul>
-    <Absences vendor={vendor}/>
+    if not is_away { <Absences vendor={vendor}/> }
     <footer>
-      if blocks.is_empty() {
+      if is_away {
+        "Away this week"
+      } else if blocks.is_empty() {
         "No pitch this week. Please ask at the office."
       } else {
         "{blocks.sum(it => it.span.length()).with_noun("hour", "hours")} this week"

@@ -62,7 +62,7 @@ pub view Shares() {
       }
     </data_table.Table>
     <p class="hint">
-      "An hour is missed if a vendor asked for it and has no pitch at all then, unless they handed it back. A dash is a week away, which doesn't count toward the pick order."
+      "An hour is missed if a vendor asked for it and has no pitch at all then, unless they handed it back or are away. A dash is a week away, which doesn't count toward the pick order."
     </p>
   </section>
 }

@@ -139,7 +139,11 @@ pub fn Ground.was_handed_back_by_going(self, hand_back: Block) -> Bool {
 // This takes back the vendor's regular hours, so it's refused if a fixed block now has them.
 pub fn Ground.come_back(edit self, vendor: VendorId) {
   requests = copy (@away.get(vendor) else return)
-  for regular in @regulars {
+  for done, regular in @regulars {
+    invariant every it in @regulars[..done] {
+      it.block.vendor != vendor or it.is_released or @clears_fixed(it.block)
+    }
+
     if regular.block.vendor == vendor and not regular.is_released {
       @check_against_fixed(regular.block)
     }

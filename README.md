@@ -14,7 +14,7 @@ It's written in Stet, whose pages are experimental. It has only been tried in Ch
 The first visit shows a made-up town. "Start your own" clears it.
 
 1. **Setup:** add the vendors and pitches, and mark which pitches are too close.
-2. **Board:** choose a vendor and drag across a pitch's hours, or use "Add hours". Regular hours and busy hours are drawn in the same way. Drag a vendor's requests to rank them. Click a block to see why it went as it did, or to change, release or remove it. The week is settled again after each change, and "Watch it settle" replays it.
+2. **Board:** choose a vendor and drag across a pitch's hours, or use "Add hours". Regular hours and busy hours are drawn in the same way. Drag a vendor's requests to rank them. Click a block to see why it went as it did, or to change, release or remove it. Tick "Away this week" for a vendor who's ill or on holiday. The week is settled again after each change, and "Watch it settle" replays it.
 3. **Turns** has the reasons for every answer, **Shares** shows who has the busy hours, and **Cards** prints and issues the cards. Once they're issued, the week stands: fixed blocks have a pin on the board, and clicking one offers to hand it back. Cards marks those that need reprinting, and their number shows at the top of every screen.
 4. **Close the week** records how everyone fared, which sets the next pick order. To reopen one, set the date back in Setup.
 
@@ -78,7 +78,8 @@ These hold for any entries. Most of the claims are in site/src/rules.
 
 **Settling** (week.stet, from the entries to the settlement)
 
-- A regular keeps all the hours that they haven't released, and nobody else is given them. Every fixed block is on the board as it was issued. Every other block is part of a waiting request, by that vendor and for that pitch, and has no hour that its vendor handed back.
+- A vendor who's away has no hours. Their requests aren't heard, and aren't among the waiting requests below, so they're nobody's rivals.
+- A regular who isn't away keeps all the hours that they haven't released, and nobody else is given them. Every fixed block is on the board as it was issued. Every other block is part of a waiting request, by that vendor and for that pitch, and has no hour that its vendor handed back.
 - Two pitches that are too close are never awarded at the same time. Nor is one pitch given to two vendors, or one vendor put in two places. That covers fixed blocks.
 - An award is contested just when it shuts out an hour that another vendor's waiting request could have had, as above. No request is heard, so none wins a contested block, while another vendor who's still waiting for an answer holds fewer, fixed ones included.
 - Among vendors who hold equally many, whoever fared worst over the last four closed weeks is heard first, with ties broken as above. Each vendor's requests are heard in their own order. The pick, rank and round recorded with each answer are the true ones.
@@ -87,24 +88,31 @@ These hold for any entries. Most of the claims are in site/src/rules.
 
 **Issuing** (issuing.stet and reprints.stet)
 
-- Issuing changes nobody's hours. It fixes every award, contested or not as it was, keeps the hand-backs, and leaves no card marked.
+- Issuing changes nobody's hours. It fixes every award, contested or not as it was, keeps the hand-backs and who's away, and leaves no card marked.
 - A vendor's card is marked just when the week is issued and their blocks differ from that card, in day, hours, pitch, or the pitch's name or directions.
 - Handing back moves just that block from the fixed blocks to the hand-backs, and cancelling removes just that hand-back. Settling afresh unfixes every block, and changes nothing else.
 
+**Going away and coming back** (edits.stet and ground.stet)
+
+- Neither changes any request, rank, regular hours, separate release or past week, or whether anyone else is away.
+- Going away hands back just that vendor's fixed blocks, and nobody who's away ever has one. Coming back cancels just those hand-backs, and leaves every fixed block alone.
+- Coming back is refused just when a fixed block clashes with regular hours that the vendor hasn't released separately, and then nothing changes.
+- Editing blocks or pitches, issuing, handing back, settling afresh and reopening a week leave the ticks alone. Removing a vendor takes just their own.
+
 **Counting and closing** (tally.stet, standing.stet and edits.stet)
 
-- A vendor's hours, busy hours and missed hours are counted exactly, and so are their totals over the last four closed weeks and the week-by-week record that breaks ties.
-- Closing a week records those counts for just the vendors who had hours, or asked for some that they didn't hand back. That week then has exactly one record. Closing keeps the other weeks' records, moves the date on by seven days, gives every regular their released hours back, ends the issue, and keeps or clears the requests as chosen. Nothing else changes.
+- A vendor's hours, busy hours and missed hours are counted exactly, with none missed by a vendor who's away, and so are their totals over the last four closed weeks and the week-by-week record that breaks ties.
+- Closing a week records those counts for just the vendors who had hours, or asked for some that they didn't hand back, and never for one who's away. That week then has exactly one record. Closing keeps the other weeks' records, moves the date on by seven days, gives every regular their released hours back, ends the issue, clears the ticks, and keeps or clears the requests as chosen. Nothing else changes.
 - Reopening a week sets the date, removes just the records of that week and later ones, ends the issue if it's another week, and changes nothing else. The count of weeks to forget is zero just when there are no such records.
 
 **Editing** (ground.stet, edits.stet, roster.stet and ids.stet)
 
 - Adding, releasing, moving or removing one block leaves every other block, release and too-close mark alone. A moved block keeps its rank or its release.
-- A block is refused just when its vendor or pitch has gone, when regular hours would clash with other regular hours, when unreleased ones would clash with a fixed block, when a fixed or handed-back request would change, or when a request overlaps that vendor's own for the same pitch. Taking back a release is refused just when it would clash with a fixed block.
+- A block is refused just when its vendor or pitch has gone, when regular hours would clash with other regular hours, when unreleased ones of a vendor who isn't away would clash with a fixed block, when a fixed or handed-back request would change, or when a request overlaps that vendor's own for the same pitch. Taking back a release is refused just when those hours clash with a fixed block.
 - Renaming a vendor changes just that name, and adding one leaves the others alone.
 - Saving a pitch gives it the name and directions that were typed, and just the neighbours that were chosen and still exist. It changes no other pitch, and no blocks or busy hours. Saving or removing one keeps the marks between all other pitches.
 - Removing a vendor or a pitch removes just their own blocks, fixed and handed-back ones included, and a vendor's past shares and issued card. Removing a request takes just its own fixed block or hand-back. Drawing busy hours changes just the hours that were drawn.
-- A saved office or a backup is only read if no id is used twice or could be given out again, every block's vendor and pitch exist, and each fixed or handed-back block is the only one of its request, is part of it, and is in an issued week. These edits keep that so, and so do issuing, handing back and settling afresh. The rule about one block rests on it, since blocks are found by id.
+- A saved office or a backup is only read if no id is used twice or could be given out again, every block's vendor and pitch exist, and each fixed or handed-back block is the only one of its request, is part of it, and is in an issued week. These edits keep that so, and so do issuing, handing back, settling afresh, going away and coming back. The rule about one block rests on it, since blocks are found by id.
 
 **Past weeks and fixed blocks** (desk.stet and app.stet, in site/src)
 
@@ -122,20 +130,22 @@ These hold for any entries. Most of the claims are in site/src/rules.
 
 ### Checked at run time
 
-Whatever is read from the browser or from a backup is checked for its ids, for blocks that are out of range, for regulars or fixed blocks that clash, and for fixed blocks or hand-backs that aren't part of their requests, and isn't used if it fails. A backup is also refused if its date isn't a Monday, a busy hour is outside the day, its ids are running out, a past share is impossible, or a share or an issued card belongs to nobody. Past totals that are possible are taken on trust, and so are what the issued cards said and which fixed blocks were contested.
+Whatever is read from the browser or from a backup is checked for its ids, for blocks that are out of range, for regulars or fixed blocks that clash, for a fixed block whose vendor is away, and for fixed blocks or hand-backs that aren't part of their requests, and isn't used if it fails. A backup is also refused if its date isn't a Monday, a busy hour is outside the day, its ids are running out, a past share is impossible, or a share, an issued card or an "Away" tick belongs to nobody. Past totals that are possible are taken on trust, and so are what the issued cards said, which fixed blocks were contested, and which hand-backs were made by going away.
 
 ### Only tested
 
 - That each control makes the right edit, including ranking by drag and edits from two tabs. After each event in a page test, a `tested claim` in desk.stet checks that the office would be read back unchanged.
 - That vendors who keep asking for the same hours, and are otherwise level, have them in strict turns over the weeks, so long as losing costs them hours or busy hours.
 - That adding or removing a request which regular hours alone would refuse changes nobody's hours that week. It's proved that such a request contests nothing, and generated towns are settled with and without it.
+- That, before the cards are issued, going away gives everyone else the week that clearing the vendor's blocks would.
+- That the tick box goes with the chosen vendor, that setting the date without a question leaves it alone, and all that the pick order, the board, Turns and the card say about being away.
 - That the page asks about the date just when there are records to forget or an issue to end, and the number of weeks that it gives.
 - Whom a refusal names, what's said beside a marked card, and which cards are printed.
 - Which names are accepted, and so that a valid vendor or pitch isn't refused.
 - Undo, saving, downloading unreadable text, and that a backup reads back as it was written.
 - The wording of the reasons, and all that the page draws or prints. The cards were checked in Chromium's print styles, and not on paper.
 
-As a check on the claims themselves, generated towns are also compared with a plain model that goes round the room (rules/model.tests). Each has three vendors, three pitches, three days, past weeks, releases and too-close marks, and is closed three times. Others are issued, and compared after each of nine late edits, which include hand-backs, issuing again and settling afresh.
+As a check on the claims themselves, generated towns are also compared with a plain model that goes round the room (rules/model.tests). Each has three vendors, three pitches, three days, past weeks, releases, too-close marks and perhaps a vendor away, and is closed three times. Others are issued, and compared after each of nine late edits, which include hand-backs, going away, coming back, issuing again and settling afresh.
 
 ### Limits
 
@@ -143,7 +153,7 @@ Blocks are whole hours from 7:00 to 19:00. The useful length starts at two hours
 
 An open form takes in another tab's changes to the fields that haven't been changed in it, and closes if its block, pitch or vendor is removed. If two tabs change the very same field, the last to save wins. A tab that has missed a save refuses its next change, catches up and says so.
 
-A tab that still has the page from before cards could be issued doesn't know of the issue, and drops it if it saves. So reload every tab once.
+A tab that still has an older page doesn't know who's away, or perhaps of the issue, and drops what it doesn't know if it saves. It can't read an office where a fixed block has an away regular's hours. So reload every tab once.
 
 A browser that's killed can lose its last minute of saves. If what's saved can't be read, a warning offers that text as a download, exactly as it was saved. The next change sets it aside in the browser, and from then on it's offered among the backups. If that has happened more than once, each text is offered, oldest first.
 

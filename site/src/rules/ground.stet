@@ -255,6 +255,7 @@ pub fn Ground.fix(edit self, awards: [Fixed]) {
   proved require every it in awards { not @away.has(it.block.vendor) }
   claim @fixed == old @fixed + awards and @regulars == old @regulars and @close == old @close
   claim @handed_back == old @handed_back
+  claim @immovable() == (old self).immovable() + awards.map(it => it.block)
 
   @fixed.extend(awards)
 }

@@ -95,6 +95,7 @@ pub proof fn removing_a_vendor(was: Office, now: Office, gone: VendorId) {
   claim stay_sound(was, now)
 
   prove every id: Int { uses(now, id) <= uses(was, id) }
+  prove every id: Int { promises_for(now, id) <= promises_for(was, id) }
 }
 
 pub proof fn removing_a_pitch(was: Office, now: Office, gone: PitchId) {
@@ -108,6 +109,7 @@ pub proof fn removing_a_pitch(was: Office, now: Office, gone: PitchId) {
   claim stay_sound(was, now)
 
   prove every id: Int { uses(now, id) <= uses(was, id) }
+  prove every id: Int { promises_for(now, id) <= promises_for(was, id) }
 }
 
 pub proof fn distinct_means_once(ids: [Int]) {

@@ -34,9 +34,13 @@ pub fn issue_cards(edit entered: Office) {
 
   settled = week.settle(entered)
   entered.issued_cards = reprints.card_lines(entered, settled.awards)
+  proof fixing_keeps_the_awards(settled.decisions)
   entered.ground.fix(settled.decisions.filter_map(as_fixed))
   proof fixing_stays_sound(was, entered, settled)
-  proof the_refused_stay_refused(was, entered, settled, week.settle(entered))
+  prove entered.ground.immovable() == settled.awards
+  prove if week.settle(entered) returns again { again.awards == settled.awards } by {
+    if week.settle(entered) returns after { the_refused_stay_refused(was, entered, settled, after) }
+  }
 }
 
 fn as_fixed(decision: Decision) -> Fixed? {
@@ -116,6 +120,12 @@ proof fn fixing_stays_sound(was: Office, now: Office, settled: Settlement) {
       prove ids.promises_for(was, id) == 0 or was.waiting().count(it => Int(it.id) == id) == 0
     }
   }
+}
+
+proof fn fixing_keeps_the_awards(decisions: [Decision]) {
+  claim decisions.filter_map(as_fixed).map(it => it.block) == decisions.filter_map(it => it.award)
+
+  if not decisions.is_empty() { fixing_keeps_the_awards(decisions[..decisions.size - 1]) }
 }
 
 proof fn fixed_at_most_once(decisions: [Decision], id: Int) {

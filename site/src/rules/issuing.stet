@@ -117,6 +117,8 @@ proof fn fixing_stays_sound(was: Office, now: Office, settled: Settlement) {
   if ids.are_sound(was) and ids.is_issue_sound(was) {
     prove every id: Int { ids.promises_for(now, id) <= 1 } by {
       fixed_at_most_once(settled.decisions, id)
+
+      // A request that's already fixed or handed back isn't heard, so it isn't fixed again.
       prove ids.promises_for(was, id) == 0 or was.waiting().count(it => Int(it.id) == id) == 0
     }
   }

@@ -74,16 +74,17 @@ The ticket doesn't say what becomes of fixed blocks, which have to stand. The ow
 
 ### Proved
 
-These hold for any entries. Most of the claims are in site/src/rules.
+These hold for any entries. Most of the claims are in site/src/rules. A request is *waiting* if it isn't fixed or handed back, and its vendor isn't away.
 
 **Settling** (week.stet, from the entries to the settlement)
 
-- A vendor who's away has no hours. Their requests aren't heard, and aren't among the waiting requests below, so they're nobody's rivals.
+- A vendor who's away has no hours. Their requests aren't heard, and are nobody's rivals.
 - A regular who isn't away keeps all the hours that they haven't released, and nobody else is given them. Every fixed block is on the board as it was issued. Every other block is part of a waiting request, by that vendor and for that pitch, and has no hour that its vendor handed back.
 - Two pitches that are too close are never awarded at the same time. Nor is one pitch given to two vendors, or one vendor put in two places. That covers fixed blocks.
-- An award is contested just when it shuts out an hour that another vendor's waiting request could have had, as above. No request is heard, so none wins a contested block, while another vendor who's still waiting for an answer holds fewer, fixed ones included.
-- Among vendors who hold equally many, whoever fared worst over the last four closed weeks is heard first, with ties broken as above. Each vendor's requests are heard in their own order. The pick, rank and round recorded with each answer are the true ones.
-- Every waiting request is answered exactly once. It gets its longest free stretch, or the earlier of two, and is refused only if it isn't all free and no useful length of it is.
+- An award is contested just when it shuts out an hour that another vendor's waiting request could have had, as the owner's rule defines that.
+- No vendor is heard while another who's still waiting for an answer holds fewer contested blocks, fixed ones included.
+- Among vendors who hold equally many, whoever fared worst over the last four closed weeks is heard first. Ties follow the owner's rule, except between vendors with different numbers of recorded weeks (see "Where the proofs stop"). Each vendor's requests are heard in their own order. The pick, rank and round recorded with each answer are the true ones.
+- Every waiting request is answered exactly once. If all its hours are free, it gets them. Otherwise it gets its longest free stretch, or the earlier of two, and is refused only if no stretch is of the useful length.
 - The blocks recorded as being in a request's way are just the held hours, fixed blocks and earlier awards that clash with it, and its vendor's hand-backs that overlap it. There's at least one whenever it's trimmed or refused.
 
 **Issuing** (issuing.stet and reprints.stet)
@@ -101,31 +102,43 @@ These hold for any entries. Most of the claims are in site/src/rules.
 
 **Counting and closing** (tally.stet, standing.stet and edits.stet)
 
-- A vendor's hours, busy hours and missed hours are counted exactly, with none missed by a vendor who's away, and so are their totals over the last four closed weeks and the week-by-week record that breaks ties.
+- A vendor's hours, busy hours and missed hours are counted exactly, and so are their totals over the last four closed weeks. A vendor who's away misses none.
 - Closing a week records those counts for just the vendors who had hours, or asked for some that they didn't hand back, and never for one who's away. That week then has exactly one record. Closing keeps the other weeks' records, moves the date on by seven days, gives every regular their released hours back, ends the issue, clears the ticks, and keeps or clears the requests as chosen. Nothing else changes.
 - Reopening a week sets the date, removes just the records of that week and later ones, ends the issue if it's another week, and changes nothing else. The count of weeks to forget is zero just when there are no such records.
 
 **Editing** (ground.stet, edits.stet, roster.stet and ids.stet)
 
-- Adding, releasing, moving or removing one block leaves every other block, release and too-close mark alone. A moved block keeps its rank or its release.
-- A block is refused just when its vendor or pitch has gone, when regular hours would clash with other regular hours, when unreleased ones of a vendor who isn't away would clash with a fixed block, when a fixed or handed-back request would change, or when a request overlaps that vendor's own for the same pitch. Taking back a release is refused just when those hours clash with a fixed block.
+- Adding, moving or removing one block leaves every other block, release and too-close mark alone. A moved block keeps its rank or its release.
+- Releasing regular hours, or taking them back, changes no too-close mark. That it leaves other blocks alone is only partly proved (see "Where the proofs stop").
+- Adding or moving a block is refused in just these cases:
+  - Its vendor or pitch has gone.
+  - Regular hours would clash with other regular hours.
+  - Regular hours would clash with a fixed block, and they aren't released and their vendor isn't away.
+  - A fixed or handed-back request would change.
+  - A request would overlap another of that vendor's for the same pitch.
 - Renaming a vendor changes just that name, and adding one leaves the others alone.
-- Saving a pitch gives it the name and directions that were typed, and just the neighbours that were chosen and still exist. It changes no other pitch, and no blocks or busy hours. Saving or removing one keeps the marks between all other pitches.
+- Saving a pitch gives it the name and directions that were typed, and just the neighbours that were chosen and still exist. It changes no other pitch, and no requests, regular hours or busy hours. Saving or removing one keeps the marks between all other pitches.
 - Removing a vendor or a pitch removes just their own blocks, fixed and handed-back ones included, and a vendor's past shares and issued card. Removing a request takes just its own fixed block or hand-back. Drawing busy hours changes just the hours that were drawn.
-- A saved office or a backup is only read if no id is used twice or could be given out again, every block's vendor and pitch exist, and each fixed or handed-back block is the only one of its request, is part of it, and is in an issued week. These edits keep that so, and so do issuing, handing back, settling afresh, going away and coming back. The rule about one block rests on it, since blocks are found by id.
+- A saved office or a backup is only read if it's sound, and every edit above keeps it sound. That means that no id is used twice or could be given out again, and every block's vendor and pitch exist. It also means that a fixed or handed-back block is part of its request, is that request's only one, and is in an issued week.
 
 **Past weeks and fixed blocks** (desk.stet and app.stet, in site/src)
 
-- No control's everyday edit changes a past week. That covers every edit that's passed to `desk.change`, including any that's added later.
-- Nor does one end the issue, or change a fixed block except by handing it back or removing its request or pitch.
-- A week is reopened or settled afresh, an issue is ended by setting the date, or the office is replaced, only after a yes to a question.
+An *everyday edit* is any change but closing, setting the date after a question, settling afresh, removing a vendor, replacing the office, undo and redo. In the code it's whatever is passed to `desk.change`, so one that's added later is covered too.
+
+- No everyday edit changes a past week or ends the issue.
+- No everyday edit changes a fixed block, except by handing it back or removing its request or pitch.
+- Setting the date forgets closed weeks or ends the issue only after a yes to a question. Settling afresh and replacing the office need a yes too.
 
 ### Where the proofs stop
 
-- Apart from those three, they cover functions, and not the buttons that call them. A handler could pass the wrong block, or change this week's entries directly. The rule that regulars' hours and fixed blocks never clash is on a type, where no handler can break it.
-- desk.stet alone saves the office, and its only other ways to do that are closing, setting the date after a question, settling afresh, removing a vendor, replacing the office, undo and redo. No claim stops another from being added there, or a control from calling the wrong one. So each everyday control is also tested on an office with past weeks.
+- **The tie-break that's proved isn't quite the owner's rule.** If two vendors are level in every week that can be compared, and one has fewer recorded weeks, the weeks that they lack count as no busy hours and none missed. So a week away can move a vendor up or down in a tie (REVIEWS.md, bug 1).
+- Apart from the rules under "Past weeks and fixed blocks", the proofs cover functions, and not the buttons that call them. A button could pass the wrong block, or change this week's entries directly. But no button can make regulars' hours or fixed blocks clash, since that rule is on their type.
+- Releasing is proved to leave other regular hours alone, and taking back a release to be refused just when it clashes with a fixed block. But that's proved of an inner step (ground.stet), and not of the whole edit that the page makes.
+- It isn't proved that releasing or saving a pitch leaves the hand-backs alone, or that releasing leaves the requests alone.
+- Only desk.stet saves the office. No claim stops a new way of saving from being added there, or a button from closing the week, say, in place of its everyday edit. So each everyday control is also tested on an office with past weeks.
+- That the page asks before the date leaves an issued week, or goes back to a closed one, is only tested.
 - The pieces that the board is given to draw as worked are proved to be just the held hours, the fixed blocks and the awards (board/layout.stet). Nothing is proved about the drawing itself.
-- Of a refused, released or handed-back block, the hours that a card is given to warn of are proved to be just those when the vendor doesn't have that pitch (absences.stet). Choosing those blocks is only tested.
+- A card warns its vendor off refused, released and handed-back blocks. For each one, the hours to warn of are proved to be just those when the vendor doesn't have that pitch (absences.stet). Choosing those blocks is only tested.
 - Settling is proved to end. But most claims say nothing about a call that panics.
 
 ### Checked at run time

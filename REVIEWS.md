@@ -34,3 +34,29 @@ Each of these follows README.md, but could hurt a vendor. *The usual entries* ar
 ### What's called proved
 
 In a copy, I made releasing also release another block and cancel a hand-back, made saving a pitch cancel a hand-back, and let the date leave an issued week without asking. `stet prove` passed with all three slips. The committed code has none of them. README.md now says where those proofs stop, and that the proved tie-break isn't quite the owner's rule (bug 1).
+
+## 8 January 2027, of 80c6a08
+
+This is the same code, so the two bugs above still stand. I drove the built page in Chromium, and looked where that review didn't.
+
+In 31 generated towns I made 930 random steps, which included drawing and moving blocks, too-close marks, the useful length, renaming, undo and redo. After each, the rounds and reasons in Turns agreed word for word with a model of my own, which also copied the page's last tie-break. Undo and redo gave back the exact office, and tabs left open on each screen matched a fresh load.
+
+I also tried double clicks, a held Enter key, drawing by touch, reranking by keyboard, typing dates, far time zones, the 100th undo, Undo in a tab that's behind, blocked storage, and cards printed to PDF (A4 and Letter, in dark mode, and one longer than a page). I found nothing wrong. With 300 vendors, 300 pitches, 250 too-close marks and 1,500 regular blocks, the slowest step was a reload, at under 3 seconds.
+
+### Bugs
+
+**3. An open form renames or removes someone else, after another tab replaces the office.** It takes two tabs, and Undo mends it if it's noticed.
+
+- **Input:** Two computers have the same office. Add Eve on one, and download a backup. On the other, add Dee, click her Edit, and change the name to "Dee Smith" without saving. In a second tab there, open the backup, so that Dee has gone and Eve is on the list. Go back to the first tab.
+- **Right answer:** The form has closed, and Eve is left alone. README.md says that an open form "closes if its block, pitch or vendor is removed".
+- **What it did:** The form stays open, still says "Dee Smith", and gives no warning. Save renames Eve to Dee Smith, and Remove removes Eve.
+- **Also seen:** after "Load the sample town", a form for Ann renames Amara. A pitch's form does the same: directions typed for Park were saved on the backup's Bridge, though there the Name field had changed to Bridge.
+
+### For the owner to decide
+
+None of these breaks one of the owner's rules, but each could hurt a vendor.
+
+6. **Should reopening a week bring back its fixed blocks, or warn that it won't?** Only Bob asks for Station, Mon 8–11. Issue, and then Ann asks for it and is refused. Close, and reopen 8 March. Ann now has Station, though Bob's card gives it to him, and no card is marked. Closing again records that Ann sold there and that Bob missed out. The question before reopening warns only of releases and cleared requests.
+7. **Should a vendor with a trimmed fixed block be able to ask for the rest?** Cal is the regular at Station, Mon 8–11, and Ann asks for 8–14 and gets 11–14. Issue, and release Cal's hours. A new request from Ann for 8–11 is refused as "already asked for", and her old one can't be shortened. So she can't be given the empty hours without unfixing her block, and closing counts them as 3 hours missed.
+8. **Should the reasons outlast issuing?** Vendors will mostly ask why once they have their cards. In that same town, Ann's block says "Cal has Station 8:00–11:00 as a regular" before issuing, and afterwards only that it was trimmed and fixed. With the usual entries, Bob's refusal changes from round 1, "by an earlier pick (1st, to Bob's 2nd)", to round 2, "as a fixed block". Nothing then says why Ann won.
+9. **Should names that look the same be refused?** "Ann Lee" can be added again with two spaces, and both cards are then headed "Ann Lee". "O'Neil" can be added again with a curly apostrophe.

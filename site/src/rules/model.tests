@@ -27,8 +27,9 @@ fn fared_worse(a: VendorId, b: VendorId, entered: Office) -> Bool {
   every_share = entered.history.flat_map(past => past.shares)
   var a_weeks = every_share.filter(it => it.vendor == a)
   var b_weeks = every_share.filter(it => it.vendor == b)
+  (our_earliest, their_earliest) = (copy a_weeks.first(), copy b_weeks.first())
   while not a_weeks.is_empty() or not b_weeks.is_empty() {
-    (ours, theirs) = (a_weeks.pop(), b_weeks.pop())
+    (ours, theirs) = (a_weeks.pop() else our_earliest, b_weeks.pop() else their_earliest)
     more_missed = (ours?.missed else 0) - (theirs?.missed else 0)
     more_busy = (ours?.busy else 0) - (theirs?.busy else 0)
     if more_missed != 0 { return more_missed > 0 }

@@ -151,6 +151,33 @@ pub fn pick_order(vendors: [VendorId], history: [PastWeek]) -> List<Standing> {
   order
 }
 
+// The vendor has a week among the last four, and every week that they have went like this.
+spec fn always_fared(vendor: VendorId, history: [PastWeek], busy: Int, missed: Int) -> Bool {
+  [4, 3, 2, 1].any(weeks_ago => share_back(vendor, history, weeks_ago) is not none)
+    and every week in history {
+      every it in week.shares { it.vendor != vendor or (it.busy == busy and it.missed == missed) }
+    }
+}
+
+// Nobody gains or loses a place by having more weeks on record. Vendors whose weeks were all alike
+// pick in the order that they were added.
+pub proof fn the_level_pick_as_added(
+  vendors: [VendorId],
+  history: [PastWeek],
+  busy: Int,
+  missed: Int,
+) {
+  spec order = pick_order(vendors, history)
+  claim every later in 0..order.size {
+    every earlier in 0..later {
+      (a, b) = (order[earlier].vendor, order[later].vendor)
+      if always_fared(a, history, busy, missed) and always_fared(b, history, busy, missed) {
+        any second in 0..vendors.size { vendors[second] == b and vendors[..second].has(a) }
+      }
+    }
+  }
+}
+
 proof fn twelfths_are_exact(a: Standing, b: Standing) {
   claim fared_no_better(a, b) == (a.sort_key() <= b.sort_key())
 }

@@ -24,7 +24,7 @@ The last 100 changes can be undone, until the page is reloaded or another tab ma
 
 The brief leaves these out, and the owner has decided them.
 
-- **First pick** goes to whoever had the fewest busy hours a week over the last four closed weeks, counting regular hours. A tie goes to whoever missed more hours a week, and then to whoever did worse in the latest of their weeks that differed, however long ago: more hours missed, or else fewer busy hours. If none differed, it goes to whoever was added first. A week away isn't counted, and a newcomer starts near the front.
+- **First pick** goes to whoever had the fewest busy hours a week over the last four closed weeks, counting regular hours. A tie goes to whoever missed more hours a week, and then to whoever did worse in the latest of their weeks that differed, however long ago: more hours missed, or else fewer busy hours. Where one vendor's recorded weeks run out, their earliest stands in for those that they lack, and a vendor with none counts as having had no hours and missed none. If none differed, it goes to whoever was added first. So having more weeks on record never decides a tie by itself, even for someone who has always missed out. A week away isn't counted, and a newcomer starts near the front.
 - **Refusals don't count for more.** Missed hours only break ties, so that asking for everything can't outweigh having the busy hours. The cost is that a regular with one busy hour loses a quiet block every week to a vendor with none. And a refusal isn't recorded if a fallback fills those hours, so where the fallback is just as busy, the same vendor is refused every week.
 - **An award is contested** just when it shuts out an hour that another vendor's request could have had, on the same pitch or one too close. Those are the hours of each stretch of that request which the unreleased regular hours leave free (on its pitch, on pitches too close, and for its own vendor), if the stretch is the whole request or at least the useful length. The week's other awards make no difference until they're fixed. A hopeless request is still answered and explained, and its hours can still count as missed.
 - **A turn** lasts until the vendor wins a contested block or has no requests left, so a refusal doesn't use one up. Each round goes in the same order.
@@ -83,7 +83,8 @@ These hold for any entries. Most of the claims are in site/src/rules. A request 
 - Two pitches that are too close are never awarded at the same time. Nor is one pitch given to two vendors, or one vendor put in two places. That covers fixed blocks.
 - An award is contested just when it shuts out an hour that another vendor's waiting request could have had, as the owner's rule defines that.
 - No vendor is heard while another who's still waiting for an answer holds fewer contested blocks, fixed ones included.
-- Among vendors who hold equally many, whoever fared worst over the last four closed weeks is heard first. Ties follow the owner's rule, except between vendors with different numbers of recorded weeks (see "Where the proofs stop"). Each vendor's requests are heard in their own order. The pick, rank and round recorded with each answer are the true ones.
+- Among vendors who hold equally many, whoever fared worst over the last four closed weeks is heard first. Ties follow the owner's rule. Each vendor's requests are heard in their own order. The pick, rank and round recorded with each answer are the true ones.
+- Vendors whose recorded weeks are all alike, and who each have one among the last four, pick in the order that they were added (standing.stet).
 - Every waiting request is answered exactly once. If all its hours are free, it gets them. Otherwise it gets its longest free stretch, or the earlier of two, and is refused only if no stretch is of the useful length.
 - The blocks recorded as being in a request's way are just the held hours, fixed blocks and earlier awards that clash with it, and its vendor's hand-backs that overlap it. There's at least one whenever it's trimmed or refused.
 
@@ -131,7 +132,6 @@ An *everyday edit* is any change but closing, setting the date after a question,
 
 ### Where the proofs stop
 
-- **The tie-break that's proved isn't quite the owner's rule.** If two vendors are level in every week that can be compared, and one has fewer recorded weeks, the weeks that they lack count as no busy hours and none missed. So a week away can move a vendor up or down in a tie (REVIEWS.md, bug 1).
 - Apart from the rules under "Past weeks and fixed blocks", the proofs cover functions, and not the buttons that call them. A button could pass the wrong block, or change this week's entries directly. But no button can make regulars' hours or fixed blocks clash, since that rule is on their type.
 - Releasing is proved to leave other regular hours alone, and taking back a release to be refused just when it clashes with a fixed block. But that's proved of an inner step (ground.stet), and not of the whole edit that the page makes.
 - It isn't proved that releasing or saving a pitch leaves the hand-backs alone, or that releasing leaves the requests alone.

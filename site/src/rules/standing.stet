@@ -50,23 +50,23 @@ spec fn adds_up(totals: Standing, history: [PastWeek]) -> Bool {
     and totals.missed == shares.sum(it => it.missed)
 }
 
-// Every vendor's list is filled out to the same length, or the shorter of two waits would sort
-// first.
+// Every vendor's list is filled out to the same length with their earliest week, so that having
+// more weeks on record decides nothing. A vendor with none counts as having had no hours.
 fn fortunes_of(vendor: VendorId, history: [PastWeek]) -> List<Fortune> {
   spec own = history.filter_map(week => week.shares.first_where(it => it.vendor == vendor))
   claim result.size == history.size
   claim every back, fortune in result {
-    if back < own.size {
-      share = own[own.size - 1 - back]
-      fortune.0 == -share.missed and fortune.1 == share.busy
-    } else {
+    if own.is_empty() {
       fortune == (0, 0)
+    } else {
+      share = own[max(0, own.size - 1 - back)]
+      fortune.0 == -share.missed and fortune.1 == share.busy
     }
   }
 
   latest_first = history.filter_map(week => week.share_of(vendor)).reversed()
   List.filled_by(history.size, back => {
-    if latest_first.get(back) is some(share) {
+    if (latest_first.get(back) else latest_first.last()) is some(share) {
       (-Int(share.missed), Int(share.busy))
     } else {
       (0, 0)
@@ -155,7 +155,9 @@ pub fn pick_order(vendors: [VendorId], history: [PastWeek]) -> List<Standing> {
 spec fn always_fared(vendor: VendorId, history: [PastWeek], busy: Int, missed: Int) -> Bool {
   [4, 3, 2, 1].any(weeks_ago => share_back(vendor, history, weeks_ago) is not none)
     and every week in history {
-      every it in week.shares { it.vendor != vendor or (it.busy == busy and it.missed == missed) }
+      every it in week.shares {
+        it.vendor != vendor or (it.busy == busy and it.missed == missed)
+      }
     }
 }
 
@@ -173,6 +175,36 @@ pub proof fn the_level_pick_as_added(
       (a, b) = (order[earlier].vendor, order[later].vendor)
       if always_fared(a, history, busy, missed) and always_fared(b, history, busy, missed) {
         any second in 0..vendors.size { vendors[second] == b and vendors[..second].has(a) }
+      }
+    }
+  }
+
+  prove every a in order {
+    every b in order {
+      if always_fared(a.vendor, history, busy, missed)
+          and always_fared(b.vendor, history, busy, missed) {
+        fared_no_better(a, b)
+      }
+    }
+  } by {
+    totals_of_alike_weeks(a.vendor, history, busy, missed)
+    totals_of_alike_weeks(b.vendor, history, busy, missed)
+  }
+}
+
+proof fn totals_of_alike_weeks(vendor: VendorId, history: [PastWeek], busy: Int, missed: Int) {
+  spec totals = standing_of(vendor, history)
+  claim if always_fared(vendor, history, busy, missed) {
+    totals.weeks > 0
+      and totals.busy == totals.weeks * busy
+      and totals.missed == totals.weeks * missed
+      and every it in totals.fortunes { it.0 == -missed and it.1 == busy }
+  }
+
+  if always_fared(vendor, history, busy, missed) {
+    prove every weeks_ago in 1..=4 {
+      if share_back(vendor, history, weeks_ago) is some(it) {
+        it.busy == busy and it.missed == missed
       }
     }
   }

@@ -36,7 +36,12 @@ test "the fifth week back only breaks a tie" {
   expect order([anns_best, anns_worst, level, level, level]) == [ann, bob, cat]
 }
 
-test "of two who have always missed out, the one who has waited longer goes first" {
+test "of two who have always missed out, the one who was added first goes first" {
   history = [week([(bob, 0, 3), (cat, 3, 0)]), week([(ann, 0, 3), (bob, 0, 3), (cat, 3, 0)])]
-  expect order(history) == [bob, ann, cat]
+  expect order(history) == [ann, bob, cat]
+}
+
+test "a vendor with no recorded weeks counts as having had no hours in any" {
+  idle = week([(ann, 0, 0), (cat, 0, 0)])
+  expect order([week([(ann, 1, 0), (cat, 0, 1)]), idle, idle, idle, idle]) == [cat, bob, ann]
 }

@@ -1,6 +1,8 @@
 // A form may stay open while another tab changes what it's about.
-import test_tabs { open_tab, role }
+import test_tabs { BrowserTab, css, open_tab, role }
+import ./march { usual_entries }
 import ./scene { click_each, open_with, regular_hours, saved, small_week }
+import ./staff { open_backup }
 
 with test_tabs
 
@@ -100,4 +102,72 @@ test "what's been typed in a field is kept when another tab changes that same fi
 
   second.click("Save")
   expect first.value("Name") == "Robert"
+}
+
+// Adds a vendor and then a pitch, which get the same ids whatever they're called.
+fn add_to_setup(tab: BrowserTab, vendor: Str, pitch: Str) {
+  tab.click("Setup")
+  tab.type("New vendor's name", vendor)
+  click_each(tab, "Add/Add a pitch")
+  tab.type("Name", pitch)
+  tab.click("Save")
+}
+
+test "a form closes when another tab opens a backup or the sample town, and changes nobody there" {
+  set_time_limit(120s)
+  laptop = open_with(usual_entries(), browser: "laptop")
+  add_to_setup(laptop, "Eve", "Bridge")
+  click_each(laptop, "Backups/Download a backup")
+
+  (first, second) = (open_with(usual_entries()), open_tab("/"))
+  add_to_setup(first, "Dee", "Park")
+  first.click(each("Edit vendor Dee", "Edit pitch Park"))
+  first.type("Name", "Dee Smith")
+  is_sample = each(false, true)
+  if is_sample {
+    click_each(second, "Backups/Load the sample town")
+  } else {
+    open_backup(second, laptop.downloads()[0].body)
+  }
+
+  second.click("Replace")
+  expect first.count(role(:dialog)) == 0 and not first.has_text(css("body"), "Dee")
+  expect first.is_visible(if is_sample { "Edit vendor Amara" } else { "Edit vendor Eve" })
+}
+
+test "a form for new or moved hours closes just when its vendor or chosen pitch is removed" {
+  set_time_limit(120s)
+  (opener, removed, stays_open) = each(
+    ("Draw for Bob/Add hours", "vendor Bob", false),
+    ("Draw for Bob/Add hours", "pitch Market", false),
+    ("Draw for Bob/Add hours", "pitch Station", true),
+    ("Draw for Bob/Busy/Add hours", "pitch Market", false),
+    ("Draw for Bob/Busy/Add hours", "vendor Bob", true),
+    ("Open Station, Mon 8:00–11:00", "pitch Market", false),
+  )
+  (first, second) = (open_with(usual_entries()), open_tab("/"))
+  click_each(first, opener)
+  first.type("Pitch", "Market")
+  for buttons in ["Setup/Edit {removed}/Remove", "Undo"] {
+    click_each(second, buttons)
+    expect first.count(role(:dialog)) == if stays_open { 1 } else { 0 }
+  }
+
+  expect saved(first) == usual_entries()
+}
+
+test "a vendor's forms stay open when another tab only renames them" {
+  (first, second) = (open_with(usual_entries()), open_tab("/"))
+  click_each(
+    first,
+    each(
+      "Setup/Edit vendor Bob",
+      "Draw for Bob/Add hours",
+      "Draw for Bob/Open Market, Tue 10:00–13:00",
+    ),
+  )
+  click_each(second, "Setup/Edit vendor Bob")
+  second.type("Name", "Robert")
+  second.click("Save")
+  expect first.count(role(:dialog)) == 1 and saved(first).vendors[1].name == "Robert"
 }

@@ -32,6 +32,7 @@ The brief leaves these out, and the owner has decided them.
 - **Setting the date back reopens a week.** If there are records of the chosen week or later ones, the page asks first, and says how many closed weeks will be forgotten. Accepting removes just those records and sets the date, as one step that can be undone. Releases and cleared requests don't come back. The question goes if another tab changes the records.
 - **A week counts once.** Closing it replaces any records of the same week. An office that was saved with doubled or later records opens as it is. There, a doubled week is one week in the question above, and the week that was closed last counts as the latest, whatever its date.
 - **Past records change only** by closing, reopening, removing a vendor, replacing the office, undo or redo.
+- **A form only ever changes the vendor, pitch or block that it was opened for.** It closes, saving nothing, when its vendor, chosen pitch or block is removed, or when another tab replaces the office with a different one, or undoes or redoes that. Ordinary edits in another tab, such as renaming, leave it open.
 
 ### An issued week
 
@@ -148,6 +149,7 @@ Whatever is read from the browser or from a backup is checked for its ids, for b
 ### Only tested
 
 - That each control makes the right edit, including ranking by drag and edits from two tabs. After each event in a page test, a `tested claim` in desk.stet checks that the office would be read back unchanged.
+- That a form closes when it has to, and so only changes what it was opened for. Every form and question is tried against replacing the office, undo and redo, and a vendor's form in a tab that missed the steps between.
 - That vendors who keep asking for the same hours, and are otherwise level, have them in strict turns over the weeks, so long as losing costs them hours or busy hours.
 - That adding or removing a request which regular hours alone would refuse changes nobody's hours that week. It's proved that such a request contests nothing, and generated towns are settled with and without it.
 - That, before the cards are issued, going away gives everyone else the week that clearing the vendor's blocks would.
@@ -164,9 +166,9 @@ As a check on the claims themselves, generated towns are also compared with a pl
 
 Blocks are whole hours from 7:00 to 19:00. The useful length starts at two hours. A release or a hand-back covers a whole block, for one week. A vendor can't ask twice for the same hour of a pitch, but may ask for another pitch then, as a fallback. A closed week keeps its totals, and not its board.
 
-An open form takes in another tab's changes to the fields that haven't been changed in it, and closes if its block, pitch or vendor is removed. If two tabs change the very same field, the last to save wins. A tab that has missed a save refuses its next change, catches up and says so.
+An open form takes in another tab's changes to the fields that haven't been changed in it. One that has to close says so, and a yes-or-no question also goes when the office is replaced. A form for busy hours has no vendor, and a pitch's form outlasts a neighbour. If two tabs change the very same field, the last to save wins. A tab that has missed a save refuses its next change, catches up and says so.
 
-A tab that still has an older page doesn't know who's away, or perhaps of the issue, and drops what it doesn't know if it saves. It can't read an office where a fixed block has an away regular's hours. So reload every tab once.
+A tab that still has an older page may not know who's away, of the issue, or that the office was replaced, and drops what it doesn't know if it saves. It can't read an office where a fixed block has an away regular's hours. So reload every tab once.
 
 A browser that's killed can lose its last minute of saves. If what's saved can't be read, a warning offers that text as a download, exactly as it was saved. The next change sets it aside in the browser, and from then on it's offered among the backups. If that has happened more than once, each text is offered, oldest first.
 

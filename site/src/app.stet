@@ -3,6 +3,7 @@ import widgets/dialog
 import widgets/tabs
 import widgets/toasts
 import widgets/tooltips
+import ./board/add_dialog { AddDialog }
 import ./board/board { Board }
 import ./close_week { CloseWeekButton }
 import ./desk
@@ -70,6 +71,8 @@ view Page() {
         }
       </tabs.Panel>
     </main>
+    // An empty office has no board, and this form has to be there to notice that.
+    <AddDialog/>
     <dialog.ConfirmDialog/>
     <toasts.ToastList/>
     <tooltips.Tooltips/>

@@ -3,6 +3,7 @@ import time { Date }
 import widgets/dialog { Dialog }
 import widgets/toasts
 import ./desk
+import ./open_forms { CloseWhenGone }
 import ./wording
 
 pub view CloseWeekButton() {
@@ -34,6 +35,7 @@ view Question(on.close) {
     )
   }
 
+  <CloseWhenGone on.close={on.close()}/>
   <Dialog aria-label="Closing the week" on.close={on.close()}>
     <form on.submit={close_week() catch objection { toasts.show(objection.message, kind: :error) }}>
       <h2>"Close the week of {wording.short_date(desk.office.monday)}?"</h2>

@@ -18,10 +18,13 @@ pub var coming_monday = monday_after(Clock.now())
 
 var history = undo.History<Office>.new(max_steps: 100)
 
+// The sample town that stands in for a lost save is another office than the one that was lost.
+var sample_edition = if Storage.get(:local, "office") is none { 0 } else { new_edition() }
+
 // Undoing after another tab's change would erase that tab's work.
 live store = storage.slot(
   "office",
-  sample.town(@coming_monday),
+  Office { ..sample.town(@coming_monday), edition: @sample_edition },
   from_text: backup.parse,
   on.outside_change: @history.clear(),
 )
@@ -53,8 +56,12 @@ pub fn unreadable_text() -> Text? {
 
 // This tab may not have heard of another's save. What the person asked for was then about an office
 // that's gone, so the tab only catches up.
-fn save(entered: Office) {
+fn save(take entered: Office) {
   shown = copy @office
+
+  // Not even an undo frees an id, or a form in a tab that missed it could change its next holder.
+  if entered.edition == shown.edition { entered.next_id = max(entered.next_id, shown.next_id) }
+
   is_up_to_date = @store.change(newest => {
     if newest != shown { return false }
     newest = copy entered
@@ -122,7 +129,14 @@ pub fn remove_vendor(id: VendorId) {
 }
 
 pub fn replace_office(replacement: Office) {
-  take_step(entered => entered = copy replacement) catch objection { warn(objection) }
+  if Office { ..replacement, next_id: @office.next_id, edition: @office.edition } == @office {
+    return
+  }
+
+  edition = new_edition()
+  take_step(entered => entered = Office { ..replacement, edition }) catch objection {
+    warn(objection)
+  }
 }
 
 pub fn step_back() {
@@ -138,6 +152,9 @@ pub fn step_forward() {
     save(entered) catch objection { warn(objection) }
   }
 }
+
+// A count wouldn't do, since undoing a replacement would take the count back too.
+fn new_edition() -> Int { 1 + Random.below(1 << 52) }
 
 fn warn(objection: Objection) { toasts.show(objection.message, kind: :warning) }
 

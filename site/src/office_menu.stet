@@ -20,6 +20,13 @@ action replace_office(question: Text, replacement: Office) {
   }
 }
 
+// A yes mustn't replace an office that another tab has opened since the question.
+task withdraw_question {
+  restart on desk.office.edition
+
+  replace_office.stop()
+}
+
 action open_backup(file: File) {
   queue if running
 
@@ -32,7 +39,9 @@ action open_backup(file: File) {
 }
 
 fn download_backup() {
-  Files.download(File([backup.write(desk.office)], "pitch-week-{desk.office.monday}.json"))
+  // An edition only means something in this browser.
+  text = backup.write(Office { ..desk.office, edition: 0 })
+  Files.download(File([text], "pitch-week-{desk.office.monday}.json"))
   menus.close_popover()
 }
 

@@ -18,6 +18,8 @@ test "a backup carries the board to another browser" {
   open_file(other, tab.downloads()[0].body)
   other.click("Replace")
   expect pieces(other) == pieces(tab)
+  scene.click_each(other, "Backups/Download a backup")
+  expect other.downloads()[0].body == tab.downloads()[0].body
 }
 
 test "a file that isn't a backup changes nothing" {
@@ -34,7 +36,8 @@ test "saved text that can't be read is reported, and is set aside when a backup 
   expect tab.has_text(css(".alert"), "can't be read")
   open_file(tab, backup.write(small_week()))
   tab.click("Replace")
-  expect scene.saved(tab) == small_week() and tab.stored(:local, "office.unread") == "oops"
+  expect Office { ..scene.saved(tab), edition: 0 } == small_week()
+  expect tab.stored(:local, "office.unread") == "oops"
 }
 
 test "an office starts from nothing and makes its first award" {

@@ -21,9 +21,7 @@ test "hours that were being added for one vendor aren't given to another" {
   (first, second) = (open_with(small_week()), open_tab("/"))
   click_each(first, "Draw for Cat/Regular/Add hours")
   click_each(second, "Setup/Edit vendor Cat/Remove")
-  first.click("Add")
-  expect regular_hours(saved(first)).is_empty()
-  expect first.is_visible("That vendor or pitch has been removed.")
+  expect first.count(role(:dialog)) == 0 and regular_hours(saved(first)).is_empty()
 }
 
 test "hours that were being added for the first pick are still theirs when the order changes" {

@@ -196,5 +196,5 @@ test "removing a vendor takes just their own shares, and a backup brings its own
   tab.click("Backups")
   tab.type("Open a backup", "backup.json")
   tab.click("Replace")
-  expect saved(tab) == after_closing(3)
+  expect Office { ..saved(tab), edition: 0 } == after_closing(3)
 }

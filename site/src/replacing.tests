@@ -116,10 +116,7 @@ test "however Dee gives way to Eve, a tab that only sees the end of it doesn't c
   }
 
   tab.store(:local, "office", other.stored(:local, "office"), is_heard: is_heard)
-  if not is_heard {
-    tab.click("Save")
-    expect tab.has_text(css("body"), "Another tab has changed the board")
-  }
-
+  if not is_heard { tab.click("Save") }
   expect not is_open(tab) and saved(tab) == saved(other)
+  expect tab.has_text(css("body"), "The form closed without saving")
 }

@@ -3,6 +3,7 @@ import icons { Icon }
 import widgets/dialog { Dialog }
 import ../desk
 import ../labels { Problem }
+import ../open_forms { CloseWhenGone }
 import ../rules/blocks { PitchId, VendorId }
 import ../rules/edits { Objection }
 import ../rules/hours { Day, Hour, Span, closing, opening }
@@ -40,6 +41,9 @@ view AddForm(vendor: VendorId, first_pitch: PitchId, span: Span) {
   var to: Hour = span.to
   var problem = ""
 
+  live is_gone = desk.office.pitch(PitchId(@pitch)) is none
+    or (pens.pen is :request | :regular and desk.office.vendor(vendor) is none)
+
   fn add() {
     days = Day.all.filter(day => @is_ticked[Int(day)])
     if days.is_empty() { fail Objection { message: "Tick at least one day." } }
@@ -48,6 +52,7 @@ view AddForm(vendor: VendorId, first_pitch: PitchId, span: Span) {
     @suggested = none
   }
 
+  <CloseWhenGone is_gone={@is_gone} on.close={@suggested = none}/>
   <form on.submit={add() catch objection { @problem = objection.message }}>
     <h2>"Add {pens.subject(vendor)}"</h2>
     <PitchField pitch={edit @pitch}/>

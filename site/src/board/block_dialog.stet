@@ -5,7 +5,7 @@ import ../labels {
   AwayReasons, FixedReasons, HandBackReasons, OutcomeBadge, Problem, Reasons, RequestBadge,
   VendorName,
 }
-import ../open_forms { follow }
+import ../open_forms { CloseWhenGone, follow }
 import ../rules/blocks { Block, BlockId, PitchId }
 import ../rules/edits { Kind }
 import ../rules/ground { Fixed, Regular }
@@ -24,6 +24,7 @@ fn close() { @opened = none }
 task forget_removed_block {
   run while @opened is some(id) and not desk.office.blocks().any(it => it.id == id)
 
+  open_forms.say_closed()
   close()
 }
 
@@ -158,6 +159,7 @@ view BlockForm(block: Block, kind: Kind) {
     close()
   }
 
+  <CloseWhenGone is_gone={desk.office.pitch(PitchId(@pitch)) is none} on.close={close()}/>
   <form on.submit={save()}>
     <div class="field-pairs">
       <PitchField pitch={edit @pitch}/>

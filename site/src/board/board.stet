@@ -4,7 +4,7 @@ import ../rules/explain
 import ../rules/hours { Day, closing, opening }
 import ../rules/office { Pitch }
 import ../wording
-import ./add_dialog { AddButton, AddDialog }
+import ./add_dialog { AddButton }
 import ./block_dialog { BlockDialog }
 import ./chosen
 import ./pens { PenPicker }
@@ -23,7 +23,6 @@ pub view Board() {
     if chosen.vendor is some(vendor) { <Ranking key={vendor} vendor={vendor}/> }
   </div>
   <BlockDialog/>
-  <AddDialog/>
 }
 
 view Sheet() {

@@ -33,6 +33,8 @@ pub data Office is Json {
   is_sample: Bool = false,
   // What the cards said when they were last issued, or none if this week's haven't been.
   issued_cards: List<CardLine>? = none,
+  // This changes whenever the office is replaced, since the same ids then mean other things.
+  edition: Int = 0,
 }
 
 pub fn Office.is_issued(self) -> Bool { @issued_cards is not none }

@@ -20,7 +20,7 @@ action settle_afresh() {
 
 // A yes mustn't unfix blocks that another tab has issued since the question.
 task withdraw_question {
-  restart on desk.office.ground.fixed
+  restart on desk.office.ground.fixed, desk.office.edition
 
   settle_afresh.stop()
 }

@@ -175,7 +175,7 @@ action set_week(day: Date?) {
 
 // The question is about the records and the issue, so it goes if another tab changes them.
 task withdraw_question {
-  restart on desk.office.history, desk.office.issued_cards
+  restart on desk.office.history, desk.office.issued_cards, desk.office.edition
 
   set_week.stop()
 }

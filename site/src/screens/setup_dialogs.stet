@@ -4,7 +4,7 @@ import widgets/combobox { MultiSelect, Option }
 import widgets/dialog { Dialog }
 import ../desk
 import ../labels { Problem }
-import ../open_forms { follow }
+import ../open_forms { CloseWhenGone, follow }
 import ../rules/blocks { PitchId }
 import ../rules/office { Pitch, Vendor }
 import ../rules/roster { PitchDetails }
@@ -19,7 +19,7 @@ pub view VendorDialog(vendor: Vendor, on.close) {
   task follow_other_tabs {
     restart on @saved_name
 
-    now = @saved_name else return on.close()
+    now = @saved_name else return
     follow(edit @name, @last_seen, now)
     @last_seen = now
   }
@@ -34,6 +34,7 @@ pub view VendorDialog(vendor: Vendor, on.close) {
     on.close()
   }
 
+  <CloseWhenGone is_gone={@saved_name is none} on.close={on.close()}/>
   <Dialog aria-label="Vendor" on.close={on.close()}>
     <form on.submit={save() catch objection { @problem = objection.message }}>
       <h2>"Edit a vendor"</h2>
@@ -65,7 +66,7 @@ pub view PitchDialog(details: PitchDetails, on.close) {
   task follow_other_tabs {
     restart on @saved
 
-    now = @saved else return on.close()
+    now = @saved else return
     follow(edit @draft.name, @last_seen.name, now.name)
     follow(edit @draft.directions, @last_seen.directions, now.directions)
 
@@ -84,6 +85,7 @@ pub view PitchDialog(details: PitchDetails, on.close) {
     on.close()
   }
 
+  <CloseWhenGone is_gone={@saved is none} on.close={on.close()}/>
   <Dialog aria-label="Pitch" on.close={on.close()}>
     <form on.submit={save() catch objection { @problem = objection.message }}>
       <h2>

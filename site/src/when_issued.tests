@@ -1,0 +1,100 @@
+// The reasons that are kept from when the cards were issued.
+import test_tabs { BrowserTab, css, open_tab }
+import ./march { cal, usual_entries, with_requests }
+import ./rules/edits
+import ./rules/helpers { ann, span, station }
+import ./scene { click_each }
+import ./staff {
+  anns_station, board, bobs_market, bobs_station, cals_station, hand_back, issue, older_save,
+  open_backup, open_issued,
+}
+
+with test_tabs
+
+// Returns each request in Turns that has "When issued", with what that says.
+fn kept(tab: BrowserTab) -> List<Text> {
+  tab.click("Turns")
+  tab.texts(css("li:has(.when-issued) :is(.vendor-name, .what > b, .when-issued)"))
+    .chunks(3)
+    .map(it => "{it[0]}, {it[1]}: {it[2]}")
+}
+
+fn kept_in_dialog(tab: BrowserTab, block: Str) -> List<Text> {
+  click_each(tab, "Board/{block}")
+  said = tab.texts(css("dialog .when-issued"))
+  tab.click("Close")
+  said
+}
+
+const anns_win =
+  "When issued Round 1 Given in full. It was contested by Bob and Cal, so it used up a turn."
+
+const bobs_refusal = "When issued Round 1 "
+  + "Ann has Station 8:00–11:00 by an earlier pick (1st, to Bob's 2nd). No part of it was left."
+
+test "issuing keeps the reasons, after a reload and in a backup, beside what's said now" {
+  set_time_limit(120s)
+  tab = open_issued(usual_entries())
+  said = kept(tab)
+  expect said.size == 5
+  expect said.has("{anns_station}: {anns_win}") and said.has("{bobs_station}: {bobs_refusal}")
+  expect tab.is_visible("Ann has Station 8:00–11:00 as a fixed block.")
+  expect kept_in_dialog(tab, "{anns_station}, fixed") == [anns_win]
+  expect kept_in_dialog(tab, "{bobs_station}, refused") == [bobs_refusal]
+
+  tab.reload()
+  click_each(tab, "Backups/Download a backup")
+  laptop = open_tab("/", browser: "laptop")
+  open_backup(laptop, tab.downloads()[0].body)
+  laptop.click("Replace")
+  expect kept(tab) == said and kept(laptop) == said
+}
+
+test "a hand-back loses its reasons, issuing again renews just the newly fixed, and afresh ends all" {
+  set_time_limit(120s)
+  tab = open_issued(usual_entries())
+  at_first = kept(tab)
+  hand_back(tab, anns_station)
+  expect board(tab) == ["{cals_station}, awarded", "{bobs_market}, fixed"]
+  expect kept(tab).sorted() == at_first.filter(it => not it.starts_with("Ann")).sorted()
+
+  issue(tab)
+  cals_win = "When issued Round 1 Given in full. It was contested by Bob, so it used up a turn."
+  others = at_first.filter(it => not it.starts_with("Ann") and not it.starts_with(cals_station))
+  expect kept(tab).sorted() == (others + ["{cals_station}: {cals_win}"]).sorted()
+
+  click_each(tab, "Cards/Settle afresh/Unfix every block")
+  expect kept(tab).is_empty() and not tab.has_text(css("body"), "When issued")
+}
+
+test "a trimmed block still says whose hours trimmed it, once they're released" {
+  var entered = with_requests([(ann, station, span(8, 14))])
+  edits.add_block(edit entered, :regular, cal, station, span(8, 11))
+  tab = open_issued(entered)
+  click_each(tab, "{cals_station}, regular/Release for this week/Close")
+  anns_block = "Ann, Station, Mon 11:00–14:00, fixed"
+  expect board(tab) == [anns_block]
+  expect kept_in_dialog(tab, anns_block) == [
+    "When issued Round 1 Cal has Station 8:00–11:00 as a regular. Trimmed to 11:00–14:00, the longest stretch left. Nobody else wanted those hours, so it didn't use up a turn.",
+  ]
+}
+
+test "an issued week that was saved without reasons opens with none, and gains just the refusals'" {
+  anns = `{"id":10,"vendor":1,"pitch":4,"span":{"day":"monday","from":8,"to":11}}`
+  bobs = `{"id":12,"vendor":2,"pitch":6,"span":{"day":"tuesday","from":10,"to":13}}`
+  fixed = [anns, bobs].map(it => `{"block":` + it + `,"is_contested":true}`).join(",")
+  tab = open_tab("/")
+  tab.store(
+    :local,
+    "office",
+    older_save
+      .replace(`"close":[]`, `"close":[],"fixed":[` + fixed + "]")
+      .replace(`"is_sample":false`, `"is_sample":false,"issued_cards":[]`),
+  )
+  tab.reload()
+  expect board(tab) == ["{anns_station}, fixed", "{bobs_market}, fixed"] and kept(tab).is_empty()
+
+  issue(tab)
+  expect kept(tab).map(it => it.cut_text(": ").0)
+    == ["Cal, Market, Tue 10:00–13:00", cals_station, bobs_station]
+}

@@ -101,6 +101,11 @@ fn keeping_promises(edit entered: Office, make_change: fn(edit Office) fails Obj
       or entered.pitches.all(pitch => pitch.id != it.block.pitch)
   }
 
+  // Nor may it fix a block without saying why.
+  claim every it in entered.ground.fixed {
+    (old entered).ground.fixed.has(it) or it.explanation is not none
+  }
+
   make_change(edit entered)
 }
 

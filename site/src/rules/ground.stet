@@ -8,8 +8,12 @@ import ./blocks { Block, BlockId, ClosePair, PitchId, VendorId, can_both_sell, c
 
 pub data Regular is Json { block: Block, is_released: Bool = false }
 
-// An award as it was when the cards were issued. Its block has its request's id.
-pub data Fixed is Json { block: Block, is_contested: Bool }
+// The round in which a request was heard, and the words that its answer was given in.
+pub data Explanation is Json { round: Int, reasons: List<Text> }
+
+// An award as it was when the cards were issued. Its block has its request's id. Only one from an
+// older save has no explanation.
+pub data Fixed is Json { block: Block, is_contested: Bool, explanation: Explanation? = none }
 
 pub type Ground {
   pub readonly regulars: List<Regular>,

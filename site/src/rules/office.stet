@@ -3,7 +3,7 @@
 import json { Json }
 import time { Date }
 import ./blocks { Block, BlockId, PitchId, VendorId }
-import ./ground { Ground }
+import ./ground { Explanation, Ground }
 import ./hours { Day, Length }
 import ./standing { PastWeek }
 
@@ -33,11 +33,17 @@ pub data Office is Json {
   is_sample: Bool = false,
   // What the cards said when they were last issued, or none if this week's haven't been.
   issued_cards: List<CardLine>? = none,
+  // The requests that were refused when the cards were issued, and why.
+  refusals: Map<Block, Explanation> = Map(),
   // This changes whenever the office is replaced, since the same ids then mean other things.
   edition: Int = 0,
 }
 
 pub fn Office.is_issued(self) -> Bool { @issued_cards is not none }
+
+pub fn Office.when_issued(self, request: Block) -> Explanation? {
+  if @ground.fixed_for(request.id) is some(fixed) { fixed.explanation } else { @refusals.get(request) }
+}
 
 // Returns the requests that are settled in turns. Until the cards are issued, that's all of them
 // but those of vendors who are away.

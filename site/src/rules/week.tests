@@ -1,7 +1,9 @@
 import sim
 import ./backup
+import ./blocks { BlockId }
 import ./edits
 import ./explain
+import ./ground { Explanation }
 import ./helpers { ann, block, bob, cat, first_monday, market, small_office, span, station, steps }
 import ./hours { Length, Span }
 import ./issuing
@@ -276,6 +278,58 @@ test "whatever is edited after issuing, fixed blocks stand, and the rest matches
   edits.close_week(edit entered, true)
   expect entered.history.last()?.shares == shares
   expect not entered.is_issued() and entered.waiting() == entered.requests
+}
+
+// Does to the kept reasons what the owner's rule says, for a step from one office to the next.
+fn follow_reasons(edit kept: Map<BlockId, Explanation>, step: LateEdit, was: Office, now: Office) {
+  if step is :settle_afresh { kept.clear() }
+  if step is :issue_again {
+    heard = settle(was).decisions
+    for decision in heard.filter(it => it.award is not none or not kept.has(it.ask.request.id)) {
+      reasons = explain.reasons(decision, heard, was)
+      kept[decision.ask.request.id] = Explanation { round: decision.round, reasons }
+    }
+  }
+
+  for request in was.requests {
+    if not now.requests.has(request) or now.ground.handed_back.any(it => it.id == request.id) {
+      kept.swap_remove(request.id)
+    }
+  }
+}
+
+fn expect_reasons(entered: Office, kept: Map<BlockId, Explanation>) {
+  for request in entered.requests { expect entered.when_issued(request) == kept.get(request.id) }
+  expect entered.refusals.all((request, _) => entered.requests.has(request))
+}
+
+test "whatever is edited after issuing, each answer's reasons are kept for just as long as is right" (
+  town: Town,
+  late_edits: [LateEdit; 8],
+  who: OneOfThree,
+  is_closed: Bool,
+) {
+  var entered = town.to_office(), kept = Map<BlockId, Explanation>()
+  for step in [LateEdit.issue_again] + late_edits[..] {
+    before = copy entered
+    step.apply(edit entered) catch _ { entered = copy before }
+    follow_reasons(edit kept, step, before, entered)
+    expect_reasons(entered, kept)
+  }
+
+  roster.remove_vendor(edit entered, entered.vendors[who].id)
+  expect_reasons(entered, kept)
+  roster.remove_pitch(edit entered, entered.pitches[who].id)
+  edits.go_to_week(edit entered, entered.monday)
+  expect_reasons(entered, kept)
+
+  if is_closed {
+    edits.close_week(edit entered, true)
+  } else {
+    edits.go_to_week(edit entered, entered.monday.plus_days(7) else panic("it's only 2027"))
+  }
+
+  expect_reasons(entered, Map())
 }
 
 test "being away gives everyone else the week that clearing the vendor's blocks would" (

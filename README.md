@@ -44,6 +44,7 @@ The brief leaves these out, and the owner has decided them.
 - **Removing a request, vendor or pitch** removes its fixed blocks and hand-backs.
 - **These edits are refused,** naming whose block is in the way: changing the pitch or hours of a fixed or handed-back request, and adding or moving regular hours, taking back a release or marking pitches too close so that a fixed block would clash.
 - **A card is marked** while its vendor's blocks differ from their last issued card, in day, hours, pitch, or the pitch's name or directions. A vendor added since then had no blocks. Issuing again clears the marks.
+- **Issuing keeps each answer's round and reasons, word for word.** Turns and the block's dialog show them under "When issued", as well as what they say now. They're kept until that request is moved, resized, removed or handed back, the week is settled afresh, or the issue ends. Issuing again replaces them for newly fixed blocks, adds them for answers that have none, and leaves the rest. They survive reloads and backups, and change no award, card or mark. Older saves open with none, and a block that was already fixed in one never gets any.
 - **"Settle afresh"** asks first, and then unfixes every block. Hand-backs stay, and marks still compare with the cards last issued.
 - **Closing ends the issue,** with its fixed blocks, hand-backs and marks, and records the board as shown. Setting the date to another week ends it too, and asks first.
 - Older saves and backups open as not issued. One whose fixed blocks clash, or aren't part of their requests, isn't read.
@@ -92,8 +93,10 @@ These hold for any entries. Most of the claims are in site/src/rules. A request 
 **Issuing** (issuing.stet and reprints.stet)
 
 - Issuing changes nobody's hours. It fixes every award, contested or not as it was, keeps the hand-backs and who's away, and leaves no card marked.
+- Each block that issuing fixes has the round and reasons of the answer that gave it. Each refusal gets its own, unless it has some already, and loses them once its request is fixed.
 - A vendor's card is marked just when the week is issued and their blocks differ from that card, in day, hours, pitch, or the pitch's name or directions.
-- Handing back moves just that block from the fixed blocks to the hand-backs, and cancelling removes just that hand-back. Settling afresh unfixes every block, and changes nothing else.
+- Handing back moves just that block from the fixed blocks to the hand-backs, and cancelling removes just that hand-back. Settling afresh unfixes every block, drops the kept reasons, and changes nothing else.
+- Of the edits below, a refusal's reasons are dropped just by moving or removing its request, removing its vendor or pitch, or ending the issue.
 
 **Going away and coming back** (edits.stet and ground.stet)
 
@@ -128,7 +131,7 @@ These hold for any entries. Most of the claims are in site/src/rules. A request 
 An *everyday edit* is any change but closing, setting the date after a question, settling afresh, removing a vendor, replacing the office, undo and redo. In the code it's whatever is passed to `desk.change`, so one that's added later is covered too.
 
 - No everyday edit changes a past week or ends the issue.
-- No everyday edit changes a fixed block, except by handing it back or removing its request or pitch.
+- No everyday edit changes a fixed block or its reasons, except by handing it back or removing its request or pitch. Nor does one fix a block without reasons.
 - Setting the date forgets closed weeks or ends the issue only after a yes to a question. Settling afresh and replacing the office need a yes too.
 
 ### Where the proofs stop
@@ -144,7 +147,7 @@ An *everyday edit* is any change but closing, setting the date after a question,
 
 ### Checked at run time
 
-Whatever is read from the browser or from a backup is checked for its ids, for blocks that are out of range, for regulars or fixed blocks that clash, for a fixed block whose vendor is away, and for fixed blocks or hand-backs that aren't part of their requests, and isn't used if it fails. A backup is also refused if its date isn't a Monday, a busy hour is outside the day, its ids are running out, a past share is impossible, or a share, an issued card or an "Away" tick belongs to nobody. Past totals that are possible are taken on trust, and so are what the issued cards said, which fixed blocks were contested, and which hand-backs were made by going away.
+Whatever is read from the browser or from a backup is checked for its ids, for blocks that are out of range, for regulars or fixed blocks that clash, for a fixed block whose vendor is away, and for fixed blocks or hand-backs that aren't part of their requests, and isn't used if it fails. A backup is also refused if its date isn't a Monday, a busy hour is outside the day, its ids are running out, a past share is impossible, a share, an issued card or an "Away" tick belongs to nobody, or a refusal's reasons have no request or no issue. Past totals that are possible are taken on trust, and so are what the issued cards and the kept reasons said, which fixed blocks were contested, and which hand-backs were made by going away.
 
 ### Only tested
 
@@ -155,6 +158,7 @@ Whatever is read from the browser or from a backup is checked for its ids, for b
 - That, before the cards are issued, going away gives everyone else the week that clearing the vendor's blocks would.
 - That the tick box goes with the chosen vendor, that setting the date without a question leaves it alone, and all that the pick order, the board, Turns and the card say about being away.
 - That the page asks about the date just when there are records to forget or an issue to end, and the number of weeks that it gives.
+- That "When issued" shows the reasons that were kept for that request. Generated towns also check how long they're kept, after each late edit.
 - Whom a refusal names, what's said beside a marked card, and which cards are printed.
 - Which names are accepted, and so that a valid vendor or pitch isn't refused.
 - Undo, saving, downloading unreadable text, and that a backup reads back as it was written.
@@ -168,7 +172,7 @@ Blocks are whole hours from 7:00 to 19:00. The useful length starts at two hours
 
 An open form takes in another tab's changes to the fields that haven't been changed in it. One that has to close says so, and a yes-or-no question also goes when the office is replaced. A form for busy hours has no vendor, and a pitch's form outlasts a neighbour. If two tabs change the very same field, the last to save wins. A tab that has missed a save refuses its next change, catches up and says so.
 
-A tab that still has an older page may not know who's away, of the issue, or that the office was replaced, and drops what it doesn't know if it saves. It can't read an office where a fixed block has an away regular's hours. So reload every tab once.
+A tab that still has an older page may not know of the issue, its reasons, who's away or that the office was replaced, and drops what it doesn't know if it saves. It can't read an office where a fixed block has an away regular's hours. So reload every tab once.
 
 A browser that's killed can lose its last minute of saves. If what's saved can't be read, a warning offers that text as a download, exactly as it was saved. The next change sets it aside in the browser, and from then on it's offered among the backups. If that has happened more than once, each text is offered, oldest first.
 

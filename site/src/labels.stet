@@ -46,6 +46,17 @@ pub view AwayReasons(block: Block) {
   <ReasonList reasons={explain.away_reasons(block, desk.office)}/>
 }
 
+// What was said of this request when the cards were issued, if that's been kept.
+pub view WhenIssued(request: Block) {
+  explanation = desk.office.when_issued(request) else return
+
+  <div class="when-issued">
+    <h3>"When issued"</h3>
+    <p>"Round {explanation.round}"</p>
+    for at, reason in explanation.reasons key at { <p>{reason}</p> }
+  </div>
+}
+
 view ReasonList(reasons: [Text]) {
   <ul class="reasons">
     for at, reason in reasons key at { <li>{reason}</li> }

@@ -3,7 +3,7 @@ import widgets/dialog { Dialog }
 import ../desk
 import ../labels {
   AwayReasons, FixedReasons, HandBackReasons, OutcomeBadge, Problem, Reasons, RequestBadge,
-  VendorName,
+  VendorName, WhenIssued,
 }
 import ../open_forms { CloseWhenGone, follow }
 import ../rules/blocks { Block, BlockId, PitchId }
@@ -49,6 +49,7 @@ pub view BlockDialog() {
           and not desk.office.ground.was_handed_back_by_going(hours) {
         <HandBack hand_back={hours}/>
       }
+      <WhenIssued request={block}/>
       <BlockForm key={block.id} block={block} kind={kind}/>
     </div>
   </Dialog>

@@ -111,6 +111,16 @@ test "a removed vendor's card goes with them, and a backup with nobody's card is
   expect parse_file(write(Office { ..entered, issued_cards: issued_office().issued_cards })) is none
 }
 
+test "a backup is refused if it has a refusal's reasons without its request, or without the issue" {
+  var entered = used_office()
+  edits.add_block(edit entered, :request, ann, steps, span(12, 14))
+  issuing.issue_cards(edit entered)
+  expect entered.refusals.size == 1 and parse_file(write(entered)) == entered
+  expect parse_file(write(Office { ..entered, requests: entered.requests[..1] })) is none
+  entered.ground.end_issue()
+  expect parse_file(write(Office { ..entered, issued_cards: none })) is none
+}
+
 test "a save isn't read if a hand-back isn't part of its request, or is still fixed" {
   var entered = issued_office()
   bobs = entered.requests[0]

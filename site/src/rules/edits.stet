@@ -4,7 +4,7 @@ import ./blocks { Block, BlockId, PitchId, VendorId, can_both_sell }
 import ./ground { Clash, Regular }
 import ./hours { Day, Span }
 import ./ids
-import ./office { Office, Pitch }
+import ./office { Office, Pitch, drops_refusals }
 import ./standing { PastWeek }
 import ./tally
 import ./week
@@ -25,7 +25,12 @@ pub fn new_id(edit entered: Office) -> Int {
 spec fn only_blocks_differ(was: Office, now: Office) -> Bool {
   now.ground.close == was.ground.close
     and identical(now.ground.away, was.ground.away)
-    and identical(was, Office { ..now, ground: was.ground, requests: was.requests })
+    and identical(was, Office {
+      ..now,
+      ground: was.ground,
+      requests: was.requests,
+      refusals: was.refusals,
+    })
 }
 
 spec fn keeps_the_issue(was: Office, now: Office) -> Bool {
@@ -72,6 +77,7 @@ pub fn add_block(edit entered: Office, kind: Kind, vendor: VendorId, pitch: Pitc
   claim succeeds == may_put(was, kind, block)
   claim keeps_the_issue(was, entered)
   claim only_blocks_differ(was, Office { ..entered, next_id: was.next_id })
+  claim if ids.are_sound(was) { drops_refusals(was, entered, _ => false) }
 
   // A new block takes the place of no other, and isn't released.
   claim if ids.are_sound(was) {
@@ -99,6 +105,11 @@ pub fn put_block(edit entered: Office, kind: Kind, block: Block) {
   claim only_blocks_differ(old entered, entered) and keeps_the_issue(old entered, entered)
   claim succeeds == may_put(old entered, kind, block)
   claim if has_block(old entered, kind, block.id) { ids.stay_sound(old entered, entered) }
+
+  // A request that's moved or resized loses the reasons that it was refused for.
+  spec replaced = (old entered).requests.first_where(it => it.id == block.id)
+  spec is_moved = succeeds and kind == :request and replaced != block
+  claim drops_refusals(old entered, entered, it => is_moved and it == replaced)
 
   // Nobody else's regular hours or releases change.
   claim entered.ground.apart_from(block.id) == (old entered).ground.apart_from(block.id)
@@ -149,6 +160,10 @@ fn put_request(edit entered: Office, block: Block) {
   }
 
   if entered.requests.find_where(it => it.id == block.id) is some(position) {
+    if entered.requests[position] != block {
+      entered.refusals.swap_remove(entered.requests[position])
+    }
+
     entered.requests[position] = block
     proof ids.replacing_a_request(old entered, entered, position, block)
   } else {
@@ -178,6 +193,7 @@ fn objection_to(clash: Clash, entered: Office) -> Objection {
 
 pub fn set_released(edit entered: Office, id: BlockId, is_released: Bool) {
   claim ids.stay_sound(old entered, entered) and only_blocks_differ(old entered, entered)
+  claim identical(entered.refusals, old entered.refusals)
 
   entered.ground.set_released(id, is_released) catch clash { fail objection_to(clash, entered) }
 }
@@ -241,8 +257,10 @@ pub fn remove_block(edit entered: Office, id: BlockId) {
   claim entered.requests == (old entered.requests).filter(it => it.id != id)
   claim ids.stay_sound(old entered, entered)
   claim only_blocks_differ(old entered, entered)
+  claim drops_refusals(old entered, entered, it => it.id == id)
 
   entered.requests.retain(request => request.id != id)
+  entered.refusals.retain((request, _) => request.id != id)
   entered.ground.remove_where(block => block.id == id)
 }
 
@@ -276,6 +294,7 @@ spec fn is_unissued(entered: Office) -> Bool {
   entered.issued_cards is none
     and entered.ground.fixed.is_empty()
     and entered.ground.handed_back.is_empty()
+    and entered.refusals.is_empty()
 }
 
 // Records how everyone fared, in place of any records of the same week, and opens the next week. A
@@ -324,6 +343,7 @@ pub fn close_week(edit entered: Office, keeps_requests: Bool) {
     requests: was.requests,
     history: was.history,
     issued_cards: was.issued_cards,
+    refusals: was.refusals,
   })
 
   next_monday = entered.monday.plus_days(7)
@@ -348,6 +368,7 @@ pub fn close_week(edit entered: Office, keeps_requests: Bool) {
   entered.monday = next_monday
   entered.ground.end_week()
   entered.issued_cards = none
+  entered.refusals.clear()
   if not keeps_requests { entered.requests.clear() }
 }
 
@@ -368,7 +389,9 @@ pub fn go_to_week(edit entered: Office, monday: Date) {
   claim if was.issued_cards is not none and monday.monday() != was.monday.monday() {
     is_unissued(entered)
   } else {
-    identical(entered.ground, was.ground) and entered.issued_cards == was.issued_cards
+    identical(entered.ground, was.ground)
+      and entered.issued_cards == was.issued_cards
+      and identical(entered.refusals, was.refusals)
   }
 
   claim identical(was, Office {
@@ -377,11 +400,13 @@ pub fn go_to_week(edit entered: Office, monday: Date) {
     ground: was.ground,
     history: was.history,
     issued_cards: was.issued_cards,
+    refusals: was.refusals,
   })
 
   if would_end_issue(entered, monday) {
     entered.ground.end_issue()
     entered.issued_cards = none
+    entered.refusals.clear()
   }
 
   entered.monday = monday

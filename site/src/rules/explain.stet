@@ -1,6 +1,6 @@
 // Puts a decision into words that staff can read out to the vendor.
 import ./blocks { Block }
-import ./ground { Fixed }
+import ./ground { Explanation, Fixed }
 import ./office { Office }
 import ./trimming
 import ./turns { Decision }
@@ -66,6 +66,10 @@ pub fn away_reasons(block: Block, entered: Office) -> List<Text> {
 pub fn reasons(decision: Decision, heard: [Decision], entered: Office) -> List<Text> {
   obstacles = decision.in_the_way.sorted_by(block => block.span.from)
   obstacles.map(block => obstacle(block, decision, heard, entered)) + [verdict(decision, entered)]
+}
+
+pub fn explanation(decision: Decision, heard: [Decision], entered: Office) -> Explanation {
+  Explanation { round: decision.round, reasons: reasons(decision, heard, entered) }
 }
 
 fn obstacle(block: Block, decision: Decision, heard: [Decision], entered: Office) -> Text {

@@ -1,6 +1,8 @@
 // Issuing the cards, after which the week stands.
-import ./blocks { BlockId, VendorId }
-import ./ground { Fixed }
+import ./blocks { Block, BlockId, VendorId }
+import ./explain
+import ./ground { Explanation, Fixed, Ground }
+import ./hours { Length }
 import ./ids
 import ./office { Office }
 import ./promises
@@ -12,20 +14,27 @@ spec fn only_the_issue_differs(was: Office, now: Office) -> Bool {
   now.ground.regulars == was.ground.regulars
     and now.ground.close == was.ground.close
     and identical(now.ground.away, was.ground.away)
-    and identical(was, Office { ..now, ground: was.ground, issued_cards: was.issued_cards })
+    and identical(was, Office {
+      ..now,
+      ground: was.ground,
+      issued_cards: was.issued_cards,
+      refusals: was.refusals,
+    })
 }
 
-// Fixes every award on the board, and notes what the cards say.
+// Fixes every award on the board, and notes what the cards say and the reasons for each answer.
 pub fn issue_cards(edit entered: Office) {
   spec was = old entered
   claim ids.stay_sound(was, entered)
 
-  // Nobody's hours change, and every award is now fixed, contested or not as it was.
+  // Nobody's hours change, and every award is now fixed, contested or not as it was, and with its
+  // reasons.
   claim week.settle(entered).awards == week.settle(was).awards
   claim entered.ground.immovable() == week.settle(was).awards
-  claim entered.ground.fixed == was.ground.fixed + week.settle(was).decisions.filter_map(as_fixed)
+  claim entered.ground.fixed == was.ground.fixed + newly_fixed(week.settle(was).decisions, was)
   claim only_the_issue_differs(was, entered)
     and entered.ground.handed_back == was.ground.handed_back
+  claim identical(entered.refusals, refusals_after(week.settle(was).decisions, was))
 
   // No card is marked.
   claim entered.issued_cards is some(lines) and every vendor: VendorId {
@@ -33,38 +42,104 @@ pub fn issue_cards(edit entered: Office) {
   }
 
   settled = week.settle(entered)
+  awards = newly_fixed(settled.decisions, entered)
+  entered.refusals = refusals_after(settled.decisions, entered)
   entered.issued_cards = reprints.card_lines(entered, settled.awards)
-  proof fixing_keeps_the_awards(settled.decisions)
-  entered.ground.fix(settled.decisions.filter_map(as_fixed))
-  proof fixing_stays_sound(was, entered, settled)
+  entered.ground.fix(awards)
+  proof fixing_stays_sound(was, entered, settled, awards)
   prove entered.ground.immovable() == settled.awards
   prove if week.settle(entered) returns again { again.awards == settled.awards } by {
-    if week.settle(entered) returns after { the_refused_stay_refused(was, entered, settled, after) }
+    if week.settle(entered) returns after {
+      the_refused_stay_refused(was, entered, settled, after, awards)
+    }
   }
 }
 
-fn as_fixed(decision: Decision) -> Fixed? {
-  claim result?.block == decision.award
-  claim if result is some(fixed) { fixed.is_contested == decision.is_contested }
+fn newly_fixed(heard: [Decision], entered: Office) -> List<Fixed> {
+  claim result.map(it => it.block) == heard.filter_map(it => it.award)
+  claim every it in result { is_as_heard(it, heard, entered) }
 
-  Fixed { block: try decision.award, is_contested: decision.is_contested }
+  var awards = List<Fixed>()
+  for done, decision in heard {
+    invariant awards.map(it => it.block) == heard[..done].filter_map(it => it.award)
+    invariant every it in awards { is_as_heard(it, heard, entered) }
+
+    block = decision.award else continue
+    explanation = explain.explanation(decision, heard, entered)
+    awards.push(Fixed { block, is_contested: decision.is_contested, explanation })
+  }
+
+  awards
+}
+
+spec fn is_as_heard(fixed: Fixed, heard: [Decision], entered: Office) -> Bool {
+  any it in heard {
+    it.award == fixed.block
+      and it.is_contested == fixed.is_contested
+      and fixed.explanation == explain.explanation(it, heard, entered)
+  }
+}
+
+// A request that's refused again keeps the reasons that it was first given. One that has won has
+// its reasons on its fixed block.
+fn refusals_after(heard: [Decision], entered: Office) -> Map<Block, Explanation> {
+  claim every request: Block {
+    has_won = heard.any(it => it.ask.request == request and it.award is not none)
+    result.has(request)
+      == (not has_won
+        and (entered.refusals.has(request) or heard.any(it => it.ask.request == request)))
+  }
+
+  claim every request, kept in result { is_first_refusal(request, kept, heard, entered) }
+
+  var refusals = entered.refusals
+  for done, decision in heard {
+    invariant every request: Block {
+      refusals.has(request)
+        == (entered.refusals.has(request)
+          or heard[..done].any(it => it.ask.request == request and it.award is none))
+    }
+
+    invariant every request, kept in refusals { is_first_refusal(request, kept, heard, entered) }
+
+    if decision.award is none and not refusals.has(decision.ask.request) {
+      refusals[decision.ask.request] = explain.explanation(decision, heard, entered)
+    }
+  }
+
+  winners = heard.filter(it => it.award is not none)
+  refusals.retain((request, _) => not winners.any(it => it.ask.request == request))
+  refusals
+}
+
+spec fn is_first_refusal(
+  request: Block,
+  kept: Explanation,
+  heard: [Decision],
+  entered: Office,
+) -> Bool {
+  if entered.refusals.get(request) is some(earlier) { return kept == earlier }
+  any it in heard {
+    it.ask.request == request and kept == explain.explanation(it, heard, entered)
+  }
 }
 
 // Unfixes every block. The week is still issued, and the cards are still in pockets.
 pub fn settle_afresh(edit entered: Office) {
   spec was = old entered
   claim ids.stay_sound(was, entered) and only_the_issue_differs(was, entered)
-  claim entered.ground.fixed.is_empty()
+  claim entered.ground.fixed.is_empty() and entered.refusals.is_empty()
   claim entered.ground.handed_back == was.ground.handed_back
     and entered.issued_cards == was.issued_cards
 
   entered.ground.unfix_all()
+  entered.refusals.clear()
 }
 
 pub fn hand_back(edit entered: Office, request: BlockId) {
   spec was = old entered
   claim ids.stay_sound(was, entered) and only_the_issue_differs(was, entered)
-  claim entered.issued_cards == was.issued_cards
+  claim entered.issued_cards == was.issued_cards and identical(entered.refusals, was.refusals)
   claim if was.ground.fixed.find_where(it => it.block.id == request) is some(at) {
     entered.ground.fixed == was.ground.fixed[..at] + was.ground.fixed[at + 1..]
       and entered.ground.handed_back == was.ground.handed_back + [was.ground.fixed[at].block]
@@ -78,7 +153,7 @@ pub fn hand_back(edit entered: Office, request: BlockId) {
 pub fn cancel_hand_back(edit entered: Office, request: BlockId) {
   spec was = old entered
   claim ids.stay_sound(was, entered) and only_the_issue_differs(was, entered)
-  claim entered.issued_cards == was.issued_cards
+  claim entered.issued_cards == was.issued_cards and identical(entered.refusals, was.refusals)
   claim entered.ground.handed_back == was.ground.handed_back.filter(it => it.id != request)
   claim entered.ground.fixed == was.ground.fixed
 
@@ -88,10 +163,11 @@ pub fn cancel_hand_back(edit entered: Office, request: BlockId) {
 // The rest are lemmas, for issuing.
 
 // `now` is `was` with this settlement's awards fixed.
-spec fn fixes(was: Office, now: Office, settled: Settlement) -> Bool {
+spec fn fixes(was: Office, now: Office, settled: Settlement, added: [Fixed]) -> Bool {
   only_the_issue_differs(was, now)
     and now.ground.handed_back == was.ground.handed_back
-    and now.ground.fixed == was.ground.fixed + settled.decisions.filter_map(as_fixed)
+    and now.ground.fixed == was.ground.fixed + added
+    and added.map(it => it.block) == settled.decisions.filter_map(it => it.award)
 }
 
 // These are the claims of `week.settle` that the lemmas need.
@@ -105,11 +181,10 @@ spec fn answers(settled: Settlement, entered: Office) -> Bool {
     }
 }
 
-proof fn fixing_stays_sound(was: Office, now: Office, settled: Settlement) {
-  require answers(settled, was) and fixes(was, now, settled) and now.issued_cards is not none
+proof fn fixing_stays_sound(was: Office, now: Office, settled: Settlement, added: [Fixed]) {
+  require answers(settled, was) and fixes(was, now, settled, added) and now.issued_cards is not none
   claim ids.stay_sound(was, now)
 
-  added = settled.decisions.filter_map(as_fixed)
   prove every it in added {
     was.requests.any(request => promises.is_part_of(it.block, request))
   }
@@ -117,6 +192,9 @@ proof fn fixing_stays_sound(was: Office, now: Office, settled: Settlement) {
   if ids.are_sound(was) and ids.is_issue_sound(was) {
     prove every id: Int { ids.promises_for(now, id) <= 1 } by {
       fixed_at_most_once(settled.decisions, id)
+      prove added.count(it => Int(it.block.id) == id)
+        == added.map(it => it.block).count(it => Int(it.id) == id)
+      prove added.count(it => Int(it.block.id) == id) <= was.waiting().count(it => Int(it.id) == id)
 
       // A request that's already fixed or handed back isn't heard, so it isn't fixed again.
       prove ids.promises_for(was, id) == 0 or was.waiting().count(it => Int(it.id) == id) == 0
@@ -124,26 +202,26 @@ proof fn fixing_stays_sound(was: Office, now: Office, settled: Settlement) {
   }
 }
 
-proof fn fixing_keeps_the_awards(decisions: [Decision]) {
-  claim decisions.filter_map(as_fixed).map(it => it.block) == decisions.filter_map(it => it.award)
-
-  if not decisions.is_empty() { fixing_keeps_the_awards(decisions[..decisions.size - 1]) }
-}
-
 proof fn fixed_at_most_once(decisions: [Decision], id: Int) {
   require every it in decisions {
     if it.award is some(award) { award.id == it.ask.request.id }
   }
 
-  claim decisions.filter_map(as_fixed).count(it => Int(it.block.id) == id)
+  claim decisions.filter_map(it => it.award).count(it => Int(it.id) == id)
     <= decisions.map(it => it.ask.request).count(it => Int(it.id) == id)
 
   if not decisions.is_empty() { fixed_at_most_once(decisions[..decisions.size - 1], id) }
 }
 
 // Whatever was in a refused request's way is now fixed, so it's still in the way.
-proof fn the_refused_stay_refused(was: Office, now: Office, before: Settlement, after: Settlement) {
-  require answers(before, was) and fixes(was, now, before) and answers(after, now)
+proof fn the_refused_stay_refused(
+  was: Office,
+  now: Office,
+  before: Settlement,
+  after: Settlement,
+  added: [Fixed],
+) {
+  require answers(before, was) and fixes(was, now, before, added) and answers(after, now)
   require now.ground.immovable() == before.awards
   claim after.awards == before.awards
 
@@ -156,9 +234,32 @@ proof fn the_refused_stay_refused(was: Office, now: Office, before: Settlement, 
       prove first.award is none
       board = before.awards + after.decisions[..at].filter_map(it => it.award)
       prove again.in_the_way == promises.in_the_way_of(request, now.ground, board)
-      prove every block in first.in_the_way { again.in_the_way.has(block) }
+      proof still_in_the_way(was.ground, now.ground, before.awards, board, first)
+      proof more_in_the_way_gives_no_more(first, again, was.useful_length)
     }
   }
 
   prove after.decisions.filter_map(it => it.award).is_empty()
+}
+
+proof fn still_in_the_way(
+  was: Ground,
+  now: Ground,
+  awards: [Block],
+  board: [Block],
+  first: Decision,
+) {
+  require promises.has_true_reasons(was, awards, first)
+  require now.close == was.close and now.handed_back == was.handed_back
+  require every block in awards { board.has(block) }
+  claim every block in first.in_the_way {
+    promises.in_the_way_of(first.ask.request, now, board).has(block)
+  }
+}
+
+proof fn more_in_the_way_gives_no_more(first: Decision, again: Decision, useful: Length) {
+  require promises.gives_what_it_can(first, useful) and promises.gives_what_it_can(again, useful)
+  require first.ask.request == again.ask.request and first.award is none
+  require every block in first.in_the_way { again.in_the_way.has(block) }
+  claim again.award is none
 }

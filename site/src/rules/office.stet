@@ -42,7 +42,18 @@ pub data Office is Json {
 pub fn Office.is_issued(self) -> Bool { @issued_cards is not none }
 
 pub fn Office.when_issued(self, request: Block) -> Explanation? {
-  if @ground.fixed_for(request.id) is some(fixed) { fixed.explanation } else { @refusals.get(request) }
+  if @ground.fixed_for(request.id) is some(fixed) {
+    fixed.explanation
+  } else {
+    @refusals.get(request)
+  }
+}
+
+// Only the reasons for these requests' refusals have gone.
+pub spec fn drops_refusals(was: Office, now: Office, is_gone: fn(Block) -> Bool) -> Bool {
+  every request: Block {
+    now.refusals.get(request) == if is_gone(request) { none } else { was.refusals.get(request) }
+  }
 }
 
 // Returns the requests that are settled in turns. Until the cards are issued, that's all of them

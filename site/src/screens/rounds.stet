@@ -1,7 +1,9 @@
 // The fixed blocks, and then every waiting request in the order that it was heard, with the reasons
 // for its answer.
 import ../desk
-import ../labels { AwayReasons, FixedReasons, HandBackReasons, Reasons, RequestBadge, VendorName }
+import ../labels {
+  AwayReasons, FixedReasons, HandBackReasons, Reasons, RequestBadge, VendorName, WhenIssued,
+}
 import ../rules/blocks { Block }
 import ../rules/explain { Outcome }
 import ../rules/ground { Fixed }
@@ -114,6 +116,7 @@ view Answer(request: Block, children: view()) {
     <div class="what">
       <b>{desk.office.place_and_time(request)}</b>
       children()
+      <WhenIssued request={request}/>
     </div>
     <RequestBadge request={request.id}/>
   </li>

@@ -29,7 +29,7 @@ The brief leaves these out, and the owner has decided them.
 - **An award is contested** just when it shuts out an hour that another vendor's request could have had, on the same pitch or one too close. Those are the hours of each stretch of that request which the unreleased regular hours leave free (on its pitch, on pitches too close, and for its own vendor), if the stretch is the whole request or at least the useful length. The week's other awards make no difference until they're fixed. A hopeless request is still answered and explained, and its hours can still count as missed.
 - **A turn** lasts until the vendor wins a contested block or has no requests left, so a refusal doesn't use one up. Each round goes in the same order.
 - **A second regular who'd be too close is refused,** whether the hours or the mark came second, and the page names whose hours are in the way.
-- **Setting the date back reopens a week.** If there are records of the chosen week or later ones, the page asks first, and says how many closed weeks will be forgotten. Accepting removes just those records and sets the date, as one step that can be undone. Releases and cleared requests don't come back. The question goes if another tab changes the records.
+- **Setting the date back reopens a week.** If there are records of the chosen week or later ones, the page asks first, and says how many closed weeks will be forgotten. Accepting removes just those records and sets the date, as one step that can be undone. Releases and cleared requests don't come back. Unless reopening keeps the issue, the question says that fixed blocks, hand-backs and that week's "Away" ticks won't either, so the board may differ from the cards. It also names anyone who's ticked now, and says that they'll be away in the reopened week. It goes if another tab changes the records, the issue or the ticks.
 - **A week counts once.** Closing it replaces any records of the same week. An office that was saved with doubled or later records opens as it is. There, a doubled week is one week in the question above, and the week that was closed last counts as the latest, whatever its date.
 - **Past records change only** by closing, reopening, removing a vendor, replacing the office, undo or redo.
 - **A form only ever changes the vendor, pitch or block that it was opened for.** It closes, saving nothing, when its vendor, chosen pitch or block is removed, or when another tab replaces the office with a different one, or undoes or redoes that. Ordinary edits in another tab, such as renaming, leave it open.
@@ -157,7 +157,7 @@ Whatever is read from the browser or from a backup is checked for its ids, for b
 - That adding or removing a request which regular hours alone would refuse changes nobody's hours that week. It's proved that such a request contests nothing, and generated towns are settled with and without it.
 - That, before the cards are issued, going away gives everyone else the week that clearing the vendor's blocks would.
 - That the tick box goes with the chosen vendor, that setting the date without a question leaves it alone, and all that the pick order, the board, Turns and the card say about being away.
-- That the page asks about the date just when there are records to forget or an issue to end, and the number of weeks that it gives.
+- That the page asks about the date just when there are records to forget or an issue to end, and all that the question says.
 - That "When issued" shows the reasons that were kept for that request. Generated towns also check how long they're kept, after each late edit.
 - Whom a refusal names, what's said beside a marked card, and which cards are printed.
 - Which names are accepted, and so that a valid vendor or pitch isn't refused.
@@ -168,7 +168,9 @@ As a check on the claims themselves, generated towns are also compared with a pl
 
 ### Limits
 
-Blocks are whole hours from 7:00 to 19:00. The useful length starts at two hours. A release or a hand-back covers a whole block, for one week. A vendor can't ask twice for the same hour of a pitch, but may ask for another pitch then, as a fallback. A closed week keeps its totals, and not its board.
+Blocks are whole hours from 7:00 to 19:00. The useful length starts at two hours. A release or a hand-back covers a whole block, for one week. A vendor can't ask twice for the same hour of a pitch, but may ask for another pitch then, as a fallback.
+
+A closed week keeps its totals, and not its board. So a reopened week is settled from today's entries, without its releases, cleared requests, fixed blocks, hand-backs, kept reasons or "Away" ticks, and with whoever is ticked now away. Closing it again records that board, which may not be who sold, and clears those ticks. Check it against the cards first, and tick next week's absences again afterwards. Undo does bring a week back whole, while it's still on offer.
 
 An open form takes in another tab's changes to the fields that haven't been changed in it. One that has to close says so, and a yes-or-no question also goes when the office is replaced. A form for busy hours has no vendor, and a pitch's form outlasts a neighbour. If two tabs change the very same field, the last to save wins. A tab that has missed a save refuses its next change, catches up and says so.
 

@@ -150,10 +150,7 @@ action set_week(day: Date?) {
   monday = day?.monday() else return
   forgotten = edits.weeks_closed_from(desk.office, monday)
   var losses = List<Text>()
-  if forgotten > 0 {
-    weeks = forgotten.with_noun("closed week", "closed weeks")
-    losses.push("{weeks} will be forgotten. Releases and cleared requests won't come back.")
-  }
+  if forgotten > 0 { losses += costs_of_reopening(monday, forgotten) }
 
   if edits.would_end_issue(desk.office, monday) {
     losses.push(
@@ -173,9 +170,35 @@ action set_week(day: Date?) {
   }
 }
 
-// The question is about the records and the issue, so it goes if another tab changes them.
+fn costs_of_reopening(monday: Date, forgotten: Int) -> List<Text> {
+  weeks = forgotten.with_noun("closed week", "closed weeks")
+  var costs: List<Text> = [
+    "{weeks} will be forgotten. Releases and cleared requests won't come back.",
+  ]
+  keeps_issue = desk.office.is_issued() and not edits.would_end_issue(desk.office, monday)
+  if not keeps_issue {
+    costs.push(
+      "Fixed blocks, hand-backs and that week's “Away” ticks won't come back, so the board may differ from the cards."
+    )
+  }
+
+  away = desk.office.vendors.filter(it => desk.office.ground.is_away(it.id)).map(it => it.name)
+  if not away.is_empty() {
+    costs.push(
+      "{explain.listed(away)} will be away in the reopened week, since they're ticked now."
+    )
+  }
+
+  costs
+}
+
+// The question is about the records, the issue and the ticks, so it goes if another tab changes
+// them.
 task withdraw_question {
-  restart on desk.office.history, desk.office.issued_cards, desk.office.edition
+  restart on desk.office.history,
+    desk.office.issued_cards,
+    desk.office.ground.away,
+    desk.office.edition
 
   set_week.stop()
 }

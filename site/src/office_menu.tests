@@ -1,4 +1,5 @@
 import test_tabs { BrowserTab, css, open_tab, role }
+import ./march { usual_entries }
 import ./rules/edits
 import ./scene { open_with, pieces, small_week }
 
@@ -145,4 +146,21 @@ test "the warning still gives the unreadable text if a save failed, or if this t
 
   tab.click(from_the_warning)
   expect tab.downloads().map(it => it.text()) == ["oops"]
+}
+
+const still_has_it = "This tab still has your office, so download a backup before reloading."
+const is_the_sample = "What was saved in this browser can't be read, so this is the sample town. Open a backup if you have one."
+
+fn warning(tab: BrowserTab) -> Text { tab.texts(css(".alert")).join("") }
+
+test "a tab that's open when the save is damaged says that it still has the office" {
+  tab = open_with(usual_entries())
+  tab.store(:local, "office", "oops")
+  expect pieces(tab) == ["Ann 8:00–11:00", "Bob refused", "Cal refused"]
+  expect warning(tab).contains(still_has_it) and not tab.has_text(css("body"), "sample town")
+  scene.click_each(tab, "Backups/Download a backup")
+  expect backup.parse_file(tab.downloads()[0].text()) == usual_entries()
+
+  tab.reload()
+  expect tab.is_visible("Draw for Amara") and warning(tab) == "{is_the_sample} {from_the_warning}"
 }

@@ -164,3 +164,49 @@ test "a tab that's open when the save is damaged says that it still has the offi
   tab.reload()
   expect tab.is_visible("Draw for Amara") and warning(tab) == "{is_the_sample} {from_the_warning}"
 }
+
+type Mishap = damage | reload | save_edit | edit_unsaved
+
+test "whatever came before, the warning says truly whether the tab has the office or the sample" {
+  set_time_limit(120s)
+  mishaps: List<Mishap> = each(
+    [:damage, :damage],
+    [:save_edit, :damage],
+    [:edit_unsaved, :damage],
+    [:damage, :edit_unsaved],
+    [:damage, :save_edit, :damage, :reload],
+    [:damage, :reload, :damage],
+    [:damage, :reload, :edit_unsaved],
+    [:damage, :reload, :save_edit, :damage],
+  )
+  is_first_visit = each(false, true)
+  tab = if is_first_visit { open_tab("/") } else { open_with(usual_entries()) }
+
+  // The sample town becomes the person's own once they've saved a change to it.
+  var is_sample = is_first_visit, is_damaged = false
+  for at, mishap in mishaps {
+    match mishap {
+      :damage => {
+        tab.store(:local, "office", "oops {at}")
+
+        // A tab with a change that it couldn't save doesn't read the save, and has its own notice.
+        is_damaged = not mishaps[..at].has(:edit_unsaved)
+      }
+      :reload => {
+        tab.reload()
+        is_sample = true
+      }
+      :save_edit | :edit_unsaved => {
+        tab.set_storage_full(mishap == :edit_unsaved)
+        tab.click("Setup")
+        tab.type("New vendor's name", "Vendor {at}")
+        tab.click("Add")
+        tab.set_storage_full(false)
+        if mishap == :save_edit { (is_sample, is_damaged) = (false, false) }
+      }
+    }
+
+    expect warning(tab).contains(is_the_sample) == (is_damaged and is_sample)
+    expect warning(tab).contains(still_has_it) == (is_damaged and not is_sample)
+  }
+}

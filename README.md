@@ -161,7 +161,7 @@ Whatever is read from the browser or from a backup is checked for its ids, for b
 - That "When issued" shows the reasons that were kept for that request. Generated towns also check how long they're kept, after each late edit.
 - Whom a refusal names, what's said beside a marked card, and which cards are printed.
 - Which names are accepted, and so that a valid vendor or pitch isn't refused.
-- Undo, saving, downloading unreadable text, and that a backup reads back as it was written.
+- Undo, saving, the warning about unreadable text and downloading it, and that a backup reads back as it was written.
 - The wording of the reasons, and all that the page draws or prints. The cards were checked in Chromium's print styles, and not on paper.
 
 As a check on the claims themselves, generated towns are also compared with a plain model that goes round the room (rules/model.tests). Each has three vendors, three pitches, three days, past weeks, releases, too-close marks and perhaps a vendor away, and is closed three times. Others are issued, and compared after each of nine late edits, which include hand-backs, going away, coming back, issuing again and settling afresh.
@@ -176,7 +176,7 @@ An open form takes in another tab's changes to the fields that haven't been chan
 
 A tab that still has an older page may not know of the issue, its reasons, who's away or that the office was replaced, and drops what it doesn't know if it saves. It can't read an office where a fixed block has an away regular's hours. So reload every tab once.
 
-A browser that's killed can lose its last minute of saves. If what's saved can't be read, a warning offers that text as a download, exactly as it was saved. The next change sets it aside in the browser, and from then on it's offered among the backups. If that has happened more than once, each text is offered, oldest first.
+A browser that's killed can lose its last minute of saves. If what's saved can't be read, a warning offers that text as a download, exactly as it was saved. A tab that was open at the time still has the office, and says to download a backup before reloading. After a reload it shows the sample town, and says so. The next change sets the unreadable text aside in the browser, and from then on it's offered among the backups. If that has happened more than once, each text is offered, oldest first.
 
 ## The code
 

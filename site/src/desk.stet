@@ -37,6 +37,10 @@ pub live is_unreadable = @store.is_unreadable
 pub live can_undo = @history.can_undo()
 pub live can_redo = @history.can_redo()
 
+// A tab keeps the last office that it could read, if the saved text is damaged while it's open. A
+// change to the sample town that couldn't be saved doesn't make that the person's own.
+pub live has_own_office = @store.found is not none and not (@store.has_failed and @office.is_sample)
+
 // Whatever a handler does, the office that it leaves is read back from a backup or a reload.
 tested claim backup.parse_file(backup.write(@office)) == @office
 

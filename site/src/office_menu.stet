@@ -102,7 +102,11 @@ pub view SampleNotice() {
   if desk.is_unreadable {
     <p class="alert danger" role="alert">
       <span>
-        "What was saved in this browser can't be read, so this is the sample town. Open a backup if you have one. "
+        if desk.has_own_office {
+          "What was saved in this browser can't be read. This tab still has your office, so download a backup before reloading. "
+        } else {
+          "What was saved in this browser can't be read, so this is the sample town. Open a backup if you have one. "
+        }
         <button
           class="link"
           on.click={if desk.unreadable_text() is some(text) { download_unreadable(text) }}

@@ -16,7 +16,9 @@ The first visit shows a made-up town. "Start your own" clears it.
 1. **Setup:** add the vendors and pitches, and mark which pitches are too close.
 2. **Board:** choose a vendor and drag across a pitch's hours, or use "Add hours". Regular hours and busy hours are drawn in the same way. Drag a vendor's requests to rank them. Click a block to see why it went as it did, or to change, release or remove it. Tick "Away this week" for a vendor who's ill or on holiday. The week is settled again after each change, and "Watch it settle" replays it.
 3. **Turns** has the reasons for every answer, **Shares** shows who has the busy hours, and **Cards** prints and issues the cards. Once they're issued, the week stands: fixed blocks have a pin on the board, and clicking one offers to hand it back. Cards marks those that need reprinting, and their number shows at the top of every screen.
-4. **Close the week** records how everyone fared, which sets the next pick order. To reopen one, set the date back in Setup.
+4. **Issue again after reprinting.** The marks compare with the cards that were last issued, so until then a reprinted card can go wrong without being marked.
+5. **Cancel a hand-back that only made way for a returning regular,** once they're back. Otherwise its vendor gets none of those hours on another pitch, and they don't count as missed.
+6. **Close the week** records how everyone fared, which sets the next pick order. To reopen one, set the date back in Setup, but see "Limits" first.
 
 The last 100 changes can be undone, until the page is reloaded or another tab makes a change. The box at the top right downloads and opens backups.
 
@@ -24,7 +26,7 @@ The last 100 changes can be undone, until the page is reloaded or another tab ma
 
 The brief leaves these out, and the owner has decided them.
 
-- **First pick** goes to whoever had the fewest busy hours a week over the last four closed weeks, counting regular hours. A tie goes to whoever missed more hours a week, and then to whoever did worse in the latest of their weeks that differed, however long ago: more hours missed, or else fewer busy hours. Where one vendor's recorded weeks run out, their earliest stands in for those that they lack, and a vendor with none counts as having had no hours and missed none. If none differed, it goes to whoever was added first. So having more weeks on record never decides a tie by itself, even for someone who has always missed out. A week away isn't counted, and a newcomer starts near the front.
+- **First pick** goes to whoever had the fewest busy hours a week over the last four closed weeks, counting regular hours. A tie goes to whoever missed more hours a week, and then to whoever did worse in the latest of their weeks that differed, however long ago: more hours missed, or else fewer busy hours. Where one vendor's recorded weeks run out, their earliest stands in for those that they lack, and a vendor with none counts as having had no hours and missed none. If none differed, it goes to whoever was added first. So having more weeks on record never decides a tie by itself, even for someone who has always missed out. A week away isn't counted, and a newcomer starts near the front, as does someone who was away for all four weeks.
 - **Refusals don't count for more.** Missed hours only break ties, so that asking for everything can't outweigh having the busy hours. The cost is that a regular with one busy hour loses a quiet block every week to a vendor with none. And a refusal isn't recorded if a fallback fills those hours, so where the fallback is just as busy, the same vendor is refused every week.
 - **An award is contested** just when it shuts out an hour that another vendor's request could have had, on the same pitch or one too close. Those are the hours of each stretch of that request which the unreleased regular hours leave free (on its pitch, on pitches too close, and for its own vendor), if the stretch is the whole request or at least the useful length. The week's other awards make no difference until they're fixed. A hopeless request is still answered and explained, and its hours can still count as missed.
 - **A turn** lasts until the vendor wins a contested block or has no requests left, so a refusal doesn't use one up. Each round goes in the same order.
@@ -50,6 +52,7 @@ The brief leaves these out, and the owner has decided them.
 - Older saves and backups open as not issued. One whose fixed blocks clash, or aren't part of their requests, isn't read.
 - Handing back a trimmed block excuses just its own hours. The rest of what was asked for still counts as missed.
 - A block that's handed back no longer counts among its vendor's contested blocks.
+- The rest of a trimmed fixed block's request can't be asked for again while that request stands, even if those hours come free.
 - Closing without "Keep everyone's requests" clears handed-back requests with the others.
 - Released regular hours may be moved over a fixed block, since nobody is working them. They then can't be taken back.
 - Renaming a vendor marks no card, and nor does a change to just its "Released", "Handed back" or "Not this time" lines.
@@ -65,9 +68,6 @@ The brief leaves these out, and the owner has decided them.
 - **Going away and coming back deletes none of their requests or regular hours, and changes no rank.** Each is one step that can be undone.
 - **Closing records nothing for them, and clears the tick.** Setting the date leaves it alone, as it does releases.
 - Older saves and backups open with nobody away.
-
-The ticket doesn't say what becomes of fixed blocks, which have to stand. The owner hasn't yet seen these answers:
-
 - **Going away hands back the vendor's fixed blocks.** Coming back cancels just those hand-backs, so the requests wait like any others, and may not win the same hours. Undo makes them fixed again. A block that was handed back separately stays handed back.
 - **Coming back is refused while a fixed block clashes with the vendor's regular hours,** as taking back a release is, and the page names whose block is in the way. That can happen if the cards were issued while they were away. Hand that block back, release those regular hours, or settle afresh, and then untick.
 - An away vendor's regular hours may be drawn or moved over a fixed block, since nobody is working them. A separate release still can't be taken back from under one.
@@ -168,7 +168,7 @@ As a check on the claims themselves, generated towns are also compared with a pl
 
 ### Limits
 
-Blocks are whole hours from 7:00 to 19:00. The useful length starts at two hours. A release or a hand-back covers a whole block, for one week. A vendor can't ask twice for the same hour of a pitch, but may ask for another pitch then, as a fallback.
+Blocks are whole hours from 7:00 to 19:00. The useful length starts at two hours. Names that only look the same, as with a doubled space, count as different. A release or a hand-back covers a whole block, for one week. A vendor can't ask twice for the same hour of a pitch, but may ask for another pitch then, as a fallback.
 
 A closed week keeps its totals, and not its board. So a reopened week is settled from today's entries, without its releases, cleared requests, fixed blocks, hand-backs, kept reasons or "Away" ticks, and with whoever is ticked now away. Closing it again records that board, which may not be who sold, and clears those ticks. Check it against the cards first, and tick next week's absences again afterwards. Undo does bring a week back whole, while it's still on offer.
 

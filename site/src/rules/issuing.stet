@@ -60,10 +60,7 @@ fn newly_fixed(heard: [Decision], entered: Office) -> List<Fixed> {
   claim every it in result { is_as_heard(it, heard, entered) }
 
   var awards = List<Fixed>()
-  for done, decision in heard {
-    invariant awards.map(it => it.block) == heard[..done].filter_map(it => it.award)
-    invariant every it in awards { is_as_heard(it, heard, entered) }
-
+  for decision in heard {
     block = decision.award else continue
     explanation = explain.explanation(decision, heard, entered)
     awards.push(Fixed { block, is_contested: decision.is_contested, explanation })
@@ -194,7 +191,6 @@ proof fn fixing_stays_sound(was: Office, now: Office, settled: Settlement, added
       fixed_at_most_once(settled.decisions, id)
       prove added.count(it => Int(it.block.id) == id)
         == added.map(it => it.block).count(it => Int(it.id) == id)
-      prove added.count(it => Int(it.block.id) == id) <= was.waiting().count(it => Int(it.id) == id)
 
       // A request that's already fixed or handed back isn't heard, so it isn't fixed again.
       prove ids.promises_for(was, id) == 0 or was.waiting().count(it => Int(it.id) == id) == 0
@@ -229,17 +225,14 @@ proof fn the_refused_stay_refused(
     request = again.ask.request
     prove now.waiting().has(request)
     prove was.waiting().has(request)
-    prove before.decisions.map(it => it.ask.request).has(request)
     if before.decisions.first_where(it => it.ask.request == request) is some(first) {
+      // It was refused the first time, or it would be fixed and not waiting.
       prove first.award is none
       board = before.awards + after.decisions[..at].filter_map(it => it.award)
-      prove again.in_the_way == promises.in_the_way_of(request, now.ground, board)
       proof still_in_the_way(was.ground, now.ground, before.awards, board, first)
       proof more_in_the_way_gives_no_more(first, again, was.useful_length)
     }
   }
-
-  prove after.decisions.filter_map(it => it.award).is_empty()
 }
 
 proof fn still_in_the_way(

@@ -93,7 +93,7 @@ These hold for any entries. Most of the claims are in site/src/rules. A request 
 **Issuing** (issuing.stet and reprints.stet)
 
 - Issuing changes nobody's hours. It fixes every award, contested or not as it was, keeps the hand-backs and who's away, and leaves no card marked.
-- Each block that issuing fixes has the round and reasons of the answer that gave it. Each refusal gets its own, unless it has some already, and loses them once its request is fixed.
+- Each block that issuing fixes keeps the explanation of the answer that gave it. Each refusal keeps its own, unless it has one already, and loses it once its request is fixed. The round and the words in an explanation are only tested.
 - A vendor's card is marked just when the week is issued and their blocks differ from that card, in day, hours, pitch, or the pitch's name or directions.
 - Handing back moves just that block from the fixed blocks to the hand-backs, and cancelling removes just that hand-back. Settling afresh unfixes every block, drops the kept reasons, and changes nothing else.
 - Of the edits below, a refusal's reasons are dropped just by moving or removing its request, removing its vendor or pitch, or ending the issue.
@@ -175,6 +175,8 @@ A closed week keeps its totals, and not its board. So a reopened week is settled
 An open form takes in another tab's changes to the fields that haven't been changed in it. One that has to close says so, and a yes-or-no question also goes when the office is replaced. A form for busy hours has no vendor, and a pitch's form outlasts a neighbour. If two tabs change the very same field, the last to save wins. A tab that has missed a save refuses its next change, catches up and says so.
 
 A tab that still has an older page may not know of the issue, its reasons, who's away or that the office was replaced, and drops what it doesn't know if it saves. It can't read an office where a fixed block has an away regular's hours. So reload every tab once.
+
+A browser has room for about 5 MB. With 200 vendors, 2,800 requests and five years of records, an issued week took 3.4 MB, of which the kept reasons were 0.8.
 
 A browser that's killed can lose its last minute of saves. If what's saved can't be read, a warning offers that text as a download, exactly as it was saved. A tab that was open at the time still has the office, and says to download a backup before reloading. After a reload it shows the sample town, and says so. The next change sets the unreadable text aside in the browser, and from then on it's offered among the backups. If that has happened more than once, each text is offered, oldest first.
 

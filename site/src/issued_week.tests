@@ -368,3 +368,14 @@ test "an issued week fits a phone, and clicking about in it at random breaks not
 
   tab.run_random_steps(60)
 }
+
+test "a handed-back request is labelled so, and its dialog stays open to refuse a change" {
+  tab = open_issued(usual_entries())
+  hand_back(tab, anns_station)
+  expect tab.texts(css(".request .badge")) == ["Handed back"]
+  tab.click("Open {early_station}")
+  tab.type("Until", "12:00")
+  tab.click("Save")
+  expect tab.texts(css("dialog form .alert"))
+    == ["Ann has handed back {early_station}, so this request can't be changed."]
+}

@@ -210,3 +210,17 @@ test "whatever came before, the warning says truly whether the tab has the offic
     expect warning(tab).contains(still_has_it) == (is_damaged and not is_sample)
   }
 }
+
+test "while the save is damaged, a backup of the very same office saves nothing" {
+  tab = open_with(usual_entries())
+  tab.store(:local, "office", "oops")
+  open_file(tab, backup.write(usual_entries()))
+  tab.click("Replace")
+  expect warning(tab).contains(still_has_it) and tab.stored(:local, "office") == "oops"
+
+  tab.click("Setup")
+  tab.type("Shortest useful block", "3 hours")
+  expect warning(tab).is_empty()
+  tab.reload()
+  expect tab.texts(css(".pick-order .vendor-name")) == ["Ann", "Bob", "Cal"]
+}

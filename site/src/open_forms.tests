@@ -1,8 +1,11 @@
 // A form may stay open while another tab changes what it's about.
 import test_tabs { BrowserTab, css, open_tab, role }
 import ./march { usual_entries }
+import ./rules/helpers { market }
+import ./rules/roster { PitchDetails }
 import ./scene { click_each, open_with, regular_hours, saved, small_week }
 import ./staff { open_backup }
+import ./rules/backup
 
 with test_tabs
 
@@ -168,4 +171,45 @@ test "a vendor's forms stay open when another tab only renames them" {
   second.type("Name", "Robert")
   second.click("Save")
   expect first.count(role(:dialog)) == 1 and saved(first).vendors[1].name == "Robert"
+}
+
+test "a pitch's form outlasts a neighbour, and then saves no mark for it" {
+  var entered = usual_entries()
+  details = PitchDetails { id: market, name: "Market", neighbours: [march.library] }
+  roster.save_pitch(edit entered, details)
+  (first, second) = (open_with(entered), open_tab("/"))
+  click_each(first, "Setup/Edit pitch Market")
+  first.type("Where to stand", "North arch")
+  expect first.has_text(css("dialog"), "Library")
+  click_each(second, "Setup/Edit pitch Library/Remove")
+  expect first.count(role(:dialog)) == 1 and not first.has_text(css("dialog"), "Library")
+  first.click("Save")
+  expect saved(first).pitch(market)?.directions == "North arch"
+  expect saved(first).ground.close.is_empty()
+}
+
+test "a form that closes by itself says so once, and a question that's overtaken just goes" {
+  set_time_limit(120s)
+  (opener, other_steps, notices) = each(
+    (cats_hours, "{cats_hours}/Remove", 1),
+    (cats_hours, "Backups/Start an empty board/Replace", 1),
+    (cats_hours, "Backups/Load the sample town/Replace", 1),
+    ("Close the week…", "Close the week…/Close the week", 0),
+    ("Close the week…", "Backups/Load the sample town/Replace", 0),
+    ("Backups/Start an empty board", "Backups/Load the sample town/Replace", 0),
+  )
+  (first, second) = (open_with(small_week()), open_tab("/"))
+  click_each(first, opener)
+  click_each(second, other_steps)
+  expect first.count(css("dialog")) == 0
+  expect first.screen().split_text("The form closed without saving").list().size - 1 == notices
+}
+
+test "the form for closing says that it has gone, if the office is replaced within the same week" {
+  (first, second) = (open_with(usual_entries()), open_tab("/"))
+  first.click("Close the week…")
+  open_backup(second, backup.write(march.after_closing(0)))
+  second.click("Replace")
+  expect first.count(css("dialog")) == 0
+  expect first.has_text(css("body"), "The form closed without saving")
 }

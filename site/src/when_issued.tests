@@ -5,8 +5,8 @@ import ./rules/edits
 import ./rules/helpers { ann, span, station }
 import ./scene { click_each }
 import ./staff {
-  anns_station, board, bobs_market, bobs_station, cals_station, hand_back, issue, older_save,
-  open_backup, open_issued,
+  anns_station, board, bobs_market, bobs_station, cals_station, gained, hand_back, issue, marks,
+  older_save, open_backup, open_issued,
 }
 
 with test_tabs
@@ -97,4 +97,45 @@ test "an issued week that was saved without reasons opens with none, and gains j
   issue(tab)
   expect kept(tab).map(it => it.cut_text(": ").0)
     == ["Cal, Market, Tue 10:00–13:00", cals_station, bobs_station]
+}
+
+test "the kept reasons keep a vendor's old name, and renaming marks no card" {
+  tab = open_issued(usual_entries())
+  click_each(tab, "Setup/Edit vendor Ann")
+  tab.type("Name", "Anna")
+  tab.click("Save")
+  expect kept(tab).has("{bobs_station}: {bobs_refusal}")
+  click_each(tab, "Board/{bobs_station}, refused")
+  expect tab.is_visible("Anna has Station 8:00–11:00 as a fixed block.")
+  tab.click("Close")
+  expect marks(tab).is_empty()
+}
+
+test "a refused request loses its reasons when it's resized, and Undo brings them back" {
+  set_time_limit(120s)
+  tab = open_issued(usual_entries())
+  tab.click("{bobs_station}, refused")
+  tab.type("Until", "13:00")
+  click_each(tab, "Save/Bob, Station, Mon 11:00–13:00, awarded")
+  expect tab.texts(css("dialog .notice > p")) == ["Trimmed Choice 1, heard in round 2"]
+  expect not tab.has_text(css("dialog"), "When issued")
+  tab.click("Close")
+  expect marks(tab) == [gained("Bob", "Station, Mon 11:00–13:00")]
+
+  tab.click("Undo")
+  expect kept_in_dialog(tab, "{bobs_station}, refused") == [bobs_refusal]
+}
+
+test "going away keeps the reasons for a refusal, and drops those of a fixed block" {
+  set_time_limit(120s)
+  tab = open_issued(usual_entries())
+  click_each(tab, "Draw for Bob/Away this week")
+  expect tab.texts(css(".request .badge")) == ["Away", "Away"]
+  expect kept(tab).filter(it => it.starts_with("Bob")) == ["{bobs_station}: {bobs_refusal}"]
+  cals_refusal = "When issued Round 1 "
+    + "Bob has Market 10:00–13:00 by an earlier pick (2nd, to Cal's 3rd). No part of it was left."
+  expect kept_in_dialog(tab, "Tuesday/Cal, Market, Tue 10:00–13:00, awarded") == [cals_refusal]
+
+  click_each(tab, "Draw for Ann/Away this week/Turns")
+  expect tab.is_visible("Ann and Bob are away, so any regular hours of theirs count as released.")
 }

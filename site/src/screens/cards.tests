@@ -1,7 +1,9 @@
 import test_tabs { BrowserTab, css }
+import ../march { usual_entries }
 import ../rules/edits
 import ../rules/helpers { cat, market, span, station }
 import ../scene { open_with, small_week }
+import ../staff { anns_station, hand_back, open_issued }
 
 with test_tabs
 
@@ -78,4 +80,15 @@ test "released hours that the regular asked for and won aren't also listed as re
     "Released: Station, Mon 18:00–19:00",
     "2 hours this week",
   ]
+}
+
+test "the choice of marked cards goes back to everyone once they're issued again" {
+  tab = open_issued(usual_entries())
+  hand_back(tab, anns_station)
+  tab.click("Cards")
+  tab.type("Whose cards", "Marked cards")
+  expect tab.texts(css("article h3")) == ["Ann", "Cal"]
+  tab.click("Issue the cards")
+  expect tab.value("Whose cards") == "" and tab.texts(css("option"))[0] == "Everyone"
+  expect tab.texts(css("article h3")) == ["Ann", "Bob", "Cal"] and tab.is_visible("Print 3 cards")
 }

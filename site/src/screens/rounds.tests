@@ -1,7 +1,9 @@
 import test_tabs { BrowserTab, css }
-import ../march { with_cal_elsewhere }
-import ../rules/helpers { span }
+import ../march { cal, with_cal_elsewhere, with_requests }
+import ../rules/edits
+import ../rules/helpers { ann, span, station }
 import ../scene { click_each, open_with, small_week }
+import ../staff { hand_back, open_issued, shares }
 
 with test_tabs
 
@@ -88,4 +90,31 @@ test "a free hour that's too short to be useful makes a rival only if it's the w
     "Cal: No part of it was left.",
     "Ann: No part of it was left.",
   ]
+}
+
+test "a fixed block counts under its outcome, and a hand-back only under All" {
+  set_time_limit(120s)
+  var entered = with_requests([(ann, station, span(8, 14))])
+  edits.add_block(edit entered, :regular, cal, station, span(8, 11))
+  tab = open_issued(entered)
+  (choices, outline) = (css(".segmented button"), css(".round :is(h2, .vendor-name)"))
+  tab.click("Turns")
+  expect tab.texts(choices) == ["All 1", "Awarded 0", "Trimmed 1", "Refused 0"]
+  tab.click("Trimmed 1")
+  expect tab.texts(outline) == ["Fixed blocks", "Ann"]
+  tab.click("Refused 0")
+  expect tab.texts(outline).is_empty() and tab.is_visible("No request was refused this week.")
+
+  hand_back(tab, "Ann, Station, Mon 11:00–14:00")
+  tab.click("Turns")
+  expect tab.texts(choices) == ["All 1", "Awarded 0", "Trimmed 0", "Refused 0"]
+  expect tab.texts(outline) == ["Handed back", "Ann"]
+  for choice in ["Awarded 0", "Trimmed 0", "Refused 0"] {
+    tab.click(choice)
+    expect tab.texts(outline).is_empty()
+  }
+
+  tab.click("Cards")
+  expect tab.texts(css("article[aria-label^=Ann] p")) == ["Handed back: Station, Mon 11:00–14:00"]
+  expect shares(tab, "Ann")[3] == "3"
 }

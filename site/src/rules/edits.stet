@@ -59,7 +59,7 @@ spec fn may_put(entered: Office, kind: Kind, block: Block) -> Bool {
     :regular => entered.ground.clears_fixed(block)
       or entered.ground.away.has(block.vendor)
       or entered.ground.regulars.any(it => it.block.id == block.id and it.is_released)
-    :request => entered.ground.is_waiting(block.id)
+    :request => not entered.ground.is_fixed_or_handed_back(block.id)
       or entered.requests.first_where(it => it.id == block.id) == block
   }
 

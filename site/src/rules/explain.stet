@@ -126,8 +126,9 @@ fn verdict(decision: Decision, entered: Office) -> Text {
   }
 
   (ground, useful) = (entered.ground, entered.useful_length)
-  rival_requests =
-    entered.requests.filter(it => turns.is_rival(ground, useful, it, award) and ground.is_heard(it))
+  rival_requests = entered.requests.filter(
+    it => turns.is_rival(ground, useful, it, award) and ground.is_waiting(it)
+  )
   rivals = entered.vendors.filter(vendor => rival_requests.any(it => it.vendor == vendor.id))
   "{given}. It was contested by {listed(rivals.map(it => it.name))}, so it used up a turn."
 }

@@ -240,17 +240,18 @@ pub fn Ground.hand_back_for(self, request: BlockId) -> Block? {
   @handed_back.first_where(it => it.id == request)
 }
 
-pub fn Ground.is_waiting(self, request: BlockId) -> Bool {
+pub fn Ground.is_fixed_or_handed_back(self, request: BlockId) -> Bool {
   claim result
-    == (@fixed.all(it => it.block.id != request) and @handed_back.all(it => it.id != request))
+    == (@fixed.any(it => it.block.id == request) or @handed_back.any(it => it.id == request))
 
-  @fixed_for(request) is none and @hand_back_for(request) is none
+  @fixed_for(request) is not none or @hand_back_for(request) is not none
 }
 
-pub fn Ground.is_heard(self, request: Block) -> Bool {
-  claim result == (@is_waiting(request.id) and not @away.has(request.vendor))
+// Only the waiting requests are heard when the week is settled.
+pub fn Ground.is_waiting(self, request: Block) -> Bool {
+  claim result == not (@is_fixed_or_handed_back(request.id) or @away.has(request.vendor))
 
-  not @is_away(request.vendor) and @is_waiting(request.id)
+  not @is_away(request.vendor) and not @is_fixed_or_handed_back(request.id)
 }
 
 pub fn Ground.fix(edit self, awards: [Fixed]) {

@@ -58,7 +58,7 @@ pub spec fn drops_refusals(was: Office, now: Office, is_gone: fn(Block) -> Bool)
 
 // Returns the requests that are settled in turns. Until the cards are issued, that's all of them
 // but those of vendors who are away.
-pub fn Office.waiting(self) -> List<Block> { @requests.filter(it => @ground.is_heard(it)) }
+pub fn Office.waiting(self) -> List<Block> { @requests.filter(it => @ground.is_waiting(it)) }
 
 pub fn Office.away_requests(self) -> List<Block> {
   @requests.filter(it => @ground.is_away(it.vendor))

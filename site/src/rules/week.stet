@@ -126,12 +126,12 @@ proof fn whole_unless_blocked(entered: Office, awards: [Block], decision: Decisi
   claim decision.in_the_way.is_empty() == (decision.award == decision.ask.request)
 }
 
-// A request that isn't heard keeps its place in the ranking.
+// A request that isn't waiting keeps its place in the ranking.
 fn waiting_asks(entered: Office) -> List<Ask> {
   claim result.map(ask => ask.request) == entered.waiting()
   claim every ask in result { asks(entered).has(ask) }
 
-  asks(entered).filter(ask => entered.ground.is_heard(ask.request))
+  asks(entered).filter(ask => entered.ground.is_waiting(ask.request))
 }
 
 fn asks(entered: Office) -> List<Ask> {

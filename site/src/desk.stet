@@ -5,8 +5,9 @@ import time { Date }
 import extra/undo
 import widgets/toasts
 import ./rules/backup
-import ./rules/blocks { VendorId }
+import ./rules/blocks { BlockId, VendorId }
 import ./rules/edits { Objection }
+import ./rules/fates { Fate }
 import ./rules/issuing
 import ./rules/office { Office }
 import ./rules/reprints
@@ -31,6 +32,7 @@ live store = storage.slot(
 
 pub live office = @store.value
 pub live settlement = week.settle(@office)
+pub live request_fates = fates.all(@office, @settlement.decisions)
 pub live marked = reprints.marked(@office, @settlement.awards)
 pub live pick_order = week.pick_order(@office)
 pub live is_unreadable = @store.is_unreadable
@@ -43,6 +45,11 @@ pub live has_own_office = @store.found is not none and not (@store.has_failed an
 
 // Whatever a handler does, the office that it leaves is read back from a backup or a reload.
 tested claim backup.parse_file(backup.write(@office)) == @office
+
+// This is none for regular hours, and for a request that has gone.
+pub fn fate_of(request: BlockId) -> Fate? {
+  @request_fates.first_where(it => it.request.id == request)
+}
 
 // Returns the unreadable texts that saves have set aside, oldest first. The slot keeps them under
 // "office.unread", "office.unread.2" and so on.

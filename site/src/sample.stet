@@ -5,7 +5,7 @@ import ./rules/edits { Kind }
 import ./rules/hours { Day, Hour, Span }
 import ./rules/office { Office }
 import ./rules/roster { PitchDetails }
-import ./rules/explain
+import ./rules/fates { Outcome }
 import ./rules/week
 
 table Who | full_name: Str {
@@ -119,6 +119,7 @@ fn mark_busy(edit entered: Office, spot: Spot, days: [Day], from: Hour, to: Hour
 
 test "the sample's Monday, which is the first thing seen, has every kind of outcome" {
   decisions = week.settle(town(Date { year: 2027, month: 1, day: 11 })).decisions
-  outcomes = decisions.filter(it => it.ask.request.span.day == :monday).map(explain.outcome)
-  expect explain.Outcome.all.all(outcome => outcomes.has(outcome))
+  mondays = decisions.filter(it => it.ask.request.span.day == :monday)
+  outcomes = mondays.map(it => fates.outcome_of(it.ask.request, it.award))
+  expect Outcome.all.all(outcome => outcomes.has(outcome))
 }

@@ -1,17 +1,15 @@
 // Says what became of a block and why, and lets staff change, release, hand back or remove it.
 import widgets/dialog { Dialog }
 import ../desk
-import ../labels {
-  AwayReasons, FixedReasons, HandBackReasons, OutcomeBadge, Problem, Reasons, RequestBadge,
-  VendorName, WhenIssued,
-}
+import ../labels { AwayBadge, FateBadge, Problem, ReasonList, Reasons, VendorName, WhenIssued }
 import ../open_forms { CloseWhenGone, follow }
 import ../rules/blocks { Block, BlockId, PitchId }
 import ../rules/edits { Kind }
-import ../rules/ground { Fixed, Regular }
+import ../rules/explain
+import ../rules/fates { Fate }
+import ../rules/ground { Regular }
 import ../rules/hours { Day, Hour }
 import ../rules/issuing
-import ../rules/turns { Decision }
 import ./form_fields { HourField, PitchField, checked_span }
 
 var opened: BlockId? = none
@@ -31,8 +29,6 @@ task forget_removed_block {
 pub view BlockDialog() {
   block = desk.office.blocks().first_where(it => it.id == @opened) else return
   regular = desk.office.ground.regulars.first_where(it => it.block.id == block.id)
-  decision: read Decision? =
-    desk.settlement.decisions.first_where(it => it.ask.request.id == block.id)
   kind = if regular is none { Kind.request } else { Kind.regular }
 
   <Dialog aria-label={kind.label} on.close={close()}>
@@ -41,13 +37,17 @@ pub view BlockDialog() {
         <h2><VendorName vendor={block.vendor}/></h2>
         <p>{desk.office.place_and_time(block)}</p>
       </hgroup>
-      if desk.office.ground.is_away(block.vendor) { <Away block={block}/> }
-      if regular is some(hours) { <Release regular={hours}/> }
-      if decision is some(heard) { <Verdict decision={heard}/> }
-      if desk.office.ground.fixed_for(block.id) is some(fixed) { <FixedBlock fixed={fixed}/> }
-      if desk.office.ground.hand_back_for(block.id) is some(hours)
-          and not desk.office.ground.was_handed_back_by_going(hours) {
-        <HandBack hand_back={hours}/>
+      if regular is some(hours) {
+        if desk.office.ground.is_away(block.vendor) { <AwayRegular hours={block}/> }
+        <Release regular={hours}/>
+      }
+      if desk.fate_of(block.id) is some(fate) {
+        <FateNotice fate={fate}/>
+
+        // Coming back won't cancel this hand-back, so it's shown with a button that does.
+        if fate.state is :away(:handed_back_earlier(hours)) {
+          <FateNotice fate={Fate { ..fate, state: :handed_back(hours) }}/>
+        }
       }
       <WhenIssued request={block}/>
       <BlockForm key={block.id} block={block} kind={kind}/>
@@ -55,50 +55,40 @@ pub view BlockDialog() {
   </Dialog>
 }
 
-view Verdict(decision: Decision) {
+view FateNotice(fate: Fate) {
+  fn hand_back() {
+    desk.change_or_warn(entered => issuing.hand_back(edit entered, fate.request.id))
+  }
+
+  fn cancel_hand_back() {
+    desk.change_or_warn(entered => issuing.cancel_hand_back(edit entered, fate.request.id))
+  }
+
   <div class="notice stack">
     <p>
-      <OutcomeBadge decision={decision}/>
-      " Choice {decision.ask.rank}, heard in round {decision.round}"
+      <FateBadge fate={fate}/>
+      match fate.state {
+        :heard(decision) => " Choice {decision.ask.rank}, heard in round {decision.round}"
+        :fixed(fixed) => " {fixed.block.span.label()}"
+        :handed_back(block) => " {block.span.label()}"
+        :away(_) => {}
+      }
     </p>
-    <Reasons decision={decision}/>
+    <Reasons fate={fate}/>
+    match fate.state {
+      :fixed(_) => <p><button on.click={hand_back()}>"Hand back"</button></p>
+      :handed_back(_) => <p>
+        <button on.click={cancel_hand_back()}>"Cancel the hand-back"</button>
+      </p>
+      :heard(_) | :away(_) => {}
+    }
   </div>
 }
 
-view Away(block: Block) {
+view AwayRegular(hours: Block) {
   <div class="notice stack">
-    <p><span class="badge">"Away"</span></p>
-    <AwayReasons block={block}/>
-  </div>
-}
-
-view FixedBlock(fixed: Fixed) {
-  <div class="notice stack">
-    <p><RequestBadge request={fixed.block.id}/>" {fixed.block.span.label()}"</p>
-    <FixedReasons fixed={fixed}/>
-    <p>
-      <button
-        on.click={desk.change_or_warn(entered => issuing.hand_back(edit entered, fixed.block.id))}
-      >
-        "Hand back"
-      </button>
-    </p>
-  </div>
-}
-
-view HandBack(hand_back: Block) {
-  <div class="notice stack">
-    <p><span class="badge">"Handed back"</span>" {hand_back.span.label()}"</p>
-    <HandBackReasons hand_back={hand_back}/>
-    <p>
-      <button
-        on.click={desk.change_or_warn(
-          entered => issuing.cancel_hand_back(edit entered, hand_back.id)
-        )}
-      >
-        "Cancel the hand-back"
-      </button>
-    </p>
+    <p><AwayBadge/></p>
+    <ReasonList reasons={[explain.away_regular_reason(hours, desk.office)]}/>
   </div>
 }
 

@@ -1,7 +1,6 @@
 // Works out what a track shows. A track is one pitch on one day.
 import ../rules/blocks { Block, PitchId }
-import ../rules/explain
-import ../rules/ground { Regular }
+import ../rules/fates { Fate }
 import ../rules/hours { Day }
 import ../rules/office { Office }
 import ../rules/turns { Decision }
@@ -24,7 +23,7 @@ spec fn is_worked(pieces: [Piece], block: Block) -> Bool {
   pieces.any(it => it.look.is_worked and it.block == block)
 }
 
-// A trimmed request has two pieces: what was given, and what was asked for.
+// `unheard` has the decisions that a replay hasn't reached yet.
 pub fn pieces(entered: Office, heard: [Decision], unheard: [Decision]) -> List<Piece> {
   // The pieces that look worked are just the held hours, the fixed blocks and the awards so far.
   claim every block: Block {
@@ -43,41 +42,29 @@ pub fn pieces(entered: Office, heard: [Decision], unheard: [Decision]) -> List<P
     },
   })
 
-  for done, fixed in entered.ground.fixed {
-    invariant every block: Block {
-      is_worked(found, block)
-        == ((entered.ground.regulars.has(Regular { block })
-            and not entered.ground.away.has(block.vendor))
-          or entered.ground.fixed[..done].any(it => it.block == block))
-    }
-
-    found.push(Piece { block: fixed.block, look: :fixed })
-    request = entered.request(fixed.block.id)
-    if request != fixed.block { found.push(Piece { block: request, look: :trimmed }) }
-  }
-
-  found += entered.present_hand_backs().map(block => Piece { block, look: :handed_back })
-  found += entered.away_requests().map(block => Piece { block, look: :away })
-
-  for done, decision in heard {
-    invariant every block: Block {
-      is_worked(found, block)
-        == (entered.ground.immovable().has(block) or heard[..done].any(it => it.award == block))
-    }
-
-    if decision.award is some(block) { found.push(Piece { block, look: :awarded }) }
-    match explain.outcome(decision) {
-      :awarded => {}
-      :trimmed => found.push(Piece { block: decision.ask.request, look: :trimmed })
-      :refused => found.push(Piece { block: decision.ask.request, look: :refused })
-    }
-  }
-
+  for fate in fates.all(entered, heard) { found += pieces_of(fate) }
   for decision in unheard {
     found.push(Piece { block: decision.ask.request, look: :waiting })
   }
 
   found.sorted_by(piece => piece.block.span.from)
+}
+
+// A trimmed request has two pieces: what was given, and what was asked for.
+fn pieces_of(fate: Fate) -> List<Piece> {
+  var found: List<Piece> = match fate.state {
+    :heard(decision) => if decision.award is some(block) {
+      [Piece { block, look: :awarded }]
+    } else {
+      [Piece { block: fate.request, look: :refused }]
+    }
+    :fixed(fixed) => [Piece { block: fixed.block, look: :fixed }]
+    :handed_back(block) => [Piece { block, look: :handed_back }]
+    :away(_) => [Piece { block: fate.request, look: :away }]
+  }
+
+  if fate.outcome() == :trimmed { found.push(Piece { block: fate.request, look: :trimmed }) }
+  found
 }
 
 pub fn is_on_track(block: Block, pitch: PitchId, day: Day) -> Bool {

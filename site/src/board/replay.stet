@@ -1,7 +1,8 @@
 // Plays the week's decisions on the board, one request at a time.
 import icons { Icon }
 import ../desk
-import ../labels { OutcomeBadge, Reasons, VendorName }
+import ../labels { FateBadge, Reasons, VendorName }
+import ../rules/fates
 import ./chosen
 import ./layout
 
@@ -90,14 +91,14 @@ view Controls() {
 view Commentary() {
   <div class="commentary" role="status">
     if @decisions.get(@heard_count - 1) is some(latest) {
-      request = latest.ask.request
+      fate = fates.of_decision(latest)
       <p>
         "Round {latest.round}: "
-        <VendorName vendor={request.vendor}/>
-        " asks for {desk.office.place_and_time(request)} "
-        <OutcomeBadge decision={latest}/>
+        <VendorName vendor={fate.request.vendor}/>
+        " asks for {desk.office.place_and_time(fate.request)} "
+        <FateBadge fate={fate}/>
       </p>
-      <div class="hint"><Reasons decision={latest}/></div>
+      <div class="hint"><Reasons fate={fate}/></div>
     } else if desk.office.is_issued() {
       <p>
         "The regulars' hours and the fixed blocks go on the board first. Then the waiting requests are heard."

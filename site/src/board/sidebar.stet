@@ -2,7 +2,7 @@
 import icons { Icon }
 import extra/sortable { Sortable }
 import ../desk
-import ../labels { RequestBadge, VendorName }
+import ../labels { AwayBadge, FateBadge, VendorName }
 import ../rules/blocks { Block, BlockId, VendorId }
 import ../rules/edits
 import ../wording
@@ -27,7 +27,7 @@ pub view PickOrder() {
             >
               <span class="place">"{at + 1}"</span>
               <VendorName vendor={standing.vendor}/>
-              if is_away { <span class="badge">"Away"</span> }
+              if is_away { <AwayBadge/> }
               <small>
                 if standing.weeks == 0 {
                   "no recent weeks"
@@ -66,7 +66,7 @@ pub view Ranking(vendor: VendorId) {
           <div class="request">
             <span class="place">"{desk.office.rank_of(request)}"</span>
             <Whereabouts block={request}/>
-            <RequestBadge request={request.id}/>
+            if desk.fate_of(request.id) is some(fate) { <FateBadge fate={fate}/> }
           </div>
         }
       </Sortable>

@@ -1,27 +1,23 @@
-// Puts a decision into words that staff can read out to the vendor.
+// Puts what became of a request into words that staff can read out to the vendor.
 import ./blocks { Block }
+import ./fates { AwayState, Fate }
 import ./ground { Explanation, Fixed }
 import ./office { Office }
 import ./trimming
 import ./turns { Decision }
 
-pub table Outcome | label: Str | tone: Literal {
-  awarded         | "Awarded"  | "success"
-  trimmed         | "Trimmed"  | "warning"
-  refused         | "Refused"  | "danger"
+// `heard` has all of the week's decisions.
+pub fn fate_reasons(fate: Fate, heard: [Decision], entered: Office) -> List<Text> {
+  match fate.state {
+    :heard(decision) => reasons(decision, heard, entered)
+    :fixed(fixed) => fixed_reasons(fixed, fate.request)
+    :handed_back(block) => hand_back_reasons(block, entered)
+    :away(state) => away_reasons(state, entered.vendor_name(fate.request.vendor))
+  }
 }
 
-pub fn outcome(decision: Decision) -> Outcome {
-  award = decision.award else return :refused
-  if award.span == decision.ask.request.span { :awarded } else { :trimmed }
-}
-
-pub fn fixed_outcome(fixed: Fixed, entered: Office) -> Outcome {
-  if fixed.block == entered.request(fixed.block.id) { :awarded } else { :trimmed }
-}
-
-pub fn fixed_reasons(fixed: Fixed, entered: Office) -> List<Text> {
-  given = if fixed_outcome(fixed, entered) == :trimmed {
+fn fixed_reasons(fixed: Fixed, request: Block) -> List<Text> {
+  given = if fates.outcome_of(request, fixed.block) == :trimmed {
     "Trimmed to {fixed.block.span.times()}"
   } else {
     "Given in full"
@@ -36,33 +32,29 @@ pub fn fixed_reasons(fixed: Fixed, entered: Office) -> List<Text> {
   ["{given}, and fixed when the cards were issued.", turn]
 }
 
-pub fn hand_back_reasons(hand_back: Block, entered: Office) -> List<Text> {
+fn hand_back_reasons(hand_back: Block, entered: Office) -> List<Text> {
   [
     "{entered.vendor_name(hand_back.vendor)} handed back {hand_back.span.times()}, so this request isn't heard again this week.",
     "Those hours don't count as missed.",
   ]
 }
 
-// The block is a request, or regular hours, of a vendor who's away.
-pub fn away_reasons(block: Block, entered: Office) -> List<Text> {
-  name = entered.vendor_name(block.vendor)
-  if not entered.requests.has(block) {
-    return ["{name} is away this week, so these hours count as released."]
-  }
-
+fn away_reasons(state: AwayState, name: Str) -> List<Text> {
   unheard = "{name} is away this week, so this request isn't heard, and doesn't count as missed."
-  hand_back = entered.ground.hand_back_for(block.id) else return [unheard]
-  times = hand_back.span.times()
-  note = if entered.ground.was_handed_back_by_going(hand_back) {
-    "Going away handed back its fixed block, {times}. If {name} comes back, it waits like any other request."
-  } else {
-    "{name} had already handed back {times}, and coming back won't cancel that."
+  note = match state {
+    :not_handed_back => return [unheard]
+    :handed_back_by_going(block) => "Going away handed back its fixed block, {block.span.times()}. If {name} comes back, it waits like any other request."
+    :handed_back_earlier(block) =>
+      "{name} had already handed back {block.span.times()}, and coming back won't cancel that."
   }
 
   [unheard, note]
 }
 
-// `heard` has all of the week's decisions.
+pub fn away_regular_reason(hours: Block, entered: Office) -> Text {
+  "{entered.vendor_name(hours.vendor)} is away this week, so these hours count as released."
+}
+
 pub fn reasons(decision: Decision, heard: [Decision], entered: Office) -> List<Text> {
   obstacles = decision.in_the_way.sorted_by(block => block.span.from)
   obstacles.map(block => obstacle(block, decision, heard, entered)) + [verdict(decision, entered)]
@@ -108,7 +100,7 @@ fn precedence(winner: Decision, loser: Decision, losers_name: Str) -> Text {
 
 fn verdict(decision: Decision, entered: Office) -> Text {
   award = decision.award else return what_was_left(decision, entered)
-  given = if outcome(decision) == :trimmed {
+  given = if fates.outcome_of(decision.ask.request, award) == :trimmed {
     "Trimmed to {award.span.times()}, the longest stretch left"
   } else {
     "Given in full"

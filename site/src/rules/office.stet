@@ -60,15 +60,6 @@ pub spec fn drops_refusals(was: Office, now: Office, is_gone: fn(Block) -> Bool)
 // but those of vendors who are away.
 pub fn Office.waiting(self) -> List<Block> { @requests.filter(it => @ground.is_waiting(it)) }
 
-pub fn Office.away_requests(self) -> List<Block> {
-  @requests.filter(it => @ground.is_away(it.vendor))
-}
-
-// Returns the hand-backs of the vendors who aren't away. The rest are shown as away requests.
-pub fn Office.present_hand_backs(self) -> List<Block> {
-  @ground.handed_back.filter(it => not @ground.is_away(it.vendor))
-}
-
 pub fn Office.vendor(self, id: VendorId) -> read Vendor? { @vendors.first_where(it => it.id == id) }
 
 pub fn Office.pitch(self, id: PitchId) -> read Pitch? { @pitches.first_where(it => it.id == id) }

@@ -3,6 +3,7 @@ import ./backup
 import ./blocks { BlockId }
 import ./edits
 import ./explain
+import ./fates
 import ./ground { Explanation }
 import ./helpers { ann, block, bob, cat, first_monday, market, small_office, span, station, steps }
 import ./hours { Length, Span }
@@ -347,4 +348,24 @@ test "being away gives everyone else the week that clearing the vendor's blocks 
   expect settle(entered) == settle(cleared)
   edits.come_back(edit entered, vendor)
   expect entered == before
+}
+
+test "whatever is edited after issuing, each request has just one fate, and it's the true one" (
+  town: Town,
+  late_edits: [LateEdit; 8],
+) {
+  var entered = town.to_office()
+  for late_edit in [LateEdit.issue_again] + late_edits[..] {
+    before = copy entered
+    late_edit.apply(edit entered) catch _ { entered = copy before }
+    found = fates.all(entered, settle(entered).decisions)
+    expect found.map(it => it.request).sorted_by(it => Int(it.id))
+      == entered.requests.sorted_by(it => Int(it.id))
+    for fate in found {
+      expect (fate.state is :heard(_)) == entered.waiting().has(fate.request)
+      expect (fate.state is :away(_)) == entered.ground.away.has(fate.request.vendor)
+      expect (fate.state is :fixed(_))
+        == entered.ground.fixed.any(it => it.block.id == fate.request.id)
+    }
+  }
 }

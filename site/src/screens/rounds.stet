@@ -1,26 +1,16 @@
 // The fixed blocks, and then every waiting request in the order that it was heard, with the reasons
 // for its answer.
 import ../desk
-import ../labels {
-  AwayReasons, FixedReasons, HandBackReasons, Reasons, RequestBadge, VendorName, WhenIssued,
-}
-import ../rules/blocks { Block }
-import ../rules/explain { Outcome }
-import ../rules/ground { Fixed }
+import ../labels { FateBadge, Reasons, VendorName, WhenIssued }
+import ../rules/explain
+import ../rules/fates { Fate, Outcome }
 import ../rules/standing { weeks_remembered }
-import ../rules/turns { Decision }
 
 pub view Rounds() {
   var only: Outcome? = none
 
-  live heard = desk.settlement.decisions
-  live shown = @heard.filter(it => @only is none or explain.outcome(it) == @only)
-  live fixed = desk.office.ground.fixed
-  live shown_fixed =
-    @fixed.filter(it => @only is none or explain.fixed_outcome(it, desk.office) == @only)
-  live outcomes =
-    @fixed.map(it => explain.fixed_outcome(it, desk.office)) + @heard.map(explain.outcome)
-  live last_round = @heard.last()?.round else 0
+  live shown = desk.request_fates.filter(it => @only is none or it.outcome() == @only)
+  live last_round = desk.settlement.decisions.last()?.round else 0
 
   <div class="with-aside">
     <div class="stack">
@@ -30,18 +20,24 @@ pub view Rounds() {
         </button>
         for outcome in Outcome.all {
           <button aria-pressed={@only == outcome} on.click={@only = outcome}>
-            "{outcome.label} {@outcomes.count(it => it == outcome)}"
+            "{outcome.label} {desk.request_fates.count(it => it.outcome() == outcome)}"
           </button>
         }
       </div>
-      <FixedBlocks fixed={@shown_fixed}/>
+      <Section title="Fixed blocks" answers={@shown.filter(it => it.state is :fixed(_))}/>
       for round in 1..=@last_round {
-        <Round number={round} decisions={@shown.filter(it => it.round == round)}/>
+        <Section
+          title="Round {round}"
+          answers={@shown.filter(it => it.state is :heard(decision) and decision.round == round)}
+        />
       }
-      if @only is none { <HandBacks/><Away/> }
+      <Section title="Handed back" answers={@shown.filter(it => it.state is :handed_back(_))}/>
+      if @only is none {
+        <Away answers={@shown.filter(it => it.state is :away(_))}/>
+      }
       if desk.office.requests.is_empty() {
         <p class="sheet empty">"Nobody has asked for anything yet. Draw requests on the board."</p>
-      } else if @only is some(outcome) and not @outcomes.has(outcome) {
+      } else if @only is some(outcome) and @shown.is_empty() {
         <p class="sheet empty">"No request was {outcome.name} this week."</p>
       }
     </div>
@@ -49,47 +45,18 @@ pub view Rounds() {
   </div>
 }
 
-view FixedBlocks(fixed: [Fixed]) {
-  if fixed.is_empty() { return }
+view Section(title: Str, answers: [Fate]) {
+  if answers.is_empty() { return }
   <section class="sheet round">
-    <h2>"Fixed blocks"</h2>
+    <h2>{title}</h2>
     <ol>
-      for it in fixed key it.block.id {
-        <Answer request={desk.office.request(it.block.id)}><FixedReasons fixed={it}/></Answer>
-      }
+      for fate in answers key fate.request.id { <Answer fate={fate}/> }
     </ol>
   </section>
 }
 
-view Round(number: Int, decisions: [Decision]) {
-  if decisions.is_empty() { return }
-  <section class="sheet round">
-    <h2>"Round {number}"</h2>
-    <ol>
-      for decision in decisions key decision.ask.request.id {
-        <Answer request={decision.ask.request}><Reasons decision={decision}/></Answer>
-      }
-    </ol>
-  </section>
-}
-
-view HandBacks() {
-  hand_backs = desk.office.present_hand_backs()
-
-  if hand_backs.is_empty() { return }
-  <section class="sheet round">
-    <h2>"Handed back"</h2>
-    <ol>
-      for it in hand_backs {
-        <Answer request={desk.office.request(it.id)}><HandBackReasons hand_back={it}/></Answer>
-      }
-    </ol>
-  </section>
-}
-
-view Away() {
+view Away(answers: [Fate]) {
   vendors = desk.office.vendors.filter(it => desk.office.ground.is_away(it.id))
-  requests = desk.office.away_requests()
 
   if vendors.is_empty() { return }
   <section class="sheet round">
@@ -99,15 +66,17 @@ view Away() {
     </p>
     <ol>
       for vendor in vendors {
-        for request in requests.filter(it => it.vendor == vendor.id) {
-          <Answer request={request}><AwayReasons block={request}/></Answer>
+        for fate in answers.filter(it => it.request.vendor == vendor.id) key fate.request.id {
+          <Answer fate={fate}/>
         }
       }
     </ol>
   </section>
 }
 
-view Answer(request: Block, children: view()) {
+view Answer(fate: Fate) {
+  request = fate.request
+
   <li>
     <div class="who">
       <VendorName vendor={request.vendor}/>
@@ -115,10 +84,10 @@ view Answer(request: Block, children: view()) {
     </div>
     <div class="what">
       <b>{desk.office.place_and_time(request)}</b>
-      children()
+      <Reasons fate={fate}/>
       <WhenIssued request={request}/>
     </div>
-    <RequestBadge request={request.id}/>
+    <FateBadge fate={fate}/>
   </li>
 }
 

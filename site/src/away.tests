@@ -10,6 +10,7 @@ import ./staff {
   add_hours, anns_station, board, bobs_market, bobs_station, cals_station, gained, issue, lost,
   marks, older_save, open_backup, open_issued, set_date, shares, turns, early_station,
 }
+import ./rules/going_away
 
 with test_tabs
 
@@ -252,7 +253,7 @@ test "a block that was fixed shows once, as away, and says what coming back will
 test "a tick in a tab that's behind doesn't erase the save that it missed" {
   tab = open_with(usual_entries())
   var theirs = usual_entries()
-  edits.go_away(edit theirs, bob)
+  going_away.go_away(edit theirs, bob)
   tab.store(:local, "office", backup.write(theirs), is_heard: false)
   tab.click(box)
   expect saved(tab) == theirs and tab.has_text(css("body"), "Another tab has changed the board")

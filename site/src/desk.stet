@@ -14,6 +14,7 @@ import ./rules/reprints
 import ./rules/roster
 import ./rules/week
 import ./sample
+import ./rules/calendar
 
 pub var coming_monday = monday_after(Clock.now())
 
@@ -133,11 +134,13 @@ pub fn settle_afresh() {
 // These four, with undo and redo, are the only ways to change a past week.
 
 pub fn close_week(keeps_requests: Bool) {
-  take_step(entered => edits.close_week(edit entered, keeps_requests))
+  take_step(entered => calendar.close_week(edit entered, keeps_requests))
 }
 
 pub fn go_to_week(monday: Date) {
-  take_step(entered => edits.go_to_week(edit entered, monday)) catch objection { warn(objection) }
+  take_step(entered => calendar.go_to_week(edit entered, monday)) catch objection {
+    warn(objection)
+  }
 }
 
 pub fn remove_vendor(id: VendorId) {

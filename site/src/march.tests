@@ -6,6 +6,7 @@ import ./rules/edits { add_block }
 import ./rules/helpers { ann, bob, market, span, station }
 import ./rules/hours { Span }
 import ./rules/office { Office, Pitch, Vendor }
+import ./rules/calendar
 
 pub const cal = VendorId(3)
 pub const library = PitchId(7)
@@ -56,7 +57,7 @@ pub fn after_closing(weeks: Int) -> Office {
     add_block(edit entered, :request, vendor, station, span(8, 11))
   }
 
-  for _ in 0..weeks { edits.close_week(edit entered, true) }
+  for _ in 0..weeks { calendar.close_week(edit entered, true) }
   entered
 }
 

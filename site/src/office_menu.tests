@@ -1,7 +1,7 @@
 import test_tabs { BrowserTab, css, open_tab, role }
 import ./march { usual_entries }
-import ./rules/edits
 import ./scene { open_with, pieces, small_week }
+import ./rules/calendar
 
 with test_tabs
 
@@ -63,7 +63,7 @@ test "an office starts from nothing and makes its first award" {
 
 test "a backup that was edited into something the page couldn't have made isn't opened" {
   var entered = small_week()
-  edits.close_week(edit entered, true)
+  calendar.close_week(edit entered, true)
   (sound, damaged) = each(
     ("2027-01-11", "2027-01-13"),
     (`["monday",8]`, `["monday",19]`),

@@ -2,11 +2,12 @@
 import test_tabs { BrowserTab, css, open_tab }
 import ./march { cal, date, usual_entries }
 import ./rules/blocks { VendorId }
-import ./rules/edits
 import ./rules/helpers { ann, bob }
 import ./rules/issuing
 import ./scene { click_each, open_with, saved }
 import ./staff { open_issued, set_date }
+import ./rules/calendar
+import ./rules/going_away
 
 with test_tabs
 
@@ -37,9 +38,9 @@ test "whatever the office, the question tells just what a yes goes on to do" {
   (is_own_week, is_issued) = (each(false, true), each(false, true))
   away: List<VendorId> = each([], [bob], [cal, ann])
   var entered = usual_entries()
-  edits.close_week(edit entered, true)
+  calendar.close_week(edit entered, true)
   if is_own_week { entered.monday = date(8) }
-  for vendor in away { edits.go_away(edit entered, vendor) }
+  for vendor in away { going_away.go_away(edit entered, vendor) }
   if is_issued { issuing.issue_cards(edit entered) }
 
   tab = open_with(entered)

@@ -7,6 +7,7 @@ import ./rules/office { Office }
 import ./rules/roster { PitchDetails }
 import ./rules/fates { Outcome }
 import ./rules/week
+import ./rules/calendar
 
 table Who | full_name: Str {
   amara   | "Amara"
@@ -80,7 +81,7 @@ fn build(monday: Date) -> Office {
       if at % 4 != past_week { add_lines(edit entered, :request, [line]) }
     }
 
-    edits.close_week(edit entered, false)
+    calendar.close_week(edit entered, false)
   }
 
   add_lines(edit entered, :request, requests)

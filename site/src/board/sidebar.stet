@@ -8,6 +8,7 @@ import ../rules/edits
 import ../wording
 import ./block_dialog
 import ./chosen
+import ../rules/going_away
 
 pub view PickOrder() {
   <section class="sheet pick-order">
@@ -79,9 +80,9 @@ view AwayBox(vendor: VendorId) {
   fn set_away(is_away: Bool) {
     desk.change_or_warn(entered => {
       if is_away {
-        edits.go_away(edit entered, vendor)
+        going_away.go_away(edit entered, vendor)
       } else {
-        edits.come_back(edit entered, vendor)
+        going_away.come_back(edit entered, vendor)
       }
     })
   }

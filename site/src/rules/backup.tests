@@ -6,6 +6,8 @@ import ./hours { Day }
 import ./issuing
 import ./roster
 import ./standing
+import ./calendar
+import ./going_away
 
 fn used_office() -> Office {
   var entered = small_office()
@@ -13,7 +15,7 @@ fn used_office() -> Office {
   edits.add_block(edit entered, :regular, bob, steps, span(12, 14))
   edits.add_block(edit entered, :request, bob, station, span(15, 17))
   edits.set_busy(edit entered, station, span(8, 10), true)
-  edits.close_week(edit entered, true)
+  calendar.close_week(edit entered, true)
   entered.ground.set_released(entered.blocks()[0].id, true)
   entered
 }
@@ -69,7 +71,7 @@ fn expect_to_work(take entered: Office) {
     expect standing.standing_of(newcomer, entered.history).weeks == 0
   }
 
-  edits.close_week(edit entered, true)
+  calendar.close_week(edit entered, true)
   expect parse_file(write(entered)) == entered
 }
 
@@ -134,14 +136,14 @@ test "a save isn't read if a hand-back isn't part of its request, or is still fi
 
 test "a save isn't read if a vendor who's away has a fixed block" {
   var entered = issued_office()
-  edits.go_away(edit entered, ann)
+  going_away.go_away(edit entered, ann)
   expect parse_file(write(entered)) == entered
   expect parse(write(entered).replace(`"away":[[1,`, `"away":[[2,`)) is none
 }
 
 test "a removed vendor's tick goes with them, and a backup with nobody's tick is refused" {
   var entered = issued_office()
-  edits.go_away(edit entered, bob)
+  going_away.go_away(edit entered, bob)
   roster.remove_vendor(edit entered, bob)
   expect parse_file(write(entered)) == entered
   entered.ground.go_away(bob)

@@ -1,5 +1,5 @@
-// The changes that staff can make on the board. One that can't be made fails with an Objection.
-import time { Date }
+// Adds, moves, releases and removes blocks, and draws busy hours. A change that can't be made, here
+// or in the modules beside this one, fails with an Objection.
 import ./blocks { Block, BlockId, PitchId, VendorId, can_both_sell }
 import ./ground { Clash, Regular }
 import ./hours { Day, Span }
@@ -180,7 +180,7 @@ fn put_regular(edit entered: Office, block: Block) {
   proof ids.replacing_a_regular(old entered, entered, Regular { block, is_released: was_released })
 }
 
-fn objection_to(clash: Clash, entered: Office) -> Objection {
+pub fn objection_to(clash: Clash, entered: Office) -> Objection {
   (holder, block) = (clash.standing, clash.other)
   is_regular = entered.ground.fixed_for(holder.id) is none
   role = if is_regular { "is the regular" } else { "has a fixed block" }
@@ -196,58 +196,6 @@ pub fn set_released(edit entered: Office, id: BlockId, is_released: Bool) {
   claim identical(entered.refusals, old entered.refusals)
 
   entered.ground.set_released(id, is_released) catch clash { fail objection_to(clash, entered) }
-}
-
-// Every request and regular block is as it was, so each keeps its rank or its release. Nobody else
-// has gone away or come back.
-spec fn keeps_the_entries(was: Office, now: Office, vendor: VendorId) -> Bool {
-  identical(was, Office { ..now, ground: was.ground })
-    and now.ground.regulars == was.ground.regulars
-    and now.ground.close == was.ground.close
-    and every other: VendorId {
-      other == vendor or now.ground.away.get(other) == was.ground.away.get(other)
-    }
-}
-
-pub fn go_away(edit entered: Office, vendor: VendorId) {
-  spec was = old entered
-  spec theirs = was.ground.fixed.filter(it => it.block.vendor == vendor).map(it => it.block)
-  claim ids.stay_sound(was, entered) and keeps_the_entries(was, entered, vendor)
-  claim entered.ground.away.has(vendor)
-
-  // Their fixed blocks are handed back, and everyone else's stand.
-  claim entered.ground.fixed == was.ground.fixed.filter(it => it.block.vendor != vendor)
-  claim entered.ground.handed_back == was.ground.handed_back + theirs
-  claim if not was.ground.away.has(vendor) {
-    entered.ground.away.get(vendor) is some(requests) and requests == theirs.map(it => it.id)
-  }
-
-  entered.ground.go_away(vendor)
-}
-
-pub fn come_back(edit entered: Office, vendor: VendorId) {
-  spec was = old entered
-  claim ids.stay_sound(was, entered) and keeps_the_entries(was, entered, vendor)
-  claim succeeds == every it in was.ground.regulars {
-    it.block.vendor != vendor or it.is_released or was.ground.clears_fixed(it.block)
-  }
-
-  claim if fails { identical(entered, was) } else { not entered.ground.away.has(vendor) }
-
-  // Every fixed block stands, and just the hand-backs that going away made are cancelled.
-  claim entered.ground.fixed == was.ground.fixed
-  claim if succeeds {
-    entered.ground.handed_back == was.ground.handed_back.filter(
-      it => it.vendor != vendor or not was.ground.was_handed_back_by_going(it)
-    )
-  }
-
-  entered.ground.come_back(vendor) catch clash {
-    hours = entered.place_and_time(clash.other)
-    fail Objection {
-      message: "{objection_to(clash, entered).message} Hand it back, or release {entered.vendor_name(vendor)}'s regular hours at {hours}.",
-    }
-  }
 }
 
 pub fn remove_block(edit entered: Office, id: BlockId) {
@@ -288,134 +236,4 @@ pub fn set_busy(edit entered: Office, id: PitchId, span: Span, is_busy: Bool) {
   for hour in span.from..span.to {
     if is_busy { busy.add((span.day, hour)) } else { busy.swap_remove((span.day, hour)) }
   }
-}
-
-spec fn is_unissued(entered: Office) -> Bool {
-  entered.issued_cards is none
-    and entered.ground.fixed.is_empty()
-    and entered.ground.handed_back.is_empty()
-    and entered.refusals.is_empty()
-}
-
-// Records how everyone fared, in place of any records of the same week, and opens the next week. A
-// release lasts for one week only, and so do an issue and being away.
-pub fn close_week(edit entered: Office, keeps_requests: Bool) {
-  spec was = old entered
-  claim fails == (was.monday.plus_days(7) is none)
-  claim if fails { identical(entered, was) }
-  claim ids.stay_sound(was, entered)
-  claim if succeeds {
-    other_weeks = was.history.filter(it => it.monday.monday() != was.monday.monday())
-    entered.history.last() is some(closed)
-      and entered.history == other_weeks + [closed]
-      and tally.is_true_record(closed, was, week.settle(was).awards)
-  }
-
-  // A week counts once, whatever records there were before.
-  claim if succeeds {
-    entered.history.count(it => it.monday.monday() == was.monday.monday()) == 1
-  }
-
-  // Nothing is recorded for a vendor who was away.
-  claim if succeeds {
-    entered.history.last() is some(closed)
-      and closed.shares.all(it => not was.ground.away.has(it.vendor))
-  }
-
-  claim if succeeds { is_unissued(entered) and entered.ground.away.is_empty() }
-
-  // Every regular has their hours back, and nothing else changes but the date and the requests.
-  claim if succeeds {
-    entered.ground.regulars == was.ground.regulars.map(it => Regular { ..it, is_released: false })
-      and entered.monday == was.monday.plus_days(7)
-      and if keeps_requests {
-        entered.requests == was.requests
-      } else {
-        entered.requests.is_empty()
-      }
-  }
-
-  claim entered.ground.close == was.ground.close
-  claim identical(was, Office {
-    ..entered,
-    monday: was.monday,
-    ground: was.ground,
-    requests: was.requests,
-    history: was.history,
-    issued_cards: was.issued_cards,
-    refusals: was.refusals,
-  })
-
-  next_monday = entered.monday.plus_days(7)
-    else fail Objection { message: "The calendar ends here." }
-  awards = week.settle(entered).awards
-  everyone = entered.vendors.map(vendor => week.share_of(vendor.id, entered, awards))
-  shares = everyone.filter(share => share.hours > 0 or share.missed > 0)
-
-  // Those who are left out are just those who took no part.
-  prove every share in everyone {
-    tally.took_part(share.vendor, entered, awards) == (share.hours > 0 or share.missed > 0)
-  } by {
-    tally.taking_part_shows(share, entered, awards)
-  }
-
-  prove everyone.map(it => it.vendor) == entered.vendors.map(it => it.id)
-
-  // A date that was edited by hand may be any day of its week.
-  this_week = entered.monday.monday()
-  entered.history.retain(past => past.monday.monday() != this_week)
-  entered.history.push(PastWeek { monday: entered.monday, shares })
-  entered.monday = next_monday
-  entered.ground.end_week()
-  entered.issued_cards = none
-  entered.refusals.clear()
-  if not keeps_requests { entered.requests.clear() }
-}
-
-pub fn would_end_issue(entered: Office, monday: Date) -> Bool {
-  entered.is_issued() and monday.monday() != entered.monday.monday()
-}
-
-// Sets the date, and forgets the records of that week and of every later one. Leaving an issued
-// week ends its issue.
-pub fn go_to_week(edit entered: Office, monday: Date) {
-  spec was = old entered
-  claim entered.monday == monday
-  claim entered.history == was.history.filter(it => it.monday < monday)
-  claim entered.ground.regulars == was.ground.regulars and entered.ground.close == was.ground.close
-  claim identical(entered.ground.away, was.ground.away)
-  claim ids.stay_sound(was, entered)
-
-  claim if was.issued_cards is not none and monday.monday() != was.monday.monday() {
-    is_unissued(entered)
-  } else {
-    identical(entered.ground, was.ground)
-      and entered.issued_cards == was.issued_cards
-      and identical(entered.refusals, was.refusals)
-  }
-
-  claim identical(was, Office {
-    ..entered,
-    monday: was.monday,
-    ground: was.ground,
-    history: was.history,
-    issued_cards: was.issued_cards,
-    refusals: was.refusals,
-  })
-
-  if would_end_issue(entered, monday) {
-    entered.ground.end_issue()
-    entered.issued_cards = none
-    entered.refusals.clear()
-  }
-
-  entered.monday = monday
-  entered.history.retain(past => past.monday < monday)
-}
-
-// Counts the weeks that reopening would forget. One that was recorded twice is still one week.
-pub fn weeks_closed_from(entered: Office, monday: Date) -> Int {
-  claim (result == 0) == entered.history.all(it => it.monday < monday)
-
-  Set.of(entered.history.filter(it => it.monday >= monday).map(it => it.monday.monday())).size
 }

@@ -1,6 +1,6 @@
-import ../march
 import ./helpers { ann, block, bob, cat, market, small_office, span, station, steps }
 import ./roster { PitchDetails }
+import ./calendar
 
 test "a vendor can't ask twice for the same hours of a pitch" {
   var entered = small_office()
@@ -51,7 +51,7 @@ test "two vendors who keep asking for the same hours get them week about, busy o
 
   for winner in [ann, bob, ann, bob, ann, bob, ann, bob] {
     expect week.settle(entered).awards.map(it => it.vendor) == [winner]
-    close_week(edit entered, true)
+    calendar.close_week(edit entered, true)
   }
 }
 
@@ -65,7 +65,7 @@ test "the last of six vendors who keep asking for the same hours gets them in th
 
   for winner in ["Ann", "Bob", "Cat", "Dee", "Eve", "Fay"] {
     expect week.settle(entered).awards.map(it => entered.vendor_name(it.vendor)) == [winner]
-    close_week(edit entered, true)
+    calendar.close_week(edit entered, true)
   }
 }
 
@@ -98,7 +98,7 @@ test "however many vendors keep asking for the same hours, each has them before 
   var winners = List<VendorId>()
   for _ in 0..3 * rivals {
     winners += week.settle(entered).awards.filter(it => it.pitch == station).map(it => it.vendor)
-    close_week(edit entered, true)
+    calendar.close_week(edit entered, true)
   }
 
   expect winners.chunks(rivals).map(lap => Set.of(lap).size) == [rivals, rivals, rivals]
@@ -109,21 +109,8 @@ test "closing a week ends its releases, and doesn't record someone who was away"
   put_block(edit entered, :regular, block(7, cat, station, span(8, 11)))
   entered.ground.set_released(BlockId(7), true)
   add_block(edit entered, :request, ann, station, span(8, 11))
-  close_week(edit entered, false)
+  calendar.close_week(edit entered, false)
   expect "{entered.monday}" == "2027-01-11"
   expect entered.history[0].shares.map(it => it.vendor) == [ann]
   expect entered.requests.is_empty() and entered.ground.held().size == 1
-}
-
-test "closing and reopening go by the week, though old records are doubled, later or misdated" {
-  var entered = Office { ..march.after_closing(6), monday: march.date(8) }
-  for at, day in [15, 8, 7, 14, 15, 1] { entered.history[at].monday = march.date(day) }
-  expect [1, 8, 15, 22].map(day => weeks_closed_from(entered, march.date(day))) == [3, 2, 1, 0]
-
-  var reopened = copy entered
-  go_to_week(edit reopened, march.date(8))
-  expect march.recorded_days(reopened) == [7, 1]
-
-  close_week(edit entered, true)
-  expect march.recorded_days(entered) == [15, 7, 15, 1, 8]
 }

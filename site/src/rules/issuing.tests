@@ -2,6 +2,7 @@ import ./blocks { Block, BlockId }
 import ./edits { Objection, add_block, put_block, set_released }
 import ./helpers { ann, block, bob, cat, market, small_office, span, station, steps }
 import ./roster { PitchDetails }
+import ./going_away
 
 const anns = block(7, ann, station, span(8, 11))
 const bobs = block(8, bob, market, span(10, 13))
@@ -95,10 +96,10 @@ test "going away hands back just that vendor's fixed blocks, and coming back can
   issue_cards(edit entered)
   afternoon = copy entered.requests[2]
   hand_back(edit entered, afternoon.id)
-  for _ in 0..each(1, 2) { edits.go_away(edit entered, ann) }
+  for _ in 0..each(1, 2) { going_away.go_away(edit entered, ann) }
   expect entered.ground.handed_back == [afternoon, anns] and week.settle(entered).awards == [bobs]
 
-  edits.come_back(edit entered, ann)
+  going_away.come_back(edit entered, ann)
   expect entered.ground.handed_back == [afternoon] and entered.waiting() == [anns]
   expect entered.ground.fixed.map(it => it.block) == [bobs]
 }
@@ -106,23 +107,23 @@ test "going away hands back just that vendor's fixed blocks, and coming back can
 test "hours drawn while away may lie under a fixed block, but then bar the way back" {
   (pitch, note) = each((station, ""), (steps, ", which is too close"))
   var entered = issued()
-  edits.go_away(edit entered, cat)
+  going_away.go_away(edit entered, cat)
   add_block(edit entered, :regular, cat, pitch, span(10, 12))
   before = copy entered
-  expect edits.come_back(edit entered, cat) fails Objection {
+  expect going_away.come_back(edit entered, cat) fails Objection {
     message: "Ann has a fixed block at Station, Mon 8:00–11:00{note}. Hand it back, or release Cat's regular hours at {before.pitch_name(pitch)}, Mon 10:00–12:00.",
   }
 
   expect entered == before
   expect set_released(edit entered, cats.id, false) fails Objection { .. }
   set_released(edit entered, BlockId(10), true)
-  edits.come_back(edit entered, cat)
+  going_away.come_back(edit entered, cat)
   expect week.settle(entered).awards == [anns, bobs]
 }
 
 test "an away vendor's regular hours can't become another regular's" {
   var entered = small_office()
   add_block(edit entered, :regular, cat, station, span(8, 11))
-  edits.go_away(edit entered, cat)
+  going_away.go_away(edit entered, cat)
   expect add_block(edit entered, :regular, ann, steps, span(10, 12)) fails Objection { .. }
 }

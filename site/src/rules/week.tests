@@ -11,6 +11,8 @@ import ./issuing
 import ./model { go_round_the_room }
 import ./roster
 import ./standing { PastWeek }
+import ./calendar
+import ./going_away
 
 test "a regular's hours are given away once they're released, and not before" {
   var entered = small_office()
@@ -108,7 +110,7 @@ fn Town.to_office(self) -> Office {
   }
 
   for at, rows in @past { entered.history.push(past_week(rows, @past.size - at)) }
-  if @away is some(at) { edits.go_away(edit entered, entered.vendors[at].id) }
+  if @away is some(at) { going_away.go_away(edit entered, entered.vendors[at].id) }
   entered
 }
 
@@ -135,7 +137,7 @@ test "week after week, the order, the turns, the board and the record match the 
     expect settled.awards == meeting.board
 
     shares = model.shares(entered, meeting.board)
-    edits.close_week(edit entered, true)
+    calendar.close_week(edit entered, true)
     expect entered.history.last()?.shares == shares
     expect backup.parse_file(backup.write(entered)) == entered
   }
@@ -232,9 +234,9 @@ fn LateEdit.apply(self, edit entered: Office) {
     :cancel_hand_back(at) => {
       entered.ground.cancel_hand_back(one_of(entered.ground.handed_back, at)?.id else return)
     }
-    :go_away(at) => edits.go_away(edit entered, entered.vendors[at].id)
+    :go_away(at) => going_away.go_away(edit entered, entered.vendors[at].id)
     :come_back(at) =>
-      edits.come_back(edit entered, one_of(entered.ground.away.keys(), at) else return)
+      going_away.come_back(edit entered, one_of(entered.ground.away.keys(), at) else return)
     :issue_again => issuing.issue_cards(edit entered)
     :settle_afresh => issuing.settle_afresh(edit entered)
   }
@@ -276,7 +278,7 @@ test "whatever is edited after issuing, fixed blocks stand, and the rest matches
   }
 
   shares = model.shares(entered, go_round_the_room(entered).board)
-  edits.close_week(edit entered, true)
+  calendar.close_week(edit entered, true)
   expect entered.history.last()?.shares == shares
   expect not entered.is_issued() and entered.waiting() == entered.requests
 }
@@ -321,13 +323,13 @@ test "whatever is edited after issuing, each answer's reasons are kept for just 
   roster.remove_vendor(edit entered, entered.vendors[who].id)
   expect_reasons(entered, kept)
   roster.remove_pitch(edit entered, entered.pitches[who].id)
-  edits.go_to_week(edit entered, entered.monday)
+  calendar.go_to_week(edit entered, entered.monday)
   expect_reasons(entered, kept)
 
   if is_closed {
-    edits.close_week(edit entered, true)
+    calendar.close_week(edit entered, true)
   } else {
-    edits.go_to_week(edit entered, entered.monday.plus_days(7) else panic("it's only 2027"))
+    calendar.go_to_week(edit entered, entered.monday.plus_days(7) else panic("it's only 2027"))
   }
 
   expect_reasons(entered, Map())
@@ -340,13 +342,13 @@ test "being away gives everyone else the week that clearing the vendor's blocks 
   before = Town { ..town, away: none }.to_office()
   vendor = before.vendors[who].id
   var entered = copy before, cleared = copy before
-  edits.go_away(edit entered, vendor)
+  going_away.go_away(edit entered, vendor)
   for theirs in before.blocks().filter(it => it.vendor == vendor) {
     edits.remove_block(edit cleared, theirs.id)
   }
 
   expect settle(entered) == settle(cleared)
-  edits.come_back(edit entered, vendor)
+  going_away.come_back(edit entered, vendor)
   expect entered == before
 }
 

@@ -11,6 +11,7 @@ import ../rules/office { Pitch, Vendor }
 import ../rules/roster { PitchDetails }
 import ../wording
 import ./setup_dialogs { PitchDialog, VendorDialog }
+import ../rules/calendar
 
 pub view Setup() {
   <div class="with-aside">
@@ -148,11 +149,11 @@ action set_week(day: Date?) {
   skip if running
 
   monday = day?.monday() else return
-  forgotten = edits.weeks_closed_from(desk.office, monday)
+  forgotten = calendar.weeks_closed_from(desk.office, monday)
   var losses = List<Text>()
   if forgotten > 0 { losses += costs_of_reopening(monday, forgotten) }
 
-  if edits.would_end_issue(desk.office, monday) {
+  if calendar.would_end_issue(desk.office, monday) {
     losses.push(
       "This week is issued. Leaving it ends the issue, with its fixed blocks, hand-backs and marks, and records nothing."
     )
@@ -175,7 +176,7 @@ fn costs_of_reopening(monday: Date, forgotten: Int) -> List<Text> {
   var costs: List<Text> = [
     "{weeks} will be forgotten. Releases and cleared requests won't come back.",
   ]
-  keeps_issue = desk.office.is_issued() and not edits.would_end_issue(desk.office, monday)
+  keeps_issue = desk.office.is_issued() and not calendar.would_end_issue(desk.office, monday)
   if not keeps_issue {
     costs.push(
       "Fixed blocks, hand-backs and that week's “Away” ticks won't come back, so the board may differ from the cards."

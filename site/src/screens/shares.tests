@@ -2,6 +2,7 @@ import test_tabs { css }
 import ../rules/edits
 import ../rules/helpers { market, span }
 import ../scene { open_with, small_week }
+import ../rules/calendar
 
 with test_tabs
 
@@ -32,7 +33,7 @@ test "with no busy hours, every share is nothing" {
 
 test "only the four weeks that set the pick order are shown, with a dash for one away" {
   var entered = small_week()
-  for _ in 0..5 { edits.close_week(edit entered, false) }
+  for _ in 0..5 { calendar.close_week(edit entered, false) }
   tab = open_with(entered)
   tab.click("Shares")
   expect tab.texts(css("tbody tr > :nth-child(2)")) == ["1", "2", "3"]

@@ -27,7 +27,9 @@ pub fn parse_file(text: Str) -> Office? {
     and entered.history.all(past => could_have_happened(past, entered))
     and (entered.issued_cards else []).all(it => entered.vendor(it.block.vendor) is not none)
     and entered.ground.away.all((vendor, _) => entered.vendor(vendor) is not none)
-    and entered.refusals.all((request, _) => entered.is_issued() and entered.requests.has(request))
+    and entered.kept_reasons.all(
+      (request, _) => entered.is_issued() and entered.requests.has(request)
+    )
   if has_ids_to_spare and is_possible { entered } else { none }
 }
 

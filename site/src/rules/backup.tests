@@ -117,7 +117,7 @@ test "a backup is refused if it has a refusal's reasons without its request, or 
   var entered = used_office()
   edits.add_block(edit entered, :request, ann, steps, span(12, 14))
   issuing.issue_cards(edit entered)
-  expect entered.refusals.size == 1 and parse_file(write(entered)) == entered
+  expect entered.kept_reasons.size == 1 and parse_file(write(entered)) == entered
   expect parse_file(write(Office { ..entered, requests: entered.requests[..1] })) is none
   entered.ground.end_issue()
   expect parse_file(write(Office { ..entered, issued_cards: none })) is none
@@ -148,4 +148,8 @@ test "a removed vendor's tick goes with them, and a backup with nobody's tick is
   expect parse_file(write(entered)) == entered
   entered.ground.go_away(bob)
   expect parse_file(write(entered)) is none
+}
+
+test "the kept reasons are saved under the name that earlier pages read" {
+  expect write(issued_office()).contains(`"refusals":[]`)
 }

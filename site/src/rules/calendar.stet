@@ -12,7 +12,7 @@ spec fn is_unissued(entered: Office) -> Bool {
   entered.issued_cards is none
     and entered.ground.fixed.is_empty()
     and entered.ground.handed_back.is_empty()
-    and entered.refusals.is_empty()
+    and entered.kept_reasons.is_empty()
 }
 
 // Records how everyone fared, in place of any records of the same week, and opens the next week. A
@@ -61,7 +61,7 @@ pub fn close_week(edit entered: Office, keeps_requests: Bool) {
     requests: was.requests,
     history: was.history,
     issued_cards: was.issued_cards,
-    refusals: was.refusals,
+    kept_reasons: was.kept_reasons,
   })
 
   next_monday = entered.monday.plus_days(7)
@@ -86,7 +86,7 @@ pub fn close_week(edit entered: Office, keeps_requests: Bool) {
   entered.monday = next_monday
   entered.ground.end_week()
   entered.issued_cards = none
-  entered.refusals.clear()
+  entered.kept_reasons.clear()
   if not keeps_requests { entered.requests.clear() }
 }
 
@@ -109,7 +109,7 @@ pub fn go_to_week(edit entered: Office, monday: Date) {
   } else {
     identical(entered.ground, was.ground)
       and entered.issued_cards == was.issued_cards
-      and identical(entered.refusals, was.refusals)
+      and identical(entered.kept_reasons, was.kept_reasons)
   }
 
   claim identical(was, Office {
@@ -118,13 +118,13 @@ pub fn go_to_week(edit entered: Office, monday: Date) {
     ground: was.ground,
     history: was.history,
     issued_cards: was.issued_cards,
-    refusals: was.refusals,
+    kept_reasons: was.kept_reasons,
   })
 
   if would_end_issue(entered, monday) {
     entered.ground.end_issue()
     entered.issued_cards = none
-    entered.refusals.clear()
+    entered.kept_reasons.clear()
   }
 
   entered.monday = monday

@@ -4,7 +4,7 @@ import ./blocks { Block, BlockId, PitchId, VendorId, can_both_sell }
 import ./ground { Clash, Regular }
 import ./hours { Day, Span }
 import ./ids
-import ./office { Office, Pitch, drops_refusals }
+import ./office { Office, Pitch, drops_reasons }
 import ./standing { PastWeek }
 import ./tally
 import ./week
@@ -29,7 +29,7 @@ spec fn only_blocks_differ(was: Office, now: Office) -> Bool {
       ..now,
       ground: was.ground,
       requests: was.requests,
-      refusals: was.refusals,
+      kept_reasons: was.kept_reasons,
     })
 }
 
@@ -77,7 +77,7 @@ pub fn add_block(edit entered: Office, kind: Kind, vendor: VendorId, pitch: Pitc
   claim succeeds == may_put(was, kind, block)
   claim keeps_the_issue(was, entered)
   claim only_blocks_differ(was, Office { ..entered, next_id: was.next_id })
-  claim if ids.are_sound(was) { drops_refusals(was, entered, _ => false) }
+  claim if ids.are_sound(was) { drops_reasons(was, entered, _ => false) }
 
   // A new block takes the place of no other, and isn't released.
   claim if ids.are_sound(was) {
@@ -109,7 +109,7 @@ pub fn put_block(edit entered: Office, kind: Kind, block: Block) {
   // A request that's moved or resized loses the reasons that it was refused for.
   spec replaced = (old entered).requests.first_where(it => it.id == block.id)
   spec is_moved = succeeds and kind == :request and replaced != block
-  claim drops_refusals(old entered, entered, it => is_moved and it == replaced)
+  claim drops_reasons(old entered, entered, it => is_moved and it == replaced)
 
   // Nobody else's regular hours or releases change.
   claim entered.ground.apart_from(block.id) == (old entered).ground.apart_from(block.id)
@@ -161,7 +161,7 @@ fn put_request(edit entered: Office, block: Block) {
 
   if entered.requests.find_where(it => it.id == block.id) is some(position) {
     if entered.requests[position] != block {
-      entered.refusals.swap_remove(entered.requests[position])
+      entered.kept_reasons.swap_remove(entered.requests[position])
     }
 
     entered.requests[position] = block
@@ -193,7 +193,7 @@ pub fn objection_to(clash: Clash, entered: Office) -> Objection {
 
 pub fn set_released(edit entered: Office, id: BlockId, is_released: Bool) {
   claim ids.stay_sound(old entered, entered) and only_blocks_differ(old entered, entered)
-  claim identical(entered.refusals, old entered.refusals)
+  claim identical(entered.kept_reasons, old entered.kept_reasons)
 
   entered.ground.set_released(id, is_released) catch clash { fail objection_to(clash, entered) }
 }
@@ -205,10 +205,10 @@ pub fn remove_block(edit entered: Office, id: BlockId) {
   claim entered.requests == (old entered.requests).filter(it => it.id != id)
   claim ids.stay_sound(old entered, entered)
   claim only_blocks_differ(old entered, entered)
-  claim drops_refusals(old entered, entered, it => it.id == id)
+  claim drops_reasons(old entered, entered, it => it.id == id)
 
   entered.requests.retain(request => request.id != id)
-  entered.refusals.retain((request, _) => request.id != id)
+  entered.kept_reasons.retain((request, _) => request.id != id)
   entered.ground.remove_where(block => block.id == id)
 }
 

@@ -64,7 +64,7 @@ pub proof fn next_is_unused(entered: Office) {
 
 pub proof fn replacing_a_request(was: Office, now: Office, at: Int, moved: Block) {
   require 0 <= at < was.requests.size and was.requests[at].id == moved.id
-  require identical(was, Office { ..now, requests: was.requests, refusals: was.refusals })
+  require identical(was, Office { ..now, requests: was.requests, kept_reasons: was.kept_reasons })
   require now.requests == was.requests.with_item_at(at, moved)
   require not was.ground.is_fixed_or_handed_back(moved.id) or was.requests[at] == moved
   claim if is_placed(was, moved) { stay_sound(was, now) }

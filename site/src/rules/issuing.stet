@@ -18,7 +18,7 @@ spec fn only_the_issue_differs(was: Office, now: Office) -> Bool {
       ..now,
       ground: was.ground,
       issued_cards: was.issued_cards,
-      refusals: was.refusals,
+      kept_reasons: was.kept_reasons,
     })
 }
 
@@ -34,7 +34,7 @@ pub fn issue_cards(edit entered: Office) {
   claim entered.ground.fixed == was.ground.fixed + newly_fixed(week.settle(was).decisions, was)
   claim only_the_issue_differs(was, entered)
     and entered.ground.handed_back == was.ground.handed_back
-  claim identical(entered.refusals, refusals_after(week.settle(was).decisions, was))
+  claim identical(entered.kept_reasons, kept_reasons_after(week.settle(was).decisions, was))
 
   // No card is marked.
   claim entered.issued_cards is some(lines) and every vendor: VendorId {
@@ -43,7 +43,7 @@ pub fn issue_cards(edit entered: Office) {
 
   settled = week.settle(entered)
   awards = newly_fixed(settled.decisions, entered)
-  entered.refusals = refusals_after(settled.decisions, entered)
+  entered.kept_reasons = kept_reasons_after(settled.decisions, entered)
   entered.issued_cards = reprints.card_lines(entered, settled.awards)
   entered.ground.fix(awards)
   proof fixing_stays_sound(was, entered, settled, awards)
@@ -79,34 +79,34 @@ spec fn is_as_heard(fixed: Fixed, heard: [Decision], entered: Office) -> Bool {
 
 // A request that's refused again keeps the reasons that it was first given. One that has won has
 // its reasons on its fixed block.
-fn refusals_after(heard: [Decision], entered: Office) -> Map<Block, Explanation> {
+fn kept_reasons_after(heard: [Decision], entered: Office) -> Map<Block, Explanation> {
   claim every request: Block {
     has_won = heard.any(it => it.ask.request == request and it.award is not none)
     result.has(request)
       == (not has_won
-        and (entered.refusals.has(request) or heard.any(it => it.ask.request == request)))
+        and (entered.kept_reasons.has(request) or heard.any(it => it.ask.request == request)))
   }
 
-  claim every request, kept in result { is_first_refusal(request, kept, heard, entered) }
+  claim every request, reasons in result { is_first_refusal(request, reasons, heard, entered) }
 
-  var refusals = entered.refusals
+  var kept = entered.kept_reasons
   for done, decision in heard {
     invariant every request: Block {
-      refusals.has(request)
-        == (entered.refusals.has(request)
+      kept.has(request)
+        == (entered.kept_reasons.has(request)
           or heard[..done].any(it => it.ask.request == request and it.award is none))
     }
 
-    invariant every request, kept in refusals { is_first_refusal(request, kept, heard, entered) }
+    invariant every request, reasons in kept { is_first_refusal(request, reasons, heard, entered) }
 
-    if decision.award is none and not refusals.has(decision.ask.request) {
-      refusals[decision.ask.request] = explain.explanation(decision, heard, entered)
+    if decision.award is none and not kept.has(decision.ask.request) {
+      kept[decision.ask.request] = explain.explanation(decision, heard, entered)
     }
   }
 
   winners = heard.filter(it => it.award is not none)
-  refusals.retain((request, _) => not winners.any(it => it.ask.request == request))
-  refusals
+  kept.retain((request, _) => not winners.any(it => it.ask.request == request))
+  kept
 }
 
 spec fn is_first_refusal(
@@ -115,7 +115,7 @@ spec fn is_first_refusal(
   heard: [Decision],
   entered: Office,
 ) -> Bool {
-  if entered.refusals.get(request) is some(earlier) { return kept == earlier }
+  if entered.kept_reasons.get(request) is some(earlier) { return kept == earlier }
   any it in heard {
     it.ask.request == request and kept == explain.explanation(it, heard, entered)
   }
@@ -125,18 +125,19 @@ spec fn is_first_refusal(
 pub fn settle_afresh(edit entered: Office) {
   spec was = old entered
   claim ids.stay_sound(was, entered) and only_the_issue_differs(was, entered)
-  claim entered.ground.fixed.is_empty() and entered.refusals.is_empty()
+  claim entered.ground.fixed.is_empty() and entered.kept_reasons.is_empty()
   claim entered.ground.handed_back == was.ground.handed_back
     and entered.issued_cards == was.issued_cards
 
   entered.ground.unfix_all()
-  entered.refusals.clear()
+  entered.kept_reasons.clear()
 }
 
 pub fn hand_back(edit entered: Office, request: BlockId) {
   spec was = old entered
   claim ids.stay_sound(was, entered) and only_the_issue_differs(was, entered)
-  claim entered.issued_cards == was.issued_cards and identical(entered.refusals, was.refusals)
+  claim entered.issued_cards == was.issued_cards
+    and identical(entered.kept_reasons, was.kept_reasons)
   claim if was.ground.fixed.find_where(it => it.block.id == request) is some(at) {
     entered.ground.fixed == was.ground.fixed[..at] + was.ground.fixed[at + 1..]
       and entered.ground.handed_back == was.ground.handed_back + [was.ground.fixed[at].block]
@@ -150,7 +151,8 @@ pub fn hand_back(edit entered: Office, request: BlockId) {
 pub fn cancel_hand_back(edit entered: Office, request: BlockId) {
   spec was = old entered
   claim ids.stay_sound(was, entered) and only_the_issue_differs(was, entered)
-  claim entered.issued_cards == was.issued_cards and identical(entered.refusals, was.refusals)
+  claim entered.issued_cards == was.issued_cards
+    and identical(entered.kept_reasons, was.kept_reasons)
   claim entered.ground.handed_back == was.ground.handed_back.filter(it => it.id != request)
   claim entered.ground.fixed == was.ground.fixed
 

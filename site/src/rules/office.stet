@@ -20,7 +20,7 @@ pub data Pitch is Json {
 // A block as it's printed on its vendor's card, with its pitch's name and directions.
 pub data CardLine is Json { block: Block, name: Text, directions: Text }
 
-pub data Office is Json {
+pub data Office {
   monday: Date,
   vendors: List<Vendor> = [],
   pitches: List<Pitch> = [],
@@ -33,11 +33,14 @@ pub data Office is Json {
   is_sample: Bool = false,
   // What the cards said when they were last issued, or none if this week's haven't been.
   issued_cards: List<CardLine>? = none,
-  // The requests that were refused when the cards were issued, and why.
-  refusals: Map<Block, Explanation> = Map(),
+  // Why each refused request was refused when the cards were issued. A fixed block has its own.
+  kept_reasons: Map<Block, Explanation> = Map(),
   // This changes whenever the office is replaced, since the same ids then mean other things.
   edition: Int = 0,
 }
+
+// Saves and backups have this field under its first name.
+pub Office is Json { kept_reasons as "refusals" }
 
 pub fn Office.is_issued(self) -> Bool { @issued_cards is not none }
 
@@ -45,14 +48,15 @@ pub fn Office.when_issued(self, request: Block) -> Explanation? {
   if @ground.fixed_for(request.id) is some(fixed) {
     fixed.explanation
   } else {
-    @refusals.get(request)
+    @kept_reasons.get(request)
   }
 }
 
 // Only the reasons for these requests' refusals have gone.
-pub spec fn drops_refusals(was: Office, now: Office, is_gone: fn(Block) -> Bool) -> Bool {
+pub spec fn drops_reasons(was: Office, now: Office, is_gone: fn(Block) -> Bool) -> Bool {
   every request: Block {
-    now.refusals.get(request) == if is_gone(request) { none } else { was.refusals.get(request) }
+    now.kept_reasons.get(request)
+      == if is_gone(request) { none } else { was.kept_reasons.get(request) }
   }
 }
 

@@ -2,7 +2,7 @@
 import unicode
 import ./blocks { Block, PitchId, VendorId, has_new_neighbours }
 import ./edits { Objection, new_id }
-import ./office { Office, Pitch, Vendor, drops_refusals }
+import ./office { Office, Pitch, Vendor, drops_reasons }
 import ./ids
 
 pub const colour_count = 12
@@ -64,7 +64,7 @@ pub fn remove_vendor(edit entered: Office, id: VendorId) {
   claim entered.ground.fixed == was.ground.fixed.filter(it => it.block.vendor != id)
   claim entered.ground.handed_back == was.ground.handed_back.filter(it => it.vendor != id)
   claim entered.requests == was.requests.filter(it => it.vendor != id)
-  claim drops_refusals(was, entered, it => it.vendor == id)
+  claim drops_reasons(was, entered, it => it.vendor == id)
   claim entered.history.size == was.history.size and every at, past in was.history {
     entered.history[at].shares == past.shares.filter(it => it.vendor != id)
       and entered.history[at].monday == past.monday
@@ -84,7 +84,7 @@ pub fn remove_vendor(edit entered: Office, id: VendorId) {
     requests: was.requests,
     history: was.history,
     issued_cards: was.issued_cards,
-    refusals: was.refusals,
+    kept_reasons: was.kept_reasons,
   })
 
   remove_blocks(edit entered, block => block.vendor == id)
@@ -204,7 +204,7 @@ pub fn remove_pitch(edit entered: Office, id: PitchId) {
   claim entered.ground.fixed == was.ground.fixed.filter(it => it.block.pitch != id)
   claim entered.ground.handed_back == was.ground.handed_back.filter(it => it.pitch != id)
   claim entered.requests == was.requests.filter(it => it.pitch != id)
-  claim drops_refusals(was, entered, it => it.pitch == id)
+  claim drops_reasons(was, entered, it => it.pitch == id)
   claim has_new_neighbours(was.ground.close, entered.ground.close, id, [])
   claim identical(entered.ground.away, was.ground.away)
   claim identical(was, Office {
@@ -212,7 +212,7 @@ pub fn remove_pitch(edit entered: Office, id: PitchId) {
     pitches: was.pitches,
     ground: was.ground,
     requests: was.requests,
-    refusals: was.refusals,
+    kept_reasons: was.kept_reasons,
   })
 
   remove_blocks(edit entered, block => block.pitch == id)
@@ -224,6 +224,6 @@ pub fn remove_pitch(edit entered: Office, id: PitchId) {
 
 fn remove_blocks(edit entered: Office, should_go: fn(Block) -> Bool) {
   entered.requests.retain(request => not should_go(request))
-  entered.refusals.retain((request, _) => not should_go(request))
+  entered.kept_reasons.retain((request, _) => not should_go(request))
   entered.ground.remove_where(should_go)
 }

@@ -303,7 +303,7 @@ fn follow_reasons(edit kept: Map<BlockId, Explanation>, step: LateEdit, was: Off
 
 fn expect_reasons(entered: Office, kept: Map<BlockId, Explanation>) {
   for request in entered.requests { expect entered.when_issued(request) == kept.get(request.id) }
-  expect entered.refusals.all((request, _) => entered.requests.has(request))
+  expect entered.kept_reasons.all((request, _) => entered.requests.has(request))
 }
 
 test "whatever is edited after issuing, each answer's reasons are kept for just as long as is right" (

@@ -119,7 +119,7 @@ test "a backup is refused if it has a refusal's reasons without its request, or 
   issuing.issue_cards(edit entered)
   expect entered.kept_reasons.size == 1 and parse_file(write(entered)) == entered
   expect parse_file(write(Office { ..entered, requests: entered.requests[..1] })) is none
-  entered.ground.end_issue()
+  entered.ground.clear_issued_blocks()
   expect parse_file(write(Office { ..entered, issued_cards: none })) is none
 }
 

@@ -3,17 +3,11 @@ import time { Date }
 import ./edits { Objection }
 import ./ground { Regular }
 import ./ids
+import ./issuing { end_issue, is_unissued }
 import ./office { Office }
 import ./standing { PastWeek }
 import ./tally
 import ./week
-
-spec fn is_unissued(entered: Office) -> Bool {
-  entered.issued_cards is none
-    and entered.ground.fixed.is_empty()
-    and entered.ground.handed_back.is_empty()
-    and entered.kept_reasons.is_empty()
-}
 
 // Records how everyone fared, in place of any records of the same week, and opens the next week. A
 // release lasts for one week only, and so do an issue and being away.
@@ -84,9 +78,8 @@ pub fn close_week(edit entered: Office, keeps_requests: Bool) {
   entered.history.retain(past => past.monday.monday() != this_week)
   entered.history.push(PastWeek { monday: entered.monday, shares })
   entered.monday = next_monday
+  end_issue(edit entered)
   entered.ground.end_week()
-  entered.issued_cards = none
-  entered.kept_reasons.clear()
   if not keeps_requests { entered.requests.clear() }
 }
 
@@ -121,12 +114,7 @@ pub fn go_to_week(edit entered: Office, monday: Date) {
     kept_reasons: was.kept_reasons,
   })
 
-  if would_end_issue(entered, monday) {
-    entered.ground.end_issue()
-    entered.issued_cards = none
-    entered.kept_reasons.clear()
-  }
-
+  if would_end_issue(entered, monday) { end_issue(edit entered) }
   entered.monday = monday
   entered.history.retain(past => past.monday < monday)
 }

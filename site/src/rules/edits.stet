@@ -4,7 +4,8 @@ import ./blocks { Block, BlockId, PitchId, VendorId, can_both_sell }
 import ./ground { Clash, Regular }
 import ./hours { Day, Span }
 import ./ids
-import ./office { Office, Pitch, drops_reasons }
+import ./issuing { drops_reasons }
+import ./office { Office, Pitch }
 import ./standing { PastWeek }
 import ./tally
 import ./week
@@ -160,10 +161,8 @@ fn put_request(edit entered: Office, block: Block) {
   }
 
   if entered.requests.find_where(it => it.id == block.id) is some(position) {
-    if entered.requests[position] != block {
-      entered.kept_reasons.swap_remove(entered.requests[position])
-    }
-
+    replaced = copy entered.requests[position]
+    if replaced != block { issuing.forget_reasons(edit entered, replaced) }
     entered.requests[position] = block
     proof ids.replacing_a_request(old entered, entered, position, block)
   } else {
@@ -207,9 +206,14 @@ pub fn remove_block(edit entered: Office, id: BlockId) {
   claim only_blocks_differ(old entered, entered)
   claim drops_reasons(old entered, entered, it => it.id == id)
 
-  entered.requests.retain(request => request.id != id)
-  entered.kept_reasons.retain((request, _) => request.id != id)
-  entered.ground.remove_where(block => block.id == id)
+  remove_blocks(edit entered, block => block.id == id)
+}
+
+// Every edit that removes a block, a vendor or a pitch goes through here.
+pub fn remove_blocks(edit entered: Office, should_go: fn(Block) -> Bool) {
+  entered.requests.retain(request => not should_go(request))
+  entered.ground.remove_regulars(should_go)
+  issuing.forget_requests(edit entered, should_go)
 }
 
 pub fn set_busy(edit entered: Office, id: PitchId, span: Span, is_busy: Bool) {

@@ -106,10 +106,8 @@ pub fn Ground.remove(edit self, id: BlockId) {
   @regulars.retain(regular => regular.block.id != id)
 }
 
-pub fn Ground.remove_where(edit self, should_go: fn(Block) -> Bool) {
+pub fn Ground.remove_regulars(edit self, should_go: fn(Block) -> Bool) {
   @regulars.retain(regular => not should_go(regular.block))
-  @fixed.retain(it => not should_go(it.block))
-  @handed_back.retain(block => not should_go(block))
 }
 
 pub fn Ground.set_released(edit self, id: BlockId, is_released: Bool) {
@@ -157,12 +155,20 @@ pub fn Ground.come_back(edit self, vendor: VendorId) {
   @away.swap_remove(vendor)
 }
 
-// Releases, fixed blocks, hand-backs and being away last for one week.
+// This is for a vendor who's being removed, and so has no hours to take back.
+pub fn Ground.drop_tick(edit self, vendor: VendorId) {
+  proved require @regulars.all(it => it.block.vendor != vendor)
+
+  @away.swap_remove(vendor)
+}
+
+// Releases and being away last for one week. The issue has to end first, since its fixed blocks may
+// have the hours that regulars now get back.
 pub fn Ground.end_week(edit self) {
+  proved require @fixed.is_empty() and @handed_back.is_empty()
   claim @regulars == (old @regulars).map(regular => Regular { block: regular.block })
   claim @fixed.is_empty() and @handed_back.is_empty() and @away.is_empty()
 
-  @end_issue()
   @away.clear()
   for edit regular in @regulars { regular.is_released = false }
 }
@@ -276,7 +282,12 @@ pub fn Ground.cancel_hand_back(edit self, request: BlockId) {
   @handed_back.retain(block => block.id != request)
 }
 
-pub fn Ground.end_issue(edit self) {
+pub fn Ground.remove_issued_blocks(edit self, should_go: fn(Block) -> Bool) {
+  @fixed.retain(it => not should_go(it.block))
+  @handed_back.retain(block => not should_go(block))
+}
+
+pub fn Ground.clear_issued_blocks(edit self) {
   @fixed.clear()
   @handed_back.clear()
 }

@@ -1,4 +1,8 @@
-// Issuing the cards, after which the week stands.
+// The issue: what stands from when the cards are issued until the board leaves that week.
+//
+// It has four parts. The Office has `issued_cards` and `kept_reasons`. The Ground has `fixed` and
+// `handed_back`, so that its claims can keep those blocks from clashing with regular hours. An edit
+// needn't remember them: it calls `end_issue`, or a `forget_` function for whatever it removes.
 import ./blocks { Block, BlockId, VendorId }
 import ./explain
 import ./ground { Explanation, Fixed, Ground }
@@ -157,6 +161,46 @@ pub fn cancel_hand_back(edit entered: Office, request: BlockId) {
   claim entered.ground.fixed == was.ground.fixed
 
   entered.ground.cancel_hand_back(request)
+}
+
+pub spec fn is_unissued(entered: Office) -> Bool {
+  entered.issued_cards is none
+    and entered.ground.fixed.is_empty()
+    and entered.ground.handed_back.is_empty()
+    and entered.kept_reasons.is_empty()
+}
+
+pub fn end_issue(edit entered: Office) {
+  claim is_unissued(entered) and only_the_issue_differs(old entered, entered)
+
+  entered.issued_cards = none
+  entered.kept_reasons.clear()
+  entered.ground.clear_issued_blocks()
+}
+
+// Only the reasons for these requests' refusals have gone.
+pub spec fn drops_reasons(was: Office, now: Office, is_gone: fn(Block) -> Bool) -> Bool {
+  every request: Block {
+    now.kept_reasons.get(request)
+      == if is_gone(request) { none } else { was.kept_reasons.get(request) }
+  }
+}
+
+// These requests are being removed, and take their fixed blocks, hand-backs and reasons with them.
+// The issued cards still have their lines, which is what marks those cards.
+pub fn forget_requests(edit entered: Office, is_gone: fn(Block) -> Bool) {
+  entered.kept_reasons.retain((request, _) => not is_gone(request))
+  entered.ground.remove_issued_blocks(is_gone)
+}
+
+// This request is being moved or resized, so the reasons for refusing it no longer apply.
+pub fn forget_reasons(edit entered: Office, request: Block) {
+  entered.kept_reasons.swap_remove(request)
+}
+
+// This vendor is being removed, so there's no card of theirs to reprint.
+pub fn forget_card(edit entered: Office, vendor: VendorId) {
+  if edit entered.issued_cards is some(lines) { lines.retain(line => line.block.vendor != vendor) }
 }
 
 // The rest are lemmas, for issuing.

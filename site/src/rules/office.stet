@@ -31,7 +31,8 @@ pub data Office {
   history: List<PastWeek> = [],
   next_id: Int = 1,
   is_sample: Bool = false,
-  // What the cards said when they were last issued, or none if this week's haven't been.
+  // What the cards said when they were last issued, or none if this week's haven't been. Only
+  // issuing.stet changes this and the next.
   issued_cards: List<CardLine>? = none,
   // Why each refused request was refused when the cards were issued. A fixed block has its own.
   kept_reasons: Map<Block, Explanation> = Map(),
@@ -49,14 +50,6 @@ pub fn Office.when_issued(self, request: Block) -> Explanation? {
     fixed.explanation
   } else {
     @kept_reasons.get(request)
-  }
-}
-
-// Only the reasons for these requests' refusals have gone.
-pub spec fn drops_reasons(was: Office, now: Office, is_gone: fn(Block) -> Bool) -> Bool {
-  every request: Block {
-    now.kept_reasons.get(request)
-      == if is_gone(request) { none } else { was.kept_reasons.get(request) }
   }
 }
 

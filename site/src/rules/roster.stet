@@ -1,9 +1,10 @@
 // Adds, changes and removes vendors and pitches.
 import unicode
 import ./blocks { Block, PitchId, VendorId, has_new_neighbours }
-import ./edits { Objection, new_id }
-import ./office { Office, Pitch, Vendor, drops_reasons }
+import ./edits { Objection, new_id, remove_blocks }
 import ./ids
+import ./issuing { drops_reasons }
+import ./office { Office, Pitch, Vendor }
 
 pub const colour_count = 12
 
@@ -88,10 +89,10 @@ pub fn remove_vendor(edit entered: Office, id: VendorId) {
   })
 
   remove_blocks(edit entered, block => block.vendor == id)
-  entered.ground.come_back(id) catch _ { panic("they have no regular hours left to clash") }
+  issuing.forget_card(edit entered, id)
+  entered.ground.drop_tick(id)
   entered.vendors.retain(vendor => vendor.id != id)
   for edit past in entered.history { past.shares.retain(share => share.vendor != id) }
-  if edit entered.issued_cards is some(lines) { lines.retain(line => line.block.vendor != id) }
   proof ids.removing_a_vendor(was, entered, id)
 }
 
@@ -220,10 +221,4 @@ pub fn remove_pitch(edit entered: Office, id: PitchId) {
   entered.ground.set_neighbours(id, []) catch _ { panic("fewer close pairs can't cause a clash") }
   entered.pitches.retain(pitch => pitch.id != id)
   proof ids.removing_a_pitch(was, entered, id)
-}
-
-fn remove_blocks(edit entered: Office, should_go: fn(Block) -> Bool) {
-  entered.requests.retain(request => not should_go(request))
-  entered.kept_reasons.retain((request, _) => not should_go(request))
-  entered.ground.remove_where(should_go)
 }

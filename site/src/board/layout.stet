@@ -1,6 +1,7 @@
 // Works out what a track shows. A track is one pitch on one day.
 import ../rules/blocks { Block, PitchId }
 import ../rules/fates { Fate }
+import ../rules/ground { Regular }
 import ../rules/hours { Day }
 import ../rules/office { Office }
 import ../rules/turns { Decision }
@@ -42,7 +43,18 @@ pub fn pieces(entered: Office, heard: [Decision], unheard: [Decision]) -> List<P
     },
   })
 
-  for fate in fates.all(entered, heard) { found += pieces_of(fate) }
+  known = fates.all(entered, heard)
+  for done, fate in known {
+    invariant every block: Block {
+      is_worked(found, block)
+        == ((entered.ground.regulars.has(Regular { block })
+            and not entered.ground.away.has(block.vendor))
+          or known[..done].any(it => it.gives(block)))
+    }
+
+    found += pieces_of(fate)
+  }
+
   for decision in unheard {
     found.push(Piece { block: decision.ask.request, look: :waiting })
   }
@@ -52,6 +64,8 @@ pub fn pieces(entered: Office, heard: [Decision], unheard: [Decision]) -> List<P
 
 // A trimmed request has two pieces: what was given, and what was asked for.
 fn pieces_of(fate: Fate) -> List<Piece> {
+  claim every block: Block { is_worked(result, block) == fate.gives(block) }
+
   var found: List<Piece> = match fate.state {
     :heard(decision) => if decision.award is some(block) {
       [Piece { block, look: :awarded }]

@@ -20,9 +20,22 @@ pub table Outcome | label: Str | tone: Literal {
   refused         | "Refused"  | "danger"
 }
 
+pub spec fn Fate.gives(self, block: Block) -> Bool {
+  match @state {
+    :heard(decision) => decision.award == block
+    :fixed(fixed) => fixed.block == block
+    :handed_back(_) | :away(_) => false
+  }
+}
+
 // The fixed blocks come first and then the hand-backs, each in the order that they were made. Then
 // come the away vendors' requests, and those that were heard.
 pub fn all(entered: Office, heard: [Decision]) -> List<Fate> {
+  claim every block: Block {
+    result.any(it => it.gives(block))
+      == (entered.ground.fixed.any(it => it.block == block) or heard.any(it => it.award == block))
+  }
+
   ground = entered.ground
   fixed = ground.fixed.map(it => Fate { request: entered.request(it.block.id), state: :fixed(it) })
   handed_back = ground.handed_back

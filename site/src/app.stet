@@ -4,6 +4,7 @@ import widgets/tabs
 import widgets/toasts
 import widgets/tooltips
 import ./board/add_dialog { AddDialog }
+import ./board/block_dialog { BlockDialog }
 import ./board/board { Board }
 import ./close_week { CloseWeekButton }
 import ./desk
@@ -71,8 +72,9 @@ view Page() {
         }
       </tabs.Panel>
     </main>
-    // An empty office has no board, and this form has to be there to notice that.
+    // An empty office has no board, and these forms have to be there to notice that.
     <AddDialog/>
+    <BlockDialog/>
     <dialog.ConfirmDialog/>
     <toasts.ToastList/>
     <tooltips.Tooltips/>

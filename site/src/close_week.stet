@@ -1,29 +1,25 @@
 // Closes the week, once the person has seen what that will do.
-import time { Date }
 import widgets/dialog { Dialog }
 import widgets/toasts
 import ./desk
-import ./open_forms { CloseWhenGone }
+import ./dialogs { CloseWhenGone }
 import ./wording
 
 pub view CloseWeekButton() {
-  var asking_about: Date? = none
+  var is_asking = false
 
-  // The question is about one week, so it goes for good if another tab closes that week first.
-  task forget_closed_week {
-    restart on desk.office.monday
-
-    @asking_about = none
-  }
-
-  <button disabled={desk.office.vendors.is_empty()} on.click={@asking_about = desk.office.monday}>
+  <button disabled={desk.office.vendors.is_empty()} on.click={@is_asking = true}>
     "Close the week…"
   </button>
-  if @asking_about == desk.office.monday { <Question on.close={@asking_about = none}/> }
+  if @is_asking { <ClosingForm on.close={@is_asking = false}/> }
 }
 
-view Question(on.close) {
+view ClosingForm(on.close) {
+  var monday = desk.office.monday
   var keeps_requests = true
+
+  // If another tab closes this week first, nothing is lost, and the new date says as much.
+  live has_moved_on = desk.office.monday != @monday
 
   fn close_week() {
     desk.close_week(@keeps_requests)
@@ -35,10 +31,10 @@ view Question(on.close) {
     )
   }
 
-  <CloseWhenGone on.close={on.close()}/>
+  <CloseWhenGone is_gone={@has_moved_on} is_quiet={@has_moved_on} on.close={on.close()}/>
   <Dialog aria-label="Closing the week" on.close={on.close()}>
     <form on.submit={close_week() catch objection { toasts.show(objection.message, kind: :error) }}>
-      <h2>"Close the week of {wording.short_date(desk.office.monday)}?"</h2>
+      <h2>"Close the week of {wording.short_date(@monday)}?"</h2>
       <p>
         "This records how everyone fared, which sets the next pick order. Released hours go back to their regulars."
       </p>

@@ -6,6 +6,7 @@ import widgets/dialog
 import widgets/menus { Popover }
 import widgets/toasts
 import ./desk
+import ./dialogs { WithdrawQuestion }
 import ./rules/backup
 import ./rules/office { Office }
 import ./sample
@@ -18,13 +19,6 @@ action replace_office(question: Text, replacement: Office) {
   if await dialog.confirm(question, detail: detail, accept: "Replace", is_destructive: true) {
     desk.replace_office(replacement)
   }
-}
-
-// A yes mustn't replace an office that another tab has opened since the question.
-task withdraw_question {
-  restart on desk.office.edition
-
-  replace_office.stop()
 }
 
 action open_backup(file: File) {
@@ -84,6 +78,9 @@ pub view OfficeMenu() {
       </button>
     </div>
   </Popover>
+  if replace_office.running {
+    <WithdrawQuestion about={()} on.close={replace_office.stop()}/>
+  }
 }
 
 // This is drawn afresh each time that the menu opens, so it finds what any tab has set aside.

@@ -3,7 +3,7 @@ import icons { Icon }
 import widgets/dialog { Dialog }
 import ../desk
 import ../labels { Problem }
-import ../open_forms { CloseWhenGone }
+import ../dialogs { CloseWhenGone }
 import ../rules/blocks { PitchId, VendorId }
 import ../rules/edits { Objection }
 import ../rules/hours { Day, Hour, Span, closing, opening }

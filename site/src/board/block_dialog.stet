@@ -2,8 +2,8 @@
 import widgets/dialog { Dialog }
 import ../desk
 import ../labels { AwayBadge, FateBadge, Problem, ReasonList, Reasons, VendorName, WhenIssued }
-import ../open_forms { CloseWhenGone, follow }
-import ../rules/blocks { Block, BlockId, PitchId }
+import ../dialogs { CloseWhenGone, follow }
+import ../rules/blocks { Block, PitchId }
 import ../rules/edits { Kind }
 import ../rules/explain
 import ../rules/fates { Fate }
@@ -12,22 +12,17 @@ import ../rules/hours { Day, Hour }
 import ../rules/issuing
 import ./form_fields { HourField, PitchField, checked_span }
 
-var opened: BlockId? = none
+// This is the block as it was when it was opened.
+var opened: Block? = none
 
-pub fn open(id: BlockId) { @opened = id }
+pub fn open(block: Block) { @opened = block }
 
 fn close() { @opened = none }
 
-// Otherwise a block that another tab removed would open again when that was undone.
-task forget_removed_block {
-  run while @opened is some(id) and not desk.office.blocks().any(it => it.id == id)
-
-  open_forms.say_closed()
-  close()
-}
-
 pub view BlockDialog() {
-  block = desk.office.blocks().first_where(it => it.id == @opened) else return
+  as_opened = @opened else return
+  current = desk.office.blocks().first_where(it => it.id == as_opened.id)
+  block = current else as_opened
   regular = desk.office.ground.regulars.first_where(it => it.block.id == block.id)
   kind = if regular is none { Kind.request } else { Kind.regular }
 
@@ -50,7 +45,7 @@ pub view BlockDialog() {
         }
       }
       <WhenIssued request={block}/>
-      <BlockForm key={block.id} block={block} kind={kind}/>
+      <BlockForm key={block.id} block={block} kind={kind} is_removed={current is none}/>
     </div>
   </Dialog>
 }
@@ -115,7 +110,7 @@ view Release(regular: Regular) {
   </div>
 }
 
-view BlockForm(block: Block, kind: Kind) {
+view BlockForm(block: Block, kind: Kind, is_removed: Bool) {
   var pitch = Int(block.pitch)
   var day = block.span.day
   var from: Hour = block.span.from
@@ -150,7 +145,10 @@ view BlockForm(block: Block, kind: Kind) {
     close()
   }
 
-  <CloseWhenGone is_gone={desk.office.pitch(PitchId(@pitch)) is none} on.close={close()}/>
+  <CloseWhenGone
+    is_gone={is_removed or desk.office.pitch(PitchId(@pitch)) is none}
+    on.close={close()}
+  />
   <form on.submit={save()}>
     <div class="field-pairs">
       <PitchField pitch={edit @pitch}/>

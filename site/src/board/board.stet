@@ -5,7 +5,6 @@ import ../rules/hours { Day, closing, opening }
 import ../rules/office { Pitch }
 import ../wording
 import ./add_dialog { AddButton }
-import ./block_dialog { BlockDialog }
 import ./chosen
 import ./pens { PenPicker }
 import ./replay { Replay, ReplayButton }
@@ -22,7 +21,6 @@ pub view Board() {
     </div>
     if chosen.vendor is some(vendor) { <Ranking key={vendor} vendor={vendor}/> }
   </div>
-  <BlockDialog/>
 }
 
 view Sheet() {

@@ -125,7 +125,7 @@ view Whereabouts(block: Block) {
   <button
     class="plain whereabouts"
     aria-label="Open {desk.office.place_and_time(block)}"
-    on.click={block_dialog.open(block.id)}
+    on.click={block_dialog.open(block)}
   >
     <b>{desk.office.pitch_name(block.pitch)}</b><small>{block.span.label()}</small>
   </button>

@@ -124,7 +124,7 @@ view PieceButton(piece: Piece, has_dragged: Bool) {
     style.width="{width_percent(block.span)}%"
     aria-label={label}
     data-tip={label}
-    on.click={if not has_dragged or event.click_count == 0 { block_dialog.open(block.id) }}
+    on.click={if not has_dragged or event.click_count == 0 { block_dialog.open(block) }}
   >
     <b>
       if piece.look == :regular { <Icon name={icons.lock}/> }

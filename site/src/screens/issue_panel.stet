@@ -1,6 +1,7 @@
 // Issues the cards, and says where the issue stands.
 import widgets/dialog
 import ../desk
+import ../dialogs { WithdrawQuestion }
 import ../rules/issuing
 import ../wording
 
@@ -16,13 +17,6 @@ action settle_afresh() {
   ) {
     desk.settle_afresh()
   }
-}
-
-// A yes mustn't unfix blocks that another tab has issued since the question.
-task withdraw_question {
-  restart on desk.office.ground.fixed, desk.office.edition
-
-  settle_afresh.stop()
 }
 
 pub view IssuePanel() {
@@ -53,6 +47,11 @@ pub view IssuePanel() {
       "Issue the cards"
     </button>
   </div>
+
+  // A yes mustn't unfix blocks that another tab has issued since the question.
+  if settle_afresh.running {
+    <WithdrawQuestion about={desk.office.ground.fixed} on.close={settle_afresh.stop()}/>
+  }
 }
 
 // This shows on every screen.

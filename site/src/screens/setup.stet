@@ -3,6 +3,7 @@ import icons { Icon }
 import time { Date }
 import widgets/dialog
 import ../desk
+import ../dialogs { WithdrawQuestion }
 import ../labels { Problem, VendorName }
 import ../rules/edits
 import ../rules/explain
@@ -18,6 +19,12 @@ pub view Setup() {
     <Pitches/>
     <aside><Vendors/><Trimming/><WeekDate key={desk.office.monday}/></aside>
   </div>
+  if set_week.running {
+    <WithdrawQuestion
+      about={(desk.office.history, desk.office.issued_cards, desk.office.ground.away)}
+      on.close={set_week.stop()}
+    />
+  }
 }
 
 view Pitches() {
@@ -191,17 +198,6 @@ fn costs_of_reopening(monday: Date, forgotten: Int) -> List<Text> {
   }
 
   costs
-}
-
-// The question is about the records, the issue and the ticks, so it goes if another tab changes
-// them.
-task withdraw_question {
-  restart on desk.office.history,
-    desk.office.issued_cards,
-    desk.office.ground.away,
-    desk.office.edition
-
-  set_week.stop()
 }
 
 view WeekDate() {

@@ -4,7 +4,7 @@ import widgets/combobox { MultiSelect, Option }
 import widgets/dialog { Dialog }
 import ../desk
 import ../labels { Problem }
-import ../open_forms { CloseWhenGone, follow }
+import ../dialogs { CloseWhenGone, follow }
 import ../rules/blocks { PitchId }
 import ../rules/office { Pitch, Vendor }
 import ../rules/roster { PitchDetails }

@@ -4,6 +4,7 @@ import storage
 import time { Date }
 import extra/undo
 import widgets/toasts
+import ./editions
 import ./rules/backup
 import ./rules/blocks { BlockId, VendorId }
 import ./rules/edits { Objection }
@@ -20,8 +21,7 @@ pub var coming_monday = monday_after(Clock.now())
 
 var history = undo.History<Office>.new(max_steps: 100)
 
-// The sample town that stands in for a lost save is another office than the one that was lost.
-var sample_edition = if Storage.get(:local, "office") is none { 0 } else { new_edition() }
+var sample_edition = editions.of_sample(Storage.get(:local, "office") is none)
 
 // Undoing after another tab's change would erase that tab's work.
 live store = storage.slot(
@@ -70,10 +70,7 @@ pub fn unreadable_text() -> Text? {
 // that's gone, so the tab only catches up.
 fn save(take entered: Office) {
   shown = copy @office
-
-  // Not even an undo frees an id, or a form in a tab that missed it could change its next holder.
-  if entered.edition == shown.edition { entered.next_id = max(entered.next_id, shown.next_id) }
-
+  editions.keep_ids_used(edit entered, shown)
   is_up_to_date = @store.change(newest => {
     if newest != shown { return false }
     newest = copy entered
@@ -148,14 +145,11 @@ pub fn remove_vendor(id: VendorId) {
 }
 
 pub fn replace_office(replacement: Office) {
-  if Office { ..replacement, next_id: @office.next_id, edition: @office.edition } == @office {
-    return
-  }
+  // A backup of the very same office replaces nothing. Giving it a new edition would close every
+  // tab's forms, and leave a step to undo that changes nothing.
+  if not editions.is_another(replacement, @office) { return }
 
-  edition = new_edition()
-  take_step(entered => entered = Office { ..replacement, edition }) catch objection {
-    warn(objection)
-  }
+  take_step(entered => entered = editions.as_new(replacement)) catch objection { warn(objection) }
 }
 
 pub fn step_back() {
@@ -171,9 +165,6 @@ pub fn step_forward() {
     save(entered) catch objection { warn(objection) }
   }
 }
-
-// A count wouldn't do, since undoing a replacement would take the count back too.
-fn new_edition() -> Int { 1 + Random.below(1 << 52) }
 
 fn warn(objection: Objection) { toasts.show(objection.message, kind: :warning) }
 

@@ -7,6 +7,7 @@ import widgets/menus { Popover }
 import widgets/toasts
 import ./desk
 import ./dialogs { WithdrawQuestion }
+import ./editions
 import ./rules/backup
 import ./rules/office { Office }
 import ./sample
@@ -33,8 +34,7 @@ action open_backup(file: File) {
 }
 
 fn download_backup() {
-  // An edition only means something in this browser.
-  text = backup.write(Office { ..desk.office, edition: 0 })
+  text = backup.write(editions.for_backup(desk.office))
   Files.download(File([text], "pitch-week-{desk.office.monday}.json"))
   menus.close_popover()
 }

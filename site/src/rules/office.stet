@@ -36,7 +36,7 @@ pub data Office {
   issued_cards: List<CardLine>? = none,
   // Why each refused request was refused when the cards were issued. A fixed block has its own.
   kept_reasons: Map<Block, Explanation> = Map(),
-  // This changes whenever the office is replaced, since the same ids then mean other things.
+  // This changes whenever the office is replaced, as editions.stet explains.
   edition: Int = 0,
 }
 

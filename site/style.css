@@ -23,6 +23,8 @@ h2 { font: 700 1.4rem/1.2 var(--font-heading) }
 .notice { --gap: 8px; padding: 10px 14px; background: var(--newsprint); border: 1px solid var(--border); border-radius: 8px }
 .field-pairs { display: grid; grid-template-columns: repeat(2, minmax(0, 1fr)); gap: 12px }
 .field-pairs select { width: 100% }
+.field-and-button { display: grid; align-items: end; grid-template-columns: minmax(0, 1fr) auto; gap: 6px }
+.field-and-button button { align-self: end }
 .apart { margin-right: auto }
 hgroup:focus { outline: none }
 

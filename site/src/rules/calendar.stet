@@ -83,7 +83,7 @@ pub fn close_week(edit entered: Office, keeps_requests: Bool) {
   if not keeps_requests { entered.requests.clear() }
 }
 
-pub fn would_end_issue(entered: Office, monday: Date) -> Bool {
+fn would_end_issue(entered: Office, monday: Date) -> Bool {
   entered.is_issued() and monday.monday() != entered.monday.monday()
 }
 
@@ -119,8 +119,36 @@ pub fn go_to_week(edit entered: Office, monday: Date) {
   entered.history.retain(past => past.monday < monday)
 }
 
+pub type IssueCost = not_issued | kept | ended
+
+// What `go_to_week` would do, for the person to be asked about. `still_away` has the names of those
+// who are ticked, since the ticks go with the board.
+pub data Costs { weeks_forgotten: Int, issue: IssueCost, still_away: List<Text> }
+
+pub fn Costs.reopens(self) -> Bool { @weeks_forgotten > 0 }
+
+pub fn Costs.is_free(self) -> Bool { not @reopens() and @issue != :ended }
+
+pub fn costs_of_going_to(entered: Office, monday: Date) -> Costs {
+  // It's free just when there's no record to forget and no issue to end.
+  claim result.is_free()
+    == (entered.history.all(it => it.monday < monday)
+      and (entered.issued_cards is none or monday.monday() == entered.monday.monday()))
+
+  issue: IssueCost = if would_end_issue(entered, monday) {
+    :ended
+  } else if entered.is_issued() {
+    :kept
+  } else {
+    :not_issued
+  }
+
+  still_away = entered.vendors.filter(it => entered.ground.is_away(it.id)).map(it => it.name)
+  Costs { weeks_forgotten: weeks_closed_from(entered, monday), issue, still_away }
+}
+
 // Counts the weeks that reopening would forget. One that was recorded twice is still one week.
-pub fn weeks_closed_from(entered: Office, monday: Date) -> Int {
+fn weeks_closed_from(entered: Office, monday: Date) -> Int {
   claim (result == 0) == entered.history.all(it => it.monday < monday)
 
   Set.of(entered.history.filter(it => it.monday >= monday).map(it => it.monday.monday())).size

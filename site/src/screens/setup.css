@@ -9,6 +9,3 @@ li { display: flex; align-items: center; gap: 14px; margin: 0; padding: 4px 0; b
 svg { flex: none; width: clamp(4.5rem, 12vw, 7.5rem) }
 rect { fill: var(--hairline) }
 rect.lit { fill: var(--busy) }
-
-.field-and-button { display: grid; align-items: end; grid-template-columns: minmax(0, 1fr) auto; gap: 6px }
-.field-and-button button { align-self: end }

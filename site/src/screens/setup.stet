@@ -1,30 +1,20 @@
 // The vendors, the pitches, the useful length and the date.
 import icons { Icon }
-import time { Date }
-import widgets/dialog
 import ../desk
-import ../dialogs { WithdrawQuestion }
 import ../labels { Problem, VendorName }
 import ../rules/edits
 import ../rules/explain
 import ../rules/hours { Day, Length, closing, opening }
 import ../rules/office { Pitch, Vendor }
 import ../rules/roster { PitchDetails }
-import ../wording
+import ../set_week { WeekDate }
 import ./setup_dialogs { PitchDialog, VendorDialog }
-import ../rules/calendar
 
 pub view Setup() {
   <div class="with-aside">
     <Pitches/>
-    <aside><Vendors/><Trimming/><WeekDate key={desk.office.monday}/></aside>
+    <aside><Vendors/><Trimming/><WeekDate/></aside>
   </div>
-  if set_week.running {
-    <WithdrawQuestion
-      about={(desk.office.history, desk.office.issued_cards, desk.office.ground.away)}
-      on.close={set_week.stop()}
-    />
-  }
 }
 
 view Pitches() {
@@ -149,68 +139,5 @@ view Trimming() {
       </select>
     </label>
     <p class="hint">"A request that would be trimmed to less than this is refused."</p>
-  </section>
-}
-
-action set_week(day: Date?) {
-  skip if running
-
-  monday = day?.monday() else return
-  forgotten = calendar.weeks_closed_from(desk.office, monday)
-  var losses = List<Text>()
-  if forgotten > 0 { losses += costs_of_reopening(monday, forgotten) }
-
-  if calendar.would_end_issue(desk.office, monday) {
-    losses.push(
-      "This week is issued. Leaving it ends the issue, with its fixed blocks, hand-backs and marks, and records nothing."
-    )
-  }
-
-  if losses.is_empty() {
-    return desk.change_or_warn(entered => entered.monday = monday)
-  }
-
-  (verb, accept) = if forgotten > 0 { ("Reopen", "Reopen") } else { ("Go to", "End the issue") }
-  question = "{verb} the week of {wording.short_date(monday)}?"
-  detail = losses.join(" ")
-  if await dialog.confirm(question, detail: detail, accept: accept, is_destructive: true) {
-    desk.go_to_week(monday)
-  }
-}
-
-fn costs_of_reopening(monday: Date, forgotten: Int) -> List<Text> {
-  weeks = forgotten.with_noun("closed week", "closed weeks")
-  var costs: List<Text> = [
-    "{weeks} will be forgotten. Releases and cleared requests won't come back.",
-  ]
-  keeps_issue = desk.office.is_issued() and not calendar.would_end_issue(desk.office, monday)
-  if not keeps_issue {
-    costs.push(
-      "Fixed blocks, hand-backs and that week's “Away” ticks won't come back, so the board may differ from the cards."
-    )
-  }
-
-  away = desk.office.vendors.filter(it => desk.office.ground.is_away(it.id)).map(it => it.name)
-  if not away.is_empty() {
-    costs.push(
-      "{explain.listed(away)} will be away in the reopened week, since they're ticked now."
-    )
-  }
-
-  costs
-}
-
-view WeekDate() {
-  var day: Date? = desk.office.monday
-
-  <section class="sheet stack">
-    <h2>"The board's date"</h2>
-    <form class="field-and-button" on.submit={set_week(@day)}>
-      <label>"Any day in the week" <input type="date" required value={edit @day}/></label>
-      <button>"Set"</button>
-    </form>
-    <p class="hint">
-      "Going back to a closed week reopens it. To move on and record how everyone fared, close the week."
-    </p>
   </section>
 }

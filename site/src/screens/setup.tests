@@ -1,4 +1,5 @@
 import test_tabs { BrowserTab, css, open_tab, role }
+import time { Date }
 import ../rules/office { Office }
 import ../scene { open_with, pieces, saved, small_week, week_with_regulars }
 

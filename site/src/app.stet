@@ -8,14 +8,14 @@ import ./board/block_dialog { BlockDialog }
 import ./board/board { Board }
 import ./close_week { CloseWeekButton }
 import ./desk
-import ./office_menu { OfficeMenu, SampleNotice }
+import ./office_menu { OfficeMenu, OfficeNotice }
+import ./rules/wording
 import ./screens/cards { Cards }
 import ./screens/issue_panel { IssueStatus }
-import ./screens/rounds { Rounds }
 import ./screens/setup { Setup }
 import ./screens/shares { Shares }
+import ./screens/turns { Turns }
 import ./undo_buttons { UndoButtons }
-import ./wording
 
 // Closed weeks are forgotten, and an issued week is unfixed or left unclosed, only after a yes.
 claim before desk.go_to_week(_) { dialog.confirm returned true }
@@ -57,7 +57,7 @@ view Page() {
       >
         view label(choice) { {choice.label} }
       </tabs.Tabs>
-      <SampleNotice/>
+      <OfficeNotice/>
     </nav>
     <main>
       <tabs.Panel id="screens">
@@ -65,7 +65,7 @@ view Page() {
           :board
             if desk.office.vendors.is_empty() or desk.office.pitches.is_empty() => <EmptyBoard/>
           :board => <Board/>
-          :turns => <Rounds/>
+          :turns => <Turns/>
           :shares => <Shares/>
           :cards => <Cards/>
           :setup => <Setup/>

@@ -3,6 +3,7 @@ import test_tabs { BrowserTab, css, open_tab }
 import ./march { cal, library, usual_entries, with_requests }
 import ./rules/backup
 import ./rules/edits
+import ./rules/going_away
 import ./rules/helpers { ann, bob, market, span, station }
 import ./rules/office { Office }
 import ./scene { click_each, open_with, saved }
@@ -10,7 +11,6 @@ import ./staff {
   add_hours, anns_station, board, bobs_market, bobs_station, cals_station, gained, issue, lost,
   marks, older_save, open_backup, open_issued, set_date, shares, turns, early_station,
 }
-import ./rules/going_away
 
 with test_tabs
 

@@ -3,7 +3,7 @@ import widgets/dialog { Dialog }
 import widgets/toasts
 import ./desk
 import ./dialogs { CloseWhenGone }
-import ./wording
+import ./rules/wording
 
 pub view CloseWeekButton() {
   var is_asking = false

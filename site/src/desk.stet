@@ -7,6 +7,7 @@ import widgets/toasts
 import ./editions
 import ./rules/backup
 import ./rules/blocks { BlockId, VendorId }
+import ./rules/calendar
 import ./rules/edits { Objection }
 import ./rules/fates { Fate }
 import ./rules/issuing
@@ -15,7 +16,6 @@ import ./rules/reprints
 import ./rules/roster
 import ./rules/week
 import ./sample
-import ./rules/calendar
 
 pub var coming_monday = monday_after(Clock.now())
 

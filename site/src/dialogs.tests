@@ -1,11 +1,11 @@
 // A form may stay open while another tab changes what it's about.
 import test_tabs { BrowserTab, css, open_tab, role }
 import ./march { usual_entries }
+import ./rules/backup
 import ./rules/helpers { market }
 import ./rules/roster { PitchDetails }
 import ./scene { click_each, open_with, regular_hours, saved, small_week }
 import ./staff { open_backup }
-import ./rules/backup
 
 with test_tabs
 

@@ -2,11 +2,11 @@
 // pitches are too close.
 import time { Date }
 import ./rules/blocks { PitchId, VendorId }
+import ./rules/calendar
 import ./rules/edits { add_block }
 import ./rules/helpers { ann, bob, market, span, station }
 import ./rules/hours { Span }
 import ./rules/office { Office, Pitch, Vendor }
-import ./rules/calendar
 
 pub const cal = VendorId(3)
 pub const library = PitchId(7)

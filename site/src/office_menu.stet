@@ -95,27 +95,31 @@ view SetAside() {
   }
 }
 
-pub view SampleNotice() {
-  if desk.is_unreadable {
-    <p class="alert danger" role="alert">
-      <span>
-        if desk.has_own_office {
-          "What was saved in this browser can't be read. This tab still has your office, so download a backup before reloading. "
-        } else {
-          "What was saved in this browser can't be read, so this is the sample town. Open a backup if you have one. "
-        }
-        <button
-          class="link"
-          on.click={if desk.unreadable_text() is some(text) { download_unreadable(text) }}
-        >
-          "Download what was saved"
-        </button>
-      </span>
-    </p>
-  } else if desk.office.is_sample {
-    <p class="hint">
-      "This is a made-up town to try things on. "
-      <button class="link" on.click={start_empty()}>"Start your own"</button>
-    </p>
-  }
+pub view OfficeNotice() {
+  if desk.is_unreadable { <DamagedSaveWarning/> } else if desk.office.is_sample { <SampleNotice/> }
+}
+
+view DamagedSaveWarning() {
+  <p class="alert danger" role="alert">
+    <span>
+      if desk.has_own_office {
+        "What was saved in this browser can't be read. This tab still has your office, so download a backup before reloading. "
+      } else {
+        "What was saved in this browser can't be read, so this is the sample town. Open a backup if you have one. "
+      }
+      <button
+        class="link"
+        on.click={if desk.unreadable_text() is some(text) { download_unreadable(text) }}
+      >
+        "Download what was saved"
+      </button>
+    </span>
+  </p>
+}
+
+view SampleNotice() {
+  <p class="hint">
+    "This is a made-up town to try things on. "
+    <button class="link" on.click={start_empty()}>"Start your own"</button>
+  </p>
 }

@@ -1,7 +1,7 @@
 import test_tabs { BrowserTab, css, open_tab, role }
 import ./march { usual_entries }
-import ./scene { open_with, pieces, small_week }
 import ./rules/calendar
+import ./scene { open_with, pieces, small_week }
 
 with test_tabs
 

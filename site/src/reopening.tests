@@ -2,12 +2,12 @@
 import test_tabs { BrowserTab, css, open_tab }
 import ./march { cal, date, usual_entries }
 import ./rules/blocks { VendorId }
+import ./rules/calendar
+import ./rules/going_away
 import ./rules/helpers { ann, bob }
 import ./rules/issuing
 import ./scene { click_each, open_with, saved }
 import ./staff { open_issued, set_date }
-import ./rules/calendar
-import ./rules/going_away
 
 with test_tabs
 

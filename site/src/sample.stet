@@ -1,13 +1,13 @@
 // A made-up town, so that the first visit has something to explore.
 import time { Date }
 import ./rules/blocks { PitchId }
+import ./rules/calendar
 import ./rules/edits { Kind }
+import ./rules/fates { Outcome }
 import ./rules/hours { Day, Hour, Span }
 import ./rules/office { Office }
 import ./rules/roster { PitchDetails }
-import ./rules/fates { Outcome }
 import ./rules/week
-import ./rules/calendar
 
 table Who | full_name: Str {
   amara   | "Amara"

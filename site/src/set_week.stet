@@ -5,7 +5,7 @@ import ./desk
 import ./dialogs { WithdrawQuestion }
 import ./rules/calendar { Costs }
 import ./rules/explain
-import ./wording
+import ./rules/wording
 
 action set_week(day: Date?) {
   skip if running
@@ -39,7 +39,7 @@ fn in_words(costs: Costs) -> Text {
 
     if not costs.still_away.is_empty() {
       said.push(
-        "{explain.listed(costs.still_away)} will be away in the reopened week, since they're ticked now."
+        "{wording.listed(costs.still_away)} will be away in the reopened week, since they're ticked now."
       )
     }
   }

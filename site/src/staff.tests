@@ -1,8 +1,8 @@
 // What staff do on the page and read from it, in the offices of march.tests.
 import test_tabs { BrowserTab, css }
 import ./rules/office { Office }
+import ./rules/wording
 import ./scene { click_each, open_with }
-import ./wording
 
 pub const early_station = "Station, Mon 8:00–11:00"
 pub const anns_station = "Ann, Station, Mon 8:00–11:00"

@@ -2,8 +2,8 @@
 import icons { Icon }
 import widgets/dialog { Dialog }
 import ../desk
-import ../labels { Problem }
 import ../dialogs { CloseWhenGone }
+import ../labels { Problem }
 import ../rules/blocks { PitchId, VendorId }
 import ../rules/edits { Objection }
 import ../rules/hours { Day, Hour, Span, closing, opening }

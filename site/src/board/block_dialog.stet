@@ -1,8 +1,8 @@
 // Says what became of a block and why, and lets staff change, release, hand back or remove it.
 import widgets/dialog { Dialog }
 import ../desk
-import ../labels { AwayBadge, FateBadge, Problem, ReasonList, Reasons, VendorName, WhenIssued }
 import ../dialogs { CloseWhenGone, follow }
+import ../labels { AwayBadge, FateBadge, Problem, ReasonList, Reasons, VendorName, WhenIssued }
 import ../rules/blocks { Block, PitchId }
 import ../rules/edits { Kind }
 import ../rules/explain

@@ -3,7 +3,7 @@ import ../desk
 import ../rules/explain
 import ../rules/hours { Day, closing, opening }
 import ../rules/office { Pitch }
-import ../wording
+import ../rules/wording
 import ./add_dialog { AddButton }
 import ./chosen
 import ./pens { PenPicker }
@@ -66,7 +66,7 @@ view PitchesOfDay(day: Day) {
       >
         {pitch.name}
       </button>
-      if not neighbours.is_empty() { <small>"Too close to {explain.listed(neighbours)}"</small> }
+      if not neighbours.is_empty() { <small>"Too close to {wording.listed(neighbours)}"</small> }
     </div>
     <Track pitch={pitch.id} day={day}/>
   }

@@ -5,10 +5,10 @@ import ../desk
 import ../labels { AwayBadge, FateBadge, VendorName }
 import ../rules/blocks { Block, BlockId, VendorId }
 import ../rules/edits
-import ../wording
+import ../rules/going_away
+import ../rules/wording
 import ./block_dialog
 import ./chosen
-import ../rules/going_away
 
 pub view PickOrder() {
   <section class="sheet pick-order">

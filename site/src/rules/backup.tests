@@ -1,13 +1,13 @@
 import ./blocks { BlockId }
+import ./calendar
 import ./edits
+import ./going_away
 import ./ground { Fixed }
 import ./helpers { ann, block, bob, small_office, span, station, steps }
 import ./hours { Day }
 import ./issuing
 import ./roster
 import ./standing
-import ./calendar
-import ./going_away
 
 fn used_office() -> Office {
   var entered = small_office()

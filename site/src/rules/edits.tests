@@ -1,6 +1,6 @@
+import ./calendar
 import ./helpers { ann, block, bob, cat, market, small_office, span, station, steps }
 import ./roster { PitchDetails }
-import ./calendar
 
 test "a vendor can't ask twice for the same hours of a pitch" {
   var entered = small_office()
@@ -104,7 +104,7 @@ test "however many vendors keep asking for the same hours, each has them before 
   expect winners.chunks(rivals).map(lap => Set.of(lap).size) == [rivals, rivals, rivals]
 }
 
-test "closing a week ends its releases, and doesn't record someone who was away" {
+test "closing a week ends its releases, and doesn't record a regular who released all their hours" {
   var entered = small_office()
   put_block(edit entered, :regular, block(7, cat, station, span(8, 11)))
   entered.ground.set_released(BlockId(7), true)

@@ -5,6 +5,7 @@ import ./ground { Explanation, Fixed }
 import ./office { Office }
 import ./trimming
 import ./turns { Decision }
+import ./wording
 
 // `heard` has all of the week's decisions.
 pub fn fate_reasons(fate: Fate, heard: [Decision], entered: Office) -> List<Text> {
@@ -91,7 +92,7 @@ fn obstacle(block: Block, decision: Decision, heard: [Decision], entered: Office
 
 fn precedence(winner: Decision, loser: Decision, losers_name: Str) -> Text {
   if winner.round == loser.round {
-    "by an earlier pick ({ordinal(winner.ask.pick)}, to {losers_name}'s {ordinal(loser.ask.pick)})"
+    "by an earlier pick ({wording.ordinal(winner.ask.pick)}, to {losers_name}'s {wording.ordinal(loser.ask.pick)})"
   } else {
     wins = (loser.round - 1).with_noun("contested block", "contested blocks")
     "from round {winner.round}. This request waited for round {loser.round}, since {losers_name} had won {wins}"
@@ -122,26 +123,11 @@ fn verdict(decision: Decision, entered: Office) -> Text {
     it => turns.is_rival(ground, useful, it, award) and ground.is_waiting(it)
   )
   rivals = entered.vendors.filter(vendor => rival_requests.any(it => it.vendor == vendor.id))
-  "{given}. It was contested by {listed(rivals.map(it => it.name))}, so it used up a turn."
+  "{given}. It was contested by {wording.listed(rivals.map(it => it.name))}, so it used up a turn."
 }
 
 fn what_was_left(decision: Decision, entered: Office) -> Text {
   scrap = trimming.longest_free(decision.ask.request.span, decision.in_the_way, 1)
     else return "No part of it was left."
   "The longest stretch left was {scrap.times()}, short of the {entered.useful_length} hours that count as useful."
-}
-
-pub fn ordinal(number: Int) -> Text {
-  if 11 <= number % 100 <= 13 { return "{number}th" }
-  match number % 10 {
-    1 => "{number}st"
-    2 => "{number}nd"
-    3 => "{number}rd"
-    else => "{number}th"
-  }
-}
-
-pub fn listed(names: [Text]) -> Text {
-  if names.size < 2 { return names.join("") }
-  "{names[..names.size - 1].join(", ")} and {names[names.size - 1]}"
 }

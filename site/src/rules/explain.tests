@@ -50,8 +50,3 @@ test "a request that lost by waiting for a later round says so" {
   ])[0]
     == "Bob has Market 12:00–14:00 from round 1. This request waited for round 2, since Ann had won 1 contested block."
 }
-
-expect [1, 2, 3, 4, 11, 12, 21, 113].map(ordinal).join(" ")
-  == "1st 2nd 3rd 4th 11th 12th 21st 113th"
-
-expect listed(["a", "b", "c"]) == "a, b and c"

@@ -1,8 +1,8 @@
 import ./blocks { Block, BlockId }
 import ./edits { Objection, add_block, put_block, set_released }
+import ./going_away
 import ./helpers { ann, block, bob, cat, market, small_office, span, station, steps }
 import ./roster { PitchDetails }
-import ./going_away
 
 const anns = block(7, ann, station, span(8, 11))
 const bobs = block(8, bob, market, span(10, 13))

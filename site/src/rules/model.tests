@@ -116,7 +116,7 @@ fn hours_of(block: Block) -> List<(Day, Int)> {
   List.filled_by(block.span.to - block.span.from, at => (block.span.day, block.span.from + at))
 }
 
-fn hours_away(vendor: VendorId, entered: Office) -> List<(Day, Int)> {
+fn hours_handed_back(vendor: VendorId, entered: Office) -> List<(Day, Int)> {
   entered.ground.handed_back.filter(it => it.vendor == vendor).flat_map(hours_of)
 }
 
@@ -127,7 +127,7 @@ fn best_run(request: Block, board: [Block], entered: Office) -> Block? {
     on_now = board.filter(it => hours_of(it).has((day, hour)))
     is_taken =
       on_now.any(it => it.vendor == request.vendor or is_near(it.pitch, request.pitch, entered))
-    if is_taken or hours_away(request.vendor, entered).has((day, hour)) {
+    if is_taken or hours_handed_back(request.vendor, entered).has((day, hour)) {
       start = hour + 1
     } else if hour + 1 - start > best.1 - best.0 {
       best = (start, hour + 1)
@@ -147,11 +147,11 @@ pub fn shares(entered: Office, board: [Block]) -> List<Share> {
   var found = List<Share>()
   for vendor in entered.vendors.filter(it => is_here(it.id, entered)) {
     given = board.filter(it => it.vendor == vendor.id)
-    away = hours_away(vendor.id, entered)
+    excused = hours_handed_back(vendor.id, entered)
     asked = entered.requests
       .filter(it => it.vendor == vendor.id)
       .flat_map(hours_of)
-      .filter(hour => not away.has(hour))
+      .filter(hour => not excused.has(hour))
     if given.is_empty() and asked.is_empty() { continue }
 
     worked = given.flat_map(hours_of)

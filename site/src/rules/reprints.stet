@@ -2,6 +2,7 @@
 import ./blocks { Block, VendorId }
 import ./explain
 import ./office { CardLine, Office }
+import ./wording
 
 // What's only on a vendor's issued card, and what's only on the one that would be printed now.
 pub data Reprint { key vendor: VendorId, lost: List<CardLine>, gained: List<CardLine> }
@@ -113,7 +114,7 @@ fn changed(was: CardLine, now: CardLine) -> Text {
     )
   }
 
-  "Changed {label(was)}: {explain.listed(parts)}."
+  "Changed {label(was)}: {wording.listed(parts)}."
 }
 
 fn label(line: CardLine) -> Text { "{line.name}, {line.block.span.label()}" }

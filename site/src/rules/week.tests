@@ -1,9 +1,11 @@
 import sim
 import ./backup
 import ./blocks { BlockId }
+import ./calendar
 import ./edits
 import ./explain
 import ./fates
+import ./going_away
 import ./ground { Explanation }
 import ./helpers { ann, block, bob, cat, first_monday, market, small_office, span, station, steps }
 import ./hours { Length, Span }
@@ -11,8 +13,6 @@ import ./issuing
 import ./model { go_round_the_room }
 import ./roster
 import ./standing { PastWeek }
-import ./calendar
-import ./going_away
 
 test "a regular's hours are given away once they're released, and not before" {
   var entered = small_office()
@@ -253,14 +253,14 @@ fn move_to(edit entered: Office, kind: edits.Kind, moved: Block, dated: Dated) {
 
 test "whatever is edited after issuing, fixed blocks stand, and the rest matches the model" (
   town: Town,
-  first_away: u8,
+  first_hand_back: u8,
   late_edits: [LateEdit; 8],
 ) {
   var entered = town.to_office()
   issuing.issue_cards(edit entered)
   expect settle(entered).awards == go_round_the_room(town.to_office()).board
 
-  for late_edit in [LateEdit.hand_back(first_away)] + late_edits[..] {
+  for late_edit in [LateEdit.hand_back(first_hand_back)] + late_edits[..] {
     before = copy entered
     late_edit.apply(edit entered) catch _ { entered = copy before }
     (settled, meeting) = (settle(entered), go_round_the_room(entered))

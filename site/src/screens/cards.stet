@@ -4,7 +4,7 @@ import ../desk
 import ../rules/absences
 import ../rules/blocks { Block }
 import ../rules/office { Vendor }
-import ../wording
+import ../rules/wording
 import ./issue_panel { IssuePanel }
 
 pub view Cards() {

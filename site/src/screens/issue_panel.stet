@@ -3,7 +3,7 @@ import widgets/dialog
 import ../desk
 import ../dialogs { WithdrawQuestion }
 import ../rules/issuing
-import ../wording
+import ../rules/wording
 
 action settle_afresh() {
   skip if running

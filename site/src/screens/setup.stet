@@ -7,6 +7,7 @@ import ../rules/explain
 import ../rules/hours { Day, Length, closing, opening }
 import ../rules/office { Pitch, Vendor }
 import ../rules/roster { PitchDetails }
+import ../rules/wording
 import ../set_week { WeekDate }
 import ./setup_dialogs { PitchDialog, VendorDialog }
 
@@ -46,7 +47,7 @@ view Pitches() {
               </span>
               if not neighbours.is_empty() {
                 <span class="badge">
-                  "Too close to {explain.listed(neighbours.map(it => it.name))}"
+                  "Too close to {wording.listed(neighbours.map(it => it.name))}"
                 </span>
               }
             </span>

@@ -3,8 +3,8 @@ import text_search
 import widgets/combobox { MultiSelect, Option }
 import widgets/dialog { Dialog }
 import ../desk
-import ../labels { Problem }
 import ../dialogs { CloseWhenGone, follow }
+import ../labels { Problem }
 import ../rules/blocks { PitchId }
 import ../rules/office { Pitch, Vendor }
 import ../rules/roster { PitchDetails }

@@ -6,7 +6,7 @@ import ../labels { VendorName }
 import ../rules/blocks { VendorId }
 import ../rules/standing
 import ../rules/week
-import ../wording
+import ../rules/wording
 
 data Row { key vendor: Int, name: Text, pick: Int, busy: Int, hours: Int, missed: Int }
 Row is Fields

@@ -1,8 +1,8 @@
 import test_tabs { css }
+import ../rules/calendar
 import ../rules/edits
 import ../rules/helpers { market, span }
 import ../scene { open_with, small_week }
-import ../rules/calendar
 
 with test_tabs
 

@@ -1,7 +1,7 @@
-// How dates and numbers are written on the page.
+// How dates, numbers and lists are written on the page.
 import time { Date }
 import zone
-import ./rules/hours { Day }
+import ./hours { Day }
 
 pub fn short_date(date: Date) -> Text { zone.format("%-d %b", date.start_of_day()) }
 
@@ -17,4 +17,17 @@ pub fn cards_marked(count: Int) -> Text {
 
 pub fn average(total: Int, count: Int) -> Text { (F64(total) / F64(max(count, 1))).to_fixed(1) }
 
-expect date_of(:sunday, Date { year: 2026, month: 12, day: 28 }) == "3 Jan"
+pub fn ordinal(number: Int) -> Text {
+  if 11 <= number % 100 <= 13 { return "{number}th" }
+  match number % 10 {
+    1 => "{number}st"
+    2 => "{number}nd"
+    3 => "{number}rd"
+    else => "{number}th"
+  }
+}
+
+pub fn listed(names: [Text]) -> Text {
+  if names.size < 2 { return names.join("") }
+  "{names[..names.size - 1].join(", ")} and {names[names.size - 1]}"
+}

@@ -1,12 +1,13 @@
-// The fixed blocks, and then every waiting request in the order that it was heard, with the reasons
-// for its answer.
+// The Turns screen: what has become of every request, and why. Those that were waiting are in the
+// order that they were heard.
 import ../desk
 import ../labels { FateBadge, Reasons, VendorName, WhenIssued }
 import ../rules/explain
 import ../rules/fates { Fate, Outcome }
 import ../rules/standing { weeks_remembered }
+import ../rules/wording
 
-pub view Rounds() {
+pub view Turns() {
   var only: Outcome? = none
 
   live shown = desk.request_fates.filter(it => @only is none or it.outcome() == @only)
@@ -62,7 +63,7 @@ view Away(answers: [Fate]) {
   <section class="sheet round">
     <h2>"Away this week"</h2>
     <p class="hint">
-      "{explain.listed(vendors.map(it => it.name))} {if vendors.size == 1 { "is" } else { "are" }} away, so any regular hours of theirs count as released."
+      "{wording.listed(vendors.map(it => it.name))} {if vendors.size == 1 { "is" } else { "are" }} away, so any regular hours of theirs count as released."
     </p>
     <ol>
       for vendor in vendors {
@@ -80,7 +81,7 @@ view Answer(fate: Fate) {
   <li>
     <div class="who">
       <VendorName vendor={request.vendor}/>
-      <small class="hint">"{explain.ordinal(desk.office.rank_of(request))} choice"</small>
+      <small class="hint">"{wording.ordinal(desk.office.rank_of(request))} choice"</small>
     </div>
     <div class="what">
       <b>{desk.office.place_and_time(request)}</b>

@@ -1,59 +1,43 @@
 // A vendor's week away. Tests that are numbered are the owner's cases.
 import test_tabs { BrowserTab, css, open_tab }
-import ./march { cal, library, usual_entries, with_requests }
 import ./rules/backup
 import ./rules/edits
 import ./rules/going_away
-import ./rules/helpers { ann, bob, market, span, station }
 import ./rules/office { Office }
-import ./scene { click_each, open_with, saved }
+import ./rules/offices {
+  ann, bob, cal, library, market, monday_morning, span, station, tuesday_midday, usual_entries,
+  with_requests,
+}
 import ./staff {
-  add_hours, anns_station, board, bobs_market, bobs_station, cals_station, gained, issue, lost,
-  marks, older_save, open_backup, open_issued, set_date, shares, turns, early_station,
+  add_hours, anns_market, anns_station, board, bobs_market, bobs_station, cals_market, cals_station,
+  card, carry_to_laptop, click_each, close_week, early_station, gained, hand_back, issue, lost,
+  marks, older_save, open_issued, open_with, pick_order, pieces, saved, set_date, shares,
+  toggle_away, turns,
 }
 
 with test_tabs
 
 const box = "Away this week"
-const monday = span(8, 11)
-const tuesday = span(10, 13, day: :tuesday)
-const anns_market = "Ann, Market, Tue 10:00–13:00"
-const cals_market = "Cal, Market, Tue 10:00–13:00"
 const early_library = "Library, Mon 8:00–11:00"
-
-fn toggle(tab: BrowserTab, name: Str) { click_each(tab, "Board/Draw for {name}/{box}") }
-
-fn pick_order(tab: BrowserTab) -> List<Text> {
-  tab.click("Board")
-  tab.texts(css(".pick-order :is(.vendor-name, .badge)"))
-}
-
-// Returns all that a card says under its heading.
-fn card(tab: BrowserTab, name: Str) -> List<Text> {
-  tab.click("Cards")
-  tab.texts(css("article[aria-label^={name}] :is(li, p, footer)"))
-}
-
-fn close_week(tab: BrowserTab) { click_each(tab, "Close the week…/Close the week") }
 
 // Cal is the regular at the library on Monday, and Ann asks for those hours.
 fn with_cal_at_the_library() -> Office {
-  var entered = with_requests([(ann, library, monday)])
-  edits.add_block(edit entered, :regular, cal, library, monday)
+  var entered = with_requests([(ann, library, monday_morning)])
+  edits.add_block(edit entered, :regular, cal, library, monday_morning)
   entered
 }
 
 test "1: an away vendor keeps their place and misses nothing, and each tick is one step" {
   set_time_limit(120s)
   tab = open_with(usual_entries())
-  toggle(tab, "Ann")
+  toggle_away(tab, "Ann")
   expect board(tab) == ["{bobs_station}, awarded", "{cals_market}, awarded"]
   expect pick_order(tab) == ["Ann", "Away", "Bob", "Cal"]
   expect tab.texts(css(".request :is(.place, b, .badge)")) == ["1", "Station", "Away"]
   expect shares(tab, "Ann") == ["1", "0 h · 0%", "0", "0"]
   expect card(tab, "Ann") == ["Away this week"]
 
-  toggle(tab, "Ann")
+  toggle_away(tab, "Ann")
   expect board(tab) == ["{anns_station}, awarded", "{bobs_market}, awarded"]
   expect saved(tab) == usual_entries() and not tab.is_checked(box)
 
@@ -66,7 +50,7 @@ test "1: an away vendor keeps their place and misses nothing, and each tick is o
 test "2: closing records nothing for an away vendor, and clears the tick" {
   set_time_limit(120s)
   tab = open_with(usual_entries())
-  toggle(tab, "Ann")
+  toggle_away(tab, "Ann")
   close_week(tab)
   expect saved(tab).history[0].shares.map(it => (it.vendor, it.hours, it.busy, it.missed))
     == [(bob, 3, 3, 3), (cal, 3, 0, 3)]
@@ -78,13 +62,13 @@ test "2: closing records nothing for an away vendor, and clears the tick" {
 test "3: an away vendor is nobody's rival" {
   set_time_limit(120s)
   tab = open_with(with_requests([
-    (ann, station, monday),
-    (ann, market, tuesday),
-    (bob, market, tuesday),
-    (cal, station, monday),
+    (ann, station, monday_morning),
+    (ann, market, tuesday_midday),
+    (bob, market, tuesday_midday),
+    (cal, station, monday_morning),
   ]))
   expect board(tab) == ["{anns_station}, awarded", "{bobs_market}, awarded"]
-  toggle(tab, "Cal")
+  toggle_away(tab, "Cal")
   expect board(tab) == ["{anns_station}, awarded", "{anns_market}, awarded"]
   tab.click("Tuesday")
   expect tab.is_visible("{bobs_market}, refused")
@@ -101,13 +85,13 @@ test "4: an away regular's hours count as released, and a separate release outla
   edits.set_released(edit entered, entered.ground.regulars[1].block.id, true)
   next_day = "Library, Tue 8:00–11:00"
   tab = open_with(entered)
-  toggle(tab, "Cal")
+  toggle_away(tab, "Cal")
   expect board(tab) == ["Ann, {early_library}, awarded", "Ann, {next_day}, awarded"]
   expect tab.texts(css(".regular .badge")) == ["Away", "Released"]
   expect card(tab, "Cal") == ["Away this week"]
 
   if each(true, false) {
-    toggle(tab, "Cal")
+    toggle_away(tab, "Cal")
     expect board(tab) == ["Cal, {early_library}, regular", "Ann, {next_day}, awarded"]
   } else {
     close_week(tab)
@@ -117,22 +101,19 @@ test "4: an away regular's hours count as released, and a separate release outla
 
 test "5: what's drawn while away waits for the vendor, after a reload, in a tab or in a backup" {
   set_time_limit(120s)
-  (tab, other) = (open_with(with_requests([(bob, market, tuesday)])), open_tab("/"))
-  toggle(tab, "Ann")
+  (tab, other) = (open_with(with_requests([(bob, market, tuesday_midday)])), open_tab("/"))
+  toggle_away(tab, "Ann")
   click_each(tab, "Tuesday/Regular")
   add_hours(tab, "Market", "10:00", "13:00")
   click_each(tab, "Monday/Request")
   add_hours(tab, "Station", "8:00", "11:00")
   tab.reload()
-  click_each(tab, "Backups/Download a backup")
-  laptop = open_tab("/", browser: "laptop")
-  open_backup(laptop, tab.downloads()[0].body)
-  laptop.click("Replace")
+  laptop = carry_to_laptop(tab)
   for each_tab in [tab, other, laptop] {
     expect board(each_tab) == ["{bobs_market}, awarded"] and each_tab.is_checked(box)
   }
 
-  toggle(other, "Ann")
+  toggle_away(other, "Ann")
   expect board(tab) == ["{anns_station}, awarded", "{anns_market}, regular"]
   tab.click("Tuesday")
   expect tab.is_visible("{bobs_market}, refused") and not tab.is_checked(box)
@@ -141,10 +122,10 @@ test "5: what's drawn while away waits for the vendor, after a reload, in a tab 
 test "6: going away from an issued week marks the cards, and coming straight back clears them" {
   set_time_limit(120s)
   tab = open_issued(with_cal_at_the_library())
-  toggle(tab, "Cal")
+  toggle_away(tab, "Cal")
   expect board(tab) == ["Ann, {early_library}, awarded"]
   expect marks(tab) == [gained("Ann", early_library), lost("Cal", early_library)]
-  toggle(tab, "Cal")
+  toggle_away(tab, "Cal")
   expect board(tab) == ["Cal, {early_library}, regular"] and marks(tab).is_empty()
 }
 
@@ -155,7 +136,7 @@ test "7: an older save opens with nobody away, and setting the date leaves a tic
   tab.store(:local, "office", each(older_save, older_save.replace(`"close":[]`, with_an_issue)))
   tab.reload()
   expect pick_order(tab) == ["Ann", "Bob", "Cal"]
-  toggle(tab, "Ann")
+  toggle_away(tab, "Ann")
   set_date(tab, "2027-04-05")
   expect tab.is_visible("Week of 5 April 2027") and pick_order(tab) == ["Ann", "Away", "Bob", "Cal"]
   expect board(tab) == ["{bobs_station}, awarded", "{cals_market}, awarded"]
@@ -166,7 +147,7 @@ test "going away hands back the vendor's fixed blocks, and moves nobody else's" 
   tab = open_issued(usual_entries())
   issued = saved(tab)
   expect tab.is_visible("Ticking this hands back their fixed blocks.")
-  toggle(tab, "Ann")
+  toggle_away(tab, "Ann")
   expect board(tab) == ["{cals_station}, awarded", "{bobs_market}, fixed"]
   expect marks(tab) == [lost("Ann", early_station), gained("Cal", early_station)]
   expect card(tab, "Ann") == ["Away this week"]
@@ -177,7 +158,7 @@ test "going away hands back the vendor's fixed blocks, and moves nobody else's" 
       expect saved(tab) == issued
     }
     "untick" => {
-      toggle(tab, "Ann")
+      toggle_away(tab, "Ann")
       expect board(tab) == ["{anns_station}, awarded", "{bobs_market}, fixed"]
       expect marks(tab).is_empty()
     }
@@ -185,7 +166,7 @@ test "going away hands back the vendor's fixed blocks, and moves nobody else's" 
       set_date(tab, "2027-04-05")
       tab.click("End the issue")
       expect board(tab) == ["{bobs_station}, awarded", "{cals_market}, awarded"]
-      toggle(tab, "Ann")
+      toggle_away(tab, "Ann")
       expect saved(tab) == Office { ..usual_entries(), monday: saved(tab).monday }
     }
   }
@@ -194,21 +175,21 @@ test "going away hands back the vendor's fixed blocks, and moves nobody else's" 
 test "a regular can't come back to hours that have been fixed for someone else" {
   set_time_limit(120s)
   tab = open_with(with_cal_at_the_library())
-  toggle(tab, "Cal")
+  toggle_away(tab, "Cal")
   issue(tab)
   issued = saved(tab)
-  toggle(tab, "Cal")
+  toggle_away(tab, "Cal")
   expect tab.has_text(css("body"), "Ann has a fixed block at {early_library}.")
   expect tab.is_checked(box) and saved(tab) == issued
 
-  staff.hand_back(tab, "Ann, {early_library}")
-  toggle(tab, "Cal")
+  hand_back(tab, "Ann, {early_library}")
+  toggle_away(tab, "Cal")
   expect board(tab) == ["Cal, {early_library}, regular"]
 }
 
 test "Turns says who's away, lists their requests by rank, and names none of them as a rival" {
   tab = open_with(usual_entries())
-  toggle(tab, "Cal")
+  toggle_away(tab, "Cal")
   unheard = "Cal is away this week, so this request isn't heard, and doesn't count as missed."
   said = turns(tab)
   expect said[3] == "Given in full. It was contested by Bob, so it used up a turn."
@@ -220,8 +201,8 @@ test "Turns says who's away, lists their requests by rank, and names none of the
 
 test "a regular's blocks and Turns say that they're away, though they've asked for nothing" {
   tab = open_with(with_cal_at_the_library())
-  toggle(tab, "Cal")
-  expect scene.pieces(tab) == ["Ann 8:00–11:00", "Cal away"]
+  toggle_away(tab, "Cal")
+  expect pieces(tab) == ["Ann 8:00–11:00", "Cal away"]
   tab.click("Cal, {early_library}, away")
   expect tab.is_visible("Cal is away this week, so these hours count as released.")
   click_each(tab, "Close/Turns")
@@ -232,21 +213,21 @@ test "a block that was fixed shows once, as away, and says what coming back will
   set_time_limit(120s)
   tab = open_issued(usual_entries())
   is_separate = each(false, true)
-  if is_separate { staff.hand_back(tab, anns_station) }
-  toggle(tab, "Ann")
+  if is_separate { hand_back(tab, anns_station) }
+  toggle_away(tab, "Ann")
   note = if is_separate {
     "Ann had already handed back 8:00–11:00, and coming back won't cancel that."
   } else {
     "Going away handed back its fixed block, 8:00–11:00. If Ann comes back, it waits like any other request."
   }
 
-  expect scene.pieces(tab).filter(it => it.starts_with("Ann")) == ["Ann away"]
+  expect pieces(tab).filter(it => it.starts_with("Ann")) == ["Ann away"]
   tab.click("{anns_station}, away")
   expect tab.is_visible(note) and tab.is_visible("Cancel the hand-back") == is_separate
   tab.click("Close")
   expect turns(tab).last() == note and not turns(tab).has("Handed back")
 
-  toggle(tab, "Ann")
+  toggle_away(tab, "Ann")
   expect tab.is_visible("{anns_station}, {if is_separate { "handed back" } else { "awarded" }}")
 }
 
@@ -264,7 +245,7 @@ test "a week with someone away fits a phone, and clicking about in it at random 
   set_time_limit(120s)
   tab = open_issued(usual_entries())
   tab.resize(360, 740)
-  toggle(tab, "Bob")
+  toggle_away(tab, "Bob")
   expect tab.is_visible(css(".pick-order .badge"))
   for screen in ["Turns", "Cards", "Board"] {
     tab.click(screen)

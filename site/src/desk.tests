@@ -1,6 +1,7 @@
 import test_tabs { BrowserTab, css }
+import ./rules/offices { small_week }
 import ./rules/roster
-import ./scene { open_with, saved, small_week }
+import ./staff { add_vendor, open_with, saved }
 
 with test_tabs
 
@@ -21,7 +22,7 @@ test "a tab that missed another's save catches up, and keeps what was typed for 
   expect saved(tab) == theirs
   expect tab.has_text(css(".alert"), "Another tab has changed the board")
   tab.click("Add")
-  expect saved(tab).vendors.map(it => it.name) == ["Ann", "Bob", "Cat", "Dee", "Eve"]
+  expect saved(tab).vendors.map(it => it.name) == ["Ann", "Bob", "Cal", "Dee", "Eve"]
 }
 
 test "no button in a tab that's behind erases the save that it missed" {
@@ -38,8 +39,8 @@ test "no button in a tab that's behind erases the save that it missed" {
     "Edit vendor Bob/Remove",
     "Edit pitch Steps/Remove",
     "Board/Open Station, Mon 8:00–11:00/Remove",
-    "Board/Draw for Cat/Add hours/Add",
-    "Board/Draw for Cat/Open Station, Mon 15:00–19:00/Release for this week",
+    "Board/Draw for Cal/Add hours/Add",
+    "Board/Draw for Cal/Open Station, Mon 15:00–19:00/Release for this week",
   )
   for button in buttons.split('/') { tab.click(button) }
   expect saved(tab) == theirs
@@ -50,12 +51,10 @@ test "no button in a tab that's behind erases the save that it missed" {
 
 test "while the browser's storage is full, changes still add up, and are saved once there's room" {
   tab = open_with(small_week())
-  tab.click("Setup")
   for (name, is_full) in [("Dee", true), ("Eve", true), ("Fay", false)] {
     tab.set_storage_full(is_full)
-    tab.type("New vendor's name", name)
-    tab.click("Add")
+    add_vendor(tab, name)
   }
 
-  expect saved(tab).vendors.map(it => it.name) == ["Ann", "Bob", "Cat", "Dee", "Eve", "Fay"]
+  expect saved(tab).vendors.map(it => it.name) == ["Ann", "Bob", "Cal", "Dee", "Eve", "Fay"]
 }

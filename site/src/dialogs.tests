@@ -1,36 +1,33 @@
 // A form may stay open while another tab changes what it's about.
 import test_tabs { BrowserTab, css, open_tab, role }
-import ./march { usual_entries }
-import ./rules/backup
-import ./rules/helpers { market }
+import ./rules/offices { after_closing, library, market, regular_hours, small_week, usual_entries }
 import ./rules/roster { PitchDetails }
-import ./scene { click_each, open_with, regular_hours, saved, small_week }
-import ./staff { open_backup }
+import ./staff { add_vendor, click_each, close_week, open_backup, open_with, replace_office, saved }
 
 with test_tabs
 
-const cats_hours = "Draw for Cat/Open Station, Mon 15:00–19:00"
+const cals_hours = "Draw for Cal/Open Station, Mon 15:00–19:00"
 
 test "saving a form that was left open doesn't give away hours that a regular has gained since" {
   (first, second) = (open_with(small_week()), open_tab("/"))
-  for tab in [first, second] { click_each(tab, cats_hours) }
+  for tab in [first, second] { click_each(tab, cals_hours) }
   second.type("From", "8:00")
   second.click("Save")
   first.click("Save")
-  expect regular_hours(saved(first)) == ["Cat, Station, Mon 8:00–19:00, held"]
+  expect regular_hours(saved(first)) == ["Cal, Station, Mon 8:00–19:00, held"]
 }
 
 test "hours that were being added for one vendor aren't given to another" {
   (first, second) = (open_with(small_week()), open_tab("/"))
-  click_each(first, "Draw for Cat/Regular/Add hours")
-  click_each(second, "Setup/Edit vendor Cat/Remove")
+  click_each(first, "Draw for Cal/Regular/Add hours")
+  click_each(second, "Setup/Edit vendor Cal/Remove")
   expect first.count(role(:dialog)) == 0 and regular_hours(saved(first)).is_empty()
 }
 
 test "hours that were being added for the first pick are still theirs when the order changes" {
   (first, second) = (open_with(small_week()), open_tab("/"))
   click_each(first, "Regular/Add hours")
-  click_each(second, "Close the week…/Close the week")
+  close_week(second)
   expect first.is_visible("Add regular hours for Ann")
   first.click("Add")
   expect regular_hours(saved(first))[0] == "Ann, Station, Mon 7:00–9:00, held"
@@ -38,9 +35,7 @@ test "hours that were being added for the first pick are still theirs when the o
 
 test "a vendor's form isn't left to remove whoever gets their id after an undo" {
   (first, second) = (open_with(small_week()), open_tab("/"))
-  second.click("Setup")
-  second.type("New vendor's name", "Dee")
-  second.click("Add")
+  add_vendor(second, "Dee")
   click_each(first, "Setup/Edit vendor Dee")
   expect first.is_visible("Remove")
   second.click("Undo")
@@ -53,10 +48,10 @@ test "a vendor's form isn't left to remove whoever gets their id after an undo" 
 data Field { opener: Text, label: Text, typed: Text }
 
 const fields: List<Field> = [
-  Field { opener: cats_hours, label: "Pitch", typed: "Market" },
-  Field { opener: cats_hours, label: "Day", typed: "Friday" },
-  Field { opener: cats_hours, label: "From", typed: "9:00" },
-  Field { opener: cats_hours, label: "Until", typed: "17:00" },
+  Field { opener: cals_hours, label: "Pitch", typed: "Market" },
+  Field { opener: cals_hours, label: "Day", typed: "Friday" },
+  Field { opener: cals_hours, label: "From", typed: "9:00" },
+  Field { opener: cals_hours, label: "Until", typed: "17:00" },
   Field { opener: "Setup/Edit pitch Steps", label: "Name", typed: "Pier" },
   Field { opener: "Setup/Edit pitch Steps", label: "Where to stand", typed: "By the rail" },
   Field { opener: "Setup/Edit vendor Bob", label: "Name", typed: "Robert" },
@@ -80,7 +75,7 @@ test "two tabs that fill in one form save what one tab would have, whichever fie
 
 test "a dialog closes when what it's about has gone, and stays closed if that comes back" {
   (opener, remover) = each(
-    (cats_hours, "Remove"),
+    (cals_hours, "Remove"),
     ("Setup/Edit vendor Bob", "Remove"),
     ("Setup/Edit pitch Steps", "Remove"),
     ("Close the week…", "Close the week"),
@@ -107,9 +102,8 @@ test "what's been typed in a field is kept when another tab changes that same fi
 
 // Adds a vendor and then a pitch, which get the same ids whatever they're called.
 fn add_to_setup(tab: BrowserTab, vendor: Str, pitch: Str) {
-  tab.click("Setup")
-  tab.type("New vendor's name", vendor)
-  click_each(tab, "Add/Add a pitch")
+  add_vendor(tab, vendor)
+  tab.click("Add a pitch")
   tab.type("Name", pitch)
   tab.click("Save")
 }
@@ -175,7 +169,7 @@ test "a vendor's forms stay open when another tab only renames them" {
 
 test "a pitch's form outlasts a neighbour, and then saves no mark for it" {
   var entered = usual_entries()
-  details = PitchDetails { id: market, name: "Market", neighbours: [march.library] }
+  details = PitchDetails { id: market, name: "Market", neighbours: [library] }
   roster.save_pitch(edit entered, details)
   (first, second) = (open_with(entered), open_tab("/"))
   click_each(first, "Setup/Edit pitch Market")
@@ -191,9 +185,9 @@ test "a pitch's form outlasts a neighbour, and then saves no mark for it" {
 test "a form that closes by itself says so once, and a question that's overtaken just goes" {
   set_time_limit(120s)
   (opener, other_steps, notices) = each(
-    (cats_hours, "{cats_hours}/Remove", 1),
-    (cats_hours, "Backups/Start an empty board/Replace", 1),
-    (cats_hours, "Backups/Load the sample town/Replace", 1),
+    (cals_hours, "{cals_hours}/Remove", 1),
+    (cals_hours, "Backups/Start an empty board/Replace", 1),
+    (cals_hours, "Backups/Load the sample town/Replace", 1),
     ("Close the week…", "Close the week…/Close the week", 0),
     ("Close the week…", "Backups/Load the sample town/Replace", 0),
     ("Backups/Start an empty board", "Backups/Load the sample town/Replace", 0),
@@ -208,8 +202,7 @@ test "a form that closes by itself says so once, and a question that's overtaken
 test "the form for closing says that it has gone, if the office is replaced within the same week" {
   (first, second) = (open_with(usual_entries()), open_tab("/"))
   first.click("Close the week…")
-  open_backup(second, backup.write(march.after_closing(0)))
-  second.click("Replace")
+  replace_office(second, after_closing(0))
   expect first.count(css("dialog")) == 0
   expect first.has_text(css("body"), "The form closed without saving")
 }

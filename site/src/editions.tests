@@ -1,4 +1,4 @@
-import ./march { usual_entries }
+import ./rules/offices { usual_entries }
 
 test "an office is another one unless it differs just in its edition or its next id" {
   shown = as_new(usual_entries())

@@ -1,16 +1,18 @@
 // The week after its cards are issued. Tests that are numbered are the owner's cases.
 import test_tabs { css, open_tab, role }
-import ./march { cal, library, usual_entries, with_requests }
 import ./rules/backup
 import ./rules/edits
-import ./rules/helpers { ann, bob, market, span, station }
 import ./rules/issuing
 import ./rules/office { Office }
-import ./scene { click_each, open_with, saved }
+import ./rules/offices {
+  after_closing, ann, bob, cal, library, market, monday_morning, span, station, usual_entries,
+  with_a_doubled_record, with_requests,
+}
 import ./staff {
-  add_hours, anns_station, board, bobs_market, bobs_station, cals_station, early_station, gained,
-  hand_back, issue, lost, marks, older_save, open_backup, open_issued, remove_request, set_date,
-  shares, turns,
+  add_hours, anns_station, board, bobs_market, bobs_station, cals_market, cals_station,
+  carry_to_laptop, click_each, early_station, gained, hand_back, issue, lost, marks, older_save,
+  open_backup, open_issued, open_with, pick_order, remove_request, saved, set_date, shares,
+  swap_first_two, turns,
 }
 
 with test_tabs
@@ -89,7 +91,7 @@ test "2: settling afresh asks first, and is one step" {
   expect saved(tab) == before
 
   click_each(tab, "Settle afresh/Unfix every block")
-  expect board(tab) == ["{bobs_station}, awarded", "Cal, Market, Tue 10:00–13:00, awarded"]
+  expect board(tab) == ["{bobs_station}, awarded", "{cals_market}, awarded"]
   expect marks(tab) == [
     lost("Ann", early_station),
     "Reprint Bob's card Lost Market, Tue 10:00–13:00. Gained {early_station}.",
@@ -115,8 +117,8 @@ test "3: a hand-back frees the block, isn't missed, and ends when the week is cl
   expect saved(tab).history[0].shares.map(it => (it.vendor, it.hours, it.busy, it.missed))
     == [(bob, 3, 0, 3), (cal, 3, 3, 3)]
   expect tab.is_visible("Week of 15 March 2027") and not tab.is_visible("Cards issued")
-  expect board(tab) == ["{bobs_station}, awarded", "Cal, Market, Tue 10:00–13:00, awarded"]
-  expect tab.texts(css(".pick-order .vendor-name")) == ["Bob", "Ann", "Cal"]
+  expect board(tab) == ["{bobs_station}, awarded", "{cals_market}, awarded"]
+  expect pick_order(tab) == ["Bob", "Ann", "Cal"]
   expect tab.is_visible("{anns_station}, refused") and marks(tab).is_empty()
   tab.click("Close the week…")
   expect not tab.has_text(css("dialog"), "marked")
@@ -127,10 +129,7 @@ test "4: a late request gets what a fixed block leaves, and doesn't grow once it
   tab = open_issued(with_requests([(bob, station, span(8, 11))]))
   add_hours(tab, "Station", "8:00", "14:00")
   tab.reload()
-  click_each(tab, "Backups/Download a backup")
-  other = open_tab("/", browser: "laptop")
-  open_backup(other, tab.downloads()[0].body)
-  other.click("Replace")
+  other = carry_to_laptop(tab)
   for either in [tab, other] {
     expect board(either) == ["{bobs_station}, fixed", "Ann, Station, Mon 11:00–14:00, awarded"]
     expect turns(either).has("Bob has Station 8:00–11:00 as a fixed block.")
@@ -154,11 +153,10 @@ test "4: a late request gets what a fixed block leaves, and doesn't grow once it
 
 test "5: a vendor gets none of the hours that they handed back, until they cancel that" {
   set_time_limit(120s)
-  morning = span(8, 11)
   tab = open_issued(with_requests([
-    (ann, station, morning),
-    (ann, market, morning),
-    (bob, station, morning),
+    (ann, station, monday_morning),
+    (ann, market, monday_morning),
+    (bob, station, monday_morning),
   ]))
   hand_back(tab, anns_station)
   expect board(tab) == ["{bobs_station}, awarded"]
@@ -273,16 +271,16 @@ test "setting the date within the issued week asks nothing, and keeps the issue"
 }
 
 test "going back from an issued week asks once, about the records and the issue" {
-  tab = open_issued(march.after_closing(2))
+  tab = open_issued(after_closing(2))
   set_date(tab, "2027-03-15")
   expect tab.has_text(css("dialog"), "1 closed week will be forgotten.")
   expect tab.has_text(css("dialog"), "Leaving it ends the issue")
   tab.click("Reopen")
-  expect saved(tab) == march.after_closing(1)
+  expect saved(tab) == after_closing(1)
 }
 
 test "reopening the board's own week keeps its issue" {
-  tab = open_issued(march.with_a_doubled_record())
+  tab = open_issued(with_a_doubled_record())
   issued = saved(tab)
   click_each(tab, "Setup/Set")
   expect not tab.has_text(css("dialog"), "ends the issue")
@@ -291,7 +289,7 @@ test "reopening the board's own week keeps its issue" {
 }
 
 test "a question goes when another tab issues the cards, since a yes would undo that" {
-  (tab, other) = (open_issued(march.after_closing(2)), open_tab("/"))
+  (tab, other) = (open_issued(after_closing(2)), open_tab("/"))
   other.click("Draw for Cal")
   add_hours(other, "Market", "8:00", "11:00")
   if each(true, false) {
@@ -344,13 +342,13 @@ test "each screen follows another tab that removes a hand-back and a fixed block
   for at in [2, 0] { edits.remove_block(edit theirs, theirs.requests[at].id) }
   tab.store(:local, "office", backup.write(theirs))
   expect not tab.has_text(css("body"), words)
-  expect board(tab) == ["{bobs_station}, awarded", "Cal, Market, Tue 10:00–13:00, awarded"]
+  expect board(tab) == ["{bobs_station}, awarded", "{cals_market}, awarded"]
 }
 
 test "reranking moves no fixed block, and the replay starts with them on the board" {
   tab = open_with(after_a_hand_back())
   tab.click("Draw for Bob")
-  scene.swap_first_two(tab)
+  swap_first_two(tab)
   expect tab.texts(css(".request :is(.place, b, .badge)"))
     == ["1", "Market", "Fixed", "2", "Station", "Refused"]
   click_each(tab, "Watch it settle/Pause")

@@ -1,31 +1,24 @@
 import test_tabs { BrowserTab, css, open_tab, role }
-import ./march { usual_entries }
 import ./rules/calendar
-import ./scene { open_with, pieces, small_week }
+import ./rules/offices { small_week, usual_entries }
+import ./staff {
+  add_vendor, carry_to_laptop, click_each, open_backup, open_with, pick_order, pieces, saved,
+  set_date,
+}
 
 with test_tabs
 
-fn open_file(tab: BrowserTab, contents: [u8]) {
-  tab.add_file("backup.json", "application/json", contents)
-  tab.click("Backups")
-  tab.type("Open a backup", "backup.json")
-}
-
 test "a backup carries the board to another browser" {
   tab = open_with(small_week())
-  tab.click("Backups")
-  tab.click("Download a backup")
-  other = open_tab("/", browser: "laptop")
-  open_file(other, tab.downloads()[0].body)
-  other.click("Replace")
+  other = carry_to_laptop(tab)
   expect pieces(other) == pieces(tab)
-  scene.click_each(other, "Backups/Download a backup")
+  click_each(other, "Backups/Download a backup")
   expect other.downloads()[0].body == tab.downloads()[0].body
 }
 
 test "a file that isn't a backup changes nothing" {
   tab = open_with(small_week())
-  open_file(tab, "[1, 2]")
+  open_backup(tab, "[1, 2]")
   expect tab.is_visible("That file isn't a backup that this page can read.")
     and tab.is_disabled("Undo")
 }
@@ -35,9 +28,9 @@ test "saved text that can't be read is reported, and is set aside when a backup 
   tab.store(:local, "office", "oops")
   tab.reload()
   expect tab.has_text(css(".alert"), "can't be read")
-  open_file(tab, backup.write(small_week()))
+  open_backup(tab, backup.write(small_week()))
   tab.click("Replace")
-  expect Office { ..scene.saved(tab), edition: 0 } == small_week()
+  expect Office { ..saved(tab), edition: 0 } == small_week()
   expect tab.stored(:local, "office.unread") == "oops"
 }
 
@@ -53,8 +46,7 @@ test "an office starts from nothing and makes its first award" {
   tab.click("Add a pitch")
   tab.type("Name", "Pier")
   tab.click("Save")
-  tab.type("Any day in the week", "2027-06-03")
-  tab.click("Set")
+  set_date(tab, "2027-06-03")
   tab.click("Board")
   tab.click("Add hours")
   tab.click("Add")
@@ -72,7 +64,7 @@ test "a backup that was edited into something the page couldn't have made isn't 
     (`"next_id":15`, `"next_id":9223372036854775807`),
   )
   tab = open_with(small_week())
-  open_file(tab, backup.write(entered).replace(sound, damaged))
+  open_backup(tab, backup.write(entered).replace(sound, damaged))
   expect tab.is_visible("That file isn't a backup that this page can read.")
 }
 
@@ -158,7 +150,7 @@ test "a tab that's open when the save is damaged says that it still has the offi
   tab.store(:local, "office", "oops")
   expect pieces(tab) == ["Ann 8:00–11:00", "Bob refused", "Cal refused"]
   expect warning(tab).contains(still_has_it) and not tab.has_text(css("body"), "sample town")
-  scene.click_each(tab, "Backups/Download a backup")
+  click_each(tab, "Backups/Download a backup")
   expect backup.parse_file(tab.downloads()[0].text()) == usual_entries()
 
   tab.reload()
@@ -198,9 +190,7 @@ test "whatever came before, the warning says truly whether the tab has the offic
       }
       :save_edit | :edit_unsaved => {
         tab.set_storage_full(mishap == :edit_unsaved)
-        tab.click("Setup")
-        tab.type("New vendor's name", "Vendor {at}")
-        tab.click("Add")
+        add_vendor(tab, "Vendor {at}")
         tab.set_storage_full(false)
         if mishap == :save_edit { (is_sample, is_damaged) = (false, false) }
       }
@@ -214,7 +204,7 @@ test "whatever came before, the warning says truly whether the tab has the offic
 test "while the save is damaged, a backup of the very same office saves nothing" {
   tab = open_with(usual_entries())
   tab.store(:local, "office", "oops")
-  open_file(tab, backup.write(usual_entries()))
+  open_backup(tab, backup.write(usual_entries()))
   tab.click("Replace")
   expect warning(tab).contains(still_has_it) and tab.stored(:local, "office") == "oops"
 
@@ -222,5 +212,5 @@ test "while the save is damaged, a backup of the very same office saves nothing"
   tab.type("Shortest useful block", "3 hours")
   expect warning(tab).is_empty()
   tab.reload()
-  expect tab.texts(css(".pick-order .vendor-name")) == ["Ann", "Bob", "Cal"]
+  expect pick_order(tab) == ["Ann", "Bob", "Cal"]
 }

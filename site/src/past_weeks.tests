@@ -1,21 +1,14 @@
 // The records of past weeks decide first pick, so it matters just when they change.
 import random
 import test_tabs { BrowserTab, css, open_tab }
-import ./march { after_closing, recorded_days }
 import ./rules/backup
-import ./rules/helpers { bob }
 import ./rules/office { Office }
-import ./scene { click_each, open_with, pieces, saved }
+import ./rules/offices { after_closing, bob, date, recorded_days, with_a_doubled_record }
+import ./staff {
+  click_each, close_week, open_with, pieces, replace_office, saved, set_date, swap_first_two,
+}
 
 with test_tabs
-
-fn close_week(tab: BrowserTab) { click_each(tab, "Close the week…/Close the week") }
-
-fn set_date(tab: BrowserTab, day: Str) {
-  tab.click("Setup")
-  tab.type("Any day in the week", day)
-  tab.click("Set")
-}
 
 fn close_twice() -> BrowserTab {
   tab = open_with(after_closing(0))
@@ -60,7 +53,7 @@ test "reopening keeps the earlier weeks, and a date after every record asks noth
 }
 
 test "an office with a doubled record opens as it is, and closing that week replaces both" {
-  doubled = march.with_a_doubled_record()
+  doubled = with_a_doubled_record()
   tab = open_with(doubled)
   tab.click("Shares")
   expect tab.texts(css(".past small"))[..3] == ["1 Mar", "8 Mar", "8 Mar"]
@@ -75,7 +68,7 @@ test "an office with a doubled record opens as it is, and closing that week repl
 }
 
 test "the board's own week can be reopened, and its two records count as one week" {
-  tab = open_with(march.with_a_doubled_record())
+  tab = open_with(with_a_doubled_record())
   click_each(tab, "Setup/Set")
   expect tab.has_text(css("dialog"), "1 closed week will be forgotten.")
   tab.click("Reopen")
@@ -93,7 +86,7 @@ test "the question goes when another tab closes a week that it didn't count" {
 test "a yes forgets no week that was saved after the question, whether or not this tab heard" {
   tab = open_with(after_closing(2))
   set_date(tab, "2027-03-15")
-  theirs = Office { ..after_closing(3), monday: march.date(22) }
+  theirs = Office { ..after_closing(3), monday: date(22) }
   is_heard = each(true, false)
   tab.store(:local, "office", backup.write(theirs), is_heard: is_heard)
   if not is_heard { tab.click("Reopen") }
@@ -105,11 +98,7 @@ test "however the date moves, the records are of earlier weeks than the board's,
   var moves = random.new(each(1, 2, 3))
   tab = open_with(after_closing(2))
   for _ in 0..25 {
-    if moves.below(2) == 0 {
-      close_week(tab)
-    } else {
-      set_date(tab, "{march.date(1 + moves.below(31))}")
-    }
+    if moves.below(2) == 0 { close_week(tab) } else { set_date(tab, "{date(1 + moves.below(31))}") }
 
     if tab.is_visible("Reopen") { tab.click("Reopen") }
     entered = saved(tab)
@@ -119,9 +108,9 @@ test "however the date moves, the records are of earlier weeks than the board's,
 }
 
 // The steps have to save some change, or they'd show nothing.
-fn expect_past_kept(tab: BrowserTab, steps: fn()) {
+fn expect_past_kept(tab: BrowserTab, take_steps: fn()) {
   before = saved(tab)
-  steps()
+  take_steps()
   expect saved(tab) != before and saved(tab).history == after_closing(2).history
 }
 
@@ -129,7 +118,7 @@ test "adding hours, reranking, releasing and the two settings leave past weeks a
   tab = close_twice()
   expect_past_kept(tab, () => click_each(tab, "Draw for Cal/Regular/Add hours/Add"))
   expect_past_kept(tab, () => click_each(tab, "Draw for Ann/Request/Add hours/Mon/Tue/Add"))
-  expect_past_kept(tab, () => scene.swap_first_two(tab))
+  expect_past_kept(tab, () => swap_first_two(tab))
   click_each(tab, "Draw for Cal/Open Station, Mon 7:00–9:00")
   expect_past_kept(tab, () => click_each(tab, "Release for this week/Close/Setup"))
   expect_past_kept(tab, () => tab.type("Shortest useful block", "3 hours"))
@@ -192,9 +181,6 @@ test "removing a vendor takes just their own shares, and a backup brings its own
   expect saved(tab).history.map(it => (it.monday, it.shares))
     == before.history.map(it => (it.monday, it.shares.filter(share => share.vendor == bob)))
 
-  tab.add_file("backup.json", "application/json", backup.write(after_closing(3)))
-  tab.click("Backups")
-  tab.type("Open a backup", "backup.json")
-  tab.click("Replace")
+  replace_office(tab, after_closing(3))
   expect Office { ..saved(tab), edition: 0 } == after_closing(3)
 }

@@ -1,13 +1,11 @@
 // What the question before reopening a week has to say.
 import test_tabs { BrowserTab, css, open_tab }
-import ./march { cal, date, usual_entries }
 import ./rules/blocks { VendorId }
 import ./rules/calendar
 import ./rules/going_away
-import ./rules/helpers { ann, bob }
 import ./rules/issuing
-import ./scene { click_each, open_with, saved }
-import ./staff { open_issued, set_date }
+import ./rules/offices { after_closing, ann, bob, cal, date, usual_entries }
+import ./staff { close_week, open_issued, open_with, saved, set_date, toggle_away }
 
 with test_tabs
 
@@ -18,9 +16,9 @@ fn question(tab: BrowserTab) -> Text { tab.texts(css("dialog > p")).join("") }
 
 test "the question says that the cards may differ, and who'll be away" {
   tab = open_issued(usual_entries())
-  click_each(tab, "Close the week…/Close the week")
+  close_week(tab)
   is_ticked = each(true, false)
-  if is_ticked { click_each(tab, "Draw for Ann/Away this week") }
+  if is_ticked { toggle_away(tab, "Ann") }
   before = saved(tab)
 
   set_date(tab, "2027-03-08")
@@ -56,7 +54,7 @@ test "whatever the office, the question tells just what a yes goes on to do" {
 }
 
 test "the question goes when another tab changes who's ticked, since it named them" {
-  (tab, other) = (open_with(march.after_closing(1)), open_tab("/"))
+  (tab, other) = (open_with(after_closing(1)), open_tab("/"))
   for _ in ["tick", "untick"] {
     set_date(tab, "2027-03-08")
     expect tab.is_visible("Reopen")

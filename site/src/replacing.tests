@@ -1,14 +1,13 @@
 // An id only means something in the office that gave it out. So no dialog may outlast that office,
 // or take one vendor for another who has the same id.
 import test_tabs { BrowserTab, css, open_tab }
-import ./march { after_closing }
 import ./rules/backup
 import ./rules/issuing
 import ./rules/office { Office }
+import ./rules/offices { after_closing, date }
 import ./rules/roster
 import ./sample
-import ./scene { click_each, open_with, saved }
-import ./staff { open_backup }
+import ./staff { add_vendor, click_each, open_with, replace_office, saved }
 
 with test_tabs
 
@@ -27,14 +26,9 @@ table Opener | buttons: Str {
 
 // The board's own week has a record, so setting its date asks a question.
 fn issued_office() -> Office {
-  var entered = Office { ..after_closing(1), monday: march.date(8) }
+  var entered = Office { ..after_closing(1), monday: date(8) }
   issuing.issue_cards(edit entered)
   entered
-}
-
-fn replace(tab: BrowserTab, replacement: Office) {
-  open_backup(tab, backup.write(replacement))
-  tab.click("Replace")
 }
 
 fn is_open(tab: BrowserTab) -> Bool { tab.count(css("dialog")) > 0 }
@@ -48,7 +42,7 @@ test "every dialog closes when another tab replaces the office, or undoes or red
   for step in ["Replace", "Undo", "Redo"] {
     click_each(first, opener.buttons)
     expect is_open(first)
-    if step == "Replace" { replace(second, look_alike) } else { second.click(step) }
+    if step == "Replace" { replace_office(second, look_alike) } else { second.click(step) }
     expect not is_open(first)
     expect saved(first).vendors[2].name == if step == "Undo" { "Cal" } else { "Eve" }
   }
@@ -58,11 +52,11 @@ test "every dialog outlasts an ordinary edit, its undo and redo, and a backup of
   set_time_limit(120s)
   opener = Opener.all[each(0..Opener.all.size)]
   (first, second) = (open_with(issued_office()), open_tab("/"))
-  replace(second, Office { ..issued_office(), useful_length: 3 })
+  replace_office(second, Office { ..issued_office(), useful_length: 3 })
   click_each(first, opener.buttons)
   add_vendor(second, "Dee")
   click_each(second, "Undo/Redo/Undo")
-  replace(second, Office { ..issued_office(), useful_length: 3 })
+  replace_office(second, Office { ..issued_office(), useful_length: 3 })
   expect is_open(first)
 }
 
@@ -71,12 +65,6 @@ test "a form doesn't come back when an empty board is undone" {
   click_each(first, each(Opener.block, Opener.new_hours).buttons)
   click_each(second, "Backups/Start an empty board/Replace/Undo")
   expect not is_open(first)
-}
-
-fn add_vendor(tab: BrowserTab, name: Str) {
-  tab.click("Setup")
-  tab.type("New vendor's name", name)
-  tab.click("Add")
 }
 
 // The ways for a vendor's id to become someone else's.
@@ -89,11 +77,13 @@ test "however Dee gives way to Eve, a tab that only sees the end of it doesn't c
 
   // The other tab is in a browser of its own, so that the test says which saves are passed on.
   other = open_tab("/", browser: "laptop")
-  var with_eve = sample.town(march.date(8))
+  var with_eve = sample.town(date(8))
   roster.add_vendor(edit with_eve, "Eve")
   add_vendor(other, "Dee")
   with_dee = saved(other)
-  if swap == :undo_a_backup { replace(other, Office { ..with_dee, useful_length: 3 }) }
+  if swap == :undo_a_backup {
+    replace_office(other, Office { ..with_dee, useful_length: 3 })
+  }
 
   tab = open_with(saved(other))
   click_each(tab, "Setup/Edit vendor Dee")
@@ -103,10 +93,10 @@ test "however Dee gives way to Eve, a tab that only sees the end of it doesn't c
       other.click("Undo")
       add_vendor(other, "Eve")
     }
-    :open_a_backup => replace(other, with_eve)
+    :open_a_backup => replace_office(other, with_eve)
     :undo_a_backup => {
       other.click("Undo")
-      replace(other, with_eve)
+      replace_office(other, with_eve)
     }
     :lose_the_save => {
       other.store(:local, "office", "oops")

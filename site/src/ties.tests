@@ -1,21 +1,13 @@
 // Who picks first when vendors are level, but have different numbers of recorded weeks.
 import test_tabs { BrowserTab, css }
-import ./march { cal, date, with_requests }
 import ./rules/edits
-import ./rules/helpers { ann, bob, market, span, station }
 import ./rules/office { Office }
+import ./rules/offices { ann, bob, cal, date, market, monday_morning, station, with_requests }
 import ./rules/roster
 import ./rules/standing { PastWeek, Share }
-import ./scene { click_each, open_with }
-import ./staff { add_hours, board }
+import ./staff { add_hours, board, click_each, close_week, open_with, pick_order, toggle_away }
 
 with test_tabs
-
-const morning = span(8, 11)
-
-fn close_week(tab: BrowserTab) { click_each(tab, "Close the week…/Close the week") }
-
-fn pick_order(tab: BrowserTab) -> List<Text> { tab.texts(css(".pick-order .vendor-name")) }
 
 fn ann_and_bob() -> Office {
   var entered = with_requests([])
@@ -26,12 +18,12 @@ fn ann_and_bob() -> Office {
 test "a week away doesn't put a vendor ahead of one who always fared as well" {
   set_time_limit(120s)
   var entered = ann_and_bob()
-  edits.set_busy(edit entered, market, morning, true)
-  edits.add_block(edit entered, :regular, ann, station, morning)
-  edits.add_block(edit entered, :regular, bob, market, morning)
+  edits.set_busy(edit entered, market, monday_morning, true)
+  edits.add_block(edit entered, :regular, ann, station, monday_morning)
+  edits.add_block(edit entered, :regular, bob, market, monday_morning)
   tab = open_with(entered)
   close_week(tab)
-  click_each(tab, "Draw for Bob/Away this week")
+  toggle_away(tab, "Bob")
   for _ in 0..7 {
     close_week(tab)
     expect pick_order(tab) == ["Ann", "Bob"]
@@ -46,11 +38,11 @@ test "a week away doesn't put a vendor ahead of one who always fared as well" {
 }
 
 test "a week away doesn't put a vendor behind one who always missed out as they did" {
-  var entered = with_requests([(ann, station, morning), (bob, station, morning)])
-  edits.add_block(edit entered, :regular, cal, station, morning)
+  var entered = with_requests([(ann, station, monday_morning), (bob, station, monday_morning)])
+  edits.add_block(edit entered, :regular, cal, station, monday_morning)
   tab = open_with(entered)
   close_week(tab)
-  click_each(tab, "Draw for Ann/Away this week")
+  toggle_away(tab, "Ann")
   close_week(tab)
   expect pick_order(tab) == ["Ann", "Bob", "Cal"]
 }

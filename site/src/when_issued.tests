@@ -1,12 +1,10 @@
 // The reasons that are kept from when the cards were issued.
 import test_tabs { BrowserTab, css, open_tab }
-import ./march { cal, usual_entries, with_requests }
 import ./rules/edits
-import ./rules/helpers { ann, span, station }
-import ./scene { click_each }
+import ./rules/offices { ann, cal, span, station, usual_entries, with_requests }
 import ./staff {
-  anns_station, board, bobs_market, bobs_station, cals_station, gained, hand_back, issue, marks,
-  older_save, open_backup, open_issued,
+  anns_station, board, bobs_market, bobs_station, cals_market, cals_station, carry_to_laptop,
+  click_each, gained, hand_back, issue, marks, older_save, open_issued, toggle_away,
 }
 
 with test_tabs
@@ -43,10 +41,7 @@ test "issuing keeps the reasons, after a reload and in a backup, beside what's s
   expect kept_in_dialog(tab, "{bobs_station}, refused") == [bobs_refusal]
 
   tab.reload()
-  click_each(tab, "Backups/Download a backup")
-  laptop = open_tab("/", browser: "laptop")
-  open_backup(laptop, tab.downloads()[0].body)
-  laptop.click("Replace")
+  laptop = carry_to_laptop(tab)
   expect kept(tab) == said and kept(laptop) == said
 }
 
@@ -95,8 +90,7 @@ test "an issued week that was saved without reasons opens with none, and gains j
   expect board(tab) == ["{anns_station}, fixed", "{bobs_market}, fixed"] and kept(tab).is_empty()
 
   issue(tab)
-  expect kept(tab).map(it => it.cut_text(": ").0)
-    == ["Cal, Market, Tue 10:00–13:00", cals_station, bobs_station]
+  expect kept(tab).map(it => it.cut_text(": ").0) == [cals_market, cals_station, bobs_station]
 }
 
 test "the kept reasons keep a vendor's old name, and renaming marks no card" {
@@ -129,7 +123,7 @@ test "a refused request loses its reasons when it's resized, and Undo brings the
 test "going away keeps the reasons for a refusal, and drops those of a fixed block" {
   set_time_limit(120s)
   tab = open_issued(usual_entries())
-  click_each(tab, "Draw for Bob/Away this week")
+  toggle_away(tab, "Bob")
   expect tab.texts(css(".request .badge")) == ["Away", "Away"]
   expect kept(tab).filter(it => it.starts_with("Bob")) == ["{bobs_station}: {bobs_refusal}"]
   cals_refusal = "When issued Round 1 "

@@ -1,5 +1,6 @@
 import test_tabs { css, open_tab, role }
-import ../scene { open_with, pieces, regular_hours, saved, small_week, week_with_regulars }
+import ../rules/offices { regular_hours, small_week, week_with_regulars }
+import ../staff { open_with, pieces, saved }
 
 with test_tabs
 
@@ -22,12 +23,12 @@ test "released hours go to whoever asked, until they're taken back" {
   tab.type("Until", "18:00")
   tab.click("Save")
   before = pieces(tab)
-  expect before == ["Ann 8:00–11:00", "Cat 15:00–19:00", "Bob refused"]
-  tab.click("Cat, Station, Mon 15:00–19:00, regular")
+  expect before == ["Ann 8:00–11:00", "Cal 15:00–19:00", "Bob refused"]
+  tab.click("Cal, Station, Mon 15:00–19:00, regular")
   tab.click("Release for this week")
   tab.click("Close")
-  expect pieces(tab) == ["Ann 8:00–11:00", "Cat released", "Bob 16:00–18:00"]
-  tab.click("Cat, Station, Mon 15:00–19:00, released")
+  expect pieces(tab) == ["Ann 8:00–11:00", "Cal released", "Bob 16:00–18:00"]
+  tab.click("Cal, Station, Mon 15:00–19:00, released")
   tab.click("Take them back")
   tab.click("Close")
   expect pieces(tab) == before
@@ -51,7 +52,7 @@ test "removing a block frees its hours, and closes its dialog in another tab" {
   other.click("Ann, Station, Mon 8:00–11:00, awarded")
   tab.click("Open Station, Mon 8:00–11:00")
   tab.click("Remove")
-  expect pieces(tab) == ["Cat 15:00–19:00", "Bob 9:00–12:00"]
+  expect pieces(tab) == ["Cal 15:00–19:00", "Bob 9:00–12:00"]
   expect other.count(role(:dialog)) == 0
   tab.click("Undo")
   expect other.count(role(:dialog)) == 0
@@ -60,7 +61,7 @@ test "removing a block frees its hours, and closes its dialog in another tab" {
 test "releasing, moving and removing one regular's hours leave the others' alone" {
   others: List<Text> = [
     "Bob, Market, Mon 7:00–9:00, released",
-    "Cat, Station, Mon 15:00–19:00, held",
+    "Cal, Station, Mon 15:00–19:00, held",
   ]
   tab = open_with(week_with_regulars())
   tab.click("Open Market, Mon 12:00–14:00")

@@ -1,12 +1,13 @@
 import test_tabs { css }
-import ../scene { open_with, pieces, small_week }
+import ../rules/offices { small_week }
+import ../staff { open_with, pieces }
 
 with test_tabs
 
 test "the board shows who has each pitch, and who was refused" {
   tab = open_with(small_week())
   expect tab.is_visible("Week of 4 January 2027") and tab.is_visible("Too close to Steps")
-  expect pieces(tab) == ["Ann 8:00–11:00", "Cat 15:00–19:00", "Bob refused"]
+  expect pieces(tab) == ["Ann 8:00–11:00", "Cal 15:00–19:00", "Bob refused"]
 }
 
 test "busy hours are marked, and so are those when a pitch too close is in use" {

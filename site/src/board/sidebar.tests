@@ -1,7 +1,8 @@
 import test_tabs { BrowserTab, css, open_tab }
 import ../rules/office { Office }
+import ../rules/offices { small_week, week_with_regulars }
 import ../rules/roster
-import ../scene { open_with, saved, small_week, swap_first_two, week_with_regulars }
+import ../staff { open_with, pick_order, saved, swap_first_two }
 
 with test_tabs
 
@@ -9,10 +10,10 @@ fn ranked(tab: BrowserTab) -> List<Text> { tab.texts(css(".request :is(b, .badge
 
 test "choosing a vendor lists their requests by rank" {
   tab = open_with(small_week())
-  expect tab.texts(css(".pick-order .vendor-name")) == ["Ann", "Bob", "Cat"]
+  expect pick_order(tab) == ["Ann", "Bob", "Cal"]
   tab.click("Draw for Bob")
   expect ranked(tab) == ["Steps", "Refused", "Market", "Awarded"]
-  tab.click("Draw for Cat")
+  tab.click("Draw for Cal")
   expect ranked(tab).is_empty()
   expect tab.texts(css(".regular :is(b, small, .badge)")) == ["Station", "Mon 15:00–19:00", "Held"]
 }

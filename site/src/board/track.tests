@@ -1,6 +1,7 @@
 import test_tabs { BrowserTab, css, open_blank_tab, role }
 import ../rules/backup
-import ../scene { open_with, small_week }
+import ../rules/offices { small_week }
+import ../staff { open_with, pieces }
 
 with test_tabs
 
@@ -24,10 +25,10 @@ fn drag(tab: BrowserTab, pitch: Str, first: Int, last: Int) {
 test "a drag draws a request, and the same drag again is turned down" {
   tab = open_with(small_week())
   drag(tab, "Market", 15, 13)
-  expect scene.pieces(tab).last() == "Ann 13:00–16:00"
+  expect pieces(tab).last() == "Ann 13:00–16:00"
   drag(tab, "Market", 15, 13)
   expect tab.is_visible("Ann has already asked for Market, Mon 13:00–16:00.")
-  expect scene.pieces(tab).size == 4
+  expect pieces(tab).size == 4
 }
 
 test "a drag can start on a block without opening it, and a click still does" {
@@ -74,6 +75,6 @@ test "a finger draws too, unless the browser takes it away to scroll" {
   tab.finger_move(track_of("Market"), middle_of(14, tab), 25.0)
   is_taken = each(false, true)
   if is_taken { tab.cancel_touch() } else { tab.finger_up() }
-  expect scene.pieces(tab).has("Ann 12:00–15:00") == not is_taken
+  expect pieces(tab).has("Ann 12:00–15:00") == not is_taken
   expect tab.count(css(".sketch")) == 0
 }

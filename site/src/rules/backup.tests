@@ -3,9 +3,9 @@ import ./calendar
 import ./edits
 import ./going_away
 import ./ground { Fixed }
-import ./helpers { ann, block, bob, small_office, span, station, steps }
 import ./hours { Day }
 import ./issuing
+import ./offices { ann, block, bob, small_office, span, station, steps }
 import ./roster
 import ./standing
 

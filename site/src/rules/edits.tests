@@ -1,5 +1,5 @@
 import ./calendar
-import ./helpers { ann, block, bob, cat, market, small_office, span, station, steps }
+import ./offices { ann, block, bob, cal, market, small_office, span, station, steps }
 import ./roster { PitchDetails }
 
 test "a vendor can't ask twice for the same hours of a pitch" {
@@ -63,7 +63,7 @@ test "the last of six vendors who keep asking for the same hours gets them in th
     add_block(edit entered, :request, vendor.id, station, span(8, 11))
   }
 
-  for winner in ["Ann", "Bob", "Cat", "Dee", "Eve", "Fay"] {
+  for winner in ["Ann", "Bob", "Cal", "Dee", "Eve", "Fay"] {
     expect week.settle(entered).awards.map(it => entered.vendor_name(it.vendor)) == [winner]
     calendar.close_week(edit entered, true)
   }
@@ -106,7 +106,7 @@ test "however many vendors keep asking for the same hours, each has them before 
 
 test "closing a week ends its releases, and doesn't record a regular who released all their hours" {
   var entered = small_office()
-  put_block(edit entered, :regular, block(7, cat, station, span(8, 11)))
+  put_block(edit entered, :regular, block(7, cal, station, span(8, 11)))
   entered.ground.set_released(BlockId(7), true)
   add_block(edit entered, :request, ann, station, span(8, 11))
   calendar.close_week(edit entered, false)

@@ -1,10 +1,10 @@
-import ./helpers { ann, block, bob, cat, market, small_office, span, station, steps }
+import ./offices { ann, block, bob, cal, market, small_office, span, station, steps }
 import ./week
 
-// Explains the last request. Cat is the station's regular from 15:00.
+// Explains the last request. Cal is the station's regular from 15:00.
 fn explained(requests: [Block]) -> List<Text> {
   var entered = Office { ..small_office(), requests }
-  entered.ground.add(block(9, cat, station, span(15, 19))) catch _ { panic("the ground was empty") }
+  entered.ground.add(block(9, cal, station, span(15, 19))) catch _ { panic("the ground was empty") }
   heard = week.settle(entered).decisions
   decision =
     heard.first_where(it => it.ask.request == requests.last()) else panic("it wasn't heard")
@@ -12,16 +12,16 @@ fn explained(requests: [Block]) -> List<Text> {
 }
 
 expect explained([block(1, ann, station, span(16, 18))])
-  == ["Cat has Station 15:00–19:00 as a regular.", "No part of it was left."]
+  == ["Cal has Station 15:00–19:00 as a regular.", "No part of it was left."]
 
 expect explained([block(1, ann, steps, span(14, 18))]) == [
-  "It's too close to Station 15:00–19:00, which Cat has as a regular.",
+  "It's too close to Station 15:00–19:00, which Cal has as a regular.",
   "The longest stretch left was 14:00–15:00, short of the 2 hours that count as useful.",
 ]
 
 expect explained([block(1, ann, station, span(8, 11)), block(2, bob, station, span(9, 16))]) == [
   "Ann has Station 8:00–11:00 by an earlier pick (1st, to Bob's 2nd).",
-  "Cat has Station 15:00–19:00 as a regular.",
+  "Cal has Station 15:00–19:00 as a regular.",
   "Trimmed to 11:00–15:00, the longest stretch left. Nobody else wanted those hours, so it didn't use up a turn.",
 ]
 
@@ -29,14 +29,14 @@ expect explained([block(1, ann, station, span(8, 11)), block(2, ann, market, spa
   == ["Ann already has Station 8:00–11:00.", "No part of it was left."]
 
 expect explained([
-  block(1, cat, steps, span(8, 9)),
+  block(1, cal, steps, span(8, 9)),
   block(2, bob, station, span(8, 9)),
   block(3, ann, station, span(8, 9)),
-]) == ["Given in full. It was contested by Bob and Cat, so it used up a turn."]
+]) == ["Given in full. It was contested by Bob and Cal, so it used up a turn."]
 
-// Cat couldn't have had the market while she's at the station, so only Bob is named.
+// Cal couldn't have had the market while he's at the station, so only Bob is named.
 expect explained([
-  block(1, cat, market, span(15, 18)),
+  block(1, cal, market, span(15, 18)),
   block(2, bob, market, span(15, 18)),
   block(3, ann, market, span(15, 18)),
 ]) == ["Given in full. It was contested by Bob, so it used up a turn."]

@@ -1,4 +1,4 @@
-import ./helpers { ann, block, bob, market, span, station, steps }
+import ./offices { ann, block, bob, market, span, station, steps }
 
 const anns_morning = block(1, ann, station, span(8, 11))
 

@@ -1,7 +1,7 @@
 import ./blocks { BlockId }
 import ./edits { add_block }
-import ./helpers { ann, block, bob, market, small_office, span, station }
 import ./issuing
+import ./offices { ann, block, bob, market, small_office, span, station }
 import ./roster { PitchDetails }
 import ./week
 

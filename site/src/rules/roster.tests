@@ -1,4 +1,4 @@
-import ./helpers { ann, bob, market, small_office, span, station, steps }
+import ./offices { ann, bob, market, small_office, span, station, steps }
 
 test "a name can't be blank, or one that's taken" {
   var entered = small_office()
@@ -6,7 +6,7 @@ test "a name can't be blank, or one that's taken" {
   expect rename_vendor(edit entered, bob, "ann") fails Objection { .. }
   expect save_pitch(edit entered, PitchDetails { name: "MARKET" }) fails Objection { .. }
   rename_vendor(edit entered, bob, " BOB ")
-  expect entered.vendors.map(it => it.name) == ["Ann", "BOB", "Cat"]
+  expect entered.vendors.map(it => it.name) == ["Ann", "BOB", "Cal"]
 }
 
 test "marking pitches too close names the regulars who are in the way" {

@@ -1,4 +1,4 @@
-import ./helpers { ann, block, span, station }
+import ./offices { ann, block, span, station }
 
 fn left_of(wanted: Span, taken: [Span], useful: Length = 2) -> Span? {
   longest_free(wanted, taken.map(it => block(1, ann, station, it)), useful)

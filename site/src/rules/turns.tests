@@ -1,5 +1,5 @@
-import ./helpers { ann, block, bob, cat, market, span, station, steps }
 import ./hours { Day, Span }
+import ./offices { ann, block, bob, cal, market, span, station, steps }
 
 // The station is too close to its steps.
 fn ground_with(regulars: [Block]) -> Ground {
@@ -9,7 +9,7 @@ fn ground_with(regulars: [Block]) -> Ground {
   ground
 }
 
-// Ann picks first, then Bob, then Cat, and a lower id is a higher rank. This returns each request's
+// Ann picks first, then Bob, then Cal, and a lower id is a higher rank. This returns each request's
 // id, round and award, in the order that they were heard.
 fn heard(requests: [Block], held: Block? = none) -> List<(Int, Int, Span?)> {
   asks = requests.map(request => Ask { request, pick: Int(request.vendor), rank: Int(request.id) })
@@ -24,7 +24,7 @@ expect heard([]).is_empty()
 
 test "a request gives way to a regular, on the same pitch or one too close" {
   pitch = each(station, steps)
-  regular = block(9, cat, station, span(8, 11))
+  regular = block(9, cal, station, span(8, 11))
   expect heard([block(1, ann, pitch, span(9, 13))], held: regular) == [(1, 1, span(11, 13))]
   expect heard([block(1, ann, pitch, span(9, 12))], held: regular) == [(1, 1, none)]
 }
@@ -63,7 +63,7 @@ test "a vendor isn't put in two places at once" {
 
 test "each useful stretch that the regulars leave makes a rival, and a scrap doesn't" {
   // They're on the request's pitch, on one too close, or its own vendor's.
-  (vendor, pitch) = each((cat, station), (cat, steps), (bob, market))
+  (vendor, pitch) = each((cal, station), (cal, steps), (bob, market))
   held = [block(8, vendor, pitch, span(9, 10)), block(9, vendor, pitch, span(11, 13))]
   request = block(1, bob, station, span(7, 17))
   contested = List.filled_by(12, at => 7 + at).filter(hour => {

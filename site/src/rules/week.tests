@@ -7,10 +7,10 @@ import ./explain
 import ./fates
 import ./going_away
 import ./ground { Explanation }
-import ./helpers { ann, block, bob, cat, first_monday, market, small_office, span, station, steps }
 import ./hours { Length, Span }
 import ./issuing
 import ./model { go_round_the_room }
+import ./offices { ann, block, bob, cal, first_monday, market, small_office, span, station, steps }
 import ./roster
 import ./standing { PastWeek }
 
@@ -46,7 +46,7 @@ fn Drawn.to_block(self, id: Int, day: Day = :monday) -> Block {
   from = opening + @start - 1
   block(
     id,
-    [ann, bob, cat][@vendor],
+    [ann, bob, cal][@vendor],
     [station, steps, market][@pitch],
     span(from, min(closing, from + (@length + 1) / 2), day: day),
   )
@@ -116,7 +116,7 @@ fn Town.to_office(self) -> Office {
 
 fn past_week(rows: [Fared?], weeks_ago: Int) -> PastWeek {
   var shares = List<Share>()
-  for at, vendor in [ann, bob, cat] {
+  for at, vendor in [ann, bob, cal] {
     if rows[at] is some(row) {
       shares.push(Share { vendor, hours: 4, busy: row.busy, missed: row.missed })
     }

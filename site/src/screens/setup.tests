@@ -1,27 +1,23 @@
 import test_tabs { BrowserTab, css, open_tab, role }
 import time { Date }
 import ../rules/office { Office }
-import ../scene { open_with, pieces, saved, small_week, week_with_regulars }
+import ../rules/offices { small_week, week_with_regulars }
+import ../staff { add_vendor, open_with, pieces, saved, set_date }
 
 with test_tabs
 
 test "vendors are added once, renamed and removed" {
   tab = open_with(small_week())
-  tab.click("Setup")
-  for name in ["Dee", "dee"] {
-    tab.type("New vendor's name", name)
-    tab.click("Add")
-  }
-
+  for name in ["Dee", "dee"] { add_vendor(tab, name) }
   expect tab.is_visible("“Dee” is already on the list.")
   tab.click("Edit vendor Bob")
   tab.type("Name", "Robert")
   tab.click("Save")
   tab.click("Edit vendor Ann")
   tab.click("Remove")
-  expect tab.texts(css(".vendor-name")) == ["Robert", "Cat", "Dee"]
+  expect tab.texts(css(".vendor-name")) == ["Robert", "Cal", "Dee"]
   tab.click("Board")
-  expect pieces(tab) == ["Cat 15:00–19:00", "Robert 9:00–12:00"]
+  expect pieces(tab) == ["Cal 15:00–19:00", "Robert 9:00–12:00"]
 }
 
 test "a new pitch needs a name, and its closeness goes both ways" {
@@ -50,7 +46,7 @@ test "a shorter useful length turns a refusal into a trim" {
 }
 
 // Returns the marks of the station, the steps and the market, for those that have any.
-fn marks(tab: BrowserTab) -> List<Text> {
+fn too_close_marks(tab: BrowserTab) -> List<Text> {
   tab.texts(css(".badge")).filter(it => it.starts_with("Too close"))
 }
 
@@ -61,7 +57,7 @@ test "renaming either of two close pitches keeps their mark, and the regulars' h
   tab.click("Edit pitch {name}")
   tab.type("Name", "Pier")
   tab.click("Save")
-  expect marks(tab) == ["Too close to {first}", "Too close to {second}"]
+  expect too_close_marks(tab) == ["Too close to {first}", "Too close to {second}"]
   expect saved(tab).ground.regulars == week_with_regulars().ground.regulars
 }
 
@@ -69,8 +65,7 @@ test "setting the useful length and the date changes nothing else" {
   tab = open_with(week_with_regulars())
   tab.click("Setup")
   tab.type("Shortest useful block", "3 hours")
-  tab.type("Any day in the week", "2027-06-06")
-  tab.click("Set")
+  set_date(tab, "2027-06-06")
   monday = Date { year: 2027, month: 5, day: 31 }
   expect saved(tab) == Office { ..week_with_regulars(), useful_length: 3, monday }
 }
@@ -89,7 +84,7 @@ test "a form that was left open keeps a mark that another tab has made since" {
   second.click("Save")
 
   first.click("Save")
-  expect marks(second) == [
+  expect too_close_marks(second) == [
     "Too close to Steps and Market",
     "Too close to Station and Market",
     "Too close to Station and Steps",

@@ -1,8 +1,8 @@
 import test_tabs { css }
 import ../rules/calendar
 import ../rules/edits
-import ../rules/helpers { market, span }
-import ../scene { open_with, small_week }
+import ../rules/offices { market, small_office, small_week, span }
+import ../staff { open_with }
 
 with test_tabs
 
@@ -14,7 +14,7 @@ test "the shares count what was given, and the bars are to scale" {
   tab = open_with(entered)
   tab.click("Shares")
   expect tab.is_visible("8 busy hours are given out this week, counting regulars' hours.")
-  expect tab.texts(css("tbody .vendor-name")) == ["Ann", "Bob", "Cat"]
+  expect tab.texts(css("tbody .vendor-name")) == ["Ann", "Bob", "Cal"]
   expect tab.texts(css(".figure")) == ["5 h · 63%", "1 h · 13%", "2 h · 25%"]
   expect tab.texts(css(".ribbon b")) == ["63%", "13%", "25%"]
   expect tab.texts(css("tbody tr > :nth-child(4)")) == ["6", "3", "4"]
@@ -26,7 +26,7 @@ test "the shares count what was given, and the bars are to scale" {
 }
 
 test "with no busy hours, every share is nothing" {
-  tab = open_with(helpers.small_office())
+  tab = open_with(small_office())
   tab.click("Shares")
   expect tab.texts(css(".figure")) == ["0 h · 0%", "0 h · 0%", "0 h · 0%"]
 }

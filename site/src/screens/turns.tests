@@ -1,9 +1,7 @@
 import test_tabs { BrowserTab, css }
-import ../march { cal, with_cal_elsewhere, with_requests }
 import ../rules/edits
-import ../rules/helpers { ann, span, station }
-import ../scene { click_each, open_with, small_week }
-import ../staff { hand_back, open_issued, shares }
+import ../rules/offices { ann, cal, small_week, span, station, with_cal_elsewhere, with_requests }
+import ../staff { click_each, hand_back, open_issued, open_with, shares }
 
 with test_tabs
 

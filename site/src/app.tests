@@ -1,4 +1,6 @@
 import test_tabs { css, open_tab }
+import ./rules/offices { after_a_hand_back, usual_entries }
+import ./staff { open_issued, open_with, toggle_away }
 
 with test_tabs
 
@@ -16,4 +18,30 @@ test "every screen fits a phone" {
 test "clicking about at random breaks nothing" {
   set_time_limit(120s)
   open_tab("/").run_random_steps(80)
+}
+
+test "an issued week fits a phone, and clicking about in it at random breaks nothing" {
+  set_time_limit(120s)
+  tab = open_with(after_a_hand_back())
+  tab.resize(360, 740)
+  for screen in ["Turns", "Cards", "Board"] {
+    tab.click(screen)
+    expect not tab.overflows_horizontally(css("html"))
+  }
+
+  tab.run_random_steps(60)
+}
+
+test "a week with someone away fits a phone, and clicking about in it at random breaks nothing" {
+  set_time_limit(120s)
+  tab = open_issued(usual_entries())
+  tab.resize(360, 740)
+  toggle_away(tab, "Bob")
+  expect tab.is_visible(css(".pick-order .badge"))
+  for screen in ["Turns", "Cards", "Board"] {
+    tab.click(screen)
+    expect not tab.overflows_horizontally(css("html"))
+  }
+
+  tab.run_random_steps(40)
 }

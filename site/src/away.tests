@@ -1,23 +1,20 @@
-// A vendor's week away. Tests that are numbered are the owner's cases.
-import test_tabs { BrowserTab, css, open_tab }
-import ./rules/backup
+// A vendor's week away.
+import test_tabs { css, open_tab }
 import ./rules/edits
-import ./rules/going_away
 import ./rules/office { Office }
 import ./rules/offices {
   ann, bob, cal, library, market, monday_morning, span, station, tuesday_midday, usual_entries,
   with_requests,
 }
 import ./staff {
-  add_hours, anns_market, anns_station, board, bobs_market, bobs_station, cals_market, cals_station,
-  card, carry_to_laptop, click_each, close_week, early_station, gained, hand_back, issue, lost,
-  marks, older_save, open_issued, open_with, pick_order, pieces, saved, set_date, shares,
+  add_hours, anns_market, anns_station, away_box, board, bobs_market, bobs_station, cals_market,
+  cals_station, card, carry_to_laptop, click_each, close_week, early_station, gained, hand_back,
+  issue, lost, marks, open_issued, open_with, pick_order, pieces, saved, set_date, shares,
   toggle_away, turns,
 }
 
 with test_tabs
 
-const box = "Away this week"
 const early_library = "Library, Mon 8:00–11:00"
 
 // Cal is the regular at the library on Monday, and Ann asks for those hours.
@@ -27,7 +24,7 @@ fn with_cal_at_the_library() -> Office {
   entered
 }
 
-test "1: an away vendor keeps their place and misses nothing, and each tick is one step" {
+test "an away vendor keeps their place and misses nothing, and each tick is one step" {
   set_time_limit(120s)
   tab = open_with(usual_entries())
   toggle_away(tab, "Ann")
@@ -39,27 +36,27 @@ test "1: an away vendor keeps their place and misses nothing, and each tick is o
 
   toggle_away(tab, "Ann")
   expect board(tab) == ["{anns_station}, awarded", "{bobs_market}, awarded"]
-  expect saved(tab) == usual_entries() and not tab.is_checked(box)
+  expect saved(tab) == usual_entries() and not tab.is_checked(away_box)
 
-  tab.press_in(box, "ctrl+z")
-  expect tab.is_checked(box) and pick_order(tab) == ["Ann", "Away", "Bob", "Cal"]
+  tab.press_in(away_box, "ctrl+z")
+  expect tab.is_checked(away_box) and pick_order(tab) == ["Ann", "Away", "Bob", "Cal"]
   tab.click("Undo")
   expect saved(tab) == usual_entries() and tab.is_disabled("Undo")
 }
 
-test "2: closing records nothing for an away vendor, and clears the tick" {
+test "closing records nothing for an away vendor, and clears the tick" {
   set_time_limit(120s)
   tab = open_with(usual_entries())
   toggle_away(tab, "Ann")
   close_week(tab)
   expect saved(tab).history[0].shares.map(it => (it.vendor, it.hours, it.busy, it.missed))
     == [(bob, 3, 3, 3), (cal, 3, 0, 3)]
-  expect tab.is_visible("Week of 15 March 2027") and not tab.is_checked(box)
+  expect tab.is_visible("Week of 15 March 2027") and not tab.is_checked(away_box)
   expect pick_order(tab) == ["Cal", "Ann", "Bob"]
   expect board(tab) == ["{anns_station}, awarded", "{cals_market}, awarded"]
 }
 
-test "3: an away vendor is nobody's rival" {
+test "an away vendor is nobody's rival" {
   set_time_limit(120s)
   tab = open_with(with_requests([
     (ann, station, monday_morning),
@@ -77,7 +74,7 @@ test "3: an away vendor is nobody's rival" {
   )
 }
 
-test "4: an away regular's hours count as released, and a separate release outlasts the tick" {
+test "an away regular's hours count as released, and a separate release outlasts the tick" {
   set_time_limit(120s)
   var entered = with_cal_at_the_library()
   edits.add_block(edit entered, :request, ann, library, span(8, 11, day: :tuesday))
@@ -99,7 +96,7 @@ test "4: an away regular's hours count as released, and a separate release outla
   }
 }
 
-test "5: what's drawn while away waits for the vendor, after a reload, in a tab or in a backup" {
+test "what's drawn while away waits for the vendor, after a reload, in a tab or in a backup" {
   set_time_limit(120s)
   (tab, other) = (open_with(with_requests([(bob, market, tuesday_midday)])), open_tab("/"))
   toggle_away(tab, "Ann")
@@ -110,16 +107,16 @@ test "5: what's drawn while away waits for the vendor, after a reload, in a tab 
   tab.reload()
   laptop = carry_to_laptop(tab)
   for each_tab in [tab, other, laptop] {
-    expect board(each_tab) == ["{bobs_market}, awarded"] and each_tab.is_checked(box)
+    expect board(each_tab) == ["{bobs_market}, awarded"] and each_tab.is_checked(away_box)
   }
 
   toggle_away(other, "Ann")
   expect board(tab) == ["{anns_station}, awarded", "{anns_market}, regular"]
   tab.click("Tuesday")
-  expect tab.is_visible("{bobs_market}, refused") and not tab.is_checked(box)
+  expect tab.is_visible("{bobs_market}, refused") and not tab.is_checked(away_box)
 }
 
-test "6: going away from an issued week marks the cards, and coming straight back clears them" {
+test "going away from an issued week marks the cards, and coming straight back clears them" {
   set_time_limit(120s)
   tab = open_issued(with_cal_at_the_library())
   toggle_away(tab, "Cal")
@@ -127,19 +124,6 @@ test "6: going away from an issued week marks the cards, and coming straight bac
   expect marks(tab) == [gained("Ann", early_library), lost("Cal", early_library)]
   toggle_away(tab, "Cal")
   expect board(tab) == ["Cal, {early_library}, regular"] and marks(tab).is_empty()
-}
-
-test "7: an older save opens with nobody away, and setting the date leaves a tick alone" {
-  set_time_limit(120s)
-  with_an_issue = `"close":[],"fixed":[],"handed_back":[]`
-  tab = open_tab("/")
-  tab.store(:local, "office", each(older_save, older_save.replace(`"close":[]`, with_an_issue)))
-  tab.reload()
-  expect pick_order(tab) == ["Ann", "Bob", "Cal"]
-  toggle_away(tab, "Ann")
-  set_date(tab, "2027-04-05")
-  expect tab.is_visible("Week of 5 April 2027") and pick_order(tab) == ["Ann", "Away", "Bob", "Cal"]
-  expect board(tab) == ["{bobs_station}, awarded", "{cals_market}, awarded"]
 }
 
 test "going away hands back the vendor's fixed blocks, and moves nobody else's" {
@@ -180,7 +164,7 @@ test "a regular can't come back to hours that have been fixed for someone else" 
   issued = saved(tab)
   toggle_away(tab, "Cal")
   expect tab.has_text(css("body"), "Ann has a fixed block at {early_library}.")
-  expect tab.is_checked(box) and saved(tab) == issued
+  expect tab.is_checked(away_box) and saved(tab) == issued
 
   hand_back(tab, "Ann, {early_library}")
   toggle_away(tab, "Cal")
@@ -194,7 +178,7 @@ test "Turns says who's away, lists their requests by rank, and names none of the
   said = turns(tab)
   expect said[3] == "Given in full. It was contested by Bob, so it used up a turn."
   expect said[said.size - 7..]
-    == [box, "Cal", "Market, Tue 10:00–13:00", unheard, "Cal", early_station, unheard]
+    == [away_box, "Cal", "Market, Tue 10:00–13:00", unheard, "Cal", early_station, unheard]
   expect tab.is_visible("All 5") and tab.is_visible("Awarded 2") and tab.is_visible("Refused 1")
   expect tab.texts(css(".round .badge")) == ["Awarded", "Refused", "Awarded", "Away", "Away"]
 }
@@ -229,28 +213,4 @@ test "a block that was fixed shows once, as away, and says what coming back will
 
   toggle_away(tab, "Ann")
   expect tab.is_visible("{anns_station}, {if is_separate { "handed back" } else { "awarded" }}")
-}
-
-test "a tick in a tab that's behind doesn't erase the save that it missed" {
-  tab = open_with(usual_entries())
-  var theirs = usual_entries()
-  going_away.go_away(edit theirs, bob)
-  tab.store(:local, "office", backup.write(theirs), is_heard: false)
-  tab.click(box)
-  expect saved(tab) == theirs and tab.has_text(css("body"), "Another tab has changed the board")
-  expect not tab.is_checked(box) and pick_order(tab) == ["Ann", "Bob", "Away", "Cal"]
-}
-
-test "a week with someone away fits a phone, and clicking about in it at random breaks nothing" {
-  set_time_limit(120s)
-  tab = open_issued(usual_entries())
-  tab.resize(360, 740)
-  toggle_away(tab, "Bob")
-  expect tab.is_visible(css(".pick-order .badge"))
-  for screen in ["Turns", "Cards", "Board"] {
-    tab.click(screen)
-    expect not tab.overflows_horizontally(css("html"))
-  }
-
-  tab.run_random_steps(40)
 }

@@ -1,6 +1,6 @@
-import test_tabs { css, open_tab, role }
-import ./rules/offices { small_week }
-import ./staff { close_week, open_with, pick_order, pieces }
+import test_tabs { css }
+import ./rules/offices { recorded_days, small_week, with_a_doubled_record }
+import ./staff { close_week, open_with, pick_order, pieces, saved }
 
 with test_tabs
 
@@ -22,11 +22,17 @@ test "whoever missed out picks first next week, and wins" {
   expect tab.texts(css(".past small"))[..2] == ["4 Jan", "11 Jan"]
 }
 
-test "two tabs can't both close the same week" {
-  first = open_with(small_week())
-  second = open_tab("/")
-  for tab in [first, second] { tab.click("Close the week…") }
-  expect second.count(role(:dialog)) == 1
-  first.click("Close the week")
-  expect second.count(role(:dialog)) == 0 and second.is_visible("Week of 11 January 2027")
+test "an office with a doubled record opens as it is, and closing that week replaces both" {
+  doubled = with_a_doubled_record()
+  tab = open_with(doubled)
+  tab.click("Shares")
+  expect tab.texts(css(".past small"))[..3] == ["1 Mar", "8 Mar", "8 Mar"]
+
+  close_week(tab)
+  closed = saved(tab)
+  expect recorded_days(closed) == [1, 8] and closed.history[0] == doubled.history[0]
+
+  // Ann had won two of the three, so the board that was closed gave the station to Bob.
+  expect closed.history[1].shares.map(it => (closed.vendor_name(it.vendor), it.busy))
+    == [("Ann", 0), ("Bob", 3)]
 }

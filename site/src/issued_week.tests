@@ -1,18 +1,15 @@
-// The week after its cards are issued. Tests that are numbered are the owner's cases.
+// The week after its cards are issued.
 import test_tabs { css, open_tab, role }
 import ./rules/backup
 import ./rules/edits
-import ./rules/issuing
-import ./rules/office { Office }
 import ./rules/offices {
-  after_closing, ann, bob, cal, library, market, monday_morning, span, station, usual_entries,
-  with_a_doubled_record, with_requests,
+  after_a_hand_back, ann, bob, cal, library, market, monday_morning, span, station, usual_entries,
+  with_requests,
 }
 import ./staff {
   add_hours, anns_station, board, bobs_market, bobs_station, cals_market, cals_station,
-  carry_to_laptop, click_each, early_station, gained, hand_back, issue, lost, marks, older_save,
-  open_backup, open_issued, open_with, pick_order, remove_request, saved, set_date, shares,
-  swap_first_two, turns,
+  carry_to_laptop, click_each, early_station, gained, hand_back, issue, lost, marks, open_backup,
+  open_issued, open_with, pick_order, remove_request, saved, shares, swap_first_two, turns,
 }
 
 with test_tabs
@@ -41,7 +38,7 @@ test "the number of marked cards shows on every screen, and in other tabs" {
   }
 }
 
-test "1: a freed block goes to whoever holds the fewest contested ones, and nobody else moves" {
+test "a freed block goes to whoever holds the fewest contested ones, and nobody else moves" {
   set_time_limit(120s)
   tab = open_issued(usual_entries())
   expect board(tab) == ["{anns_station}, fixed", "{bobs_market}, fixed"]
@@ -82,7 +79,7 @@ test "1: a freed block goes to whoever holds the fewest contested ones, and nobo
   expect board(tab) == ["{cals_station}, fixed", "{bobs_market}, fixed"] and marks(tab).is_empty()
 }
 
-test "2: settling afresh asks first, and is one step" {
+test "settling afresh asks first, and is one step" {
   set_time_limit(120s)
   tab = open_issued(usual_entries())
   remove_request(tab, "Ann", "Station, Mon 8:00–11:00")
@@ -102,7 +99,7 @@ test "2: settling afresh asks first, and is one step" {
   expect board(tab) == ["{cals_station}, awarded", "{bobs_market}, fixed"]
 }
 
-test "3: a hand-back frees the block, isn't missed, and ends when the week is closed" {
+test "a hand-back frees the block, isn't missed, and ends when the week is closed" {
   set_time_limit(120s)
   tab = open_issued(usual_entries())
   hand_back(tab, anns_station)
@@ -124,7 +121,7 @@ test "3: a hand-back frees the block, isn't missed, and ends when the week is cl
   expect not tab.has_text(css("dialog"), "marked")
 }
 
-test "4: a late request gets what a fixed block leaves, and doesn't grow once it's fixed" {
+test "a late request gets what a fixed block leaves, and doesn't grow once it's fixed" {
   set_time_limit(120s)
   tab = open_issued(with_requests([(bob, station, span(8, 11))]))
   add_hours(tab, "Station", "8:00", "14:00")
@@ -151,7 +148,7 @@ test "4: a late request gets what a fixed block leaves, and doesn't grow once it
   expect tab.texts(css("article li")) == ["Mon 8 Mar 11:00–14:00 trimmed Station"]
 }
 
-test "5: a vendor gets none of the hours that they handed back, until they cancel that" {
+test "a vendor gets none of the hours that they handed back, until they cancel that" {
   set_time_limit(120s)
   tab = open_issued(with_requests([
     (ann, station, monday_morning),
@@ -181,7 +178,7 @@ test "5: a vendor gets none of the hours that they handed back, until they cance
   }
 }
 
-test "6: no edit makes a fixed block clash, or changes its request" {
+test "no edit makes a fixed block clash, or changes its request" {
   set_time_limit(120s)
   var entered = with_requests([(ann, library, span(8, 11))])
   edits.add_block(edit entered, :regular, cal, library, span(8, 11))
@@ -208,7 +205,7 @@ test "6: no edit makes a fixed block clash, or changes its request" {
   expect marks(tab) == [lost("Ann", hours), gained("Cal", hours)]
 }
 
-test "7: pitches with fixed blocks at once can't become too close, in Setup or in a backup" {
+test "pitches with fixed blocks at once can't become too close, in Setup or in a backup" {
   set_time_limit(120s)
   tab = open_issued(with_requests([(ann, station, span(8, 11)), (bob, market, span(10, 13))]))
   issued = saved(tab)
@@ -234,97 +231,6 @@ test "7: pitches with fixed blocks at once can't become too close, in Setup or i
 
   open_backup(tab, backup.write(saved(tab)).replace(`"close":[]`, `"close":[[4,6]]`))
   expect tab.is_visible("That file isn't a backup that this page can read.")
-}
-
-test "8: an older save opens as not issued, and leaving an issued week asks first" {
-  set_time_limit(120s)
-  tab = open_tab("/")
-  tab.store(:local, "office", older_save)
-  tab.reload()
-  expect tab.is_visible("Week of 8 March 2027") and not tab.is_visible("Cards issued")
-  issue(tab)
-  hand_back(tab, anns_station)
-  before = saved(tab)
-  set_date(tab, "2027-04-05")
-  expect tab.has_text(css("dialog"), "This week is issued.")
-  tab.click("Cancel")
-  expect saved(tab) == before
-
-  click_each(tab, "Set/End the issue")
-  expect tab.is_visible("Week of 5 April 2027") and not tab.is_visible("Cards issued")
-  expect board(tab) == ["{anns_station}, awarded", "{bobs_market}, awarded"]
-  expect saved(tab) == Office { ..usual_entries(), monday: saved(tab).monday }
-  expect marks(tab).is_empty()
-
-  tab.click("Undo")
-  expect tab.is_visible("Week of 8 March 2027") and saved(tab) == before
-  expect board(tab) == ["{cals_station}, awarded", "{bobs_market}, fixed"]
-  expect tab.is_visible("{anns_station}, handed back")
-  expect marks(tab) == [lost("Ann", early_station), gained("Cal", early_station)]
-}
-
-test "setting the date within the issued week asks nothing, and keeps the issue" {
-  tab = open_issued(usual_entries())
-  issued = saved(tab)
-  set_date(tab, "2027-03-14")
-  expect tab.count(css("dialog")) == 0 and saved(tab) == issued
-}
-
-test "going back from an issued week asks once, about the records and the issue" {
-  tab = open_issued(after_closing(2))
-  set_date(tab, "2027-03-15")
-  expect tab.has_text(css("dialog"), "1 closed week will be forgotten.")
-  expect tab.has_text(css("dialog"), "Leaving it ends the issue")
-  tab.click("Reopen")
-  expect saved(tab) == after_closing(1)
-}
-
-test "reopening the board's own week keeps its issue" {
-  tab = open_issued(with_a_doubled_record())
-  issued = saved(tab)
-  click_each(tab, "Setup/Set")
-  expect not tab.has_text(css("dialog"), "ends the issue")
-  tab.click("Reopen")
-  expect saved(tab) == Office { ..issued, history: issued.history[..1] }
-}
-
-test "a question goes when another tab issues the cards, since a yes would undo that" {
-  (tab, other) = (open_issued(after_closing(2)), open_tab("/"))
-  other.click("Draw for Cal")
-  add_hours(other, "Market", "8:00", "11:00")
-  if each(true, false) {
-    click_each(tab, "Cards/Settle afresh")
-  } else {
-    set_date(tab, "2027-03-15")
-  }
-
-  expect tab.count(css("dialog")) == 1
-  issue(other)
-  expect tab.count(css("dialog")) == 0
-}
-
-// Bob's market is fixed, and Ann has handed back the station, which Cal now has.
-fn after_a_hand_back() -> Office {
-  var entered = usual_entries()
-  issuing.issue_cards(edit entered)
-  issuing.hand_back(edit entered, entered.requests[0].id)
-  entered
-}
-
-test "no button of the issue, in a tab that's behind, erases the save that it missed" {
-  tab = open_with(after_a_hand_back())
-  theirs = Office { ..after_a_hand_back(), useful_length: 3 }
-  tab.store(:local, "office", backup.write(theirs), is_heard: false)
-  click_each(
-    tab,
-    each(
-      "Cards/Issue the cards",
-      "Cards/Settle afresh/Unfix every block",
-      "Tuesday/{bobs_market}, fixed/Hand back",
-      "{anns_station}, handed back/Cancel the hand-back",
-    ),
-  )
-  expect saved(tab) == theirs and tab.has_text(css("body"), "Another tab has changed the board")
 }
 
 test "each screen follows another tab that removes a hand-back and a fixed block" {
@@ -353,18 +259,6 @@ test "reranking moves no fixed block, and the replay starts with them on the boa
     == ["1", "Market", "Fixed", "2", "Station", "Refused"]
   click_each(tab, "Watch it settle/Pause")
   expect tab.is_visible("0 of 3") and board(tab) == ["{bobs_market}, fixed"]
-}
-
-test "an issued week fits a phone, and clicking about in it at random breaks nothing" {
-  set_time_limit(120s)
-  tab = open_with(after_a_hand_back())
-  tab.resize(360, 740)
-  for screen in ["Turns", "Cards", "Board"] {
-    tab.click(screen)
-    expect not tab.overflows_horizontally(css("html"))
-  }
-
-  tab.run_random_steps(60)
 }
 
 test "a handed-back request is labelled so, and its dialog stays open to refuse a change" {

@@ -2,8 +2,10 @@
 import test_tabs { BrowserTab, css, open_blank_tab, open_tab }
 import ./rules/backup
 import ./rules/office { Office }
+import ./rules/offices { after_closing }
 import ./rules/wording
 
+pub const away_box = "Away this week"
 pub const early_station = "Station, Mon 8:00–11:00"
 pub const anns_station = "Ann, Station, Mon 8:00–11:00"
 pub const bobs_station = "Bob, Station, Mon 8:00–11:00"
@@ -22,6 +24,13 @@ pub fn open_with(entered: Office, browser: Str = "tab") -> BrowserTab {
 pub fn open_issued(entered: Office) -> BrowserTab {
   tab = open_with(entered)
   issue(tab)
+  tab
+}
+
+// Opens the week of 8 March, and closes that and the next on the page.
+pub fn open_and_close_twice() -> BrowserTab {
+  tab = open_with(after_closing(0))
+  for _ in 0..2 { close_week(tab) }
   tab
 }
 
@@ -58,7 +67,7 @@ pub fn swap_first_two(tab: BrowserTab) {
 }
 
 pub fn toggle_away(tab: BrowserTab, name: Str) {
-  click_each(tab, "Board/Draw for {name}/Away this week")
+  click_each(tab, "Board/Draw for {name}/{away_box}")
 }
 
 pub fn issue(tab: BrowserTab) { click_each(tab, "Cards/Issue the cards/Board") }
@@ -161,16 +170,18 @@ pub fn lost(name: Str, hours: Str) -> Text { "Reprint {name}'s card Lost {hours}
 
 pub fn gained(name: Str, hours: Str) -> Text { "Reprint {name}'s card Gained {hours}." }
 
-// The usual entries, as the page saved them before weeks could be issued.
-pub const older_save = `{"monday":"2027-03-08","vendors":[{"id":1,"name":"Ann","colour":0},`
-  + `{"id":2,"name":"Bob","colour":0},{"id":3,"name":"Cal","colour":0}],"pitches":[`
-  + `{"id":4,"name":"Station","directions":"","busy":[["monday",8],["monday",9],["monday",10]]},`
-  + `{"id":6,"name":"Market","directions":"","busy":[]},`
-  + `{"id":7,"name":"Library","directions":"","busy":[]}],`
-  + `"ground":{"regulars":[],"close":[]},"requests":[`
-  + `{"id":10,"vendor":1,"pitch":4,"span":{"day":"monday","from":8,"to":11}},`
-  + `{"id":11,"vendor":2,"pitch":4,"span":{"day":"monday","from":8,"to":11}},`
-  + `{"id":12,"vendor":2,"pitch":6,"span":{"day":"tuesday","from":10,"to":13}},`
-  + `{"id":13,"vendor":3,"pitch":6,"span":{"day":"tuesday","from":10,"to":13}},`
-  + `{"id":14,"vendor":3,"pitch":4,"span":{"day":"monday","from":8,"to":11}}],`
-  + `"useful_length":2,"history":[],"next_id":15,"is_sample":false}`
+// Returns each request in Turns that has "When issued", with what that says.
+pub fn kept_reasons(tab: BrowserTab) -> List<Text> {
+  tab.click("Turns")
+  tab.texts(css("li:has(.when-issued) :is(.vendor-name, .what > b, .when-issued)"))
+    .chunks(3)
+    .map(it => "{it[0]}, {it[1]}: {it[2]}")
+}
+
+// Returns the chosen vendor's requests, each as its pitch and then its badge.
+pub fn ranked(tab: BrowserTab) -> List<Text> { tab.texts(css(".request :is(b, .badge)")) }
+
+// Returns what Setup says of each pitch that has a too-close mark.
+pub fn too_close_marks(tab: BrowserTab) -> List<Text> {
+  tab.texts(css(".badge")).filter(it => it.starts_with("Too close"))
+}

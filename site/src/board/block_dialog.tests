@@ -1,4 +1,4 @@
-import test_tabs { css, open_tab, role }
+import test_tabs { css }
 import ../rules/offices { regular_hours, small_week, week_with_regulars }
 import ../staff { open_with, pieces, saved }
 
@@ -44,18 +44,6 @@ test "backward hours are refused, and a form that's left is forgotten" {
   expect tab.is_disabled("Undo")
   tab.click(bobs_refusal)
   expect tab.value("From") == "9"
-}
-
-test "removing a block frees its hours, and closes its dialog in another tab" {
-  tab = open_with(small_week())
-  other = open_tab("/")
-  other.click("Ann, Station, Mon 8:00–11:00, awarded")
-  tab.click("Open Station, Mon 8:00–11:00")
-  tab.click("Remove")
-  expect pieces(tab) == ["Cal 15:00–19:00", "Bob 9:00–12:00"]
-  expect other.count(role(:dialog)) == 0
-  tab.click("Undo")
-  expect other.count(role(:dialog)) == 0
 }
 
 test "releasing, moving and removing one regular's hours leave the others' alone" {

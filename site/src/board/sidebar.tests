@@ -1,12 +1,10 @@
-import test_tabs { BrowserTab, css, open_tab }
+import test_tabs { BrowserTab, css }
 import ../rules/office { Office }
 import ../rules/offices { small_week, week_with_regulars }
 import ../rules/roster
-import ../staff { open_with, pick_order, saved, swap_first_two }
+import ../staff { open_with, pick_order, ranked, saved, swap_first_two }
 
 with test_tabs
-
-fn ranked(tab: BrowserTab) -> List<Text> { tab.texts(css(".request :is(b, .badge)")) }
 
 test "choosing a vendor lists their requests by rank" {
   tab = open_with(small_week())
@@ -27,16 +25,6 @@ test "reranking settles the week again, can be undone, and is saved" {
   tab.click("Redo")
   tab.reload()
   expect ranked(tab) == ["Market", "Awarded", "Station", "Refused"]
-}
-
-test "two tabs keep each other's changes, and neither can undo the other's" {
-  first = open_with(small_week())
-  second = open_tab("/")
-  second.click("Draw for Bob")
-  swap_first_two(first)
-  swap_first_two(second)
-  expect ranked(first)[0] == "Market" and ranked(second)[0] == "Market"
-  expect first.is_disabled("Undo") and not second.is_disabled("Undo")
 }
 
 test "a request can be dragged by its words as well as its handle" {

@@ -6,7 +6,7 @@ import ./hours { Day, Span }
 import ./ids
 import ./issuing { drops_reasons }
 import ./office { Office, Pitch }
-import ./standing { PastWeek }
+import ./standing
 import ./tally
 import ./week
 

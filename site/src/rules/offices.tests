@@ -5,6 +5,7 @@ import ./blocks { Block, BlockId, PitchId, VendorId }
 import ./calendar
 import ./edits { add_block, set_busy }
 import ./hours { Day, Hour, Span }
+import ./issuing
 import ./office { Office, Pitch, Vendor }
 
 pub const ann = VendorId(1)
@@ -102,6 +103,15 @@ pub fn usual_entries() -> Office {
     (cal, market, tuesday_midday),
     (cal, station, monday_morning),
   ])
+}
+
+// The usual entries are issued. Bob's market is fixed, and Ann has handed back the station, which
+// Cal now has.
+pub fn after_a_hand_back() -> Office {
+  var entered = usual_entries()
+  issuing.issue_cards(edit entered)
+  issuing.hand_back(edit entered, entered.requests[0].id)
+  entered
 }
 
 // Ann and Bob keep asking for the station's busy hours, on Monday from 8 to 11.

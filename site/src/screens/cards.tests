@@ -1,4 +1,4 @@
-import test_tabs { BrowserTab, css }
+import test_tabs { css }
 import ../rules/edits
 import ../rules/offices { cal, market, small_week, span, station, usual_entries }
 import ../staff { anns_station, card, hand_back, open_issued, open_with }

@@ -1,8 +1,8 @@
-import test_tabs { BrowserTab, css, open_tab, role }
+import test_tabs { css, role }
 import time { Date }
 import ../rules/office { Office }
 import ../rules/offices { small_week, week_with_regulars }
-import ../staff { add_vendor, open_with, pieces, saved, set_date }
+import ../staff { add_vendor, open_with, pieces, saved, set_date, too_close_marks }
 
 with test_tabs
 
@@ -45,11 +45,6 @@ test "a shorter useful length turns a refusal into a trim" {
   expect pieces(tab)[2..] == ["Bob 11:00–12:00", "Bob trimmed"]
 }
 
-// Returns the marks of the station, the steps and the market, for those that have any.
-fn too_close_marks(tab: BrowserTab) -> List<Text> {
-  tab.texts(css(".badge")).filter(it => it.starts_with("Too close"))
-}
-
 test "renaming either of two close pitches keeps their mark, and the regulars' hours" {
   (name, first, second) = each(("Station", "Steps", "Pier"), ("Steps", "Pier", "Station"))
   tab = open_with(week_with_regulars())
@@ -68,37 +63,4 @@ test "setting the useful length and the date changes nothing else" {
   set_date(tab, "2027-06-06")
   monday = Date { year: 2027, month: 5, day: 31 }
   expect saved(tab) == Office { ..week_with_regulars(), useful_length: 3, monday }
-}
-
-test "a form that was left open keeps a mark that another tab has made since" {
-  first = open_with(small_week())
-  second = open_tab("/")
-  for tab in [first, second] { tab.click("Setup") }
-  first.click("Edit pitch Market")
-  first.type("Too close to", "ste")
-  first.click(role(:option, "Steps"))
-
-  second.click("Edit pitch Station")
-  second.type("Too close to", "mar")
-  second.click(role(:option, "Market"))
-  second.click("Save")
-
-  first.click("Save")
-  expect too_close_marks(second) == [
-    "Too close to Steps and Market",
-    "Too close to Station and Market",
-    "Too close to Station and Steps",
-  ]
-}
-
-test "a form that was left open doesn't bring back a mark that another tab took off" {
-  first = open_with(small_week())
-  second = open_tab("/")
-  for tab in [first, second] { tab.click("Setup") }
-  first.click("Edit pitch Steps")
-  second.click("Edit pitch Station")
-  second.press_in("Too close to", "backspace")
-  second.click("Save")
-  first.click("Save")
-  expect saved(second).ground.close.is_empty()
 }

@@ -1,5 +1,5 @@
 // Who picks first when vendors are level, but have different numbers of recorded weeks.
-import test_tabs { BrowserTab, css }
+import test_tabs
 import ./rules/edits
 import ./rules/office { Office }
 import ./rules/offices { ann, bob, cal, date, market, monday_morning, station, with_requests }

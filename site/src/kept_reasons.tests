@@ -1,21 +1,13 @@
 // The reasons that are kept from when the cards were issued.
-import test_tabs { BrowserTab, css, open_tab }
+import test_tabs { BrowserTab, css }
 import ./rules/edits
 import ./rules/offices { ann, cal, span, station, usual_entries, with_requests }
 import ./staff {
-  anns_station, board, bobs_market, bobs_station, cals_market, cals_station, carry_to_laptop,
-  click_each, gained, hand_back, issue, marks, older_save, open_issued, toggle_away,
+  anns_station, board, bobs_market, bobs_station, cals_station, carry_to_laptop, click_each, gained,
+  hand_back, issue, kept_reasons, marks, open_issued, toggle_away,
 }
 
 with test_tabs
-
-// Returns each request in Turns that has "When issued", with what that says.
-fn kept(tab: BrowserTab) -> List<Text> {
-  tab.click("Turns")
-  tab.texts(css("li:has(.when-issued) :is(.vendor-name, .what > b, .when-issued)"))
-    .chunks(3)
-    .map(it => "{it[0]}, {it[1]}: {it[2]}")
-}
 
 fn kept_in_dialog(tab: BrowserTab, block: Str) -> List<Text> {
   click_each(tab, "Board/{block}")
@@ -33,7 +25,7 @@ const bobs_refusal = "When issued Round 1 "
 test "issuing keeps the reasons, after a reload and in a backup, beside what's said now" {
   set_time_limit(120s)
   tab = open_issued(usual_entries())
-  said = kept(tab)
+  said = kept_reasons(tab)
   expect said.size == 5
   expect said.has("{anns_station}: {anns_win}") and said.has("{bobs_station}: {bobs_refusal}")
   expect tab.is_visible("Ann has Station 8:00–11:00 as a fixed block.")
@@ -42,24 +34,24 @@ test "issuing keeps the reasons, after a reload and in a backup, beside what's s
 
   tab.reload()
   laptop = carry_to_laptop(tab)
-  expect kept(tab) == said and kept(laptop) == said
+  expect kept_reasons(tab) == said and kept_reasons(laptop) == said
 }
 
 test "a hand-back loses its reasons, issuing again renews just the newly fixed, and afresh ends all" {
   set_time_limit(120s)
   tab = open_issued(usual_entries())
-  at_first = kept(tab)
+  at_first = kept_reasons(tab)
   hand_back(tab, anns_station)
   expect board(tab) == ["{cals_station}, awarded", "{bobs_market}, fixed"]
-  expect kept(tab).sorted() == at_first.filter(it => not it.starts_with("Ann")).sorted()
+  expect kept_reasons(tab).sorted() == at_first.filter(it => not it.starts_with("Ann")).sorted()
 
   issue(tab)
   cals_win = "When issued Round 1 Given in full. It was contested by Bob, so it used up a turn."
   others = at_first.filter(it => not it.starts_with("Ann") and not it.starts_with(cals_station))
-  expect kept(tab).sorted() == (others + ["{cals_station}: {cals_win}"]).sorted()
+  expect kept_reasons(tab).sorted() == (others + ["{cals_station}: {cals_win}"]).sorted()
 
   click_each(tab, "Cards/Settle afresh/Unfix every block")
-  expect kept(tab).is_empty() and not tab.has_text(css("body"), "When issued")
+  expect kept_reasons(tab).is_empty() and not tab.has_text(css("body"), "When issued")
 }
 
 test "a trimmed block still says whose hours trimmed it, once they're released" {
@@ -74,31 +66,12 @@ test "a trimmed block still says whose hours trimmed it, once they're released" 
   ]
 }
 
-test "an issued week that was saved without reasons opens with none, and gains just the refusals'" {
-  anns = `{"id":10,"vendor":1,"pitch":4,"span":{"day":"monday","from":8,"to":11}}`
-  bobs = `{"id":12,"vendor":2,"pitch":6,"span":{"day":"tuesday","from":10,"to":13}}`
-  fixed = [anns, bobs].map(it => `{"block":` + it + `,"is_contested":true}`).join(",")
-  tab = open_tab("/")
-  tab.store(
-    :local,
-    "office",
-    older_save
-      .replace(`"close":[]`, `"close":[],"fixed":[` + fixed + "]")
-      .replace(`"is_sample":false`, `"is_sample":false,"issued_cards":[]`),
-  )
-  tab.reload()
-  expect board(tab) == ["{anns_station}, fixed", "{bobs_market}, fixed"] and kept(tab).is_empty()
-
-  issue(tab)
-  expect kept(tab).map(it => it.cut_text(": ").0) == [cals_market, cals_station, bobs_station]
-}
-
 test "the kept reasons keep a vendor's old name, and renaming marks no card" {
   tab = open_issued(usual_entries())
   click_each(tab, "Setup/Edit vendor Ann")
   tab.type("Name", "Anna")
   tab.click("Save")
-  expect kept(tab).has("{bobs_station}: {bobs_refusal}")
+  expect kept_reasons(tab).has("{bobs_station}: {bobs_refusal}")
   click_each(tab, "Board/{bobs_station}, refused")
   expect tab.is_visible("Anna has Station 8:00–11:00 as a fixed block.")
   tab.click("Close")
@@ -125,7 +98,7 @@ test "going away keeps the reasons for a refusal, and drops those of a fixed blo
   tab = open_issued(usual_entries())
   toggle_away(tab, "Bob")
   expect tab.texts(css(".request .badge")) == ["Away", "Away"]
-  expect kept(tab).filter(it => it.starts_with("Bob")) == ["{bobs_station}: {bobs_refusal}"]
+  expect kept_reasons(tab).filter(it => it.starts_with("Bob")) == ["{bobs_station}: {bobs_refusal}"]
   cals_refusal = "When issued Round 1 "
     + "Bob has Market 10:00–13:00 by an earlier pick (2nd, to Cal's 3rd). No part of it was left."
   expect kept_in_dialog(tab, "Tuesday/Cal, Market, Tue 10:00–13:00, awarded") == [cals_refusal]

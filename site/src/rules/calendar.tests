@@ -1,4 +1,19 @@
-import ./offices { after_closing, date, recorded_days }
+import ./blocks { BlockId }
+import ./edits { add_block, put_block }
+import ./offices {
+  after_closing, ann, block, cal, date, recorded_days, small_office, span, station,
+}
+
+test "closing a week ends its releases, and doesn't record a regular who released all their hours" {
+  var entered = small_office()
+  put_block(edit entered, :regular, block(7, cal, station, span(8, 11)))
+  entered.ground.set_released(BlockId(7), true)
+  add_block(edit entered, :request, ann, station, span(8, 11))
+  close_week(edit entered, false)
+  expect "{entered.monday}" == "2027-01-11"
+  expect entered.history[0].shares.map(it => it.vendor) == [ann]
+  expect entered.requests.is_empty() and entered.ground.held().size == 1
+}
 
 test "closing and reopening go by the week, though old records are doubled, later or misdated" {
   var entered = Office { ..after_closing(6), monday: date(8) }

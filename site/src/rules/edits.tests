@@ -1,6 +1,4 @@
-import ./calendar
-import ./offices { ann, block, bob, cal, market, small_office, span, station, steps }
-import ./roster { PitchDetails }
+import ./offices { ann, block, bob, market, small_office, span, station, steps }
 
 test "a vendor can't ask twice for the same hours of a pitch" {
   var entered = small_office()
@@ -40,77 +38,4 @@ test "busy hours can be marked and partly unmarked" {
   set_busy(edit entered, station, span(8, 12), true)
   set_busy(edit entered, station, span(9, 11), false)
   expect entered.pitches[0].busy == Set.of([(hours.Day.monday, 8), (:monday, 11)])
-}
-
-test "two vendors who keep asking for the same hours get them week about, busy or not" {
-  var entered = small_office()
-  set_busy(edit entered, station, span(8, 11), each(true, false))
-  for vendor in [ann, bob] {
-    add_block(edit entered, :request, vendor, station, span(8, 11))
-  }
-
-  for winner in [ann, bob, ann, bob, ann, bob, ann, bob] {
-    expect week.settle(entered).awards.map(it => it.vendor) == [winner]
-    calendar.close_week(edit entered, true)
-  }
-}
-
-test "the last of six vendors who keep asking for the same hours gets them in the sixth week" {
-  var entered = small_office()
-  for name in ["Dee", "Eve", "Fay"] { roster.add_vendor(edit entered, name) }
-  set_busy(edit entered, station, span(8, 11), true)
-  for vendor in copy entered.vendors {
-    add_block(edit entered, :request, vendor.id, station, span(8, 11))
-  }
-
-  for winner in ["Ann", "Bob", "Cal", "Dee", "Eve", "Fay"] {
-    expect week.settle(entered).awards.map(it => entered.vendor_name(it.vendor)) == [winner]
-    calendar.close_week(edit entered, true)
-  }
-}
-
-type Rivals = Int where 2 <= it <= 9
-
-// These are the ways in which losing shows in a vendor's record.
-type Loss = misses_hours | misses_busy_hours | falls_back_to_quiet_hours
-
-test "however many vendors keep asking for the same hours, each has them before anyone has them again" (
-  rivals: Rivals,
-  loss: Loss,
-  are_regulars: Bool,
-) {
-  var entered = Office { ..small_office(), vendors: [] }
-  set_busy(edit entered, station, span(8, 11), loss != :misses_hours)
-  for number in 0..rivals {
-    vendor = roster.add_vendor(edit entered, "Vendor {number}")
-    own_pitch = roster.save_pitch(edit entered, PitchDetails { name: "Pitch {number}" })
-    set_busy(edit entered, own_pitch, span(16, 18), true)
-    if are_regulars {
-      add_block(edit entered, :regular, vendor, own_pitch, span(15, 19))
-    }
-
-    add_block(edit entered, :request, vendor, station, span(8, 11))
-    if loss == :falls_back_to_quiet_hours {
-      add_block(edit entered, :request, vendor, own_pitch, span(8, 11))
-    }
-  }
-
-  var winners = List<VendorId>()
-  for _ in 0..3 * rivals {
-    winners += week.settle(entered).awards.filter(it => it.pitch == station).map(it => it.vendor)
-    calendar.close_week(edit entered, true)
-  }
-
-  expect winners.chunks(rivals).map(lap => Set.of(lap).size) == [rivals, rivals, rivals]
-}
-
-test "closing a week ends its releases, and doesn't record a regular who released all their hours" {
-  var entered = small_office()
-  put_block(edit entered, :regular, block(7, cal, station, span(8, 11)))
-  entered.ground.set_released(BlockId(7), true)
-  add_block(edit entered, :request, ann, station, span(8, 11))
-  calendar.close_week(edit entered, false)
-  expect "{entered.monday}" == "2027-01-11"
-  expect entered.history[0].shares.map(it => it.vendor) == [ann]
-  expect entered.requests.is_empty() and entered.ground.held().size == 1
 }

@@ -1,4 +1,6 @@
+import ./model
 import ./offices { ann, block, bob, cal, market, small_office, span, station, steps }
+import ./towns { Town }
 import ./week
 
 // Explains the last request. Cal is the station's regular from 15:00.
@@ -49,4 +51,21 @@ test "a request that lost by waiting for a later round says so" {
     block(4, ann, market, span(12, 14)),
   ])[0]
     == "Bob has Market 12:00–14:00 from round 1. This request waited for round 2, since Ann had won 1 contested block."
+}
+
+test "the reasons name just the real rivals, and say that nobody else wanted hours only if so" (
+  town: Town,
+) {
+  entered = town.to_office()
+  heard = week.settle(entered).decisions
+  for decision in heard {
+    award = decision.award else continue
+    verdict = reasons(decision, heard, entered).last() else panic("there's always a verdict")
+    rivals = model.rivals(award, entered).map(it => it.vendor)
+    for vendor in entered.vendors {
+      expect verdict.contains(vendor.name) == rivals.has(vendor.id)
+    }
+
+    expect verdict.contains("Nobody else wanted") != model.was_asked_for_by_another(award, entered)
+  }
 }

@@ -80,6 +80,18 @@ pub fn week_with_regulars() -> Office {
   entered
 }
 
+pub const anns_fixed = block(7, ann, station, span(8, 11))
+pub const bobs_fixed = block(8, bob, market, span(10, 13))
+pub const cals_released = block(9, cal, station, span(8, 10))
+
+// Ann and Bob have fixed blocks, and Ann's is over hours that Cal has released.
+pub fn with_two_fixed_blocks() -> Office {
+  var entered = Office { ..small_office(), requests: [anns_fixed, bobs_fixed] }
+  entered.ground.add(cals_released, is_released: true)
+  issuing.issue_cards(edit entered)
+  entered
+}
+
 // The offices from here start in the week of 8 March 2027, and no two of their pitches are too
 // close.
 

@@ -17,19 +17,19 @@ fn issued() -> Office {
   entered
 }
 
-fn marks(entered: Office) -> List<Text> {
+fn marks_in_words(entered: Office) -> List<Text> {
   marked(entered, week.settle(entered).awards)
     .map(it => "{entered.vendor_name(it.vendor)}: {it.in_words().join(" ")}")
 }
 
-expect marks(issued()).is_empty()
+expect marks_in_words(issued()).is_empty()
 
 test "a card isn't marked for a new name, or for the same block from another request" {
   var entered = issued()
   roster.rename_vendor(edit entered, ann, "Anna")
   edits.remove_block(edit entered, anns)
   add_block(edit entered, each(edits.Kind.request, edits.Kind.regular), ann, station, span(8, 11))
-  expect marks(entered).is_empty()
+  expect marks_in_words(entered).is_empty()
 }
 
 test "regular hours that move are a change, or else a loss and a gain" {
@@ -41,7 +41,7 @@ test "regular hours that move are a change, or else a loss and a gain" {
   )
   var entered = issued()
   edits.put_block(edit entered, :regular, block(11, bob, pitch, hours))
-  expect marks(entered) == ["Bob: {words}"]
+  expect marks_in_words(entered) == ["Bob: {words}"]
 }
 
 test "a pitch's new name or directions mark the cards that it's on" {
@@ -52,20 +52,20 @@ test "a pitch's new name or directions mark the cards that it's on" {
   )
   var entered = issued()
   roster.save_pitch(edit entered, PitchDetails { id: market, name, directions })
-  expect marks(entered) == ["Bob: Changed Market, Mon 9:00–12:00: {words}."]
+  expect marks_in_words(entered) == ["Bob: Changed Market, Mon 9:00–12:00: {words}."]
 }
 
 test "a removed pitch is lost under the name that the card has" {
   var entered = issued()
   roster.remove_pitch(edit entered, station)
-  expect marks(entered) == ["Ann: Lost Station, Mon 8:00–11:00."]
+  expect marks_in_words(entered) == ["Ann: Lost Station, Mon 8:00–11:00."]
 }
 
 test "a newcomer is marked once they have a block, and a vendor who has left never is" {
   var entered = issued()
   roster.remove_vendor(edit entered, ann)
   dee = roster.add_vendor(edit entered, "Dee")
-  expect marks(entered).is_empty()
+  expect marks_in_words(entered).is_empty()
   add_block(edit entered, :request, dee, station, span(8, 11))
-  expect marks(entered) == ["Dee: Gained Station, Mon 8:00–11:00."]
+  expect marks_in_words(entered) == ["Dee: Gained Station, Mon 8:00–11:00."]
 }

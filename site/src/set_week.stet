@@ -4,7 +4,6 @@ import widgets/dialog
 import ./desk
 import ./dialogs { WithdrawQuestion }
 import ./rules/calendar { Costs }
-import ./rules/explain
 import ./rules/wording
 
 action set_week(day: Date?) {

@@ -1,6 +1,5 @@
 // The board, which shows every pitch for one day, or every day for one pitch.
 import ../desk
-import ../rules/explain
 import ../rules/hours { Day, closing, opening }
 import ../rules/office { Pitch }
 import ../rules/wording

@@ -4,7 +4,6 @@ import extra/sortable { Sortable }
 import ../desk
 import ../labels { AwayBadge, FateBadge, VendorName }
 import ../rules/blocks { Block, BlockId, VendorId }
-import ../rules/edits
 import ../rules/going_away
 import ../rules/wording
 import ./block_dialog

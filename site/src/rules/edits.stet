@@ -6,9 +6,6 @@ import ./hours { Day, Span }
 import ./ids
 import ./issuing { drops_reasons }
 import ./office { Office, Pitch }
-import ./standing
-import ./tally
-import ./week
 
 pub data Objection { message: Text }
 

@@ -1,6 +1,5 @@
 // Finds the cards that no longer say what they did when they were issued.
 import ./blocks { Block, VendorId }
-import ./explain
 import ./office { CardLine, Office }
 import ./wording
 

@@ -2,8 +2,6 @@
 import icons { Icon }
 import ../desk
 import ../labels { Problem, VendorName }
-import ../rules/edits
-import ../rules/explain
 import ../rules/hours { Day, Length, closing, opening }
 import ../rules/office { Pitch, Vendor }
 import ../rules/roster { PitchDetails }

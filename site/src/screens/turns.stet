@@ -2,7 +2,6 @@
 // order that they were heard.
 import ../desk
 import ../labels { FateBadge, Reasons, VendorName, WhenIssued }
-import ../rules/explain
 import ../rules/fates { Fate, Outcome }
 import ../rules/standing { weeks_remembered }
 import ../rules/wording

@@ -1,6 +1,6 @@
 // What has become of each request this week. The board, its dialog, the list of requests and Turns
 // all read it from here.
-import ./blocks { Block }
+import ./blocks { Block, BlockId }
 import ./ground { Fixed, Ground }
 import ./office { Office }
 import ./turns { Decision }
@@ -37,10 +37,11 @@ pub fn all(entered: Office, heard: [Decision]) -> List<Fate> {
   }
 
   ground = entered.ground
-  fixed = ground.fixed.map(it => Fate { request: entered.request(it.block.id), state: :fixed(it) })
+  requests = Map.of(entered.requests, it => (it.id, it))
+  fixed = ground.fixed.map(it => Fate { request: source_of(it.block, requests), state: :fixed(it) })
   handed_back = ground.handed_back
     .filter(it => not ground.is_away(it.vendor))
-    .map(it => Fate { request: entered.request(it.id), state: :handed_back(it) })
+    .map(it => Fate { request: source_of(it, requests), state: :handed_back(it) })
   away = entered.requests
     .filter(it => ground.is_away(it.vendor))
     .map(request => Fate { request, state: :away(away_state(request, ground)) })
@@ -49,6 +50,11 @@ pub fn all(entered: Office, heard: [Decision]) -> List<Fate> {
 
 pub fn of_decision(decision: Decision) -> Fate {
   Fate { request: decision.ask.request, state: :heard(decision) }
+}
+
+// Returns the request that a fixed or handed-back block was cut from.
+fn source_of(block: Block, requests: Map<BlockId, Block>) -> Block {
+  requests.get(block.id) else panic("a request takes its fixed block with it")
 }
 
 fn away_state(request: Block, ground: Ground) -> AwayState {

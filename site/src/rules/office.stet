@@ -2,7 +2,7 @@
 // once the cards are issued.
 import json { Json }
 import time { Date }
-import ./blocks { Block, BlockId, PitchId, VendorId }
+import ./blocks { Block, PitchId, VendorId }
 import ./ground { Explanation, Ground }
 import ./hours { Day, Length }
 import ./standing { PastWeek }
@@ -60,11 +60,6 @@ pub fn Office.waiting(self) -> List<Block> { @requests.filter(it => @ground.is_w
 pub fn Office.vendor(self, id: VendorId) -> read Vendor? { @vendors.first_where(it => it.id == id) }
 
 pub fn Office.pitch(self, id: PitchId) -> read Pitch? { @pitches.first_where(it => it.id == id) }
-
-// Returns the request that a fixed or handed-back block was cut from.
-pub fn Office.request(self, id: BlockId) -> Block {
-  @requests.first_where(it => it.id == id) else panic("a request takes its fixed block with it")
-}
 
 pub fn Office.rank_of(self, request: Block) -> Int {
   earlier = @requests[..@requests.find(request) else @requests.size]

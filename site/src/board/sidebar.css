@@ -30,5 +30,5 @@ h3 { margin-top: 14px; font-size: .9rem }
 @media (max-width: 900px) {
   ol { display: grid; grid-template-columns: repeat(auto-fill, minmax(7rem, 1fr)) }
   ol small { display: none }
-  ol button:has(.badge) { flex-wrap: wrap }
+  ol button:has(:global(.badge)) { flex-wrap: wrap }
 }

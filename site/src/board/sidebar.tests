@@ -1,8 +1,8 @@
 import test_tabs { BrowserTab, css }
 import ../rules/office { Office }
-import ../rules/offices { small_week, week_with_regulars }
+import ../rules/offices { ann, small_week, week_with_regulars }
 import ../rules/roster
-import ../staff { open_with, pick_order, ranked, saved, swap_first_two }
+import ../staff { open_with, pick_order, ranked, saved, swap_first_two, toggle_away }
 
 with test_tabs
 
@@ -66,4 +66,14 @@ test "the pick order says that it scrolls, just while there are more vendors bel
   tab.scroll_by(css(".scroller"), 0.0, 1000.0)
   test_tabs.wait(1s)
   expect not says_to_scroll(tab)
+}
+
+test "on a phone, the Away label goes under a name, and doesn't squeeze it" {
+  var entered = small_week()
+  roster.rename_vendor(edit entered, ann, "Annabel")
+  tab = open_with(entered)
+  tab.resize(390, 800)
+  toggle_away(tab, "Annabel")
+  name = tab.bounding_boxes(css(".pick-order .vendor-name"))[0]
+  expect tab.bounding_box(css(".pick-order .badge")).y >= name.y + name.height
 }

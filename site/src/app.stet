@@ -70,11 +70,13 @@ view Page() {
           :cards => <Cards/>
           :setup => <Setup/>
         }
+
+        // Like AddDialog below, this has to outlast the board.
+        <BlockDialog/>
       </tabs.Panel>
     </main>
-    // An empty office has no board, and these forms have to be there to notice that.
+    // An empty office has no board, and this form has to be there to notice that.
     <AddDialog/>
-    <BlockDialog/>
     <dialog.ConfirmDialog/>
     <toasts.ToastList/>
     <tooltips.Tooltips/>
